@@ -1,0 +1,50 @@
+// The map is a grid of square cells, each of one acre. They're numbered in rows from the northwest.
+
+pub const columns = 192
+pub const rows = 108
+pub const cell_count = columns * rows
+
+pub type Cell = Int where 0 <= it < cell_count
+
+// One value for each cell of the map.
+pub type Layer<T> = List<T> where it.size == cell_count
+
+pub fn column_of(cell: Cell) -> Int { cell % columns }
+
+pub fn row_of(cell: Cell) -> Int { cell / columns }
+
+pub fn cell_at(column: Int, row: Int) -> Cell? {
+  if 0 <= column < columns and 0 <= row < rows { row * columns + column } else { none }
+}
+
+// The open sea lies beyond every edge of the map.
+pub fn is_on_edge(cell: Cell) -> Bool {
+  (column, row) = (column_of(cell), row_of(cell))
+  column == 0 or column == columns - 1 or row == 0 or row == rows - 1
+}
+
+// Water passes between cells that share a side, and never through a corner.
+pub fn share_a_side(a: Cell, b: Cell) -> Bool {
+  (column_of(a) - column_of(b)).abs() + (row_of(a) - row_of(b)).abs() == 1
+}
+
+// The cells to the north, west, east and south. Past an edge, a cell stands in for its own
+// neighbor.
+pub fn neighbors(cell: Cell) -> [Cell; 4] {
+  claim every other in result { other == cell or share_a_side(cell, other) }
+  claim every other: Cell {
+    if share_a_side(cell, other) { result.has(other) }
+  }
+
+  column = column_of(cell)
+  [
+    if cell >= columns { cell - columns } else { cell },
+    if column > 0 { cell - 1 } else { cell },
+    if column < columns - 1 { cell + 1 } else { cell },
+    if cell < cell_count - columns { cell + columns } else { cell },
+  ]
+}
+
+expect neighbors(200) == [8, 199, 201, 392]
+expect neighbors(191) == [191, 190, 191, 383]
+expect cell_at(192, 0) is none
