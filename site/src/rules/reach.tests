@@ -1,6 +1,5 @@
-import ./grid { column_of, columns, row_of }
-
-fn at(column: Int, row: Int) -> Cell { row * columns + column }
+import ./grid { column_of, row_of }
+import ./helpers { at }
 
 // Flat ground, with square walls at these distances from (50, 50), and of these heights.
 fn rings(walls: [(Int, Level)]) -> Layer<Level> {

@@ -1,0 +1,22 @@
+import ./grid { Cell, cell_count, columns, row_of }
+import ./land { Grade, Land, Stake }
+
+pub fn at(column: Int, row: Int) -> Cell { row * columns + column }
+
+// Level flats half a meter up, with upland from row 90 down, and plenty of clay.
+pub fn flats(loads: Size = 100_000) -> Land {
+  var made =
+    Land(List.filled(cell_count, 50), List.filled_by(cell_count, cell => row_of(cell) >= 90))
+  made.dig(loads)
+  made
+}
+
+// The stakes for a dike round a rectangle.
+pub fn ring(left: Int, top: Int, right: Int, bottom: Int, grade: Grade = :summer) -> List<Stake> {
+  var cells = List<Cell>()
+  for column in left..=right { cells.extend([at(column, top), at(column, bottom)]) }
+  for row in top + 1..bottom { cells.extend([at(left, row), at(right, row)]) }
+  cells.map(cell => Stake { cell, job: :build(grade) })
+}
+
+pub fn build(edit ground: Land, stakes: [Stake]) { expect ground.carry_out(stakes) == stakes.size }

@@ -1,0 +1,152 @@
+// The ground, the dikes on it, and what they keep out.
+import ./clay { Earthworks, Rise }
+import ./grid { Cell, Layer, cell_count }
+import ./reach { Level, can_reach }
+
+// The old land and the islands' dunes stand above every tide.
+pub const upland_height = 900
+
+// The height of the sea bed, the flats or the marsh.
+pub type Bed = Int where -1200 <= it <= 150
+
+pub type Tide = Int where -200 <= it <= 600
+
+pub table Grade | label: Str    | crest: Level {
+  summer        | "Summer dike" | 220
+  winter        | "Winter dike" | 330
+  sea_wall      | "Sea wall"    | 460
+}
+
+pub type Job = build(Grade) | remove
+
+// One cell's worth of work.
+pub data Stake { cell: Cell, job: Job }
+
+pub type Land {
+  pub readonly bed: Layer<Bed>,
+  pub readonly is_upland: Layer<Bool>,
+  pub readonly works: Earthworks,
+  pub readonly sills: Layer<Level>,
+  barrier_sills: Layer<Level>,
+}
+  // Neither list of sills is ever out of date.
+  claim @sills == reach.sills(heights(@bed, @is_upland, @works.rises))
+  claim @barrier_sills == reach.sills(barriers(@is_upland, @works.rises))
+
+// The top of whatever is in each cell.
+fn heights(bed: Layer<Bed>, is_upland: Layer<Bool>, rises: Layer<Rise>) -> Layer<Level> {
+  List.filled_by(cell_count, cell => if is_upland[cell] {
+    upland_height
+  } else {
+    bed[cell] + rises[cell]
+  })
+}
+
+// A map on which every barrier is 1 high and all else is 0, so a tide of 0 finds any gap.
+fn barriers(is_upland: Layer<Bool>, rises: Layer<Rise>) -> Layer<Level> {
+  claim every cell: Cell { (result[cell] > 0) == (is_upland[cell] or rises[cell] > 0) }
+
+  List.filled_by(cell_count, cell => if is_upland[cell] or rises[cell] > 0 { 1 } else { 0 })
+}
+
+pub fn Land.new(take bed: Layer<Bed>, take is_upland: Layer<Bool>) -> Land {
+  works = Earthworks()
+  sills = reach.sills(heights(bed, is_upland, works.rises))
+  barrier_sills = reach.sills(barriers(is_upland, works.rises))
+  Land { bed, is_upland, works, sills, barrier_sills }
+}
+
+// ## Questions
+
+pub fn Land.has_dike(self, cell: Cell) -> Bool { @works.rises[cell] > 0 }
+
+pub fn Land.is_barrier(self, cell: Cell) -> Bool { @is_upland[cell] or @has_dike(cell) }
+
+// The height of a dike's top, or of the bed where there's none.
+pub fn Land.crest(self, cell: Cell) -> Level { @bed[cell] + @works.rises[cell] }
+
+pub fn Land.grade(self, cell: Cell) -> Grade? {
+  if @has_dike(cell) { Grade.all.first_where(grade => grade.crest == @crest(cell)) } else { none }
+}
+
+pub fn Land.is_flooded(self, cell: Cell, tide: Tide) -> Bool {
+  // A tide floods exactly the ground that it can reach without crossing anything higher.
+  claim result == can_reach(heights(@bed, @is_upland, @works.rises), tide, cell)
+
+  // Water never stands on the upland, or on anything that's above it.
+  claim if result { not @is_upland[cell] and @crest(cell) <= tide }
+
+  @sills[cell] <= tide
+}
+
+pub fn Land.is_enclosed(self, cell: Cell) -> Bool {
+  // Land is enclosed exactly when every way in from the sea meets a dike or the upland.
+  claim result
+    == (not @is_barrier(cell) and not can_reach(barriers(@is_upland, @works.rises), 0, cell))
+
+  @barrier_sills[cell] > 0 and not @is_barrier(cell)
+}
+
+// Whether this is flat, marsh or water that lies open to the sea.
+pub fn Land.is_open(self, cell: Cell) -> Bool { @barrier_sills[cell] <= 0 }
+
+// What the stake would take from the stock. It's negative if clay would come back.
+pub fn Land.cost(self, stake: Stake) -> Int {
+  clay.loads_in(@rise_for(stake)) - clay.loads_in(@works.rises[stake.cell])
+}
+
+pub fn Land.is_done(self, stake: Stake) -> Bool { @rise_for(stake) == @works.rises[stake.cell] }
+
+fn Land.rise_for(self, stake: Stake) -> Rise { stake.rise(@bed, @is_upland, @works.rises) }
+
+// How tall the dike will be once this is done. The upland needs none.
+fn Stake.rise(self, bed: Layer<Bed>, is_upland: Layer<Bool>, rises: Layer<Rise>) -> Rise {
+  :build(grade) = @job else return 0
+  if is_upland[@cell] { rises[@cell] } else { max(rises[@cell], grade.crest - bed[@cell]) }
+}
+
+// ## Changes
+
+pub fn Land.dig(edit self, loads: Size) {
+  claim @works.dug == old @works.dug + loads
+
+  @works.dig(loads)
+}
+
+// Does the stakes in order until the clay runs out, and returns how many were done.
+pub fn Land.carry_out(edit self, stakes: [Stake]) -> Size {
+  claim result <= stakes.size
+  claim @works.dug == old @works.dug
+
+  // Building never makes any dike lower.
+  spec only_builds = stakes.all(stake => stake.job != :remove)
+  claim if only_builds {
+    every cell: Cell { @works.rises[cell] >= (old @works.rises)[cell] }
+  }
+
+  var done: Size = 0
+  for stake in stakes {
+    invariant @works.dug == old @works.dug and (done > 0 or @works.rises == old @works.rises)
+    invariant if only_builds {
+      every cell: Cell { @works.rises[cell] >= (old @works.rises)[cell] }
+    }
+
+    if not @works.reshape(stake.cell, stake.rise(@bed, @is_upland, @works.rises)) { break }
+    done += 1
+  }
+
+  if done > 0 {
+    @sills = reach.sills(heights(@bed, @is_upland, @works.rises))
+    @barrier_sills = reach.sills(barriers(@is_upland, @works.rises))
+  }
+
+  done
+}
+
+// Gives the open ground a new bed, as silt does. Dikes and the land behind them keep their height.
+pub fn Land.silt_up(edit self, bed: Layer<Bed>) {
+  claim identical(@works, old @works)
+
+  @bed = List.filled_by(cell_count, cell => if @is_open(cell) { bed[cell] } else { @bed[cell] })
+  @sills = reach.sills(heights(@bed, @is_upland, @works.rises))
+}
