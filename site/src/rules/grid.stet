@@ -1,4 +1,5 @@
 // The map is a grid of square cells, each of one acre. They're numbered in rows from the northwest.
+import shading { Vec2, vec2 }
 
 pub const columns = 192
 pub const rows = 108
@@ -48,3 +49,33 @@ pub fn neighbors(cell: Cell) -> [Cell; 4] {
 expect neighbors(200) == [8, 199, 201, 392]
 expect neighbors(191) == [191, 190, 191, 383]
 expect cell_at(192, 0) is none
+
+// ## Places
+// A place is measured in cells from the map's northwest corner.
+
+pub const map_size: Vec2 = vec2(columns, rows)
+
+pub fn center_of(cell: Cell) -> Vec2 { vec2(F32(column_of(cell)) + 0.5, F32(row_of(cell)) + 0.5) }
+
+// The cell that a place is in, or the nearest if it's off the map.
+pub fn cell_under(place: Vec2) -> Cell {
+  place.y.floor().to_int_clamped(0, rows - 1) * columns
+    + place.x.floor().to_int_clamped(0, columns - 1)
+}
+
+// The cells whose centers are within `radius` of a place.
+pub fn cells_near(place: Vec2, radius: F32) -> List<Cell> {
+  (first, last) = (cell_under(place - radius), cell_under(place + radius))
+  var found = List<Cell>()
+  for row in row_of(first)..=row_of(last) {
+    for column in column_of(first)..=column_of(last) {
+      cell = row * columns + column
+      if (center_of(cell) - place).length() <= radius { found.push(cell) }
+    }
+  }
+
+  found
+}
+
+expect cell_under(center_of(777)) == 777 and cell_under(vec2(-5, 900)) == cell_count - columns
+expect cells_near(center_of(0), 1.5) == [0, 1, 192, 193]
