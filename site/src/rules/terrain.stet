@@ -4,7 +4,7 @@ import math { pi }
 import random { Rng }
 import shading { Vec2, direction, exp, mix, noise, smoothstep, vec2 }
 import ./grid { Layer, cell_count, cells_near, center_of, columns }
-import ./land { Land }
+import ./land { Bed, Land }
 
 pub data Island { center: Vec2, radii: Vec2, tilt: F32 }
 
@@ -119,4 +119,12 @@ pub fn Terrain.land(self) -> Land {
     ),
     List.filled_by(cell_count, cell => @inland(center_of(cell)) > 0),
   )
+}
+
+// How high silt can build up in each cell.
+pub fn Terrain.silt_ceilings(self) -> Layer<Bed> {
+  depths = @channels()
+  List.filled_by(cell_count, cell => {
+    (100 + @bumps(center_of(cell), 7) * 14 - depths[cell] * 1.7).to_int_clamped(-1200, 150)
+  })
 }

@@ -1,0 +1,47 @@
+// Salt marsh. Silt settles in sheltered water, and plants creep out over it once it's high enough.
+import random { Rng }
+import ./grid { Cell, Layer, cell_count, neighbors }
+import ./land { Bed, Land }
+import ./shelter
+
+pub const full_growth = 8
+const seeding_growth = 3
+const least_shelter = 32
+const lowest_rooting_bed = 35
+
+pub type Growth = Int where 0 <= it <= full_growth
+
+// `ceilings` says how high the silt can build up. It's low where currents scour a channel.
+pub type Marsh { pub readonly growth: Layer<Growth>, ceilings: Layer<Bed> }
+
+pub fn Marsh.new(take ceilings: Layer<Bed>) -> Marsh {
+  Marsh { growth: List.filled(cell_count, 0), ceilings }
+}
+
+// Marsh that's well grown makes rich soil. Behind a dike it stays as it was when the ring closed.
+pub fn Marsh.is_ripe(self, cell: Cell) -> Bool { @growth[cell] >= full_growth / 2 }
+
+pub fn Marsh.pass_season(edit self, edit land: Land, edit rng: Rng) {
+  calm = shelter.shelter(land)
+  var growth = copy @growth, bed = copy land.bed
+  for cell in 0..cell_count {
+    if not land.is_open(cell) { continue }
+    if calm[cell] < least_shelter {
+      growth[cell] = max(growth[cell] - 1, 0)
+      continue
+    }
+
+    bed[cell] = max(bed[cell], min(bed[cell] + calm[cell] / 14, @ceilings[cell]))
+    if growth[cell] > 0 or (@can_take_root(land, cell) and rng.chance(0.5)) {
+      growth[cell] = min(growth[cell] + 1, full_growth)
+    }
+  }
+
+  @growth = growth
+  land.silt_up(bed)
+}
+
+fn Marsh.can_take_root(self, land: Land, cell: Cell) -> Bool {
+  land.bed[cell] >= lowest_rooting_bed
+    and neighbors(cell).any(other => land.is_barrier(other) or @growth[other] >= seeding_growth)
+}
