@@ -1,0 +1,75 @@
+// A polder is one piece of enclosed land, with its own outlet, ditches and fields.
+import ./drains { Drains }
+import ./grid { Cell, neighbors }
+import ./land { Land }
+import ./names
+import ./outlet { Outlet }
+import ./reach { Level }
+import ./survey { Line, Survey }
+
+// What a polder keeps when its dikes are changed. `flooded_in` is the last year that the sea got
+// in.
+pub data Deed { number: Size, year: Int, survey: Survey, flooded_in: Int? = none }
+
+pub data Polder { deed: Deed, cells: List<Cell>, outlet: Outlet, drains: Drains, rich_acres: Size }
+
+pub fn Deed.name(self) -> Text { names.polder_name(@number) }
+
+// Lays out the ditches and fields. `inflows` says how many fields drain in from older polders, and
+// at which cells.
+pub fn lay_out(
+  land: Land,
+  cells: [Cell],
+  survey: Survey,
+  outlet: Outlet,
+  inflows: Map<Cell, Size>,
+) -> Drains {
+  claim result.courses[0].cell == outlet.cell
+
+  efforts = Map.of(cells, cell => {
+    line = if is_old_creek(land, cell) {
+      Line.main_drain
+    } else {
+      survey.line_through(cell, outlet.cell)
+    }
+
+    (cell, line.effort)
+  })
+
+  var drains = Drains(outlet.cell, efforts)
+  drains.divide(cell => survey.plot_of(cell))
+  for k in 0..drains.courses.size {
+    if inflows.get(drains.courses[k].cell) is some(field_count) { drains.dig(k, field_count) }
+  }
+
+  drains
+}
+
+// A creek that has been diked in is a drain that's dug already. It lies below both of its banks.
+pub fn is_old_creek(land: Land, cell: Cell) -> Bool {
+  max(min(bank(land, cell, 0), bank(land, cell, 3)), min(bank(land, cell, 1), bank(land, cell, 2)))
+    > 20
+}
+
+// How much higher the ground is, two cells away on this side.
+fn bank(land: Land, cell: Cell, side: Int) -> Int {
+  land.bed[neighbors(neighbors(cell)[side])[side]] - land.bed[cell]
+}
+
+// The lowest tide that gets in.
+pub fn Polder.sill(self, land: Land) -> Level { land.sills[@outlet.cell] }
+
+const salted_harvests = 2
+const fresh_years = 12
+
+pub fn Polder.is_salted(self, year: Int) -> Bool {
+  @deed.flooded_in is some(flood) and year < flood + salted_harvests
+}
+
+// The loads of clay that this year's harvest pays for. Land that was ripe marsh is worth four times
+// as much as bare mud, and any land is at its best while it's new.
+pub fn Polder.harvest(self, year: Int) -> Size {
+  if @is_salted(year) { return 0 }
+  worth = @cells.size + 3 * @rich_acres
+  if year < @deed.year + fresh_years { worth / 28 } else { worth / 56 }
+}

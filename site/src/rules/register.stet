@@ -1,0 +1,109 @@
+// The register of polders, which is brought up to date whenever the dikes change.
+import ./grid { Cell, Layer, cell_count, neighbors }
+import ./land { Land }
+import ./marsh { Marsh }
+import ./outlet { lowest_outlet }
+import ./polder { Deed, Polder, lay_out }
+import ./survey { Survey }
+
+// A pocket that's smaller than this is left as rough grass.
+pub const least_acres = 12
+
+// `drowned` has the polders that have been opened to the sea, and not yet won back.
+pub type Register {
+  pub readonly polders: List<Polder> = [],
+  pub readonly drowned: List<Polder> = [],
+  deed_count: Size = 0,
+}
+
+pub fn Register.new() -> Register { Register {} }
+
+pub fn Register.acres(self) -> Int { @polders.sum(polder => polder.cells.size) }
+
+pub fn Register.polder_at(self, cell: Cell) -> read Polder? {
+  @polders.first_where(polder => polder.cells.has(cell))
+}
+
+// A piece of land that hasn't changed keeps its polder. Any other is laid out afresh, and takes
+// over the deed of the polder that it has most in common with.
+pub fn Register.revise(edit self, land: Land, marsh: Marsh, year: Int) {
+  var former = replace(edit @polders, []) + replace(edit @drowned, [])
+  for cells in enclosures(land).sorted_by(piece => -piece.size) {
+    ancestor = take_ancestor(edit former, cells)
+    if ancestor is some(same) and same.cells == cells {
+      @polders.push(same)
+      continue
+    }
+
+    outlet = lowest_outlet(land, cells) else continue
+    deed = ancestor?.deed else @new_deed(cells, year)
+    drains = lay_out(land, cells, deed.survey, outlet, inflows(@polders, former))
+    @polders.push(Polder {
+      deed,
+      cells,
+      outlet,
+      drains,
+      rich_acres: cells.count(cell => marsh.is_ripe(cell)),
+    })
+  }
+
+  @polders.sort_by(polder => polder.deed.number)
+  former.retain(polder => polder.cells.any(cell => land.is_open(cell)))
+  @drowned = former
+}
+
+fn Register.new_deed(edit self, cells: [Cell], year: Int) -> Deed {
+  @deed_count += 1
+  Deed { number: @deed_count - 1, year, survey: Survey(cells) }
+}
+
+// Takes out the polder that shares the most cells with a piece, if that's over a third of its own.
+fn take_ancestor(edit former: List<Polder>, cells: [Cell]) -> Polder? {
+  inside = Set.of(cells)
+  var best: Int? = none, most = 0
+  for k, polder in former {
+    shared = polder.cells.count(cell => inside.has(cell))
+    if shared > most and shared * 3 > polder.cells.size { (best, most) = (k, shared) }
+  }
+
+  former.remove(try best)
+}
+
+// How many fields drain out at each outfall.
+fn inflows(revised: [Polder], former: [Polder]) -> Map<Cell, Size> {
+  var counts = Map<Cell, Size>()
+  for polders in [revised, former] {
+    for polder in polders {
+      counts.get_or_insert(polder.outlet.outfall, 0) += polder.drains.flows[0]
+    }
+  }
+
+  counts
+}
+
+// The connected pieces of enclosed land that are large enough to farm.
+fn enclosures(land: Land) -> List<List<Cell>> {
+  var is_left: Layer<Bool> = List.filled_by(cell_count, cell => land.is_enclosed(cell))
+  var pieces = List<List<Cell>>()
+  for cell in 0..cell_count {
+    if not is_left[cell] { continue }
+    piece = take_piece(edit is_left, cell)
+    if piece.size >= least_acres { pieces.push(piece) }
+  }
+
+  pieces
+}
+
+fn take_piece(edit is_left: Layer<Bool>, first: Cell) -> List<Cell> {
+  var piece: List<Cell> = [first], done = 0
+  is_left[first] = false
+  while piece.get(done) is some(cell) {
+    for next in neighbors(cell) {
+      if replace(edit is_left[next], false) { piece.push(next) }
+    }
+
+    done += 1
+  }
+
+  piece
+}

@@ -1,0 +1,97 @@
+import ./grid { share_a_side }
+import ./helpers { at, build, flats, ring }
+import ./land { Stake }
+
+data Estate { land: Land = flats(), register: Register = Register() }
+
+fn Estate.work(edit self, stakes: [Stake]) {
+  build(edit @land, stakes)
+  @register.revise(@land, Marsh(List.filled(cell_count, 100)), 1600)
+}
+
+fn Estate.listing(self) -> List<Text> {
+  @register.polders.map(polder => "{polder.deed.name()} {polder.cells.size}")
+}
+
+test "a ring becomes a polder, unless it's only a pocket" {
+  var estate = Estate {}
+  estate.work(ring(10, 10, 14, 15) + ring(30, 10, 42, 12))
+  expect estate.listing() == ["Oldland Polder 12"]
+}
+
+test "the outlet is the lowest place along the dike, and not the lowest of all" {
+  var estate = Estate {}, bed: Layer<land.Bed> = List.filled(cell_count, 50)
+  (bed[at(29, 14)], bed[at(15, 11)], bed[at(20, 15)]) = (10, 20, -40)
+  estate.land.silt_up(bed)
+  estate.work(ring(10, 10, 30, 20))
+  expect estate.register.polders[0].outlet
+    == outlet.Outlet { cell: at(29, 14), sluice: at(30, 14), outfall: at(31, 14) }
+}
+
+test "an old polder stays as it was behind a new one, and drains through it" {
+  var estate = Estate {}
+  estate.work(ring(20, 80, 40, 95))
+  first = copy estate.register.polders[0]
+  estate.work(ring(10, 70, 50, 95))
+  [inner, outer] = estate.register.polders else panic("there should be two")
+  expect inner == first and estate.land.has_dike(at(30, 80))
+  expect outer.drains.flows[0] == outer.drains.fields.size + inner.drains.fields.size
+  expect estate.land.is_open(outer.outlet.outfall)
+}
+
+test "when a polder is divided, the larger part keeps its name, as it does when they're joined" {
+  var estate = Estate {}
+  estate.work(ring(10, 10, 30, 21))
+  estate.work(ring(10, 10, 15, 21))
+  expect estate.listing() == ["Oldland Polder 140", "Samphire Polder 40"]
+  estate.work([Stake { cell: at(15, 15), job: :remove }])
+  expect estate.listing() == ["Oldland Polder 181"] and estate.register.drowned.is_empty()
+}
+
+test "a gap in the dike drowns a polder, and mending it wins the polder back" {
+  var estate = Estate {}
+  estate.work(ring(10, 10, 30, 21))
+  estate.work([Stake { cell: at(15, 10), job: :remove }])
+  expect estate.listing().is_empty() and estate.register.drowned.size == 1
+  estate.work(ring(10, 10, 30, 21))
+  expect estate.listing() == ["Oldland Polder 190"] and estate.register.drowned.is_empty()
+}
+
+type Span = Int where 1 <= it <= 20
+type Change = ring(Span, Span, Span, Span) | trench(Span)
+
+fn Change.stakes(self) -> List<Stake> {
+  match self {
+    :ring(left, top, width, height) => ring(left, top, left + width + 3, top + height + 3)
+    :trench(row) => List.filled_by(15, column => Stake { cell: at(column, row), job: :remove })
+  }
+}
+
+// Walks down the ditch from a field, and gives the cell where it ends.
+fn follow_ditch(polder: Polder, mouth: Size) -> Cell {
+  (courses, flows) = (polder.drains.courses, polder.drains.flows)
+  var k = mouth
+  while k > 0 and flows[k] > 0 and share_a_side(courses[k].cell, courses[courses[k].into].cell) {
+    k = courses[k].into
+  }
+
+  courses[k].cell
+}
+
+test "however dikes cross, each acre of a polder is enclosed, and is in one field that drains" (
+  changes: [Change; 4],
+) {
+  var estate = Estate {}
+  for change in changes { estate.work(change.stakes()) }
+
+  var farmed = Set<Cell>()
+  for polder in estate.register.polders {
+    expect polder.drains.fields.flat_map(field => field.cells).sorted() == polder.cells.sorted()
+    expect polder.drains.fields.all(
+      field => follow_ditch(polder, field.mouth) == polder.outlet.cell
+    )
+    expect estate.land.has_dike(polder.outlet.sluice)
+      and share_a_side(polder.outlet.cell, polder.outlet.sluice)
+    for cell in polder.cells { expect estate.land.is_enclosed(cell) and farmed.add(cell) }
+  }
+}
