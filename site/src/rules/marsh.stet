@@ -23,22 +23,22 @@ pub fn Marsh.is_ripe(self, cell: Cell) -> Bool { @growth[cell] >= full_growth / 
 
 pub fn Marsh.pass_season(edit self, edit land: Land, edit rng: Rng) {
   calm = shelter.shelter(land)
-  var growth = copy @growth, bed = copy land.bed
-  for cell in 0..cell_count {
-    if not land.is_open(cell) { continue }
-    if calm[cell] < least_shelter {
-      growth[cell] = max(growth[cell] - 1, 0)
-      continue
-    }
+  @growth = List.filled_by(cell_count, cell => @next_growth(land, cell, calm[cell], edit rng))
+  land.silt_up(
+    List.filled_by(cell_count, cell => silted(land.bed[cell], calm[cell], @ceilings[cell]))
+  )
+}
 
-    bed[cell] = max(bed[cell], min(bed[cell] + calm[cell] / 14, @ceilings[cell]))
-    if growth[cell] > 0 or (@can_take_root(land, cell) and rng.chance(0.5)) {
-      growth[cell] = min(growth[cell] + 1, full_growth)
-    }
-  }
+fn silted(bed: Bed, calm: Int, ceiling: Bed) -> Bed {
+  if calm < least_shelter { bed } else { max(bed, min(bed + calm / 14, ceiling)) }
+}
 
-  @growth = growth
-  land.silt_up(bed)
+fn Marsh.next_growth(self, land: Land, cell: Cell, calm: Int, edit rng: Rng) -> Growth {
+  growth = @growth[cell]
+  if not land.is_open(cell) { return growth }
+  if calm < least_shelter { return max(growth - 1, 0) }
+  is_rooted = growth > 0 or (@can_take_root(land, cell) and rng.chance(0.5))
+  if is_rooted { min(growth + 1, full_growth) } else { 0 }
 }
 
 fn Marsh.can_take_root(self, land: Land, cell: Cell) -> Bool {
