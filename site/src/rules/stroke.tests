@@ -1,0 +1,47 @@
+import math { tau }
+import shading { direction, vec2 }
+import ./helpers { at, build, flats, ring }
+
+fn draw(edit land: Land, path: [Vec2], job: Job = :build(:summer)) {
+  build(edit land, posts_for(land, path, job).map(post => post.stake))
+}
+
+type Radius = Int where 6 <= it <= 30
+
+test "a loop of any shape is watertight" (radii: [Radius; 7]) {
+  var land = flats()
+  draw(
+    edit land,
+    List.filled_by(8, k => vec2(50.3, 40.6) + direction(F32(k) * tau / 7) * F32(radii[k % 7])),
+  )
+  expect land.is_enclosed(at(50, 40))
+}
+
+test "ends that stop just short of the shore are carried to it, and others aren't" {
+  end: F32 = each(88.0, 85.0)
+  var land = flats()
+  draw(edit land, [vec2(20, 88), vec2(30, 70), vec2(40, end)])
+  expect land.is_enclosed(at(30, 85)) == (end == 88)
+}
+
+test "a shaky stroke along a dike raises it, and builds no second dike beside it" {
+  var land = flats()
+  build(edit land, ring(10, 10, 40, 30))
+  draw(edit land, [vec2(15, 9.5), vec2(25, 11.6), vec2(35, 9.8)], job: :build(:winter))
+  expect land.grade(at(25, 10)) == :winter and land.grade(at(25, 30)) == :summer
+  expect land.works.rises.count(rise => rise > 0) == 100
+}
+
+test "a stroke across a narrow gap fills it" {
+  var land = flats()
+  build(edit land, ring(10, 10, 40, 30) + [Stake { cell: at(25, 10), job: :remove }])
+  draw(edit land, [vec2(23.5, 10.5), vec2(27.5, 10.5)])
+  expect land.is_enclosed(at(25, 20))
+}
+
+test "digging away a dike returns its clay" {
+  var land = flats(loads: 700)
+  build(edit land, ring(10, 10, 40, 30))
+  draw(edit land, [vec2(25.5, 10.5)], job: :remove)
+  expect land.works.stock == 21 and not land.is_enclosed(at(25, 20))
+}
