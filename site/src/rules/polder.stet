@@ -63,7 +63,7 @@ const salted_harvests = 2
 const fresh_years = 12
 
 pub fn Polder.is_salted(self, year: Int) -> Bool {
-  @deed.flooded_in is some(flood) and year < flood + salted_harvests
+  @deed.flooded_in is some(flood) and year <= flood + salted_harvests
 }
 
 // The loads of clay that this year's harvest pays for. Land that was ripe marsh is worth four times

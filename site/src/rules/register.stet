@@ -1,6 +1,6 @@
 // The register of polders, which is brought up to date whenever the dikes change.
 import ./grid { Cell, Layer, cell_count, neighbors }
-import ./land { Land }
+import ./land { Land, Tide }
 import ./marsh { Marsh }
 import ./outlet { lowest_outlet }
 import ./polder { Deed, Polder, lay_out }
@@ -50,6 +50,13 @@ pub fn Register.revise(edit self, land: Land, marsh: Marsh, year: Int) {
   @polders.sort_by(polder => polder.deed.number)
   former.retain(polder => polder.cells.any(cell => land.is_open(cell)))
   @drowned = former
+}
+
+// Notes which polders this tide has got into.
+pub fn Register.salt(edit self, land: Land, tide: Tide, year: Int) {
+  for edit polder in @polders {
+    if land.is_flooded(polder.outlet.cell, tide) { polder.deed.flooded_in = year }
+  }
 }
 
 fn Register.new_deed(edit self, cells: [Cell], year: Int) -> Deed {

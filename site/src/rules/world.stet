@@ -1,0 +1,146 @@
+// The whole coast, as it moves on tick by tick.
+import random { Rng }
+import shading { Vec2 }
+import ./advance
+import ./grid { Layer, cell_count, center_of }
+import ./land { Grade, Land, Stake }
+import ./marsh { Marsh }
+import ./register { Register }
+import ./stroke { Post, posts_for }
+import ./terrain { Terrain }
+import ./weather { Weather }
+
+pub const ticks_per_second = 30
+const ticks_per_season = weather.ticks_per_year / 4
+
+// The dike gang does a few stakes every few ticks.
+const ticks_per_shift = 3
+const stakes_per_shift = 2
+
+pub const starting_stock = 900
+
+// The village digs this much each year whatever happens, so the player is never stuck.
+pub const village_loads = 50
+
+// Something that the player should be told of.
+pub type News =
+  | won(name: Text, acres: Size)
+  | lost(name: Text)
+  | storm(height: Int, flooded: List<Text>)
+
+// `posts` says where in each cell its dike stands, and `stakes` is the work that's waiting.
+// `revision` goes up whenever the map needs drawing afresh.
+pub type World {
+  pub readonly terrain: Terrain,
+  pub readonly land: Land,
+  pub readonly marsh: Marsh,
+  pub readonly weather: Weather,
+  pub readonly register: Register = Register(),
+  pub readonly posts: Layer<Vec2>,
+  pub readonly stakes: List<Stake> = [],
+  pub readonly revision: Int = 0,
+  news: List<News> = [],
+  rng: Rng,
+}
+
+// A coast where two generations have been at work already, so there's an example to follow.
+pub fn World.new(seed: Int) -> World {
+  terrain = Terrain(seed)
+  var world = World {
+    land: terrain.land(),
+    marsh: Marsh(terrain.silt_ceilings()),
+    terrain,
+    weather: Weather(seed),
+    posts: List.filled_by(cell_count, cell => center_of(cell)),
+    rng: random.stream(seed, 3),
+  }
+
+  world.inherit_polder(1548, :winter)
+  world.inherit_polder(1591, :summer)
+  for _ in 0..14 { world.pass_season() }
+  world.land.dig(starting_stock)
+  world
+}
+
+fn World.inherit_polder(edit self, year: Int, grade: Grade) {
+  for _ in 0..32 { @pass_season() }
+  line = advance.best_line(@land, @marsh, west: 68, east: 124) else return
+  @order(posts_for(@land, line, :build(grade)))
+  @land.dig(@clay_wanted())
+  _ = @land.carry_out(replace(edit @stakes, []))
+  @register.revise(@land, @marsh, year)
+}
+
+// ## What the player does
+
+// Stakes out some work. A new stake takes the place of any that's waiting in the same cell.
+pub fn World.order(edit self, posts: [Post]) {
+  cells = Set.of(posts.map(post => post.stake.cell))
+  @stakes.retain(stake => not cells.has(stake.cell))
+  for post in posts {
+    if not @land.has_dike(post.stake.cell) { @posts[post.stake.cell] = post.place }
+    @stakes.push(post.stake)
+  }
+
+  // Digging away comes first, since the building may be waiting for that very clay.
+  @stakes.sort_by(stake => stake.job != :remove)
+}
+
+pub fn World.pull_up_stakes(edit self) { @stakes.clear() }
+
+pub fn World.call_storm(edit self) { @weather.call_storm() }
+
+pub fn World.take_news(edit self) -> List<News> { replace(edit @news, []) }
+
+// The clay that the waiting work will take.
+pub fn World.clay_wanted(self) -> Int { @stakes.sum(stake => @land.cost(stake)) }
+
+pub fn World.harvest(self) -> Size {
+  village_loads + @register.polders.sum(polder => polder.harvest(@weather.year()))
+}
+
+// ## Time
+
+pub fn World.step(edit self) {
+  @weather.advance()
+  time = @weather.time_of_year()
+  if time % ticks_per_shift == 0 { @work() }
+  if time % ticks_per_season == 1 { @pass_season() }
+  if time == weather.harvest_time { @land.dig(@harvest()) }
+  if @weather.gale() > 0 { @register.salt(@land, @weather.tide(), @weather.year()) }
+  if time == weather.high_water_time and @weather.gale() > 0 { @report_storm() }
+}
+
+fn World.pass_season(edit self) {
+  @marsh.pass_season(edit @land, edit @rng)
+  @revision += 1
+}
+
+fn World.work(edit self) {
+  done = @land.carry_out(@stakes[..min(stakes_per_shift, @stakes.size)])
+  if done == 0 { return }
+  @stakes.remove_range(0, done)
+  @revise_register()
+}
+
+fn World.revise_register(edit self) {
+  before = @register.polders.map(polder => polder.deed.number)
+  @register.revise(@land, @marsh, @weather.year())
+  for polder in @register.polders {
+    if not before.has(polder.deed.number) {
+      @news.push(:won(polder.deed.name(), polder.cells.size))
+    }
+  }
+
+  for polder in @register.drowned {
+    if before.has(polder.deed.number) { @news.push(:lost(polder.deed.name())) }
+  }
+
+  @revision += 1
+}
+
+fn World.report_storm(edit self) {
+  deeds = @register.polders.map(polder => polder.deed)
+  flooded = deeds.filter(deed => deed.flooded_in == @weather.year()).map(deed => deed.name())
+  @news.push(:storm(@weather.tide(), flooded))
+}
