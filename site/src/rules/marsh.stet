@@ -30,7 +30,7 @@ pub fn Marsh.pass_season(edit self, edit land: Land, edit rng: Rng) {
 }
 
 fn silted(bed: Bed, calm: Int, ceiling: Bed) -> Bed {
-  if calm < least_shelter { bed } else { max(bed, min(bed + calm / 14, ceiling)) }
+  max(bed, min(bed + (calm - 18) / 10, ceiling))
 }
 
 fn Marsh.next_growth(self, land: Land, cell: Cell, calm: Int, edit rng: Rng) -> Growth {

@@ -1,5 +1,3 @@
-import shading { vec2 }
-
 fn World.run(edit self, years: Int) {
   for _ in 0..years * weather.ticks_per_year { @step() }
 }

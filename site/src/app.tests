@@ -1,0 +1,45 @@
+import shading { Vec2 }
+import test_tabs { open_tab, wait }
+import ./looking { look, open_chart, percent }
+import ./rules/grid { Cell, cell_count, center_of }
+import ./rules/world { World }
+
+with test_tabs
+
+// The page begins with World(1), so a test makes its own to learn where things ought to be.
+fn places_where(is_wanted: fn(Cell) -> Bool) -> List<Vec2> {
+  var places = List<Vec2>()
+  for cell in 0..cell_count {
+    if not grid.is_on_edge(cell) and grid.neighbors(cell).all(is_wanted) {
+      places.push(center_of(cell))
+    }
+  }
+
+  places
+}
+
+test "the tide uncovers the flats and covers them again, but not the high marsh or the upland" {
+  set_time_limit(2m)
+  (tab, coast) = (open_chart(), World(1))
+  land = coast.land
+  deeps = places_where(cell => land.sills[cell] < -150)
+  flats = places_where(cell => -60 < land.sills[cell] < 20)
+  marsh =
+    places_where(cell => land.is_open(cell) and coast.marsh.is_ripe(cell) and land.bed[cell] > 85)
+  wait(5s)
+  look(tab)
+  expect percent(tab, deeps, tint => tint.is_water()) >= 85
+  expect percent(tab, flats, tint => tint.is_sand()) >= 85
+
+  wait(10s)
+  look(tab)
+  expect percent(tab, flats, tint => tint.is_water()) >= 85
+  expect percent(tab, marsh, tint => tint.is_green()) >= 70
+  expect percent(tab, places_where(cell => land.is_upland[cell]), tint => tint.is_water()) == 0
+}
+
+test "a browser that has no GPU is told so" {
+  tab = open_tab("/")
+  wait(1s)
+  expect tab.is_visible("This page needs WebGPU.")
+}

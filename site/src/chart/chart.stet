@@ -1,0 +1,54 @@
+// Draws the world as a hand-colored sea chart.
+import browser
+import graphics
+import shading { Camera2d }
+import ../rules/grid { Layer, cell_count, center_of }
+import ../rules/world { World }
+import ./ground { Patch }
+import ./pen { Pen, on_paper, paper }
+import ./sea { Slopes, Water }
+import ./upland
+
+// What's kept from frame to frame. It can all be made again from the world.
+pub type Chart {
+  inland: Layer<F32>,
+  patches: graphics.Grid<Patch>,
+  revision: Int,
+  seconds: F32 = 0,
+}
+
+pub fn Chart.new(world: World) -> Chart {
+  inland: Layer<F32> = List.filled_by(cell_count, cell => world.terrain.inland(center_of(cell)))
+  Chart { patches: ground.upload(world, inland), inland, revision: world.revision }
+}
+
+pub fn Chart.follow(edit self, world: World, seconds: F32) {
+  @seconds += seconds
+  if @revision == world.revision { return }
+  @revision = world.revision
+  @patches = ground.upload(world, @inland)
+}
+
+pub fn Chart.draw(self, canvas: HTMLCanvasElement, camera: Camera2d, world: World) {
+  frame = graphics.Frame.new(canvas)
+  pen = Pen { pixel: camera.size.y / F32(frame.height) }
+  water = Water { level: F32(world.weather.tide()), gale: world.weather.gale(), seconds: @seconds }
+  frame.render_to_screen(paper, (edit pass) => {
+    pass.camera = camera
+    @draw_ground(edit pass, pen, water)
+  })
+}
+
+fn Chart.draw_ground(self, edit pass: graphics.RenderPass, pen: Pen, water: Water) {
+  pass.fill(pixel => {
+    place = pixel.position_2d()
+    patch = ground.sample(@patches, place)
+    slopes = Slopes {
+      bed: max(pixel.derivative(_ => patch.soil.bed).length() / pen.pixel, 0.3),
+      sill: max(pixel.derivative(_ => patch.soil.sill).length() / pen.pixel, 0.3),
+    }
+
+    lowland = water.over(sea.flats(pen, place, patch.soil), pen, place, patch.soil, slopes)
+    on_paper(upland.over(lowland, pen, place, patch.inland), place)
+  })
+}

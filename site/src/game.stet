@@ -1,0 +1,13 @@
+// The game that's being played, and its clock.
+import ./rules/world { World, ticks_per_second }
+
+pub var coast = World(1)
+var unspent_ticks = 0.0
+
+pub fn pass_time(seconds: F64) {
+  @unspent_ticks += seconds * ticks_per_second
+  while @unspent_ticks >= 1.0 {
+    @coast.step()
+    @unspent_ticks -= 1.0
+  }
+}

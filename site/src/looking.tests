@@ -1,0 +1,45 @@
+// Helpers for tests that look at the page.
+import shading { Vec2 }
+import test_tabs { BrowserTab, css, open_blank_tab, wait }
+
+pub const cell_pixels = 5.0
+pub const frame_time = 200ms
+
+// The GPU is drawn in software, so it only draws when a test asks to look.
+pub fn open_chart() -> BrowserTab {
+  tab = open_blank_tab()
+  tab.add_gpu()
+  tab.resize(960, 540)
+  tab.set_frame_rate(5)
+  tab.set_gpu_drawing(false)
+  tab.visit("/")
+  tab
+}
+
+pub fn look(tab: BrowserTab) {
+  tab.set_gpu_drawing(true)
+  wait(frame_time)
+  tab.set_gpu_drawing(false)
+}
+
+pub data Tint { r: Int, g: Int, b: Int }
+
+pub fn tint_at(tab: BrowserTab, place: Vec2) -> Tint {
+  color = tab.color_at(css("canvas"), F64(place.x) * cell_pixels, F64(place.y) * cell_pixels)
+  Tint { r: color.r, g: color.g, b: color.b }
+}
+
+pub fn Tint.is_water(self) -> Bool { @b > @r and @g > @r }
+
+pub fn Tint.is_sand(self) -> Bool { @r > @g > @b > 140 }
+
+pub fn Tint.is_green(self) -> Bool { @g > @r > @b }
+
+// The share of some places that look a certain way, in percent. Ink is scattered over everything,
+// so a single pixel says little.
+pub fn percent(tab: BrowserTab, places: [Vec2], looks_right: fn(Tint) -> Bool) -> Int {
+  expect places.size > 0
+  count = min(places.size, 20)
+  List.filled_by(count, k => tint_at(tab, places[k * places.size / count])).count(looks_right) * 100
+    / count
+}

@@ -1,0 +1,37 @@
+// The part of the map that the window shows. The map always covers the window.
+import shading { Camera2d, Vec2, vec2 }
+import extra/gestures { Placement }
+import ./rules/grid { columns, rows }
+
+// Sizes are in CSS pixels, and the placement's scale is the size of a cell.
+pub type Viewport { pub readonly width: F64, pub readonly height: F64, placement: Placement }
+
+// Begins zoomed out, on the middle of the mainland's shore.
+pub fn Viewport.new(width: F64, height: F64) -> Viewport {
+  var viewport = Viewport {
+    width: max(width, 1.0),
+    height: max(height, 1.0),
+    placement: Placement {},
+  }
+
+  scale = viewport.least_scale()
+  viewport.placement = Placement {
+    x: (width - columns * scale) / 2.0,
+    y: height - rows * scale,
+    scale,
+  }
+
+  viewport
+}
+
+fn Viewport.least_scale(self) -> F64 { max(@width / columns, @height / rows) }
+
+pub fn Viewport.place_at(self, x: F64, y: F64) -> Vec2 {
+  (across, down) = @placement.point_under(x, y)
+  vec2(F32(across), F32(down))
+}
+
+pub fn Viewport.camera(self) -> Camera2d {
+  top_left = @place_at(0.0, 0.0)
+  Camera2d { top_left, size: @place_at(@width, @height) - top_left }
+}
