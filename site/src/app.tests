@@ -1,7 +1,8 @@
-import shading { Vec2 }
+import shading { Vec2, vec2 }
 import test_tabs { open_tab, wait }
 import ./looking { look, open_chart, percent }
 import ./rules/grid { Cell, cell_count, center_of }
+import ./rules/land { Grade }
 import ./rules/world { World }
 
 with test_tabs
@@ -42,4 +43,25 @@ test "a browser that has no GPU is told so" {
   tab = open_tab("/")
   wait(1s)
   expect tab.is_visible("This page needs WebGPU.")
+}
+
+// Places on the northern slope of the dikes of one grade.
+fn slopes_of(coast: World, grade: Grade) -> List<Vec2> {
+  var places = List<Vec2>()
+  for cell in 1..cell_count - 1 {
+    if [cell - 1, cell, cell + 1].all(part => coast.land.grade(part) == grade) {
+      places.push(coast.posts[cell] - vec2(0, 0.38))
+    }
+  }
+
+  places
+}
+
+test "each dike is drawn where it stands, in the color of its grade" {
+  set_time_limit(2m)
+  (tab, coast) = (open_chart(), World(1))
+  wait(1s)
+  look(tab)
+  expect percent(tab, slopes_of(coast, :summer), tint => tint.is_ochre()) >= 80
+  expect percent(tab, slopes_of(coast, :winter), tint => tint.is_red()) >= 80
 }

@@ -35,6 +35,10 @@ pub fn Tint.is_sand(self) -> Bool { @r > @g > @b > 140 }
 
 pub fn Tint.is_green(self) -> Bool { @g > @r > @b }
 
+pub fn Tint.is_ochre(self) -> Bool { 0 < @r - @g < 50 and @g - @b > 65 }
+
+pub fn Tint.is_red(self) -> Bool { @r - @g > 55 }
+
 // The share of some places that look a certain way, in percent. Ink is scattered over everything,
 // so a single pixel says little.
 pub fn percent(tab: BrowserTab, places: [Vec2], looks_right: fn(Tint) -> Bool) -> Int {

@@ -1,32 +1,38 @@
 // Draws the world as a hand-colored sea chart.
 import browser
+import gpu
 import graphics
 import shading { Camera2d }
 import ../rules/grid { Layer, cell_count, center_of }
 import ../rules/world { World }
+import ./dikes
 import ./ground { Patch }
 import ./pen { Pen, on_paper, paper }
 import ./sea { Slopes, Water }
 import ./upland
 
 // What's kept from frame to frame. It can all be made again from the world.
-pub type Chart {
-  inland: Layer<F32>,
-  patches: graphics.Grid<Patch>,
-  revision: Int,
-  seconds: F32 = 0,
-}
+pub type Chart { inland: Layer<F32>, plate: Plate, seconds: F32 = 0 }
+
+// The parts that change only when the world's revision does.
+data Plate { revision: Int, patches: graphics.Grid<Patch>, banks: gpu.Buffer<dikes.Bank> }
 
 pub fn Chart.new(world: World) -> Chart {
   inland: Layer<F32> = List.filled_by(cell_count, cell => world.terrain.inland(center_of(cell)))
-  Chart { patches: ground.upload(world, inland), inland, revision: world.revision }
+  Chart { plate: engrave(world, inland), inland }
+}
+
+fn engrave(world: World, inland: Layer<F32>) -> Plate {
+  Plate {
+    revision: world.revision,
+    patches: ground.upload(world, inland),
+    banks: gpu.Buffer.of(dikes.banks(world)),
+  }
 }
 
 pub fn Chart.follow(edit self, world: World, seconds: F32) {
   @seconds += seconds
-  if @revision == world.revision { return }
-  @revision = world.revision
-  @patches = ground.upload(world, @inland)
+  if @plate.revision != world.revision { @plate = engrave(world, @inland) }
 }
 
 pub fn Chart.draw(self, canvas: HTMLCanvasElement, camera: Camera2d, world: World) {
@@ -36,13 +42,14 @@ pub fn Chart.draw(self, canvas: HTMLCanvasElement, camera: Camera2d, world: Worl
   frame.render_to_screen(paper, (edit pass) => {
     pass.camera = camera
     @draw_ground(edit pass, pen, water)
+    dikes.draw(edit pass, pen, @plate.banks)
   })
 }
 
 fn Chart.draw_ground(self, edit pass: graphics.RenderPass, pen: Pen, water: Water) {
   pass.fill(pixel => {
     place = pixel.position_2d()
-    patch = ground.sample(@patches, place)
+    patch = ground.sample(@plate.patches, place)
     slopes = Slopes {
       bed: max(pixel.derivative(_ => patch.soil.bed).length() / pen.pixel, 0.3),
       sill: max(pixel.derivative(_ => patch.soil.sill).length() / pen.pixel, 0.3),
