@@ -3,6 +3,7 @@ import test_tabs { open_tab, wait }
 import ./looking { look, open_chart, percent }
 import ./rules/grid { Cell, cell_count, center_of }
 import ./rules/land { Grade }
+import ./rules/polder { Polder, is_old_creek }
 import ./rules/world { World }
 
 with test_tabs
@@ -64,4 +65,35 @@ test "each dike is drawn where it stands, in the color of its grade" {
   look(tab)
   expect percent(tab, slopes_of(coast, :summer), tint => tint.is_ochre()) >= 80
   expect percent(tab, slopes_of(coast, :winter), tint => tint.is_red()) >= 80
+}
+
+// Places on a polder's cross ditches, where several fields drain through.
+fn wide_ditches(coast: World, polder: Polder) -> List<Vec2> {
+  var places = List<Vec2>()
+  for k, course in polder.drains.courses {
+    is_clear = not is_old_creek(coast.land, course.cell)
+      and grid.neighbors(course.cell).all(cell => coast.land.is_enclosed(cell))
+    if is_clear and polder.drains.flows[k] > 16 {
+      places.push(polder.deed.survey.ruled_place(course.cell))
+    }
+  }
+
+  places
+}
+
+test "a polder fills with ditches and with fields of several crops" {
+  set_time_limit(2m)
+  (tab, coast) = (open_chart(), World(1))
+  ditches = wide_ditches(coast, coast.register.polders[0])
+  inside = places_where(cell => coast.land.is_enclosed(cell))
+  wait(600ms)
+  look(tab)
+  expect percent(tab, ditches, tint => tint.is_water()) < 30
+  expect percent(tab, inside, tint => tint.is_ochre()) == 0
+
+  wait(6s)
+  look(tab)
+  expect percent(tab, ditches, tint => tint.is_water()) >= 90
+  expect percent(tab, inside, tint => tint.is_ochre()) >= 10
+  expect percent(tab, inside, tint => tint.is_green()) >= 20
 }

@@ -4,18 +4,32 @@ import gpu
 import graphics
 import shading { Camera2d }
 import ../rules/grid { Layer, cell_count, center_of }
+import ../rules/polder { Polder }
 import ../rules/world { World }
 import ./dikes
+import ./ditches
+import ./fields { Farmland }
 import ./ground { Patch }
 import ./pen { Pen, on_paper, paper }
 import ./sea { Slopes, Water }
 import ./upland
 
-// What's kept from frame to frame. It can all be made again from the world.
-pub type Chart { inland: Layer<F32>, plate: Plate, seconds: F32 = 0 }
+// What's kept from frame to frame. It can all be made again from the world. `first_seen` has
+// the time at which each polder appeared, by the number of its deed.
+pub type Chart {
+  inland: Layer<F32>,
+  plate: Plate,
+  first_seen: Map<Size, F32> = Map(),
+  seconds: F32 = 0,
+}
 
 // The parts that change only when the world's revision does.
-data Plate { revision: Int, patches: graphics.Grid<Patch>, banks: gpu.Buffer<dikes.Bank> }
+data Plate {
+  revision: Int,
+  patches: graphics.Grid<Patch>,
+  banks: gpu.Buffer<dikes.Bank>,
+  ditches: gpu.Buffer<ditches.Ditch>,
+}
 
 pub fn Chart.new(world: World) -> Chart {
   inland: Layer<F32> = List.filled_by(cell_count, cell => world.terrain.inland(center_of(cell)))
@@ -27,26 +41,43 @@ fn engrave(world: World, inland: Layer<F32>) -> Plate {
     revision: world.revision,
     patches: ground.upload(world, inland),
     banks: gpu.Buffer.of(dikes.banks(world)),
+    ditches: gpu.Buffer.of(ditches.all(world)),
   }
 }
 
 pub fn Chart.follow(edit self, world: World, seconds: F32) {
   @seconds += seconds
   if @plate.revision != world.revision { @plate = engrave(world, @inland) }
+  @first_seen =
+    Map.of(world.register.polders, polder => (polder.deed.number, @seconds - @age_of(polder)))
+}
+
+fn Chart.age_of(self, polder: Polder) -> F32 {
+  @seconds - (@first_seen.get(polder.deed.number) else @seconds)
 }
 
 pub fn Chart.draw(self, canvas: HTMLCanvasElement, camera: Camera2d, world: World) {
   frame = graphics.Frame.new(canvas)
   pen = Pen { pixel: camera.size.y / F32(frame.height) }
   water = Water { level: F32(world.weather.tide()), gale: world.weather.gale(), seconds: @seconds }
+  farmlands = gpu.Buffer.of(
+    world.register.polders.map(polder => Farmland(polder, @age_of(polder), world.weather))
+  )
   frame.render_to_screen(paper, (edit pass) => {
     pass.camera = camera
-    @draw_ground(edit pass, pen, water)
+    @draw_ground(edit pass, pen, water, farmlands)
+    ditches.draw(edit pass, pen, @plate.ditches, farmlands)
     dikes.draw(edit pass, pen, @plate.banks)
   })
 }
 
-fn Chart.draw_ground(self, edit pass: graphics.RenderPass, pen: Pen, water: Water) {
+fn Chart.draw_ground(
+  self,
+  edit pass: graphics.RenderPass,
+  pen: Pen,
+  water: Water,
+  farmlands: gpu.Buffer<Farmland>,
+) {
   pass.fill(pixel => {
     place = pixel.position_2d()
     patch = ground.sample(@plate.patches, place)
@@ -55,7 +86,14 @@ fn Chart.draw_ground(self, edit pass: graphics.RenderPass, pen: Pen, water: Wate
       sill: max(pixel.derivative(_ => patch.soil.sill).length() / pen.pixel, 0.3),
     }
 
-    lowland = water.over(sea.flats(pen, place, patch.soil), pen, place, patch.soil, slopes)
+    var dry = sea.flats(pen, place, patch.soil)
+    if farmlands.items().get(patch.zone) is some(farmland) {
+      dry = farmland.color(pen, place, patch.soil, dry)
+    } else if patch.zone != ground.open_zone {
+      dry = fields.pasture
+    }
+
+    lowland = water.over(dry, pen, place, patch.soil, slopes)
     on_paper(upland.over(lowland, pen, place, patch.inland), place)
   })
 }

@@ -3,7 +3,7 @@
 import gpu
 import graphics { RenderPass }
 import shading { Quad, Rgb, Rgba, Vec2, abs, srgb, vec2 }
-import ../rules/grid { Cell, cell_count, cells_near, center_of, neighbors }
+import ../rules/grid { Cell, cell_count, cells_near, center_of, share_a_side }
 import ../rules/land { Grade, Land }
 import ../rules/world { World }
 import ./pen { Pen, distance_to_segment, ink, paper }
@@ -13,7 +13,7 @@ pub data Bank { from: Vec2, to: Vec2, radius: F32, color: Rgb }
 
 pub table color_of(grade: Grade) -> Rgb {
   :summer   => srgb(0xd9b44a)
-  :winter   => srgb(0xc4603c)
+  :winter   => srgb(0xc06a48)
   :sea_wall => srgb(0x6c6480)
 }
 
@@ -45,14 +45,15 @@ pub fn banks(world: World) -> List<Bank> {
   found
 }
 
-// The barriers that touch a cell. A corner is left out if a side already leads round to it.
+// The dikes that touch a cell, and one cell of upland if any does. A corner is left out if a side
+// already leads round to it.
 fn joined_to(land: Land, cell: Cell) -> List<Cell> {
-  sides = neighbors(cell).filter(side => side != cell and land.is_barrier(side))
-  cells_near(center_of(cell), 1.5).filter(other => {
-    other != cell
-      and land.is_barrier(other)
-      and not sides.any(side => grid.share_a_side(side, other))
-  })
+  around = cells_near(center_of(cell), 1.5).filter(other => other != cell)
+  sides = around.filter(other => share_a_side(cell, other) and land.has_dike(other))
+  touching = around.filter(other => not sides.any(side => share_a_side(side, other)))
+  var joined = touching.filter(other => land.has_dike(other))
+  if touching.first_where(other => land.is_upland[other]) is some(shore) { joined.push(shore) }
+  joined
 }
 
 // The banks overlap, so all their outlines go down first, then all their slopes, and then the

@@ -4,7 +4,7 @@ import shading { Vec2, abs, direction, floor, round, vec2 }
 import ./grid { Cell, center_of }
 
 // A strip's width and length, in cells.
-pub const plot_size: Vec2 = vec2(1.75, 7)
+pub const plot_size: Vec2 = vec2(1.5, 6)
 
 // `along` is the direction of the cross ditches.
 pub data Survey { origin: Vec2, along: Vec2 }
@@ -41,17 +41,23 @@ pub table Line | effort: Int {
   main_drain   | 2
   cross_ditch  | 4
   furrow       | 18
-  unruled      | 40
 }
 
-// The most important line that passes through a cell.
+// The most important line that passes through a cell. Strips are so narrow that a furrow is always
+// near.
 pub fn Survey.line_through(self, cell: Cell, outlet: Cell) -> Line {
   here = @in_plots(center_of(cell))
   off_line = (here - here.map(round)).abs() * plot_size
   is_level_with_outlet = round(here.x) == round(@in_plots(center_of(outlet)).x)
   if off_line.x <= @half_cell() and is_level_with_outlet { return :main_drain }
-  if off_line.y <= @half_cell() { return :cross_ditch }
-  if off_line.x <= @half_cell() { :furrow } else { :unruled }
+  if off_line.y <= @half_cell() { :cross_ditch } else { :furrow }
+}
+
+// Where a cell's ditch lies: on the nearest furrow, and on a cross ditch too if one passes through.
+pub fn Survey.ruled_place(self, cell: Cell) -> Vec2 {
+  here = @in_plots(center_of(cell))
+  is_on_cross_ditch = abs(here.y - round(here.y)) * plot_size.y <= @half_cell()
+  @place_of(vec2(round(here.x), if is_on_cross_ditch { round(here.y) } else { here.y }))
 }
 
 // A line passes through a cell if it comes this near to its center.

@@ -8,9 +8,7 @@ test "cross ditches run along a polder's length" {
 
 test "the main drain is the furrow that's level with the outlet" {
   survey = Survey { origin: vec2(10.5, 10.5), along: vec2(1, 0) }
-  lines = [at(17, 13), at(10, 13), at(11, 13), at(11, 17)].map(
-    cell => survey.line_through(cell, at(17, 2))
-  )
-  expect lines == [:main_drain, :furrow, :unruled, :cross_ditch]
+  lines = [at(16, 13), at(10, 13), at(11, 16)].map(cell => survey.line_through(cell, at(16, 2)))
+  expect lines == [:main_drain, :furrow, :cross_ditch]
   expect survey.plot_of(at(9, 18)) == (-1, 1)
 }

@@ -1,0 +1,84 @@
+// The ditches, which widen as more fields drain into them.
+import gpu
+import graphics { RenderPass }
+import shading { Quad, Rgb, Rgba, Vec2, sqrt, srgb }
+import ../rules/grid { center_of }
+import ../rules/land { Land }
+import ../rules/polder { Polder, is_old_creek }
+import ../rules/world { World }
+import ./fields { Farmland }
+import ./pen { Pen, distance_to_segment }
+
+const bank_ink = srgb(0x2c5563)
+const water = srgb(0x7fb9cc)
+
+// A new polder's ditches take this many seconds to spread from its outlet.
+const digging_seconds: F32 = 2.6
+
+// It's drawn once the polder at position `polder` in the register is `dug_at` seconds old.
+pub data Ditch { from: Vec2, to: Vec2, width: F32, polder: i32, dug_at: F32 }
+
+pub fn all(world: World) -> List<Ditch> {
+  var found = List<Ditch>()
+  for k, polder in world.register.polders { found.extend(in_polder(world.land, polder, i32(k))) }
+  found
+}
+
+fn in_polder(land: Land, polder: Polder, position: i32) -> List<Ditch> {
+  places = course_places(land, polder)
+  var found = List<Ditch>()
+  for k, course in polder.drains.courses {
+    flow = polder.drains.flows[k]
+    if flow == 0 { continue }
+    found.push(Ditch {
+      from: places[k],
+      to: if k == 0 { center_of(polder.outlet.outfall) } else { places[course.into] },
+      width: min(0.07 + 0.085 * sqrt(F32(flow)), 0.8),
+      polder: position,
+      dug_at: 0.3 + digging_seconds * sqrt(F32(k) / F32(places.size)),
+    })
+  }
+
+  found
+}
+
+// A dug ditch keeps to the surveyor's lines. An old creek winds, and is pulled toward the course
+// below it to round off the grid's corners.
+fn course_places(land: Land, polder: Polder) -> List<Vec2> {
+  var places: List<Vec2> = [center_of(polder.outlet.cell)]
+  for course in polder.drains.courses[1..] {
+    place = if is_old_creek(land, course.cell) {
+      center_of(course.cell).mix(places[course.into], 0.55)
+    } else {
+      polder.deed.survey.ruled_place(course.cell)
+    }
+
+    places.push(place)
+  }
+
+  places
+}
+
+pub fn draw(
+  edit pass: RenderPass,
+  pen: Pen,
+  ditches: gpu.Buffer<Ditch>,
+  farmlands: gpu.Buffer<Farmland>,
+) {
+  for (color, inset) in [(bank_ink, F32(0)), (water, F32(0.17))] {
+    pass.draw_quads(
+      ditches,
+      :alpha,
+      ditch => ditch.quad(farmlands.items()[ditch.polder].age),
+      (pixel, ditch) => ditch.paint(pen, pixel.position_2d(), color, inset),
+    )
+  }
+}
+
+fn Ditch.quad(self, age: F32) -> Quad {
+  Quad.square(@from.mix(@to, 0.5), if age < @dug_at { 0 } else { (@to - @from).length() / 2 + 0.7 })
+}
+
+fn Ditch.paint(self, pen: Pen, place: Vec2, color: Rgb, inset: F32) -> Rgba {
+  color.with_alpha(pen.line(distance_to_segment(place, @from, @to), max(@width - inset, 0)))
+}
