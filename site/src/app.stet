@@ -2,9 +2,10 @@
 import browser
 import gpu
 import graphics
+import extra/gestures
 import ./chart/chart { Chart }
 import ./game
-import ./viewport { Viewport }
+import ./hand
 
 var screen: HTMLCanvasElement? = none
 var has_gpu: Bool? = none
@@ -32,17 +33,39 @@ task play {
     // A hidden tab gets no frames, so the gap is limited.
     seconds = min((now - last_frame) / 1000.0, 0.25)
     last_frame = now
-    (width, height) = Window.size()
+    hand.fit_window()
     graphics.resize_to_display(canvas)
     game.pass_time(seconds)
     drawing.follow(game.coast, F32(seconds))
-    drawing.draw(canvas, Viewport(F64(width), F64(height)).camera(), game.coast)
+    drawing.draw(canvas, hand.window.camera(), game.coast, hand.plan)
   }
 }
 
 view Page() {
   <main>
-    <canvas role="img" aria-label="A chart of a tidal coast" on.mount={@screen = element}></canvas>
-    if @has_gpu == false { <p role="alert">"This page needs WebGPU."</p> }
+    <canvas
+      role="img"
+      aria-label="A chart of a tidal coast. Drag across it to draw a dike."
+      class.moving={hand.tool is none}
+      on.mount={@screen = element}
+      on.pointerdown={hand.press(event)}
+      on.pointermove={hand.move(event)}
+      on.pointerup={hand.lift(event)}
+      on.pointercancel={hand.cancel(event)}
+      on.wheel.prevent={hand.move_chart(gestures.wheel(event, always_zooms: true))}
+      on.contextmenu.prevent={}
+    ></canvas>
+    <Estimate/>
+    if @has_gpu == false { <p role="alert" class="slip">"This page needs WebGPU."</p> }
   </main>
+}
+
+// Follows the pointer while a stroke is being drawn.
+view Estimate() {
+  if hand.pointer is some((x, y)) and not hand.plan.posts.is_empty() {
+    left = max(min(x, hand.window.width - 130.0), 130.0)
+    <output class="slip estimate" style.left="{left}px" style.top="{y}px">
+      {hand.plan.summary()}
+    </output>
+  }
 }

@@ -1,6 +1,6 @@
 import shading { Vec2, vec2 }
-import test_tabs { open_tab, wait }
-import ./looking { look, open_chart, percent }
+import test_tabs { css, open_tab, wait }
+import ./looking { look, open_chart, percent, point_at, tint_at, trace_path }
 import ./rules/grid { Cell, cell_count, center_of }
 import ./rules/land { Grade }
 import ./rules/polder { Polder, is_old_creek }
@@ -96,4 +96,45 @@ test "a polder fills with ditches and with fields of several crops" {
   expect percent(tab, ditches, tint => tint.is_water()) >= 90
   expect percent(tab, inside, tint => tint.is_ochre()) >= 10
   expect percent(tab, inside, tint => tint.is_green()) >= 20
+}
+
+// A ring out on the flats, with 19 by 11 cells inside it.
+const ring_path: List<Vec2> = [
+  vec2(80.5, 50.5), vec2(100.5, 50.5), vec2(100.5, 62.5), vec2(80.5, 62.5), vec2(80.5, 52.5),
+]
+
+fn inside_the_ring() -> List<Vec2> { grid.cells_near(vec2(90.5, 56.5), 4).map(center_of) }
+
+test "a ring that's drawn is priced and staked out, and once it's built the tide stays out" {
+  set_time_limit(2m)
+  tab = open_chart()
+  wait(1s)
+  trace_path(tab, ring_path[..4])
+  expect tab.has_text(css(".estimate"), "encloses nothing new")
+  point_at(tab, ring_path[4])
+  expect tab.has_text(css(".estimate"), "encloses 209 acres")
+  look(tab)
+  expect tint_at(tab, vec2(90.5, 50.5)).is_red()
+
+  tab.pointer_up()
+  wait(14s)
+  look(tab)
+  expect tab.count(css(".estimate")) == 0
+  expect percent(tab, inside_the_ring(), tint => tint.is_water()) <= 20
+  expect percent(tab, inside_the_ring().map(place => place + vec2(18, 0)), tint => tint.is_water())
+    >= 85
+}
+
+test "the wheel zooms in on the place under the pointer" {
+  set_time_limit(2m)
+  tab = open_chart()
+  wait(15s)
+  tab.scroll_by(css("canvas"), 0.0, -2000.0)
+  tab.scroll_by(css("canvas"), 0.0, -2000.0)
+  tab.scroll_by(css("canvas"), 0.0, -2000.0)
+  look(tab)
+
+  // The bottom of the window showed the upland, and now shows the flats at high water.
+  expect percent(tab, List.filled_by(15, k => vec2(20 + F32(k) * 10, 102)), tint => tint.is_water())
+    >= 80
 }

@@ -1,4 +1,5 @@
 // The game that's being played, and its clock.
+import ./rules/stroke { Post }
 import ./rules/world { World, ticks_per_second }
 
 pub var coast = World(1)
@@ -11,3 +12,5 @@ pub fn pass_time(seconds: F64) {
     @unspent_ticks -= 1.0
   }
 }
+
+pub fn order(posts: [Post]) { @coast.order(posts) }

@@ -47,3 +47,15 @@ pub fn percent(tab: BrowserTab, places: [Vec2], looks_right: fn(Tint) -> Bool) -
   List.filled_by(count, k => tint_at(tab, places[k * places.size / count])).count(looks_right) * 100
     / count
 }
+
+pub fn point_at(tab: BrowserTab, place: Vec2) {
+  tab.point_at(css("canvas"), F64(place.x) * cell_pixels, F64(place.y) * cell_pixels)
+}
+
+// Drags along a path, and doesn't let go.
+pub fn trace_path(tab: BrowserTab, path: [Vec2]) {
+  for k, place in path {
+    point_at(tab, place)
+    if k == 0 { tab.pointer_down() }
+  }
+}

@@ -1,7 +1,9 @@
 // The part of the map that the window shows. The map always covers the window.
 import shading { Camera2d, Vec2, vec2 }
-import extra/gestures { Placement }
+import extra/gestures { Motion, Placement }
 import ./rules/grid { columns, rows }
+
+const most_zoom = 5.0
 
 // Sizes are in CSS pixels, and the placement's scale is the size of a cell.
 pub type Viewport { pub readonly width: F64, pub readonly height: F64, placement: Placement }
@@ -25,6 +27,13 @@ pub fn Viewport.new(width: F64, height: F64) -> Viewport {
 }
 
 fn Viewport.least_scale(self) -> F64 { max(@width / columns, @height / rows) }
+
+pub fn Viewport.follow(edit self, motion: Motion) {
+  least = @least_scale()
+  @placement.follow(motion, min_scale: least, max_scale: least * most_zoom)
+  @placement.x = min(max(@placement.x, @width - columns * @placement.scale), 0.0)
+  @placement.y = min(max(@placement.y, @height - rows * @placement.scale), 0.0)
+}
 
 pub fn Viewport.place_at(self, x: F64, y: F64) -> Vec2 {
   (across, down) = @placement.point_under(x, y)

@@ -3,6 +3,7 @@ import browser
 import gpu
 import graphics
 import shading { Camera2d }
+import ../rules/draft { Draft }
 import ../rules/grid { Layer, cell_count, center_of }
 import ../rules/polder { Polder }
 import ../rules/world { World }
@@ -12,6 +13,7 @@ import ./fields { Farmland }
 import ./ground { Patch }
 import ./pen { Pen, on_paper, paper }
 import ./sea { Slopes, Water }
+import ./sketch
 import ./upland
 
 // What's kept from frame to frame. It can all be made again from the world. `first_seen` has
@@ -56,7 +58,7 @@ fn Chart.age_of(self, polder: Polder) -> F32 {
   @seconds - (@first_seen.get(polder.deed.number) else @seconds)
 }
 
-pub fn Chart.draw(self, canvas: HTMLCanvasElement, camera: Camera2d, world: World) {
+pub fn Chart.draw(self, canvas: HTMLCanvasElement, camera: Camera2d, world: World, draft: Draft) {
   frame = graphics.Frame.new(canvas)
   pen = Pen { pixel: camera.size.y / F32(frame.height) }
   water = Water { level: F32(world.weather.tide()), gale: world.weather.gale(), seconds: @seconds }
@@ -68,6 +70,7 @@ pub fn Chart.draw(self, canvas: HTMLCanvasElement, camera: Camera2d, world: Worl
     @draw_ground(edit pass, pen, water, farmlands)
     ditches.draw(edit pass, pen, @plate.ditches, farmlands)
     dikes.draw(edit pass, pen, @plate.banks)
+    sketch.draw(edit pass, pen, world, draft)
   })
 }
 

@@ -143,6 +143,12 @@ pub fn Land.carry_out(edit self, stakes: [Stake]) -> Size {
   done
 }
 
+// Does all of the stakes at once, digging whatever clay they need.
+pub fn Land.finish(edit self, stakes: [Stake]) {
+  @dig(stakes.sum(stake => max(@cost(stake), 0)))
+  _ = @carry_out(stakes)
+}
+
 // Gives the open ground a new bed, as silt does. Dikes and the land behind them keep their height.
 pub fn Land.silt_up(edit self, bed: Layer<Bed>) {
   claim identical(@works, old @works)

@@ -66,8 +66,7 @@ fn World.inherit_polder(edit self, year: Int, grade: Grade) {
   for _ in 0..32 { @pass_season() }
   line = advance.best_line(@land, @marsh, west: 68, east: 124) else return
   @order(posts_for(@land, line, :build(grade)))
-  @land.dig(@clay_wanted())
-  _ = @land.carry_out(replace(edit @stakes, []))
+  @land.finish(replace(edit @stakes, []))
   @register.revise(@land, @marsh, year)
 }
 

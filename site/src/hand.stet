@@ -1,0 +1,74 @@
+// What the player's hand is doing: drawing with a tool, or moving the chart.
+import shading { Vec2 }
+import extra/gestures { Motion }
+import ./game
+import ./rules/draft { Draft }
+import ./rules/land { Job }
+import ./viewport { Viewport }
+
+// A stroke keeps a point for every so many cells, which irons out the shaking of a hand.
+const point_spacing: F32 = 1.5
+
+// With no tool, a drag moves the chart.
+pub var tool: Job? = Job.build(:summer)
+pub var window = Viewport(1.0, 1.0)
+pub var plan = Draft {}
+
+// Where the pointer is in the window, in pixels.
+pub var pointer: (F64, F64)? = none
+
+var path: List<Vec2> = []
+var pointers = gestures.Pointers.new()
+
+pub fn choose(job: Job?) { @tool = job }
+
+pub fn move_chart(motion: Motion) { @window.follow(motion) }
+
+pub fn fit_window() {
+  (width, height) = Window.size()
+  if (F64(width), F64(height)) != (@window.width, @window.height) {
+    @window = Viewport(F64(width), F64(height))
+  }
+}
+
+// A second finger or another button moves the chart, and drops the stroke that was begun.
+pub fn press(event: PointerEvent) {
+  @pointers.press(event)
+  @pointer = (event.x, event.y)
+  drop_stroke()
+  if event.button == 0 and @pointers.count() == 1 and @tool is not none {
+    @path = [@window.place_at(event.x, event.y)]
+  }
+}
+
+pub fn move(event: PointerEvent) {
+  @pointer = (event.x, event.y)
+  motion = @pointers.move(event) else return
+  last = @path.last() else return move_chart(motion)
+  place = @window.place_at(event.x, event.y)
+  if (place - last).length() >= point_spacing { draw_to(place) }
+}
+
+// A tap builds nothing, so that a finger can ask about a place.
+pub fn lift(event: PointerEvent) {
+  is_tap = @pointers.lift(event)
+  if not is_tap and not @path.is_empty() {
+    draw_to(@window.place_at(event.x, event.y))
+    game.order(@plan.posts)
+  }
+
+  drop_stroke()
+}
+
+pub fn cancel(event: PointerEvent) {
+  @pointers.cancel(event)
+  drop_stroke()
+}
+
+pub fn drop_stroke() { (@path, @plan) = ([], Draft {}) }
+
+fn draw_to(place: Vec2) {
+  job = @tool else return
+  @path.push(place)
+  @plan = Draft(game.coast, @path, job)
+}
