@@ -39,3 +39,75 @@ canvas.moving { cursor: grab; }
 }
 .slip[role="alert"] { top: 50%; left: 50%; translate: -50% -50%; padding: 1rem 2rem; }
 .estimate { translate: -50% -3.2rem; white-space: nowrap; }
+.caption { top: 26px; left: 50%; translate: -50%; width: max-content; max-width: calc(100vw - 660px); text-align: center; }
+
+/* A box with a double rule, like an engraved cartouche. */
+.panel {
+  position: fixed;
+  padding: 0.7rem 1.1rem;
+  border: 2px solid var(--ink);
+  outline: 1px solid var(--ink);
+  outline-offset: -6px;
+  background: radial-gradient(var(--paper) 50%, #ecdcb6);
+  box-shadow: 2px 3px 0 #3b2c2033;
+  font-variant-numeric: tabular-nums;
+  line-height: 1.25;
+}
+.panel p { margin: 0; }
+.outlook { font-size: 0.875rem; font-style: italic; }
+.outlook button { font: inherit; text-decoration: underline; }
+.alarm { color: var(--red-ink); }
+
+.cartouche { top: 26px; left: 26px; width: 288px; text-align: center; }
+.cartouche h1 { margin: 0; font-size: 1.5rem; font-weight: 400; letter-spacing: 0.1em; text-transform: uppercase; }
+.cartouche h1 i { font-size: 0.75em; letter-spacing: 0; text-transform: none; }
+.cartouche dl { display: flex; gap: 0; margin: 0.3rem 0; padding: 0.2rem 0; border-block: 1px solid var(--border); }
+.cartouche dl div { position: relative; display: flex; flex: 1; flex-direction: column-reverse; }
+.cartouche dl div + div::before { content: "="; position: absolute; top: 0.1rem; left: -0.3em; }
+.cartouche dl div:last-child::before { content: "+"; }
+.cartouche dl div:last-child dd { color: var(--red-ink); font-weight: 700; }
+.cartouche dt { font-size: 0.8rem; font-style: italic; font-weight: 400; }
+.cartouche dd { margin: 0; font-size: 1.15rem; }
+
+.gauge { top: 26px; right: 26px; display: flex; gap: 0.9rem; width: 288px; }
+.gauge .tide { font-size: 1.25rem; }
+.staff { position: relative; flex: none; width: 16px; height: 84px; border: 1px solid var(--ink); }
+.staff > div { position: absolute; bottom: 0; width: 100%; }
+.staff .water { background: #8ab5b6; }
+.staff .swatch { left: -7px; width: 12px; height: 5px; translate: 0 50%; }
+.staff .foretold { width: 22px; border-top: 2px solid var(--red-ink); }
+
+.swatch { width: 26px; border: 1px solid var(--ink); border-radius: 5px; }
+.swatch.summer { height: 7px; background: #d9b44a; }
+.swatch.winter { height: 9px; background: #c06a48; }
+.swatch.sea_wall { height: 11px; background: #6c6480; }
+
+.toolbar { bottom: 6px; left: 50%; translate: -50%; display: flex; flex-wrap: wrap; justify-content: center; width: max-content; max-width: calc(100vw - 12px); padding: 7px; }
+.toolbar > div { display: flex; padding: 0 4px; }
+.toolbar > div + div { border-left: 1px solid var(--border); }
+.toolbar button { min-height: 32px; padding: 0 0.55rem; color: var(--ink); font-weight: 400; }
+.toolbar button[aria-pressed="true"] { background: var(--ink); color: var(--paper); }
+.toolbar button[aria-pressed="true"] .swatch { border-color: var(--paper); }
+.toolbar small { color: inherit; font-style: italic; }
+
+.toasts { --toasts-inset: 150px 26px auto auto; width: 288px; }
+.toast { border: 1px solid var(--ink); font-size: 0.9rem; font-style: italic; }
+
+@media (max-width: 1000px), (max-height: 560px) {
+  .cartouche, .gauge { top: 16px; width: min(230px, 50vw - 19px); padding: 0.55rem 0.7rem; font-size: 0.75rem; }
+  .cartouche { left: 16px; }
+  .gauge { right: 16px; }
+  .cartouche h1, .cartouche dd, .gauge .tide { font-size: 0.9rem; }
+  .cartouche dt, .outlook { font-size: 0.72rem; }
+  .caption { max-width: calc(100vw - 510px); top: 16px; font-size: 0.85rem; }
+  .toasts { --toasts-inset: 180px 16px auto auto; width: 230px; }
+}
+
+@media (max-width: 760px) {
+  .caption { top: 142px; max-width: calc(100vw - 32px); }
+  .toolbar > div { padding: 0; }
+  .toolbar > div + div { border-left: none; }
+  .toolbar button { min-height: 38px; font-size: 0.85rem; }
+  .toolbar .swatch { width: 16px; }
+  .toolbar small { display: none; }
+}

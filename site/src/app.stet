@@ -3,9 +3,18 @@ import browser
 import gpu
 import graphics
 import extra/gestures
+import widgets/shortcuts
+import widgets/toasts
+import widgets/tooltips
 import ./chart/chart { Chart }
+import ./commands
 import ./game
 import ./hand
+import ./panels/cartouche { Cartouche }
+import ./panels/gauge { Gauge }
+import ./panels/toolbar { Toolbar }
+import ./rules/grid
+import ./words
 
 var screen: HTMLCanvasElement? = none
 var has_gpu: Bool? = none
@@ -42,7 +51,9 @@ task play {
 }
 
 view Page() {
-  <main>
+  var keys = shortcuts.Listener()
+
+  <main on.keydown={if @keys.press(event, commands.all) is some(chosen) { commands.run(chosen) }}>
     <canvas
       role="img"
       aria-label="A chart of a tidal coast. Drag across it to draw a dike."
@@ -55,7 +66,13 @@ view Page() {
       on.wheel.prevent={hand.move_chart(gestures.wheel(event, always_zooms: true))}
       on.contextmenu.prevent={}
     ></canvas>
+    <Cartouche/>
+    <Gauge/>
+    <Toolbar/>
+    <Caption/>
     <Estimate/>
+    <toasts.ToastList/>
+    <tooltips.Tooltips/>
     if @has_gpu == false { <p role="alert" class="slip">"This page needs WebGPU."</p> }
   </main>
 }
@@ -67,5 +84,14 @@ view Estimate() {
     <output class="slip estimate" style.left="{left}px" style.top="{y}px">
       {hand.plan.summary()}
     </output>
+  }
+}
+
+// Says what's under the pointer.
+view Caption() {
+  if hand.pointer is some((x, y)) {
+    <p class="slip caption">
+      {words.describe(game.coast, grid.cell_under(hand.window.place_at(x, y)))}
+    </p>
   }
 }

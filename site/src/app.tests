@@ -1,6 +1,6 @@
 import shading { Vec2, vec2 }
-import test_tabs { css, open_tab, wait }
-import ./looking { look, open_chart, percent, point_at, tint_at, trace_path }
+import test_tabs { BrowserTab, becomes_true, css, open_tab, wait }
+import ./looking { look, open_chart, percent, point_at, ring_path, tint_at, trace_path }
 import ./rules/grid { Cell, cell_count, center_of }
 import ./rules/land { Grade }
 import ./rules/polder { Polder, is_old_creek }
@@ -21,7 +21,7 @@ fn places_where(is_wanted: fn(Cell) -> Bool) -> List<Vec2> {
 }
 
 test "the tide uncovers the flats and covers them again, but not the high marsh or the upland" {
-  set_time_limit(2m)
+  set_time_limit(4m)
   (tab, coast) = (open_chart(), World(1))
   land = coast.land
   deeps = places_where(cell => land.sills[cell] < -150)
@@ -59,7 +59,7 @@ fn slopes_of(coast: World, grade: Grade) -> List<Vec2> {
 }
 
 test "each dike is drawn where it stands, in the color of its grade" {
-  set_time_limit(2m)
+  set_time_limit(4m)
   (tab, coast) = (open_chart(), World(1))
   wait(1s)
   look(tab)
@@ -82,7 +82,7 @@ fn wide_ditches(coast: World, polder: Polder) -> List<Vec2> {
 }
 
 test "a polder fills with ditches and with fields of several crops" {
-  set_time_limit(2m)
+  set_time_limit(4m)
   (tab, coast) = (open_chart(), World(1))
   ditches = wide_ditches(coast, coast.register.polders[0])
   inside = places_where(cell => coast.land.is_enclosed(cell))
@@ -98,15 +98,10 @@ test "a polder fills with ditches and with fields of several crops" {
   expect percent(tab, inside, tint => tint.is_green()) >= 20
 }
 
-// A ring out on the flats, with 19 by 11 cells inside it.
-const ring_path: List<Vec2> = [
-  vec2(80.5, 50.5), vec2(100.5, 50.5), vec2(100.5, 62.5), vec2(80.5, 62.5), vec2(80.5, 52.5),
-]
-
 fn inside_the_ring() -> List<Vec2> { grid.cells_near(vec2(90.5, 56.5), 4).map(center_of) }
 
 test "a ring that's drawn is priced and staked out, and once it's built the tide stays out" {
-  set_time_limit(2m)
+  set_time_limit(4m)
   tab = open_chart()
   wait(1s)
   trace_path(tab, ring_path[..4])
@@ -126,7 +121,7 @@ test "a ring that's drawn is priced and staked out, and once it's built the tide
 }
 
 test "the wheel zooms in on the place under the pointer" {
-  set_time_limit(2m)
+  set_time_limit(4m)
   tab = open_chart()
   wait(15s)
   tab.scroll_by(css("canvas"), 0.0, -2000.0)

@@ -1,5 +1,5 @@
 // Helpers for tests that look at the page.
-import shading { Vec2 }
+import shading { Vec2, vec2 }
 import test_tabs { BrowserTab, css, open_blank_tab, wait }
 
 pub const cell_pixels = 5.0
@@ -59,3 +59,8 @@ pub fn trace_path(tab: BrowserTab, path: [Vec2]) {
     if k == 0 { tab.pointer_down() }
   }
 }
+
+// A ring out on the flats, with 19 by 11 cells inside it.
+pub const ring_path: List<Vec2> = [
+  vec2(80.5, 50.5), vec2(100.5, 50.5), vec2(100.5, 62.5), vec2(80.5, 62.5), vec2(80.5, 52.5),
+]

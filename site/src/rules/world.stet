@@ -17,7 +17,8 @@ const ticks_per_season = weather.ticks_per_year / 4
 const ticks_per_shift = 3
 const stakes_per_shift = 2
 
-pub const starting_stock = 900
+// This is enough for a first ring even out on the open flats, where a newcomer may well draw it.
+pub const starting_stock = 1500
 
 // The village digs this much each year whatever happens, so the player is never stuck.
 pub const village_loads = 50
@@ -98,6 +99,18 @@ pub fn World.harvest(self) -> Size {
   village_loads + @register.polders.sum(polder => polder.harvest(@weather.year()))
 }
 
+// The names of the polders that the next storm will get into, as the dikes stand now.
+pub fn World.threatened(self) -> List<Text> {
+  var names = List<Text>()
+  for polder in @register.polders {
+    if @land.is_flooded(polder.outlet.cell, @weather.storm.height) {
+      names.push(polder.deed.name())
+    }
+  }
+
+  names
+}
+
 // ## Time
 
 pub fn World.step(edit self) {
@@ -138,8 +151,4 @@ fn World.revise_register(edit self) {
   @revision += 1
 }
 
-fn World.report_storm(edit self) {
-  deeds = @register.polders.map(polder => polder.deed)
-  flooded = deeds.filter(deed => deed.flooded_in == @weather.year()).map(deed => deed.name())
-  @news.push(:storm(@weather.tide(), flooded))
-}
+fn World.report_storm(edit self) { @news.push(:storm(@weather.tide(), @threatened())) }

@@ -1,3 +1,5 @@
+import shading { vec2 }
+
 fn World.run(edit self, years: Int) {
   for _ in 0..years * weather.ticks_per_year { @step() }
 }
@@ -9,7 +11,7 @@ fn World.advance_on_the_sea(edit self, grade: Grade) {
 
 test "every coast starts with two polders, and with marsh and clay enough for a third" {
   var world = World(each(1..=6))
-  expect world.register.polders.size == 2 and world.land.works.stock == 900
+  expect world.register.polders.size == 2 and world.land.works.stock == 1500
 
   // Silt would make the dike a little cheaper than its quote, so it's built between two seasons.
   world.step()
@@ -17,12 +19,13 @@ test "every coast starts with two polders, and with marsh and clay enough for a 
   cost = world.clay_wanted()
   for _ in 0..149 { world.step() }
   expect world.take_news() is [:won("St Anna Polder", acres)] and acres > 150
-  expect world.land.works.stock == 900 - cost
+  expect world.land.works.stock == 1500 - cost
 }
 
 test "work that can't be paid for waits for the harvests" {
   var world = World(1)
-  world.advance_on_the_sea(:sea_wall)
+  line = [vec2(8, 88), vec2(12, 72), vec2(55, 74), vec2(60, 90)]
+  world.order(posts_for(world.land, line, :build(:sea_wall)))
   world.run(1)
   expect world.register.polders.size == 2 and not world.stakes.is_empty()
   world.run(7)

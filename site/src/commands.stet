@@ -1,0 +1,43 @@
+// Everything that a button or a key can do.
+import widgets/shortcuts { Command }
+import ./game
+import ./hand
+import ./rules/land { Job }
+
+pub type Action = take_up(Job?) | pause | hurry | call_storm | pull_up_stakes
+
+pub const all: List<Command<Action>> = [
+  Command { id: :take_up(Job.build(:summer)), label: "Summer dike", keys: "1" },
+  Command { id: :take_up(Job.build(:winter)), label: "Winter dike", keys: "2" },
+  Command { id: :take_up(Job.build(:sea_wall)), label: "Sea wall", keys: "3" },
+  Command { id: :take_up(Job.remove), label: "Dig a dike away", keys: "4" },
+  Command { id: :take_up(none), label: "Move the chart", keys: "5" },
+  Command { id: :pause, label: "Pause", keys: "p" },
+  Command { id: :hurry, label: "Hurry the years", keys: "f" },
+  Command { id: :call_storm, label: "Call the storm", keys: "s" },
+  Command { id: :pull_up_stakes, label: "Pull up the stakes", keys: "escape" },
+]
+
+pub fn run(chosen: Action) {
+  match chosen {
+    :take_up(job) => hand.choose(job)
+    :pause => game.toggle_pause()
+    :hurry => game.toggle_haste()
+    :call_storm => game.call_storm()
+    :pull_up_stakes => if hand.plan.posts.is_empty() {
+      game.pull_up_stakes()
+    } else {
+      hand.drop_stroke()
+    }
+  }
+}
+
+// It's none for an action that doesn't stay on.
+pub fn is_on(chosen: Action) -> Bool? {
+  match chosen {
+    :take_up(job) => hand.tool == job
+    :pause => game.is_paused
+    :hurry => game.is_hurried
+    else => none
+  }
+}

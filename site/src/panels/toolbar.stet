@@ -1,0 +1,42 @@
+// The tools along the foot of the chart, which double as its legend.
+import icons { Icon }
+import ../commands { Action }
+import ../rules/land { Grade, Job }
+import ../words
+
+pub view Toolbar() {
+  <div class="panel toolbar">
+    <div role="group" aria-label="Dikes">
+      for grade in Grade.all {
+        <Tool does={:take_up(Job.build(grade))}>
+          <span class="swatch {grade.name}"></span>
+          <span>{grade.label} " " <small>{words.meters(grade.crest)}</small></span>
+        </Tool>
+      }
+    </div>
+    <div role="group" aria-label="Other tools">
+      <Tool does={:take_up(Job.remove)}><Icon name={icons.shovel}/></Tool>
+      <Tool does={:take_up(none)}><Icon name={icons.hand}/></Tool>
+    </div>
+    <div role="group" aria-label="Time">
+      <Tool does={:pause}><Icon name={icons.pause}/></Tool>
+      <Tool does={:hurry}><Icon name={icons.fast_forward}/></Tool>
+      <Tool does={:call_storm}><Icon name={icons.cloud_lightning}/></Tool>
+    </div>
+  </div>
+}
+
+view Tool(does: Action, children: view()) {
+  command = commands.all.first_where(listed => listed.id == does) else return
+
+  <button
+    class="ghost"
+    aria-label={command.label}
+    aria-pressed={commands.is_on(does)}
+    data-tip={command.label}
+    data-tip-keys={command.keys.upper_ascii()}
+    on.click={commands.run(does)}
+  >
+    children()
+  </button>
+}

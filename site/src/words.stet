@@ -1,0 +1,51 @@
+// How the page puts things.
+import ./rules/grid { Cell }
+import ./rules/world { News, World }
+
+pub fn meters(centimeters: Int) -> Text {
+  tenths = (centimeters.abs() + 5) / 10
+  sign = if centimeters < 0 and tenths > 0 { "−" } else { "" }
+  "{sign}{tenths / 10}.{tenths % 10} m"
+}
+
+// Names a polder or two, and counts any more than that.
+pub fn polders(names: [Text]) -> Text {
+  if names.size <= 2 { names.join(" and ") } else { "{names.size} polders" }
+}
+
+pub fn announcement(news: News) -> Text {
+  match news {
+    :won(name, acres) => "{name} is won from the sea: {acres.with_commas()} acres."
+    :lost(name) => "{name} lies open to the sea. Close its dike to win it back."
+    :storm(height, []) => "The tide reached {meters(height)}, and every polder stayed dry."
+    :storm(height, flooded) => "The tide reached {meters(height)}, and flooded {polders(flooded)}."
+  }
+}
+
+pub fn describe(world: World, cell: Cell) -> Text {
+  (land, year) = (world.land, world.weather.year())
+  if land.is_upland[cell] { return "High ground, which no tide reaches" }
+  if land.grade(cell) is some(grade) { return "{grade.label}, {meters(grade.crest)} high" }
+  if world.register.polder_at(cell) is some(polder) {
+    yield = if polder.is_salted(year) {
+      "salted"
+    } else {
+      "{polder.harvest(year).with_noun("load", "loads")} a year"
+    }
+
+    return "{polder.deed.name()}: {polder.cells.size} acres, {yield}, floods at {meters(polder.sill(land))}"
+  }
+
+  if land.is_enclosed(cell) { return "Rough grass, too small to farm" }
+  if world.marsh.is_ripe(cell) { return "Ripe salt marsh, which would make rich fields" }
+  if world.marsh.growth[cell] > 0 { return "Young salt marsh, still taking root" }
+  if land.bed[cell] < -95 {
+    "Deep water, where a dike takes much clay"
+  } else {
+    "Bare flats, which would make poor fields"
+  }
+}
+
+expect [220, 75, -4, -95].map(meters) == ["2.2 m", "0.8 m", "0.0 m", "−1.0 m"]
+expect announcement(:storm(250, ["A", "B"])) == "The tide reached 2.5 m, and flooded A and B."
+expect polders(["A", "B", "C"]) == "3 polders"
