@@ -133,3 +133,24 @@ test "the wheel zooms in on the place under the pointer" {
   expect percent(tab, List.filled_by(15, k => vec2(20 + F32(k) * 10, 102)), tint => tint.is_water())
     >= 80
 }
+
+test "a storm is seen to flood the polder whose dike it tops, and not the one behind it" {
+  set_time_limit(4m)
+  (tab, coast) = (open_chart(), World(1))
+  [behind, in_front] = coast.register.polders.map(
+    polder => places_where(cell => polder.cells.has(cell))
+  ) else panic("there should be two polders")
+  tab.click("Hurry the years")
+  while not tab.is_visible("Enough to flood Samphire Polder") {
+    tab.click("Call the storm")
+    wait(1s)
+  }
+
+  tab.click("Hurry the years")
+  tab.click("Call the storm")
+  peak = tab.texts(css(".storm b"))[0]
+  expect becomes_true(40s, () => tab.is_visible("Tide {peak}"))
+  look(tab)
+  expect percent(tab, in_front, tint => tint.is_water()) >= 90
+  expect percent(tab, behind, tint => tint.is_water()) <= 25
+}

@@ -14,7 +14,7 @@ import ./ground { Patch }
 import ./pen { Pen, on_paper, paper }
 import ./sea { Slopes, Water }
 import ./sketch
-import ./upland
+import ./wash
 
 // What's kept from frame to frame. It can all be made again from the world. `first_seen` has
 // the time at which each polder appeared, by the number of its deed.
@@ -61,42 +61,16 @@ fn Chart.age_of(self, polder: Polder) -> F32 {
 pub fn Chart.draw(self, canvas: HTMLCanvasElement, camera: Camera2d, world: World, draft: Draft) {
   frame = graphics.Frame.new(canvas)
   pen = Pen { pixel: camera.size.y / F32(frame.height) }
-  water = Water { level: F32(world.weather.tide()), gale: world.weather.gale(), seconds: @seconds }
+  water = Water(world.weather, @seconds)
   farmlands = gpu.Buffer.of(
     world.register.polders.map(polder => Farmland(polder, @age_of(polder), world.weather))
   )
+
   frame.render_to_screen(paper, (edit pass) => {
     pass.camera = camera
-    @draw_ground(edit pass, pen, water, farmlands)
+    pass.fill(pixel => wash.color(pixel, pen, water, @plate.patches, farmlands.items()))
     ditches.draw(edit pass, pen, @plate.ditches, farmlands)
     dikes.draw(edit pass, pen, @plate.banks)
     sketch.draw(edit pass, pen, world, draft)
-  })
-}
-
-fn Chart.draw_ground(
-  self,
-  edit pass: graphics.RenderPass,
-  pen: Pen,
-  water: Water,
-  farmlands: gpu.Buffer<Farmland>,
-) {
-  pass.fill(pixel => {
-    place = pixel.position_2d()
-    patch = ground.sample(@plate.patches, place)
-    slopes = Slopes {
-      bed: max(pixel.derivative(_ => patch.soil.bed).length() / pen.pixel, 0.3),
-      sill: max(pixel.derivative(_ => patch.soil.sill).length() / pen.pixel, 0.3),
-    }
-
-    var dry = sea.flats(pen, place, patch.soil)
-    if farmlands.items().get(patch.zone) is some(farmland) {
-      dry = farmland.color(pen, place, patch.soil, dry)
-    } else if patch.zone != ground.open_zone {
-      dry = fields.pasture
-    }
-
-    lowland = water.over(dry, pen, place, patch.soil, slopes)
-    on_paper(upland.over(lowland, pen, place, patch.inland), place)
   })
 }

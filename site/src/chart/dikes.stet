@@ -48,7 +48,7 @@ pub fn banks(world: World) -> List<Bank> {
 // The dikes that touch a cell, and one cell of upland if any does. A corner is left out if a side
 // already leads round to it.
 fn joined_to(land: Land, cell: Cell) -> List<Cell> {
-  around = cells_near(center_of(cell), 1.5).filter(other => other != cell)
+  around = grid.around(cell).filter(other => other != cell)
   sides = around.filter(other => share_a_side(cell, other) and land.has_dike(other))
   touching = around.filter(other => not sides.any(side => share_a_side(side, other)))
   var joined = touching.filter(other => land.has_dike(other))

@@ -15,10 +15,12 @@ const flax = srgb(0xc6d2c0)
 const madder = srgb(0xe0b49a)
 const fallow = srgb(0xd2b991)
 const raw_clay = srgb(0xdccfae)
+const floodwater = srgb(0xadd0cf)
 const salt = srgb(0xe6e0d6)
 
-// How a polder looks just now. `age` is the seconds since it appeared, and `salt` runs from 0 to 1.
-pub data Farmland { survey: Survey, outlet: Vec2, age: F32, salt: F32, years: F32 }
+// How a polder looks just now. `age` is the seconds since it appeared, and `puddles` and `salt`
+// fall from 1 to 0 after a flood.
+pub data Farmland { survey: Survey, outlet: Vec2, age: F32, puddles: F32, salt: F32, years: F32 }
 
 pub fn Farmland.new(polder: Polder, age: F32, now: Weather) -> Farmland {
   years = F32(now.tick) / weather.ticks_per_year
@@ -32,6 +34,7 @@ pub fn Farmland.new(polder: Polder, age: F32, now: Weather) -> Farmland {
     survey: polder.deed.survey,
     outlet: center_of(polder.outlet.cell),
     age,
+    puddles: smoothstep(1.4, 0.8, since_flood),
     salt: smoothstep(3, 2.6, since_flood),
     years,
   }
@@ -51,7 +54,8 @@ pub fn Farmland.color(self, pen: Pen, place: Vec2, soil: Soil, wild: Rgb) -> Rgb
   // Crops are thin where there was no marsh, so old creeks and bare mud show through them.
   vigor = (0.5 + 0.5 * soil.growth) * sown
   crust = @salt * (0.75 + 0.25 * noise(place * 0.9))
-  wash = raw_clay.mix(@crop(luck), vigor).mix(salt, crust)
+  standing = saturate((@puddles - noise(in_plots * vec2(0.9, 1.6)) * 0.9) * 14)
+  wash = raw_clay.mix(@crop(luck), vigor).mix(salt, crust).mix(floodwater, standing * 0.9)
 
   within = in_plots.map(fract) * plot_size
   from_border = within.min(plot_size - within)

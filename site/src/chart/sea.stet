@@ -1,5 +1,6 @@
 // The water, the flats that it uncovers, and the marsh.
 import shading { Rgb, Vec2, abs, fract, noise, saturate, sin, smoothstep, sqrt, srgb, vec2 }
+import ../rules/weather { Weather }
 import ./ground { Soil }
 import ./pen { Pen, distance_to_segment, ink, scatter }
 
@@ -17,8 +18,16 @@ const sea_ink = srgb(0x2f5a66)
 // the distance to a contour, so that all contours can be drawn equally thick.
 pub data Slopes { bed: F32, sill: F32 }
 
-// `level` is in centimeters, and `gale` runs from 0 to 1.
-pub data Water { level: F32, gale: F32, seconds: F32 }
+// `level` and `warning` are heights in centimeters, and `gale` runs from 0 to 1.
+pub data Water { level: F32, warning: F32, gale: F32, seconds: F32 }
+
+// The chart warns of a storm from the start of the year before it, until it has come.
+pub fn Water.new(now: Weather, seconds: F32) -> Water {
+  is_near = now.year() + 1 == now.storm.year
+    or (now.year() == now.storm.year and now.time_of_year() < weather.high_water_time)
+  warning = if is_near { F32(now.storm.height) } else { 0 }
+  Water { level: F32(now.tide()), warning, gale: now.gale(), seconds }
+}
 
 pub fn flats(pen: Pen, place: Vec2, soil: Soil) -> Rgb {
   sand = wet_mud.mix(dry_sand, smoothstep(-110, 30, soil.bed))
@@ -54,7 +63,10 @@ pub fn Water.over(self, ground: Rgb, pen: Pen, place: Vec2, soil: Soil, slopes: 
   depth = max(@level - soil.bed, 0)
   wash = shallows.mix(deeps, saturate(sqrt(depth / 900) * 1.25 - 0.2))
   lines = max(@ripples(pen, depth, slopes.bed), @waves(pen, place, depth))
-  water = ground.mix(wash, 0.72 + 0.28 * smoothstep(0, 90, depth)).mix(sea_ink, lines)
+
+  // High ground shows through even under a storm tide, so the player can see what has been drowned.
+  water =
+    ground.mix(wash, 0.72 + 0.28 * smoothstep(0, 90, min(depth, 75 - soil.bed))).mix(sea_ink, lines)
   ground.mix(water, pen.fill(-from_edge)).mix(sea_ink, pen.line(from_edge, 0.11) * 0.8)
 }
 

@@ -77,5 +77,8 @@ pub fn cells_near(place: Vec2, radius: F32) -> List<Cell> {
   found
 }
 
+// A cell, and the eight that touch it at a side or a corner.
+pub fn around(cell: Cell) -> List<Cell> { cells_near(center_of(cell), 1.5) }
+
 expect cell_under(center_of(777)) == 777 and cell_under(vec2(-5, 900)) == cell_count - columns
 expect cells_near(center_of(0), 1.5) == [0, 1, 192, 193]

@@ -1,6 +1,6 @@
 // A polder is one piece of enclosed land, with its own outlet, ditches and fields.
 import ./drains { Drains }
-import ./grid { Cell, neighbors }
+import ./grid { Cell, around, neighbors }
 import ./land { Land }
 import ./names
 import ./outlet { Outlet }
@@ -72,4 +72,16 @@ pub fn Polder.harvest(self, year: Int) -> Size {
   if @is_salted(year) { return 0 }
   worth = @cells.size + 3 * @rich_acres
   if year < @deed.year + fresh_years { worth / 28 } else { worth / 56 }
+}
+
+// The cells of its dike that have the sea on their other side.
+pub fn Polder.sea_dike(self, land: Land) -> List<Cell> {
+  var ring = Set<Cell>()
+  for cell in @cells.filter(inside => neighbors(inside).any(side => land.has_dike(side))) {
+    for near in around(cell) {
+      if land.has_dike(near) and around(near).any(beyond => land.is_open(beyond)) { ring.add(near) }
+    }
+  }
+
+  ring.keys().sorted_by(grid.column_of)
 }

@@ -58,7 +58,7 @@ fn bridges_a_gap(land: Land, path: [Vec2]) -> Bool {
   }
 
   while reached.pop() is some(cell) {
-    reached.extend(cells_near(center_of(cell), 1.5).filter(next => left.swap_remove(next)))
+    reached.extend(grid.around(cell).filter(next => left.swap_remove(next)))
   }
 
   left.size > 0

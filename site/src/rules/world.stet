@@ -2,7 +2,7 @@
 import random { Rng }
 import shading { Vec2 }
 import ./advance
-import ./grid { Layer, cell_count, center_of }
+import ./grid { Cell, Layer, cell_count, center_of }
 import ./land { Grade, Land, Stake }
 import ./marsh { Marsh }
 import ./register { Register }
@@ -22,6 +22,9 @@ pub const starting_stock = 1500
 
 // The village digs this much each year whatever happens, so the player is never stuck.
 pub const village_loads = 50
+
+// In centimeters of water over the crest.
+pub const breaching_depth = 70
 
 // Something that the player should be told of.
 pub type News =
@@ -120,7 +123,7 @@ pub fn World.step(edit self) {
   if time % ticks_per_season == 1 { @pass_season() }
   if time == weather.harvest_time { @land.dig(@harvest()) }
   if @weather.gale() > 0 { @register.salt(@land, @weather.tide(), @weather.year()) }
-  if time == weather.high_water_time and @weather.gale() > 0 { @report_storm() }
+  if time == weather.high_water_time and @weather.gale() > 0 { @weather_storm() }
 }
 
 fn World.pass_season(edit self) {
@@ -151,4 +154,17 @@ fn World.revise_register(edit self) {
   @revision += 1
 }
 
-fn World.report_storm(edit self) { @news.push(:storm(@weather.tide(), @threatened())) }
+// A tide that stands far over a sea dike tears a gap in it. The clay is gathered back into stock.
+fn World.weather_storm(edit self) {
+  tide = @weather.tide()
+  @news.push(:storm(tide, @threatened()))
+
+  var gaps = List<Cell>()
+  for polder in @register.polders {
+    weak = polder.sea_dike(@land)
+      .filter(cell => @land.crest(cell) + breaching_depth <= tide and @land.is_flooded(cell, tide))
+    if @rng.choice(weak) is some(cell) { gaps.extend(grid.around(cell)) }
+  }
+
+  if @land.carry_out(gaps.map(cell => Stake { cell, job: :remove })) > 0 { @revise_register() }
+}

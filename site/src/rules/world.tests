@@ -1,4 +1,5 @@
 import shading { vec2 }
+import ./clay
 
 fn World.run(edit self, years: Int) {
   for _ in 0..years * weather.ticks_per_year { @step() }
@@ -52,4 +53,20 @@ test "a storm salts the polder that it tops for two harvests, and spares the tal
   [oldland, samphire] = world.register.polders else panic("both should stand")
   expect oldland.harvest(year) > 0
   expect [0, 1, 2].map(later => samphire.harvest(year + later) > 0) == [false, false, true]
+}
+
+test "a storm breaches a sea dike only if it stands 70 cm over it, and no clay is lost" {
+  var world = World(1)
+  in_dikes = world.land.works.in_dikes()
+  while world.weather.storm.height < 290 or world.weather.year() < world.weather.storm.year {
+    world.run(1)
+  }
+
+  expect world.land.works.in_dikes() == in_dikes
+
+  world.run(1)
+  expect world.take_news().last() == :lost("Samphire Polder")
+  expect world.register.polders.map(polder => polder.deed.name()) == ["Oldland Polder"]
+  works = world.land.works
+  expect works.in_dikes() < in_dikes and works.dug == works.rises.sum(clay.loads_in) + works.stock
 }
