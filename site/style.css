@@ -7,14 +7,7 @@
   --ink: #3b2c20;
   --red-ink: #98301c;
   --paper: #f5ebd2;
-  --background: #f5ebd2;
-  --card: #f5ebd2;
-  --popover: #f5ebd2;
-  --muted: #eddfbe;
-  --accent: #eadab4;
   --border: #cdb991;
-  --foreground: #3b2c20;
-  --muted-foreground: #66523d;
   --radius: 2px;
   --font-size: 16px;
   --font-sans: "Iowan Old Style", "Palatino Linotype", Palatino, Georgia, "Liberation Serif", serif;
@@ -22,6 +15,7 @@
 }
 
 html, body { margin: 0; height: 100%; overflow: hidden; }
+body, dialog, .toast { background: var(--paper); color: var(--ink); }
 main { user-select: none; }
 
 canvas { position: fixed; inset: 0; width: 100%; height: 100%; touch-action: none; cursor: crosshair; }

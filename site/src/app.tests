@@ -120,18 +120,20 @@ test "a ring that's drawn is priced and staked out, and once it's built the tide
     >= 85
 }
 
-test "the wheel zooms in on the place under the pointer" {
+test "the wheel zooms in on the place under the pointer, to five times the size" {
   set_time_limit(4m)
-  tab = open_chart()
-  wait(15s)
-  tab.scroll_by(css("canvas"), 0.0, -2000.0)
-  tab.scroll_by(css("canvas"), 0.0, -2000.0)
-  tab.scroll_by(css("canvas"), 0.0, -2000.0)
+  (tab, coast, middle) = (open_chart(), World(1), grid.map_size / 2)
+  wait(5s)
+  for _ in 0..10 { tab.scroll_by(css("canvas"), 0.0, -2000.0) }
   look(tab)
 
-  // The bottom of the window showed the upland, and now shows the flats at high water.
-  expect percent(tab, List.filled_by(15, k => vec2(20 + F32(k) * 10, 102)), tint => tint.is_water())
-    >= 80
+  in_view = grid.cells_near(middle, 18).filter(cell => (center_of(cell).y - middle.y).abs() < 10)
+  channel = in_view.filter(cell => coast.land.sills[cell] < -130)
+  flats = in_view.filter(cell => coast.land.sills[cell] > -60)
+  expect percent(tab, channel.map(cell => middle.mix(center_of(cell), 5)), tint => tint.is_water())
+    >= 85
+  expect percent(tab, flats.map(cell => middle.mix(center_of(cell), 5)), tint => tint.is_sand())
+    >= 85
 }
 
 test "a storm is seen to flood the polder whose dike it tops, and not the one behind it" {

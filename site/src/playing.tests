@@ -13,7 +13,11 @@ fn clay_account(tab: BrowserTab) -> List<Int> {
 
 test "the cartouche shows clay going from stock into a dike, and a harvest bringing more" {
   set_time_limit(4m)
-  (tab, coast) = (open_chart(), World(1))
+  tab = open_chart()
+
+  // The first tick lays down silt, which changes the price a little.
+  var coast = World(1)
+  coast.step()
   (inherited, harvest) = (coast.land.works.in_dikes(), coast.harvest())
   cost = Draft(coast, ring_path, :build(:summer)).cost
   wait(1s)
@@ -26,9 +30,9 @@ test "the cartouche shows clay going from stock into a dike, and a harvest bring
   expect tab.is_visible("St Anna Polder is won from the sea: 209 acres.")
   expect tab.is_visible("Anno 1600 · {coast.register.acres() + 209} acres won")
   point_at(tab, vec2(90, 56))
-  expect tab.is_visible("St Anna Polder: 209 acres, 7 loads a year, floods at 2.2 m")
+  expect tab.is_visible("St Anna Polder: 209 acres, 8 loads a year, floods at 2.2 m")
   wait(5s)
-  paid = 1500 + harvest + 7
+  paid = 1500 + harvest + 8
   expect clay_account(tab) == [inherited + paid, inherited + cost, paid - cost]
 }
 

@@ -2,9 +2,10 @@
 import ./rules/grid { Cell }
 import ./rules/world { News, World }
 
+// Rounds down, so the gauge never shows a dike's height before the water has reached it.
 pub fn meters(centimeters: Int) -> Text {
-  tenths = (centimeters.abs() + 5) / 10
-  sign = if centimeters < 0 and tenths > 0 { "−" } else { "" }
+  tenths = centimeters.floor_div(10).abs()
+  sign = if centimeters < 0 { "−" } else { "" }
   "{sign}{tenths / 10}.{tenths % 10} m"
 }
 
@@ -46,6 +47,6 @@ pub fn describe(world: World, cell: Cell) -> Text {
   }
 }
 
-expect [220, 75, -4, -95].map(meters) == ["2.2 m", "0.8 m", "0.0 m", "−1.0 m"]
+expect [220, 219, 0, -95].map(meters) == ["2.2 m", "2.1 m", "0.0 m", "−1.0 m"]
 expect announcement(:storm(250, ["A", "B"])) == "The tide reached 2.5 m, and flooded A and B."
 expect polders(["A", "B", "C"]) == "3 polders"

@@ -35,7 +35,7 @@ pub fn Farmland.new(polder: Polder, age: F32, now: Weather) -> Farmland {
     outlet: center_of(polder.outlet.cell),
     age,
     puddles: smoothstep(1.4, 0.8, since_flood),
-    salt: smoothstep(3, 2.6, since_flood),
+    salt: smoothstep(2, 1.7, since_flood),
     years,
   }
 }

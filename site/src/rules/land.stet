@@ -90,6 +90,10 @@ pub fn Land.is_enclosed(self, cell: Cell) -> Bool {
 // Whether this is flat, marsh or water that lies open to the sea.
 pub fn Land.is_open(self, cell: Cell) -> Bool { @barrier_sills[cell] <= 0 }
 
+pub fn Land.is_sea_dike(self, cell: Cell) -> Bool {
+  @has_dike(cell) and grid.around(cell).any(near => @is_open(near))
+}
+
 // What the stake would take from the stock. It's negative if clay would come back.
 pub fn Land.cost(self, stake: Stake) -> Int {
   clay.loads_in(@rise_for(stake)) - clay.loads_in(@works.rises[stake.cell])

@@ -30,14 +30,14 @@ pub fn Marsh.pass_season(edit self, edit land: Land, edit rng: Rng) {
 }
 
 fn silted(bed: Bed, calm: Int, ceiling: Bed) -> Bed {
-  max(bed, min(bed + (calm - 18) / 10, ceiling))
+  max(bed, min(bed + (calm - 15) / 7, ceiling))
 }
 
 fn Marsh.next_growth(self, land: Land, cell: Cell, calm: Int, edit rng: Rng) -> Growth {
   growth = @growth[cell]
   if not land.is_open(cell) { return growth }
   if calm < least_shelter { return max(growth - 1, 0) }
-  is_rooted = growth > 0 or (@can_take_root(land, cell) and rng.chance(0.5))
+  is_rooted = growth > 0 or (@can_take_root(land, cell) and rng.chance(0.6))
   if is_rooted { min(growth + 1, full_growth) } else { 0 }
 }
 

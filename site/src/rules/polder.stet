@@ -59,11 +59,11 @@ fn bank(land: Land, cell: Cell, side: Int) -> Int {
 // The lowest tide that gets in.
 pub fn Polder.sill(self, land: Land) -> Level { land.sills[@outlet.cell] }
 
-const salted_harvests = 2
 const fresh_years = 12
 
+// A flood comes in winter, and spoils the next year's harvest.
 pub fn Polder.is_salted(self, year: Int) -> Bool {
-  @deed.flooded_in is some(flood) and year <= flood + salted_harvests
+  @deed.flooded_in is some(flood) and year <= flood + 1
 }
 
 // The loads of clay that this year's harvest pays for. Land that was ripe marsh is worth four times
@@ -71,17 +71,10 @@ pub fn Polder.is_salted(self, year: Int) -> Bool {
 pub fn Polder.harvest(self, year: Int) -> Size {
   if @is_salted(year) { return 0 }
   worth = @cells.size + 3 * @rich_acres
-  if year < @deed.year + fresh_years { worth / 28 } else { worth / 56 }
+  if year < @deed.year + fresh_years { worth / 24 } else { worth / 38 }
 }
 
 // The cells of its dike that have the sea on their other side.
 pub fn Polder.sea_dike(self, land: Land) -> List<Cell> {
-  var ring = Set<Cell>()
-  for cell in @cells.filter(inside => neighbors(inside).any(side => land.has_dike(side))) {
-    for near in around(cell) {
-      if land.has_dike(near) and around(near).any(beyond => land.is_open(beyond)) { ring.add(near) }
-    }
-  }
-
-  ring.keys().sorted_by(grid.column_of)
+  @cells.flat_map(cell => neighbors(cell).filter(side => land.is_sea_dike(side)))
 }

@@ -100,7 +100,7 @@ pub fn Terrain.silt_ceilings(self) -> Layer<Bed> {
   depths = @channel_depths()
   List.filled_by(cell_count, cell => {
     place = center_of(cell)
-    natural = min(100 + @bumps(place, 7) * 14, @slope(place) + 110)
-    (natural - depths[cell] * 1.9).to_int_clamped(-1200, 150)
+    natural = min(100 + @bumps(place, 7) * 14, @slope(place) + 125)
+    (natural - depths[cell] * 1.45).to_int_clamped(-1200, 150)
   })
 }

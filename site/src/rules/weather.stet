@@ -34,7 +34,7 @@ pub fn Weather.advance(edit self) {
   @tick += 1
   if @year() <= @storm.year { return }
   year = @year() + @rng.between(2, 4)
-  height = 200 + (year - first_year) / 2 * 10 + @rng.between(-3, 5) * 10
+  height = 200 + (year - first_year) * 2 / 5 * 10 + @rng.between(-3, 5) * 10
   @storm = Storm { year, height: height.clamp(150, worst_storm) }
 }
 

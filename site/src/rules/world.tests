@@ -40,7 +40,7 @@ test "a harvest is dug once a year" {
   expect harvest > village_loads and world.land.works.dug == dug + 2 * harvest
 }
 
-test "a storm salts the polder that it tops for two harvests, and spares the taller one" {
+test "a storm salts the polder that it tops for one harvest, and spares the taller one" {
   var world = World(1)
   while world.weather.storm.height < 220 or world.weather.year() < world.weather.storm.year {
     world.run(1)
@@ -52,7 +52,7 @@ test "a storm salts the polder that it tops for two harvests, and spares the tal
   year = world.weather.year()
   [oldland, samphire] = world.register.polders else panic("both should stand")
   expect oldland.harvest(year) > 0
-  expect [0, 1, 2].map(later => samphire.harvest(year + later) > 0) == [false, false, true]
+  expect [0, 1, 2].map(later => samphire.harvest(year + later) > 0) == [false, true, true]
 }
 
 test "a storm breaches a sea dike only if it stands 70 cm over it, and no clay is lost" {
