@@ -13,6 +13,7 @@ import ./hand
 import ./panels/cartouche { Cartouche }
 import ./panels/gauge { Gauge }
 import ./panels/toolbar { Toolbar }
+import ./rules/draft { Draft }
 import ./rules/grid
 import ./words
 
@@ -46,7 +47,16 @@ task play {
     graphics.resize_to_display(canvas)
     game.pass_time(seconds)
     drawing.follow(game.coast, F32(seconds))
-    drawing.draw(canvas, hand.window.camera(), game.coast, hand.plan)
+    drawing.draw(canvas, hand.window.camera(), game.coast, draft_to_show(now))
+  }
+}
+
+// The player's own stroke, or else the example, which draws itself over and over.
+fn draft_to_show(milliseconds: F64) -> Draft {
+  if hand.plan.posts.is_empty() and game.example is some(example) {
+    example.so_far((milliseconds / 35.0).to_int_clamped().floor_mod(example.posts.size + 110))
+  } else {
+    hand.plan
   }
 }
 
@@ -87,11 +97,14 @@ view Estimate() {
   }
 }
 
-// Says what's under the pointer.
+// Says how to begin, and after that what's under the pointer.
 view Caption() {
-  if hand.pointer is some((x, y)) {
+  if game.example is not none {
     <p class="slip caption">
-      {words.describe(game.coast, grid.cell_under(hand.window.place_at(x, y)))}
+      <b>"Drag to draw a dike"</b>
+      " round some green marsh, from shore to shore, as the red dots show."
     </p>
+  } else if hand.pointer is some((x, y)) {
+    <p class="slip caption">{words.describe(game.coast, grid.cell_under(hand.window.place_at(x, y)))}</p>
   }
 }

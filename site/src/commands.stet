@@ -4,7 +4,7 @@ import ./game
 import ./hand
 import ./rules/land { Job }
 
-pub type Action = take_up(Job?) | pause | hurry | call_storm | pull_up_stakes
+pub type Action = take_up(Job?) | pause | hurry | call_storm | reeve | pull_up_stakes
 
 pub const all: List<Command<Action>> = [
   Command { id: :take_up(Job.build(:summer)), label: "Summer dike", keys: "1" },
@@ -15,15 +15,18 @@ pub const all: List<Command<Action>> = [
   Command { id: :pause, label: "Pause", keys: "p" },
   Command { id: :hurry, label: "Hurry the years", keys: "f" },
   Command { id: :call_storm, label: "Call the storm", keys: "s" },
+  Command { id: :reeve, label: "Let the reeve build", keys: "r" },
   Command { id: :pull_up_stakes, label: "Pull up the stakes", keys: "escape" },
 ]
 
 pub fn run(chosen: Action) {
+  game.note_attention()
   match chosen {
     :take_up(job) => hand.choose(job)
     :pause => game.toggle_pause()
     :hurry => game.toggle_haste()
     :call_storm => game.call_storm()
+    :reeve => game.toggle_reeve()
     :pull_up_stakes => if hand.plan.posts.is_empty() {
       game.pull_up_stakes()
     } else {
@@ -38,6 +41,7 @@ pub fn is_on(chosen: Action) -> Bool? {
     :take_up(job) => hand.tool == job
     :pause => game.is_paused
     :hurry => game.is_hurried
+    :reeve => game.has_reeve
     else => none
   }
 }

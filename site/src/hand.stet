@@ -33,6 +33,7 @@ pub fn fit_window() {
 
 // A second finger or another button moves the chart, and drops the stroke that was begun.
 pub fn press(event: PointerEvent) {
+  game.note_attention()
   @pointers.press(event)
   @pointer = (event.x, event.y)
   drop_stroke()

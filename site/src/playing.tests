@@ -65,3 +65,16 @@ test "a storm can be called, and time can be stopped or hurried" {
   expect tab.is_visible("The tide reached 1.8 m, and every polder stayed dry.")
   expect tab.has_text(css(".date"), "Anno 1601")
 }
+
+test "the reeve sets to work if nobody else does, and stands down when the player draws" {
+  set_time_limit(4m)
+  tab = open_chart()
+  wait(28s)
+  expect tab.has_text(css(".caption"), "Drag to draw a dike")
+    and not tab.has_text(css("main"), "St Anna")
+  expect becomes_true(10s, () => tab.has_text(css("main"), "St Anna Polder is won"))
+  expect tab.attribute("Let the reeve build", "aria-pressed") == "true"
+  trace_path(tab, ring_path)
+  tab.pointer_up()
+  expect tab.attribute("Let the reeve build", "aria-pressed") == "false"
+}

@@ -17,6 +17,7 @@ pub view Toolbar() {
     <div role="group" aria-label="Other tools">
       <Tool does={:take_up(Job.remove)}><Icon name={icons.shovel}/></Tool>
       <Tool does={:take_up(none)}><Icon name={icons.hand}/></Tool>
+      <Tool does={:reeve}><Icon name={icons.feather}/>"Reeve"</Tool>
     </div>
     <div role="group" aria-label="Time">
       <Tool does={:pause}><Icon name={icons.pause}/></Tool>

@@ -49,3 +49,8 @@ pub fn Draft.summary(self) -> Text {
 }
 
 fn acres(cells: [Cell]) -> Text { cells.size.with_noun("acre", "acres") }
+
+// As it would look with only this many of its posts drawn.
+pub fn Draft.so_far(self, post_count: Size) -> Draft {
+  if post_count >= @posts.size { self } else { Draft { posts: @posts[..post_count] } }
+}
