@@ -105,6 +105,8 @@ view Caption() {
       " round some green marsh, from shore to shore, as the red dots show."
     </p>
   } else if hand.pointer is some((x, y)) {
-    <p class="slip caption">{words.describe(game.coast, grid.cell_under(hand.window.place_at(x, y)))}</p>
+    <p class="slip caption">
+      {words.describe(game.coast, grid.cell_under(hand.window.place_at(x, y)))}
+    </p>
   }
 }

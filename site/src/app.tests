@@ -51,7 +51,7 @@ fn slopes_of(coast: World, grade: Grade) -> List<Vec2> {
   var places = List<Vec2>()
   for cell in 1..cell_count - 1 {
     if [cell - 1, cell, cell + 1].all(part => coast.land.grade(part) == grade) {
-      places.push(coast.posts[cell] - vec2(0, 0.38))
+      places.push(coast.posts[cell] - vec2(0, 0.32))
     }
   }
 
@@ -64,7 +64,9 @@ test "each dike is drawn where it stands, in the color of its grade" {
   wait(1s)
   look(tab)
   expect percent(tab, slopes_of(coast, :summer), tint => tint.is_ochre()) >= 80
-  expect percent(tab, slopes_of(coast, :winter), tint => tint.is_red()) >= 80
+  stranded = slopes_of(coast, :winter)
+    .filter(place => not coast.land.is_sea_dike(grid.cell_under(place + vec2(0, 0.32))))
+  expect percent(tab, stranded, tint => tint.is_russet()) >= 80
 }
 
 // Places on a polder's cross ditches, where several fields drain through.

@@ -46,7 +46,9 @@ fn step() {
     toasts.show("The dike reeve has set to work. Draw a dike to take over.", duration: 10s)
   }
 
-  if @has_reeve and @coast.weather.tick % ticks_per_round == 0 { @coast.order(reeve.next_work(@coast)) }
+  if @has_reeve and @coast.weather.tick % ticks_per_round == 0 {
+    @coast.order(reeve.next_work(@coast))
+  }
 }
 
 pub fn note_attention() { @is_attended = true }

@@ -70,7 +70,7 @@ pub fn Chart.draw(self, canvas: HTMLCanvasElement, camera: Camera2d, world: Worl
     pass.camera = camera
     pass.fill(pixel => wash.color(pixel, pen, water, @plate.patches, farmlands.items()))
     ditches.draw(edit pass, pen, @plate.ditches, farmlands)
-    dikes.draw(edit pass, pen, @plate.banks)
+    dikes.draw(edit pass, pen, @plate.banks, water)
     sketch.draw(edit pass, pen, world, draft)
   })
 }

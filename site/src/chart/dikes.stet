@@ -2,47 +2,54 @@
 // in the other.
 import gpu
 import graphics { RenderPass }
-import shading { Quad, Rgb, Rgba, Vec2, abs, srgb, vec2 }
+import shading { Quad, Rgb, Rgba, Vec2, abs, sin, srgb, vec2 }
 import ../rules/grid { Cell, cell_count, cells_near, center_of, share_a_side }
 import ../rules/land { Grade, Land }
 import ../rules/world { World }
 import ./pen { Pen, distance_to_segment, ink, paper }
+import ./sea { Water }
 
-// A short length of dike. `radius` is half its width.
-pub data Bank { from: Vec2, to: Vec2, radius: F32, color: Rgb }
+// A short length of dike. `radius` is half its width. `sea_crest` is the tide that would top it,
+// and is out of reach for a dike that's stranded inland.
+pub data Bank { from: Vec2, to: Vec2, radius: F32, color: Rgb, sea_crest: F32 = 9999 }
 
-pub table color_of(grade: Grade) -> Rgb {
+const alarm = srgb(0xc8281a)
+const old_turf = srgb(0xc9c79a)
+
+table color_of(grade: Grade) -> Rgb {
   :summer   => srgb(0xd9b44a)
   :winter   => srgb(0xc06a48)
   :sea_wall => srgb(0x6c6480)
 }
 
 table radius_of(grade: Grade) -> F32 {
-  :summer   => 0.58
-  :winter   => 0.72
-  :sea_wall => 0.88
+  :summer   => 0.52
+  :winter   => 0.62
+  :sea_wall => 0.76
 }
 
 pub fn banks(world: World) -> List<Bank> {
   var found = List<Bank>()
   for cell in 0..cell_count {
     grade = world.land.grade(cell) else continue
-    post = Bank {
-      from: world.posts[cell],
-      to: world.posts[cell],
-      radius: radius_of(grade),
-      color: color_of(grade),
-    }
-
+    post = post_at(world, cell, grade)
     found.push(post)
     for other in joined_to(world.land, cell) {
       // Each cell draws its own half of a joint, since the other may be of another grade.
-      share: F32 = if world.land.is_upland[other] { 1 } else { 0.5 }
+      share: F32 = if world.land.is_upland[other] { 0.6 } else { 0.5 }
       found.push(Bank { ..post, to: post.from.mix(world.posts[other], share) })
     }
   }
 
   found
+}
+
+// A dike that no longer faces the sea grasses over.
+fn post_at(world: World, cell: Cell, grade: Grade) -> Bank {
+  place = world.posts[cell]
+  post = Bank { from: place, to: place, radius: radius_of(grade), color: color_of(grade) }
+  if world.land.is_sea_dike(cell) { return Bank { ..post, sea_crest: F32(grade.crest) } }
+  Bank { ..post, radius: post.radius * 0.88, color: post.color.mix(old_turf, 0.3) }
 }
 
 // The dikes that touch a cell, and one cell of upland if any does. A corner is left out if a side
@@ -52,35 +59,38 @@ fn joined_to(land: Land, cell: Cell) -> List<Cell> {
   sides = around.filter(other => share_a_side(cell, other) and land.has_dike(other))
   touching = around.filter(other => not sides.any(side => share_a_side(side, other)))
   var joined = touching.filter(other => land.has_dike(other))
-  if touching.first_where(other => land.is_upland[other]) is some(shore) { joined.push(shore) }
+  shores = touching.filter(other => land.is_upland[other])
+  if shores.max_by(other => share_a_side(cell, other)) is some(shore) { joined.push(shore) }
   joined
 }
 
+type Coat = outline | slopes | detail
+
 // The banks overlap, so all their outlines go down first, then all their slopes, and then the
 // detail.
-pub fn draw(edit pass: RenderPass, pen: Pen, all: gpu.Buffer<Bank>) {
-  pass.draw_quads(
-    all,
-    :alpha,
-    bank => bank.quad(),
-    (pixel, bank) => ink.with_alpha(pen.fill(bank.outside(pixel.position_2d()) - 0.11)),
-  )
-  pass.draw_quads(
-    all,
-    :alpha,
-    bank => bank.quad(),
-    (pixel, bank) => bank.color.with_alpha(pen.fill(bank.outside(pixel.position_2d()))),
-  )
-  pass.draw_quads(
-    all,
-    :alpha,
-    bank => bank.quad(),
-    (pixel, bank) => bank.detail(pen, pixel.position_2d()),
-  )
+pub fn draw(edit pass: RenderPass, pen: Pen, all: gpu.Buffer<Bank>, water: Water) {
+  for coat in Coat.all {
+    pass.draw_quads(
+      all,
+      :alpha,
+      bank => bank.quad(),
+      (pixel, bank) => match coat {
+        :outline => bank.outline(pen, pixel.position_2d(), water)
+        :slopes => bank.color.with_alpha(pen.fill(bank.outside(pixel.position_2d())))
+        :detail => bank.detail(pen, pixel.position_2d())
+      },
+    )
+  }
+}
+
+// A sea dike that's too low for the coming storm has a red edge, which throbs.
+fn Bank.outline(self, pen: Pen, place: Vec2, water: Water) -> Rgba {
+  if @sea_crest > water.warning { return ink.with_alpha(pen.fill(@outside(place) - 0.1)) }
+  alarm.with_alpha(pen.fill(@outside(place) - 0.26 - sin(water.seconds * 4) * 0.12))
 }
 
 fn Bank.quad(self) -> Quad {
-  Quad.square(@from.mix(@to, 0.5), (@to - @from).length() / 2 + @radius + 0.4)
+  Quad.square(@from.mix(@to, 0.5), (@to - @from).length() / 2 + @radius + 0.55)
 }
 
 fn Bank.outside(self, place: Vec2) -> F32 { distance_to_segment(place, @from, @to) - @radius }

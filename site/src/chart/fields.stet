@@ -7,7 +7,7 @@ import ../rules/weather { Weather }
 import ./ground { Soil }
 import ./pen { Pen, ink, luck_at }
 
-pub const pasture = srgb(0xc0cb8e)
+pub const pasture = srgb(0xb4c98c)
 const meadow = srgb(0x98b27c)
 const wheat = srgb(0xecd89c)
 const rapeseed = srgb(0xe9d078)
@@ -18,9 +18,23 @@ const raw_clay = srgb(0xdccfae)
 const floodwater = srgb(0xadd0cf)
 const salt = srgb(0xe6e0d6)
 
+// A colorist gave each district a tint of its own, to tell it from its neighbors.
+const tints = [
+  srgb(0xa4bf86),
+  srgb(0xe9d486), srgb(0xe8b9a4), srgb(0xd6dba0), srgb(0xe3bf86), srgb(0xa9c7a8),
+]
+
 // How a polder looks just now. `age` is the seconds since it appeared, and `puddles` and `salt`
 // fall from 1 to 0 after a flood.
-pub data Farmland { survey: Survey, outlet: Vec2, age: F32, puddles: F32, salt: F32, years: F32 }
+pub data Farmland {
+  survey: Survey,
+  outlet: Vec2,
+  tint: Rgb,
+  age: F32,
+  puddles: F32,
+  salt: F32,
+  years: F32,
+}
 
 pub fn Farmland.new(polder: Polder, age: F32, now: Weather) -> Farmland {
   years = F32(now.tick) / weather.ticks_per_year
@@ -33,6 +47,7 @@ pub fn Farmland.new(polder: Polder, age: F32, now: Weather) -> Farmland {
   Farmland {
     survey: polder.deed.survey,
     outlet: center_of(polder.outlet.cell),
+    tint: tints[polder.deed.number % tints.size],
     age,
     puddles: smoothstep(1.4, 0.8, since_flood),
     salt: smoothstep(2, 1.7, since_flood),
@@ -55,11 +70,14 @@ pub fn Farmland.color(self, pen: Pen, place: Vec2, soil: Soil, wild: Rgb) -> Rgb
   vigor = (0.5 + 0.5 * soil.growth) * sown
   crust = @salt * (0.75 + 0.25 * noise(place * 0.9))
   standing = saturate((@puddles - noise(in_plots * vec2(0.9, 1.6)) * 0.9) * 14)
-  wash = raw_clay.mix(@crop(luck), vigor).mix(salt, crust).mix(floodwater, standing * 0.9)
+  wash = raw_clay
+    .mix(@crop(luck).mix(@tint, 0.33), vigor)
+    .mix(salt, crust)
+    .mix(floodwater, standing * 0.9)
 
   within = in_plots.map(fract) * plot_size
   from_border = within.min(plot_size - within)
-  border = pen.line(min(from_border.x, from_border.y), 0.075) * 0.8
+  border = pen.line(min(from_border.x, from_border.y), 0.085) * 0.85
   furrows = if fract(luck * 13) < 0.5 {
     pen.hatch(within.x, plot_size.x / 4, 0.04) * 0.5
   } else {
@@ -77,7 +95,7 @@ fn Farmland.crop(self, luck: F32) -> Rgb {
 }
 
 fn crop_color(choice: F32) -> Rgb {
-  if choice < 0.36 { return pasture.mix(meadow, choice / 0.36) }
+  if choice < 0.42 { return pasture.mix(meadow, choice / 0.42) }
   if choice < 0.62 { return wheat }
   if choice < 0.74 { return rapeseed }
   if choice < 0.85 { return fallow }

@@ -20,9 +20,9 @@ pub fn best_line(land: Land, marsh: Marsh, west: Int = 3, east: Int = columns - 
   for left in west..east by 2 {
     for width in [26, 34, 42] {
       right = left + width
-      if right > east { continue }
+      if right > east or hugs_a_dike(fronts, left, right) { continue }
       acres = fronts[left..right].sum(front => front.marsh)
-      line = line_round(fronts, left, right)
+      line = cut_corners(line_round(fronts, left, right))
       worth = F32(acres) / length_of(line)
       if acres >= least_mean_marsh * width and worth > best_worth {
         (best, best_worth) = (line, worth)
@@ -58,6 +58,21 @@ fn line_round(fronts: [Front], left: Int, right: Int) -> List<Vec2> {
 
   line.push(vec2(F32(right), F32(fronts[right].shore)) + 0.5)
   line
+}
+
+// Whether an end of the line would run alongside an older dike, with only a sliver between them.
+fn hugs_a_dike(fronts: [Front], left: Int, right: Int) -> Bool {
+  max(fronts[left].shore - fronts[left + 7].shore, fronts[right].shore - fronts[right - 7].shore)
+    > 6
+}
+
+fn cut_corners(line: [Vec2]) -> List<Vec2> {
+  var rounded: List<Vec2> = [line[0]]
+  for k in 1..line.size - 1 {
+    rounded.extend([line[k].mix(line[k - 1], 0.25), line[k].mix(line[k + 1], 0.25)])
+  }
+
+  rounded + line[line.size - 1..]
 }
 
 fn length_of(line: [Vec2]) -> F32 {
