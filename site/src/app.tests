@@ -1,5 +1,8 @@
 import shading { Vec2, vec2 }
 import test_tabs { BrowserTab, becomes_true, css, open_tab, wait }
+import ./chart/life
+import ./chart/scenery
+import ./chart/signs { Kind, Sign }
 import ./looking { look, open_chart, percent, point_at, ring_path, tint_at, trace_path }
 import ./rules/grid { Cell, cell_count, center_of }
 import ./rules/land { Grade }
@@ -46,6 +49,16 @@ test "a browser that has no GPU is told so" {
   expect tab.is_visible("This page needs WebGPU.")
 }
 
+// Leaves out the places where a tree or a building stands in the way.
+fn unhidden(coast: World, places: [Vec2]) -> List<Vec2> {
+  standing = scenery.on_old_dikes(coast) + farm_signs(coast)
+  places.filter(place => standing.all(sign => (sign.place - place).length() > sign.size))
+}
+
+fn farm_signs(coast: World) -> List<Sign> {
+  coast.register.polders.flat_map(polder => scenery.in_polder(polder, 8, 0))
+}
+
 // Places on the northern slope of the dikes of one grade.
 fn slopes_of(coast: World, grade: Grade) -> List<Vec2> {
   var places = List<Vec2>()
@@ -66,7 +79,7 @@ test "each dike is drawn where it stands, in the color of its grade" {
   expect percent(tab, slopes_of(coast, :summer), tint => tint.is_ochre()) >= 80
   stranded = slopes_of(coast, :winter)
     .filter(place => not coast.land.is_sea_dike(grid.cell_under(place + vec2(0, 0.32))))
-  expect percent(tab, stranded, tint => tint.is_russet()) >= 80
+  expect percent(tab, unhidden(coast, stranded), tint => tint.is_russet()) >= 80
 }
 
 // Places on a polder's cross ditches, where several fields drain through.
@@ -86,7 +99,7 @@ fn wide_ditches(coast: World, polder: Polder) -> List<Vec2> {
 test "a polder fills with ditches and with fields of several crops" {
   set_time_limit(4m)
   (tab, coast) = (open_chart(), World(1))
-  ditches = wide_ditches(coast, coast.register.polders[0])
+  ditches = unhidden(coast, wide_ditches(coast, coast.register.polders[0]))
   inside = places_where(cell => coast.land.is_enclosed(cell))
   wait(600ms)
   look(tab)
@@ -157,4 +170,37 @@ test "a storm is seen to flood the polder whose dike it tops, and not the one be
   look(tab)
   expect percent(tab, in_front, tint => tint.is_water()) >= 90
   expect percent(tab, behind, tint => tint.is_water()) <= 25
+}
+
+// The same spot on each sign of one kind, measured in the sign's own square.
+fn spots_on(all: [Sign], kind: Kind, spot: Vec2) -> List<Vec2> {
+  all
+    .filter(sign => sign.kind == kind)
+    .map(sign => sign.place + spot * vec2(sign.size, sign.size.abs()))
+}
+
+test "woods, villages, farms, mills, sheep and ships are drawn" {
+  set_time_limit(4m)
+  (tab, coast) = (open_chart(), World(1))
+  wait(8s)
+  look(tab)
+
+  on_land = scenery.on_upland(
+    coast.terrain,
+    List.filled_by(cell_count, cell => coast.terrain.inland(center_of(cell))),
+  )
+  expect percent(
+    tab,
+    spots_on(on_land, :tree, vec2(0, -0.2)),
+    tint => tint.is_green() and tint.b < 125,
+  ) >= 70
+  expect percent(tab, spots_on(on_land, :house, vec2(0, -0.18)), tint => tint.is_red()) >= 90
+
+  farms = farm_signs(coast)
+  expect percent(tab, spots_on(farms, :house, vec2(0, -0.18)), tint => tint.is_red()) >= 90
+  expect percent(tab, spots_on(farms, :mill, vec2(0, 0.7)), tint => tint.is_russet()) == 100
+
+  moving = life.all(coast, 8)
+  expect percent(tab, spots_on(moving, :sheep, vec2(0, 0)), tint => tint.is_white()) >= 60
+  expect percent(tab, spots_on(moving, :ship, vec2(0.27, 0.1)), tint => tint.is_white()) == 100
 }

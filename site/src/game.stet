@@ -11,7 +11,7 @@ const haste = 4.0
 
 // The reeve makes his round this often. If nobody has touched the chart after the first year and a
 // half, he starts by himself.
-const ticks_per_round = 150
+const ticks_per_round = 200
 const idle_ticks = 900
 
 pub var coast = World(1)

@@ -40,6 +40,8 @@ pub fn Tint.is_ochre(self) -> Bool { 0 < @r - @g < 50 and @g - @b > 65 }
 // A winter dike that has grassed over.
 pub fn Tint.is_russet(self) -> Bool { 40 < @r - @g < 65 and @b < @g < 160 }
 
+pub fn Tint.is_white(self) -> Bool { @r > 225 and @b > 205 }
+
 pub fn Tint.is_red(self) -> Bool { @r - @g > 55 }
 
 // The share of some places that look a certain way, in percent. Ink is scattered over everything,

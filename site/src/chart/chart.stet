@@ -11,8 +11,11 @@ import ./dikes
 import ./ditches
 import ./fields { Farmland }
 import ./ground { Patch }
+import ./life
 import ./pen { Pen, on_paper, paper }
+import ./scenery
 import ./sea { Slopes, Water }
+import ./signs { Sign }
 import ./sketch
 import ./wash
 
@@ -20,9 +23,11 @@ import ./wash
 // the time at which each polder appeared, by the number of its deed.
 pub type Chart {
   inland: Layer<F32>,
+  upland_signs: gpu.Buffer<Sign>,
   plate: Plate,
   first_seen: Map<Size, F32> = Map(),
   seconds: F32 = 0,
+  sail_angle: F32 = 0,
 }
 
 // The parts that change only when the world's revision does.
@@ -31,11 +36,13 @@ data Plate {
   patches: graphics.Grid<Patch>,
   banks: gpu.Buffer<dikes.Bank>,
   ditches: gpu.Buffer<ditches.Ditch>,
+  dike_trees: gpu.Buffer<Sign>,
 }
 
 pub fn Chart.new(world: World) -> Chart {
   inland: Layer<F32> = List.filled_by(cell_count, cell => world.terrain.inland(center_of(cell)))
-  Chart { plate: engrave(world, inland), inland }
+  upland_signs = gpu.Buffer.of(scenery.on_upland(world.terrain, inland))
+  Chart { plate: engrave(world, inland), upland_signs, inland }
 }
 
 fn engrave(world: World, inland: Layer<F32>) -> Plate {
@@ -44,11 +51,13 @@ fn engrave(world: World, inland: Layer<F32>) -> Plate {
     patches: ground.upload(world, inland),
     banks: gpu.Buffer.of(dikes.banks(world)),
     ditches: gpu.Buffer.of(ditches.all(world)),
+    dike_trees: gpu.Buffer.of(scenery.on_old_dikes(world)),
   }
 }
 
 pub fn Chart.follow(edit self, world: World, seconds: F32) {
   @seconds += seconds
+  @sail_angle += seconds * (0.9 + world.weather.gale() * 5)
   if @plate.revision != world.revision { @plate = engrave(world, @inland) }
   @first_seen =
     Map.of(world.register.polders, polder => (polder.deed.number, @seconds - @age_of(polder)))
@@ -71,6 +80,16 @@ pub fn Chart.draw(self, canvas: HTMLCanvasElement, camera: Camera2d, world: Worl
     pass.fill(pixel => wash.color(pixel, pen, water, @plate.patches, farmlands.items()))
     ditches.draw(edit pass, pen, @plate.ditches, farmlands)
     dikes.draw(edit pass, pen, @plate.banks, water)
+    signs.draw(edit pass, pen, @plate.dike_trees)
+    signs.draw(edit pass, pen, @upland_signs)
     sketch.draw(edit pass, pen, world, draft)
+    signs.draw(edit pass, pen, gpu.Buffer.of(@moving_signs(world)))
   })
+}
+
+fn Chart.moving_signs(self, world: World) -> List<Sign> {
+  farms = world.register.polders.flat_map(
+    polder => scenery.in_polder(polder, @age_of(polder), @sail_angle)
+  )
+  farms + life.all(world, @seconds)
 }

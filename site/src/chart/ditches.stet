@@ -10,7 +10,7 @@ import ./fields { Farmland }
 import ./pen { Pen, distance_to_segment }
 
 const bank_ink = srgb(0x2c5563)
-const water = srgb(0x7fb9cc)
+const water = srgb(0x8cbfcb)
 
 // A new polder's ditches take this many seconds to spread from its outlet.
 const digging_seconds: F32 = 2.6
@@ -33,7 +33,7 @@ fn in_polder(land: Land, polder: Polder, position: i32) -> List<Ditch> {
     found.push(Ditch {
       from: places[k],
       to: if k == 0 { center_of(polder.outlet.outfall) } else { places[course.into] },
-      width: min(0.07 + 0.085 * sqrt(F32(flow)), 0.8),
+      width: min(0.02 + 0.092 * sqrt(F32(flow)), 0.8),
       polder: position,
       dug_at: 0.3 + digging_seconds * sqrt(F32(k) / F32(places.size)),
     })

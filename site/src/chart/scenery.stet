@@ -1,0 +1,120 @@
+// Where the signs stand. They follow the world, and have no effect on it.
+import shading { Vec2, random, smoothstep, vec2 }
+import ../rules/grid { Cell, cell_count, center_of }
+import ../rules/polder { Polder }
+import ../rules/terrain { Terrain }
+import ../rules/world { World }
+import ./fields { sowing_age }
+import ./signs { Sign }
+import ./upland
+
+// Three random numbers belong to each cell.
+pub fn luck(cell: Cell, which: Int) -> F32 { random(cell * 3 + which) }
+
+fn somewhere_in(cell: Cell) -> Vec2 { center_of(cell) + vec2(luck(cell, 1), luck(cell, 2)) - 0.5 }
+
+// The old villages stand just back from the mainland's edge.
+pub fn villages(terrain: Terrain) -> List<Vec2> {
+  var places = List<Vec2>()
+  for column in [20, 46, 150, 176] {
+    var place = vec2(F32(column), 60)
+    while terrain.into_mainland(place) < 4.5 { place.y += 0.5 }
+    places.push(place)
+  }
+
+  places
+}
+
+// Woods, villages and beacons, in order from north to south so that nearer ones overlap.
+pub fn on_upland(terrain: Terrain, inland: [F32]) -> List<Sign> {
+  greens = villages(terrain)
+  var signs = greens.flat_map(green => village(green))
+  for cell in 0..cell_count {
+    place = somewhere_in(cell)
+    thickness = 0.012 + smoothstep(0.5, 0.75, upland.woodedness(place)) * 0.4
+    if inland[cell] > 3.4
+        and luck(cell, 0) < thickness
+        and greens.all(green => (green - place).length() > 6.5) {
+      signs.push(Sign {
+        kind: :tree,
+        place,
+        size: 0.85 + luck(cell, 1) * 0.3,
+        phase: luck(cell, 2),
+      })
+    }
+  }
+
+  for island in terrain.islands {
+    signs.push(Sign { kind: :beacon, place: island.center - vec2(8, 0.8), size: 2.2 })
+  }
+
+  signs.sorted_by(sign => sign.place.y + sign.size)
+}
+
+fn village(green: Vec2) -> List<Sign> {
+  var signs: List<Sign> = [Sign { kind: :church, place: green - vec2(0, 1), size: 2.3 }]
+  for offset in [
+    vec2(-3, -0.3), vec2(3, 0), vec2(-1.9, 1.3), vec2(1.4, 1.5), vec2(-4.4, 1.2), vec2(4.3, 1.4),
+  ] {
+    signs.push(Sign { kind: :house, place: green + offset, size: 1 })
+  }
+
+  signs
+}
+
+// Trees are planted along a dike once it's stranded inland.
+pub fn on_old_dikes(world: World) -> List<Sign> {
+  var signs = List<Sign>()
+  for cell in 0..cell_count {
+    is_planted =
+      world.land.has_dike(cell) and luck(cell, 0) < upland.woodedness(center_of(cell) * 2) - 0.22
+    if is_planted and not world.land.is_sea_dike(cell) {
+      signs.push(Sign {
+        kind: :tree,
+        place: world.posts[cell] - vec2(0, 0.6),
+        size: 0.9,
+        phase: luck(cell, 1),
+      })
+    }
+  }
+
+  signs
+}
+
+// A sluice, a mill, and farms, which spring up once their fields are sown.
+pub fn in_polder(polder: Polder, age: F32, wind: F32) -> List<Sign> {
+  (outlet, sluice) = (center_of(polder.outlet.cell), center_of(polder.outlet.sluice))
+  var signs: List<Sign> = [
+    Sign { kind: :sluice, place: sluice, size: 0.95 * smoothstep(0, 0.4, age) },
+  ]
+  for field in polder.drains.fields {
+    if field.cells.size < 8 or luck(field.cells[0], 0) > 0.2 { continue }
+    yard = center_of(field.cells[2])
+    grown = smoothstep(1, 1.6, age - sowing_age(outlet, yard))
+    signs.push(Sign {
+      kind: :tree,
+      place: yard + vec2(0.9, -0.5),
+      size: 0.8 * grown,
+      phase: luck(field.cells[0], 1),
+    })
+
+    signs.push(Sign { kind: :house, place: yard, size: 0.9 * grown })
+  }
+
+  if mill_site(polder) is some(site) {
+    signs.push(Sign { kind: :mill, place: site - vec2(0, 1), size: 2 * smoothstep(1, 1.6, age), phase: wind + site.x })
+  }
+
+  signs
+}
+
+// The first place up a busy drain that's well clear of the sluice.
+fn mill_site(polder: Polder) -> Vec2? {
+  for k, course in polder.drains.courses {
+    site = center_of(course.cell)
+    inward = center_of(polder.outlet.cell) - center_of(polder.outlet.sluice)
+    if polder.drains.flows[k] >= 5 and (site - center_of(polder.outlet.cell)).dot(inward) >= 3 { return site }
+  }
+
+  none
+}
