@@ -12,6 +12,7 @@ import ./game
 import ./hand
 import ./panels/cartouche { Cartouche }
 import ./panels/gauge { Gauge }
+import ./panels/lettering { Lettering }
 import ./panels/toolbar { Toolbar }
 import ./rules/draft { Draft }
 import ./rules/grid
@@ -76,6 +77,7 @@ view Page() {
       on.wheel.prevent={hand.move_chart(gestures.wheel(event, always_zooms: true))}
       on.contextmenu.prevent={}
     ></canvas>
+    <Lettering/>
     <Cartouche/>
     <Gauge/>
     <Toolbar/>

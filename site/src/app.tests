@@ -1,6 +1,7 @@
 import shading { Vec2, vec2 }
 import test_tabs { BrowserTab, becomes_true, css, open_tab, wait }
 import ./chart/life
+import ./chart/ornaments
 import ./chart/scenery
 import ./chart/signs { Kind, Sign }
 import ./looking { look, open_chart, percent, point_at, ring_path, tint_at, trace_path }
@@ -179,7 +180,7 @@ fn spots_on(all: [Sign], kind: Kind, spot: Vec2) -> List<Vec2> {
     .map(sign => sign.place + spot * vec2(sign.size, sign.size.abs()))
 }
 
-test "woods, villages, farms, mills, sheep and ships are drawn" {
+test "woods, villages, farms, mills, the compass, names, sheep and ships are drawn" {
   set_time_limit(4m)
   (tab, coast) = (open_chart(), World(1))
   wait(8s)
@@ -199,6 +200,13 @@ test "woods, villages, farms, mills, sheep and ships are drawn" {
   farms = farm_signs(coast)
   expect percent(tab, spots_on(farms, :house, vec2(0, -0.18)), tint => tint.is_red()) >= 90
   expect percent(tab, spots_on(farms, :mill, vec2(0, 0.7)), tint => tint.is_russet()) == 100
+
+  expect tint_at(tab, ornaments.rose_center - vec2(0.35, 2.5)).is_red()
+  expect tab.texts(css(".polder text")) == ["Oldland Polder", "1548", "Samphire Polder", "1591"]
+  name = tab.bounding_box(css("text", text: "Oldland Polder"))
+  middle =
+    vec2(F32(name.x + name.width / 2.0), F32(name.y + name.height / 2.0)) / F32(looking.cell_pixels)
+  expect coast.register.polders[0].cells.has(grid.cell_under(middle))
 
   moving = life.all(coast, 8)
   expect percent(tab, spots_on(moving, :sheep, vec2(0, 0)), tint => tint.is_white()) >= 60

@@ -12,6 +12,7 @@ import ./ditches
 import ./fields { Farmland }
 import ./ground { Patch }
 import ./life
+import ./ornaments
 import ./pen { Pen, on_paper, paper }
 import ./scenery
 import ./sea { Slopes, Water }
@@ -78,12 +79,16 @@ pub fn Chart.draw(self, canvas: HTMLCanvasElement, camera: Camera2d, world: Worl
   frame.render_to_screen(paper, (edit pass) => {
     pass.camera = camera
     pass.fill(pixel => wash.color(pixel, pen, water, @plate.patches, farmlands.items()))
+    ornaments.draw_rose(edit pass, pen)
     ditches.draw(edit pass, pen, @plate.ditches, farmlands)
     dikes.draw(edit pass, pen, @plate.banks, water)
     signs.draw(edit pass, pen, @plate.dike_trees)
     signs.draw(edit pass, pen, @upland_signs)
     sketch.draw(edit pass, pen, world, draft)
     signs.draw(edit pass, pen, gpu.Buffer.of(@moving_signs(world)))
+    pass.fill_with_alpha(:premultiplied, pixel => {
+      ornaments.border(pen, water.squall(pen, pixel.position_2d()), camera, pixel.position_2d())
+    })
   })
 }
 

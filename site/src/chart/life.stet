@@ -19,7 +19,7 @@ fn ships(seconds: F32) -> List<Sign> {
     heading: F32 = if lane == 1 { -1 } else { 1 }
     x = modulo(68 + F32(lane) * 47 + seconds * heading * (0.5 + F32(lane) * 0.11), columns + 20)
       - 10
-    place = vec2(x, 10.5 + F32(lane) * 3.6 - x * 0.04)
+    place = vec2(x, 16.4 + F32(lane) * 1.4 - x * 0.04)
     Sign {
       kind: :ship,
       place,
@@ -34,7 +34,7 @@ fn serpent(seconds: F32) -> Sign {
   time = modulo(seconds, 67) - 22
   Sign {
     kind: :serpent,
-    place: vec2(60 + time * 0.4, 20),
+    place: vec2(60 + time * 0.4, 22),
     size: 4.5,
     phase: smoothstep(4, 8, abs(time)),
   }

@@ -1,5 +1,5 @@
 // What every shader draws with: one ink, one paper, and a few kinds of line. Lengths are in cells.
-import shading { Rgb, Vec2, abs, floor, fract, noise, random, saturate, srgb, vec2 }
+import shading { Rgb, Rgba, Vec2, abs, floor, fract, noise, random, saturate, srgb, vec2 }
 
 pub const ink = srgb(0x3b2c20)
 pub const paper = srgb(0xf3e8cd)
@@ -13,6 +13,11 @@ pub fn Pen.fill(self, distance: F32) -> F32 { saturate(0.5 - distance / @pixel) 
 // How much of a pixel a line covers. One that's thinner than a pixel is drawn fainter.
 pub fn Pen.line(self, distance: F32, width: F32) -> F32 {
   @fill(abs(distance) - max(width, @pixel) / 2) * min(width / @pixel, 1)
+}
+
+// Colors a shape and outlines it in ink, over a premultiplied color.
+pub fn Pen.shape(self, below: Rgba, distance: F32, color: Rgb, outline: F32 = 0.09) -> Rgba {
+  below.mix(color.opaque(), @fill(distance)).mix(ink.opaque(), @line(distance, outline))
 }
 
 // Parallel lines, `spacing` apart. `across` is measured at right angles to them.

@@ -16,7 +16,7 @@ fn somewhere_in(cell: Cell) -> Vec2 { center_of(cell) + vec2(luck(cell, 1), luck
 // The old villages stand just back from the mainland's edge.
 pub fn villages(terrain: Terrain) -> List<Vec2> {
   var places = List<Vec2>()
-  for column in [20, 46, 150, 176] {
+  for column in [12, 29, 164, 181] {
     var place = vec2(F32(column), 60)
     while terrain.into_mainland(place) < 4.5 { place.y += 0.5 }
     places.push(place)
@@ -102,7 +102,12 @@ pub fn in_polder(polder: Polder, age: F32, wind: F32) -> List<Sign> {
   }
 
   if mill_site(polder) is some(site) {
-    signs.push(Sign { kind: :mill, place: site - vec2(0, 1), size: 2 * smoothstep(1, 1.6, age), phase: wind + site.x })
+    signs.push(Sign {
+      kind: :mill,
+      place: site - vec2(0, 1),
+      size: 2 * smoothstep(1, 1.6, age),
+      phase: wind + site.x,
+    })
   }
 
   signs
@@ -113,7 +118,9 @@ fn mill_site(polder: Polder) -> Vec2? {
   for k, course in polder.drains.courses {
     site = center_of(course.cell)
     inward = center_of(polder.outlet.cell) - center_of(polder.outlet.sluice)
-    if polder.drains.flows[k] >= 5 and (site - center_of(polder.outlet.cell)).dot(inward) >= 3 { return site }
+    if polder.drains.flows[k] >= 5 and (site - center_of(polder.outlet.cell)).dot(inward) >= 3 {
+      return site
+    }
   }
 
   none

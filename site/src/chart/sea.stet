@@ -1,7 +1,8 @@
 // The water, the flats that it uncovers, and the marsh.
-import shading { Rgb, Vec2, abs, fract, noise, saturate, sin, smoothstep, sqrt, srgb, vec2 }
+import shading { Rgb, Rgba, Vec2, abs, fract, noise, saturate, sin, smoothstep, sqrt, srgb, vec2 }
 import ../rules/weather { Weather }
 import ./ground { Soil }
+import ./ornaments { rhumb_lines }
 import ./pen { Pen, distance_to_segment, ink, scatter }
 
 const dry_sand = srgb(0xf1e4c0)
@@ -12,6 +13,7 @@ const sea_lavender = srgb(0xbdb0bd)
 const marsh_ink = srgb(0x3f5a36)
 const shallows = srgb(0xc6e0da)
 const deeps = srgb(0x8ab5b6)
+const storm_cloud = srgb(0x26364a)
 const sea_ink = srgb(0x2f5a66)
 
 // How fast the bed and the sills rise, in centimeters a cell. Dividing a height by its slope gives
@@ -62,7 +64,8 @@ pub fn Water.over(self, ground: Rgb, pen: Pen, place: Vec2, soil: Soil, slopes: 
 
   depth = max(@level - soil.bed, 0)
   wash = shallows.mix(deeps, saturate(sqrt(depth / 900) * 1.25 - 0.2))
-  lines = max(@ripples(pen, depth, slopes.bed), @waves(pen, place, depth))
+  rhumbs = rhumb_lines(pen, place) * smoothstep(-60, -200, soil.bed) * 0.6
+  lines = max(max(@ripples(pen, depth, slopes.bed), @waves(pen, place, depth)), rhumbs)
 
   // High ground shows through even under a storm tide, so the player can see what has been drowned.
   water =
@@ -84,4 +87,15 @@ fn Water.waves(self, pen: Pen, place: Vec2, depth: F32) -> F32 {
   wobble = abs(sin(place.x * 1.5 + swell * 5 + @seconds * 0.5)) * (0.2 + @gale * 0.3)
   strength = max(smoothstep(120, 500, depth) * 0.45, @gale * 0.7)
   pen.hatch(place.y - wobble, 0.85, 0.075) * smoothstep(0.45 - @gale * 0.3, 0.75, swell) * strength
+}
+
+// The cloud shadows and slanting rain of a gale, as a premultiplied color to lay over the chart.
+pub fn Water.squall(self, pen: Pen, place: Vec2) -> Rgba {
+  if @gale == 0 { return shading.transparent }
+
+  cloud = noise(place * 0.035 - vec2(0.25, 0.35) * @seconds)
+  downwind = place.rotate(vec2(0.87, 0.5)) - vec2(0, @seconds * 24)
+  drop = scatter(downwind, vec2(1.3, 7), 0.5).offset
+  rain = pen.line(distance_to_segment(drop, vec2(0, -1.5), vec2(0, 1.5)), 0.08)
+  storm_cloud.opaque() * (@gale * (0.12 + cloud * 0.36 + rain * smoothstep(0.3, 0.7, cloud) * 0.45))
 }

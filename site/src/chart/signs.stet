@@ -63,10 +63,8 @@ fn Sign.color(self, pen: Pen, uv: Vec2) -> Rgba {
 // Builds up one pixel of a sign, from back to front.
 data Nib { at: Vec2, pen: Pen, width: F32, color: Rgba = transparent }
 
-// Colors the shape whose edge is this far away, and outlines it.
 fn Nib.shape(edit self, distance: F32, color: Rgb) {
-  @color =
-    @color.mix(color.opaque(), @pen.fill(distance)).mix(ink.opaque(), @pen.line(distance, @width))
+  @color = @pen.shape(@color, distance, color, outline: @width)
 }
 
 fn Nib.stroke(edit self, from: Vec2, to: Vec2) { @shape(distance_to_segment(@at, from, to), ink) }

@@ -1,4 +1,5 @@
 // A polder is one piece of enclosed land, with its own outlet, ditches and fields.
+import shading { Vec2, vec2 }
 import ./drains { Drains }
 import ./grid { Cell, around, neighbors }
 import ./land { Land }
@@ -11,7 +12,14 @@ import ./survey { Line, Survey }
 // in.
 pub data Deed { number: Size, year: Int, survey: Survey, flooded_in: Int? = none }
 
-pub data Polder { deed: Deed, cells: List<Cell>, outlet: Outlet, drains: Drains, rich_acres: Size }
+pub data Polder {
+  deed: Deed,
+  cells: List<Cell>,
+  outlet: Outlet,
+  drains: Drains,
+  rich_acres: Size,
+  heart: Vec2,
+}
 
 pub fn Deed.name(self) -> Text { names.polder_name(@number) }
 
@@ -54,6 +62,17 @@ pub fn is_old_creek(land: Land, cell: Cell) -> Bool {
 // How much higher the ground is, two cells away on this side.
 fn bank(land: Land, cell: Cell, side: Int) -> Int {
   land.bed[neighbors(neighbors(cell)[side])[side]] - land.bed[cell]
+}
+
+// Where there's most room for a name. A crescent's center may not even be inside it.
+pub fn heart_of(cells: [Cell], survey: Survey) -> Vec2 {
+  inside = Set.of(cells)
+  footprint =
+    List.filled_by(21, k => vec2(F32(k % 7 - 3) * 3, F32(k / 7 - 1) * 3).rotate(survey.along))
+  cells.map(grid.center_of).max_by(place => {
+    room = footprint.count(offset => inside.has(grid.cell_under(place + offset)))
+    (room, -(place - survey.origin).length())
+  }) else survey.origin
 }
 
 // The lowest tide that gets in.

@@ -3,7 +3,7 @@ import ./grid { Cell, Layer, cell_count, neighbors }
 import ./land { Land, Tide }
 import ./marsh { Marsh }
 import ./outlet { lowest_outlet }
-import ./polder { Deed, Polder, lay_out }
+import ./polder { Deed, Polder, heart_of, lay_out }
 import ./survey { Survey }
 
 // A pocket that's smaller than this is left as rough grass.
@@ -44,6 +44,7 @@ pub fn Register.revise(edit self, land: Land, marsh: Marsh, year: Int) {
       outlet,
       drains,
       rich_acres: cells.count(cell => marsh.is_ripe(cell)),
+      heart: heart_of(cells, deed.survey),
     })
   }
 

@@ -1,0 +1,52 @@
+// The names on the chart. They're text that lies over the canvas, in the map's own units.
+import shading { Vec2, vec2 }
+import ../chart/scenery
+import ../game
+import ../hand
+import ../rules/polder { Polder }
+
+const village_names: List<Text> = ["Westerwick", "Aldham", "Saltcote", "Eastry"]
+const island_names: List<Text> = ["Seal Holm", "Middle Eye", "Tern Holm"]
+
+// A polder that's smaller than this has no room for its name.
+const least_lettered_acres = 90
+
+pub view Lettering() {
+  live camera = hand.window.camera()
+  live terrain = game.coast.terrain
+
+  <svg
+    class="lettering"
+    aria-hidden="true"
+    viewBox="{@camera.top_left.x} {@camera.top_left.y} {@camera.size.x} {@camera.size.y}"
+  >
+    <text class="sea" x="82" y="10">"THE GREY SEA"</text>
+    for k, green in scenery.villages(@terrain) key k {
+      <text class="village" transform={set_at(green + vec2(0, 3.7), 0)}>{village_names[k]}</text>
+    }
+    for k, island in @terrain.islands key k {
+      <text class="island" transform={set_at(island.center + vec2(1.5, 0.5), island.tilt)}>
+        {island_names[k]}
+      </text>
+    }
+    <Names polders={game.coast.register.polders}/>
+    <g class="drowned"><Names polders={game.coast.register.drowned} are_drowned={true}/></g>
+  </svg>
+}
+
+view Names(polders: [Polder], are_drowned: Bool = false) {
+  for polder in polders key polder.deed.number {
+    if polder.cells.size < least_lettered_acres { continue }
+    (middle, along) = (polder.heart, polder.deed.survey.along)
+    <g class="polder" transform={set_at(middle, along.y.atan2(along.x))}>
+      <text y="-0.9">{polder.deed.name()}</text>
+      <text y="1.9" class="year">
+        if are_drowned { "drowned" } else { "{polder.deed.year}" }
+      </text>
+    </g>
+  }
+}
+
+fn set_at(place: Vec2, radians: F32) -> Text {
+  "translate({place.x.to_fixed(1)} {place.y.to_fixed(1)}) rotate({(radians * 57.3).to_fixed(1)})"
+}
