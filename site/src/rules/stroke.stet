@@ -9,15 +9,17 @@ pub data Post { stake: Stake, place: Vec2 }
 
 const snap_radius: F32 = 3.2
 const brush_radius: F32 = 1.8
+const longest_overshoot = 7
 
 // A stroke that follows a dike works on that dike. Any other stakes out a new one.
 pub fn posts_for(land: Land, path: [Vec2], job: Job) -> List<Post> {
   places = fill_in(path)
   on_dikes = places.count(place => not dikes_near(land, place).is_empty())
-  posts = if job == :remove or on_dikes * 10 >= places.size * 9 and not bridges_a_gap(land, path) {
+  posts = if job == :remove
+      or on_dikes * 10 >= places.size * 9 and not bridges_a_gap(land, places) {
     brushed(land, places, job)
   } else {
-    staked_line(fill_in(with_ends_joined(land, path)), job)
+    without_overshoot(land, staked_line(fill_in(with_ends_joined(land, path)), job))
   }
 
   var seen = Set<Cell>()
@@ -49,14 +51,10 @@ fn brushed(land: Land, places: [Vec2], job: Job) -> List<Post> {
 
 // Whether the dikes along a path are in more than one piece, as they are on either side of a
 // breach.
-fn bridges_a_gap(land: Land, path: [Vec2]) -> Bool {
-  var left = Set.of(fill_in(path).flat_map(place => dikes_near(land, place)))
-  var reached = List<Cell>()
-  for cell in left {
-    reached.push(cell)
-    break
-  }
-
+fn bridges_a_gap(land: Land, places: [Vec2]) -> Bool {
+  dikes = places.flat_map(place => dikes_near(land, place))
+  var left = Set.of(dikes)
+  var reached: List<Cell> = [dikes.first() else return false]
   while reached.pop() is some(cell) {
     reached.extend(grid.around(cell).filter(next => left.swap_remove(next)))
   }
@@ -94,6 +92,15 @@ fn staked_line(places: [Vec2], job: Job) -> List<Post> {
   }
 
   posts
+}
+
+// A hand that carries a new dike a little way past an old one doesn't mean to build in the fields.
+fn without_overshoot(land: Land, posts: [Post]) -> List<Post> {
+  first = posts.find_where(post => land.is_open(post.stake.cell)) else return posts
+  last = posts.find_last_where(post => land.is_open(post.stake.cell)) else return posts
+  from = if first <= longest_overshoot { first } else { 0 }
+  to = if posts.size - 1 - last <= longest_overshoot { last + 1 } else { posts.size }
+  posts[from..to]
 }
 
 fn Post.offset(self) -> F32 { (@place - center_of(@stake.cell)).length() }

@@ -45,3 +45,20 @@ test "digging away a dike returns its clay" {
   draw(edit land, [vec2(25.5, 10.5)], job: :remove)
   expect land.works.stock == 21 and not land.is_enclosed(at(25, 20))
 }
+
+type Slant = Int where -8 <= it <= 8
+
+test "a stroke that overshoots an old dike is watertight, and leaves no stub in the fields" (
+  slant: Slant,
+) {
+  var land = flats()
+  draw(edit land, [vec2(10, 89), vec2(30, 60), vec2(70, 75), vec2(80, 89)])
+  fields = cells_near(vec2(45, 75), 40).filter(cell => land.is_enclosed(cell))
+  draw(edit land, [
+    vec2(35, 65),
+    vec2(38 + F32(slant), 45),
+    vec2(62, 50),
+    vec2(60 + F32(slant) / 3, 74.5),
+  ])
+  expect land.is_enclosed(at(52, 58)) and fields.all(cell => land.is_enclosed(cell))
+}
