@@ -18,7 +18,7 @@ html, body { margin: 0; height: 100%; overflow: hidden; }
 body, dialog, .toast { background: var(--paper); color: var(--ink); }
 main { user-select: none; }
 
-canvas { position: fixed; inset: 0; width: 100%; height: 100%; touch-action: none; cursor: crosshair; }
+canvas { position: fixed; inset: 0; width: 100%; height: 100%; touch-action: none; cursor: crosshair; outline: none; }
 canvas.moving { cursor: grab; }
 
 .lettering { position: fixed; inset: 0; width: 100%; height: 100%; pointer-events: none; }
@@ -91,6 +91,14 @@ canvas.moving { cursor: grab; }
 .toolbar button[aria-pressed="true"] { background: var(--ink); color: var(--paper); }
 .toolbar button[aria-pressed="true"] .swatch { border-color: var(--paper); }
 .toolbar small { color: inherit; font-style: italic; }
+
+.leaf { width: min(50rem, 94vw); max-width: none; border: 4px double var(--ink); }
+.leaf header { display: flex; align-items: center; justify-content: space-between; }
+.leaf h2 { margin: 0; font-size: 1.5rem; font-style: italic; font-weight: 400; }
+.leaf p { margin: 0.6rem 0; }
+.leaf .shortcuts { display: block; columns: 13rem; column-gap: 2rem; }
+.leaf .shortcuts > * { break-inside: avoid; }
+.leaf :is(th, td, tr) { background: var(--paper); }
 
 .toasts { --toasts-inset: 150px 26px auto auto; width: 288px; }
 .toast { border: 1px solid var(--ink); font-size: 0.9rem; font-style: italic; }

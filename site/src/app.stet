@@ -3,6 +3,7 @@ import browser
 import gpu
 import graphics
 import extra/gestures
+import widgets/dialog
 import widgets/shortcuts
 import widgets/toasts
 import widgets/tooltips
@@ -10,6 +11,7 @@ import ./chart/chart { Chart }
 import ./commands
 import ./game
 import ./hand
+import ./panels/book
 import ./panels/cartouche { Cartouche }
 import ./panels/gauge { Gauge }
 import ./panels/lettering { Lettering }
@@ -36,6 +38,7 @@ task find_gpu {
 
 task play {
   run while @has_gpu == true and @screen is some(canvas)
+  restart on game.seed
 
   var drawing = Chart(game.coast), last_frame = await Window.next_frame()
   loop {
@@ -46,7 +49,7 @@ task play {
     last_frame = now
     hand.fit_window()
     graphics.resize_to_display(canvas)
-    game.pass_time(seconds)
+    if commands.open_page is none { game.pass_time(seconds) }
     drawing.follow(game.coast, F32(seconds))
     drawing.draw(canvas, hand.window.camera(), game.coast, draft_to_show(now))
   }
@@ -69,6 +72,9 @@ view Page() {
       role="img"
       aria-label="A chart of a tidal coast. Drag across it to draw a dike."
       class.moving={hand.tool is none}
+      tabindex="0"
+      autofocus
+      on.keydown={hand.press_key(event)}
       on.mount={@screen = element}
       on.pointerdown={hand.press(event)}
       on.pointermove={hand.move(event)}
@@ -83,6 +89,9 @@ view Page() {
     <Toolbar/>
     <Caption/>
     <Estimate/>
+    if commands.open_page == :register { <book.RegisterPage/> }
+    if commands.open_page == :help { <book.HelpPage/> }
+    <dialog.ConfirmDialog/>
     <toasts.ToastList/>
     <tooltips.Tooltips/>
     if @has_gpu == false { <p role="alert" class="slip">"This page needs WebGPU."</p> }

@@ -1,10 +1,12 @@
 // Everything that a button or a key can do.
+import widgets/dialog
 import widgets/shortcuts { Command }
 import ./game
 import ./hand
 import ./rules/land { Job }
 
-pub type Action = take_up(Job?) | pause | hurry | call_storm | reeve | pull_up_stakes
+pub type Page = register | help
+pub type Action = take_up(Job?) | pause | hurry | call_storm | reeve | pull_up_stakes | open(Page) | new_coast
 
 pub const all: List<Command<Action>> = [
   Command { id: :take_up(Job.build(:summer)), label: "Summer dike", keys: "1" },
@@ -17,7 +19,12 @@ pub const all: List<Command<Action>> = [
   Command { id: :call_storm, label: "Call the storm", keys: "s" },
   Command { id: :reeve, label: "Let the reeve build", keys: "r" },
   Command { id: :pull_up_stakes, label: "Pull up the stakes", keys: "escape" },
+  Command { id: :open(:register), label: "Register of polders", keys: "l" },
+  Command { id: :new_coast, label: "Chart a new coast", keys: "n" },
+  Command { id: :open(:help), label: "How to play", keys: "h" },
 ]
+
+pub var open_page: Page? = none
 
 pub fn run(chosen: Action) {
   game.note_attention()
@@ -27,11 +34,23 @@ pub fn run(chosen: Action) {
     :hurry => game.toggle_haste()
     :call_storm => game.call_storm()
     :reeve => game.toggle_reeve()
+    :open(page) => @open_page = page
+    :new_coast => offer_new_coast()
     :pull_up_stakes => if hand.plan.posts.is_empty() {
       game.pull_up_stakes()
     } else {
       hand.drop_stroke()
     }
+  }
+}
+
+pub fn close_page() { @open_page = none }
+
+action offer_new_coast() {
+  skip if running
+
+  if await dialog.confirm("Chart a new coast?", detail: "This one will be lost.", accept: "New coast") {
+    game.start_over()
   }
 }
 

@@ -14,7 +14,9 @@ const haste = 4.0
 const ticks_per_round = 200
 const idle_ticks = 900
 
-pub var coast = World(1)
+// Everyone begins on the same coast, and later ones are chosen at random.
+pub var seed = 1
+pub var coast = World(@seed)
 pub var is_paused = false
 pub var is_hurried = false
 pub var has_reeve = false
@@ -26,6 +28,12 @@ var unspent_ticks = 0.0
 
 fn suggestion(fresh: World) -> Draft? {
   Draft(fresh, try advance.best_line(fresh.land, fresh.marsh), :build(:summer))
+}
+
+pub fn start_over() {
+  @seed += 1 + Random.below(1_000_000)
+  @coast = World(@seed)
+  (@example, @has_reeve) = (suggestion(@coast), false)
 }
 
 pub fn pass_time(seconds: F64) {

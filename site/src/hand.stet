@@ -24,11 +24,22 @@ pub fn choose(job: Job?) { @tool = job }
 
 pub fn move_chart(motion: Motion) { @window.follow(motion) }
 
+pub fn press_key(event: KeyEvent) {
+  if gestures.key(event, @window.width, @window.height) is some(motion) { move_chart(motion) }
+}
+
 pub fn fit_window() {
   (width, height) = Window.size()
-  if (F64(width), F64(height)) != (@window.width, @window.height) {
-    @window = Viewport(F64(width), F64(height))
+  if (F64(width), F64(height)) == (@window.width, @window.height) { return }
+  @window = Viewport(F64(width), F64(height), focus: center_of_interest().x)
+}
+
+fn center_of_interest() -> Vec2 {
+  if game.example is some(example) and example.posts is [first, .., last] {
+    return first.place.mix(last.place, 0.5)
   }
+
+  @window.place_at(@window.width / 2.0, @window.height / 2.0)
 }
 
 // A second finger or another button moves the chart, and drops the stroke that was begun.

@@ -3,6 +3,7 @@ import shading { vec2 }
 import test_tabs { BrowserTab, becomes_true, css, wait }
 import ./looking { open_chart, point_at, ring_path, trace_path }
 import ./rules/draft { Draft }
+import ./rules/grid
 import ./rules/world { World }
 
 with test_tabs
@@ -77,4 +78,57 @@ test "the reeve sets to work if nobody else does, and stands down when the playe
   trace_path(tab, ring_path)
   tab.pointer_up()
   expect tab.attribute("Let the reeve build", "aria-pressed") == "false"
+}
+
+test "the register lists each polder, and time stands still while it's open" {
+  set_time_limit(4m)
+  tab = open_chart()
+  oldland = copy World(1).register.polders[0]
+  tab.click("Register of polders")
+  wait(21s)
+  expect tab.has_text(css(".date"), "Anno 1600")
+  figures: List<Text> = [
+    "{oldland.cells.size}",
+    "{oldland.drains.fields.size}",
+    "{oldland.harvest(1600)}",
+  ]
+  expect tab.texts(css("td"))[..7]
+    == ["Oldland Polder", "1548"] + figures + ["3.3 m", "Samphire Polder"]
+  tab.click("Close")
+  tab.click("How to play")
+  expect tab.is_visible("How to win land")
+}
+
+test "digging through a sea dike is warned of, and drowns the polder until a new coast is charted" {
+  set_time_limit(4m)
+  tab = open_chart()
+  samphire = copy World(1).register.polders[1]
+  sluice = grid.center_of(samphire.outlet.sluice)
+  wait(1s)
+  tab.click("Dig a dike away")
+  trace_path(tab, [sluice - vec2(1, 0), sluice + vec2(2, 0)])
+  expect tab.has_text(css(".estimate"), "gives {samphire.cells.size} acres to the sea")
+  tab.pointer_up()
+  wait(1s)
+  expect tab.texts(css(".drowned text")) == ["Samphire Polder", "drowned"]
+
+  tab.click("Chart a new coast")
+  tab.click("New coast")
+  wait(1s)
+  expect tab.count(css(".drowned text")) == 0 and clay_account(tab).last() == 1500
+}
+
+test "the keys zoom the chart, and the hand drags it without building" {
+  set_time_limit(4m)
+  tab = open_chart()
+  wait(1s)
+  whole = tab.attribute(css(".lettering"), "viewBox")
+  tab.press("+")
+  tab.click("Move the chart")
+  zoomed = tab.attribute(css(".lettering"), "viewBox")
+  trace_path(tab, ring_path[..2])
+  tab.pointer_up()
+  wait(1s)
+  expect whole != zoomed and tab.attribute(css(".lettering"), "viewBox") != zoomed
+  expect clay_account(tab).last() == 1500
 }

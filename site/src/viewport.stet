@@ -8,8 +8,8 @@ const most_zoom = 5.0
 // Sizes are in CSS pixels, and the placement's scale is the size of a cell.
 pub type Viewport { pub readonly width: F64, pub readonly height: F64, placement: Placement }
 
-// Begins zoomed out, on the middle of the mainland's shore.
-pub fn Viewport.new(width: F64, height: F64) -> Viewport {
+// Begins zoomed out, on the mainland's shore. A narrow window is centered on the column `focus`.
+pub fn Viewport.new(width: F64, height: F64, focus: F32 = columns / 2) -> Viewport {
   var viewport = Viewport {
     width: max(width, 1.0),
     height: max(height, 1.0),
@@ -17,12 +17,8 @@ pub fn Viewport.new(width: F64, height: F64) -> Viewport {
   }
 
   scale = viewport.least_scale()
-  viewport.placement = Placement {
-    x: (width - columns * scale) / 2.0,
-    y: height - rows * scale,
-    scale,
-  }
-
+  viewport.placement = Placement { x: width / 2.0 - F64(focus) * scale, y: -rows * scale, scale }
+  viewport.keep_on_the_map()
   viewport
 }
 
@@ -31,6 +27,10 @@ fn Viewport.least_scale(self) -> F64 { max(@width / columns, @height / rows) }
 pub fn Viewport.follow(edit self, motion: Motion) {
   least = @least_scale()
   @placement.follow(motion, min_scale: least, max_scale: least * most_zoom)
+  @keep_on_the_map()
+}
+
+fn Viewport.keep_on_the_map(edit self) {
   @placement.x = min(max(@placement.x, @width - columns * @placement.scale), 0.0)
   @placement.y = min(max(@placement.y, @height - rows * @placement.scale), 0.0)
 }

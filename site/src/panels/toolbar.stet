@@ -17,12 +17,17 @@ pub view Toolbar() {
     <div role="group" aria-label="Other tools">
       <Tool does={:take_up(Job.remove)}><Icon name={icons.shovel}/></Tool>
       <Tool does={:take_up(none)}><Icon name={icons.hand}/></Tool>
-      <Tool does={:reeve}><Icon name={icons.feather}/>"Reeve"</Tool>
+      <Tool does={:reeve}><Icon name={icons.feather}/><span class="wide-only">"Reeve"</span></Tool>
     </div>
     <div role="group" aria-label="Time">
       <Tool does={:pause}><Icon name={icons.pause}/></Tool>
       <Tool does={:hurry}><Icon name={icons.fast_forward}/></Tool>
       <Tool does={:call_storm}><Icon name={icons.cloud_lightning}/></Tool>
+    </div>
+    <div role="group" aria-label="The chart">
+      <Tool does={:open(:register)}><Icon name={icons.book_open}/></Tool>
+      <Tool does={:new_coast}><Icon name={icons.map}/></Tool>
+      <Tool does={:open(:help)}><Icon name={icons.circle_question_mark}/></Tool>
     </div>
   </div>
 }
