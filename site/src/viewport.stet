@@ -1,4 +1,5 @@
-// The part of the map that the window shows. The map always covers the window.
+// The part of the map that the window shows. Zoomed out, it shows the map's whole height, with
+// blank paper on either side if the window is very wide.
 import shading { Camera2d, Vec2, vec2 }
 import extra/gestures { Motion, Placement }
 import ./rules/grid { columns, rows }
@@ -8,7 +9,7 @@ const most_zoom = 5.0
 // Sizes are in CSS pixels, and the placement's scale is the size of a cell.
 pub type Viewport { pub readonly width: F64, pub readonly height: F64, placement: Placement }
 
-// Begins zoomed out, on the mainland's shore. A narrow window is centered on the column `focus`.
+// Begins zoomed out. A narrow window is centered on the column `focus`.
 pub fn Viewport.new(width: F64, height: F64, focus: F32 = columns / 2) -> Viewport {
   var viewport = Viewport {
     width: max(width, 1.0),
@@ -17,12 +18,12 @@ pub fn Viewport.new(width: F64, height: F64, focus: F32 = columns / 2) -> Viewpo
   }
 
   scale = viewport.least_scale()
-  viewport.placement = Placement { x: width / 2.0 - F64(focus) * scale, y: -rows * scale, scale }
+  viewport.placement = Placement { x: width / 2.0 - F64(focus) * scale, scale }
   viewport.keep_on_the_map()
   viewport
 }
 
-fn Viewport.least_scale(self) -> F64 { max(@width / columns, @height / rows) }
+fn Viewport.least_scale(self) -> F64 { @height / rows }
 
 pub fn Viewport.follow(edit self, motion: Motion) {
   least = @least_scale()
@@ -31,7 +32,8 @@ pub fn Viewport.follow(edit self, motion: Motion) {
 }
 
 fn Viewport.keep_on_the_map(edit self) {
-  @placement.x = min(max(@placement.x, @width - columns * @placement.scale), 0.0)
+  spare = @width - columns * @placement.scale
+  @placement.x = if spare > 0.0 { spare / 2.0 } else { min(max(@placement.x, spare), 0.0) }
   @placement.y = min(max(@placement.y, @height - rows * @placement.scale), 0.0)
 }
 

@@ -19,3 +19,8 @@ test "zooming keeps the place under the pointer where it is" {
   viewport.follow(Motion { x: 200.0, y: 300.0, scale: 2.0 })
   expect viewport.place_at(200.0, 300.0) == vec2(40, 60) and viewport.camera().size == vec2(96, 54)
 }
+
+test "a very wide window has the whole map in its middle" {
+  camera = Viewport(2000.0, 540.0, focus: 20).camera()
+  expect camera.top_left == vec2(-104, 0) and camera.size == vec2(400, 108)
+}

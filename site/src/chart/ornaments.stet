@@ -5,6 +5,7 @@ import math { tau }
 import shading {
   Camera2d, Quad, Rgb, Rgba, Vec2, abs, direction, fract, round, srgb, step, transparent, vec2,
 }
+import ../rules/grid { map_size }
 import ./pen { Pen, ink, paper }
 
 pub const rose_center: Vec2 = vec2(129, 13.5)
@@ -56,9 +57,10 @@ fn points(pen: Pen, below: Rgba, on_ray: Vec2, reach: F32, dark: Rgb) -> Rgba {
   pen.shape(below, distance, paper.mix(dark, pen.fill(on_ray.y)))
 }
 
-// The border keeps to the window's edge, while its graduations move with the map.
+// The border keeps to the window's edge where that cuts the map, and its graduations move with the map.
 pub fn border(pen: Pen, below: Rgba, camera: Camera2d, place: Vec2) -> Rgba {
-  margins = (place - camera.top_left).min(camera.top_left + camera.size - place)
+  in_window = (place - camera.top_left).min(camera.top_left + camera.size - place)
+  margins = in_window.min(place).min(map_size - place)
   (margin, unit) = (min(margins.x, margins.y), min(camera.size.x, camera.size.y) / 200)
   along = if margins.x < margins.y { place.y } else { place.x }
   bars = pen.line(margin - unit * 2.5, unit) * step(0.5, fract(along / 12))

@@ -12,7 +12,8 @@ const brush_radius: F32 = 1.8
 const longest_overshoot = 7
 
 // A stroke that follows a dike works on that dike. Any other stakes out a new one.
-pub fn posts_for(land: Land, path: [Vec2], job: Job) -> List<Post> {
+pub fn posts_for(land: Land, drawn: [Vec2], job: Job) -> List<Post> {
+  path = drawn.map(place => place.max(Vec2.zero()).min(grid.map_size))
   places = fill_in(path)
   on_dikes = places.count(place => not dikes_near(land, place).is_empty())
   posts = if job == :remove

@@ -62,3 +62,8 @@ test "a stroke that overshoots an old dike is watertight, and leaves no stub in 
   ])
   expect land.is_enclosed(at(52, 58)) and fields.all(cell => land.is_enclosed(cell))
 }
+
+test "a stroke that strays off the map keeps to its edge" {
+  posts = posts_for(flats(), [vec2(10, 20), vec2(-40, 30), vec2(10, 40)], :build(:summer))
+  expect posts.size > 20 and posts.all(post => post.offset() < 0.71)
+}
