@@ -98,7 +98,7 @@ canvas.moving { cursor: grab; }
 .leaf p { margin: 0.6rem 0; }
 .leaf .shortcuts { display: block; columns: 13rem; column-gap: 2rem; }
 .leaf .shortcuts > * { break-inside: avoid; }
-.leaf :is(th, td, tr) { background: var(--paper); }
+.leaf :is(th, td, tr) { --row-background: var(--paper); background: var(--paper); }
 
 .toasts { --toasts-inset: 150px 26px auto auto; width: 288px; }
 .toast { border: 1px solid var(--ink); font-size: 0.9rem; font-style: italic; }

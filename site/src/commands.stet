@@ -6,7 +6,16 @@ import ./hand
 import ./rules/land { Job }
 
 pub type Page = register | help
-pub type Action = take_up(Job?) | pause | hurry | call_storm | reeve | pull_up_stakes | open(Page) | new_coast
+
+pub type Action =
+  | take_up(Job?)
+  | pause
+  | hurry
+  | call_storm
+  | reeve
+  | pull_up_stakes
+  | open(Page)
+  | new_coast
 
 pub const all: List<Command<Action>> = [
   Command { id: :take_up(Job.build(:summer)), label: "Summer dike", keys: "1" },
@@ -49,7 +58,11 @@ pub fn close_page() { @open_page = none }
 action offer_new_coast() {
   skip if running
 
-  if await dialog.confirm("Chart a new coast?", detail: "This one will be lost.", accept: "New coast") {
+  if await dialog.confirm(
+    "Chart a new coast?",
+    detail: "This one will be lost.",
+    accept: "New coast",
+  ) {
     game.start_over()
   }
 }

@@ -57,7 +57,8 @@ fn points(pen: Pen, below: Rgba, on_ray: Vec2, reach: F32, dark: Rgb) -> Rgba {
   pen.shape(below, distance, paper.mix(dark, pen.fill(on_ray.y)))
 }
 
-// The border keeps to the window's edge where that cuts the map, and its graduations move with the map.
+// The border keeps to the window's edge where that cuts the map, and its graduations move with the
+// map.
 pub fn border(pen: Pen, below: Rgba, camera: Camera2d, place: Vec2) -> Rgba {
   in_window = (place - camera.top_left).min(camera.top_left + camera.size - place)
   margins = in_window.min(place).min(map_size - place)

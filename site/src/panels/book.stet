@@ -1,6 +1,6 @@
 // The two pages that open over the chart: the register of polders, and the instructions.
-import extra/data_table
 import fields
+import extra/data_table
 import widgets/dialog
 import widgets/shortcuts
 import ../commands
@@ -21,10 +21,10 @@ pub view RegisterPage() {
   })
 
   live columns = [
-    data_table.column("name", "Polder"),
-    data_table.column("year", "Diked"),
-    data_table.column("acres", "Acres", numeric: true),
-    data_table.column("field_count", "Fields", numeric: true),
+    data_table.column("name", "Polder", width: 210),
+    data_table.column("year", "Diked", width: 90),
+    data_table.column("acres", "Acres", width: 90, numeric: true),
+    data_table.column("field_count", "Fields", width: 90, numeric: true),
     data_table.column("harvest", "Loads a year", numeric: true),
     data_table.column("sill", "Floods at", numeric: true),
   ]
@@ -32,11 +32,18 @@ pub view RegisterPage() {
   live table = data_table.table(@entries, entry => entry.name, @columns, is_paged: false)
 
   <Leaf title="Register of polders">
-    <data_table.Table table={@table} label="Polders" empty="The sea has it all." style.max-height="60vh">
+    <data_table.Table
+      table={@table}
+      label="Polders"
+      empty="The sea has it all."
+      style.max-height="60vh"
+    >
       view cell(entry, field) {
         match field {
           "year" => "{entry.year}"
-          "sill" => <span class.alarm={entry.sill <= game.coast.weather.storm.height}>{words.meters(entry.sill)}</span>
+          "sill" => <span class.alarm={entry.sill <= game.coast.weather.storm.height}>
+            {words.meters(entry.sill)}
+          </span>
           else => "{@table.cell_text(entry, field)}"
         }
       }
