@@ -35,6 +35,10 @@ pub type Land {
 
 // The top of whatever is in each cell.
 fn heights(bed: Layer<Bed>, is_upland: Layer<Bool>, rises: Layer<Rise>) -> Layer<Level> {
+  claim every cell: Cell {
+    if not is_upland[cell] { result[cell] == bed[cell] + rises[cell] }
+  }
+
   List.filled_by(cell_count, cell => if is_upland[cell] {
     upland_height
   } else {

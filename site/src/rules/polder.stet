@@ -3,8 +3,9 @@ import shading { Vec2, vec2 }
 import ./drains { Drains }
 import ./grid { Cell, around, neighbors }
 import ./land { Land }
+import ./marsh { Marsh }
 import ./names
-import ./outlet { Outlet }
+import ./outlet { Outlet, lowest_outlet }
 import ./reach { Level }
 import ./survey { Line, Survey }
 
@@ -12,20 +13,43 @@ import ./survey { Line, Survey }
 // in.
 pub data Deed { number: Size, year: Int, survey: Survey, flooded_in: Int? = none }
 
-pub data Polder {
-  deed: Deed,
-  cells: List<Cell>,
-  outlet: Outlet,
-  drains: Drains,
-  rich_acres: Size,
-  heart: Vec2,
+// `rich_acres` counts those that were ripe marsh, and `heart` is where its name is written.
+pub type Polder {
+  pub deed: Deed,
+  pub readonly cells: List<Cell>,
+  pub readonly outlet: Outlet,
+  pub readonly drains: Drains,
+  pub readonly rich_acres: Size,
+  pub readonly heart: Vec2,
 }
+  // The ditches end at the outlet.
+  claim @drains.courses[0].cell == @outlet.cell
 
 pub fn Deed.name(self) -> Text { names.polder_name(@number) }
 
-// Lays out the ditches and fields. `inflows` says how many fields drain in from older polders, and
-// at which cells.
-pub fn lay_out(
+// `inflows` says how many fields drain in from older polders, and at which cells. Land that has no
+// dike has no outlet either, and can't be a polder.
+pub fn reclaim(
+  land: Land,
+  marsh: Marsh,
+  cells: [Cell],
+  deed: Deed,
+  inflows: Map<Cell, Size>,
+) -> Polder? {
+  claim if result is some(polder) { polder.cells == cells }
+
+  outlet = try lowest_outlet(land, cells)
+  Polder {
+    deed,
+    cells,
+    outlet,
+    drains: lay_out(land, cells, deed.survey, outlet, inflows),
+    rich_acres: cells.count(cell => marsh.is_ripe(cell)),
+    heart: heart_of(cells, deed.survey),
+  }
+}
+
+fn lay_out(
   land: Land,
   cells: [Cell],
   survey: Survey,
@@ -65,7 +89,7 @@ fn bank(land: Land, cell: Cell, side: Int) -> Int {
 }
 
 // Where there's most room for a name. A crescent's center may not even be inside it.
-pub fn heart_of(cells: [Cell], survey: Survey) -> Vec2 {
+fn heart_of(cells: [Cell], survey: Survey) -> Vec2 {
   inside = Set.of(cells)
   footprint =
     List.filled_by(21, k => vec2(F32(k % 7 - 3) * 3, F32(k / 7 - 1) * 3).rotate(survey.along))

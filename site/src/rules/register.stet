@@ -2,8 +2,7 @@
 import ./grid { Cell, Layer, cell_count, neighbors }
 import ./land { Land, Tide }
 import ./marsh { Marsh }
-import ./outlet { lowest_outlet }
-import ./polder { Deed, Polder, heart_of, lay_out }
+import ./polder { Deed, Polder, reclaim }
 import ./survey { Survey }
 
 // A pocket that's smaller than this is left as rough grass.
@@ -27,6 +26,9 @@ pub fn Register.polder_at(self, cell: Cell) -> read Polder? {
 // A piece of land that hasn't changed keeps its polder. Any other is laid out afresh, and takes
 // over the deed of the polder that it has most in common with.
 pub fn Register.revise(edit self, land: Land, marsh: Marsh, year: Int) {
+  // Only enclosed land is ever farmed or counted as won.
+  claim every polder in @polders { is_all_enclosed(land, polder.cells) }
+
   var former = replace(edit @polders, []) + replace(edit @drowned, [])
   for cells in enclosures(land).sorted_by(piece => -piece.size) {
     ancestor = take_ancestor(edit former, cells)
@@ -35,17 +37,8 @@ pub fn Register.revise(edit self, land: Land, marsh: Marsh, year: Int) {
       continue
     }
 
-    outlet = lowest_outlet(land, cells) else continue
     deed = ancestor?.deed else @new_deed(cells, year)
-    drains = lay_out(land, cells, deed.survey, outlet, inflows(@polders, former))
-    @polders.push(Polder {
-      deed,
-      cells,
-      outlet,
-      drains,
-      rich_acres: cells.count(cell => marsh.is_ripe(cell)),
-      heart: heart_of(cells, deed.survey),
-    })
+    @polders.push(reclaim(land, marsh, cells, deed, inflows(@polders, former)) else continue)
   }
 
   @polders.sort_by(polder => polder.deed.number)
@@ -58,6 +51,10 @@ pub fn Register.salt(edit self, land: Land, tide: Tide, year: Int) {
   for edit polder in @polders {
     if land.is_flooded(polder.outlet.cell, tide) { polder.deed.flooded_in = year }
   }
+}
+
+spec fn is_all_enclosed(land: Land, cells: [Cell]) -> Bool {
+  every cell in cells { land.is_enclosed(cell) }
 }
 
 fn Register.new_deed(edit self, cells: [Cell], year: Int) -> Deed {
@@ -91,9 +88,16 @@ fn inflows(revised: [Polder], former: [Polder]) -> Map<Cell, Size> {
 
 // The connected pieces of enclosed land that are large enough to farm.
 fn enclosures(land: Land) -> List<List<Cell>> {
+  claim every piece in result { is_all_enclosed(land, piece) }
+
   var is_left: Layer<Bool> = List.filled_by(cell_count, cell => land.is_enclosed(cell))
   var pieces = List<List<Cell>>()
   for cell in 0..cell_count {
+    invariant every piece in pieces { is_all_enclosed(land, piece) }
+    invariant every other: Cell {
+      if is_left[other] { land.is_enclosed(other) }
+    }
+
     if not is_left[cell] { continue }
     piece = take_piece(edit is_left, cell)
     if piece.size >= least_acres { pieces.push(piece) }
@@ -103,6 +107,11 @@ fn enclosures(land: Land) -> List<List<Cell>> {
 }
 
 fn take_piece(edit is_left: Layer<Bool>, first: Cell) -> List<Cell> {
+  claim every cell in result { cell == first or (old is_left)[cell] }
+  claim every cell: Cell {
+    if is_left[cell] { (old is_left)[cell] }
+  }
+
   var piece: List<Cell> = [first], done = 0
   is_left[first] = false
   while piece.get(done) is some(cell) {

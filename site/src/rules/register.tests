@@ -1,6 +1,7 @@
 import ./grid { share_a_side }
 import ./helpers { at, build, flats, ring }
 import ./land { Stake }
+import ./outlet
 
 data Estate { land: Land = flats(), register: Register = Register() }
 
