@@ -83,7 +83,7 @@ view Page() {
       on.wheel.prevent={hand.move_chart(gestures.wheel(event, always_zooms: true))}
       on.contextmenu.prevent={}
     ></canvas>
-    <Lettering/>
+    if @has_gpu == true { <Lettering/> }
     <Cartouche/>
     <Gauge/>
     <Toolbar/>

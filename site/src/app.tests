@@ -152,7 +152,7 @@ test "the wheel zooms in on the place under the pointer, to five times the size"
     >= 85
 }
 
-test "a storm is seen to flood the polder whose dike it tops, and not the one behind it" {
+test "a dike that's too low is flagged, and the storm floods its polder but not the one behind" {
   set_time_limit(4m)
   (tab, coast) = (open_chart(), World(1))
   [behind, in_front] = coast.register.polders.map(
@@ -166,6 +166,13 @@ test "a storm is seen to flood the polder whose dike it tops, and not the one be
 
   tab.click("Hurry the years")
   tab.click("Call the storm")
+  look(tab)
+  expect percent(
+    tab,
+    slopes_of(coast, :summer).map(slope => slope - vec2(0, 0.29)),
+    tint => tint.is_red(),
+  ) >= 60
+
   peak = tab.texts(css(".storm b"))[0]
   expect becomes_true(40s, () => tab.is_visible("Tide {peak}"))
   look(tab)
@@ -211,4 +218,20 @@ test "woods, villages, farms, mills, the compass, names, sheep and ships are dra
   moving = life.all(coast, 8)
   expect percent(tab, spots_on(moving, :sheep, vec2(0, 0)), tint => tint.is_white()) >= 60
   expect percent(tab, spots_on(moving, :ship, vec2(0.27, 0.1)), tint => tint.is_white()) == 100
+}
+
+test "a dike that's traced with a sea wall is redrawn as one, even after the GPU has been lost" {
+  set_time_limit(4m)
+  (tab, coast) = (open_chart(), World(1))
+  slopes = slopes_of(coast, :summer).sorted_by(slope => slope.x)
+  wait(1s)
+  tab.click("Sea wall")
+  trace_path(tab, [slopes[0], slopes[5], slopes[10]])
+  tab.pointer_up()
+  wait(1s)
+  tab.lose_gpu(missing_for: 1s)
+  wait(3s)
+  look(tab)
+  expect percent(tab, slopes[..10], tint => tint.b > tint.r > tint.g) >= 70
+  expect percent(tab, slopes[16..], tint => tint.is_ochre()) >= 70
 }

@@ -6,8 +6,9 @@ pub const cell_pixels = 5.0
 pub const frame_time = 200ms
 
 // The GPU is drawn in software, so it only draws when a test asks to look.
-pub fn open_chart() -> BrowserTab {
+pub fn open_chart(has_touch: Bool = false) -> BrowserTab {
   tab = open_blank_tab()
+  if has_touch { tab.add_touch_screen() }
   tab.add_gpu()
   tab.resize(960, 540)
   tab.set_frame_rate(5)

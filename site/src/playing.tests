@@ -132,3 +132,19 @@ test "the keys zoom the chart, and the hand drags it without building" {
   expect whole != zoomed and tab.attribute(css(".lettering"), "viewBox") != zoomed
   expect clay_account(tab).last() == 1500
 }
+
+test "a second finger drops the stroke, and pinches the chart" {
+  set_time_limit(4m)
+  tab = open_chart(has_touch: true)
+  wait(1s)
+  tab.finger_down(css("canvas"), 400.0, 300.0)
+  tab.finger_move(css("canvas"), 480.0, 300.0)
+  expect tab.count(css(".estimate")) == 1
+  tab.finger_down(css("canvas"), 520.0, 300.0, finger: 2)
+  tab.finger_move(css("canvas"), 600.0, 300.0, finger: 2)
+  tab.finger_up(finger: 2)
+  tab.finger_up()
+  wait(1s)
+  expect tab.attribute(css(".lettering"), "viewBox") != "0 0 192 108"
+  expect clay_account(tab).last() == 1500
+}
