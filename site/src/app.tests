@@ -4,7 +4,9 @@ import ./chart/life
 import ./chart/ornaments
 import ./chart/scenery
 import ./chart/signs { Kind, Sign }
-import ./looking { look, open_chart, percent, point_at, ring_path, tint_at, trace_path }
+import ./looking {
+  brightness, is_hatched, look, open_chart, percent, point_at, ring_path, tint_at, trace_path,
+}
 import ./rules/grid { Cell, cell_count, center_of }
 import ./rules/land { Grade }
 import ./rules/polder { Polder, is_old_creek }
@@ -112,6 +114,15 @@ test "a polder fills with ditches and with fields of several crops" {
   expect percent(tab, ditches, tint => tint.is_water()) >= 90
   expect percent(tab, inside, tint => tint.is_ochre()) >= 10
   expect percent(tab, inside, tint => tint.is_green()) >= 20
+
+  // The strips' borders are inked where each polder's own survey has them.
+  for polder in coast.register.polders {
+    middles = places_where(cell => polder.cells.has(cell))
+    borders =
+      unhidden(coast, middles.map(place => polder.deed.survey.ruled_place(grid.cell_under(place))))
+    strips = borders.map(border => border + polder.deed.survey.along * 0.56)
+    expect brightness(tab, borders) + 5 < brightness(tab, strips)
+  }
 }
 
 fn inside_the_ring() -> List<Vec2> { grid.cells_near(vec2(90.5, 56.5), 4).map(center_of) }
@@ -125,7 +136,7 @@ test "a ring that's drawn is priced and staked out, and once it's built the tide
   point_at(tab, ring_path[4])
   expect tab.has_text(css(".estimate"), "encloses 209 acres")
   look(tab)
-  expect tint_at(tab, vec2(90.5, 50.5)).is_red()
+  expect tint_at(tab, vec2(90.5, 50.5)).is_red() and is_hatched(tab, inside_the_ring())
 
   tab.pointer_up()
   wait(14s)
@@ -173,11 +184,15 @@ test "a dike that's too low is flagged, and the storm floods its polder but not 
     tint => tint.is_red(),
   ) >= 60
 
+  expect is_hatched(tab, in_front) and not is_hatched(tab, behind)
+
+  in_fair_weather = brightness(tab, behind)
   peak = tab.texts(css(".storm b"))[0]
   expect becomes_true(40s, () => tab.is_visible("Tide {peak}"))
   look(tab)
   expect percent(tab, in_front, tint => tint.is_water()) >= 90
   expect percent(tab, behind, tint => tint.is_water()) <= 25
+  expect brightness(tab, behind) < in_fair_weather - 10
 }
 
 // The same spot on each sign of one kind, measured in the sign's own square.

@@ -45,13 +45,29 @@ pub fn Tint.is_white(self) -> Bool { @r > 225 and @b > 205 }
 
 pub fn Tint.is_red(self) -> Bool { @r - @g > 55 }
 
-// The share of some places that look a certain way, in percent. Ink is scattered over everything,
-// so a single pixel says little.
-pub fn percent(tab: BrowserTab, places: [Vec2], looks_right: fn(Tint) -> Bool) -> Int {
+// Ink is scattered over everything, so a single pixel says little. This reads up to twenty.
+fn sample(tab: BrowserTab, places: [Vec2]) -> List<Tint> {
   expect places.size > 0
   count = min(places.size, 20)
-  List.filled_by(count, k => tint_at(tab, places[k * places.size / count])).count(looks_right) * 100
-    / count
+  List.filled_by(count, k => tint_at(tab, places[k * places.size / count]))
+}
+
+// The share of some places that look a certain way.
+pub fn percent(tab: BrowserTab, places: [Vec2], looks_right: fn(Tint) -> Bool) -> Int {
+  tints = sample(tab, places)
+  tints.count(looks_right) * 100 / tints.size
+}
+
+pub fn brightness(tab: BrowserTab, places: [Vec2]) -> Int {
+  tints = sample(tab, places)
+  tints.sum(tint => tint.g) / tints.size
+}
+
+// Whether it's darker on the lines of the red hatching than between them.
+pub fn is_hatched(tab: BrowserTab, places: [Vec2]) -> Bool {
+  across = vec2(0.707, 0.707)
+  on_lines = places.map(place => place - across * shading.modulo(place.dot(across), 0.9))
+  brightness(tab, on_lines) + 15 < brightness(tab, on_lines.map(place => place + across * 0.45))
 }
 
 pub fn point_at(tab: BrowserTab, place: Vec2) {
