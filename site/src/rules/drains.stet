@@ -89,9 +89,7 @@ pub fn Drains.dig(edit self, from: Size, field_count: Size) {
 
   var at = from
   loop {
-    invariant at < @courses.size and @flows.size == @courses.size
-    invariant at == from or @flows[from] > 0
-    invariant every k in 0..@flows.size { @flows[k] >= (old @flows)[k] }
+    // The only dead end is the place where the digging has got to.
     invariant every k in 1..@courses.size {
       if @flows[k] > 0 { @flows[@courses[k].into] > 0 or @courses[k].into == at }
     }

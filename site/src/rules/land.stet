@@ -135,9 +135,6 @@ pub fn Land.carry_out(edit self, stakes: [Stake]) -> Size {
   var done: Size = 0
   for stake in stakes {
     invariant @works.dug == old @works.dug and (done > 0 or @works.rises == old @works.rises)
-    invariant if only_builds {
-      every cell: Cell { @works.rises[cell] >= (old @works.rises)[cell] }
-    }
 
     if not @works.reshape(stake.cell, stake.rise(@bed, @is_upland, @works.rises)) { break }
     done += 1

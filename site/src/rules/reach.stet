@@ -40,6 +40,7 @@ pub fn sills(heights: Layer<Level>) -> Layer<Level> {
 
   // Sweeping each way in turn carries the water round corners in a few sweeps.
   loop {
+    // The sills only come down, and never below a tide that really gets there.
     invariant are_reached(heights, found)
     decreases found.sum() - lowest * cell_count
 
@@ -66,7 +67,6 @@ fn sweep(heights: Layer<Level>, edit found: Layer<Level>, is_backward: Bool) -> 
 
   var has_changed = false
   for step in 0..cell_count {
-    invariant are_reached(heights, found)
     invariant if has_changed { found.sum() < (old found).sum() } else { found == old found }
     invariant has_changed or every done: Cell {
       if (if is_backward { cell_count - 1 - done } else { done }) < step {

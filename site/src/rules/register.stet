@@ -93,7 +93,6 @@ fn enclosures(land: Land) -> List<List<Cell>> {
   var is_left: Layer<Bool> = List.filled_by(cell_count, cell => land.is_enclosed(cell))
   var pieces = List<List<Cell>>()
   for cell in 0..cell_count {
-    invariant every piece in pieces { is_all_enclosed(land, piece) }
     invariant every other: Cell {
       if is_left[other] { land.is_enclosed(other) }
     }
