@@ -1,0 +1,53 @@
+// Helpers that follow the water as a reader of the chart would. They share nothing with the code
+// that places sluices and digs ditches.
+import shading { Vec2, vec2 }
+import ./grid { Cell, is_on_edge }
+import ./land { Land }
+import ./polder { Polder }
+import ./stroke { posts_for }
+import ./world { World }
+
+// The names of the polders that water crosses from an outfall to the sea, or none if it never gets
+// there.
+pub fn way_to_sea(land: Land, polders: [Polder], outfall: Cell) -> List<Text>? {
+  var crossed = List<Text>(), cell = outfall
+  while not land.is_open(cell) and not is_on_edge(cell) {
+    next = try polders.first_where(polder => polder.cells.has(cell))
+    if crossed.has(next.deed.name()) { return none }
+    crossed.push(next.deed.name())
+    cell = next.outlet.outfall
+  }
+
+  crossed
+}
+
+// The names of the polders whose water doesn't get out.
+pub fn waterlogged(land: Land, polders: [Polder]) -> List<Text> {
+  polders
+    .filter(polder => way_to_sea(land, polders, polder.outlet.outfall) is none)
+    .map(polder => polder.deed.name())
+}
+
+// ## Strokes on the first coast
+
+pub const from_the_sluice: List<Vec2> = [
+  vec2(112.5, 79.5), vec2(112.5, 68.5), vec2(130.5, 68.5), vec2(134.5, 92.5),
+]
+pub const round_both: List<Vec2> = [
+  vec2(62.5, 91.5), vec2(66.5, 70.5), vec2(130.5, 70.5), vec2(134.5, 92.5),
+]
+pub const round_the_sluice: List<Vec2> = [
+  vec2(110.5, 79.5), vec2(110.5, 75.5), vec2(114.5, 75.5), vec2(114.5, 79.5),
+]
+pub const across_samphire: List<Vec2> = [vec2(104.5, 77.5), vec2(104.5, 86.5)]
+
+// The first coast, once a summer dike has been finished along each stroke in turn.
+pub fn coast_after(strokes: [List<Vec2>]) -> World {
+  var coast = World(1)
+  for path in strokes {
+    coast.order(posts_for(coast.land, path, :build(:summer)))
+    while not coast.stakes.is_empty() { coast.step() }
+  }
+
+  coast
+}
