@@ -19,4 +19,14 @@ pub fn ring(left: Int, top: Int, right: Int, bottom: Int, grade: Grade = :summer
   cells.map(cell => Stake { cell, job: :build(grade) })
 }
 
+// The stakes for a rectangle of solid dike.
+pub fn block(left: Int, top: Int, right: Int, bottom: Int) -> List<Stake> {
+  var stakes = List<Stake>()
+  for row in top..=bottom {
+    for column in left..=right { stakes.push(Stake { cell: at(column, row), job: :build(:summer) }) }
+  }
+
+  stakes
+}
+
 pub fn build(edit ground: Land, stakes: [Stake]) { expect ground.carry_out(stakes) == stakes.size }
