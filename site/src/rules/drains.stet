@@ -112,6 +112,24 @@ pub fn Drains.divide(edit self, plot_of: fn(Cell) -> (Int, Int)) {
   }
 }
 
+// Takes over fields that were laid out before, and digs each a ditch from its nearest corner.
+pub fn Drains.serve(edit self, fields: [Field]) {
+  var positions = Map<Cell, Size>()
+  for k, course in @courses { positions[course.cell] = k }
+  for field in fields {
+    mouth = field.cells.map(cell => positions[cell]).min() else panic("a field has no cells")
+    @dig(mouth, 1)
+    @fields.push(Field { cells: field.cells, mouth })
+  }
+}
+
+// Digs a ditch from each cell where other polders' water comes in, for that many fields.
+pub fn Drains.take_in(edit self, inflows: Map<Cell, Size>) {
+  for k in 0..@courses.size {
+    if inflows.get(@courses[k].cell) is some(field_count) { @dig(k, field_count) }
+  }
+}
+
 fn claim_plot(edit unclaimed: Map<Cell, (Int, Int)>, corner: Cell, plot: (Int, Int)) -> List<Cell> {
   claim result.has(corner)
 

@@ -23,7 +23,9 @@ pub fn ring(left: Int, top: Int, right: Int, bottom: Int, grade: Grade = :summer
 pub fn block(left: Int, top: Int, right: Int, bottom: Int) -> List<Stake> {
   var stakes = List<Stake>()
   for row in top..=bottom {
-    for column in left..=right { stakes.push(Stake { cell: at(column, row), job: :build(:summer) }) }
+    for column in left..=right {
+      stakes.push(Stake { cell: at(column, row), job: :build(:summer) })
+    }
   }
 
   stakes

@@ -5,7 +5,7 @@ import ./grid { Cell, around, neighbors }
 import ./land { Land }
 import ./marsh { Marsh }
 import ./names
-import ./outlet { Outlet, lowest_outlet }
+import ./outlet { Outlet }
 import ./reach { Level }
 import ./survey { Line, Survey }
 
@@ -27,35 +27,43 @@ pub type Polder {
 
 pub fn Deed.name(self) -> Text { names.polder_name(@number) }
 
-// `inflows` says how many fields drain in from older polders, and at which cells. Land that has no
-// dike has no outlet either, and can't be a polder.
+// `inflows` says how many fields drain in from other polders, and at which cells.
 pub fn reclaim(
   land: Land,
   marsh: Marsh,
   cells: [Cell],
   deed: Deed,
+  outlet: Outlet,
   inflows: Map<Cell, Size>,
-) -> Polder? {
-  claim if result is some(polder) { polder.cells == cells }
+) -> Polder {
+  claim result.cells == cells
 
-  outlet = try lowest_outlet(land, cells)
+  var drains = lay_out(land, cells, deed.survey, outlet)
+  drains.divide(cell => deed.survey.plot_of(cell))
+  drains.take_in(inflows)
   Polder {
     deed,
     cells,
     outlet,
-    drains: lay_out(land, cells, deed.survey, outlet, inflows),
+    drains,
     rich_acres: cells.count(cell => marsh.is_ripe(cell)),
     heart: heart_of(cells, deed.survey),
   }
 }
 
-fn lay_out(
-  land: Land,
-  cells: [Cell],
-  survey: Survey,
-  outlet: Outlet,
-  inflows: Map<Cell, Size>,
-) -> Drains {
+// The same polder and the same fields, with its ditches led to this outlet.
+pub fn Polder.redrained(take self, land: Land, outlet: Outlet, inflows: Map<Cell, Size>) -> Polder {
+  claim result.cells == @cells
+
+  if outlet.cell == @outlet.cell { return Polder { ..self, outlet } }
+  var drains = lay_out(land, @cells, @deed.survey, outlet)
+  drains.serve(@drains.fields)
+  drains.take_in(inflows)
+  Polder { ..self, outlet, drains }
+}
+
+// The courses that ditches would take, with none dug yet.
+fn lay_out(land: Land, cells: [Cell], survey: Survey, outlet: Outlet) -> Drains {
   claim result.courses[0].cell == outlet.cell
 
   efforts = Map.of(cells, cell => {
@@ -68,13 +76,7 @@ fn lay_out(
     (cell, line.effort)
   })
 
-  var drains = Drains(outlet.cell, efforts)
-  drains.divide(cell => survey.plot_of(cell))
-  for k in 0..drains.courses.size {
-    if inflows.get(drains.courses[k].cell) is some(field_count) { drains.dig(k, field_count) }
-  }
-
-  drains
+  Drains(outlet.cell, efforts)
 }
 
 // A creek that has been diked in is a drain that's dug already. It lies below both of its banks.

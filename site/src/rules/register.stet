@@ -2,7 +2,9 @@
 import ./grid { Cell, Layer, cell_count, neighbors }
 import ./land { Land, Tide }
 import ./marsh { Marsh }
+import ./outlet { Outlet }
 import ./polder { Deed, Polder, reclaim }
+import ./sluices
 import ./survey { Survey }
 
 // A pocket that's smaller than this is left as rough grass.
@@ -30,15 +32,20 @@ pub fn Register.revise(edit self, land: Land, marsh: Marsh, year: Int) {
   claim every polder in @polders { is_all_enclosed(land, polder.cells) }
 
   var former = replace(edit @polders, []) + replace(edit @drowned, [])
-  for cells in enclosures(land).sorted_by(piece => -piece.size) {
-    ancestor = take_ancestor(edit former, cells)
-    if ancestor is some(same) and same.cells == cells {
-      @polders.push(same)
-      continue
-    }
-
-    deed = ancestor?.deed else @new_deed(cells, year)
-    @polders.push(reclaim(land, marsh, cells, deed, inflows(@polders, former)) else continue)
+  water = inflows(former)
+  pieces = enclosures(land).sorted_by(piece => -piece.size)
+  var ancestors = pieces.map(cells => take_ancestor(edit former, cells))
+  standing = List.filled_by(pieces.size, k => standing_outlet(ancestors[k], pieces[k]))
+  for exit in sluices.place(land, pieces, standing) {
+    (cells, ancestor) = (pieces[exit.from], ancestors[exit.from].take())
+    @polders.push(
+      if ancestor is some(same) and same.cells == cells {
+        same.redrained(land, exit.outlet, water)
+      } else {
+        deed = ancestor?.deed else @new_deed(cells, year)
+        reclaim(land, marsh, cells, deed, exit.outlet, water)
+      }
+    )
   }
 
   @polders.sort_by(polder => polder.deed.number)
@@ -74,19 +81,22 @@ fn take_ancestor(edit former: List<Polder>, cells: [Cell]) -> Polder? {
   former.remove(try best)
 }
 
+fn standing_outlet(ancestor: Polder?, cells: [Cell]) -> Outlet? {
+  if ancestor is some(same) and same.cells == cells { same.outlet } else { none }
+}
+
 // How many fields drain out at each outfall.
-fn inflows(revised: [Polder], former: [Polder]) -> Map<Cell, Size> {
+fn inflows(polders: [Polder]) -> Map<Cell, Size> {
   var counts = Map<Cell, Size>()
-  for polders in [revised, former] {
-    for polder in polders {
-      counts.get_or_insert(polder.outlet.outfall, 0) += polder.drains.flows[0]
-    }
+  for polder in polders {
+    counts.get_or_insert(polder.outlet.outfall, 0) += polder.drains.flows[0]
   }
 
   counts
 }
 
-// The connected pieces of enclosed land that are large enough to farm.
+// The connected pieces of enclosed land that are large enough to farm. A hollow in the high ground
+// that has no dike isn't one.
 fn enclosures(land: Land) -> List<List<Cell>> {
   claim every piece in result { is_all_enclosed(land, piece) }
 
@@ -99,7 +109,8 @@ fn enclosures(land: Land) -> List<List<Cell>> {
 
     if not is_left[cell] { continue }
     piece = take_piece(edit is_left, cell)
-    if piece.size >= least_acres { pieces.push(piece) }
+    has_dike = piece.any(inside => neighbors(inside).any(side => land.has_dike(side)))
+    if piece.size >= least_acres and has_dike { pieces.push(piece) }
   }
 
   pieces

@@ -1,5 +1,5 @@
 import ./grid { share_a_side }
-import ./helpers { at, build, flats, ring }
+import ./helpers { at, block, build, flats, ring }
 import ./land { Stake }
 import ./outlet
 
@@ -56,6 +56,56 @@ test "a gap in the dike drowns a polder, and mending it wins the polder back" {
   expect estate.listing().is_empty() and estate.register.drowned.size == 1
   estate.work(ring(10, 10, 30, 21))
   expect estate.listing() == ["Oldland Polder 190"] and estate.register.drowned.is_empty()
+}
+
+test "a polder that only rough grass surrounds takes the shortest cut, and keeps it while it works" {
+  var estate = Estate {}
+
+  // The lane between two rings is walled off into pockets, and the walls run on as groins.
+  groins = block(15, 4, 15, 9) + block(15, 19, 15, 24) + block(4, 14, 9, 14) + block(19, 14, 24, 14)
+  estate.work(ring(10, 10, 18, 18) + ring(8, 8, 20, 20) + groins)
+  cut = outlet.Outlet { cell: at(11, 11), sluice: at(11, 10), outfall: at(11, 7), passage: :cut }
+  expect estate.listing() == ["Oldland Polder 49"] and estate.register.polders[0].outlet == cut
+
+  estate.work([Stake { cell: at(17, 20), job: :remove }])
+  expect estate.land.is_open(at(17, 19)) and estate.register.polders[0].outlet == cut
+  estate.work(block(11, 7, 11, 7))
+  expect estate.register.polders[0].outlet.passage == :culvert
+}
+
+test "polders inside a very thick dike share one cut, where it's thinnest" {
+  var estate = Estate {}
+  walls = block(5, 5, 30, 10) + block(5, 20, 30, 25) + block(5, 5, 10, 25) + block(27, 5, 30, 25)
+  estate.work(walls + block(20, 10, 20, 20))
+  expect estate.register.polders.map(polder => polder.outlet.outfall) == [at(21, 11), at(31, 11)]
+}
+
+test "a dike round the very edge of the map is cut through to the sea beyond" {
+  var estate = Estate {}
+  estate.work(ring(0, 0, 191, 107))
+  expect estate.listing() == ["Oldland Polder 16910"]
+  expect estate.register.polders[0].outlet.outfall == at(1, 0)
+}
+
+test "a hollow in the high ground isn't farmed until it has a dike, and is then tunneled to" {
+  hollow = Set.of(block(10, 92, 19, 95).map(stake => stake.cell))
+  is_upland = List.filled_by(cell_count, cell => cell >= at(0, 90) and not hollow.has(cell))
+  var estate = Estate { land: Land(List.filled(cell_count, 50), is_upland) }
+  estate.land.dig(100)
+  estate.work([])
+  expect estate.listing().is_empty()
+  estate.work(block(15, 94, 15, 94))
+  expect estate.listing() == ["Oldland Polder 39"]
+  expect estate.register.polders[0].outlet.outfall == at(10, 89)
+}
+
+test "a sluice gives way if the polder below it has no way out but back through its own" {
+  var estate = Estate {}
+  estate.work(ring(10, 20, 20, 30))
+  estate.work(ring(10, 10, 20, 20))
+  expect estate.register.polders.map(polder => polder.outlet.outfall) == [at(11, 19), at(11, 9)]
+  estate.work(block(6, 6, 24, 10) + block(6, 6, 10, 20) + block(20, 6, 24, 20))
+  expect estate.register.polders.map(polder => polder.outlet.outfall) == [at(9, 21), at(11, 21)]
 }
 
 type Span = Int where 1 <= it <= 20

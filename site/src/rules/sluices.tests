@@ -1,9 +1,9 @@
 import random { Rng }
-import ./grid { Cell, cell_at, cell_count, column_of, row_of, share_a_side }
+import ./grid { Cell, cell_at, cell_count, center_of, column_of, row_of }
 import ./helpers { at, block, build, ring }
 import ./land { Land, Stake }
 import ./marsh { Marsh }
-import ./outlet { Outlet }
+import ./outlet { Outlet, Passage }
 import ./polder { Polder }
 import ./reeve
 import ./register { Register }
@@ -81,17 +81,28 @@ test "on a coast that's left to the reeve, every polder's water always reaches t
 
 // ## Any dikes at all
 
-// Every place where a sluice could pierce a dike that's up to three cells thick.
-fn sites_of(land: Land, polder: Polder) -> List<Outlet> {
+// The cells in a straight line from a polder's cell, through one of its sides, up to the first
+// that's open or farmed, or else to the edge of the map.
+fn line_out(land: Land, farmed: Set<Cell>, cell: Cell, east: Int, south: Int) -> List<Cell> {
+  next = cell_at(column_of(cell) + east, row_of(cell) + south) else return []
+  if land.is_open(next) or farmed.has(next) { return [next] }
+  [next] + line_out(land, farmed, next, east, south)
+}
+
+// Every place where a polder's barrier could be pierced.
+fn sites_of(land: Land, farmed: Set<Cell>, polder: Polder) -> List<Outlet> {
   var sites = List<Outlet>()
   for cell in polder.cells {
     for (east, south) in [(0, -1), (-1, 0), (1, 0), (0, 1)] {
-      line =
-        [1, 2, 3, 4].filter_map(k => cell_at(column_of(cell) + k * east, row_of(cell) + k * south))
-      thickness = line.find_where(part => not land.has_dike(part)) else continue
-      if thickness > 0 {
-        sites.push(Outlet { cell, sluice: line[0], outfall: line[thickness] })
+      line = line_out(land, farmed, cell, east, south)
+      if farmed.has(line[0]) { continue }
+      passage: Passage = match line.map(part => land.has_dike(part)) {
+        _ if line.any(part => land.is_upland[part]) => :tunnel
+        [true, false] | [true, true, false] | [true, true, true, false] => :culvert
+        else => :cut
       }
+
+      sites.push(Outlet { cell, sluice: line[0], outfall: line[line.size - 1], passage })
     }
   }
 
@@ -102,28 +113,43 @@ fn works(land: Land, polders: [Polder], polder: Polder, site: Outlet) -> Bool {
   way_to_sea(land, polders, site.outfall) is some(way) and not way.has(polder.deed.name())
 }
 
+fn reach_of(site: Outlet) -> Int {
+  (center_of(site.outfall) - center_of(site.cell)).length().round().to_int_clamped()
+}
+
+fn best_of(land: Land, sites: [Outlet]) -> Outlet? {
+  sites.min_by(
+    site => (
+      Int(site.passage),
+      if site.passage == :culvert { 0 } else { reach_of(site) },
+      land.is_enclosed(site.outfall),
+      land.bed[site.cell],
+      site.cell,
+    )
+  )
+}
+
+// A sluice is the same one though its dike has grown thicker, and a cut though it has grown
+// shorter.
+fn survivor_of(was: Outlet, sites: [Outlet]) -> Outlet? {
+  site = try sites.first_where(site => site.cell == was.cell and site.sluice == was.sluice)
+  if site.passage == :culvert { return site }
+  if was.passage == :culvert or reach_of(site) > reach_of(was) { none } else { site }
+}
+
 fn check_sluices(land: Land, before: [Polder], polders: [Polder]) {
   expect waterlogged(land, polders) == []
+  farmed = Set.of(polders.flat_map(polder => polder.cells))
   for polder in polders {
-    now = polder.outlet
-    expect polder.cells.has(now.cell) and share_a_side(now.cell, now.sluice)
-    expect land.is_barrier(now.sluice)
-
-    working = sites_of(land, polder).filter(site => works(land, polders, polder, site))
-    var wanted =
-      working.min_by(site => (not land.is_open(site.outfall), land.bed[site.cell], site.cell))
+    working = sites_of(land, farmed, polder).filter(site => works(land, polders, polder, site))
+    var kept: Outlet? = none
     if before.first_where(other => other.cells == polder.cells) is some(was) {
       expect polder.deed == was.deed and polder.harvest(1600) == was.harvest(1600)
       expect field_shapes(polder) == field_shapes(was)
-
-      // A sluice is the same one, though its dike has grown thicker or thinner.
-      (cell, sluice) = (was.outlet.cell, was.outlet.sluice)
-      if working.first_where(site => site.cell == cell and site.sluice == sluice) is some(same) {
-        wanted = same
-      }
+      kept = survivor_of(was.outlet, working)
     }
 
-    if wanted is some(site) { expect now == site }
+    expect polder.outlet == (kept else best_of(land, working))
   }
 }
 
@@ -161,7 +187,7 @@ test "whatever is built or dug, a polder keeps a sluice that works, or takes the
   var corner = rough_corner(edit rng)
   bare = Marsh(List.filled(cell_count, 100))
   for _ in 0..16 {
-    before = copy register.polders
+    before = register.polders + register.drowned
     build(edit corner, any_work(edit rng))
     register.revise(corner, bare, 1600)
     check_sluices(corner, before, register.polders)

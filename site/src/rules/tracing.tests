@@ -33,12 +33,15 @@ pub fn waterlogged(land: Land, polders: [Polder]) -> List<Text> {
 pub const from_the_sluice: List<Vec2> = [
   vec2(112.5, 79.5), vec2(112.5, 68.5), vec2(130.5, 68.5), vec2(134.5, 92.5),
 ]
+
 pub const round_both: List<Vec2> = [
   vec2(62.5, 91.5), vec2(66.5, 70.5), vec2(130.5, 70.5), vec2(134.5, 92.5),
 ]
+
 pub const round_the_sluice: List<Vec2> = [
   vec2(110.5, 79.5), vec2(110.5, 75.5), vec2(114.5, 75.5), vec2(114.5, 79.5),
 ]
+
 pub const across_samphire: List<Vec2> = [vec2(104.5, 77.5), vec2(104.5, 86.5)]
 
 // The first coast, once a summer dike has been finished along each stroke in turn.

@@ -1,0 +1,76 @@
+// Places all the polders' sluices together, since whether one works depends on those below it.
+import ./grid { Cell, Layer, cell_count }
+import ./land { Land }
+import ./outlet { Outlet, outlets_from }
+
+// An outlet that a piece of land could use. `from` and `into` are positions in the list of pieces,
+// and `into` is none for the sea.
+pub data Exit { from: Size, into: Size?, outlet: Outlet, is_kept: Bool }
+
+// Chooses one exit for each piece, so that all of their water reaches the sea. `standing` has the
+// present outlet of each piece whose land hasn't changed.
+pub fn place(land: Land, pieces: [List<Cell>], standing: [Outlet?]) -> List<Exit> {
+  var exits = allowed(all_exits(land, pieces, standing))
+
+  // Every piece has some way to the sea by the exits that are left. Settling on an exit that leads
+  // there keeps that true, so no choice ever has to be undone.
+  for exit in exits.flat_map(own => own).sorted_by(exit => exit.rank(land)) {
+    if exits[exit.from].has(exit) and leads_to_sea(exits, exit) { exits[exit.from] = [exit] }
+  }
+
+  exits.map(own => own[0])
+}
+
+// The least is the best: a sluice that's there already, and then the lowest, with those that face
+// the sea first. Cuts come after all of those, and the shortest first.
+fn Exit.rank(self, land: Land) -> (Bool, Int, Int, Bool, Int, Cell) {
+  Outlet { cell, passage, .. } = @outlet
+  digging = if passage == :culvert { 0 } else { @outlet.length() }
+  (not @is_kept, Int(passage), digging, @into is not none, land.bed[cell], cell)
+}
+
+// For each piece, its best exit into the sea and into each neighbor, with the best first.
+fn all_exits(land: Land, pieces: [List<Cell>], standing: [Outlet?]) -> List<List<Exit>> {
+  owners = owners_of(pieces)
+  List.filled_by(pieces.size, from => {
+    var exits = List<Exit>()
+    for cell in pieces[from] {
+      for outlet in outlets_from(land, cell, beyond => owners[beyond] is not none) {
+        is_kept = standing[from] is some(earlier) and outlet.continues(earlier)
+        exits.push(Exit { from, into: owners[outlet.outfall], outlet, is_kept })
+      }
+    }
+
+    var seen = Set<Size?>()
+    exits.sorted_by(exit => exit.rank(land)).filter(exit => seen.add(exit.into))
+  })
+}
+
+// The position of the piece that each cell is in.
+fn owners_of(pieces: [List<Cell>]) -> Layer<Size?> {
+  var owners: Layer<Size?> = List.filled(cell_count, none)
+  for k, piece in pieces {
+    for cell in piece { owners[cell] = k }
+  }
+
+  owners
+}
+
+// Only a piece that has no other way to the sea may have a new cut.
+fn allowed(exits: [List<Exit>]) -> List<List<Exit>> {
+  usual = exits.map(own => own.filter(exit => exit.is_kept or exit.outlet.passage == :culvert))
+  List.filled_by(exits.size, k => {
+    if usual[k].any(exit => leads_to_sea(usual, exit)) { usual[k] } else { exits[k] }
+  })
+}
+
+// Whether water that leaves by `first` can get to the sea without coming back.
+fn leads_to_sea(exits: [List<Exit>], first: Exit) -> Bool {
+  var seen = Set.of([first.from]), ahead: List<Size> = [first.into else return true]
+  while ahead.pop() is some(piece) {
+    if not seen.add(piece) { continue }
+    for exit in reverse exits[piece] { ahead.push(exit.into else return true) }
+  }
+
+  false
+}
