@@ -8,8 +8,8 @@ import ./polder { Polder }
 import ./reeve
 import ./register { Register }
 import ./tracing {
-  across_samphire, coast_after, from_the_sluice, round_both, round_the_sluice, waterlogged,
-  way_to_sea,
+  across_oldland, across_samphire, coast_after, from_the_sluice, round_both, round_the_sluice,
+  waterlogged, way_to_sea,
 }
 import ./world { World }
 
@@ -54,6 +54,21 @@ test "a divided polder doesn't drain into one that drains into it" {
   expect coast.register.polders.map(polder => polder.cells.size) == [345, 177, 740, 167]
   expect ways_of(coast) == ["Samphire, St Anna, sea", "St Anna, sea", "sea", "St Anna, sea"]
   expect sluices_of(coast)[0] == at(83, 86) and sluices_of(coast)[2] == at(111, 70)
+}
+
+// How many fields drain through a cell.
+fn flow_at(polder: Polder, cell: Cell) -> Size? {
+  polder.drains.flows[try polder.drains.courses.find_where(course => course.cell == cell)]
+}
+
+test "an older polder digs a ditch to a new sluice, and narrows the one that has lost its water" {
+  coast = coast_after([across_oldland])
+  [_, samphire, newest] = coast.register.polders else panic("there should be three")
+  expect newest.cells.size == 47 and newest.drains.fields.size == 12
+  expect sluices_of(coast)[1..] == [at(112, 79), at(108, 86)]
+  expect ways_of(coast) == ["sea", "sea", "Samphire, sea"]
+  expect flow_at(samphire, at(108, 85)) == 12
+  expect flow_at(samphire, at(112, 80)) == 58 + 12
 }
 
 test "a sluice that's ringed by rough grass moves, and the grass stays unfarmed" {

@@ -43,6 +43,7 @@ pub const round_the_sluice: List<Vec2> = [
 ]
 
 pub const across_samphire: List<Vec2> = [vec2(104.5, 77.5), vec2(104.5, 86.5)]
+pub const across_oldland: List<Vec2> = [vec2(104.5, 85.5), vec2(104.5, 97)]
 
 // The first coast, once a summer dike has been finished along each stroke in turn.
 pub fn coast_after(strokes: [List<Vec2>]) -> World {
