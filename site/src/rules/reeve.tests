@@ -1,4 +1,5 @@
 import ./clay
+import ./tracing { check_drainage }
 import ./weather
 
 fn govern_a_year(edit world: World) {
@@ -15,6 +16,7 @@ test "in forty years the reeve wins much of the bay, and the rules hold all the 
     govern_a_year(edit world)
     works = world.land.works
     expect works.dug == works.rises.sum(clay.loads_in) + works.stock
+    check_drainage(world.land, world.register.polders)
     for polder in world.register.polders {
       expect polder.cells.all(
         cell => world.land.is_enclosed(cell) and world.land.sills[cell] == polder.sill(world.land)

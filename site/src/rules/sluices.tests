@@ -8,8 +8,8 @@ import ./polder { Polder }
 import ./reeve
 import ./register { Register }
 import ./tracing {
-  across_oldland, across_samphire, coast_after, from_the_sluice, round_both, round_the_sluice,
-  waterlogged, way_to_sea,
+  across_oldland, across_samphire, check_drainage, coast_after, from_the_sluice, round_both,
+  round_the_sluice, way_to_sea,
 }
 import ./world { World }
 
@@ -90,7 +90,7 @@ test "on a coast that's left to the reeve, every polder's water always reaches t
     }
 
     coast.step()
-    if coast.revision != revision { expect waterlogged(coast.land, coast.register.polders) == [] }
+    if coast.revision != revision { check_drainage(coast.land, coast.register.polders) }
   }
 }
 
@@ -153,7 +153,7 @@ fn survivor_of(was: Outlet, sites: [Outlet]) -> Outlet? {
 }
 
 fn check_sluices(land: Land, before: [Polder], polders: [Polder]) {
-  expect waterlogged(land, polders) == []
+  check_drainage(land, polders)
   farmed = Set.of(polders.flat_map(polder => polder.cells))
   for polder in polders {
     working = sites_of(land, farmed, polder).filter(site => works(land, polders, polder, site))
