@@ -2,7 +2,7 @@
 import gpu
 import graphics { RenderPass }
 import shading { Quad, Rgb, Rgba, Vec2, sqrt, srgb }
-import ../rules/grid { center_of }
+import ../rules/grid { Cell, center_of }
 import ../rules/land { Land }
 import ../rules/polder { Polder, is_old_creek }
 import ../rules/world { World }
@@ -19,24 +19,35 @@ const digging_seconds: F32 = 2.6
 pub data Ditch { from: Vec2, to: Vec2, width: F32, polder: i32, dug_at: F32 }
 
 pub fn all(world: World) -> List<Ditch> {
+  outfalls = Set.of(world.register.polders.map(polder => polder.outlet.outfall))
   var found = List<Ditch>()
-  for k, polder in world.register.polders { found.extend(in_polder(world.land, polder, i32(k))) }
+  for k, polder in world.register.polders {
+    found.extend(in_polder(world.land, polder, i32(k), outfalls))
+  }
+
   found
 }
 
-fn in_polder(land: Land, polder: Polder, position: i32) -> List<Ditch> {
+fn in_polder(land: Land, polder: Polder, position: i32, outfalls: Set<Cell>) -> List<Ditch> {
   places = course_places(land, polder)
   var found = List<Ditch>()
   for k, course in polder.drains.courses {
     flow = polder.drains.flows[k]
     if flow == 0 { continue }
-    found.push(Ditch {
+    ditch = Ditch {
       from: places[k],
       to: if k == 0 { center_of(polder.outlet.outfall) } else { places[course.into] },
       width: min(0.02 + 0.092 * sqrt(F32(flow)), 0.8),
       polder: position,
       dug_at: 0.3 + digging_seconds * sqrt(F32(k) / F32(places.size)),
-    })
+    }
+
+    found.push(ditch)
+
+    // A neighbor's sluice opens at the middle of the cell, which may be off the ditch's line.
+    if outfalls.has(course.cell) {
+      found.push(Ditch { ..ditch, from: center_of(course.cell), to: places[k] })
+    }
   }
 
   found

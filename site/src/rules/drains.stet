@@ -82,6 +82,11 @@ pub fn Drains.new(outlet: Cell, efforts: Map<Cell, Int>) -> Drains {
   Drains { flows: List.filled(courses.size, 0), courses }
 }
 
+// The same courses, with no ditches or fields.
+pub fn Drains.undug(self) -> Drains {
+  Drains { courses: @courses, flows: List.filled(@courses.size, 0) }
+}
+
 // Digs a ditch from a course to the outlet, or widens the one that's there, for this many fields.
 pub fn Drains.dig(edit self, from: Size, field_count: Size) {
   require from < @courses.size and field_count > 0

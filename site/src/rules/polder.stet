@@ -51,12 +51,16 @@ pub fn reclaim(
   }
 }
 
-// The same polder and the same fields, with its ditches led to this outlet.
+// The same polder and the same fields, with ditches that lead this water to this outlet.
 pub fn Polder.redrained(take self, land: Land, outlet: Outlet, inflows: Map<Cell, Size>) -> Polder {
   claim result.cells == @cells
 
-  if outlet.cell == @outlet.cell { return Polder { ..self, outlet } }
-  var drains = lay_out(land, @cells, @deed.survey, outlet)
+  var drains = if outlet.cell == @outlet.cell {
+    @drains.undug()
+  } else {
+    lay_out(land, @cells, @deed.survey, outlet)
+  }
+
   drains.serve(@drains.fields)
   drains.take_in(inflows)
   Polder { ..self, outlet, drains }

@@ -2,7 +2,6 @@
 import ./grid { Cell, Layer, cell_count, neighbors }
 import ./land { Land, Tide }
 import ./marsh { Marsh }
-import ./outlet { Outlet }
 import ./polder { Deed, Polder, reclaim }
 import ./sluices
 import ./survey { Survey }
@@ -32,20 +31,25 @@ pub fn Register.revise(edit self, land: Land, marsh: Marsh, year: Int) {
   claim every polder in @polders { is_all_enclosed(land, polder.cells) }
 
   var former = replace(edit @polders, []) + replace(edit @drowned, [])
-  water = inflows(former)
   pieces = enclosures(land).sorted_by(piece => -piece.size)
-  var ancestors = pieces.map(cells => take_ancestor(edit former, cells))
-  standing = List.filled_by(pieces.size, k => standing_outlet(ancestors[k], pieces[k]))
-  for exit in sluices.place(land, pieces, standing) {
-    (cells, ancestor) = (pieces[exit.from], ancestors[exit.from].take())
-    @polders.push(
-      if ancestor is some(same) and same.cells == cells {
-        same.redrained(land, exit.outlet, water)
-      } else {
-        deed = ancestor?.deed else @new_deed(cells, year)
-        reclaim(land, marsh, cells, deed, exit.outlet, water)
-      }
-    )
+  var deeds = List<Deed>(), unchanged = List<Polder?>()
+  for cells in pieces {
+    ancestor = take_ancestor(edit former, cells)
+    deeds.push(ancestor?.deed else @new_deed(cells, year))
+    unchanged.push(if ancestor?.cells == cells { ancestor } else { none })
+  }
+
+  // Working downstream, each polder knows of all the water that it has to carry.
+  var inflows = Map<Cell, Size>()
+  for exit in sluices.place(land, pieces, unchanged.map(polder => polder?.outlet)) {
+    polder = if unchanged[exit.from].take() is some(same) {
+      same.redrained(land, exit.outlet, inflows)
+    } else {
+      reclaim(land, marsh, pieces[exit.from], deeds[exit.from], exit.outlet, inflows)
+    }
+
+    inflows.get_or_insert(exit.outlet.outfall, 0) += polder.drains.flows[0]
+    @polders.push(polder)
   }
 
   @polders.sort_by(polder => polder.deed.number)
@@ -79,20 +83,6 @@ fn take_ancestor(edit former: List<Polder>, cells: [Cell]) -> Polder? {
   }
 
   former.remove(try best)
-}
-
-fn standing_outlet(ancestor: Polder?, cells: [Cell]) -> Outlet? {
-  if ancestor is some(same) and same.cells == cells { same.outlet } else { none }
-}
-
-// How many fields drain out at each outfall.
-fn inflows(polders: [Polder]) -> Map<Cell, Size> {
-  var counts = Map<Cell, Size>()
-  for polder in polders {
-    counts.get_or_insert(polder.outlet.outfall, 0) += polder.drains.flows[0]
-  }
-
-  counts
 }
 
 // The connected pieces of enclosed land that are large enough to farm. A hollow in the high ground

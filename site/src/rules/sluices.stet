@@ -7,8 +7,9 @@ import ./outlet { Outlet, outlets_from }
 // and `into` is none for the sea.
 pub data Exit { from: Size, into: Size?, outlet: Outlet, is_kept: Bool }
 
-// Chooses one exit for each piece, so that all of their water reaches the sea. `standing` has the
-// present outlet of each piece whose land hasn't changed.
+// Chooses one exit for each piece, so that all of their water reaches the sea, and lists each
+// before the one that it drains into. `standing` has the present outlet of each piece whose land
+// hasn't changed.
 pub fn place(land: Land, pieces: [List<Cell>], standing: [Outlet?]) -> List<Exit> {
   var exits = allowed(all_exits(land, pieces, standing))
 
@@ -18,7 +19,18 @@ pub fn place(land: Land, pieces: [List<Cell>], standing: [Outlet?]) -> List<Exit
     if exits[exit.from].has(exit) and leads_to_sea(exits, exit) { exits[exit.from] = [exit] }
   }
 
-  exits.map(own => own[0])
+  upstream_first(exits.map(own => own[0]))
+}
+
+fn upstream_first(exits: [Exit]) -> List<Exit> {
+  var order = exits.filter(exit => exit.into is none), done = 0
+  while order.get(done) is some(below) {
+    order.append(exits.filter(exit => exit.into == below.from))
+    done += 1
+  }
+
+  if order.size != exits.size { panic("some polder's water doesn't reach the sea") }
+  order.reversed()
 }
 
 // The least is the best: a sluice that's there already, and then the lowest, with those that face
