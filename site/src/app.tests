@@ -235,6 +235,20 @@ test "woods, villages, farms, mills, the compass, names, sheep and ships are dra
   expect percent(tab, spots_on(moving, :ship, vec2(0.27, 0.1)), tint => tint.is_white()) == 100
 }
 
+test "no farm or tree stands under Samphire's year on the opening chart" {
+  set_time_limit(4m)
+  tab = open_chart()
+  wait(8s)
+  look(tab)
+  year = tab.bounding_box(css("text", text: "1591"))
+  (corner, size) = (vec2(F32(year.x), F32(year.y)), vec2(F32(year.width), F32(year.height)))
+  under = List.filled_by(20, k => {
+    (corner + size * vec2(F32(k % 5 + 1) / 6, F32(k / 5 + 1) / 5)) / F32(looking.cell_pixels)
+  })
+
+  expect percent(tab, under, tint => tint.is_red() or tint.is_green() and tint.b < 105) == 0
+}
+
 test "a dike that's traced with a sea wall is redrawn as one, even after the GPU has been lost" {
   set_time_limit(4m)
   (tab, coast) = (open_chart(), World(1))
