@@ -1,0 +1,59 @@
+import ../rules/reeve
+import ../rules/tracing { across_samphire, coast_after, from_the_sluice, round_both }
+import ../rules/weather
+
+// Places all over a line of lettering, whose baseline is this far below the polder's heart.
+fn inked(polder: Polder, text: Str, baseline: F32, size: F32) -> List<Vec2> {
+  var places = List<Vec2>()
+  for k in 0..=text.size {
+    for height in [F32(-0.2), 0.3, 0.75] {
+      offset = vec2((F32(k) - F32(text.size) / 2) * size / 2, baseline - height * size)
+      places.push(polder.heart + offset.rotate(polder.deed.survey.along))
+    }
+  }
+
+  places
+}
+
+fn lettering_of(polder: Polder, second_line: Str) -> List<Vec2> {
+  if polder.cells.size < 90 { return [] }
+  inked(polder, polder.deed.name(), -0.9, 1.75) + inked(polder, second_line, 1.9, 1.35)
+}
+
+fn standing(coast: World) -> List<Sign> {
+  inland = List.filled_by(cell_count, cell => coast.terrain.inland(center_of(cell)))
+  on_upland(coast.terrain, inland)
+    + on_old_dikes(coast)
+    + coast.register.polders.flat_map(polder => in_polder(polder, 99, 0))
+}
+
+fn lettered_over(coast: World) -> List<signs.Kind> {
+  ink = coast.register.polders.flat_map(polder => lettering_of(polder, "{polder.deed.year}"))
+    + coast.register.drowned.flat_map(polder => lettering_of(polder, "drowned"))
+  standing(coast)
+    .filter(
+      sign => sign.kind != :sluice and ink.any(place => (place - sign.place).length() < sign.size)
+    )
+    .map(sign => sign.kind)
+}
+
+test "no mill, farm or tree is lettered over, as the reeve wins polders and the sea drowns them" {
+  set_time_limit(4m)
+  var coast = World(each(1..=4))
+  for year in 0..32 {
+    for tick in 0..weather.ticks_per_year {
+      if year < 15 and tick % 200 == 0 { coast.order(reeve.next_work(coast)) }
+      coast.step()
+    }
+
+    expect lettered_over(coast) == []
+  }
+
+  expect not coast.register.drowned.is_empty()
+}
+
+test "nor is one when a polder is divided, or its sluice moves" {
+  expect lettered_over(
+    each(coast_after([round_both, across_samphire]), coast_after([from_the_sluice]))
+  ) == []
+}
