@@ -25,7 +25,6 @@ canvas.moving { cursor: grab; }
 .lettering text { fill: var(--ink); stroke: #f5ebd2d0; stroke-width: 0.42; stroke-linejoin: round; paint-order: stroke; font-size: 1.75px; font-style: italic; text-anchor: middle; text-rendering: geometricPrecision; }
 .lettering .sea { fill: #27505ab0; stroke: none; font-size: 2.8px; letter-spacing: 1.9px; }
 .lettering .island { letter-spacing: 0.2px; }
-.lettering .year { font-size: 1.35px; }
 .lettering .drowned text { fill: var(--red-ink); }
 .lettering .polder { transition: opacity 1s 2s; @starting-style { opacity: 0; } }
 

@@ -1,5 +1,6 @@
 import shading { Vec2, vec2 }
 import test_tabs { BrowserTab, becomes_true, css, open_tab, wait }
+import ./chart/labels
 import ./chart/life
 import ./chart/ornaments
 import ./chart/scenery
@@ -54,12 +55,13 @@ test "a browser that has no GPU is told so" {
 
 // Leaves out the places where a tree or a building stands in the way.
 fn unhidden(coast: World, places: [Vec2]) -> List<Vec2> {
-  standing = scenery.on_old_dikes(coast) + farm_signs(coast)
+  standing = scenery.round_polders(coast, [], labels.all(coast.register)) + farm_signs(coast)
   places.filter(place => standing.all(sign => (sign.place - place).length() > sign.size))
 }
 
 fn farm_signs(coast: World) -> List<Sign> {
-  coast.register.polders.flat_map(polder => scenery.in_polder(polder, 8, 0))
+  lettering = labels.all(coast.register)
+  coast.register.polders.flat_map(polder => scenery.in_polder(polder, lettering, 8, 0))
 }
 
 // Places on the northern slope of the dikes of one grade.
@@ -235,18 +237,31 @@ test "woods, villages, farms, mills, the compass, names, sheep and ships are dra
   expect percent(tab, spots_on(moving, :ship, vec2(0.27, 0.1)), tint => tint.is_white()) == 100
 }
 
+// The places on the map under some spots of a text's box, which runs from 0 to 1 each way.
+fn places_on(tab: BrowserTab, text: Str, spots: [Vec2]) -> List<Vec2> {
+  box = tab.bounding_box(css("text", text: text))
+  (corner, size) = (vec2(F32(box.x), F32(box.y)), vec2(F32(box.width), F32(box.height)))
+  spots.map(spot => (corner + size * spot) / F32(looking.cell_pixels))
+}
+
 test "no farm or tree stands under Samphire's year on the opening chart" {
   set_time_limit(4m)
   tab = open_chart()
   wait(8s)
   look(tab)
-  year = tab.bounding_box(css("text", text: "1591"))
-  (corner, size) = (vec2(F32(year.x), F32(year.y)), vec2(F32(year.width), F32(year.height)))
-  under = List.filled_by(20, k => {
-    (corner + size * vec2(F32(k % 5 + 1) / 6, F32(k / 5 + 1) / 5)) / F32(looking.cell_pixels)
-  })
-
+  spots = List.filled_by(20, k => vec2(F32(k % 5 + 1) / 6, F32(k / 5 + 1) / 5))
+  under = places_on(tab, "1591", spots)
   expect percent(tab, under, tint => tint.is_red() or tint.is_green() and tint.b < 105) == 0
+}
+
+test "names and years are set in the room that the scenery leaves for them" {
+  set_time_limit(4m)
+  tab = open_chart()
+  wait(1s)
+  for label in labels.all(World(1).register) {
+    middle_line = places_on(tab, label.text, [vec2(0, 0.5), vec2(0.5, 0.5), vec2(1, 0.5)])
+    expect middle_line.all(place => label.is_near(place, 0))
+  }
 }
 
 test "a dike that's traced with a sea wall is redrawn as one, even after the GPU has been lost" {

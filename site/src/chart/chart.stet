@@ -11,6 +11,7 @@ import ./dikes
 import ./ditches
 import ./fields { Farmland }
 import ./ground { Patch }
+import ./labels { Label }
 import ./life
 import ./ornaments
 import ./pen { Pen, on_paper, paper }
@@ -24,7 +25,7 @@ import ./wash
 // the time at which each polder appeared, by the number of its deed.
 pub type Chart {
   inland: Layer<F32>,
-  upland_signs: gpu.Buffer<Sign>,
+  upland_signs: List<Sign>,
   plate: Plate,
   first_seen: Map<Size, F32> = Map(),
   seconds: F32 = 0,
@@ -37,29 +38,32 @@ data Plate {
   patches: graphics.Grid<Patch>,
   banks: gpu.Buffer<dikes.Bank>,
   ditches: gpu.Buffer<ditches.Ditch>,
-  dike_trees: gpu.Buffer<Sign>,
+  lettering: List<Label>,
+  still_signs: gpu.Buffer<Sign>,
 }
 
 pub fn Chart.new(world: World) -> Chart {
   inland: Layer<F32> = List.filled_by(cell_count, cell => world.terrain.inland(center_of(cell)))
-  upland_signs = gpu.Buffer.of(scenery.on_upland(world.terrain, inland))
-  Chart { plate: engrave(world, inland), upland_signs, inland }
+  upland_signs = scenery.on_upland(world.terrain, inland)
+  Chart { plate: engrave(world, inland, upland_signs), upland_signs, inland }
 }
 
-fn engrave(world: World, inland: Layer<F32>) -> Plate {
+fn engrave(world: World, inland: Layer<F32>, upland_signs: [Sign]) -> Plate {
+  lettering = labels.all(world.register)
   Plate {
     revision: world.revision,
     patches: ground.upload(world, inland),
     banks: gpu.Buffer.of(dikes.banks(world)),
     ditches: gpu.Buffer.of(ditches.all(world)),
-    dike_trees: gpu.Buffer.of(scenery.on_old_dikes(world)),
+    still_signs: gpu.Buffer.of(scenery.round_polders(world, upland_signs, lettering)),
+    lettering,
   }
 }
 
 pub fn Chart.follow(edit self, world: World, seconds: F32) {
   @seconds += seconds
   @sail_angle += seconds * (0.9 + world.weather.gale() * 5)
-  if @plate.revision != world.revision { @plate = engrave(world, @inland) }
+  if @plate.revision != world.revision { @plate = engrave(world, @inland, @upland_signs) }
   @first_seen =
     Map.of(world.register.polders, polder => (polder.deed.number, @seconds - @age_of(polder)))
 }
@@ -82,8 +86,7 @@ pub fn Chart.draw(self, canvas: HTMLCanvasElement, camera: Camera2d, world: Worl
     ornaments.draw_rose(edit pass, pen)
     ditches.draw(edit pass, pen, @plate.ditches, farmlands)
     dikes.draw(edit pass, pen, @plate.banks, water)
-    signs.draw(edit pass, pen, @plate.dike_trees)
-    signs.draw(edit pass, pen, @upland_signs)
+    signs.draw(edit pass, pen, @plate.still_signs)
     sketch.draw(edit pass, pen, world, draft)
     signs.draw(edit pass, pen, gpu.Buffer.of(@moving_signs(world)))
     pass.fill_with_alpha(:premultiplied, pixel => {
@@ -94,7 +97,7 @@ pub fn Chart.draw(self, canvas: HTMLCanvasElement, camera: Camera2d, world: Worl
 
 fn Chart.moving_signs(self, world: World) -> List<Sign> {
   farms = world.register.polders.flat_map(
-    polder => scenery.in_polder(polder, @age_of(polder), @sail_angle)
+    polder => scenery.in_polder(polder, @plate.lettering, @age_of(polder), @sail_angle)
   )
   farms + life.all(world, @seconds)
 }

@@ -1,10 +1,12 @@
 // Where the signs stand. They follow the world, and have no effect on it.
 import shading { Vec2, random, smoothstep, vec2 }
+import ../rules/drains { Field }
 import ../rules/grid { Cell, cell_count, center_of }
 import ../rules/polder { Polder }
 import ../rules/terrain { Terrain }
 import ../rules/world { World }
 import ./fields { sowing_age }
+import ./labels { Label }
 import ./signs { Sign }
 import ./upland
 
@@ -63,7 +65,7 @@ fn village(green: Vec2) -> List<Sign> {
 }
 
 // Trees are planted along a dike once it's stranded inland.
-pub fn on_old_dikes(world: World) -> List<Sign> {
+fn on_old_dikes(world: World) -> List<Sign> {
   var signs = List<Sign>()
   for cell in 0..cell_count {
     is_planted =
@@ -81,37 +83,67 @@ pub fn on_old_dikes(world: World) -> List<Sign> {
   signs
 }
 
-// A sluice, a mill, and farms, which spring up once their fields are sown.
-pub fn in_polder(polder: Polder, age: F32, wind: F32) -> List<Sign> {
+// The signs on old dikes and on the upland, apart from any that would be lettered over.
+pub fn round_polders(world: World, upland_signs: [Sign], lettering: [Label]) -> List<Sign> {
+  (on_old_dikes(world) + upland_signs).filter(sign => is_clear(sign, lettering))
+}
+
+fn is_clear(sign: Sign, lettering: [Label]) -> Bool {
+  not lettering.any(label => label.is_near(sign.place, sign.size))
+}
+
+// A sluice, a mill, and farms, which spring up once their fields are sown. A farm moves along its
+// field to make way for the lettering.
+pub fn in_polder(polder: Polder, lettering: [Label], age: F32, wind: F32) -> List<Sign> {
   (outlet, sluice) = (center_of(polder.outlet.cell), center_of(polder.outlet.sluice))
   var signs: List<Sign> = [
     Sign { kind: :sluice, place: sluice, size: 0.95 * smoothstep(0, 0.4, age) },
   ]
   for field in polder.drains.fields {
     if field.cells.size < 8 or luck(field.cells[0], 0) > 0.2 { continue }
-    yard = center_of(field.cells[2])
+    yard = field.cells[2..].map(center_of)
+        .first_where(place => { farm_at(place, field).all(sign => is_clear(sign, lettering)) })
+      else continue
     grown = smoothstep(1, 1.6, age - sowing_age(outlet, yard))
-    signs.push(Sign {
-      kind: :tree,
-      place: yard + vec2(0.9, -0.5),
-      size: 0.8 * grown,
-      phase: luck(field.cells[0], 1),
-    })
-
-    signs.push(Sign { kind: :house, place: yard, size: 0.9 * grown })
+    for sign in farm_at(yard, field) { signs.push(Sign { ..sign, size: sign.size * grown }) }
   }
 
-  if mill_site(polder) is some(site) {
+  if mill_of(polder, lettering) is some(mill) {
     signs.push(Sign {
-      kind: :mill,
-      place: site - vec2(0, 1),
-      size: 2 * smoothstep(1, 1.6, age),
-      phase: wind + site.x,
+      ..mill,
+      size: mill.size * smoothstep(1, 1.6, age),
+      phase: wind + mill.place.x,
     })
   }
 
   signs
 }
+
+fn farm_at(yard: Vec2, field: Field) -> [Sign; 2] {
+  [
+    Sign { kind: :tree, place: yard + vec2(0.9, -0.5), size: 0.8, phase: luck(field.cells[0], 1) },
+    Sign { kind: :house, place: yard, size: 0.9 },
+  ]
+}
+
+// A mill that would be lettered over moves to the nearest ditch where it isn't.
+fn mill_of(polder: Polder, lettering: [Label]) -> Sign? {
+  usual = mill_at(try mill_site(polder))
+  if is_clear(usual, lettering) { return usual }
+
+  var others = List<Sign>()
+  for k, course in polder.drains.courses {
+    if polder.drains.flows[k] == 0 { continue }
+    mill = mill_at(center_of(course.cell))
+    if (mill.place - center_of(polder.outlet.sluice)).length() >= 3 { others.push(mill) }
+  }
+
+  others
+    .sorted_by(mill => (mill.place - usual.place).length())
+    .first_where(mill => is_clear(mill, lettering))
+}
+
+fn mill_at(site: Vec2) -> Sign { Sign { kind: :mill, place: site - vec2(0, 1), size: 2 } }
 
 // The first place up a busy drain that's well clear of the sluice.
 fn mill_site(polder: Polder) -> Vec2? {

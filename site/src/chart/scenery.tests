@@ -1,4 +1,5 @@
 import ../rules/reeve
+import ../rules/stroke { posts_for }
 import ../rules/tracing { across_samphire, coast_after, from_the_sluice, round_both }
 import ../rules/weather
 
@@ -22,9 +23,9 @@ fn lettering_of(polder: Polder, second_line: Str) -> List<Vec2> {
 
 fn standing(coast: World) -> List<Sign> {
   inland = List.filled_by(cell_count, cell => coast.terrain.inland(center_of(cell)))
-  on_upland(coast.terrain, inland)
-    + on_old_dikes(coast)
-    + coast.register.polders.flat_map(polder => in_polder(polder, 99, 0))
+  lettering = labels.all(coast.register)
+  round_polders(coast, on_upland(coast.terrain, inland), lettering)
+    + coast.register.polders.flat_map(polder => in_polder(polder, lettering, 99, 0))
 }
 
 fn lettered_over(coast: World) -> List<signs.Kind> {
@@ -40,20 +41,35 @@ fn lettered_over(coast: World) -> List<signs.Kind> {
 test "no mill, farm or tree is lettered over, as the reeve wins polders and the sea drowns them" {
   set_time_limit(4m)
   var coast = World(each(1..=4))
-  for year in 0..32 {
+  for _ in 0..15 {
     for tick in 0..weather.ticks_per_year {
-      if year < 15 and tick % 200 == 0 { coast.order(reeve.next_work(coast)) }
+      if tick % 200 == 0 { coast.order(reeve.next_work(coast)) }
       coast.step()
     }
 
     expect lettered_over(coast) == []
   }
 
-  expect not coast.register.drowned.is_empty()
+  sluices = coast.register.polders.map(polder => center_of(polder.outlet.sluice))
+  for sluice in sluices { coast.order(posts_for(coast.land, [sluice], :remove)) }
+  while not coast.stakes.is_empty() { coast.step() }
+  expect not coast.register.drowned.is_empty() and lettered_over(coast) == []
 }
 
 test "nor is one when a polder is divided, or its sluice moves" {
   expect lettered_over(
     each(coast_after([round_both, across_samphire]), coast_after([from_the_sluice]))
   ) == []
+}
+
+test "a mill moves aside for the lettering, and isn't left out" {
+  expect standing(World(each(1..=7))).count(sign => sign.kind == :mill) == 2
+}
+
+test "farms stay where they are when a sluice moves" {
+  [before, after] = [World(1), coast_after([from_the_sluice])].map(coast => {
+    in_polder(coast.register.polders[1], [], 99, 0).filter(sign => sign.kind == :house)
+  }) else panic("there should be two")
+
+  expect before.size > 0 and after == before
 }

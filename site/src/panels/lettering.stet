@@ -1,5 +1,6 @@
 // The names on the chart. They're text that lies over the canvas, in the map's own units.
 import shading { Vec2, vec2 }
+import ../chart/labels
 import ../chart/scenery
 import ../game
 import ../hand
@@ -7,9 +8,6 @@ import ../rules/polder { Polder }
 
 const village_names: List<Text> = ["Westerwick", "Aldham", "Saltcote", "Eastry"]
 const island_names: List<Text> = ["Seal Holm", "Middle Eye", "Tern Holm"]
-
-// A polder that's smaller than this has no room for its name.
-const least_lettered_acres = 90
 
 pub view Lettering() {
   live camera = hand.window.camera()
@@ -36,13 +34,15 @@ pub view Lettering() {
 
 view Names(polders: [Polder], are_drowned: Bool = false) {
   for polder in polders key polder.deed.number {
-    if polder.cells.size < least_lettered_acres { continue }
-    (middle, along) = (polder.heart, polder.deed.survey.along)
-    <g class="polder" transform={set_at(middle, along.y.atan2(along.x))}>
-      <text y="-0.9">{polder.deed.name()}</text>
-      <text y="1.9" class="year">
-        if are_drowned { "drowned" } else { "{polder.deed.year}" }
-      </text>
+    lines = labels.of_polder(polder, is_drowned: are_drowned)
+    if lines.is_empty() { continue }
+    <g class="polder">
+      for k, line in lines key k {
+        slant = line.along.y.atan2(line.along.x)
+        <text transform={set_at(line.place, slant)} style.font-size="{line.size}px">
+          {line.text}
+        </text>
+      }
     </g>
   }
 }

@@ -28,8 +28,8 @@ fn waterlogged(land: Land, polders: [Polder]) -> List<Text> {
     .map(polder => polder.deed.name())
 }
 
-// Sends one field's worth of water from each field to the sea. Every ditch has to be dug for just as
-// many fields as came down it.
+// Sends one field's worth of water from each field to the sea. Every ditch has to be dug for just
+// as many fields as came down it.
 pub fn check_drainage(land: Land, polders: [Polder]) {
   expect waterlogged(land, polders) == []
 
