@@ -61,7 +61,9 @@ fn unhidden(coast: World, places: [Vec2]) -> List<Vec2> {
 
 fn farm_signs(coast: World) -> List<Sign> {
   lettering = labels.all(coast.register)
-  coast.register.polders.flat_map(polder => scenery.in_polder(polder, lettering, 8, 0))
+  coast.register.polders
+    .flat_map(polder => scenery.in_polder(polder, lettering))
+    .map(building => building.at(8, 0))
 }
 
 // Places on the northern slope of the dikes of one grade.

@@ -11,7 +11,7 @@ import ./dikes
 import ./ditches
 import ./fields { Farmland }
 import ./ground { Patch }
-import ./labels { Label }
+import ./labels
 import ./life
 import ./ornaments
 import ./pen { Pen, on_paper, paper }
@@ -38,7 +38,7 @@ data Plate {
   patches: graphics.Grid<Patch>,
   banks: gpu.Buffer<dikes.Bank>,
   ditches: gpu.Buffer<ditches.Ditch>,
-  lettering: List<Label>,
+  buildings: List<List<scenery.Building>>,
   still_signs: gpu.Buffer<Sign>,
 }
 
@@ -56,7 +56,7 @@ fn engrave(world: World, inland: Layer<F32>, upland_signs: [Sign]) -> Plate {
     banks: gpu.Buffer.of(dikes.banks(world)),
     ditches: gpu.Buffer.of(ditches.all(world)),
     still_signs: gpu.Buffer.of(scenery.round_polders(world, upland_signs, lettering)),
-    lettering,
+    buildings: world.register.polders.map(polder => scenery.in_polder(polder, lettering)),
   }
 }
 
@@ -96,8 +96,11 @@ pub fn Chart.draw(self, canvas: HTMLCanvasElement, camera: Camera2d, world: Worl
 }
 
 fn Chart.moving_signs(self, world: World) -> List<Sign> {
-  farms = world.register.polders.flat_map(
-    polder => scenery.in_polder(polder, @plate.lettering, @age_of(polder), @sail_angle)
-  )
+  var farms = List<Sign>()
+  for k, polder in world.register.polders {
+    age = @age_of(polder)
+    for building in @plate.buildings[k] { farms.push(building.at(age, @sail_angle)) }
+  }
+
   farms + life.all(world, @seconds)
 }

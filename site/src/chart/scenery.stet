@@ -92,31 +92,35 @@ fn is_clear(sign: Sign, lettering: [Label]) -> Bool {
   not lettering.any(label => label.is_near(sign.place, sign.size))
 }
 
-// A sluice, a mill, and farms, which spring up once their fields are sown. A farm moves along its
-// field to make way for the lettering.
-pub fn in_polder(polder: Polder, lettering: [Label], age: F32, wind: F32) -> List<Sign> {
+// A sluice, farms and a mill. A farm moves along its field to make way for the lettering.
+pub fn in_polder(polder: Polder, lettering: [Label]) -> List<Building> {
   (outlet, sluice) = (center_of(polder.outlet.cell), center_of(polder.outlet.sluice))
-  var signs: List<Sign> = [
-    Sign { kind: :sluice, place: sluice, size: 0.95 * smoothstep(0, 0.4, age) },
+  var buildings: List<Building> = [
+    Building { sign: Sign { kind: :sluice, place: sluice, size: 0.95 }, begun: 0, seconds: 0.4 },
   ]
   for field in polder.drains.fields {
     if field.cells.size < 8 or luck(field.cells[0], 0) > 0.2 { continue }
     yard = field.cells[2..].map(center_of)
         .first_where(place => { farm_at(place, field).all(sign => is_clear(sign, lettering)) })
       else continue
-    grown = smoothstep(1, 1.6, age - sowing_age(outlet, yard))
-    for sign in farm_at(yard, field) { signs.push(Sign { ..sign, size: sign.size * grown }) }
+    for sign in farm_at(yard, field) {
+      buildings.push(Building { sign, begun: sowing_age(outlet, yard) + 1 })
+    }
   }
 
-  if mill_of(polder, lettering) is some(mill) {
-    signs.push(Sign {
-      ..mill,
-      size: mill.size * smoothstep(1, 1.6, age),
-      phase: wind + mill.place.x,
-    })
-  }
+  if mill_of(polder, lettering) is some(sign) { buildings.push(Building { sign, begun: 1 }) }
+  buildings
+}
 
-  signs
+// A sign that springs up over some seconds, from when its polder is `begun` seconds old.
+pub data Building { sign: Sign, begun: F32, seconds: F32 = 0.6 }
+
+pub fn Building.at(self, age: F32, wind: F32) -> Sign {
+  Sign {
+    ..@sign,
+    size: @sign.size * smoothstep(0, @seconds, age - @begun),
+    phase: if @sign.kind == :mill { wind + @sign.place.x } else { @sign.phase },
+  }
 }
 
 fn farm_at(yard: Vec2, field: Field) -> [Sign; 2] {

@@ -25,7 +25,9 @@ fn standing(coast: World) -> List<Sign> {
   inland = List.filled_by(cell_count, cell => coast.terrain.inland(center_of(cell)))
   lettering = labels.all(coast.register)
   round_polders(coast, on_upland(coast.terrain, inland), lettering)
-    + coast.register.polders.flat_map(polder => in_polder(polder, lettering, 99, 0))
+    + coast.register.polders
+      .flat_map(polder => in_polder(polder, lettering))
+      .map(building => building.at(99, 0))
 }
 
 fn lettered_over(coast: World) -> List<signs.Kind> {
@@ -68,7 +70,9 @@ test "a mill moves aside for the lettering, and isn't left out" {
 
 test "farms stay where they are when a sluice moves" {
   [before, after] = [World(1), coast_after([from_the_sluice])].map(coast => {
-    in_polder(coast.register.polders[1], [], 99, 0).filter(sign => sign.kind == :house)
+    in_polder(coast.register.polders[1], [])
+      .map(building => building.sign)
+      .filter(sign => sign.kind == :house)
   }) else panic("there should be two")
 
   expect before.size > 0 and after == before
