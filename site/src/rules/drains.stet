@@ -130,8 +130,10 @@ pub fn Drains.serve(edit self, fields: [Field]) {
 
 // Digs a ditch from each cell where other polders' water comes in, for that many fields.
 pub fn Drains.take_in(edit self, inflows: Map<Cell, Size>) {
-  for k in 0..@courses.size {
-    if inflows.get(@courses[k].cell) is some(field_count) { @dig(k, field_count) }
+  for cell, field_count in inflows {
+    inlet =
+      @courses.find_where(course => course.cell == cell) else panic("no course leads from a sluice")
+    @dig(inlet, field_count)
   }
 }
 

@@ -13,12 +13,14 @@ import ./survey { Line, Survey }
 // in.
 pub data Deed { number: Size, year: Int, survey: Survey, flooded_in: Int? = none }
 
-// `rich_acres` counts those that were ripe marsh, and `heart` is where its name is written.
+// `inflows` says how many fields drain in from other polders, and at which cells. `rich_acres`
+// counts those that were ripe marsh, and `heart` is where its name is written.
 pub type Polder {
   pub deed: Deed,
   pub readonly cells: List<Cell>,
   pub readonly outlet: Outlet,
   pub readonly drains: Drains,
+  pub readonly inflows: Map<Cell, Size>,
   pub readonly rich_acres: Size,
   pub readonly heart: Vec2,
 }
@@ -27,7 +29,6 @@ pub type Polder {
 
 pub fn Deed.name(self) -> Text { names.polder_name(@number) }
 
-// `inflows` says how many fields drain in from other polders, and at which cells.
 pub fn reclaim(
   land: Land,
   marsh: Marsh,
@@ -46,6 +47,7 @@ pub fn reclaim(
     cells,
     outlet,
     drains,
+    inflows,
     rich_acres: cells.count(cell => marsh.is_ripe(cell)),
     heart: heart_of(cells, deed.survey),
   }
@@ -55,6 +57,7 @@ pub fn reclaim(
 pub fn Polder.redrained(take self, land: Land, outlet: Outlet, inflows: Map<Cell, Size>) -> Polder {
   claim result.cells == @cells
 
+  if outlet == @outlet and inflows == @inflows { return self }
   var drains = if outlet.cell == @outlet.cell {
     @drains.undug()
   } else {
@@ -63,7 +66,7 @@ pub fn Polder.redrained(take self, land: Land, outlet: Outlet, inflows: Map<Cell
 
   drains.serve(@drains.fields)
   drains.take_in(inflows)
-  Polder { ..self, outlet, drains }
+  Polder { ..self, outlet, drains, inflows }
 }
 
 // The courses that ditches would take, with none dug yet.

@@ -40,15 +40,18 @@ pub fn Register.revise(edit self, land: Land, marsh: Marsh, year: Int) {
   }
 
   // Working downstream, each polder knows of all the water that it has to carry.
-  var inflows = Map<Cell, Size>()
+  var inflows = List.filled(pieces.size, Map<Cell, Size>())
   for exit in sluices.place(land, pieces, unchanged.map(polder => polder?.outlet)) {
     polder = if unchanged[exit.from].take() is some(same) {
-      same.redrained(land, exit.outlet, inflows)
+      same.redrained(land, exit.outlet, inflows[exit.from])
     } else {
-      reclaim(land, marsh, pieces[exit.from], deeds[exit.from], exit.outlet, inflows)
+      reclaim(land, marsh, pieces[exit.from], deeds[exit.from], exit.outlet, inflows[exit.from])
     }
 
-    inflows.get_or_insert(exit.outlet.outfall, 0) += polder.drains.flows[0]
+    if exit.into is some(below) {
+      inflows[below].get_or_insert(exit.outlet.outfall, 0) += polder.drains.flows[0]
+    }
+
     @polders.push(polder)
   }
 

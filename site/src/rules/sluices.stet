@@ -11,7 +11,9 @@ pub data Exit { from: Size, into: Size?, outlet: Outlet, is_kept: Bool }
 // before the one that it drains into. `standing` has the present outlet of each piece whose land
 // hasn't changed.
 pub fn place(land: Land, pieces: [List<Cell>], standing: [Outlet?]) -> List<Exit> {
-  var exits = allowed(all_exits(land, pieces, standing))
+  owners = owners_of(pieces)
+  var exits =
+    allowed(List.filled_by(pieces.size, k => exits_of(land, owners, k, pieces[k], standing[k])))
 
   // Every piece has some way to the sea by the exits that are left. Settling on an exit that leads
   // there keeps that true, so no choice ever has to be undone.
@@ -41,21 +43,25 @@ fn Exit.rank(self, land: Land) -> (Bool, Int, Int, Bool, Int, Cell) {
   (not @is_kept, Int(passage), digging, @into is not none, land.bed[cell], cell)
 }
 
-// For each piece, its best exit into the sea and into each neighbor, with the best first.
-fn all_exits(land: Land, pieces: [List<Cell>], standing: [Outlet?]) -> List<List<Exit>> {
-  owners = owners_of(pieces)
-  List.filled_by(pieces.size, from => {
-    var exits = List<Exit>()
-    for cell in pieces[from] {
-      for outlet in outlets_from(land, cell, beyond => owners[beyond] is not none) {
-        is_kept = standing[from] is some(earlier) and outlet.continues(earlier)
-        exits.push(Exit { from, into: owners[outlet.outfall], outlet, is_kept })
-      }
+// A piece's best exit into the sea and into each neighbor, with the best first.
+fn exits_of(
+  land: Land,
+  owners: Layer<Size?>,
+  from: Size,
+  cells: [Cell],
+  standing: Outlet?,
+) -> List<Exit> {
+  var best = Map<Size?, Exit>()
+  for cell in cells {
+    for outlet in outlets_from(land, cell, beyond => owners[beyond] is not none) {
+      is_kept = standing is some(earlier) and outlet.continues(earlier)
+      exit = Exit { from, into: owners[outlet.outfall], outlet, is_kept }
+      if best.get(exit.into) is some(rival) and rival.rank(land) <= exit.rank(land) { continue }
+      best[exit.into] = exit
     }
+  }
 
-    var seen = Set<Size?>()
-    exits.sorted_by(exit => exit.rank(land)).filter(exit => seen.add(exit.into))
-  })
+  best.values().sorted_by(exit => exit.rank(land))
 }
 
 // The position of the piece that each cell is in.
