@@ -42,6 +42,10 @@ pub spec fn Drains.leads_out(self, from: Size) -> Bool {
   next < from and share_a_side(@courses[from].cell, @courses[next].cell) and @leads_out(next)
 }
 
+pub spec fn Drains.has_ditch_at(self, cell: Cell) -> Bool {
+  any k in 0..@courses.size { @courses[k].cell == cell and @flows[k] > 0 }
+}
+
 pub proof fn each_field_has_a_ditch_to_the_outlet(drains: Drains) {
   claim every field in drains.fields {
     field.cells.has(drains.courses[field.mouth].cell) and drains.leads_out(field.mouth)
@@ -91,6 +95,7 @@ pub fn Drains.undug(self) -> Drains {
 pub fn Drains.dig(edit self, from: Size, field_count: Size) {
   require from < @courses.size and field_count > 0
   claim @flows[from] > 0 and @courses == old @courses
+  claim every k in 0..@courses.size { @flows[k] >= (old @flows)[k] }
 
   var at = from
   loop {
@@ -119,9 +124,18 @@ pub fn Drains.divide(edit self, plot_of: fn(Cell) -> (Int, Int)) {
 
 // Takes over fields that were laid out before, and digs each a ditch from its nearest corner.
 pub fn Drains.serve(edit self, fields: [Field]) {
+  claim @courses == old @courses
+
   var positions = Map<Cell, Size>()
-  for k, course in @courses { positions[course.cell] = k }
+  for k, course in @courses {
+    invariant every cell, at in positions { at < k and @courses[at].cell == cell }
+
+    positions[course.cell] = k
+  }
+
   for field in fields {
+    invariant @courses == old @courses
+
     mouth = field.cells.map(cell => positions[cell]).min() else panic("a field has no cells")
     @dig(mouth, 1)
     @fields.push(Field { cells: field.cells, mouth })
@@ -130,6 +144,9 @@ pub fn Drains.serve(edit self, fields: [Field]) {
 
 // Digs a ditch from each cell where other polders' water comes in, for that many fields.
 pub fn Drains.take_in(edit self, inflows: Map<Cell, Size>) {
+  claim every cell, _ in inflows { @has_ditch_at(cell) }
+  claim @courses == old @courses
+
   for cell, field_count in inflows {
     inlet =
       @courses.find_where(course => course.cell == cell) else panic("no course leads from a sluice")

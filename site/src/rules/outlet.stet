@@ -26,6 +26,8 @@ pub fn Outlet.continues(self, earlier: Outlet) -> Bool {
 
 // One for each side of a cell that has a barrier. It runs on to the sea or to the first polder.
 pub fn outlets_from(land: Land, cell: Cell, is_farmed: fn(Cell) -> Bool) -> List<Outlet> {
+  claim every outlet in result { outlet.faces_sea(land) or is_farmed(outlet.outfall) }
+
   var outlets = List<Outlet>()
   for side, sluice in neighbors(cell) {
     if not land.is_barrier(sluice) { continue }

@@ -26,6 +26,8 @@ pub type Polder {
 }
   // The ditches end at the outlet.
   claim @drains.courses[0].cell == @outlet.cell
+  // A ditch meets all the water that comes in.
+  claim every cell, _ in @inflows { @drains.has_ditch_at(cell) }
 
 pub fn Deed.name(self) -> Text { names.polder_name(@number) }
 
@@ -37,7 +39,7 @@ pub fn reclaim(
   outlet: Outlet,
   inflows: Map<Cell, Size>,
 ) -> Polder {
-  claim result.cells == cells
+  claim result.cells == cells and result.outlet == outlet and result.inflows == inflows
 
   var drains = lay_out(land, cells, deed.survey, outlet)
   drains.divide(cell => deed.survey.plot_of(cell))
@@ -55,7 +57,10 @@ pub fn reclaim(
 
 // The same polder and the same fields, with ditches that lead this water to this outlet.
 pub fn Polder.redrained(take self, land: Land, outlet: Outlet, inflows: Map<Cell, Size>) -> Polder {
+  claim result.outlet == outlet and result.inflows == inflows
   claim result.cells == @cells
+    and result.rich_acres == @rich_acres
+    and identical(result.deed, @deed)
 
   if outlet == @outlet and inflows == @inflows { return self }
   var drains = if outlet.cell == @outlet.cell {

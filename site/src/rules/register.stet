@@ -2,6 +2,7 @@
 import ./grid { Cell, Layer, cell_count, neighbors }
 import ./land { Land, Tide }
 import ./marsh { Marsh }
+import ./outlet { Outlet }
 import ./polder { Deed, Polder, reclaim }
 import ./sluices
 import ./survey { Survey }
@@ -30,6 +31,9 @@ pub fn Register.revise(edit self, land: Land, marsh: Marsh, year: Int) {
   // Only enclosed land is ever farmed or counted as won.
   claim every polder in @polders { is_all_enclosed(land, polder.cells) }
 
+  // Ditches and sluices lead from every polder all the way to the open sea.
+  claim every polder in @polders { reaches_sea(land, @polders, polder.outlet, @polders.size) }
+
   var former = replace(edit @polders, []) + replace(edit @drowned, [])
   pieces = enclosures(land).sorted_by(piece => -piece.size)
   var deeds = List<Deed>(), unchanged = List<Polder?>()
@@ -39,9 +43,58 @@ pub fn Register.revise(edit self, land: Land, marsh: Marsh, year: Int) {
     unchanged.push(if ancestor?.cells == cells { ancestor } else { none })
   }
 
-  // Working downstream, each polder knows of all the water that it has to carry.
-  var inflows = List.filled(pieces.size, Map<Cell, Size>())
-  for exit in sluices.place(land, pieces, unchanged.map(polder => polder?.outlet)) {
+  @polders = drained(land, marsh, pieces, deeds, unchanged)
+  spec upstream_first = @polders
+  @polders.sort_by(polder => polder.deed.number)
+  prove every k in 0..upstream_first.size {
+    reaches_sea(land, @polders, upstream_first[k].outlet, @polders.size)
+  } by {
+    water_runs_down(land, upstream_first, @polders, k, @polders.size)
+  }
+
+  former.retain(polder => polder.cells.any(cell => land.is_open(cell)))
+  @drowned = former
+}
+
+// Makes a polder of each piece. It works downstream, so each knows of all the water it must carry.
+fn drained(
+  land: Land,
+  marsh: Marsh,
+  pieces: [List<Cell>],
+  deeds: [Deed],
+  take unchanged: List<Polder?>,
+) -> List<Polder> {
+  proved require every piece in pieces { is_all_enclosed(land, piece) }
+  proved require every polder in unchanged {
+    if polder is some(same) { is_all_enclosed(land, same.cells) }
+  }
+
+  claim every polder in result { is_all_enclosed(land, polder.cells) }
+  claim each_drains_onward(land, result)
+
+  exits = sluices.place(land, pieces, unchanged.map(polder => polder?.outlet))
+  var polders = List<Polder>(), inflows = List.filled(pieces.size, Map<Cell, Size>())
+  for done, exit in exits {
+    invariant every polder in unchanged {
+      if polder is some(same) { is_all_enclosed(land, same.cells) }
+    }
+
+    invariant polders.size == done
+    invariant every k in 0..done { polders[k].outlet == exits[k].outlet }
+    invariant every k in 0..done {
+      if exits[k].into is some(below) {
+        below < inflows.size and inflows[below].has(exits[k].outlet.outfall)
+      }
+    }
+
+    invariant every later in 0..done {
+      every k in 0..later {
+        if exits[k].into == exits[later].from {
+          polders[later].inflows.has(exits[k].outlet.outfall)
+        }
+      }
+    }
+
     polder = if unchanged[exit.from].take() is some(same) {
       same.redrained(land, exit.outlet, inflows[exit.from])
     } else {
@@ -52,12 +105,10 @@ pub fn Register.revise(edit self, land: Land, marsh: Marsh, year: Int) {
       inflows[below].get_or_insert(exit.outlet.outfall, 0) += polder.drains.flows[0]
     }
 
-    @polders.push(polder)
+    polders.push(polder)
   }
 
-  @polders.sort_by(polder => polder.deed.number)
-  former.retain(polder => polder.cells.any(cell => land.is_open(cell)))
-  @drowned = former
+  polders
 }
 
 // Notes which polders this tide has got into.
@@ -126,4 +177,40 @@ fn take_piece(edit is_left: Layer<Bool>, first: Cell) -> List<Cell> {
   }
 
   piece
+}
+
+// ## The way to the sea
+
+// Whether an outlet opens onto the sea, or onto a ditch that leads there across at most this many
+// polders. Each ditch is known to run to its own polder's outlet.
+spec fn reaches_sea(land: Land, polders: [Polder], outlet: Outlet, crossings: Int) -> Bool {
+  decreases crossings
+
+  outlet.faces_sea(land)
+    or crossings > 0 and any next in polders {
+      next.drains.has_ditch_at(outlet.outfall)
+        and reaches_sea(land, polders, next.outlet, crossings - 1)
+    }
+}
+
+// Each sluice opens onto the sea, or onto a ditch of a polder that's later in the list.
+spec fn each_drains_onward(land: Land, polders: [Polder]) -> Bool {
+  every k in 0..polders.size {
+    polders[k].outlet.faces_sea(land) or any later in k + 1..polders.size {
+      polders[later].drains.has_ditch_at(polders[k].outlet.outfall)
+    }
+  }
+}
+
+proof fn water_runs_down(land: Land, ordered: [Polder], polders: [Polder], k: Int, crossings: Int) {
+  require each_drains_onward(land, ordered) and is_permutation(ordered, polders)
+  require 0 <= k < ordered.size <= k + crossings
+  claim reaches_sea(land, polders, ordered[k].outlet, crossings)
+  decreases crossings
+
+  prove every later in k + 1..ordered.size {
+    reaches_sea(land, polders, ordered[later].outlet, crossings - 1)
+  } by {
+    water_runs_down(land, ordered, polders, later, crossings - 1)
+  }
 }

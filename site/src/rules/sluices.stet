@@ -11,6 +11,8 @@ pub data Exit { from: Size, into: Size?, outlet: Outlet, is_kept: Bool }
 // before the one that it drains into. `standing` has the present outlet of each piece whose land
 // hasn't changed.
 pub fn place(land: Land, pieces: [List<Cell>], standing: [Outlet?]) -> List<Exit> {
+  claim is_upstream_first(result) and none_is_blind(land, result)
+
   owners = owners_of(pieces)
   var exits =
     allowed(List.filled_by(pieces.size, k => exits_of(land, owners, k, pieces[k], standing[k])))
@@ -18,20 +20,45 @@ pub fn place(land: Land, pieces: [List<Cell>], standing: [Outlet?]) -> List<Exit
   // Every piece has some way to the sea by the exits that are left. Settling on an exit that leads
   // there keeps that true, so no choice ever has to be undone.
   for exit in exits.flat_map(own => own).sorted_by(exit => exit.rank(land)) {
+    invariant every own in exits { none_is_blind(land, own) }
+
     if exits[exit.from].has(exit) and leads_to_sea(exits, exit) { exits[exit.from] = [exit] }
   }
 
   upstream_first(exits.map(own => own[0]))
 }
 
+pub spec fn is_upstream_first(exits: [Exit]) -> Bool {
+  every k in 0..exits.size {
+    if exits[k].into is some(below) {
+      any later in k + 1..exits.size { exits[later].from == below }
+    }
+  }
+}
+
+// An exit that opens into no polder opens onto the sea.
+pub spec fn none_is_blind(land: Land, exits: [Exit]) -> Bool {
+  every exit in exits { exit.into is not none or exit.outlet.faces_sea(land) }
+}
+
 fn upstream_first(exits: [Exit]) -> List<Exit> {
+  claim is_upstream_first(result)
+  claim every exit in result { exits.has(exit) }
+
   var order = exits.filter(exit => exit.into is none), done = 0
   while order.get(done) is some(below) {
+    invariant every k in 0..order.size {
+      if order[k].into is some(next) {
+        any earlier in 0..k { order[earlier].from == next }
+      }
+    }
+
     order.append(exits.filter(exit => exit.into == below.from))
     done += 1
   }
 
   if order.size != exits.size { panic("some polder's water doesn't reach the sea") }
+  prove every k in 0..order.size { order.reversed()[order.size - 1 - k] == order[k] }
   order.reversed()
 }
 
@@ -51,6 +78,8 @@ fn exits_of(
   cells: [Cell],
   standing: Outlet?,
 ) -> List<Exit> {
+  claim none_is_blind(land, result)
+
   var best = Map<Size?, Exit>()
   for cell in cells {
     for outlet in outlets_from(land, cell, beyond => owners[beyond] is not none) {
@@ -76,6 +105,11 @@ fn owners_of(pieces: [List<Cell>]) -> Layer<Size?> {
 
 // Only a piece that has no other way to the sea may have a new cut.
 fn allowed(exits: [List<Exit>]) -> List<List<Exit>> {
+  claim result.size == exits.size
+  claim every k in 0..exits.size {
+    every exit in result[k] { exits[k].has(exit) }
+  }
+
   usual = exits.map(own => own.filter(exit => exit.is_kept or exit.outlet.passage == :culvert))
   List.filled_by(exits.size, k => {
     if usual[k].any(exit => leads_to_sea(usual, exit)) { usual[k] } else { exits[k] }
