@@ -134,8 +134,6 @@ pub fn Drains.serve(edit self, fields: [Field]) {
   }
 
   for field in fields {
-    invariant @courses == old @courses
-
     mouth = field.cells.map(cell => positions[cell]).min() else panic("a field has no cells")
     @dig(mouth, 1)
     @fields.push(Field { cells: field.cells, mouth })

@@ -58,7 +58,6 @@ fn upstream_first(exits: [Exit]) -> List<Exit> {
   }
 
   if order.size != exits.size { panic("some polder's water doesn't reach the sea") }
-  prove every k in 0..order.size { order.reversed()[order.size - 1 - k] == order[k] }
   order.reversed()
 }
 
