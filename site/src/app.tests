@@ -11,6 +11,7 @@ import ./looking {
 import ./rules/grid { Cell, cell_count, center_of }
 import ./rules/land { Grade }
 import ./rules/polder { Polder, is_old_creek }
+import ./rules/tracing { coast_after, from_the_sluice }
 import ./rules/world { World }
 
 with test_tabs
@@ -127,6 +128,23 @@ test "a polder fills with ditches and with fields of several crops" {
     strips = borders.map(border => border + polder.deed.survey.along * 0.56)
     expect brightness(tab, borders) + 5 < brightness(tab, strips)
   }
+}
+
+test "when a sluice is walled up, the main drain is redrawn to the new one" {
+  set_time_limit(4m)
+  (tab, before, coast) = (open_chart(), World(1), coast_after([from_the_sluice]))
+  old_drain = wide_ditches(before, before.register.polders[1])
+  new_drain = unhidden(coast, wide_ditches(coast, coast.register.polders[1]))
+    .filter(place => not old_drain.has(place))
+  wait(5s)
+  look(tab)
+  expect percent(tab, new_drain, tint => tint.is_water()) <= 50
+
+  trace_path(tab, from_the_sluice)
+  tab.pointer_up()
+  wait(4s)
+  look(tab)
+  expect percent(tab, new_drain, tint => tint.is_water()) == 100
 }
 
 fn inside_the_ring() -> List<Vec2> { grid.cells_near(vec2(90.5, 56.5), 4).map(center_of) }

@@ -1,3 +1,4 @@
+import shading { vec2 }
 import ../rules/grid { cell_under }
 import ../rules/tracing {
   across_oldland, across_samphire, check_drainage, coast_after, from_the_sluice, round_both,
@@ -30,4 +31,18 @@ test "every ditch that's drawn runs on to the sea, with no gap and no narrowing"
   check_drainage(coast.land, coast.register.polders)
   drawn = all(coast)
   for ditch in drawn { expect coast.land.is_open(cell_under(end_of(drawn, ditch))) }
+}
+
+test "a cut is drawn all the way across the rough grass" {
+  // Four walls divide a ring into a small polder and the eight pockets round it.
+  coast = coast_after([
+    [vec2(90.5, 66.5), vec2(98.5, 66.5), vec2(98.5, 75.5), vec2(90.5, 75.5), vec2(90.5, 66.5)],
+    [vec2(92.5, 66.5), vec2(92.5, 75.5)],
+    [vec2(96.5, 66.5), vec2(96.5, 75.5)],
+    [vec2(86.5, 68.5), vec2(102.5, 68.5)],
+    [vec2(86.5, 73.5), vec2(102.5, 73.5)],
+  ])
+
+  expect coast.register.polders[2].outlet.passage == :cut
+  expect all(coast).any(ditch => ditch.from == vec2(93.5, 69.5) and ditch.to == vec2(93.5, 65.5))
 }

@@ -108,7 +108,10 @@ pub fn in_polder(polder: Polder, lettering: [Label]) -> List<Building> {
     }
   }
 
-  if mill_of(polder, lettering) is some(sign) { buildings.push(Building { sign, begun: 1 }) }
+  if mill_of(polder, lettering, buildings) is some(sign) {
+    buildings.push(Building { sign, begun: 1 })
+  }
+
   buildings
 }
 
@@ -130,8 +133,8 @@ fn farm_at(yard: Vec2, field: Field) -> [Sign; 2] {
   ]
 }
 
-// A mill that would be lettered over moves to the nearest ditch where it isn't.
-fn mill_of(polder: Polder, lettering: [Label]) -> Sign? {
+// A mill that would be lettered over moves to the nearest ditch that has room for it.
+fn mill_of(polder: Polder, lettering: [Label], buildings: [Building]) -> Sign? {
   usual = mill_at(try mill_site(polder))
   if is_clear(usual, lettering) { return usual }
 
@@ -139,7 +142,9 @@ fn mill_of(polder: Polder, lettering: [Label]) -> Sign? {
   for k, course in polder.drains.courses {
     if polder.drains.flows[k] == 0 { continue }
     mill = mill_at(center_of(course.cell))
-    if (mill.place - center_of(polder.outlet.sluice)).length() >= 3 { others.push(mill) }
+    if buildings.all(building => (mill.place - building.sign.place).length() >= 3) {
+      others.push(mill)
+    }
   }
 
   others

@@ -77,3 +77,11 @@ test "farms stay where they are when a sluice moves" {
 
   expect before.size > 0 and after == before
 }
+
+test "a mill that moves aside doesn't land on a farm" {
+  coast = coast_after([from_the_sluice])
+  buildings = in_polder(coast.register.polders[1], labels.all(coast.register))
+  mill =
+    buildings.first_where(building => building.sign.kind == :mill) else panic("there's no mill")
+  expect buildings.count(building => (building.sign.place - mill.sign.place).length() < 2.5) == 1
+}

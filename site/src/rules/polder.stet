@@ -14,7 +14,7 @@ import ./survey { Line, Survey }
 pub data Deed { number: Size, year: Int, survey: Survey, flooded_in: Int? = none }
 
 // `inflows` says how many fields drain in from other polders, and at which cells. `rich_acres`
-// counts those that were ripe marsh, and `heart` is where its name is written.
+// counts the acres that were ripe marsh, and `heart` is where its name is written.
 pub type Polder {
   pub deed: Deed,
   pub readonly cells: List<Cell>,

@@ -26,7 +26,7 @@ pub fn Register.polder_at(self, cell: Cell) -> read Polder? {
 }
 
 // A piece of land that hasn't changed keeps its polder. Any other is laid out afresh, and takes
-// over the deed of the polder that it has most in common with.
+// over the deed of the polder that it has most in common with. Then sluices move where they must.
 pub fn Register.revise(edit self, land: Land, marsh: Marsh, year: Int) {
   // Only enclosed land is ever farmed or counted as won.
   claim every polder in @polders { is_all_enclosed(land, polder.cells) }
