@@ -1,13 +1,15 @@
 // The ground, the dikes on it, and what they keep out.
 import ./clay { Earthworks, Rise }
-import ./grid { Cell, Layer, cell_count }
+import ./grid { Cell, Layer, cell_count, is_on_edge, share_a_side }
 import ./reach { Level, can_reach }
 
 // The old land and the islands' dunes stand above every tide.
 pub const upland_height = 900
 
+const highest_bed = 150
+
 // The height of the sea bed, the flats or the marsh.
-pub type Bed = Int where -1200 <= it <= 150
+pub type Bed = Int where -1200 <= it <= highest_bed
 
 pub type Tide = Int where -200 <= it <= 600
 
@@ -32,11 +34,15 @@ pub type Land {
   // Neither list of sills is ever out of date.
   claim @sills == reach.sills(heights(@bed, @is_upland, @works.rises))
   claim @barrier_sills == reach.sills(barriers(@is_upland, @works.rises))
+  // A dike stands above all the flats, so a tide that tops one covers whatever is behind it.
+  claim every cell: Cell {
+    @works.rises[cell] == 0 or @bed[cell] + @works.rises[cell] > highest_bed
+  }
 
 // The top of whatever is in each cell.
 fn heights(bed: Layer<Bed>, is_upland: Layer<Bool>, rises: Layer<Rise>) -> Layer<Level> {
   claim every cell: Cell {
-    if not is_upland[cell] { result[cell] == bed[cell] + rises[cell] }
+    result[cell] == if is_upland[cell] { upland_height } else { bed[cell] + rises[cell] }
   }
 
   List.filled_by(cell_count, cell => if is_upland[cell] {
@@ -92,7 +98,12 @@ pub fn Land.is_enclosed(self, cell: Cell) -> Bool {
 }
 
 // Whether this is flat, marsh or water that lies open to the sea.
-pub fn Land.is_open(self, cell: Cell) -> Bool { @barrier_sills[cell] <= 0 }
+pub fn Land.is_open(self, cell: Cell) -> Bool {
+  claim result == can_reach(barriers(@is_upland, @works.rises), 0, cell)
+  claim result == not (@is_barrier(cell) or @is_enclosed(cell))
+
+  @barrier_sills[cell] <= 0
+}
 
 pub fn Land.is_sea_dike(self, cell: Cell) -> Bool {
   @has_dike(cell) and grid.around(cell).any(near => @is_open(near))
@@ -160,4 +171,48 @@ pub fn Land.silt_up(edit self, bed: Layer<Bed>) {
 
   @bed = List.filled_by(cell_count, cell => if @is_open(cell) { bed[cell] } else { @bed[cell] })
   @sills = reach.sills(heights(@bed, @is_upland, @works.rises))
+}
+
+// ## What follows for enclosed ground
+
+// Enclosed ground has only barriers and more enclosed ground beside it, and never the open sea.
+pub proof fn barrier_is_complete(land: Land, cell: Cell) {
+  require land.is_enclosed(cell)
+  claim not is_on_edge(cell)
+  claim every side: Cell {
+    if share_a_side(cell, side) { land.is_barrier(side) or land.is_enclosed(side) }
+  } by {
+    if land.is_open(side) {
+      reach.water_steps(barriers(land.is_upland, land.works.rises), 0, side, cell)
+    }
+  }
+
+  if is_on_edge(cell) {
+    reach.edge_is_reached(barriers(land.is_upland, land.works.rises), 0, cell)
+  }
+}
+
+// Two enclosed cells that share a side are flooded by just the same tides.
+pub proof fn neighbors_flood_together(land: Land, a: Cell, b: Cell) {
+  require land.is_enclosed(a) and land.is_enclosed(b) and share_a_side(a, b)
+  claim land.sills[a] == land.sills[b]
+
+  flood_spreads(land, a, b)
+  flood_spreads(land, b, a)
+}
+
+proof fn flood_spreads(land: Land, from: Cell, to: Cell) {
+  require land.is_enclosed(from) and land.is_enclosed(to) and share_a_side(from, to)
+  claim land.sills[to] <= land.sills[from]
+
+  tops = heights(land.bed, land.is_upland, land.works.rises)
+  tide = land.sills[from]
+  if tide < reach.highest {
+    // A tide that was under the highest flats would have crossed no barrier on its way in.
+    if tide <= highest_bed {
+      reach.lower_map_is_reached(tops, tide, barriers(land.is_upland, land.works.rises), 0, from)
+    }
+
+    reach.water_steps(tops, tide, from, to)
+  }
 }

@@ -73,3 +73,10 @@ test "tides on rough ground flood what poured water does" {
     for cell in 0..cell_count { expect land.is_flooded(cell, tide) == wet.has(cell) }
   }
 }
+
+test "the tide that tops the lowest dike covers even the highest flats behind it" {
+  var land = flats()
+  land.silt_up(List.filled_by(cell_count, cell => if column_of(cell) == 15 { 150 } else { -1200 }))
+  build(edit land, ring(10, 10, 20, 20))
+  expect [11, 15, 19].map(column => land.sills[at(column, 15)]) == [220, 220, 220]
+}

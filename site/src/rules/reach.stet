@@ -113,7 +113,7 @@ proof fn best_sill_is_reached(heights: Layer<Level>, found: Layer<Level>, cell: 
   claim can_reach(heights, level, cell)
 
   if is_on_edge(cell) {
-    way_reaches(heights, level, Way { cells: [cell] })
+    edge_is_reached(heights, level, cell)
   } else {
     prove every from in neighbors(cell) {
       if found[from] <= level { can_reach(heights, level, cell) }
@@ -128,7 +128,30 @@ proof fn way_reaches(heights: Layer<Level>, level: Int, way: Way) {
   claim can_reach(heights, level, way.cells[way.cells.size - 1])
 }
 
-proof fn water_steps(heights: Layer<Level>, level: Int, from: Cell, to: Cell) {
+pub proof fn edge_is_reached(heights: Layer<Level>, level: Int, cell: Cell) {
+  require is_on_edge(cell) and heights[cell] <= level
+  claim can_reach(heights, level, cell)
+
+  way_reaches(heights, level, Way { cells: [cell] })
+}
+
+// A way in on one map is a way in on any other where all the same cells are under water.
+pub proof fn lower_map_is_reached(
+  heights: Layer<Level>,
+  level: Int,
+  lower: Layer<Level>,
+  lower_level: Int,
+  cell: Cell,
+) {
+  require can_reach(heights, level, cell)
+  require every other: Cell {
+    if heights[other] <= level { lower[other] <= lower_level }
+  }
+
+  claim can_reach(lower, lower_level, cell)
+}
+
+pub proof fn water_steps(heights: Layer<Level>, level: Int, from: Cell, to: Cell) {
   require can_reach(heights, level, from) and share_a_side(from, to) and heights[to] <= level
   claim can_reach(heights, level, to)
 
