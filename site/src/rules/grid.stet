@@ -50,6 +50,35 @@ expect neighbors(200) == [8, 199, 201, 392]
 expect neighbors(191) == [191, 190, 191, 383]
 expect cell_at(192, 0) is none
 
+// ## Pieces of ground
+
+// Whether the cells are all in one piece. They're listed so that each shares a side with an earlier
+// one, as the cells of any such piece can be.
+pub spec fn is_connected(cells: [Cell]) -> Bool {
+  every k in 1..cells.size {
+    any earlier in 0..k { share_a_side(cells[earlier], cells[k]) }
+  }
+}
+
+pub proof fn stays_connected(cells: [Cell], from: Cell, next: Cell) {
+  require is_connected(cells) and cells.has(from) and share_a_side(from, next)
+  claim is_connected(cells + [next])
+}
+
+// Whatever starts in a piece of ground, and spreads across every side, comes to fill it.
+pub proof fn spreads_through(cells: [Cell], reached: [Cell], start: Cell) {
+  require is_connected(cells) and cells.has(start) and reached.has(start)
+  require every a in cells {
+    every b in cells {
+      if reached.has(a) and share_a_side(a, b) { reached.has(b) }
+    }
+  }
+
+  claim every cell in cells { reached.has(cell) }
+
+  prove every k in 0..cells.size { reached.has(cells[k]) == reached.has(cells[0]) }
+}
+
 // ## Places
 // A place is measured in cells from the map's northwest corner.
 

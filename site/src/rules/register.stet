@@ -1,14 +1,12 @@
 // The register of polders, which is brought up to date whenever the dikes change.
-import ./grid { Cell, Layer, cell_count, neighbors }
+import ./enclosures { enclosures }
+import ./grid { Cell }
 import ./land { Land, Tide }
 import ./marsh { Marsh }
 import ./outlet { Outlet }
 import ./polder { Deed, Polder, reclaim }
 import ./sluices
 import ./survey { Survey }
-
-// A pocket that's smaller than this is left as rough grass.
-pub const least_acres = 12
 
 // `drowned` has the polders that have been opened to the sea, and not yet won back.
 pub type Register {
@@ -137,46 +135,6 @@ fn take_ancestor(edit former: List<Polder>, cells: [Cell]) -> Polder? {
   }
 
   former.remove(try best)
-}
-
-// The connected pieces of enclosed land that are large enough to farm. A hollow in the high ground
-// that has no dike isn't one.
-fn enclosures(land: Land) -> List<List<Cell>> {
-  claim every piece in result { is_all_enclosed(land, piece) }
-
-  var is_left: Layer<Bool> = List.filled_by(cell_count, cell => land.is_enclosed(cell))
-  var pieces = List<List<Cell>>()
-  for cell in 0..cell_count {
-    invariant every other: Cell {
-      if is_left[other] { land.is_enclosed(other) }
-    }
-
-    if not is_left[cell] { continue }
-    piece = take_piece(edit is_left, cell)
-    has_dike = piece.any(inside => neighbors(inside).any(side => land.has_dike(side)))
-    if piece.size >= least_acres and has_dike { pieces.push(piece) }
-  }
-
-  pieces
-}
-
-fn take_piece(edit is_left: Layer<Bool>, first: Cell) -> List<Cell> {
-  claim every cell in result { cell == first or (old is_left)[cell] }
-  claim every cell: Cell {
-    if is_left[cell] { (old is_left)[cell] }
-  }
-
-  var piece: List<Cell> = [first], done = 0
-  is_left[first] = false
-  while piece.get(done) is some(cell) {
-    for next in neighbors(cell) {
-      if replace(edit is_left[next], false) { piece.push(next) }
-    }
-
-    done += 1
-  }
-
-  piece
 }
 
 // ## The way to the sea

@@ -1,4 +1,4 @@
-import ./grid { share_a_side }
+import ./grid { Layer, cell_count, share_a_side }
 import ./helpers { at, block, build, flats, ring }
 import ./land { Stake }
 import ./outlet
