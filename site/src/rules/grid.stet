@@ -29,6 +29,13 @@ pub fn share_a_side(a: Cell, b: Cell) -> Bool {
   (column_of(a) - column_of(b)).abs() + (row_of(a) - row_of(b)).abs() == 1
 }
 
+// Whether `middle` is on a row or a column that runs from `first` to `last`. It may be either end.
+pub spec fn is_between(first: Cell, middle: Cell, last: Cell) -> Bool {
+  (column_of(first) == column_of(middle) == column_of(last)
+      or row_of(first) == row_of(middle) == row_of(last))
+    and (first <= middle <= last or last <= middle <= first)
+}
+
 // The cells to the north, west, east and south. Past an edge, a cell stands in for its own
 // neighbor.
 pub fn neighbors(cell: Cell) -> [Cell; 4] {

@@ -1,5 +1,5 @@
 // The register of polders, which is brought up to date whenever the dikes change.
-import ./enclosures { enclosures }
+import ./enclosures { are_enclosures, enclosures }
 import ./grid { Cell }
 import ./land { Land, Tide }
 import ./marsh { Marsh }
@@ -62,7 +62,7 @@ fn drained(
   deeds: [Deed],
   take unchanged: List<Polder?>,
 ) -> List<Polder> {
-  proved require every piece in pieces { is_all_enclosed(land, piece) }
+  proved require are_enclosures(land, pieces)
   proved require every polder in unchanged {
     if polder is some(same) { is_all_enclosed(land, same.cells) }
   }

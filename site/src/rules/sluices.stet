@@ -1,6 +1,7 @@
 // Places all the polders' sluices together, since whether one works depends on those below it.
+import ./enclosures { are_enclosures }
 import ./grid { Cell, Layer, cell_count }
-import ./land { Land }
+import ./land { Land, barrier_is_complete }
 import ./outlet { Outlet, outlets_from }
 
 // An outlet that a piece of land could use. `from` and `into` are positions in the list of pieces,
@@ -11,16 +12,17 @@ pub data Exit { from: Size, into: Size?, outlet: Outlet, is_kept: Bool }
 // before the one that it drains into. `standing` has the present outlet of each piece whose land
 // hasn't changed.
 pub fn place(land: Land, pieces: [List<Cell>], standing: [Outlet?]) -> List<Exit> {
-  claim is_upstream_first(result) and none_is_blind(land, result)
+  proved require are_enclosures(land, pieces)
+  claim is_upstream_first(result) and are_sound(land, pieces, result)
 
   owners = owners_of(pieces)
   var exits =
-    allowed(List.filled_by(pieces.size, k => exits_of(land, owners, k, pieces[k], standing[k])))
+    allowed(List.filled_by(pieces.size, k => exits_of(land, pieces, owners, k, standing[k])))
 
   // Every piece has some way to the sea by the exits that are left. Settling on an exit that leads
   // there keeps that true, so no choice ever has to be undone.
   for exit in exits.flat_map(own => own).sorted_by(exit => exit.rank(land)) {
-    invariant every own in exits { none_is_blind(land, own) }
+    invariant every own in exits { are_sound(land, pieces, own) }
 
     if exits[exit.from].has(exit) and leads_to_sea(exits, exit) { exits[exit.from] = [exit] }
   }
@@ -36,9 +38,22 @@ pub spec fn is_upstream_first(exits: [Exit]) -> Bool {
   }
 }
 
-// An exit that opens into no polder opens onto the sea.
-pub spec fn none_is_blind(land: Land, exits: [Exit]) -> Bool {
-  every exit in exits { exit.into is not none or exit.outlet.faces_sea(land) }
+// The outlet is in its own piece, and its channel runs through the barrier, across no piece at all,
+// to the piece that it names or else to the sea.
+pub spec fn Exit.is_sound(self, land: Land, pieces: [List<Cell>]) -> Bool {
+  @from < pieces.size
+    and pieces[@from].has(@outlet.cell)
+    and @outlet.pierces_barrier(land)
+    and (every piece in pieces { @outlet.avoids(piece) })
+    and if @into is some(below) {
+      below < pieces.size and pieces[below].has(@outlet.outfall)
+    } else {
+      @outlet.faces_sea(land)
+    }
+}
+
+pub spec fn are_sound(land: Land, pieces: [List<Cell>], exits: [Exit]) -> Bool {
+  every exit in exits { exit.is_sound(land, pieces) }
 }
 
 fn upstream_first(exits: [Exit]) -> List<Exit> {
@@ -72,16 +87,23 @@ fn Exit.rank(self, land: Land) -> (Bool, Int, Int, Bool, Int, Cell) {
 // A piece's best exit into the sea and into each neighbor, with the best first.
 fn exits_of(
   land: Land,
+  pieces: [List<Cell>],
   owners: Layer<Size?>,
   from: Size,
-  cells: [Cell],
   standing: Outlet?,
 ) -> List<Exit> {
-  claim none_is_blind(land, result)
+  proved require from < pieces.size and are_owners(owners, pieces)
+  proved require every cell in pieces[from] { land.is_enclosed(cell) }
+  claim are_sound(land, pieces, result)
 
   var best = Map<Size?, Exit>()
-  for cell in cells {
+  for cell in pieces[from] {
+    invariant every _, exit in best { exit.is_sound(land, pieces) }
+
+    proof barrier_is_complete(land, cell)
     for outlet in outlets_from(land, cell, beyond => owners[beyond] is not none) {
+      invariant every _, exit in best { exit.is_sound(land, pieces) }
+
       is_kept = standing is some(earlier) and outlet.continues(earlier)
       exit = Exit { from, into: owners[outlet.outfall], outlet, is_kept }
       if best.get(exit.into) is some(rival) and rival.rank(land) <= exit.rank(land) { continue }
@@ -94,12 +116,23 @@ fn exits_of(
 
 // The position of the piece that each cell is in.
 fn owners_of(pieces: [List<Cell>]) -> Layer<Size?> {
+  claim are_owners(result, pieces)
+
   var owners: Layer<Size?> = List.filled(cell_count, none)
   for k, piece in pieces {
     for cell in piece { owners[cell] = k }
   }
 
   owners
+}
+
+spec fn are_owners(owners: Layer<Size?>, pieces: [List<Cell>]) -> Bool {
+  (every piece in pieces {
+    every cell in piece { owners[cell] is not none }
+  })
+    and every cell: Cell {
+      if owners[cell] is some(k) { k < pieces.size and pieces[k].has(cell) }
+    }
 }
 
 // Only a piece that has no other way to the sea may have a new cut.
