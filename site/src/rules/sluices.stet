@@ -1,6 +1,8 @@
 // Places all the polders' sluices together, since whether one works depends on those below it.
-import ./enclosures { are_enclosures }
-import ./grid { Cell, Layer, cell_count }
+part proofs/sluices
+
+import ./enclosures { are_enclosures, is_whole }
+import ./grid { Cell, Layer, cell_count, columns, share_a_side }
 import ./land { Land, barrier_is_complete }
 import ./outlet { Outlet, outlets_from }
 
@@ -15,19 +17,55 @@ pub fn place(land: Land, pieces: [List<Cell>], standing: [Outlet?]) -> List<Exit
   proved require are_enclosures(land, pieces)
   claim is_upstream_first(result) and are_sound(land, pieces, result)
 
+  // No piece is left without an exit, or given two.
+  claim result.all_distinct(exit => exit.from)
+  claim every k in 0..pieces.size {
+    any exit in result { exit.from == k }
+  }
+
   owners = owners_of(pieces)
-  var exits =
-    allowed(List.filled_by(pieces.size, k => exits_of(land, pieces, owners, k, standing[k])))
+  possible = List.filled_by(pieces.size, k => exits_of(land, pieces, owners, k, standing[k]))
+  proof north_is_a_way_out(land, pieces, owners, possible)
+  chosen = settled(land, allowed(possible))
+  prove are_sound(land, pieces, chosen)
+  upstream_first(chosen)
+}
+
+// Takes the best exits first, and passes over any that would lead its water back.
+fn settled(land: Land, take exits: List<List<Exit>>) -> List<Exit> {
+  proved require are_by_piece(exits) and has_no_trap(exits)
+  claim result.size == (old exits).size
+  claim every k, exit in result { (old exits)[k].has(exit) }
+  claim none_goes_round(result)
 
   // Every piece has some way to the sea by the exits that are left. Settling on an exit that leads
   // there keeps that true, so no choice ever has to be undone.
-  for exit in exits.flat_map(own => own).sorted_by(exit => exit.rank(land)) {
-    invariant every own in exits { are_sound(land, pieces, own) }
-
-    if exits[exit.from].has(exit) and leads_to_sea(exits, exit) { exits[exit.from] = [exit] }
+  ranked = exits.flat_map(own => own).sorted_by(exit => exit.rank(land))
+  prove every own in exits {
+    every exit in own { ranked.has(exit) }
   }
 
-  upstream_first(exits.map(own => own[0]))
+  prove every exit in ranked { exit.from < exits.size }
+  for done, exit in ranked {
+    invariant is_narrower(exits, old exits) and are_by_piece(exits) and has_no_trap(exits)
+    invariant every k in 0..done {
+      exits[ranked[k].from].size == 1
+        or not exits[ranked[k].from].has(ranked[k])
+        or is_blocked(exits, ranked[k])
+    }
+
+    if exits[exit.from].has(exit) and leads_to_sea(exits, exit) {
+      spec before = exits
+      exits[exit.from] = [exit]
+      proof settling_makes_no_trap(before, exits, exit)
+      proof stays_blocked(before, exits)
+    }
+  }
+
+  prove every k in 0..exits.size { exits[k].size == 1 } by { some_exit_is_clear(exits, k) }
+  chosen = exits.map(own => own[0])
+  proof single_exits_go_out(exits, chosen)
+  chosen
 }
 
 pub spec fn is_upstream_first(exits: [Exit]) -> Bool {
@@ -57,14 +95,30 @@ pub spec fn are_sound(land: Land, pieces: [List<Cell>], exits: [Exit]) -> Bool {
 }
 
 fn upstream_first(exits: [Exit]) -> List<Exit> {
+  proved require none_goes_round(exits)
+    and every k, exit in exits { exit.from == k and exit.stays_among(exits.size) }
   claim is_upstream_first(result)
   claim every exit in result { exits.has(exit) }
+  claim result.all_distinct(exit => exit.from) and every exit in exits { result.has(exit) }
 
   var order = exits.filter(exit => exit.into is none), done = 0
   while order.get(done) is some(below) {
+    invariant 0 <= done <= order.size
+    invariant every exit in order { exits.has(exit) }
+    invariant order.all_distinct(exit => exit.from)
     invariant every k in 0..order.size {
       if order[k].into is some(next) {
-        any earlier in 0..k { order[earlier].from == next }
+        any earlier in 0..min(k, done) { order[earlier].from == next }
+      }
+    }
+
+    invariant every exit in exits {
+      if exit.into is none { order.has(exit) }
+    }
+
+    invariant every k in 0..done {
+      every exit in exits {
+        if exit.into == order[k].from { order.has(exit) }
       }
     }
 
@@ -72,7 +126,7 @@ fn upstream_first(exits: [Exit]) -> List<Exit> {
     done += 1
   }
 
-  if order.size != exits.size { panic("some polder's water doesn't reach the sea") }
+  proof none_is_left_over(exits, order)
   order.reversed()
 }
 
@@ -94,15 +148,31 @@ fn exits_of(
 ) -> List<Exit> {
   proved require from < pieces.size and are_owners(owners, pieces)
   proved require every cell in pieces[from] { land.is_enclosed(cell) }
-  claim are_sound(land, pieces, result)
+  claim are_sound(land, pieces, result) and every exit in result { exit.from == from }
+  claim has_exits_northward(land, owners, pieces[from], result)
 
   var best = Map<Size?, Exit>()
-  for cell in pieces[from] {
-    invariant every _, exit in best { exit.is_sound(land, pieces) }
+  for done, cell in pieces[from] {
+    invariant every into, exit in best {
+      exit.is_sound(land, pieces) and exit.from == from and exit.into == into
+    }
+
+    invariant every passed in pieces[from][..done] {
+      if land.is_barrier(passed - columns) {
+        any into, _ in best { leads_north(owners, passed, into) }
+      }
+    }
 
     proof barrier_is_complete(land, cell)
-    for outlet in outlets_from(land, cell, beyond => owners[beyond] is not none) {
-      invariant every _, exit in best { exit.is_sound(land, pieces) }
+    outlets = outlets_from(land, cell, beyond => owners[beyond] is not none)
+    spec before = best
+    for tried, outlet in outlets {
+      invariant every into, exit in best {
+        exit.is_sound(land, pieces) and exit.from == from and exit.into == into
+      }
+
+      invariant every into, _ in before { best.has(into) }
+      invariant every k in 0..tried { best.has(owners[outlets[k].outfall]) }
 
       is_kept = standing is some(earlier) and outlet.continues(earlier)
       exit = Exit { from, into: owners[outlet.outfall], outlet, is_kept }
@@ -137,24 +207,62 @@ spec fn are_owners(owners: Layer<Size?>, pieces: [List<Cell>]) -> Bool {
 
 // Only a piece that has no other way to the sea may have a new cut.
 fn allowed(exits: [List<Exit>]) -> List<List<Exit>> {
-  claim result.size == exits.size
-  claim every k in 0..exits.size {
-    every exit in result[k] { exits[k].has(exit) }
-  }
+  proved require are_by_piece(exits) and has_no_trap(exits)
+  claim is_narrower(result, exits) and has_no_trap(result)
 
   usual = exits.map(own => own.filter(exit => exit.is_kept or exit.outlet.passage == :culvert))
-  List.filled_by(exits.size, k => {
+  prove is_narrower(usual, exits)
+  chosen = List.filled_by(exits.size, k => {
     if usual[k].any(exit => leads_to_sea(usual, exit)) { usual[k] } else { exits[k] }
   })
+
+  proof cuts_leave_no_trap(exits, usual, chosen)
+  chosen
 }
 
 // Whether water that leaves by `first` can get to the sea without coming back.
 fn leads_to_sea(exits: [List<Exit>], first: Exit) -> Bool {
+  proved require are_by_piece(exits) and first.stays_among(exits.size)
+  claim result == not is_blocked(exits, first)
+
   var seen = Set.of([first.from]), ahead: List<Size> = [first.into else return true]
   while ahead.pop() is some(piece) {
+    invariant every next in ahead { next < exits.size }
+    invariant every next in seen { next < exits.size }
+    invariant every group: Group {
+      if group.blocks(exits, first) {
+        every next in ahead { group.pieces.has(next) }
+      }
+    }
+
+    invariant seen.has(first.from)
+      and first.into is some(next)
+      and (seen.has(next) or ahead.has(next))
+    invariant every passed in seen {
+      passed == first.from or every exit in exits[passed] {
+        exit.into is some(next) and (seen.has(next) or ahead.has(next))
+      }
+    }
+
     if not seen.add(piece) { continue }
-    for exit in reverse exits[piece] { ahead.push(exit.into else return true) }
+    spec before = ahead
+    for left, exit in reverse exits[piece] {
+      invariant every next in before { ahead.has(next) }
+      invariant every next in ahead { next < exits.size }
+      invariant every group: Group {
+        if group.blocks(exits, first) {
+          every next in ahead { group.pieces.has(next) }
+        }
+      }
+
+      invariant every k in left..exits[piece].size {
+        exits[piece][k].into is some(next) and ahead.has(next)
+      }
+
+      ahead.push(exit.into else return true)
+    }
   }
 
+  prove Group { pieces: seen.keys() }.blocks(exits, first)
   false
 }

@@ -194,6 +194,27 @@ fn any_work(edit rng: Rng) -> List<Stake> {
   }
 }
 
+test "each of eleven nested rings gets a way out, though the ground falls toward the middle" {
+  var bowl = Land(
+    List.filled_by(
+      cell_count,
+      cell => max((column_of(cell) - 40).abs(), (row_of(cell) - 40).abs()) - 50,
+    ),
+    List.filled(cell_count, false),
+  )
+
+  var register = Register()
+  for k in 1..=11 {
+    bowl.finish(ring(40 - 3 * k, 40 - 3 * k, 40 + 3 * k, 40 + 3 * k))
+  }
+
+  register.revise(bowl, Marsh(List.filled(cell_count, 100)), 1600)
+  check_sluices(bowl, [], register.polders)
+  crossings =
+    register.polders.map(polder => way_to_sea(bowl, register.polders, polder.outlet.outfall)?.size)
+  expect crossings == List.filled_by(11, k => some(k))
+}
+
 test "whatever is built or dug, a polder keeps a sluice that works, or takes the lowest that does" (
   seed: u32,
 ) {
