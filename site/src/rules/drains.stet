@@ -46,6 +46,35 @@ pub spec fn Drains.has_ditch_at(self, cell: Cell) -> Bool {
   any k in 0..@courses.size { @courses[k].cell == cell and @flows[k] > 0 }
 }
 
+pub spec fn has_course_at(courses: [Course], cell: Cell) -> Bool {
+  any course in courses { course.cell == cell }
+}
+
+// Water has a way to leave each of the cells, and no course strays out of them.
+pub spec fn run_through(courses: [Course], cells: [Cell]) -> Bool {
+  (every cell in cells { has_course_at(courses, cell) })
+    and every course in courses { cells.has(course.cell) }
+}
+
+// Each of the cells is in exactly one field, and the fields have no others.
+pub spec fn share_out(fields: [Field], cells: [Cell]) -> Bool {
+  (every cell in cells {
+    any field in fields { field.cells.has(cell) }
+  })
+    and (every field in fields {
+      every cell in field.cells { cells.has(cell) }
+    })
+    and do_not_overlap(fields)
+}
+
+spec fn do_not_overlap(fields: [Field]) -> Bool {
+  every k in 0..fields.size {
+    every earlier in 0..k {
+      every cell in fields[k].cells { not fields[earlier].cells.has(cell) }
+    }
+  }
+}
+
 pub proof fn each_field_has_a_ditch_to_the_outlet(drains: Drains) {
   claim every field in drains.fields {
     field.cells.has(drains.courses[field.mouth].cell) and drains.leads_out(field.mouth)
@@ -65,16 +94,41 @@ proof fn ditch_leads_out(drains: Drains, from: Size) {
 // Finds the easiest way to the outlet from each cell. `efforts` has the polder's cells, and how
 // hard it is to lead a ditch through each.
 pub fn Drains.new(outlet: Cell, efforts: Map<Cell, Int>) -> Drains {
-  claim result.courses[0].cell == outlet
+  claim result.courses[0].cell == outlet and result.fields.is_empty()
 
   // No ditch strays out of its polder.
   claim every k in 1..result.courses.size { efforts.has(result.courses[k].cell) }
+
+  // The courses spread as far as the polder does.
+  claim every course in result.courses {
+    every side: Cell {
+      if share_a_side(course.cell, side) and efforts.has(side) {
+        has_course_at(result.courses, side)
+      }
+    }
+  }
 
   var courses: List<Course> = [Course { cell: outlet, into: 0 }]
   var seen = Set.of([outlet]), frontier = Heap<(Int, Size)>()
   frontier.push((0, 0), (a, b) => a < b)
   while frontier.pop((a, b) => a < b) is some((so_far, into)) {
-    for cell in neighbors(courses[into].cell) {
+    invariant is_tree(courses)
+    invariant every cell in seen { has_course_at(courses, cell) }
+    invariant every k in 0..courses.size {
+      is_waiting(frontier, k) or is_surrounded(courses[k].cell, efforts, seen)
+    }
+
+    for tried, cell in neighbors(courses[into].cell) {
+      invariant is_tree(courses) and into < courses.size
+      invariant every other in seen { has_course_at(courses, other) }
+      invariant every k in 0..courses.size {
+        k == into or is_waiting(frontier, k) or is_surrounded(courses[k].cell, efforts, seen)
+      }
+
+      invariant every side in neighbors(courses[into].cell)[..tried] {
+        side == courses[into].cell or seen.has(side) or not efforts.has(side)
+      }
+
       effort = efforts.get(cell) else continue
       if cell == courses[into].cell or seen.has(cell) { continue }
       seen.add(cell)
@@ -86,6 +140,16 @@ pub fn Drains.new(outlet: Cell, efforts: Map<Cell, Int>) -> Drains {
   Drains { flows: List.filled(courses.size, 0), courses }
 }
 
+spec fn is_waiting(frontier: Heap<(Int, Size)>, position: Int) -> Bool {
+  any entry in frontier.items() { entry.1 == position }
+}
+
+spec fn is_surrounded(cell: Cell, efforts: Map<Cell, Int>, seen: Set<Cell>) -> Bool {
+  every side: Cell {
+    if share_a_side(cell, side) and efforts.has(side) { seen.has(side) }
+  }
+}
+
 // The same courses, with no ditches or fields.
 pub fn Drains.undug(self) -> Drains {
   Drains { courses: @courses, flows: List.filled(@courses.size, 0) }
@@ -94,7 +158,7 @@ pub fn Drains.undug(self) -> Drains {
 // Digs a ditch from a course to the outlet, or widens the one that's there, for this many fields.
 pub fn Drains.dig(edit self, from: Size, field_count: Size) {
   require from < @courses.size and field_count > 0
-  claim @flows[from] > 0 and @courses == old @courses
+  claim @flows[from] > 0 and @courses == old @courses and @fields == old @fields
   claim every k in 0..@courses.size { @flows[k] >= (old @flows)[k] }
 
   var at = from
@@ -113,8 +177,22 @@ pub fn Drains.dig(edit self, from: Size, field_count: Size) {
 // Makes a field of each connected piece of each plot. The courses come nearest first, so a field's
 // ditch starts from its corner that's nearest the outlet.
 pub fn Drains.divide(edit self, plot_of: fn(Cell) -> (Int, Int)) {
+  proved require @fields.is_empty()
+  claim @courses == old @courses and share_out(@fields, @courses.map(course => course.cell))
+
   var unclaimed = Map.of(@courses, course => (course.cell, plot_of(course.cell)))
   for mouth in 0..@courses.size {
+    invariant @courses == old @courses and do_not_overlap(@fields)
+    invariant every k in 0..mouth { not unclaimed.has(@courses[k].cell) }
+    invariant every cell, _ in unclaimed { has_course_at(@courses, cell) }
+    invariant every course in @courses {
+      unclaimed.has(course.cell) or any field in @fields { field.cells.has(course.cell) }
+    }
+
+    invariant every field in @fields {
+      every cell in field.cells { has_course_at(@courses, cell) and not unclaimed.has(cell) }
+    }
+
     corner = @courses[mouth].cell
     plot = unclaimed.swap_remove(corner) else continue
     @dig(mouth, 1)
@@ -124,7 +202,9 @@ pub fn Drains.divide(edit self, plot_of: fn(Cell) -> (Int, Int)) {
 
 // Takes over fields that were laid out before, and digs each a ditch from its nearest corner.
 pub fn Drains.serve(edit self, fields: [Field]) {
+  proved require @fields.is_empty()
   claim @courses == old @courses
+  claim @fields.size == fields.size and every k, field in fields { @fields[k].cells == field.cells }
 
   var positions = Map<Cell, Size>()
   for k, course in @courses {
@@ -133,7 +213,9 @@ pub fn Drains.serve(edit self, fields: [Field]) {
     positions[course.cell] = k
   }
 
-  for field in fields {
+  for done, field in fields {
+    invariant @fields.size == done and every k in 0..done { @fields[k].cells == fields[k].cells }
+
     mouth = field.cells.map(cell => positions[cell]).min() else panic("a field has no cells")
     @dig(mouth, 1)
     @fields.push(Field { cells: field.cells, mouth })
@@ -143,7 +225,7 @@ pub fn Drains.serve(edit self, fields: [Field]) {
 // Digs a ditch from each cell where other polders' water comes in, for that many fields.
 pub fn Drains.take_in(edit self, inflows: Map<Cell, Size>) {
   claim every cell, _ in inflows { @has_ditch_at(cell) }
-  claim @courses == old @courses
+  claim @courses == old @courses and @fields == old @fields
 
   for cell, field_count in inflows {
     inlet =
@@ -153,11 +235,16 @@ pub fn Drains.take_in(edit self, inflows: Map<Cell, Size>) {
 }
 
 fn claim_plot(edit unclaimed: Map<Cell, (Int, Int)>, corner: Cell, plot: (Int, Int)) -> List<Cell> {
-  claim result.has(corner)
+  proved require not unclaimed.has(corner)
+  claim were_taken(result, corner, old unclaimed, unclaimed)
 
   var cells: List<Cell> = [corner], done = 0
   while cells.get(done) is some(cell) {
+    invariant were_taken(cells, corner, old unclaimed, unclaimed)
+
     for next in neighbors(cell) {
+      invariant were_taken(cells, corner, old unclaimed, unclaimed)
+
       if unclaimed.get(next) != plot { continue }
       _ = unclaimed.swap_remove(next)
       cells.push(next)
@@ -167,4 +254,18 @@ fn claim_plot(edit unclaimed: Map<Cell, (Int, Int)>, corner: Cell, plot: (Int, I
   }
 
   cells
+}
+
+// The cells are the corner, and those that have gone from the map.
+spec fn were_taken(
+  cells: [Cell],
+  corner: Cell,
+  before: Map<Cell, (Int, Int)>,
+  after: Map<Cell, (Int, Int)>,
+) -> Bool {
+  cells.has(corner)
+    and (every cell in cells { cell == corner or before.has(cell) })
+    and every cell: Cell {
+      after.has(cell) == (before.has(cell) and not cells.has(cell))
+    }
 }

@@ -34,3 +34,13 @@ test "a plot that's cut in two makes two fields" {
   drains.divide(cell => (0, row_of(cell)))
   expect drains.fields.map(field => field.cells.map(column_of)) == [[0, 1, 2], [0], [2]]
 }
+
+test "fields that are led to a new outlet keep their shapes, and drain from their nearest corners" {
+  efforts = efforts_in(["1111"])
+  var before = Drains(at(0, 0), efforts), after = Drains(at(3, 0), efforts)
+  before.divide(cell => (column_of(cell) / 2, 0))
+  after.serve(before.fields)
+  expect after.fields.map(field => field.cells.map(column_of)) == [[0, 1], [2, 3]]
+  expect after.fields.map(field => column_of(after.courses[field.mouth].cell)) == [1, 3]
+  expect after.flows == [2, 1, 1, 0]
+}

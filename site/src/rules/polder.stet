@@ -1,7 +1,7 @@
 // A polder is one piece of enclosed land, with its own outlet, ditches and fields.
 import shading { Vec2, vec2 }
-import ./drains { Drains }
-import ./grid { Cell, around, neighbors }
+import ./drains { Drains, has_course_at, run_through, share_out }
+import ./grid { Cell, is_connected, neighbors }
 import ./land { Land }
 import ./marsh { Marsh }
 import ./names
@@ -24,6 +24,9 @@ pub type Polder {
   pub readonly rich_acres: Size,
   pub readonly heart: Vec2,
 }
+  claim is_connected(@cells)
+  // The fields cover it, and the ditches keep inside it.
+  claim share_out(@drains.fields, @cells) and run_through(@drains.courses, @cells)
   // The ditches end at the outlet.
   claim @drains.courses[0].cell == @outlet.cell
   // A ditch meets all the water that comes in.
@@ -39,6 +42,7 @@ pub fn reclaim(
   outlet: Outlet,
   inflows: Map<Cell, Size>,
 ) -> Polder {
+  proved require is_connected(cells) and cells.has(outlet.cell)
   claim result.cells == cells and result.outlet == outlet and result.inflows == inflows
 
   var drains = lay_out(land, cells, deed.survey, outlet)
@@ -57,7 +61,10 @@ pub fn reclaim(
 
 // The same polder and the same fields, with ditches that lead this water to this outlet.
 pub fn Polder.redrained(take self, land: Land, outlet: Outlet, inflows: Map<Cell, Size>) -> Polder {
+  proved require @cells.has(outlet.cell)
   claim result.outlet == outlet and result.inflows == inflows
+  claim result.drains.fields.size == @drains.fields.size
+    and every k, field in @drains.fields { result.drains.fields[k].cells == field.cells }
   claim result.cells == @cells
     and result.rich_acres == @rich_acres
     and identical(result.deed, @deed)
@@ -76,7 +83,9 @@ pub fn Polder.redrained(take self, land: Land, outlet: Outlet, inflows: Map<Cell
 
 // The courses that ditches would take, with none dug yet.
 fn lay_out(land: Land, cells: [Cell], survey: Survey, outlet: Outlet) -> Drains {
-  claim result.courses[0].cell == outlet.cell
+  proved require is_connected(cells) and cells.has(outlet.cell)
+  claim result.courses[0].cell == outlet.cell and result.fields.is_empty()
+  claim run_through(result.courses, cells)
 
   efforts = Map.of(cells, cell => {
     line = if is_old_creek(land, cell) {
@@ -88,7 +97,12 @@ fn lay_out(land: Land, cells: [Cell], survey: Survey, outlet: Outlet) -> Drains 
     (cell, line.effort)
   })
 
-  Drains(outlet.cell, efforts)
+  drains = Drains(outlet.cell, efforts)
+  spec reached = drains.courses.map(course => course.cell)
+  prove every cell: Cell { efforts.has(cell) == cells.has(cell) }
+  prove every cell: Cell { reached.has(cell) == has_course_at(drains.courses, cell) }
+  proof grid.spreads_through(cells, reached, outlet.cell)
+  drains
 }
 
 // A creek that has been diked in is a drain that's dug already. It lies below both of its banks.

@@ -35,7 +35,9 @@ pub fn Register.revise(edit self, land: Land, marsh: Marsh, year: Int) {
   var former = replace(edit @polders, []) + replace(edit @drowned, [])
   pieces = enclosures(land).sorted_by(piece => -piece.size)
   var deeds = List<Deed>(), unchanged = List<Polder?>()
-  for cells in pieces {
+  for done, cells in pieces {
+    invariant are_polders_of(unchanged, pieces[..done])
+
     ancestor = take_ancestor(edit former, cells)
     deeds.push(ancestor?.deed else @new_deed(cells, year))
     unchanged.push(if ancestor?.cells == cells { ancestor } else { none })
@@ -63,20 +65,14 @@ fn drained(
   take unchanged: List<Polder?>,
 ) -> List<Polder> {
   proved require are_enclosures(land, pieces)
-  proved require every polder in unchanged {
-    if polder is some(same) { is_all_enclosed(land, same.cells) }
-  }
-
+  proved require are_polders_of(unchanged, pieces)
   claim every polder in result { is_all_enclosed(land, polder.cells) }
   claim each_drains_onward(land, result)
 
   exits = sluices.place(land, pieces, unchanged.map(polder => polder?.outlet))
   var polders = List<Polder>(), inflows = List.filled(pieces.size, Map<Cell, Size>())
   for done, exit in exits {
-    invariant every polder in unchanged {
-      if polder is some(same) { is_all_enclosed(land, same.cells) }
-    }
-
+    invariant are_polders_of(unchanged, pieces)
     invariant polders.size == done
     invariant every k in 0..done { polders[k].outlet == exits[k].outlet }
     invariant every k in 0..done {
@@ -113,6 +109,12 @@ fn drained(
 pub fn Register.salt(edit self, land: Land, tide: Tide, year: Int) {
   for edit polder in @polders {
     if land.is_flooded(polder.outlet.cell, tide) { polder.deed.flooded_in = year }
+  }
+}
+
+spec fn are_polders_of(unchanged: [Polder?], pieces: [List<Cell>]) -> Bool {
+  unchanged.size == pieces.size and every k in 0..pieces.size {
+    if unchanged[k] is some(same) { same.cells == pieces[k] }
   }
 }
 
