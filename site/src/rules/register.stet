@@ -1,11 +1,11 @@
 // The register of polders, which is brought up to date whenever the dikes change.
-import ./enclosures { are_enclosures, enclosures }
+import ./enclosures { are_enclosures, enclosures, leave_none_out }
 import ./grid { Cell }
 import ./land { Land, Tide }
 import ./marsh { Marsh }
 import ./outlet { Outlet }
 import ./polder { Deed, Polder, reclaim }
-import ./sluices
+import ./sluices { Exit }
 import ./survey { Survey }
 
 // `drowned` has the polders that have been opened to the sea, and not yet won back.
@@ -13,6 +13,25 @@ pub type Register {
   pub readonly polders: List<Polder> = [],
   pub readonly drowned: List<Polder> = [],
   deed_count: Size = 0,
+}
+
+// The polders are exactly the enclosures that can be farmed, and ditches and sluices lead from each
+// of them all the way to the open sea.
+pub spec fn Register.matches(self, land: Land) -> Bool {
+  are_enclosures(land, pieces_of(@polders))
+    and leave_none_out(land, pieces_of(@polders))
+    and have_true_sluices(land, @polders)
+    and every polder in @polders { reaches_sea(land, @polders, polder.outlet, @polders.size) }
+}
+
+spec fn pieces_of(polders: [Polder]) -> [List<Cell>] { polders.map(polder => polder.cells) }
+
+// Each sluice pierces the barrier beside its outlet, and no channel runs across a polder.
+spec fn have_true_sluices(land: Land, polders: [Polder]) -> Bool {
+  every polder in polders {
+    polder.outlet.pierces_barrier(land)
+      and every other in polders { polder.outlet.avoids(other.cells) }
+  }
 }
 
 pub fn Register.new() -> Register { Register {} }
@@ -26,11 +45,10 @@ pub fn Register.polder_at(self, cell: Cell) -> read Polder? {
 // A piece of land that hasn't changed keeps its polder. Any other is laid out afresh, and takes
 // over the deed of the polder that it has most in common with. Then sluices move where they must.
 pub fn Register.revise(edit self, land: Land, marsh: Marsh, year: Int) {
+  claim @matches(land)
+
   // Only enclosed land is ever farmed or counted as won.
   claim every polder in @polders { is_all_enclosed(land, polder.cells) }
-
-  // Ditches and sluices lead from every polder all the way to the open sea.
-  claim every polder in @polders { reaches_sea(land, @polders, polder.outlet, @polders.size) }
 
   var former = replace(edit @polders, []) + replace(edit @drowned, [])
   pieces = enclosures(land).sorted_by(piece => -piece.size)
@@ -46,6 +64,7 @@ pub fn Register.revise(edit self, land: Land, marsh: Marsh, year: Int) {
   @polders = drained(land, marsh, pieces, deeds, unchanged)
   spec upstream_first = @polders
   @polders.sort_by(polder => polder.deed.number)
+  proof order_does_not_matter(land, upstream_first, @polders)
   prove every k in 0..upstream_first.size {
     reaches_sea(land, @polders, upstream_first[k].outlet, @polders.size)
   } by {
@@ -64,17 +83,20 @@ fn drained(
   deeds: [Deed],
   take unchanged: List<Polder?>,
 ) -> List<Polder> {
-  proved require are_enclosures(land, pieces)
+  proved require are_enclosures(land, pieces) and leave_none_out(land, pieces)
   proved require are_polders_of(unchanged, pieces)
-  claim every polder in result { is_all_enclosed(land, polder.cells) }
-  claim each_drains_onward(land, result)
+  claim are_enclosures(land, pieces_of(result)) and leave_none_out(land, pieces_of(result))
+  claim have_true_sluices(land, result) and each_drains_onward(land, result)
 
   exits = sluices.place(land, pieces, unchanged.map(polder => polder?.outlet))
   var polders = List<Polder>(), inflows = List.filled(pieces.size, Map<Cell, Size>())
   for done, exit in exits {
     invariant are_polders_of(unchanged, pieces)
     invariant polders.size == done
-    invariant every k in 0..done { polders[k].outlet == exits[k].outlet }
+    invariant every k in 0..done {
+      polders[k].outlet == exits[k].outlet and polders[k].cells == pieces[exits[k].from]
+    }
+
     invariant every k in 0..done {
       if exits[k].into is some(below) {
         below < inflows.size and inflows[below].has(exits[k].outlet.outfall)
@@ -102,6 +124,7 @@ fn drained(
     polders.push(polder)
   }
 
+  proof each_piece_is_a_polder(land, pieces, exits, pieces_of(polders))
   polders
 }
 
@@ -137,6 +160,37 @@ fn take_ancestor(edit former: List<Polder>, cells: [Cell]) -> Polder? {
   }
 
   former.remove(try best)
+}
+
+// ## One polder for each enclosure
+
+proof fn each_piece_is_a_polder(
+  land: Land,
+  pieces: [List<Cell>],
+  exits: [Exit],
+  farmed: [List<Cell>],
+) {
+  require are_enclosures(land, pieces)
+    and leave_none_out(land, pieces)
+    and farmed.size == exits.size
+  require every k, exit in exits { exit.from < pieces.size and farmed[k] == pieces[exit.from] }
+  require exits.all_distinct(exit => exit.from)
+  require every k in 0..pieces.size {
+    any exit in exits { exit.from == k }
+  }
+
+  claim are_enclosures(land, farmed) and leave_none_out(land, farmed)
+
+  prove every piece in pieces { farmed.has(piece) }
+}
+
+proof fn order_does_not_matter(land: Land, before: [Polder], after: [Polder]) {
+  require are_enclosures(land, pieces_of(before)) and leave_none_out(land, pieces_of(before))
+  require is_permutation(before, after)
+  claim are_enclosures(land, pieces_of(after)) and leave_none_out(land, pieces_of(after))
+
+  permutation_map(before, after, polder => polder.cells)
+  prove every piece in pieces_of(before) { pieces_of(after).has(piece) }
 }
 
 // ## The way to the sea
