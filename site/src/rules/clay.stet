@@ -25,7 +25,7 @@ pub type Earthworks {
   claim @stock >= 0
 
 pub fn Earthworks.new() -> Earthworks {
-  claim result.dug == 0 and result.stock == 0
+  claim result.dug == 0 and result.stock == 0 and every rise in result.rises { rise == 0 }
 
   Earthworks { rises: List.filled(cell_count, 0), stock: 0, dug: 0 }
 }

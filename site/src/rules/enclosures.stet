@@ -158,3 +158,19 @@ proof fn patch_is_inside(land: Land, piece: [Cell], patch: [Cell]) {
   grid.spreads_through(patch, piece, patch[0])
   pigeonhole(patch, cell => cell, piece)
 }
+
+// The enclosures depend on nothing but the barriers.
+pub proof fn follow_barriers(was: Land, land: Land, pieces: [List<Cell>]) {
+  require are_enclosures(was, pieces)
+    and leave_none_out(was, pieces)
+    and land.has_same_barriers(was)
+  claim are_enclosures(land, pieces) and leave_none_out(land, pieces)
+
+  prove every cell: Cell {
+    land.is_enclosed(cell) == was.is_enclosed(cell) and land.has_dike(cell) == was.has_dike(cell)
+  }
+
+  prove every patch: Patch {
+    if is_farmable(land, patch.cells) { is_farmable(was, patch.cells) }
+  }
+}

@@ -60,6 +60,8 @@ fn barriers(is_upland: Layer<Bool>, rises: Layer<Rise>) -> Layer<Level> {
 }
 
 pub fn Land.new(take bed: Layer<Bed>, take is_upland: Layer<Bool>) -> Land {
+  claim every cell: Cell { not result.has_dike(cell) }
+
   works = Earthworks()
   sills = reach.sills(heights(bed, is_upland, works.rises))
   barrier_sills = reach.sills(barriers(is_upland, works.rises))
@@ -124,10 +126,14 @@ fn Stake.rise(self, bed: Layer<Bed>, is_upland: Layer<Bool>, rises: Layer<Rise>)
   if is_upland[@cell] { rises[@cell] } else { max(rises[@cell], grade.crest - bed[@cell]) }
 }
 
+pub spec fn Land.has_same_barriers(self, other: Land) -> Bool {
+  @is_upland == other.is_upland and @works.rises == other.works.rises
+}
+
 // ## Changes
 
 pub fn Land.dig(edit self, loads: Size) {
-  claim @works.dug == old @works.dug + loads
+  claim @works.dug == old @works.dug + loads and @has_same_barriers(old self)
 
   @works.dig(loads)
 }
@@ -136,6 +142,7 @@ pub fn Land.dig(edit self, loads: Size) {
 pub fn Land.carry_out(edit self, stakes: [Stake]) -> Size {
   claim result <= stakes.size
   claim @works.dug == old @works.dug
+  claim if result == 0 { @has_same_barriers(old self) }
 
   // Building never makes any dike lower.
   spec only_builds = stakes.all(stake => stake.job != :remove)
@@ -167,7 +174,7 @@ pub fn Land.finish(edit self, stakes: [Stake]) {
 
 // Gives the open ground a new bed, as silt does. Dikes and the land behind them keep their height.
 pub fn Land.silt_up(edit self, bed: Layer<Bed>) {
-  claim identical(@works, old @works)
+  claim identical(@works, old @works) and @has_same_barriers(old self)
 
   @bed = List.filled_by(cell_count, cell => if @is_open(cell) { bed[cell] } else { @bed[cell] })
   @sills = reach.sills(heights(@bed, @is_upland, @works.rises))

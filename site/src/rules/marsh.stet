@@ -22,6 +22,8 @@ pub fn Marsh.new(take ceilings: Layer<Bed>) -> Marsh {
 pub fn Marsh.is_ripe(self, cell: Cell) -> Bool { @growth[cell] >= full_growth / 2 }
 
 pub fn Marsh.pass_season(edit self, edit land: Land, edit rng: Rng) {
+  claim land.has_same_barriers(old land) and identical(land.works, old land.works)
+
   calm = shelter.shelter(land)
   @growth = List.filled_by(cell_count, cell => @next_growth(land, cell, calm[cell], edit rng))
   land.silt_up(

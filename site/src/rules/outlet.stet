@@ -114,3 +114,8 @@ fn passage_for(land: Land, crossed: [Cell], outfall: Cell) -> Passage {
   is_one_dike = crossed.size <= longest_culvert and crossed.all(cell => land.has_dike(cell))
   if is_one_dike and not land.has_dike(outfall) { :culvert } else { :cut }
 }
+
+pub proof fn still_pierces(outlet: Outlet, was: Land, land: Land) {
+  require outlet.pierces_barrier(was) and land.has_same_barriers(was)
+  claim outlet.pierces_barrier(land)
+}

@@ -1,5 +1,5 @@
 // The register of polders, which is brought up to date whenever the dikes change.
-import ./enclosures { are_enclosures, enclosures, leave_none_out }
+import ./enclosures { are_enclosures, enclosures, follow_barriers, leave_none_out }
 import ./grid { Cell }
 import ./land { Land, Tide }
 import ./marsh { Marsh }
@@ -130,9 +130,14 @@ fn drained(
 
 // Notes which polders this tide has got into.
 pub fn Register.salt(edit self, land: Land, tide: Tide, year: Int) {
+  proved require @matches(land)
+  claim @matches(land)
+
   for edit polder in @polders {
     if land.is_flooded(polder.outlet.cell, tide) { polder.deed.flooded_in = year }
   }
+
+  proof still_matches(old self, land, self, land)
 }
 
 spec fn are_polders_of(unchanged: [Polder?], pieces: [List<Cell>]) -> Bool {
@@ -226,5 +231,63 @@ proof fn water_runs_down(land: Land, ordered: [Polder], polders: [Polder], k: In
     reaches_sea(land, polders, ordered[later].outlet, crossings - 1)
   } by {
     water_runs_down(land, ordered, polders, later, crossings - 1)
+  }
+}
+
+// ## What needs no revision
+
+// Whether the polders have the same land, ditches and sluices, whatever their deeds say.
+pub spec fn are_laid_out_alike(a: [Polder], b: [Polder]) -> Bool {
+  a.size == b.size and every k in 0..a.size {
+    a[k].cells == b[k].cells and a[k].outlet == b[k].outlet and a[k].drains == b[k].drains
+  }
+}
+
+// Silt, harvests and floods leave a register true.
+pub proof fn still_matches(before: Register, was: Land, after: Register, land: Land) {
+  require before.matches(was) and land.has_same_barriers(was)
+  require are_laid_out_alike(before.polders, after.polders)
+  claim after.matches(land)
+
+  prove pieces_of(after.polders) == pieces_of(before.polders)
+
+  follow_barriers(was, land, pieces_of(after.polders))
+  prove every k in 0..after.polders.size { after.polders[k].outlet.pierces_barrier(land) } by {
+    outlet.still_pierces(before.polders[k].outlet, was, land)
+  }
+
+  prove every k in 0..after.polders.size {
+    reaches_sea(land, after.polders, after.polders[k].outlet, after.polders.size)
+  } by {
+    still_reaches_sea(
+      was,
+      before.polders,
+      land,
+      after.polders,
+      before.polders[k].outlet,
+      after.polders.size,
+    )
+  }
+}
+
+proof fn still_reaches_sea(
+  was: Land,
+  before: [Polder],
+  land: Land,
+  after: [Polder],
+  outlet: Outlet,
+  crossings: Int,
+) {
+  require land.has_same_barriers(was) and are_laid_out_alike(before, after)
+  require reaches_sea(was, before, outlet, crossings)
+  claim reaches_sea(land, after, outlet, crossings)
+  decreases crossings
+
+  prove every k in 0..before.size {
+    if crossings > 0 and reaches_sea(was, before, before[k].outlet, crossings - 1) {
+      reaches_sea(land, after, after[k].outlet, crossings - 1)
+    }
+  } by {
+    still_reaches_sea(was, before, land, after, before[k].outlet, crossings - 1)
   }
 }

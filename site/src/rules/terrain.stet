@@ -85,6 +85,8 @@ fn Terrain.channel_depths(self) -> Layer<F32> {
 }
 
 pub fn Terrain.land(self) -> Land {
+  claim every cell in 0..cell_count { not result.has_dike(cell) }
+
   depths = @channel_depths()
   Land(
     List.filled_by(

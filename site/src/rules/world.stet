@@ -46,6 +46,8 @@ pub type World {
   news: List<News> = [],
   rng: Rng,
 }
+  // The register is never out of date, so the dikes can't change without a revision.
+  claim @register.matches(@land)
 
 // A coast where two generations have been at work already, so there's an example to follow.
 pub fn World.new(seed: Int) -> World {
@@ -62,7 +64,7 @@ pub fn World.new(seed: Int) -> World {
   world.inherit_polder(1548, :winter)
   world.inherit_polder(1591, :summer)
   for _ in 0..14 { world.pass_season() }
-  world.land.dig(starting_stock)
+  world.dig(starting_stock)
   world
 }
 
@@ -121,24 +123,36 @@ pub fn World.step(edit self) {
   time = @weather.time_of_year()
   if time % ticks_per_shift == 0 { @work() }
   if time % ticks_per_season == 1 { @pass_season() }
-  if time == weather.harvest_time { @land.dig(@harvest()) }
+  if time == weather.harvest_time { @dig(@harvest()) }
   if @weather.gale() > 0 { @register.salt(@land, @weather.tide(), @weather.year()) }
   if time == weather.high_water_time and @weather.gale() > 0 { @weather_storm() }
 }
 
 fn World.pass_season(edit self) {
   @marsh.pass_season(edit @land, edit @rng)
+  proof register.still_matches(old @register, old @land, @register, @land)
   @revision += 1
 }
 
-fn World.work(edit self) {
-  done = @land.carry_out(@stakes[..min(stakes_per_shift, @stakes.size)])
-  if done == 0 { return }
-  @stakes.remove_range(0, done)
-  @revise_register()
+fn World.dig(edit self, loads: Size) {
+  @land.dig(loads)
+  proof register.still_matches(old @register, old @land, @register, @land)
 }
 
-fn World.revise_register(edit self) {
+fn World.work(edit self) {
+  shift: List<Stake> = @stakes[..min(stakes_per_shift, @stakes.size)]
+  done = @carry_out(shift)
+  @stakes.remove_range(0, done)
+}
+
+// Does the stakes until the clay runs out, revises the register, and returns how many were done.
+fn World.carry_out(edit self, stakes: [Stake]) -> Size {
+  done = @land.carry_out(stakes)
+  if done == 0 {
+    proof register.still_matches(old @register, old @land, @register, @land)
+    return 0
+  }
+
   before = @register.polders.map(polder => polder.deed.number)
   @register.revise(@land, @marsh, @weather.year())
   for polder in @register.polders {
@@ -152,6 +166,7 @@ fn World.revise_register(edit self) {
   }
 
   @revision += 1
+  done
 }
 
 // A tide that stands far over a sea dike tears a gap in it. The clay is gathered back into stock.
@@ -166,5 +181,5 @@ fn World.weather_storm(edit self) {
     if @rng.choice(weak) is some(cell) { gaps.extend(grid.around(cell)) }
   }
 
-  if @land.carry_out(gaps.map(cell => Stake { cell, job: :remove })) > 0 { @revise_register() }
+  _ = @carry_out(gaps.map(cell => Stake { cell, job: :remove }))
 }

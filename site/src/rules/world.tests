@@ -1,5 +1,7 @@
 import shading { vec2 }
 import ./clay
+import ./helpers { at }
+import ./tracing { check_drainage }
 
 fn World.run(edit self, years: Int) {
   for _ in 0..years * weather.ticks_per_year { @step() }
@@ -69,4 +71,70 @@ test "a storm breaches a sea dike only if it stands 70 cm over it, and no clay i
   expect world.register.polders.map(polder => polder.deed.name()) == ["Oldland Polder"]
   works = world.land.works
   expect works.in_dikes() < in_dikes and works.dug == works.rises.sum(clay.loads_in) + works.stock
+}
+
+// ## Any play at all
+
+fn sides_of(cell: Cell) -> List<Cell> {
+  (column, row) = (grid.column_of(cell), grid.row_of(cell))
+  [(1, 0), (-1, 0), (0, 1), (0, -1)].filter_map(
+    ((east, south)) => grid.cell_at(column + east, row + south)
+  )
+}
+
+// All that can be walked to from a cell without climbing a barrier.
+fn room_round(land: Land, first: Cell, edit seen: Set<Cell>) -> List<Cell> {
+  var room = List<Cell>(), ahead: List<Cell> = [first]
+  while ahead.pop() is some(cell) {
+    if land.is_barrier(cell) or not seen.add(cell) { continue }
+    room.push(cell)
+    ahead.extend(sides_of(cell))
+  }
+
+  room
+}
+
+// What the register should list, going by nothing but where the dikes and the high ground are.
+fn farmable_rooms(land: Land) -> List<List<Cell>> {
+  var rooms = List<List<Cell>>(), seen = Set<Cell>()
+  for cell in 0..cell_count {
+    room = room_round(land, cell, edit seen)
+    if room.size < 12 or room.any(grid.is_on_edge) { continue }
+    if room.flat_map(sides_of).any(side => land.has_dike(side)) { rooms.push(room.sorted()) }
+  }
+
+  rooms
+}
+
+// Stakes out a ring, or a line to be dug away, on or near the first two polders.
+fn World.order_anything(edit self, edit rng: Rng) {
+  corner = center_of(at(rng.between(70, 120), rng.between(70, 88)))
+  (across, down) = (vec2(F32(rng.between(4, 12)), 0), vec2(0, F32(rng.between(4, 12))))
+  ring = [corner, corner + across, corner + across + down, corner + down, corner]
+  @order(match rng.between(0, 3) {
+    0 => posts_for(@land, ring[..3], :remove)
+    1 => posts_for(@land, ring, :build(:winter))
+    else => posts_for(@land, ring, :build(:summer))
+  })
+}
+
+test "whatever is built, dug or breached, the register lists just the land that's walled in" {
+  set_time_limit(4m)
+  var rng = random.new(each(1..=3)), world = World(1), breach_count = 0
+  for _ in 0..22 {
+    world.call_storm()
+    for tick in 0..weather.ticks_per_year {
+      if tick == 0 { world.order_anything(edit rng) }
+      (rises, is_idle) = (copy world.land.works.rises, world.stakes.is_empty())
+      world.step()
+      if world.land.works.rises == rises { continue }
+      if is_idle { breach_count += 1 }
+      polders = world.register.polders
+      expect polders.map(polder => polder.cells.sorted()).sorted() == farmable_rooms(world.land)
+      expect Set.of(polders.map(polder => polder.deed.name())).size == polders.size
+      check_drainage(world.land, polders)
+    }
+  }
+
+  expect breach_count > 0
 }
