@@ -2,7 +2,7 @@
 import shading { Vec2, vec2 }
 import ./drains { Drains, has_course_at, run_through, share_out }
 import ./grid { Cell, is_connected, neighbors }
-import ./land { Land }
+import ./land { Land, Tide, neighbors_flood_together }
 import ./marsh { Marsh }
 import ./names
 import ./outlet { Outlet }
@@ -127,8 +127,40 @@ fn heart_of(cells: [Cell], survey: Survey) -> Vec2 {
   }) else survey.origin
 }
 
-// The lowest tide that gets in.
-pub fn Polder.sill(self, land: Land) -> Level { land.sills[@outlet.cell] }
+pub spec fn Polder.is_enclosed(self, land: Land) -> Bool {
+  every cell in @cells { land.is_enclosed(cell) }
+}
+
+// The lowest tide that gets in. That tide covers all of it, so the outlet can answer for the rest.
+pub fn Polder.sill(self, land: Land) -> Level {
+  claim if @is_enclosed(land) {
+    every cell in @cells { land.sills[cell] == result }
+  }
+
+  proof if @is_enclosed(land) { floods_as_one(land, @cells) }
+  land.sills[@outlet.cell]
+}
+
+pub fn Polder.is_flooded(self, land: Land, tide: Tide) -> Bool {
+  claim if @is_enclosed(land) {
+    every cell in @cells { land.is_flooded(cell, tide) == result }
+  }
+
+  @sill(land) <= tide
+}
+
+proof fn floods_as_one(land: Land, cells: [Cell]) {
+  require is_connected(cells) and every cell in cells { land.is_enclosed(cell) }
+  claim every k in 0..cells.size { land.sills[cells[k]] == land.sills[cells[0]] }
+
+  prove every a in cells {
+    every b in cells {
+      if grid.share_a_side(a, b) { land.sills[a] == land.sills[b] }
+    }
+  } by {
+    neighbors_flood_together(land, a, b)
+  }
+}
 
 const fresh_years = 12
 

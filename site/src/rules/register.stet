@@ -48,7 +48,7 @@ pub fn Register.revise(edit self, land: Land, marsh: Marsh, year: Int) {
   claim @matches(land)
 
   // Only enclosed land is ever farmed or counted as won.
-  claim every polder in @polders { is_all_enclosed(land, polder.cells) }
+  claim every polder in @polders { polder.is_enclosed(land) }
 
   var former = replace(edit @polders, []) + replace(edit @drowned, [])
   pieces = enclosures(land).sorted_by(piece => -piece.size)
@@ -131,10 +131,25 @@ fn drained(
 // Notes which polders this tide has got into.
 pub fn Register.salt(edit self, land: Land, tide: Tide, year: Int) {
   proved require @matches(land)
-  claim @matches(land)
+  claim @matches(land) and are_laid_out_alike(old @polders, @polders)
+
+  // Whichever of its cells you look at, a polder is salted if that's under water, and otherwise
+  // it's left as it was.
+  claim every k, polder in old @polders {
+    every cell in polder.cells {
+      identical(
+        @polders[k].deed,
+        if land.is_flooded(cell, tide) {
+          Deed { ..polder.deed, flooded_in: year }
+        } else {
+          polder.deed
+        },
+      )
+    }
+  }
 
   for edit polder in @polders {
-    if land.is_flooded(polder.outlet.cell, tide) { polder.deed.flooded_in = year }
+    if polder.is_flooded(land, tide) { polder.deed.flooded_in = year }
   }
 
   proof still_matches(old self, land, self, land)
@@ -144,10 +159,6 @@ spec fn are_polders_of(unchanged: [Polder?], pieces: [List<Cell>]) -> Bool {
   unchanged.size == pieces.size and every k in 0..pieces.size {
     if unchanged[k] is some(same) { same.cells == pieces[k] }
   }
-}
-
-spec fn is_all_enclosed(land: Land, cells: [Cell]) -> Bool {
-  every cell in cells { land.is_enclosed(cell) }
 }
 
 fn Register.new_deed(edit self, cells: [Cell], year: Int) -> Deed {

@@ -3,7 +3,7 @@ import random { Rng }
 import shading { Vec2 }
 import ./advance
 import ./grid { Cell, Layer, cell_count, center_of }
-import ./land { Grade, Land, Stake }
+import ./land { Grade, Land, Stake, Tide }
 import ./marsh { Marsh }
 import ./register { Register }
 import ./stroke { Post, posts_for }
@@ -106,14 +106,26 @@ pub fn World.harvest(self) -> Size {
 
 // The names of the polders that the next storm will get into, as the dikes stand now.
 pub fn World.threatened(self) -> List<Text> {
-  var names = List<Text>()
-  for polder in @register.polders {
-    if @land.is_flooded(polder.outlet.cell, @weather.storm.height) {
-      names.push(polder.deed.name())
+  spec wet = @register.polders.filter(
+    polder => polder.cells.any(cell => @land.is_flooded(cell, @weather.storm.height))
+  )
+  claim result.size == wet.size and every k, polder in wet { result[k] == polder.deed.name() }
+
+  spec asked = @register.polders.filter(polder => polder.is_flooded(@land, @weather.storm.height))
+  prove identical(asked, wet)
+  @register.polders
+    .filter(polder => polder.is_flooded(@land, @weather.storm.height))
+    .map(polder => polder.deed.name())
+}
+
+// The height that the register shows for a polder is just the one at which each of its acres
+// floods.
+pub proof fn each_polder_floods_as_one(world: World, tide: Tide) {
+  claim every polder in world.register.polders {
+    every cell in polder.cells {
+      world.land.is_flooded(cell, tide) == (polder.sill(world.land) <= tide)
     }
   }
-
-  names
 }
 
 // ## Time

@@ -1,6 +1,7 @@
 import shading { vec2 }
 import ./clay
 import ./helpers { at }
+import ./polder { Polder }
 import ./tracing { check_drainage }
 
 fn World.run(edit self, years: Int) {
@@ -116,6 +117,31 @@ fn World.order_anything(edit self, edit rng: Rng) {
     1 => posts_for(@land, ring, :build(:winter))
     else => posts_for(@land, ring, :build(:summer))
   })
+}
+
+fn World.names_where(self, is_wanted: fn(Polder) -> Bool) -> List<Text> {
+  @register.polders.filter(is_wanted).map(polder => polder.deed.name())
+}
+
+test "the forecast names just the polders that go under, and just those are salted" {
+  var rng = random.new(each(1..=3)), world = World(1)
+  while world.weather.storm.height < 220 { world.run(1) }
+  for _ in 0..6 { world.order_anything(edit rng) }
+  world.dig(10_000)
+  while not world.stakes.is_empty() { world.step() }
+
+  (forecast, year) = (world.threatened(), world.weather.storm.year)
+  expect 0 < forecast.size < world.register.polders.size
+  var seen_wet = Set<Text>()
+  while world.weather.year() <= year {
+    world.step()
+    tide = world.weather.tide()
+    wet = world.names_where(polder => polder.cells.any(cell => world.land.is_flooded(cell, tide)))
+    seen_wet.extend(wet)
+    expect world.names_where(polder => polder.is_salted(year)).sorted() == seen_wet.keys().sorted()
+  }
+
+  expect seen_wet == Set.of(forecast)
 }
 
 test "whatever is built, dug or breached, the register lists just the land that's walled in" {
