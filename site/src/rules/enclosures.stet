@@ -55,6 +55,8 @@ pub spec fn leave_none_out(land: Land, pieces: [List<Cell>]) -> Bool {
 // ## Finding them
 
 pub fn enclosures(land: Land) -> List<List<Cell>> {
+  claim never panics
+  claim terminates
   claim are_enclosures(land, result) and leave_none_out(land, result)
 
   var is_left: Layer<Bool> = List.filled_by(cell_count, cell => land.is_enclosed(cell))
@@ -100,6 +102,8 @@ pub fn enclosures(land: Land) -> List<List<Cell>> {
 // Takes out the first cell, and all that are joined to it.
 fn take_piece(edit is_left: Layer<Bool>, first: Cell) -> List<Cell> {
   proved require is_left[first]
+  claim never panics
+  claim terminates
   claim result.has(first) and is_connected(result) and result.all_distinct(cell => cell)
   claim every cell in result { (old is_left)[cell] }
   claim every cell: Cell {
@@ -115,6 +119,7 @@ fn take_piece(edit is_left: Layer<Bool>, first: Cell) -> List<Cell> {
   var piece: List<Cell> = [first], done = 0
   is_left[first] = false
   while piece.get(done) is some(cell) {
+    decreases cell_count - done
     invariant is_connected(piece)
     invariant piece.all_distinct(taken => taken) and every taken in piece { not is_left[taken] }
     invariant every k in 0..min(done, piece.size) {
@@ -123,6 +128,7 @@ fn take_piece(edit is_left: Layer<Bool>, first: Cell) -> List<Cell> {
       }
     }
 
+    proof pigeonhole_in_range(piece, taken => taken, 0, cell_count)
     for next in neighbors(cell) {
       invariant is_connected(piece) and piece.has(cell)
       invariant piece.all_distinct(taken => taken) and every taken in piece { not is_left[taken] }

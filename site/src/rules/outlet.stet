@@ -57,6 +57,8 @@ pub spec fn Outlet.pierces_barrier(self, land: Land) -> Bool {
 // One for each side of a cell that has a barrier. It runs on to the sea or to the first polder.
 pub fn outlets_from(land: Land, cell: Cell, is_farmed: fn(Cell) -> Bool) -> List<Outlet> {
   proved require not is_on_edge(cell)
+  claim never panics
+  claim terminates
   claim every outlet in result { outlet.cell == cell and outlet.pierces_barrier(land) }
   claim every outlet in result { outlet.faces_sea(land) or is_farmed(outlet.outfall) }
   claim every outlet in result {
@@ -84,6 +86,8 @@ pub fn outlets_from(land: Land, cell: Cell, is_farmed: fn(Cell) -> Bool) -> List
 
 fn outlet_through(land: Land, cell: Cell, side: Int, is_farmed: fn(Cell) -> Bool) -> Outlet {
   proved require 0 <= side < 4 and not is_on_edge(cell) and land.is_barrier(neighbors(cell)[side])
+  claim never panics
+  claim terminates
   claim result.cell == cell and result.pierces_barrier(land)
   claim result.faces_sea(land) or is_farmed(result.outfall)
   claim every other: Cell {
@@ -96,6 +100,7 @@ fn outlet_through(land: Land, cell: Cell, side: Int, is_farmed: fn(Cell) -> Bool
   var outfall = sluice, crossed = List<Cell>()
   while not land.is_open(outfall) and not is_farmed(outfall) and not is_on_edge(outfall) {
     invariant is_between(cell, sluice, outfall)
+    decreases columns - crossed.size
     invariant crossed.size == Outlet { cell, sluice, outfall }.length()
     invariant every other in crossed { not land.is_open(other) and not is_farmed(other) }
     invariant every other: Cell {

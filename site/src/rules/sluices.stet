@@ -14,7 +14,9 @@ pub data Exit { from: Size, into: Size?, outlet: Outlet, is_kept: Bool }
 // before the one that it drains into. `standing` has the present outlet of each piece whose land
 // hasn't changed.
 pub fn place(land: Land, pieces: [List<Cell>], standing: [Outlet?]) -> List<Exit> {
-  proved require are_enclosures(land, pieces)
+  proved require are_enclosures(land, pieces) and standing.size == pieces.size
+  claim never panics
+  claim terminates
   claim is_upstream_first(result) and are_sound(land, pieces, result)
 
   // No piece is left without an exit, or given two.
@@ -34,6 +36,8 @@ pub fn place(land: Land, pieces: [List<Cell>], standing: [Outlet?]) -> List<Exit
 // Takes the best exits first, and passes over any that would lead its water back.
 fn settled(land: Land, take exits: List<List<Exit>>) -> List<Exit> {
   proved require are_by_piece(exits) and has_no_trap(exits)
+  claim never panics
+  claim terminates
   claim result.size == (old exits).size
   claim every k, exit in result { (old exits)[k].has(exit) }
   claim none_goes_round(result)
@@ -97,12 +101,15 @@ pub spec fn are_sound(land: Land, pieces: [List<Cell>], exits: [Exit]) -> Bool {
 fn upstream_first(exits: [Exit]) -> List<Exit> {
   proved require none_goes_round(exits)
     and every k, exit in exits { exit.from == k and exit.stays_among(exits.size) }
+  claim never panics
+  claim terminates
   claim is_upstream_first(result)
   claim every exit in result { exits.has(exit) }
   claim result.all_distinct(exit => exit.from) and every exit in exits { result.has(exit) }
 
   var order = exits.filter(exit => exit.into is none), done = 0
   while order.get(done) is some(below) {
+    decreases exits.size - done
     invariant 0 <= done <= order.size
     invariant every exit in order { exits.has(exit) }
     invariant order.all_distinct(exit => exit.from)
@@ -122,6 +129,7 @@ fn upstream_first(exits: [Exit]) -> List<Exit> {
       }
     }
 
+    proof pigeonhole_in_range(order, exit => exit.from, 0, exits.size)
     order.append(exits.filter(exit => exit.into == below.from))
     done += 1
   }
@@ -148,6 +156,8 @@ fn exits_of(
 ) -> List<Exit> {
   proved require from < pieces.size and are_owners(owners, pieces)
   proved require every cell in pieces[from] { land.is_enclosed(cell) }
+  claim never panics
+  claim terminates
   claim are_sound(land, pieces, result) and every exit in result { exit.from == from }
   claim has_exits_northward(land, owners, pieces[from], result)
 
@@ -208,6 +218,8 @@ spec fn are_owners(owners: Layer<Size?>, pieces: [List<Cell>]) -> Bool {
 // Only a piece that has no other way to the sea may have a new cut.
 fn allowed(exits: [List<Exit>]) -> List<List<Exit>> {
   proved require are_by_piece(exits) and has_no_trap(exits)
+  claim never panics
+  claim terminates
   claim is_narrower(result, exits) and has_no_trap(result)
 
   usual = exits.map(own => own.filter(exit => exit.is_kept or exit.outlet.passage == :culvert))
@@ -223,10 +235,13 @@ fn allowed(exits: [List<Exit>]) -> List<List<Exit>> {
 // Whether water that leaves by `first` can get to the sea without coming back.
 fn leads_to_sea(exits: [List<Exit>], first: Exit) -> Bool {
   proved require are_by_piece(exits) and first.stays_among(exits.size)
+  claim never panics
+  claim terminates
   claim result == not is_blocked(exits, first)
 
   var seen = Set.of([first.from]), ahead: List<Size> = [first.into else return true]
   while ahead.pop() is some(piece) {
+    decreases (exits.size - seen.size, ahead.size)
     invariant every next in ahead { next < exits.size }
     invariant every next in seen { next < exits.size }
     invariant every group: Group {
@@ -244,7 +259,9 @@ fn leads_to_sea(exits: [List<Exit>], first: Exit) -> Bool {
       }
     }
 
+    proof pigeonhole_in_range(seen.keys(), passed => passed, 0, exits.size)
     if not seen.add(piece) { continue }
+    proof pigeonhole_in_range(seen.keys(), passed => passed, 0, exits.size)
     spec before = ahead
     for left, exit in reverse exits[piece] {
       invariant every next in before { ahead.has(next) }
