@@ -1,5 +1,8 @@
 // A polder's ditches and fields.
-import ./grid { Cell, neighbors, share_a_side }
+import ./grid { Cell, cell_count, neighbors, share_a_side }
+
+// No map has this many fields, and a count of them that's no larger can't overflow.
+pub const most_fields = cell_count * cell_count
 
 // The way that water would leave one cell. `into` is the position of the next course downstream.
 pub data Course { cell: Cell, into: Size }
@@ -14,7 +17,9 @@ pub type Drains {
   pub readonly flows: List<Size>,
   pub readonly fields: List<Field> = [],
 }
-  claim is_tree(@courses) and @flows.size == @courses.size
+  claim is_tree(@courses) and @flows.size == @courses.size and @courses.size <= cell_count
+  // No ditch carries more than the outlet.
+  claim every flow in @flows { flow <= @flows[0] }
   // No ditch comes to a dead end.
   claim every k in 1..@courses.size {
     if @flows[k] > 0 { @flows[@courses[k].into] > 0 }
@@ -94,7 +99,10 @@ proof fn ditch_leads_out(drains: Drains, from: Size) {
 // Finds the easiest way to the outlet from each cell. `efforts` has the polder's cells, and how
 // hard it is to lead a ditch through each.
 pub fn Drains.new(outlet: Cell, efforts: Map<Cell, Int>) -> Drains {
-  claim result.courses[0].cell == outlet and result.fields.is_empty()
+  proved require every _, effort in efforts { 0 <= effort <= 100 }
+  claim never panics
+  claim terminates
+  claim result.courses[0].cell == outlet and result.fields.is_empty() and result.flows[0] == 0
 
   // No ditch strays out of its polder.
   claim every k in 1..result.courses.size { efforts.has(result.courses[k].cell) }
@@ -112,14 +120,25 @@ pub fn Drains.new(outlet: Cell, efforts: Map<Cell, Int>) -> Drains {
   var seen = Set.of([outlet]), frontier = Heap<(Int, Size)>()
   frontier.push((0, 0), (a, b) => a < b)
   while frontier.pop((a, b) => a < b) is some((so_far, into)) {
-    invariant is_tree(courses)
+    decreases 2 * (cell_count - courses.size) + frontier.size
+    invariant is_tree(courses) and courses.size == seen.size <= cell_count
+    invariant every entry in frontier.items() {
+      0 <= entry.0 <= 100 * entry.1 and entry.1 < courses.size
+    }
+
     invariant every cell in seen { has_course_at(courses, cell) }
     invariant every k in 0..courses.size {
       is_waiting(frontier, k) or is_surrounded(courses[k].cell, efforts, seen)
     }
 
+    spec to_do = 2 * (cell_count - courses.size) + frontier.size
     for tried, cell in neighbors(courses[into].cell) {
-      invariant is_tree(courses) and into < courses.size
+      invariant is_tree(courses) and courses.size == seen.size <= cell_count and into < courses.size
+      invariant 2 * (cell_count - courses.size) + frontier.size <= to_do
+      invariant every entry in frontier.items() {
+        0 <= entry.0 <= 100 * entry.1 and entry.1 < courses.size
+      }
+
       invariant every other in seen { has_course_at(courses, other) }
       invariant every k in 0..courses.size {
         k == into or is_waiting(frontier, k) or is_surrounded(courses[k].cell, efforts, seen)
@@ -132,6 +151,7 @@ pub fn Drains.new(outlet: Cell, efforts: Map<Cell, Int>) -> Drains {
       effort = efforts.get(cell) else continue
       if cell == courses[into].cell or seen.has(cell) { continue }
       seen.add(cell)
+      proof pigeonhole_in_range(seen.keys(), found => found, 0, cell_count)
       frontier.push((so_far + effort, courses.size), (a, b) => a < b)
       courses.push(Course { cell, into })
     }
@@ -158,11 +178,24 @@ pub fn Drains.undug(self) -> Drains {
 // Digs a ditch from a course to the outlet, or widens the one that's there, for this many fields.
 pub fn Drains.dig(edit self, from: Size, field_count: Size) {
   require from < @courses.size and field_count > 0
+  proved require @flows[0] + field_count <= most_fields
+  claim never panics
+  claim terminates
+  claim @flows[0] == (old @flows)[0] + field_count
   claim @flows[from] > 0 and @courses == old @courses and @fields == old @fields
   claim every k in 0..@courses.size { @flows[k] >= (old @flows)[k] }
 
   var at = from
   loop {
+    decreases at
+    invariant every k in 0..@courses.size {
+      if k <= at {
+        @flows[k] == (old @flows)[k]
+      } else {
+        @flows[k] <= (old @flows)[k] + field_count
+      }
+    }
+
     // The only dead end is the place where the digging has got to.
     invariant every k in 1..@courses.size {
       if @flows[k] > 0 { @flows[@courses[k].into] > 0 or @courses[k].into == at }
@@ -177,12 +210,16 @@ pub fn Drains.dig(edit self, from: Size, field_count: Size) {
 // Makes a field of each connected piece of each plot. The courses come nearest first, so a field's
 // ditch starts from its corner that's nearest the outlet.
 pub fn Drains.divide(edit self, plot_of: fn(Cell) -> (Int, Int)) {
-  proved require @fields.is_empty()
+  proved require @fields.is_empty() and @flows[0] == 0
+  claim never panics
+  claim terminates
+  claim @flows[0] == @fields.size <= cell_count
   claim @courses == old @courses and share_out(@fields, @courses.map(course => course.cell))
 
   var unclaimed = Map.of(@courses, course => (course.cell, plot_of(course.cell)))
   for mouth in 0..@courses.size {
     invariant @courses == old @courses and do_not_overlap(@fields)
+    invariant @flows[0] == @fields.size <= mouth
     invariant every k in 0..mouth { not unclaimed.has(@courses[k].cell) }
     invariant every cell, _ in unclaimed { has_course_at(@courses, cell) }
     invariant every course in @courses {
@@ -202,19 +239,27 @@ pub fn Drains.divide(edit self, plot_of: fn(Cell) -> (Int, Int)) {
 
 // Takes over fields that were laid out before, and digs each a ditch from its nearest corner.
 pub fn Drains.serve(edit self, fields: [Field]) {
-  proved require @fields.is_empty()
-  claim @courses == old @courses
+  proved require @fields.is_empty() and @flows[0] == 0 and fields.size <= cell_count
+  proved require every field in fields {
+    field.cells.size > 0 and every cell in field.cells { has_course_at(@courses, cell) }
+  }
+
+  claim never panics
+  claim terminates
+  claim @courses == old @courses and @flows[0] == fields.size
   claim @fields.size == fields.size and every k, field in fields { @fields[k].cells == field.cells }
 
   var positions = Map<Cell, Size>()
   for k, course in @courses {
     invariant every cell, at in positions { at < k and @courses[at].cell == cell }
+    invariant every earlier in 0..k { positions.has(@courses[earlier].cell) }
 
     positions[course.cell] = k
   }
 
   for done, field in fields {
-    invariant @fields.size == done and every k in 0..done { @fields[k].cells == fields[k].cells }
+    invariant @flows[0] == @fields.size == done
+      and every k in 0..done { @fields[k].cells == fields[k].cells }
 
     mouth = field.cells.map(cell => positions[cell]).min() else panic("a field has no cells")
     @dig(mouth, 1)
@@ -224,10 +269,21 @@ pub fn Drains.serve(edit self, fields: [Field]) {
 
 // Digs a ditch from each cell where other polders' water comes in, for that many fields.
 pub fn Drains.take_in(edit self, inflows: Map<Cell, Size>) {
+  proved require every cell, field_count in inflows {
+    field_count > 0 and has_course_at(@courses, cell)
+  }
+
+  proved require @flows[0] + inflows.values().sum() <= most_fields
+  claim never panics
+  claim terminates
+  claim @flows[0] == (old @flows)[0] + inflows.values().sum()
   claim every cell, _ in inflows { @has_ditch_at(cell) }
   claim @courses == old @courses and @fields == old @fields
 
   for cell, field_count in inflows {
+    invariant @flows[0] + _rest.entry_list().sum(entry => entry.value)
+      == (old @flows)[0] + inflows.values().sum()
+
     inlet =
       @courses.find_where(course => course.cell == cell) else panic("no course leads from a sluice")
     @dig(inlet, field_count)
@@ -236,14 +292,19 @@ pub fn Drains.take_in(edit self, inflows: Map<Cell, Size>) {
 
 fn claim_plot(edit unclaimed: Map<Cell, (Int, Int)>, corner: Cell, plot: (Int, Int)) -> List<Cell> {
   proved require not unclaimed.has(corner)
+  claim never panics
+  claim terminates
   claim were_taken(result, corner, old unclaimed, unclaimed)
 
   var cells: List<Cell> = [corner], done = 0
   while cells.get(done) is some(cell) {
+    decreases unclaimed.size + cells.size - done
     invariant were_taken(cells, corner, old unclaimed, unclaimed)
+    invariant unclaimed.size + cells.size == (old unclaimed).size + 1
 
     for next in neighbors(cell) {
       invariant were_taken(cells, corner, old unclaimed, unclaimed)
+      invariant unclaimed.size + cells.size == (old unclaimed).size + 1
 
       if unclaimed.get(next) != plot { continue }
       _ = unclaimed.swap_remove(next)

@@ -1,7 +1,7 @@
 // A polder is one piece of enclosed land, with its own outlet, ditches and fields.
 import shading { Vec2, vec2 }
-import ./drains { Drains, has_course_at, run_through, share_out }
-import ./grid { Cell, is_connected, neighbors }
+import ./drains { Drains, has_course_at, most_fields, run_through, share_out }
+import ./grid { Cell, cell_count, is_connected, neighbors }
 import ./land { Land, Tide, neighbors_flood_together }
 import ./marsh { Marsh }
 import ./names
@@ -31,6 +31,15 @@ pub type Polder {
   claim @drains.courses[0].cell == @outlet.cell
   // A ditch meets all the water that comes in.
   claim every cell, _ in @inflows { @drains.has_ditch_at(cell) }
+  // The outlet is dug for all of that water, and for its own fields'.
+  claim @drains.flows[0] == @drains.fields.size + @inflows.values().sum()
+  claim 0 < @drains.fields.size <= cell_count
+
+// Water comes in only at these cells, and there's room to count it.
+pub spec fn can_take_in(cells: [Cell], inflows: Map<Cell, Size>) -> Bool {
+  inflows.values().sum() + cell_count <= most_fields
+    and every cell, field_count in inflows { field_count > 0 and cells.has(cell) }
+}
 
 pub fn Deed.name(self) -> Text { names.polder_name(@number) }
 
@@ -42,8 +51,11 @@ pub fn reclaim(
   outlet: Outlet,
   inflows: Map<Cell, Size>,
 ) -> Polder {
-  proved require is_connected(cells) and cells.has(outlet.cell)
+  proved require is_connected(cells) and cells.has(outlet.cell) and can_take_in(cells, inflows)
+  claim never panics
+  claim terminates
   claim result.cells == cells and result.outlet == outlet and result.inflows == inflows
+  claim result.drains.flows[0] <= cell_count + inflows.values().sum()
 
   var drains = lay_out(land, cells, deed.survey, outlet)
   drains.divide(cell => deed.survey.plot_of(cell))
@@ -61,15 +73,22 @@ pub fn reclaim(
 
 // The same polder and the same fields, with ditches that lead this water to this outlet.
 pub fn Polder.redrained(take self, land: Land, outlet: Outlet, inflows: Map<Cell, Size>) -> Polder {
-  proved require @cells.has(outlet.cell)
+  proved require @cells.has(outlet.cell) and can_take_in(@cells, inflows)
+  claim never panics
+  claim terminates
   claim result.outlet == outlet and result.inflows == inflows
+  claim result.drains.flows[0] <= cell_count + inflows.values().sum()
   claim result.drains.fields.size == @drains.fields.size
     and every k, field in @drains.fields { result.drains.fields[k].cells == field.cells }
   claim result.cells == @cells
     and result.rich_acres == @rich_acres
     and identical(result.deed, @deed)
 
-  if outlet == @outlet and inflows == @inflows { return self }
+  if outlet == @outlet and inflows == @inflows {
+    proof permutation_of_equal_maps(inflows, @inflows)
+    return self
+  }
+
   var drains = if outlet.cell == @outlet.cell {
     @drains.undug()
   } else {
@@ -84,7 +103,9 @@ pub fn Polder.redrained(take self, land: Land, outlet: Outlet, inflows: Map<Cell
 // The courses that ditches would take, with none dug yet.
 fn lay_out(land: Land, cells: [Cell], survey: Survey, outlet: Outlet) -> Drains {
   proved require is_connected(cells) and cells.has(outlet.cell)
-  claim result.courses[0].cell == outlet.cell and result.fields.is_empty()
+  claim never panics
+  claim terminates
+  claim result.courses[0].cell == outlet.cell and result.fields.is_empty() and result.flows[0] == 0
   claim run_through(result.courses, cells)
 
   efforts = Map.of(cells, cell => {

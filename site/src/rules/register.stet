@@ -1,6 +1,7 @@
 // The register of polders, which is brought up to date whenever the dikes change.
+import ./drains { most_fields }
 import ./enclosures { are_enclosures, enclosures, follow_barriers, leave_none_out }
-import ./grid { Cell }
+import ./grid { Cell, cell_count }
 import ./land { Land, Tide }
 import ./marsh { Marsh }
 import ./outlet { Outlet }
@@ -45,6 +46,10 @@ pub fn Register.polder_at(self, cell: Cell) -> read Polder? {
 // A piece of land that hasn't changed keeps its polder. Any other is laid out afresh, and takes
 // over the deed of the polder that it has most in common with. Then sluices move where they must.
 pub fn Register.revise(edit self, land: Land, marsh: Marsh, year: Int) {
+  // A game can't be saved, so a revision must never stop it. Only the deeds' numbers could run out,
+  // after 2^56 of them.
+  claim never panics except [Register.new_deed]
+  claim terminates
   claim @matches(land)
 
   // Only enclosed land is ever farmed or counted as won.
@@ -54,7 +59,7 @@ pub fn Register.revise(edit self, land: Land, marsh: Marsh, year: Int) {
   pieces = enclosures(land).sorted_by(piece => -piece.size)
   var deeds = List<Deed>(), unchanged = List<Polder?>()
   for done, cells in pieces {
-    invariant are_polders_of(unchanged, pieces[..done])
+    invariant are_polders_of(unchanged, pieces[..done]) and deeds.size == done
 
     ancestor = take_ancestor(edit former, cells)
     deeds.push(ancestor?.deed else @new_deed(cells, year))
@@ -85,47 +90,85 @@ fn drained(
 ) -> List<Polder> {
   proved require are_enclosures(land, pieces) and leave_none_out(land, pieces)
   proved require are_polders_of(unchanged, pieces)
+  proved require deeds.size == pieces.size
+  claim never panics
+  claim terminates
   claim are_enclosures(land, pieces_of(result)) and leave_none_out(land, pieces_of(result))
   claim have_true_sluices(land, result) and each_drains_onward(land, result)
 
   exits = sluices.place(land, pieces, unchanged.map(polder => polder?.outlet))
+  proof few_pieces(land, pieces, exits)
   var polders = List<Polder>(), inflows = List.filled(pieces.size, Map<Cell, Size>())
   for done, exit in exits {
-    invariant are_polders_of(unchanged, pieces)
+    invariant are_polders_of(unchanged, pieces) and are_inflows_of(inflows, pieces)
+    invariant fields_in(inflows) <= done * cell_count
     invariant polders.size == done
     invariant every k in 0..done {
       polders[k].outlet == exits[k].outlet and polders[k].cells == pieces[exits[k].from]
     }
 
-    invariant every k in 0..done {
-      if exits[k].into is some(below) {
-        below < inflows.size and inflows[below].has(exits[k].outlet.outfall)
-      }
-    }
-
-    invariant every later in 0..done {
-      every k in 0..later {
+    invariant every later in 0..exits.size {
+      every k in 0..min(later, done) {
         if exits[k].into == exits[later].from {
-          polders[later].inflows.has(exits[k].outlet.outfall)
+          if later < done {
+            polders[later].inflows.has(exits[k].outlet.outfall)
+          } else {
+            inflows[exits[later].from].has(exits[k].outlet.outfall)
+          }
         }
       }
     }
 
+    arriving = take_inflows(edit inflows, exit.from)
     polder = if unchanged[exit.from].take() is some(same) {
-      same.redrained(land, exit.outlet, inflows[exit.from])
+      same.redrained(land, exit.outlet, arriving)
     } else {
-      reclaim(land, marsh, pieces[exit.from], deeds[exit.from], exit.outlet, inflows[exit.from])
+      reclaim(land, marsh, pieces[exit.from], deeds[exit.from], exit.outlet, arriving)
     }
 
+    field_count = polder.drains.flows[0]
+    prove 0 < field_count <= cell_count + arriving.values().sum()
     if exit.into is some(below) {
-      inflows[below].get_or_insert(exit.outlet.outfall, 0) += polder.drains.flows[0]
+      add_inflow(edit inflows, below, exit.outlet.outfall, field_count)
     }
 
     polders.push(polder)
   }
 
   proof each_piece_is_a_polder(land, pieces, exits, pieces_of(polders))
+  proof each_sluice_is_true(land, pieces, exits, polders)
   polders
+}
+
+fn take_inflows(edit inflows: List<Map<Cell, Size>>, piece: Size) -> Map<Cell, Size> {
+  proved require piece < inflows.size
+  claim never panics
+  claim identical(result, (old inflows)[piece])
+    and inflows.size == (old inflows).size
+    and inflows[piece].size == 0
+  claim every k in 0..inflows.size { k == piece or identical(inflows[k], (old inflows)[k]) }
+  claim 0 <= fields_in(inflows)
+    and fields_in(inflows) + result.values().sum() == fields_in(old inflows)
+
+  replace(edit inflows[piece], Map())
+}
+
+fn add_inflow(edit inflows: List<Map<Cell, Size>>, piece: Size, cell: Cell, field_count: Size) {
+  proved require piece < inflows.size and fields_in(inflows) + field_count <= most_fields
+  claim never panics
+  claim fields_in(inflows) == fields_in(old inflows) + field_count
+    and inflows.size == (old inflows).size
+  claim every k in 0..inflows.size {
+    every other: Cell {
+      inflows[k].has(other) == ((old inflows)[k].has(other) or k == piece and other == cell)
+    }
+  }
+
+  claim every k in 0..inflows.size {
+    every other, count in inflows[k] { count >= ((old inflows)[k].get(other) else field_count) }
+  }
+
+  inflows[piece].get_or_insert(cell, 0) += field_count
 }
 
 // Notes which polders this tide has got into.
@@ -159,6 +202,19 @@ spec fn are_polders_of(unchanged: [Polder?], pieces: [List<Cell>]) -> Bool {
   unchanged.size == pieces.size and every k in 0..pieces.size {
     if unchanged[k] is some(same) { same.cells == pieces[k] }
   }
+}
+
+spec fn are_inflows_of(inflows: [Map<Cell, Size>], pieces: [List<Cell>]) -> Bool {
+  inflows.size == pieces.size and every k in 0..pieces.size {
+    every cell, field_count in inflows[k] { field_count > 0 and pieces[k].has(cell) }
+  }
+}
+
+// How many fields' water is on its way to polders that haven't been laid out yet.
+spec fn fields_in(inflows: [Map<Cell, Size>]) -> Int {
+  opaque
+
+  inflows.sum(own => own.values().sum())
 }
 
 fn Register.new_deed(edit self, cells: [Cell], year: Int) -> Deed {
@@ -198,6 +254,32 @@ proof fn each_piece_is_a_polder(
   claim are_enclosures(land, farmed) and leave_none_out(land, farmed)
 
   prove every piece in pieces { farmed.has(piece) }
+}
+
+proof fn few_pieces(land: Land, pieces: [List<Cell>], exits: [Exit]) {
+  require are_enclosures(land, pieces) and exits.all_distinct(exit => exit.from)
+  require every exit in exits { exit.from < pieces.size }
+  claim exits.size <= cell_count
+
+  pigeonhole_in_range(exits, exit => exit.from, 0, pieces.size)
+  pigeonhole_in_range(pieces, piece => piece.first() else 0, 0, cell_count)
+}
+
+proof fn each_sluice_is_true(land: Land, pieces: [List<Cell>], exits: [Exit], polders: [Polder]) {
+  require sluices.are_sound(land, pieces, exits)
+    and sluices.is_upstream_first(exits)
+    and polders.size == exits.size
+  require every k, exit in exits {
+    polders[k].outlet == exit.outlet and polders[k].cells == pieces[exit.from]
+  }
+
+  require every later in 0..exits.size {
+    every k in 0..later {
+      if exits[k].into == exits[later].from { polders[later].inflows.has(exits[k].outlet.outfall) }
+    }
+  }
+
+  claim have_true_sluices(land, polders) and each_drains_onward(land, polders)
 }
 
 proof fn order_does_not_matter(land: Land, before: [Polder], after: [Polder]) {
