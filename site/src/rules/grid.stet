@@ -57,6 +57,15 @@ expect neighbors(200) == [8, 199, 201, 392]
 expect neighbors(191) == [191, 190, 191, 383]
 expect cell_at(192, 0) is none
 
+// The claims about tides and enclosures take these two on trust, just as the code does.
+test "a cell has four sides, and is on the edge if some have no cell beyond them" {
+  for cell in 0..cell_count { expect is_on_edge(cell) == neighbors(cell).has(cell) }
+  all = List.filled_by(cell_count, cell => cell)
+  expect all.count(cell => is_on_edge(cell)) == 2 * 192 + 2 * 106
+  expect all.filter(cell => share_a_side(192, cell)) == [0, 193, 384]
+  expect all.filter(cell => share_a_side(200, cell)) == [8, 199, 201, 392]
+}
+
 // ## Pieces of ground
 
 // Whether the cells are all in one piece. They're listed so that each shares a side with an earlier

@@ -24,7 +24,7 @@ pub type Polder {
   pub readonly rich_acres: Size,
   pub readonly heart: Vec2,
 }
-  claim is_connected(@cells)
+  claim is_connected(@cells) and @cells.has(@outlet.cell)
   // The fields cover it, and the ditches keep inside it.
   claim share_out(@drains.fields, @cells) and run_through(@drains.courses, @cells)
   // The ditches end at the outlet.

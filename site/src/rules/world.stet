@@ -131,6 +131,14 @@ pub proof fn each_polder_floods_as_one(world: World, tide: Tide) {
 // ## Time
 
 pub fn World.step(edit self) {
+  claim terminates
+
+  // Clay is dug only at harvest. Building and breaches just move it about.
+  claim @land.works.dug == old @land.works.dug or @weather.time_of_year() == weather.harvest_time
+
+  // The chart is told of every change to the dikes.
+  claim @land.has_same_barriers(old @land) or @revision > old @revision
+
   @weather.advance()
   time = @weather.time_of_year()
   if time % ticks_per_shift == 0 { @work() }
