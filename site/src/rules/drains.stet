@@ -1,7 +1,7 @@
 // A polder's ditches and fields.
 import ./grid { Cell, cell_count, neighbors, share_a_side }
 
-// No map has this many fields, and a count of them that's no larger can't overflow.
+// A loose bound on the fields that drain through one ditch, to show that no count overflows.
 pub const most_fields = cell_count * cell_count
 
 // The way that water would leave one cell. `into` is the position of the next course downstream.

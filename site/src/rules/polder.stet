@@ -152,6 +152,10 @@ pub spec fn Polder.is_enclosed(self, land: Land) -> Bool {
   every cell in @cells { land.is_enclosed(cell) }
 }
 
+pub spec fn Polder.has_wet_ground(self, land: Land, tide: Tide) -> Bool {
+  any cell in @cells { land.is_flooded(cell, tide) }
+}
+
 // The lowest tide that gets in. That tide covers all of it, so the outlet can answer for the rest.
 pub fn Polder.sill(self, land: Land) -> Level {
   claim if @is_enclosed(land) {

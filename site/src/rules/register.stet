@@ -1,4 +1,6 @@
 // The register of polders, which is brought up to date whenever the dikes change.
+part proofs/register
+
 import ./drains { most_fields }
 import ./enclosures { are_enclosures, enclosures, follow_barriers, leave_none_out }
 import ./grid { Cell, cell_count }
@@ -32,6 +34,25 @@ spec fn have_true_sluices(land: Land, polders: [Polder]) -> Bool {
   every polder in polders {
     polder.outlet.pierces_barrier(land)
       and every other in polders { polder.outlet.avoids(other.cells) }
+  }
+}
+
+// Whether an outlet opens onto the sea, or onto a ditch that leads there across at most this many
+// polders. Each ditch is known to run to its own polder's outlet.
+spec fn reaches_sea(land: Land, polders: [Polder], outlet: Outlet, crossings: Int) -> Bool {
+  decreases crossings
+
+  outlet.faces_sea(land)
+    or crossings > 0 and any next in polders {
+      next.drains.has_ditch_at(outlet.outfall)
+        and reaches_sea(land, polders, next.outlet, crossings - 1)
+    }
+}
+
+// Whether the polders have the same land, ditches and sluices, whatever their deeds say.
+pub spec fn are_laid_out_alike(a: [Polder], b: [Polder]) -> Bool {
+  a.size == b.size and every k in 0..a.size {
+    a[k].cells == b[k].cells and a[k].outlet == b[k].outlet and a[k].drains == b[k].drains
   }
 }
 
@@ -89,8 +110,7 @@ fn drained(
   take unchanged: List<Polder?>,
 ) -> List<Polder> {
   proved require are_enclosures(land, pieces) and leave_none_out(land, pieces)
-  proved require are_polders_of(unchanged, pieces)
-  proved require deeds.size == pieces.size
+  proved require are_polders_of(unchanged, pieces) and deeds.size == pieces.size
   claim never panics
   claim terminates
   claim are_enclosures(land, pieces_of(result)) and leave_none_out(land, pieces_of(result))
@@ -107,6 +127,7 @@ fn drained(
       polders[k].outlet == exits[k].outlet and polders[k].cells == pieces[exits[k].from]
     }
 
+    // Each sluice that has been placed is known to the polder below it, or is waiting for that one.
     invariant every later in 0..exits.size {
       every k in 0..min(later, done) {
         if exits[k].into == exits[later].from {
@@ -140,6 +161,7 @@ fn drained(
   polders
 }
 
+// Takes out the water that has been sent to a piece.
 fn take_inflows(edit inflows: List<Map<Cell, Size>>, piece: Size) -> Map<Cell, Size> {
   proved require piece < inflows.size
   claim never panics
@@ -153,6 +175,7 @@ fn take_inflows(edit inflows: List<Map<Cell, Size>>, piece: Size) -> Map<Cell, S
   replace(edit inflows[piece], Map())
 }
 
+// Sends this many fields' water into a piece, at one of its cells.
 fn add_inflow(edit inflows: List<Map<Cell, Size>>, piece: Size, cell: Cell, field_count: Size) {
   proved require piece < inflows.size and fields_in(inflows) + field_count <= most_fields
   claim never panics
@@ -180,14 +203,11 @@ pub fn Register.salt(edit self, land: Land, tide: Tide, year: Int) {
   // it's left as it was.
   claim every k, polder in old @polders {
     every cell in polder.cells {
-      identical(
-        @polders[k].deed,
-        if land.is_flooded(cell, tide) {
-          Deed { ..polder.deed, flooded_in: year }
-        } else {
-          polder.deed
-        },
-      )
+      if land.is_flooded(cell, tide) {
+        identical(@polders[k].deed, Deed { ..polder.deed, flooded_in: year })
+      } else {
+        identical(@polders[k].deed, polder.deed)
+      }
     }
   }
 
@@ -196,25 +216,6 @@ pub fn Register.salt(edit self, land: Land, tide: Tide, year: Int) {
   }
 
   proof still_matches(old self, land, self, land)
-}
-
-spec fn are_polders_of(unchanged: [Polder?], pieces: [List<Cell>]) -> Bool {
-  unchanged.size == pieces.size and every k in 0..pieces.size {
-    if unchanged[k] is some(same) { same.cells == pieces[k] }
-  }
-}
-
-spec fn are_inflows_of(inflows: [Map<Cell, Size>], pieces: [List<Cell>]) -> Bool {
-  inflows.size == pieces.size and every k in 0..pieces.size {
-    every cell, field_count in inflows[k] { field_count > 0 and pieces[k].has(cell) }
-  }
-}
-
-// How many fields' water is on its way to polders that haven't been laid out yet.
-spec fn fields_in(inflows: [Map<Cell, Size>]) -> Int {
-  opaque
-
-  inflows.sum(own => own.values().sum())
 }
 
 fn Register.new_deed(edit self, cells: [Cell], year: Int) -> Deed {
@@ -232,155 +233,4 @@ fn take_ancestor(edit former: List<Polder>, cells: [Cell]) -> Polder? {
   }
 
   former.remove(try best)
-}
-
-// ## One polder for each enclosure
-
-proof fn each_piece_is_a_polder(
-  land: Land,
-  pieces: [List<Cell>],
-  exits: [Exit],
-  farmed: [List<Cell>],
-) {
-  require are_enclosures(land, pieces)
-    and leave_none_out(land, pieces)
-    and farmed.size == exits.size
-  require every k, exit in exits { exit.from < pieces.size and farmed[k] == pieces[exit.from] }
-  require exits.all_distinct(exit => exit.from)
-  require every k in 0..pieces.size {
-    any exit in exits { exit.from == k }
-  }
-
-  claim are_enclosures(land, farmed) and leave_none_out(land, farmed)
-
-  prove every piece in pieces { farmed.has(piece) }
-}
-
-proof fn few_pieces(land: Land, pieces: [List<Cell>], exits: [Exit]) {
-  require are_enclosures(land, pieces) and exits.all_distinct(exit => exit.from)
-  require every exit in exits { exit.from < pieces.size }
-  claim exits.size <= cell_count
-
-  pigeonhole_in_range(exits, exit => exit.from, 0, pieces.size)
-  pigeonhole_in_range(pieces, piece => piece.first() else 0, 0, cell_count)
-}
-
-proof fn each_sluice_is_true(land: Land, pieces: [List<Cell>], exits: [Exit], polders: [Polder]) {
-  require sluices.are_sound(land, pieces, exits)
-    and sluices.is_upstream_first(exits)
-    and polders.size == exits.size
-  require every k, exit in exits {
-    polders[k].outlet == exit.outlet and polders[k].cells == pieces[exit.from]
-  }
-
-  require every later in 0..exits.size {
-    every k in 0..later {
-      if exits[k].into == exits[later].from { polders[later].inflows.has(exits[k].outlet.outfall) }
-    }
-  }
-
-  claim have_true_sluices(land, polders) and each_drains_onward(land, polders)
-}
-
-proof fn order_does_not_matter(land: Land, before: [Polder], after: [Polder]) {
-  require are_enclosures(land, pieces_of(before)) and leave_none_out(land, pieces_of(before))
-  require is_permutation(before, after)
-  claim are_enclosures(land, pieces_of(after)) and leave_none_out(land, pieces_of(after))
-
-  permutation_map(before, after, polder => polder.cells)
-  prove every piece in pieces_of(before) { pieces_of(after).has(piece) }
-}
-
-// ## The way to the sea
-
-// Whether an outlet opens onto the sea, or onto a ditch that leads there across at most this many
-// polders. Each ditch is known to run to its own polder's outlet.
-spec fn reaches_sea(land: Land, polders: [Polder], outlet: Outlet, crossings: Int) -> Bool {
-  decreases crossings
-
-  outlet.faces_sea(land)
-    or crossings > 0 and any next in polders {
-      next.drains.has_ditch_at(outlet.outfall)
-        and reaches_sea(land, polders, next.outlet, crossings - 1)
-    }
-}
-
-// Each sluice opens onto the sea, or onto a ditch of a polder that's later in the list.
-spec fn each_drains_onward(land: Land, polders: [Polder]) -> Bool {
-  every k in 0..polders.size {
-    polders[k].outlet.faces_sea(land) or any later in k + 1..polders.size {
-      polders[later].drains.has_ditch_at(polders[k].outlet.outfall)
-    }
-  }
-}
-
-proof fn water_runs_down(land: Land, ordered: [Polder], polders: [Polder], k: Int, crossings: Int) {
-  require each_drains_onward(land, ordered) and is_permutation(ordered, polders)
-  require 0 <= k < ordered.size <= k + crossings
-  claim reaches_sea(land, polders, ordered[k].outlet, crossings)
-  decreases crossings
-
-  prove every later in k + 1..ordered.size {
-    reaches_sea(land, polders, ordered[later].outlet, crossings - 1)
-  } by {
-    water_runs_down(land, ordered, polders, later, crossings - 1)
-  }
-}
-
-// ## What needs no revision
-
-// Whether the polders have the same land, ditches and sluices, whatever their deeds say.
-pub spec fn are_laid_out_alike(a: [Polder], b: [Polder]) -> Bool {
-  a.size == b.size and every k in 0..a.size {
-    a[k].cells == b[k].cells and a[k].outlet == b[k].outlet and a[k].drains == b[k].drains
-  }
-}
-
-// Silt, harvests and floods leave a register true.
-pub proof fn still_matches(before: Register, was: Land, after: Register, land: Land) {
-  require before.matches(was) and land.has_same_barriers(was)
-  require are_laid_out_alike(before.polders, after.polders)
-  claim after.matches(land)
-
-  prove pieces_of(after.polders) == pieces_of(before.polders)
-
-  follow_barriers(was, land, pieces_of(after.polders))
-  prove every k in 0..after.polders.size { after.polders[k].outlet.pierces_barrier(land) } by {
-    outlet.still_pierces(before.polders[k].outlet, was, land)
-  }
-
-  prove every k in 0..after.polders.size {
-    reaches_sea(land, after.polders, after.polders[k].outlet, after.polders.size)
-  } by {
-    still_reaches_sea(
-      was,
-      before.polders,
-      land,
-      after.polders,
-      before.polders[k].outlet,
-      after.polders.size,
-    )
-  }
-}
-
-proof fn still_reaches_sea(
-  was: Land,
-  before: [Polder],
-  land: Land,
-  after: [Polder],
-  outlet: Outlet,
-  crossings: Int,
-) {
-  require land.has_same_barriers(was) and are_laid_out_alike(before, after)
-  require reaches_sea(was, before, outlet, crossings)
-  claim reaches_sea(land, after, outlet, crossings)
-  decreases crossings
-
-  prove every k in 0..before.size {
-    if crossings > 0 and reaches_sea(was, before, before[k].outlet, crossings - 1) {
-      reaches_sea(land, after, after[k].outlet, crossings - 1)
-    }
-  } by {
-    still_reaches_sea(was, before, land, after, before[k].outlet, crossings - 1)
-  }
 }

@@ -106,15 +106,17 @@ pub fn World.harvest(self) -> Size {
 
 // The names of the polders that the next storm will get into, as the dikes stand now.
 pub fn World.threatened(self) -> List<Text> {
-  spec wet = @register.polders.filter(
-    polder => polder.cells.any(cell => @land.is_flooded(cell, @weather.storm.height))
-  )
+  spec wet = @register.polders.filter(polder => polder.has_wet_ground(@land, @weather.storm.height))
   claim result.size == wet.size and every k, polder in wet { result[k] == polder.deed.name() }
 
-  spec asked = @register.polders.filter(polder => polder.is_flooded(@land, @weather.storm.height))
-  prove identical(asked, wet)
+  tide = @weather.storm.height
+  proof filter_same(
+    @register.polders,
+    polder => polder.is_flooded(@land, tide),
+    polder => polder.has_wet_ground(@land, tide),
+  )
   @register.polders
-    .filter(polder => polder.is_flooded(@land, @weather.storm.height))
+    .filter(polder => polder.is_flooded(@land, tide))
     .map(polder => polder.deed.name())
 }
 
