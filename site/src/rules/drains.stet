@@ -252,7 +252,6 @@ pub fn Drains.serve(edit self, fields: [Field]) {
   var positions = Map<Cell, Size>()
   for k, course in @courses {
     invariant every cell, at in positions { at < k and @courses[at].cell == cell }
-    invariant every earlier in 0..k { positions.has(@courses[earlier].cell) }
 
     positions[course.cell] = k
   }
@@ -300,12 +299,8 @@ fn claim_plot(edit unclaimed: Map<Cell, (Int, Int)>, corner: Cell, plot: (Int, I
   while cells.get(done) is some(cell) {
     decreases unclaimed.size + cells.size - done
     invariant were_taken(cells, corner, old unclaimed, unclaimed)
-    invariant unclaimed.size + cells.size == (old unclaimed).size + 1
 
     for next in neighbors(cell) {
-      invariant were_taken(cells, corner, old unclaimed, unclaimed)
-      invariant unclaimed.size + cells.size == (old unclaimed).size + 1
-
       if unclaimed.get(next) != plot { continue }
       _ = unclaimed.swap_remove(next)
       cells.push(next)

@@ -120,9 +120,10 @@ fn take_piece(edit is_left: Layer<Bool>, first: Cell) -> List<Cell> {
   is_left[first] = false
   while piece.get(done) is some(cell) {
     decreases cell_count - done
-    invariant is_connected(piece)
     invariant piece.all_distinct(taken => taken) and every taken in piece { not is_left[taken] }
-    invariant every k in 0..min(done, piece.size) {
+
+    // The piece grows only from its own sides, and nothing is left beside the cells that are done.
+    invariant is_connected(piece) and every k in 0..min(done, piece.size) {
       every side: Cell {
         if share_a_side(piece[k], side) { not is_left[side] }
       }
@@ -130,12 +131,7 @@ fn take_piece(edit is_left: Layer<Bool>, first: Cell) -> List<Cell> {
 
     proof pigeonhole_in_range(piece, taken => taken, 0, cell_count)
     for next in neighbors(cell) {
-      invariant is_connected(piece) and piece.has(cell)
-      invariant piece.all_distinct(taken => taken) and every taken in piece { not is_left[taken] }
-
-      if not replace(edit is_left[next], false) { continue }
-      proof grid.stays_connected(piece, cell, next)
-      piece.push(next)
+      if replace(edit is_left[next], false) { piece.push(next) }
     }
 
     done += 1
@@ -171,12 +167,4 @@ pub proof fn follow_barriers(was: Land, land: Land, pieces: [List<Cell>]) {
     and leave_none_out(was, pieces)
     and land.has_same_barriers(was)
   claim are_enclosures(land, pieces) and leave_none_out(land, pieces)
-
-  prove every cell: Cell {
-    land.is_enclosed(cell) == was.is_enclosed(cell) and land.has_dike(cell) == was.has_dike(cell)
-  }
-
-  prove every patch: Patch {
-    if is_farmable(land, patch.cells) { is_farmable(was, patch.cells) }
-  }
 }

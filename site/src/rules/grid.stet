@@ -76,11 +76,6 @@ pub spec fn is_connected(cells: [Cell]) -> Bool {
   }
 }
 
-pub proof fn stays_connected(cells: [Cell], from: Cell, next: Cell) {
-  require is_connected(cells) and cells.has(from) and share_a_side(from, next)
-  claim is_connected(cells + [next])
-}
-
 // Whatever starts in a piece of ground, and spreads across every side, comes to fill it.
 pub proof fn spreads_through(cells: [Cell], reached: [Cell], start: Cell) {
   require is_connected(cells) and cells.has(start) and reached.has(start)

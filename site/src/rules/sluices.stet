@@ -28,7 +28,12 @@ pub fn place(land: Land, pieces: [List<Cell>], standing: [Outlet?]) -> List<Exit
   owners = owners_of(pieces)
   possible = List.filled_by(pieces.size, k => exits_of(land, pieces, owners, k, standing[k]))
   proof north_is_a_way_out(land, pieces, owners, possible)
+  prove are_by_piece(possible)
   chosen = settled(land, allowed(possible))
+
+  // Choosing only narrows down what was possible.
+  prove every k, exit in chosen { possible[k].has(exit) }
+  prove every k, exit in chosen { exit.from == k and exit.stays_among(chosen.size) }
   prove are_sound(land, pieces, chosen)
   upstream_first(chosen)
 }
@@ -110,7 +115,6 @@ fn upstream_first(exits: [Exit]) -> List<Exit> {
   var order = exits.filter(exit => exit.into is none), done = 0
   while order.get(done) is some(below) {
     decreases exits.size - done
-    invariant 0 <= done <= order.size
     invariant every exit in order { exits.has(exit) }
     invariant order.all_distinct(exit => exit.from)
     invariant every k in 0..order.size {
@@ -119,15 +123,13 @@ fn upstream_first(exits: [Exit]) -> List<Exit> {
       }
     }
 
-    invariant every exit in exits {
-      if exit.into is none { order.has(exit) }
-    }
-
-    invariant every k in 0..done {
-      every exit in exits {
-        if exit.into == order[k].from { order.has(exit) }
+    // All that drain into the sea, or into a piece that's done, have been listed.
+    invariant (every exit in exits { exit.into is not none or order.has(exit) })
+      and every k in 0..done {
+        every exit in exits {
+          if exit.into == order[k].from { order.has(exit) }
+        }
       }
-    }
 
     proof pigeonhole_in_range(order, exit => exit.from, 0, exits.size)
     order.append(exits.filter(exit => exit.into == below.from))
@@ -163,10 +165,6 @@ fn exits_of(
 
   var best = Map<Size?, Exit>()
   for done, cell in pieces[from] {
-    invariant every into, exit in best {
-      exit.is_sound(land, pieces) and exit.from == from and exit.into == into
-    }
-
     invariant every passed in pieces[from][..done] {
       if land.is_barrier(passed - columns) {
         any into, _ in best { leads_north(owners, passed, into) }
@@ -223,7 +221,6 @@ fn allowed(exits: [List<Exit>]) -> List<List<Exit>> {
   claim is_narrower(result, exits) and has_no_trap(result)
 
   usual = exits.map(own => own.filter(exit => exit.is_kept or exit.outlet.passage == :culvert))
-  prove is_narrower(usual, exits)
   chosen = List.filled_by(exits.size, k => {
     if usual[k].any(exit => leads_to_sea(usual, exit)) { usual[k] } else { exits[k] }
   })
@@ -244,12 +241,15 @@ fn leads_to_sea(exits: [List<Exit>], first: Exit) -> Bool {
     decreases (exits.size - seen.size, ahead.size)
     invariant every next in ahead { next < exits.size }
     invariant every next in seen { next < exits.size }
+
+    // The search never leaves a group that blocks the exit, so reaching the sea shows there's none.
     invariant every group: Group {
       if group.blocks(exits, first) {
         every next in ahead { group.pieces.has(next) }
       }
     }
 
+    // If it runs out of pieces instead, those that it has seen are such a group.
     invariant seen.has(first.from)
       and first.into is some(next)
       and (seen.has(next) or ahead.has(next))

@@ -40,8 +40,6 @@ proof fn each_piece_is_a_polder(
   }
 
   claim are_enclosures(land, farmed) and leave_none_out(land, farmed)
-
-  prove every piece in pieces { farmed.has(piece) }
 }
 
 // There are no more pieces than cells, which bounds the water that any one ditch carries.

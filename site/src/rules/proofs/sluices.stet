@@ -128,7 +128,6 @@ proof fn no_cell_is_trapped(
   decreases cell
 
   barrier_is_complete(land, cell)
-  prove share_a_side(cell, cell - columns)
   if land.is_barrier(cell - columns) {
     prove every north: Cell {
       if north < cell and owners[north] is some(below) { not group.pieces.has(below) }
@@ -144,6 +143,8 @@ proof fn no_cell_is_trapped(
 
 // ## No choice makes one
 
+// A piece that keeps to its usual exits has a way out by them, so it's in no trap. A trap of the
+// other pieces would have been one before.
 proof fn cuts_leave_no_trap(exits: [List<Exit>], usual: [List<Exit>], chosen: [List<Exit>]) {
   require are_by_piece(exits)
     and has_no_trap(exits)
@@ -155,41 +156,19 @@ proof fn cuts_leave_no_trap(exits: [List<Exit>], usual: [List<Exit>], chosen: [L
   }
 
   claim has_no_trap(chosen)
-
-  prove every group: Group {
-    if group.is_trap(chosen) { group.is_trap(exits) }
-  } by {
-    prove group.is_trap(usual)
-    prove every k in 0..exits.size {
-      if group.pieces.has(k) {
-        every exit in usual[k] { group.blocks(usual, exit) }
-      }
-    }
-  }
 }
 
+// A new trap would have this piece in it, and so would have blocked the exit.
 proof fn settling_makes_no_trap(before: [List<Exit>], after: [List<Exit>], exit: Exit) {
   require has_no_trap(before) and not is_blocked(before, exit) and exit.from < before.size
   require after == before.with_item_at(exit.from, [exit])
   claim has_no_trap(after)
-
-  prove every group: Group {
-    if group.is_trap(after) { group.is_trap(before) }
-  } by {
-    prove not group.blocks(before, exit)
-  }
 }
 
 proof fn stays_blocked(before: [List<Exit>], after: [List<Exit>]) {
   require is_narrower(after, before)
   claim every exit: Exit {
     if is_blocked(before, exit) { is_blocked(after, exit) }
-  }
-
-  prove every exit: Exit {
-    every group: Group {
-      if group.blocks(before, exit) { group.blocks(after, exit) }
-    }
   }
 }
 
@@ -214,10 +193,7 @@ proof fn blocks_add_up(exits: [List<Exit>], piece: Size, left: Int, group: Group
   claim not has_no_trap(exits)
   decreases left
 
-  if left == 0 {
-    prove group.is_trap(exits)
-  } else {
-    prove is_blocked(exits, exits[piece][left - 1])
+  if left > 0 {
     prove every other: Group {
       if other.blocks(exits, exits[piece][left - 1]) { not has_no_trap(exits) }
     } by {
@@ -230,14 +206,6 @@ proof fn single_exits_go_out(exits: [List<Exit>], chosen: [Exit]) {
   require has_no_trap(exits) and chosen.size == exits.size
   require every k in 0..exits.size { exits[k].size == 1 and exits[k][0] == chosen[k] }
   claim none_goes_round(chosen)
-
-  prove every group: Group {
-    if every k in 0..chosen.size {
-      if group.pieces.has(k) { group.catches(chosen[k]) }
-    } {
-      group.is_trap(exits)
-    }
-  }
 }
 
 // The pieces that aren't found by working up from the sea would be a trap.
@@ -258,7 +226,4 @@ proof fn none_is_left_over(exits: [Exit], order: [Exit]) {
 
   rest = Group { pieces: exits.filter(exit => not order.has(exit)).map(exit => exit.from) }
   prove every k in 0..exits.size { rest.pieces.has(k) == not order.has(exits[k]) }
-  prove every k in 0..exits.size {
-    if rest.pieces.has(k) { rest.catches(exits[k]) }
-  }
 }
