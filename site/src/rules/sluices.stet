@@ -26,7 +26,11 @@ pub fn place(land: Land, pieces: [List<Cell>], standing: [Outlet?]) -> List<Exit
   }
 
   owners = owners_of(pieces)
-  possible = List.filled_by(pieces.size, k => exits_of(land, pieces, owners, k, standing[k]))
+  var possible = List<List<Exit>>()
+  for k in 0..pieces.size {
+    possible.push(exits_of(land, pieces, owners, k, standing[k]))
+  }
+
   proof north_is_a_way_out(land, pieces, owners, possible)
   prove are_by_piece(possible)
   chosen = settled(land, allowed(possible))
