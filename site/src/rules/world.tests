@@ -1,6 +1,6 @@
 import shading { vec2 }
 import ./clay
-import ./helpers { at }
+import ./helpers { at, ring }
 import ./polder { Polder }
 import ./tracing { check_drainage }
 
@@ -72,6 +72,33 @@ test "a storm breaches a sea dike only if it stands 70 cm over it, and no clay i
   expect world.register.polders.map(polder => polder.deed.name()) == ["Oldland Polder"]
   works = world.land.works
   expect works.in_dikes() < in_dikes and works.dug == works.rises.sum(clay.loads_in) + works.stock
+}
+
+// Builds at once, whatever it costs.
+fn World.put_up(edit self, stakes: [Stake]) {
+  @dig(stakes.sum(stake => max(@land.cost(stake), 0)))
+  expect @carry_out(stakes) == stakes.size
+}
+
+// The first coast, at the start of the first year whose storm is at least this high.
+fn before_storm(height: Tide) -> World {
+  var world = World(1)
+  while world.weather.storm.height < height or world.weather.year() < world.weather.storm.year {
+    world.run(1)
+  }
+
+  _ = world.take_news()
+  world
+}
+
+test "a breach in a low dike spares the sea wall that it leans on" {
+  var world = before_storm(290)
+  weak_spot = at(41, 50)
+  world.put_up(ring(30, 50, 40, 60, grade: :sea_wall) + ring(40, 50, 50, 60))
+  world.put_up(ring(40, 50, 50, 60, grade: :sea_wall).filter(stake => stake.cell != weak_spot))
+  world.run(1)
+  expect [at(35, 55), at(45, 55)].map(cell => world.land.is_enclosed(cell)) == [true, false]
+  expect world.register.polder_at(at(35, 55))?.deed.flooded_in is none
 }
 
 // ## Any play at all
