@@ -144,10 +144,9 @@ pub fn Land.carry_out(edit self, stakes: [Stake]) -> Size {
   claim @works.dug == old @works.dug
   claim if result == 0 { @has_same_barriers(old self) }
 
-  // Building never makes any dike lower.
-  spec only_builds = stakes.all(stake => stake.job != :remove)
-  claim if only_builds {
-    every cell: Cell { @works.rises[cell] >= (old @works.rises)[cell] }
+  // A dike gets lower only where it's dug away, and never by building.
+  claim every cell: Cell {
+    @works.rises[cell] >= (old @works.rises)[cell] or stakes.has(Stake { cell, job: :remove })
   }
 
   var done: Size = 0

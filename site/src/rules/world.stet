@@ -138,6 +138,13 @@ pub fn World.step(edit self) {
   // Clay is dug only at harvest. Building and breaches just move it about.
   claim @land.works.dug == old @land.works.dug or @weather.time_of_year() == weather.harvest_time
 
+  // A dike gets lower only if it was staked to be dug away, or the tide stands far over it.
+  claim every cell: Cell {
+    @land.works.rises[cell] >= (old @land).works.rises[cell]
+      or (old @stakes).has(Stake { cell, job: :remove })
+      or (old @land).crest(cell) + breaching_depth <= @weather.tide()
+  }
+
   // The chart is told of every change to the dikes.
   claim @land.has_same_barriers(old @land) or @revision > old @revision
 
