@@ -2,7 +2,7 @@
 import random { Rng }
 import shading { Vec2 }
 import ./advance
-import ./grid { Cell, Layer, cell_count, center_of }
+import ./grid { Cell, Layer, cell_count, center_of, neighbors }
 import ./land { Grade, Land, Stake, Tide }
 import ./marsh { Marsh }
 import ./register { Register }
@@ -205,10 +205,23 @@ fn World.weather_storm(edit self) {
 
   var gaps = List<Cell>()
   for polder in @register.polders {
-    weak = polder.sea_dike(@land)
-      .filter(cell => @land.crest(cell) + breaching_depth <= tide and @land.is_flooded(cell, tide))
+    weak = polder.sea_dike(@land).filter(cell => lets_sea_in(@land, cell, tide))
     if @rng.choice(weak) is some(cell) { gaps.extend(grid.around(cell)) }
   }
 
-  _ = @carry_out(gaps.map(cell => Stake { cell, job: :remove }))
+  torn = gaps.filter(cell => gives_way(@land, cell, tide))
+  _ = @carry_out(torn.map(cell => Stake { cell, job: :remove }))
+}
+
+fn gives_way(land: Land, cell: Cell, tide: Tide) -> Bool {
+  land.has_dike(cell) and land.crest(cell) + breaching_depth <= tide and land.is_flooded(cell, tide)
+}
+
+// Whether a breach here would go right through. A cell that meets the sea only at a corner may have
+// taller dikes on both sides of that corner.
+fn lets_sea_in(land: Land, cell: Cell, tide: Tide) -> Bool {
+  gives_way(land, cell, tide) and neighbors(cell).any(side => {
+    land.is_open(side)
+      or gives_way(land, side, tide) and neighbors(side).any(beyond => land.is_open(beyond))
+  })
 }

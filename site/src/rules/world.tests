@@ -1,6 +1,6 @@
 import shading { vec2 }
 import ./clay
-import ./helpers { at, ring }
+import ./helpers { at, build, flats, ring }
 import ./polder { Polder }
 import ./tracing { check_drainage }
 
@@ -99,6 +99,16 @@ test "a breach in a low dike spares the sea wall that it leans on" {
   world.run(1)
   expect [at(35, 55), at(45, 55)].map(cell => world.land.is_enclosed(cell)) == [true, false]
   expect world.register.polder_at(at(35, 55))?.deed.flooded_in is none
+}
+
+test "a low dike that's tucked behind the corner of a tall one is no place for a breach" {
+  var land = flats()
+  grade = each(Grade.summer, Grade.sea_wall)
+  (corner, tucked, exposed) = (at(10, 10), at(11, 11), at(30, 20))
+  walls = ring(10, 10, 30, 30, grade: grade)
+  build(edit land, walls.filter(stake => stake.cell != corner and stake.cell != exposed))
+  build(edit land, [tucked, exposed].map(cell => Stake { cell, job: :build(:summer) }))
+  expect lets_sea_in(land, exposed, 300) and lets_sea_in(land, tucked, 300) == (grade == :summer)
 }
 
 // ## Any play at all
