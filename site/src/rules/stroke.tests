@@ -39,6 +39,40 @@ test "a stroke across a narrow gap fills it" {
   expect land.is_enclosed(at(25, 20))
 }
 
+fn breach(edit land: Land, cell: Cell) {
+  build(edit land, grid.around(cell).map(near => Stake { cell: near, job: :remove }))
+}
+
+test "a stroke all the way round a breached ring closes it" {
+  var land = flats()
+  path = [vec2(10.5, 10.5), vec2(40.5, 10.5), vec2(40.5, 30.5), vec2(10.5, 30.5), vec2(10.5, 10.5)]
+  draw(edit land, path)
+  breach(edit land, at(25, 10))
+  draw(edit land, path, job: :build(:winter))
+  expect land.sills[at(25, 20)] == 330
+}
+
+test "a stroke along a dike and on to the shore closes a gap between them" {
+  var land = flats()
+  build(edit land, ring(10, 60, 40, 95))
+  breach(edit land, at(40, 90))
+  draw(edit land, [vec2(40.5, 70), vec2(40.5, 90.5)])
+  expect land.is_enclosed(at(25, 80))
+}
+
+test "a shaky stroke along a breached dike raises and mends it, and builds no second dike" {
+  var land = flats()
+  build(edit land, ring(10, 10, 60, 30))
+  breach(edit land, at(25, 10))
+  draw(
+    edit land,
+    [vec2(12, 9.5), vec2(25, 10.5), vec2(35, 9.6), vec2(58, 9.4)],
+    job: :build(:winter),
+  )
+  expect land.is_enclosed(at(25, 20)) and land.grade(at(45, 10)) == :winter
+  expect land.works.rises.count(rise => rise > 0) == 140
+}
+
 test "digging away a dike returns its clay" {
   var land = flats(loads: 700)
   build(edit land, ring(10, 10, 40, 30))
