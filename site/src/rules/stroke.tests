@@ -73,6 +73,33 @@ test "a shaky stroke along a breached dike raises and mends it, and builds no se
   expect land.works.rises.count(rise => rise > 0) == 140
 }
 
+type Reach = Int where 14 <= it <= 30
+type Tremble = Int where -7 <= it <= 7
+
+test "however a dike is breached, tracing it makes it whole and tall, on its old line" (
+  corners: [(Reach, Tremble, Tremble); 7],
+  breaches: [u8; 2],
+) {
+  // It's a loop out on the flats, or it runs from shore to shore.
+  is_ashore = each(false, true)
+  middle = vec2(50.3, if is_ashore { 90.6 } else { 40.6 })
+  turn: F32 = if is_ashore { tau / 14 } else { tau / 7 }
+  line = List.filled_by(8, k => middle + direction(-F32(k) * turn) * F32(corners[k % 7].0))
+  traced = List.filled_by(8, k => line[k] + vec2(F32(corners[k % 7].1), F32(corners[k % 7].2)) / 10)
+
+  var land = flats()
+  dike = posts_for(land, line, :build(:summer)).map(post => post.stake.cell)
+  draw(edit land, line)
+  gaps = breaches.map(share => dike[Int(share) * (dike.size - 1) / 255])
+  for gap in gaps { breach(edit land, gap) }
+
+  draw(edit land, traced, job: :build(:winter))
+  expect land.sills[cell_under(middle - vec2(0, 3))] == 330
+  for cell in cells_near(middle, 40).filter(cell => land.has_dike(cell) and not dike.has(cell)) {
+    expect gaps.any(gap => (center_of(gap) - center_of(cell)).length() < 5)
+  }
+}
+
 test "digging away a dike returns its clay" {
   var land = flats(loads: 700)
   build(edit land, ring(10, 10, 40, 30))
