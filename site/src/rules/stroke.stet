@@ -11,20 +11,32 @@ const snap_radius: F32 = 3.2
 const brush_radius: F32 = 1.8
 const longest_overshoot = 7
 
-// A stroke that follows a dike works on that dike. Any other stakes out a new one.
+// A stroke that follows a dike works on that dike, and mends it. Any other stakes out a new one.
 pub fn posts_for(land: Land, drawn: [Vec2], job: Job) -> List<Post> {
   path = drawn.map(place => place.max(Vec2.zero()).min(grid.map_size))
-  places = fill_in(path)
-  on_dikes = places.count(place => not dikes_near(land, place).is_empty())
-  posts = if job == :remove
-      or on_dikes * 10 >= places.size * 9 and not bridges_a_gap(land, places) {
-    brushed(land, places, job)
+  posts = if job == :remove {
+    brushed(land, fill_in(path), job)
   } else {
-    without_overshoot(land, staked_line(fill_in(with_ends_joined(land, path)), job))
+    along_a_dike(land, path, job) else new_line(land, path, job)
   }
 
   var seen = Set<Cell>()
   posts.filter(post => not land.is_done(post.stake) and seen.add(post.stake.cell))
+}
+
+// It's none unless two thirds of the path is on a dike, and nine tenths on that or on its gaps.
+fn along_a_dike(land: Land, path: [Vec2], job: Job) -> List<Post>? {
+  places = fill_in(path)
+  bare = places.filter(place => dikes_near(land, place).is_empty())
+  if bare.size * 3 > places.size { return none }
+
+  mends = across_gaps(land, path, job)
+  astray = bare.count(place => mends.all(post => (post.place - place).length() > brush_radius))
+  if astray * 10 > places.size { none } else { mends + brushed(land, places, job) }
+}
+
+fn new_line(land: Land, path: [Vec2], job: Job) -> List<Post> {
+  without_overshoot(land, staked_line(fill_in(with_ends_joined(land, path)), job))
 }
 
 // Places along the path, so close together that no cell is skipped.
@@ -50,31 +62,66 @@ fn brushed(land: Land, places: [Vec2], job: Job) -> List<Post> {
     .map(cell => Post { stake: Stake { cell, job }, place: center_of(cell) })
 }
 
-// Whether the dikes along a path are in more than one piece, as they are on either side of a
-// breach.
-fn bridges_a_gap(land: Land, places: [Vec2]) -> Bool {
-  dikes = places.flat_map(place => dikes_near(land, place))
-  var left = Set.of(dikes)
-  var reached: List<Cell> = [dikes.first() else return false]
-  while reached.pop() is some(cell) {
-    reached.extend(grid.around(cell).filter(next => left.swap_remove(next)))
+// Feels its way along the barrier that's under a path, holding on to one cell of it at a time, and
+// stakes a straight line wherever it has to jump.
+fn across_gaps(land: Land, path: [Vec2], job: Job) -> List<Post> {
+  var places = fill_in(with_ends_joined(land, path)), posts = List<Post>()
+  holds = places.filter_map(place => nearest(barriers_near(land, place, brush_radius), place))
+  var held = holds.first() else return []
+  if is_loop(path) { places.push(center_of(held)) }
+
+  for place in places {
+    in_reach = barriers_near(land, place, brush_radius)
+    if in_reach.is_empty() or in_reach.has(held) { continue }
+    joined = joined_on_the_way(land, held, place)
+    if nearest(in_reach.filter(cell => joined.has(cell)), place) is some(next) {
+      held = next
+    } else if nearest(in_reach, center_of(held)) is some(next) {
+      posts.extend(staked_line(fill_in([center_of(held), center_of(next)]), job))
+      held = next
+    }
   }
 
-  left.size > 0
+  posts
+}
+
+// The barrier that's joined to a cell between there and a place. The two sides of a breach don't
+// count as joined, though they may meet the long way round.
+fn joined_on_the_way(land: Land, first: Cell, place: Vec2) -> Set<Cell> {
+  radius = (place - center_of(first)).length() / 2 + snap_radius
+  nearby = Set.of(barriers_near(land, place.mix(center_of(first), 0.5), radius))
+  var joined = Set.of([first]), ahead: List<Cell> = [first]
+  while ahead.pop() is some(cell) {
+    ahead.extend(grid.around(cell).filter(next => nearby.has(next) and joined.add(next)))
+  }
+
+  joined
+}
+
+// Whether a path has gone round, and come back to about where it began.
+fn is_loop(path: [Vec2]) -> Bool {
+  [first, .., last] = path else return false
+  (last - first).length() < snap_radius * 1.3
+    and path.any(place => (place - first).length() > snap_radius * 2)
 }
 
 // Carries each end on to a barrier that it nearly meets, or closes a loop that's nearly closed.
 fn with_ends_joined(land: Land, path: [Vec2]) -> List<Vec2> {
   [first, .., last] = path else return path
-  has_gone_round = (last - first).length() < snap_radius * 1.3
-    and path.any(place => (place - first).length() > snap_radius * 2)
-  if has_gone_round { return path + [first] }
+  if is_loop(path) { return path + [first] }
   nearest_barrier(land, first) + path + nearest_barrier(land, last)
 }
 
 fn nearest_barrier(land: Land, place: Vec2) -> List<Vec2> {
-  barriers = cells_near(place, snap_radius).filter(cell => land.is_barrier(cell)).map(center_of)
-  [barriers.min_by(barrier => (barrier - place).length()) else return []]
+  [center_of(nearest(barriers_near(land, place, snap_radius), place) else return [])]
+}
+
+fn barriers_near(land: Land, place: Vec2, radius: F32) -> List<Cell> {
+  cells_near(place, radius).filter(cell => land.is_barrier(cell))
+}
+
+fn nearest(cells: [Cell], place: Vec2) -> Cell? {
+  cells.min_by(cell => (center_of(cell) - place).length())
 }
 
 // One post for each cell along a line. Cells that meet at a corner are watertight, so a cell that
