@@ -124,6 +124,38 @@ test "a stroke that overshoots an old dike is watertight, and leaves no stub in 
   expect land.is_enclosed(at(52, 58)) and fields.all(cell => land.is_enclosed(cell))
 }
 
+test "a ring of sea wall that's begun in the fields is built all the way round" {
+  var land = flats()
+  build(edit land, ring(10, 60, 60, 95))
+  draw(
+    edit land,
+    [
+      vec2(30.5, 63.5), vec2(26.5, 63.5), vec2(26.5, 45.5), vec2(34.5, 45.5), vec2(34.5, 63.5),
+      vec2(30.5, 63.5),
+    ],
+    job: :build(:sea_wall),
+  )
+  expect land.sills[at(30, 50)] == 460
+}
+
+test "a dike across a narrow polder divides it, though the hand runs on into the sea" {
+  var land = flats()
+  build(edit land, ring(10, 84, 60, 95))
+  draw(edit land, [vec2(30.5, 89.5), vec2(30.5, 82.5)])
+  expect [85, 87, 89].all(row => land.has_dike(at(30, row)))
+}
+
+test "a sea wall from shore to shore is built across the narrow polder that's in its way" {
+  var land = flats()
+  build(edit land, ring(10, 84, 60, 95))
+  draw(
+    edit land,
+    [vec2(20, 90.5), vec2(20, 70), vec2(40, 70), vec2(40, 90.5)],
+    job: :build(:sea_wall),
+  )
+  expect land.sills[at(30, 75)] == 460
+}
+
 test "a stroke that strays off the map keeps to its edge" {
   posts = posts_for(flats(), [vec2(10, 20), vec2(-40, 30), vec2(10, 40)], :build(:summer))
   expect posts.size > 20 and posts.all(post => post.offset() < 0.71)
