@@ -156,6 +156,25 @@ test "a sea wall from shore to shore is built across the narrow polder that's in
   expect land.sills[at(30, 75)] == 460
 }
 
+type Width = Int where 2 <= it <= 12
+
+test "a wall that's closed keeps out every lower tide, whatever old polder it crosses" (
+  reaches: [Reach; 7],
+  width: Width,
+) {
+  var land = flats()
+  is_ashore = each(false, true)
+  middle = vec2(50.3, if is_ashore { 90.6 } else { 40.6 })
+  turn: F32 = if is_ashore { tau / 14 } else { tau / 7 }
+  line = List.filled_by(8, k => middle + direction(-F32(k) * turn) * F32(reaches[k % 7]))
+
+  // The wall begins in the old polder, or on the shore behind it.
+  (column, row) = (column_of(cell_under(line[0])), row_of(cell_under(line[0])))
+  build(edit land, ring(column - width, row - width, column + width, row + width))
+  draw(edit land, line, job: :build(:sea_wall))
+  expect land.sills[cell_under(middle - vec2(0, 3))] == 460
+}
+
 test "a stroke that strays off the map keeps to its edge" {
   posts = posts_for(flats(), [vec2(10, 20), vec2(-40, 30), vec2(10, 40)], :build(:summer))
   expect posts.size > 20 and posts.all(post => post.offset() < 0.71)
