@@ -36,7 +36,8 @@ fn along_a_dike(land: Land, path: [Vec2], job: Job) -> List<Post>? {
 }
 
 fn new_line(land: Land, path: [Vec2], job: Job) -> List<Post> {
-  without_overshoot(land, staked_line(fill_in(with_ends_joined(land, path)), job))
+  posts = staked_line(fill_in(with_ends_joined(land, path)), job)
+  if is_loop(path) { posts } else { without_overshoot(land, path, posts) }
 }
 
 // Places along the path, so close together that no cell is skipped.
@@ -143,12 +144,15 @@ fn staked_line(places: [Vec2], job: Job) -> List<Post> {
 }
 
 // A hand that carries a new dike a little way past an old one doesn't mean to build in the fields.
-fn without_overshoot(land: Land, posts: [Post]) -> List<Post> {
+// An overshoot stops in those fields, and is no longer than the dike that was meant.
+fn without_overshoot(land: Land, path: [Vec2], posts: [Post]) -> List<Post> {
+  [start, .., end] = path else return posts
   first = posts.find_where(post => land.is_open(post.stake.cell)) else return posts
   last = posts.find_last_where(post => land.is_open(post.stake.cell)) else return posts
-  from = if first <= longest_overshoot { first } else { 0 }
-  to = if posts.size - 1 - last <= longest_overshoot { last + 1 } else { posts.size }
-  posts[from..to]
+  longest = min(longest_overshoot, last + 1 - first)
+  begins_over = first <= longest and land.is_enclosed(cell_under(start))
+  ends_over = posts.size - 1 - last <= longest and land.is_enclosed(cell_under(end))
+  posts[if begins_over { first } else { 0 }..if ends_over { last + 1 } else { posts.size }]
 }
 
 fn Post.offset(self) -> F32 { (@place - center_of(@stake.cell)).length() }
