@@ -1,6 +1,6 @@
 import shading { vec2 }
 import ./clay
-import ./helpers { at, build, flats, ring }
+import ./helpers { at, block, build, flats, ring }
 import ./polder { Polder }
 import ./tracing { check_drainage }
 
@@ -89,6 +89,16 @@ fn before_storm(height: Tide) -> World {
 
   _ = world.take_news()
   world
+}
+
+test "dividing a salted polder doesn't save the harvest of either part" {
+  var world = before_storm(220)
+  world.run(1)
+  world.put_up(block(104, 77, 104, 84))
+  year = world.weather.year()
+  expect world.names_where(polder => polder.harvest(year) == 0)
+    == ["Samphire Polder", "St Anna Polder"]
+  expect world.names_where(polder => polder.harvest(year + 1) == 0) == []
 }
 
 test "a breach in a low dike spares the sea wall that it leans on" {
