@@ -146,3 +146,17 @@ test "however dikes cross, each acre of a polder is enclosed, and is in one fiel
     for cell in polder.cells { expect estate.land.is_enclosed(cell) and farmed.add(cell) }
   }
 }
+
+test "whatever dikes are built after a flood, just the ground that went under is salted" (
+  corners: [(Span, Span, Span, Span); 3],
+) {
+  var estate = Estate {}
+  estate.work(ring(1, 1, 18, 45) + ring(18, 1, 45, 45, grade: :winter))
+  estate.register.salt(estate.land, 220, 1600)
+  for (left, top, width, height) in corners {
+    estate.work(ring(left, top, left + width + 3, top + height + 3, grade: :sea_wall))
+    for polder in estate.register.polders {
+      expect polder.cells.all(cell => (grid.column_of(cell) < 18) == polder.is_salted(1601))
+    }
+  }
+}
