@@ -77,13 +77,14 @@ pub fn Register.revise(edit self, land: Land, marsh: Marsh, year: Int) {
   claim every polder in @polders { polder.is_enclosed(land) }
 
   var former = replace(edit @polders, []) + replace(edit @drowned, [])
+  flooded = former.filter(polder => polder.deed.flooded_in is not none)
   pieces = enclosures(land).sorted_by(piece => -piece.size)
   var deeds = List<Deed>(), unchanged = List<Polder?>()
   for done, cells in pieces {
     invariant are_polders_of(unchanged, pieces[..done]) and deeds.size == done
 
     ancestor = take_ancestor(edit former, cells)
-    deeds.push(ancestor?.deed else @new_deed(cells, year))
+    deeds.push(ancestor?.deed else @new_deed(cells, year, last_flood(flooded, cells)))
     unchanged.push(if ancestor?.cells == cells { ancestor } else { none })
   }
 
@@ -218,9 +219,17 @@ pub fn Register.salt(edit self, land: Land, tide: Tide, year: Int) {
   proof still_matches(old self, land, self, land)
 }
 
-fn Register.new_deed(edit self, cells: [Cell], year: Int) -> Deed {
+fn Register.new_deed(edit self, cells: [Cell], year: Int, flooded_in: Int?) -> Deed {
   @deed_count += 1
-  Deed { number: @deed_count - 1, year, survey: Survey(cells) }
+  Deed { number: @deed_count - 1, year, survey: Survey(cells), flooded_in }
+}
+
+// Salt stays in the ground, so a new polder has the flood of the one that most of it was cut from.
+fn last_flood(polders: [Polder], cells: [Cell]) -> Int? {
+  inside = Set.of(cells)
+  parent =
+    try polders.first_where(polder => polder.cells.count(cell => inside.has(cell)) * 2 > cells.size)
+  parent.deed.flooded_in
 }
 
 // Takes out the polder that shares the most cells with a piece, if that's over a third of its own.
