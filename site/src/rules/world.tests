@@ -1,6 +1,7 @@
 import shading { vec2 }
 import ./clay
 import ./helpers { at, block, build, flats, ring }
+import ./land { Job }
 import ./polder { Polder }
 import ./tracing { check_drainage }
 
@@ -99,6 +100,21 @@ test "dividing a salted polder doesn't save the harvest of either part" {
   expect world.names_where(polder => polder.harvest(year) == 0)
     == ["Samphire Polder", "St Anna Polder"]
   expect world.names_where(polder => polder.harvest(year + 1) == 0) == []
+}
+
+// The work for each cell of summer dike, which on the first coast is Samphire's sea dike.
+fn World.on_summer_dikes(self, job: Job) -> List<Stake> {
+  List
+    .filled_by(cell_count, cell => Stake { cell, job })
+    .filter(stake => @land.grade(stake.cell) == :summer)
+}
+
+test "a polder whose dike is raised just too late isn't said to have stayed dry" {
+  var world = before_storm(220)
+  while not world.register.polders[1].is_salted(world.weather.year()) { world.step() }
+  world.put_up(world.on_summer_dikes(:build(:winter)))
+  world.run(1)
+  expect world.take_news() == [:storm(230, ["Samphire Polder"])]
 }
 
 test "a breach in a low dike spares the sea wall that it leans on" {
