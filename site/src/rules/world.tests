@@ -207,6 +207,26 @@ test "the forecast names just the polders that go under, and just those are salt
   expect seen_wet == Set.of(forecast)
 }
 
+test "whatever is done to the dikes as a storm rises, its news names just the polders that got wet" {
+  set_time_limit(4m)
+  calm = before_storm(220)
+  for job in [Job.build(:winter), Job.remove] {
+    for time in 360..=weather.high_water_time by 15 {
+      var world = copy calm, seen_wet = Set<Text>()
+      while world.weather.time_of_year() < weather.high_water_time {
+        if world.weather.time_of_year() == time { world.put_up(world.on_summer_dikes(job)) }
+        world.step()
+        tide = world.weather.tide()
+        seen_wet.extend(
+          world.names_where(polder => polder.cells.any(cell => world.land.is_flooded(cell, tide)))
+        )
+      }
+
+      expect world.take_news().last() == :storm(230, seen_wet.keys())
+    }
+  }
+}
+
 test "whatever is built, dug or breached, the register lists just the land that's walled in" {
   set_time_limit(4m)
   var rng = random.new(each(1..=3)), world = World(1), breach_count = 0
