@@ -64,6 +64,12 @@ pub fn Register.polder_at(self, cell: Cell) -> read Polder? {
   @polders.first_where(polder => polder.cells.has(cell))
 }
 
+// The names of the polders that this year's storm has got into, even if they've been drowned since.
+pub fn Register.flooded_in(self, year: Int) -> List<Text> {
+  deeds = @polders.map(polder => polder.deed) + @drowned.map(polder => polder.deed)
+  deeds.filter(deed => deed.flooded_in == year).map(deed => deed.name())
+}
+
 // A piece of land that hasn't changed keeps its polder. Any other is laid out afresh, and takes
 // over the deed of the polder that it has most in common with. Then sluices move where they must.
 pub fn Register.revise(edit self, land: Land, marsh: Marsh, year: Int) {

@@ -201,7 +201,7 @@ fn World.carry_out(edit self, stakes: [Stake]) -> Size {
 // A tide that stands far over a sea dike tears a gap in it. The clay is gathered back into stock.
 fn World.weather_storm(edit self) {
   tide = @weather.tide()
-  @news.push(:storm(tide, @threatened()))
+  @news.push(:storm(tide, @register.flooded_in(@weather.year())))
 
   var gaps = List<Cell>()
   for polder in @register.polders {
