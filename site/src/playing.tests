@@ -37,6 +37,29 @@ test "the cartouche shows clay going from stock into a dike, and a harvest bring
   expect clay_account(tab) == [inherited + paid, inherited + cost, paid - cost]
 }
 
+test "a ring that's said to enclose land does so, though the hand drifts as it lets go" {
+  set_time_limit(4m)
+  tab = open_chart()
+  wait(1s)
+  trace_path(tab, ring_path[..4] + [vec2(77, 52), vec2(76, 52)])
+  is_promised = not tab.has_text(css(".estimate"), "encloses nothing new")
+  tab.pointer_up()
+  wait(5s)
+  expect tab.has_text(css("main"), "St Anna Polder is won") == is_promised
+}
+
+test "a stroke is priced again when another kind of dike is chosen for it" {
+  set_time_limit(4m)
+  tab = open_chart()
+  var coast = World(1)
+  coast.step()
+  wait(1s)
+  trace_path(tab, ring_path)
+  expect tab.is_visible(Draft(coast, ring_path, :build(:summer)).summary())
+  tab.press("3")
+  expect tab.is_visible(Draft(coast, ring_path, :build(:sea_wall)).summary())
+}
+
 test "a sea wall that can't be paid for waits, and its stakes can be pulled up" {
   set_time_limit(4m)
   tab = open_chart()
