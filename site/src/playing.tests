@@ -1,4 +1,5 @@
 // What the panels say as the game goes on.
+import random
 import shading { vec2 }
 import test_tabs { BrowserTab, becomes_true, css, wait }
 import ./looking { open_chart, point_at, ring_path, trace_path }
@@ -58,6 +59,34 @@ test "a stroke is priced again when another kind of dike is chosen for it" {
   expect tab.is_visible(Draft(coast, ring_path, :build(:summer)).summary())
   tab.press("3")
   expect tab.is_visible(Draft(coast, ring_path, :build(:sea_wall)).summary())
+}
+
+fn first_figure(text: Str) -> Int? { text.cut(' ').0.replace(",", "").to_int() }
+
+test "whatever the hand and the keys do last, the work that's ordered has the price that was shown" {
+  set_time_limit(4m)
+  var rng = random.new(1)
+  tab = open_chart()
+  wait(1s)
+  tab.press("p")
+  for _ in 0..12 {
+    // This is always too dear, so the cartouche gives away the price of the order.
+    tab.press("2")
+    var place = vec2(150, 60)
+    trace_path(tab, [vec2(20, 60), place])
+    for _ in 0..3 {
+      if rng.chance(0.3) { tab.press("{rng.between(2, 3)}") }
+      if rng.chance(0.7) {
+        place += vec2(F32(rng.between(-6, 6)), F32(rng.between(-6, 6))) / 5
+        point_at(tab, place)
+      }
+    }
+
+    shown = first_figure(tab.texts(css(".estimate"))[0]) else panic("there should be a price")
+    tab.pointer_up()
+    expect first_figure(tab.texts(css(".cartouche .alarm"))[0]) == shown - 1500
+    tab.click("Pull up the stakes")
+  }
 }
 
 test "a sea wall that can't be paid for waits, and its stakes can be pulled up" {
