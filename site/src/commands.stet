@@ -63,6 +63,7 @@ action offer_new_coast() {
     detail: "This one will be lost.",
     accept: "New coast",
   ) {
+    hand.drop_stroke()
     game.start_over()
   }
 }

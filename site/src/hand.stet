@@ -20,7 +20,10 @@ pub var pointer: (F64, F64)? = none
 var path: List<Vec2> = []
 var pointers = gestures.Pointers.new()
 
-pub fn choose(job: Job?) { @tool = job }
+pub fn choose(job: Job?) {
+  @tool = job
+  if @path.size > 1 { work_out_plan() }
+}
 
 pub fn move_chart(motion: Motion) { @window.follow(motion) }
 
@@ -56,19 +59,13 @@ pub fn press(event: PointerEvent) {
 pub fn move(event: PointerEvent) {
   @pointer = (event.x, event.y)
   motion = @pointers.move(event) else return
-  last = @path.last() else return move_chart(motion)
-  place = @window.place_at(event.x, event.y)
-  if (place - last).length() >= point_spacing { draw_to(place) }
+  if @path.is_empty() { move_chart(motion) } else { draw_to(@window.place_at(event.x, event.y)) }
 }
 
-// A tap builds nothing, so that a finger can ask about a place.
+// Orders the plan that's on show. A tap builds nothing, so that a finger can ask about a place.
 pub fn lift(event: PointerEvent) {
   is_tap = @pointers.lift(event)
-  if not is_tap and not @path.is_empty() {
-    draw_to(@window.place_at(event.x, event.y))
-    game.order(@plan.posts)
-  }
-
+  if not is_tap { game.order(@plan.posts) }
   drop_stroke()
 }
 
@@ -79,8 +76,14 @@ pub fn cancel(event: PointerEvent) {
 
 pub fn drop_stroke() { (@path, @plan) = ([], Draft {}) }
 
+// The last point follows the pointer, until it's far enough from the one before to be kept.
 fn draw_to(place: Vec2) {
-  job = @tool else return
+  if @path is [.., kept, last] and (last - kept).length() < point_spacing { _ = @path.pop() }
   @path.push(place)
+  work_out_plan()
+}
+
+fn work_out_plan() {
+  job = @tool else return drop_stroke()
   @plan = Draft(game.coast, @path, job)
 }
