@@ -1,0 +1,29 @@
+import shading { vec2 }
+import ./helpers { at }
+
+// A small ring out on the flats of the first coast.
+const ring_path: List<Vec2> = [
+  vec2(80.5, 50.5), vec2(88.5, 50.5), vec2(88.5, 56.5), vec2(80.5, 56.5), vec2(80.5, 50.5),
+]
+
+// Stakes out a stroke, and returns the price that was quoted for it.
+fn draw(edit world: World, path: [Vec2], job: Job) -> Int {
+  draft = Draft(world, path, job)
+  world.order(draft.posts)
+  draft.cost
+}
+
+fn finish_work(edit world: World) {
+  while not world.stakes.is_empty() { world.step() }
+}
+
+test "a wall that's dug away and redrawn lower, all in one pause, is lowered" {
+  var world = World(1)
+  _ = draw(edit world, ring_path, :build(:sea_wall))
+  finish_work(edit world)
+
+  _ = draw(edit world, ring_path, :remove)
+  _ = draw(edit world, ring_path, :build(:summer))
+  finish_work(edit world)
+  expect world.land.grade(at(84, 50)) == :summer and world.land.is_enclosed(at(84, 53))
+}
