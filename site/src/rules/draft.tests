@@ -1,3 +1,4 @@
+import random
 import shading { vec2 }
 import ./helpers { at }
 
@@ -26,4 +27,22 @@ test "a wall that's dug away and redrawn lower, all in one pause, is lowered" {
   _ = draw(edit world, ring_path, :build(:summer))
   finish_work(edit world)
   expect world.land.grade(at(84, 50)) == :summer and world.land.is_enclosed(at(84, 53))
+}
+
+test "however orders pile up, the work that's waiting costs just what was quoted" {
+  set_time_limit(4m)
+  var rng = random.new(1), world = World(1), quoted = 0
+  _ = draw(edit world, ring_path, :build(:winter))
+  finish_work(edit world)
+
+  jobs = [Job.remove, :remove, :build(:summer), :build(:winter), :build(:sea_wall)]
+  for _ in 0..100 {
+    shift = vec2(F32(rng.between(0, 2) * 4), 0)
+    quoted += draw(edit world, ring_path.map(place => place + shift), jobs[rng.below(jobs.size)])
+
+    var land = copy world.land
+    land.finish(world.stakes)
+    expect land.works.in_dikes() - world.land.works.in_dikes() == quoted
+    expect world.clay_wanted() == quoted
+  }
 }
