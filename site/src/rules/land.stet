@@ -116,14 +116,32 @@ pub fn Land.cost(self, stake: Stake) -> Int {
   clay.loads_in(@rise_for(stake)) - clay.loads_in(@works.rises[stake.cell])
 }
 
+// The same for stakes that are done in order, of which some may be in the same cell.
+pub fn Land.cost_of_all(self, stakes: [Stake]) -> Int {
+  var planned = Map<Cell, Rise>()
+  for stake in stakes {
+    edit rise = planned.get_or_insert(stake.cell, @works.rises[stake.cell])
+    rise = stake.rise(@bed, @is_upland, rise)
+  }
+
+  var total = 0
+  for cell, rise in planned {
+    total += clay.loads_in(rise) - clay.loads_in(@works.rises[cell])
+  }
+
+  total
+}
+
 pub fn Land.is_done(self, stake: Stake) -> Bool { @rise_for(stake) == @works.rises[stake.cell] }
 
-fn Land.rise_for(self, stake: Stake) -> Rise { stake.rise(@bed, @is_upland, @works.rises) }
+fn Land.rise_for(self, stake: Stake) -> Rise {
+  stake.rise(@bed, @is_upland, @works.rises[stake.cell])
+}
 
 // How tall the dike will be once this is done. The upland needs none.
-fn Stake.rise(self, bed: Layer<Bed>, is_upland: Layer<Bool>, rises: Layer<Rise>) -> Rise {
+fn Stake.rise(self, bed: Layer<Bed>, is_upland: Layer<Bool>, standing: Rise) -> Rise {
   :build(grade) = @job else return 0
-  if is_upland[@cell] { rises[@cell] } else { max(rises[@cell], grade.crest - bed[@cell]) }
+  if is_upland[@cell] { standing } else { max(standing, grade.crest - bed[@cell]) }
 }
 
 pub spec fn Land.has_same_barriers(self, other: Land) -> Bool {
@@ -153,7 +171,10 @@ pub fn Land.carry_out(edit self, stakes: [Stake]) -> Size {
   for stake in stakes {
     invariant @works.dug == old @works.dug and (done > 0 or @works.rises == old @works.rises)
 
-    if not @works.reshape(stake.cell, stake.rise(@bed, @is_upland, @works.rises)) { break }
+    if not @works.reshape(stake.cell, stake.rise(@bed, @is_upland, @works.rises[stake.cell])) {
+      break
+    }
+
     done += 1
   }
 

@@ -78,10 +78,15 @@ fn World.inherit_polder(edit self, year: Int, grade: Grade) {
 
 // ## What the player does
 
-// Stakes out some work. A new stake takes the place of any that's waiting in the same cell.
+// Stakes out some work. A new stake takes the place of any that's waiting in the same cell, except
+// that a dike still has to be dug away before a lower one can stand there.
 pub fn World.order(edit self, posts: [Post]) {
-  cells = Set.of(posts.map(post => post.stake.cell))
-  @stakes.retain(stake => not cells.has(stake.cell))
+  jobs = Map.of(posts, post => (post.stake.cell, post.stake.job))
+  @stakes.retain(waiting => {
+    job = jobs.get(waiting.cell) else return true
+    waiting.job == :remove and job is :build(grade) and grade.crest < @land.crest(waiting.cell)
+  })
+
   for post in posts {
     if not @land.has_dike(post.stake.cell) { @posts[post.stake.cell] = post.place }
     @stakes.push(post.stake)
@@ -98,7 +103,7 @@ pub fn World.call_storm(edit self) { @weather.call_storm() }
 pub fn World.take_news(edit self) -> List<News> { replace(edit @news, []) }
 
 // The clay that the waiting work will take.
-pub fn World.clay_wanted(self) -> Int { @stakes.sum(stake => @land.cost(stake)) }
+pub fn World.clay_wanted(self) -> Int { @land.cost_of_all(@stakes) }
 
 pub fn World.harvest(self) -> Size {
   village_loads + @register.polders.sum(polder => polder.harvest(@weather.year()))
