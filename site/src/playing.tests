@@ -132,6 +132,15 @@ test "the reeve sets to work if nobody else does, and stands down when the playe
   expect tab.attribute("Let the reeve build", "aria-pressed") == "false"
 }
 
+test "the reeve leaves the clay alone if the player has zoomed in to look round" {
+  set_time_limit(4m)
+  tab = open_chart()
+  wait(1s)
+  tab.scroll_by(css("canvas"), 0.0, -200.0)
+  wait(31s)
+  expect tab.attribute("Let the reeve build", "aria-pressed") == "false"
+}
+
 test "the register lists each polder, and time stands still while it's open" {
   set_time_limit(4m)
   tab = open_chart()
