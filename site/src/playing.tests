@@ -132,11 +132,19 @@ test "the reeve sets to work if nobody else does, and stands down when the playe
   expect tab.attribute("Let the reeve build", "aria-pressed") == "false"
 }
 
-test "the reeve leaves the clay alone if the player has zoomed in to look round" {
-  set_time_limit(4m)
+type Touch = wheel | tap | view_key | tool_key
+
+test "the reeve leaves the clay alone if the player has touched anything" {
+  set_time_limit(8m)
   tab = open_chart()
   wait(1s)
-  tab.scroll_by(css("canvas"), 0.0, -200.0)
+  match each(Touch.view_key, :wheel, :tap, :tool_key) {
+    :wheel => tab.scroll_by(css("canvas"), 0.0, -200.0)
+    :tap => tab.click(css("canvas"))
+    :view_key => tab.press("+")
+    :tool_key => tab.press("2")
+  }
+
   wait(31s)
   expect tab.attribute("Let the reeve build", "aria-pressed") == "false"
 }
