@@ -25,7 +25,10 @@ pub fn choose(job: Job?) {
   if @path.size > 1 { work_out_plan() }
 }
 
-pub fn move_chart(motion: Motion) { @window.follow(motion) }
+pub fn move_chart(motion: Motion) {
+  game.note_attention()
+  @window.follow(motion)
+}
 
 pub fn press_key(event: KeyEvent) {
   if gestures.key(event, @window.width, @window.height) is some(motion) { move_chart(motion) }
