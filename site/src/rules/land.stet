@@ -162,6 +162,9 @@ pub fn Land.carry_out(edit self, stakes: [Stake]) -> Size {
   claim @works.dug == old @works.dug
   claim if result == 0 { @has_same_barriers(old self) }
 
+  // The work stops only at a stake that the stock can't pay for.
+  claim if result < stakes.size { @cost(stakes[result]) > @works.stock }
+
   // A dike gets lower only where it's dug away, and never by building.
   claim every cell: Cell {
     @works.rises[cell] >= (old @works.rises)[cell] or stakes.has(Stake { cell, job: :remove })
