@@ -39,6 +39,16 @@ test "a stroke across a narrow gap fills it" {
   expect land.is_enclosed(at(25, 20))
 }
 
+test "a gap of any width is closed by a stroke from side to side, however short" {
+  var land = flats()
+  (width, beyond) = (each(1..=8), F32(each(0, 1, 3, 8)))
+  gap = List.filled_by(width, k => Stake { cell: at(25 + k, 10), job: :remove })
+  build(edit land, ring(10, 10, 50, 30) + gap)
+  y: F32 = each(9.3, 10.5, 11.7)
+  draw(edit land, [vec2(24.5 - beyond, y), vec2(25.5 + F32(width) + beyond, y)])
+  expect land.is_enclosed(at(25, 20))
+}
+
 fn breach(edit land: Land, cell: Cell) {
   build(edit land, grid.around(cell).map(near => Stake { cell: near, job: :remove }))
 }
