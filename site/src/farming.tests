@@ -1,0 +1,55 @@
+// What the first coast yields as its dikes are changed, in the words that a player sees.
+import shading { Vec2, vec2 }
+import ./rules/helpers { at }
+import ./rules/land { Job }
+import ./rules/stroke { posts_for }
+import ./rules/tracing { from_the_sluice }
+import ./rules/world { World }
+import ./words { announcement, describe }
+
+const in_oldland = at(90, 92)
+const in_samphire = at(110, 82)
+
+const between_the_two: List<Vec2> = [vec2(100.5, 86.5), vec2(101.5, 86.5)]
+
+fn wait_for(edit coast: World, year: Int) {
+  while coast.weather.year() < year { coast.step() }
+}
+
+fn coast_in(year: Int) -> World {
+  var coast = World(1)
+  wait_for(edit coast, year)
+  coast
+}
+
+// Finishes a stroke, and returns what the player is told of it.
+fn work(edit coast: World, path: [Vec2], job: Job) -> List<Text> {
+  _ = coast.take_news()
+  coast.order(posts_for(coast.land, path, job))
+  while not coast.stakes.is_empty() { coast.step() }
+  coast.take_news().map(announcement)
+}
+
+fn draw(edit coast: World, path: [Vec2]) -> List<Text> { work(edit coast, path, :build(:summer)) }
+
+fn dig(edit coast: World, path: [Vec2]) { _ = work(edit coast, path, :remove) }
+
+test "new land keeps its good years when it's joined to an old polder" {
+  var coast = coast_in(1604)
+  expect draw(edit coast, from_the_sluice) == ["St Anna Polder is won from the sea: 302 acres."]
+  expect coast.harvest() == 50 + 33 + 29 + 35
+
+  dig(edit coast, [vec2(123.5, 84.5), vec2(123.5, 85.5)])
+  expect describe(coast, in_samphire)
+    == "Samphire Polder: 658 acres, 65 loads a year, floods at 2.2 m"
+}
+
+test "old land doesn't become new when it's joined to a younger polder" {
+  var coast = World(1)
+  dig(edit coast, between_the_two)
+  for (year, loads) in [(1600, 80), (1602, 80), (1603, 62)] {
+    wait_for(edit coast, year)
+    expect describe(coast, in_oldland)
+      == "Samphire Polder: 701 acres, {loads} loads a year, floods at 2.2 m"
+  }
+}
