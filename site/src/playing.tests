@@ -152,14 +152,15 @@ test "the reeve leaves the clay alone if the player has touched anything" {
 test "the register lists each polder, and time stands still while it's open" {
   set_time_limit(4m)
   tab = open_chart()
-  oldland = copy World(1).register.polders[0]
+  register = copy World(1).register
+  oldland = register.polders[0]
   tab.click("Register of polders")
   wait(21s)
   expect tab.has_text(css(".date"), "Anno 1600")
   figures: List<Text> = [
     "{oldland.cells.size}",
     "{oldland.drains.fields.size}",
-    "{oldland.harvest(1600)}",
+    "{oldland.harvest(register.history, 1600)}",
   ]
   expect tab.texts(css("td"))[..7]
     == ["Oldland Polder", "1548"] + figures + ["3.3 m", "Samphire Polder"]

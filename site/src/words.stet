@@ -31,7 +31,7 @@ pub fn describe(world: World, cell: Cell) -> Text {
     yield = if polder.is_salted(year) {
       "salted"
     } else {
-      "{polder.harvest(year).with_noun("load", "loads")} a year"
+      "{polder.harvest(world.register.history, year).with_noun("load", "loads")} a year"
     }
 
     return "{polder.deed.name()}: {polder.cells.size} acres, {yield}, floods at {meters(polder.sill(land))}"

@@ -16,7 +16,7 @@ pub view RegisterPage() {
     year: polder.deed.year,
     acres: polder.cells.size,
     field_count: polder.drains.fields.size,
-    harvest: polder.harvest(game.coast.weather.year()),
+    harvest: polder.harvest(game.coast.register.history, game.coast.weather.year()),
     sill: polder.sill(game.coast.land),
   })
 

@@ -2,6 +2,7 @@
 import shading { Vec2, vec2 }
 import ./drains { Drains, has_course_at, most_fields, run_through, share_out }
 import ./grid { Cell, cell_count, is_connected, neighbors }
+import ./history { History }
 import ./land { Land, Tide, neighbors_flood_together }
 import ./marsh { Marsh }
 import ./names
@@ -13,15 +14,15 @@ import ./survey { Line, Survey }
 // in.
 pub data Deed { number: Size, year: Int, survey: Survey, flooded_in: Int? = none }
 
-// `inflows` says how many fields drain in from other polders, and at which cells. `rich_acres`
-// counts the acres that were ripe marsh, and `heart` is where its name is written.
+// `inflows` says how many fields drain in from other polders, and at which cells. `rich_cells`
+// has the acres that were ripe marsh, and `heart` is where its name is written.
 pub type Polder {
   pub deed: Deed,
   pub readonly cells: List<Cell>,
   pub readonly outlet: Outlet,
   pub readonly drains: Drains,
   pub readonly inflows: Map<Cell, Size>,
-  pub readonly rich_acres: Size,
+  pub readonly rich_cells: List<Cell>,
   pub readonly heart: Vec2,
 }
   claim is_connected(@cells) and @cells.has(@outlet.cell)
@@ -66,7 +67,7 @@ pub fn reclaim(
     outlet,
     drains,
     inflows,
-    rich_acres: cells.count(cell => marsh.is_ripe(cell)),
+    rich_cells: cells.filter(cell => marsh.is_ripe(cell)),
     heart: heart_of(cells, deed.survey),
   }
 }
@@ -81,7 +82,7 @@ pub fn Polder.redrained(take self, land: Land, outlet: Outlet, inflows: Map<Cell
   claim result.drains.fields.size == @drains.fields.size
     and every k, field in @drains.fields { result.drains.fields[k].cells == field.cells }
   claim result.cells == @cells
-    and result.rich_acres == @rich_acres
+    and result.rich_cells == @rich_cells
     and identical(result.deed, @deed)
 
   if outlet == @outlet and inflows == @inflows {
@@ -187,19 +188,21 @@ proof fn floods_as_one(land: Land, cells: [Cell]) {
   }
 }
 
-const fresh_years = 12
-
 // A flood comes in winter, and spoils the next year's harvest.
 pub fn Polder.is_salted(self, year: Int) -> Bool {
   @deed.flooded_in is some(flood) and year <= flood + 1
 }
 
-// The loads of clay that this year's harvest pays for. Land that was ripe marsh is worth four times
-// as much as bare mud, and any land is at its best while it's new.
-pub fn Polder.harvest(self, year: Int) -> Size {
+// The loads of clay that this year's harvest pays for. Any acre is at its best while it's new.
+pub fn Polder.harvest(self, history: History, year: Int) -> Size {
   if @is_salted(year) { return 0 }
-  worth = @cells.size + 3 * @rich_acres
-  if year < @deed.year + fresh_years { worth / 24 } else { worth / 38 }
+  @worth(cell => history.is_new(cell, year)) / 24
+    + @worth(cell => not history.is_new(cell, year)) / 38
+}
+
+// The worth of some of its acres. One that was ripe marsh is worth four times as much as bare mud.
+fn Polder.worth(self, is_counted: fn(Cell) -> Bool) -> Size {
+  @cells.count(is_counted) + 3 * @rich_cells.count(is_counted)
 }
 
 // The cells of its dike that have the sea on their other side.

@@ -4,6 +4,7 @@ part proofs/register
 import ./drains { most_fields }
 import ./enclosures { are_enclosures, enclosures, follow_barriers, leave_none_out }
 import ./grid { Cell, cell_count }
+import ./history { History }
 import ./land { Land, Tide }
 import ./marsh { Marsh }
 import ./outlet { Outlet }
@@ -15,6 +16,7 @@ import ./survey { Survey }
 pub type Register {
   pub readonly polders: List<Polder> = [],
   pub readonly drowned: List<Polder> = [],
+  pub readonly history: History = History(),
   deed_count: Size = 0,
 }
 
@@ -89,6 +91,7 @@ pub fn Register.revise(edit self, land: Land, marsh: Marsh, year: Int) {
   for done, cells in pieces {
     invariant are_polders_of(unchanged, pieces[..done]) and deeds.size == done
 
+    @history.farm(cells, year)
     ancestor = take_ancestor(edit former, cells)
     deeds.push(ancestor?.deed else @new_deed(cells, year, last_flood(flooded, cells)))
     unchanged.push(if ancestor?.cells == cells { ancestor } else { none })

@@ -39,7 +39,8 @@ test "a sluice that's walled up moves to the sea dike, and its polder is otherwi
   (was, samphire) = (before.register.polders[1], coast.register.polders[1])
   expect samphire.deed == was.deed and samphire.deed.year == 1591
   expect samphire.drains.fields.size == 58 and field_shapes(samphire) == field_shapes(was)
-  expect samphire.harvest(1600) == was.harvest(1600)
+  expect samphire.harvest(coast.register.history, 1600)
+    == was.harvest(before.register.history, 1600)
 }
 
 test "polders that are ringed keep their sluices, and drain through the new one" {
@@ -152,14 +153,16 @@ fn survivor_of(was: Outlet, sites: [Outlet]) -> Outlet? {
   if was.passage == :culvert or reach_of(site) > reach_of(was) { none } else { site }
 }
 
-fn check_sluices(land: Land, before: [Polder], polders: [Polder]) {
+fn check_sluices(land: Land, before: Register, after: Register) {
+  (former, polders) = (before.polders + before.drowned, after.polders)
   check_drainage(land, polders)
   farmed = Set.of(polders.flat_map(polder => polder.cells))
   for polder in polders {
     working = sites_of(land, farmed, polder).filter(site => works(land, polders, polder, site))
     var kept: Outlet? = none
-    if before.first_where(other => other.cells == polder.cells) is some(was) {
-      expect polder.deed == was.deed and polder.harvest(1600) == was.harvest(1600)
+    if former.first_where(other => other.cells == polder.cells) is some(was) {
+      expect polder.deed == was.deed
+        and polder.harvest(after.history, 1600) == was.harvest(before.history, 1600)
       expect field_shapes(polder) == field_shapes(was)
       kept = survivor_of(was.outlet, working)
     }
@@ -209,7 +212,7 @@ test "each of eleven nested rings gets a way out, though the ground falls toward
   }
 
   register.revise(bowl, Marsh(List.filled(cell_count, 100)), 1600)
-  check_sluices(bowl, [], register.polders)
+  check_sluices(bowl, Register(), register)
   crossings =
     register.polders.map(polder => way_to_sea(bowl, register.polders, polder.outlet.outfall)?.size)
   expect crossings == List.filled_by(11, k => some(k))
@@ -223,9 +226,9 @@ test "whatever is built or dug, a polder keeps a sluice that works, or takes the
   var corner = rough_corner(edit rng)
   bare = Marsh(List.filled(cell_count, 100))
   for _ in 0..16 {
-    before = register.polders + register.drowned
+    before = copy register
     build(edit corner, any_work(edit rng))
     register.revise(corner, bare, 1600)
-    check_sluices(corner, before, register.polders)
+    check_sluices(corner, before, register)
   }
 }

@@ -106,7 +106,8 @@ pub fn World.take_news(edit self) -> List<News> { replace(edit @news, []) }
 pub fn World.clay_wanted(self) -> Int { @land.cost_of_all(@stakes) }
 
 pub fn World.harvest(self) -> Size {
-  village_loads + @register.polders.sum(polder => polder.harvest(@weather.year()))
+  village_loads
+    + @register.polders.sum(polder => polder.harvest(@register.history, @weather.year()))
 }
 
 // The names of the polders that the next storm will get into, as the dikes stand now.

@@ -53,10 +53,10 @@ test "a storm salts the polder that it tops for one harvest, and spares the tall
 
   world.run(1)
   expect world.take_news() is [:storm(_, ["Samphire Polder"])]
-  year = world.weather.year()
+  (history, year) = (world.register.history, world.weather.year())
   [oldland, samphire] = world.register.polders else panic("both should stand")
-  expect oldland.harvest(year) > 0
-  expect [0, 1, 2].map(later => samphire.harvest(year + later) > 0) == [false, true, true]
+  expect oldland.harvest(history, year) > 0
+  expect [0, 1, 2].map(later => samphire.harvest(history, year + later) > 0) == [false, true, true]
 }
 
 test "a storm breaches a sea dike only if it stands 70 cm over it, and no clay is lost" {
@@ -96,10 +96,10 @@ test "dividing a salted polder doesn't save the harvest of either part" {
   var world = before_storm(220)
   world.run(1)
   world.put_up(block(104, 77, 104, 84))
-  year = world.weather.year()
-  expect world.names_where(polder => polder.harvest(year) == 0)
+  (history, year) = (world.register.history, world.weather.year())
+  expect world.names_where(polder => polder.harvest(history, year) == 0)
     == ["Samphire Polder", "St Anna Polder"]
-  expect world.names_where(polder => polder.harvest(year + 1) == 0) == []
+  expect world.names_where(polder => polder.harvest(history, year + 1) == 0) == []
 }
 
 // The work for each cell of summer dike, which on the first coast is Samphire's sea dike.
