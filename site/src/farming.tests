@@ -53,3 +53,29 @@ test "old land doesn't become new when it's joined to a younger polder" {
       == "Samphire Polder: 701 acres, {loads} loads a year, floods at 2.2 m"
   }
 }
+
+fn names_and_years(coast: World) -> List<Text> {
+  coast.register.polders.map(polder => "{polder.deed.name()} {polder.deed.year}")
+}
+
+test "half of Oldland is divided from it, and is as old as the other half" {
+  var coast = World(1)
+  expect draw(edit coast, [vec2(91.5, 88.5), vec2(91.5, 98)])
+    == ["St Anna Polder is divided from Oldland Polder: 168 acres."]
+  expect names_and_years(coast)
+    == ["Oldland Polder 1548", "Samphire Polder 1591", "St Anna Polder 1548"]
+  expect [at(85, 92), at(98, 92)].map(cell => describe(coast, cell)).sorted() == [
+    "Oldland Polder: 168 acres, 15 loads a year, floods at 3.3 m",
+    "St Anna Polder: 168 acres, 16 loads a year, floods at 3.3 m",
+  ]
+}
+
+test "a polder that's opened and closed again is won from the sea, and is no younger" {
+  var coast = World(1)
+  dig(edit coast, [vec2(71.5, 87.5), vec2(71.5, 88.5)])
+  expect draw(edit coast, [vec2(72.5, 85.5), vec2(72.5, 88.5), vec2(71.5, 89.5), vec2(70.5, 91.5)])
+    == ["Oldland Polder is won from the sea: 345 acres."]
+  expect names_and_years(coast) == ["Oldland Polder 1548", "Samphire Polder 1591"]
+  expect describe(coast, in_oldland)
+    == "Oldland Polder: 345 acres, 33 loads a year, floods at 2.2 m"
+}
