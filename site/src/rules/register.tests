@@ -160,3 +160,15 @@ test "whatever dikes are built after a flood, just the ground that went under is
     }
   }
 }
+
+test "a part that's cut off doesn't take the name of a drowned polder that once lay there" {
+  var estate = Estate {}
+  estate.work(ring(10, 10, 40, 20) + ring(40, 10, 60, 20))
+  estate.work(block(40, 10, 40, 19).map(stake => Stake { ..stake, job: :remove }))
+
+  // Oldland is won back with half of Samphire, whose other half is left to the sea.
+  estate.work([Stake { cell: at(55, 10), job: :remove }] + ring(10, 10, 50, 20))
+  expect estate.listing() == ["Oldland Polder 351"] and estate.register.drowned.size == 1
+  estate.work(block(40, 10, 40, 20))
+  expect estate.listing() == ["Oldland Polder 261", "St Anna Polder 81"]
+}

@@ -248,6 +248,36 @@ test "whatever is built, dug or breached, the register lists just the land that'
   expect breach_count > 0
 }
 
+test "whatever is built or dug, land that was in a polder already is never won or dated afresh" {
+  set_time_limit(4m)
+  var rng = random.new(each(1..=3)), world = World(1), division_count = 0
+  world.dig(100_000)
+  for _ in 0..40 {
+    world.order_anything(edit rng)
+    while not world.stakes.is_empty() {
+      before = copy world.register
+      world.work()
+      news = world.take_news()
+      for polder in world.register.polders {
+        (deed, acres) = (polder.deed, polder.cells.size)
+        if before.polders.any(other => other.deed.number == deed.number) { continue }
+        whole = before.polders.first_where(other => {
+          other.cells.size > acres and polder.cells.count(cell => other.cells.has(cell)) * 2 > acres
+        })
+
+        expect news.has(:won(deed.name(), acres)) == (whole is none)
+        if whole is some(parent) {
+          division_count += 1
+          expect deed.year == parent.deed.year
+          expect before.drowned.all(other => other.deed.number != deed.number)
+        }
+      }
+    }
+  }
+
+  expect division_count > 0
+}
+
 // ## A diary of each acre
 
 // What someone who watched every tick would know. It's kept from the rules' words alone.
