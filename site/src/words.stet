@@ -17,6 +17,7 @@ pub fn polders(names: [Text]) -> Text {
 pub fn announcement(news: News) -> Text {
   match news {
     :won(name, acres) => "{name} is won from the sea: {acres.with_commas()} acres."
+    :divided(name, from, acres) => "{name} is divided from {from}: {acres.with_commas()} acres."
     :lost(name) => "{name} lies open to the sea. Close its dike to win it back."
     :storm(height, []) => "The tide reached {meters(height)}, and every polder stayed dry."
     :storm(height, flooded) => "The tide reached {meters(height)}, and flooded {polders(flooded)}."

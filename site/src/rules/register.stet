@@ -74,7 +74,8 @@ pub fn Register.flooded_in(self, year: Int) -> List<Text> {
 
 // A piece of land that hasn't changed keeps its polder. Any other is laid out afresh, and takes
 // over the deed of the polder that it has most in common with. Then sluices move where they must.
-pub fn Register.revise(edit self, land: Land, marsh: Marsh, year: Int) {
+// For each part that's been cut off, by its own deed's number, it returns the deed of the whole.
+pub fn Register.revise(edit self, land: Land, marsh: Marsh, year: Int) -> Map<Size, Deed> {
   // A game can't be saved, so a revision must never stop it. Only the deeds' numbers could run out,
   // after 2^56 of them.
   claim never panics except [Register.new_deed]
@@ -84,16 +85,23 @@ pub fn Register.revise(edit self, land: Land, marsh: Marsh, year: Int) {
   // Only enclosed land is ever farmed or counted as won.
   claim every polder in @polders { polder.is_enclosed(land) }
 
+  standing = @polders.map(polder => Holding { deed: polder.deed, cells: polder.cells })
   var former = replace(edit @polders, []) + replace(edit @drowned, [])
   flooded = former.filter(polder => polder.deed.flooded_in is not none)
   pieces = enclosures(land).sorted_by(piece => -piece.size)
-  var deeds = List<Deed>(), unchanged = List<Polder?>()
+  var deeds = List<Deed>(), unchanged = List<Polder?>(), divisions = Map<Size, Deed>()
   for done, cells in pieces {
     invariant are_polders_of(unchanged, pieces[..done]) and deeds.size == done
 
     @history.farm(cells, year)
-    ancestor = take_ancestor(edit former, cells)
-    deeds.push(ancestor?.deed else @new_deed(cells, year, last_flood(flooded, cells)))
+    ancestor = take_ancestor(edit former, standing, cells)
+    deeds.push(ancestor?.deed else {
+      whole = cut_from(standing, cells)
+      deed = @new_deed(cells, whole?.year else year, last_flood(flooded, cells))
+      if whole is some(parent) { divisions[deed.number] = parent }
+      deed
+    })
+
     unchanged.push(if ancestor?.cells == cells { ancestor } else { none })
   }
 
@@ -109,6 +117,7 @@ pub fn Register.revise(edit self, land: Land, marsh: Marsh, year: Int) {
 
   former.retain(polder => polder.cells.any(cell => land.is_open(cell)))
   @drowned = former
+  divisions
 }
 
 // Makes a polder of each piece. It works downstream, so each knows of all the water it must carry.
@@ -241,13 +250,27 @@ fn last_flood(polders: [Polder], cells: [Cell]) -> Int? {
   parent.deed.flooded_in
 }
 
+// What a polder had before a revision.
+data Holding { deed: Deed, cells: List<Cell> }
+
+// The deed of the larger polder that most of a piece was in, if there's one.
+fn cut_from(standing: [Holding], cells: [Cell]) -> Deed? {
+  inside = Set.of(cells)
+  standing.first_where(whole => {
+    whole.cells.size > cells.size and whole.cells.count(cell => inside.has(cell)) * 2 > cells.size
+  })?.deed
+}
+
 // Takes out the polder that shares the most cells with a piece, if that's over a third of its own.
-fn take_ancestor(edit former: List<Polder>, cells: [Cell]) -> Polder? {
+// A piece that's cut off from a standing polder doesn't win back a drowned one.
+fn take_ancestor(edit former: List<Polder>, standing: [Holding], cells: [Cell]) -> Polder? {
   inside = Set.of(cells)
   var best: Int? = none, most = 0
   for k, polder in former {
     shared = polder.cells.count(cell => inside.has(cell))
-    if shared > most and shared * 3 > polder.cells.size { (best, most) = (k, shared) }
+    if shared <= most or shared * 3 <= polder.cells.size { continue }
+    is_standing = standing.any(holding => holding.deed.number == polder.deed.number)
+    if is_standing or cut_from(standing, cells) is none { (best, most) = (k, shared) }
   }
 
   former.remove(try best)

@@ -7,7 +7,7 @@ data Estate { land: Land = flats(), register: Register = Register() }
 
 fn Estate.work(edit self, stakes: [Stake]) {
   build(edit @land, stakes)
-  @register.revise(@land, Marsh(List.filled(cell_count, 100)), 1600)
+  _ = @register.revise(@land, Marsh(List.filled(cell_count, 100)), 1600)
 }
 
 fn Estate.listing(self) -> List<Text> {

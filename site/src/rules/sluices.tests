@@ -211,7 +211,7 @@ test "each of eleven nested rings gets a way out, though the ground falls toward
     bowl.finish(ring(40 - 3 * k, 40 - 3 * k, 40 + 3 * k, 40 + 3 * k))
   }
 
-  register.revise(bowl, Marsh(List.filled(cell_count, 100)), 1600)
+  _ = register.revise(bowl, Marsh(List.filled(cell_count, 100)), 1600)
   check_sluices(bowl, Register(), register)
   crossings =
     register.polders.map(polder => way_to_sea(bowl, register.polders, polder.outlet.outfall)?.size)
@@ -228,7 +228,7 @@ test "whatever is built or dug, a polder keeps a sluice that works, or takes the
   for _ in 0..16 {
     before = copy register
     build(edit corner, any_work(edit rng))
-    register.revise(corner, bare, 1600)
+    _ = register.revise(corner, bare, 1600)
     check_sluices(corner, before, register)
   }
 }

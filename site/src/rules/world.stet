@@ -29,6 +29,7 @@ pub const breaching_depth = 70
 // Something that the player should be told of.
 pub type News =
   | won(name: Text, acres: Size)
+  | divided(name: Text, from: Text, acres: Size)
   | lost(name: Text)
   | storm(height: Int, flooded: List<Text>)
 
@@ -73,7 +74,7 @@ fn World.inherit_polder(edit self, year: Int, grade: Grade) {
   line = advance.best_line(@land, @marsh, west: 68, east: 124) else return
   @order(posts_for(@land, line, :build(grade)))
   @land.finish(replace(edit @stakes, []))
-  @register.revise(@land, @marsh, year)
+  _ = @register.revise(@land, @marsh, year)
 }
 
 // ## What the player does
@@ -189,9 +190,11 @@ fn World.carry_out(edit self, stakes: [Stake]) -> Size {
   }
 
   before = @register.polders.map(polder => polder.deed.number)
-  @register.revise(@land, @marsh, @weather.year())
+  divisions = @register.revise(@land, @marsh, @weather.year())
   for polder in @register.polders {
-    if not before.has(polder.deed.number) {
+    if divisions.get(polder.deed.number) is some(whole) {
+      @news.push(:divided(polder.deed.name(), whole.name(), polder.cells.size))
+    } else if not before.has(polder.deed.number) {
       @news.push(:won(polder.deed.name(), polder.cells.size))
     }
   }

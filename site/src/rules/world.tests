@@ -268,6 +268,7 @@ test "whatever is built or dug, land that was in a polder already is never won o
         expect news.has(:won(deed.name(), acres)) == (whole is none)
         if whole is some(parent) {
           division_count += 1
+          expect news.has(:divided(deed.name(), parent.deed.name(), acres))
           expect deed.year == parent.deed.year
           expect before.drowned.all(other => other.deed.number != deed.number)
         }
