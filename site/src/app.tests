@@ -217,6 +217,33 @@ test "a dike that's too low is flagged, and the storm floods its polder but not 
   expect brightness(tab, behind) < in_fair_weather - 10
 }
 
+test "when a salted polder is joined to a dry one, only its own fields look salted" {
+  set_time_limit(8m)
+  (tab, coast) = (open_chart(), World(1))
+  [dry, salted] = coast.register.polders.map(polder => places_where(cell => polder.cells.has(cell)))
+    else panic("there should be two polders")
+  tab.click("Hurry the years")
+  while not tab.has_text(css("main"), "and flooded Samphire Polder") {
+    tab.click("Call the storm")
+    wait(1s)
+  }
+
+  // The puddles have dried by the next harvest, and the salt is still there.
+  dug = clay_dug(tab)
+  while clay_dug(tab) == dug { wait(looking.frame_time) }
+  tab.click("Hurry the years")
+  tab.click("Dig a dike away")
+  trace_path(tab, [vec2(100.5, 86.5), vec2(102.5, 86.5)])
+  tab.pointer_up()
+  wait(1s)
+  look(tab)
+  expect tab.texts(css(".polder text")) == ["Samphire Polder", "1591"]
+  expect percent(tab, dry, tint => tint.is_pale()) <= 10
+  expect percent(tab, salted, tint => tint.is_pale()) >= 60
+}
+
+fn clay_dug(tab: BrowserTab) -> Text { tab.texts(css(".cartouche dd"))[0] }
+
 // The same spot on each sign of one kind, measured in the sign's own square.
 fn spots_on(all: [Sign], kind: Kind, spot: Vec2) -> List<Vec2> {
   all

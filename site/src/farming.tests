@@ -3,7 +3,7 @@ import shading { Vec2, vec2 }
 import ./rules/helpers { at }
 import ./rules/land { Job }
 import ./rules/stroke { posts_for }
-import ./rules/tracing { from_the_sluice }
+import ./rules/tracing { from_the_sluice, round_both }
 import ./rules/world { World }
 import ./words { announcement, describe }
 
@@ -78,4 +78,33 @@ test "a polder that's opened and closed again is won from the sea, and is no you
   expect names_and_years(coast) == ["Oldland Polder 1548", "Samphire Polder 1591"]
   expect describe(coast, in_oldland)
     == "Oldland Polder: 345 acres, 33 loads a year, floods at 2.2 m"
+}
+
+test "a dry polder keeps its harvest when it's joined to a salted one" {
+  var coast = coast_in(1608)
+  dig(edit coast, between_the_two)
+  expect describe(coast, in_oldland)
+    == "Samphire Polder: 701 acres, 33 loads a year, 352 acres salted, floods at 2.2 m"
+  wait_for(edit coast, 1609)
+  expect describe(coast, in_oldland)
+    == "Samphire Polder: 701 acres, 62 loads a year, floods at 2.2 m"
+}
+
+test "salted land stays salted when it's joined to a larger dry polder" {
+  var coast = World(1)
+  _ = draw(edit coast, [vec2(104.5, 76.5), vec2(104.5, 85.5)])
+  wait_for(edit coast, 1608)
+  dig(edit coast, [vec2(92.5, 88.5), vec2(93.5, 88.5)])
+  expect describe(coast, in_oldland)
+    == "Oldland Polder: 526 acres, 33 loads a year, 177 acres salted, floods at 2.2 m"
+}
+
+test "fresh marsh isn't salted by the drowned polder that's ringed with it" {
+  var coast = coast_in(1613)
+  _ = draw(edit coast, round_both)
+  expect describe(coast, in_samphire)
+    == "Samphire Polder: 1095 acres, 100 loads a year, 352 acres salted, floods at 2.2 m"
+  wait_for(edit coast, 1614)
+  expect describe(coast, in_samphire)
+    == "Samphire Polder: 1095 acres, 130 loads a year, floods at 2.2 m"
 }

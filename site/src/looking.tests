@@ -43,6 +43,9 @@ pub fn Tint.is_russet(self) -> Bool { 40 < @r - @g < 65 and @b < @g < 160 }
 
 pub fn Tint.is_white(self) -> Bool { @r > 225 and @b > 205 }
 
+// A crust of salt, which has less color than any crop.
+pub fn Tint.is_pale(self) -> Bool { @r >= @g >= @b > 175 and @r - @b < 35 }
+
 pub fn Tint.is_red(self) -> Bool { @r - @g > 55 }
 
 // Ink is scattered over everything, so a single pixel says little. This reads up to twenty.
