@@ -108,3 +108,15 @@ test "fresh marsh isn't salted by the drowned polder that's ringed with it" {
   expect describe(coast, in_samphire)
     == "Samphire Polder: 1095 acres, 130 loads a year, floods at 2.2 m"
 }
+
+test "a polder that lies open through a storm is salted all the same" {
+  var coast = coast_in(1607)
+  dig(edit coast, [vec2(100.5, 76.5), vec2(101.5, 76.5)])
+  wait_for(edit coast, 1608)
+  expect draw(edit coast, [vec2(97.5, 76.5), vec2(105.5, 76.5)])
+    == ["Samphire Polder is won from the sea: 352 acres."]
+  expect describe(coast, in_samphire) == "Samphire Polder: 352 acres, salted, floods at 2.2 m"
+  wait_for(edit coast, 1609)
+  expect describe(coast, in_samphire)
+    == "Samphire Polder: 352 acres, 29 loads a year, floods at 2.2 m"
+}
