@@ -1,5 +1,7 @@
 // How the page puts things.
 import ./rules/grid { Cell }
+import ./rules/history { History }
+import ./rules/polder { Polder }
 import ./rules/world { News, World }
 
 // Rounds down, so the gauge never shows a dike's height before the water has reached it.
@@ -29,12 +31,7 @@ pub fn describe(world: World, cell: Cell) -> Text {
   if land.is_upland[cell] { return "High ground, which no tide reaches" }
   if land.grade(cell) is some(grade) { return "{grade.label}, {meters(grade.crest)} high" }
   if world.register.polder_at(cell) is some(polder) {
-    yield = if polder.is_salted(year) {
-      "salted"
-    } else {
-      "{polder.harvest(world.register.history, year).with_noun("load", "loads")} a year"
-    }
-
+    yield = yield_of(polder, world.register.history, year)
     return "{polder.deed.name()}: {polder.cells.size} acres, {yield}, floods at {meters(polder.sill(land))}"
   }
 
@@ -46,6 +43,13 @@ pub fn describe(world: World, cell: Cell) -> Text {
   } else {
     "Bare flats, which would make poor fields"
   }
+}
+
+fn yield_of(polder: Polder, history: History, year: Int) -> Text {
+  salted = polder.salted_acres(history, year)
+  if salted == polder.cells.size { return "salted" }
+  loads = "{polder.harvest(history, year).with_noun("load", "loads")} a year"
+  if salted == 0 { loads } else { "{loads}, {salted.with_noun("acre", "acres")} salted" }
 }
 
 expect [220, 219, 0, -95].map(meters) == ["2.2 m", "2.1 m", "0.0 m", "−1.0 m"]

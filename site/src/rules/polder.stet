@@ -11,7 +11,7 @@ import ./reach { Level }
 import ./survey { Line, Survey }
 
 // What a polder keeps when its dikes are changed. `flooded_in` is the last year that the sea got
-// in.
+// in, which is only for a storm's news. Age and salt are each acre's own.
 pub data Deed { number: Size, year: Int, survey: Survey, flooded_in: Int? = none }
 
 // `inflows` says how many fields drain in from other polders, and at which cells. `rich_cells`
@@ -188,16 +188,15 @@ proof fn floods_as_one(land: Land, cells: [Cell]) {
   }
 }
 
-// A flood comes in winter, and spoils the next year's harvest.
-pub fn Polder.is_salted(self, year: Int) -> Bool {
-  @deed.flooded_in is some(flood) and year <= flood + 1
+pub fn Polder.salted_acres(self, history: History, year: Int) -> Size {
+  @cells.count(cell => history.is_salted(cell, year))
 }
 
 // The loads of clay that this year's harvest pays for. Any acre is at its best while it's new.
 pub fn Polder.harvest(self, history: History, year: Int) -> Size {
-  if @is_salted(year) { return 0 }
-  @worth(cell => history.is_new(cell, year)) / 24
-    + @worth(cell => not history.is_new(cell, year)) / 38
+  new = @worth(cell => not history.is_salted(cell, year) and history.is_new(cell, year))
+  other = @worth(cell => not history.is_salted(cell, year) and not history.is_new(cell, year))
+  new / 24 + other / 38
 }
 
 // The worth of some of its acres. One that was ripe marsh is worth four times as much as bare mud.

@@ -213,12 +213,13 @@ fn add_inflow(edit inflows: List<Map<Cell, Size>>, piece: Size, cell: Cell, fiel
   inflows[piece].get_or_insert(cell, 0) += field_count
 }
 
-// Notes which polders this tide has got into.
-pub fn Register.salt(edit self, land: Land, tide: Tide, year: Int) {
+// Salts the farmed ground that this tide covers, and notes which polders it has got into. Returns
+// whether that has changed any enclosed acre.
+pub fn Register.salt(edit self, land: Land, tide: Tide, year: Int) -> Bool {
   proved require @matches(land)
   claim @matches(land) and are_laid_out_alike(old @polders, @polders)
 
-  // Whichever of its cells you look at, a polder is salted if that's under water, and otherwise
+  // Whichever of its cells you look at, a polder is marked if that's under water, and otherwise
   // it's left as it was.
   claim every k, polder in old @polders {
     every cell in polder.cells {
@@ -234,7 +235,9 @@ pub fn Register.salt(edit self, land: Land, tide: Tide, year: Int) {
     if polder.is_flooded(land, tide) { polder.deed.flooded_in = year }
   }
 
+  has_spread = @history.salt(land, tide, year)
   proof still_matches(old self, land, self, land)
+  has_spread
 }
 
 fn Register.new_deed(edit self, cells: [Cell], year: Int, flooded_in: Int?) -> Deed {
@@ -242,7 +245,7 @@ fn Register.new_deed(edit self, cells: [Cell], year: Int, flooded_in: Int?) -> D
   Deed { number: @deed_count - 1, year, survey: Survey(cells), flooded_in }
 }
 
-// Salt stays in the ground, so a new polder has the flood of the one that most of it was cut from.
+// A new polder has the flood of the one that most of it was cut from, so a storm's news names it.
 fn last_flood(polders: [Polder], cells: [Cell]) -> Int? {
   inside = Set.of(cells)
   parent =

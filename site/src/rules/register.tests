@@ -152,11 +152,13 @@ test "whatever dikes are built after a flood, just the ground that went under is
 ) {
   var estate = Estate {}
   estate.work(ring(1, 1, 18, 45) + ring(18, 1, 45, 45, grade: :winter))
-  estate.register.salt(estate.land, 220, 1600)
+  _ = estate.register.salt(estate.land, 220, 1600)
   for (left, top, width, height) in corners {
     estate.work(ring(left, top, left + width + 3, top + height + 3, grade: :sea_wall))
     for polder in estate.register.polders {
-      expect polder.cells.all(cell => (grid.column_of(cell) < 18) == polder.is_salted(1601))
+      expect polder.cells.all(
+        cell => (grid.column_of(cell) < 18) == estate.register.history.is_salted(cell, 1601)
+      )
     }
   }
 }

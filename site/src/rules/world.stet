@@ -160,7 +160,7 @@ pub fn World.step(edit self) {
   if time % ticks_per_shift == 0 { @work() }
   if time % ticks_per_season == 1 { @pass_season() }
   if time == weather.harvest_time { @dig(@harvest()) }
-  if @weather.gale() > 0 { @register.salt(@land, @weather.tide(), @weather.year()) }
+  if @weather.gale() > 0 { @salt() }
   if time == weather.high_water_time and @weather.gale() > 0 { @weather_storm() }
 }
 
@@ -173,6 +173,10 @@ fn World.pass_season(edit self) {
 fn World.dig(edit self, loads: Size) {
   @land.dig(loads)
   proof register.still_matches(old @register, old @land, @register, @land)
+}
+
+fn World.salt(edit self) {
+  if @register.salt(@land, @weather.tide(), @weather.year()) { @revision += 1 }
 }
 
 fn World.work(edit self) {

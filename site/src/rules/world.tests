@@ -109,9 +109,16 @@ fn World.on_summer_dikes(self, job: Job) -> List<Stake> {
     .filter(stake => @land.grade(stake.cell) == :summer)
 }
 
+// Whether all of it is salted. These tests never leave a polder partly salted.
+fn World.is_salted(self, polder: Polder) -> Bool {
+  salted = polder.salted_acres(@register.history, @weather.year())
+  expect salted == 0 or salted == polder.cells.size
+  salted > 0
+}
+
 test "a polder whose dike is raised just too late isn't said to have stayed dry" {
   var world = before_storm(220)
-  while not world.register.polders[1].is_salted(world.weather.year()) { world.step() }
+  while not world.is_salted(world.register.polders[1]) { world.step() }
   world.put_up(world.on_summer_dikes(:build(:winter)))
   world.run(1)
   expect world.take_news() == [:storm(230, ["Samphire Polder"])]
@@ -201,7 +208,7 @@ test "the forecast names just the polders that go under, and just those are salt
     tide = world.weather.tide()
     wet = world.names_where(polder => polder.cells.any(cell => world.land.is_flooded(cell, tide)))
     seen_wet.extend(wet)
-    expect world.names_where(polder => polder.is_salted(year)).sorted() == seen_wet.keys().sorted()
+    expect world.names_where(polder => world.is_salted(polder)).sorted() == seen_wet.keys().sorted()
   }
 
   expect seen_wet == Set.of(forecast)
