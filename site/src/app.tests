@@ -240,6 +240,12 @@ test "when a salted polder is joined to a dry one, only its own fields look salt
   expect tab.texts(css(".polder text")) == ["Samphire Polder", "1591"]
   expect percent(tab, dry, tint => tint.is_pale()) <= 10
   expect percent(tab, salted, tint => tint.is_pale()) >= 60
+
+  point_at(tab, dry[0])
+  expect tab.has_text(css(".caption"), "33 loads a year, 352 acres salted")
+  expect tab.is_visible("A harvest pays for 83 loads")
+  tab.click("Register of polders")
+  expect tab.texts(css("td"))[4] == "33"
 }
 
 fn clay_dug(tab: BrowserTab) -> Text { tab.texts(css(".cartouche dd"))[0] }

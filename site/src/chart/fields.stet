@@ -4,7 +4,7 @@ import ../rules/grid { center_of }
 import ../rules/polder { Polder }
 import ../rules/survey { Survey, plot_size }
 import ../rules/weather { Weather }
-import ./ground { Soil }
+import ./ground { Patch }
 import ./pen { Pen, ink, luck_at }
 
 pub const pasture = srgb(0xb4c98c)
@@ -24,34 +24,16 @@ const tints = [
   srgb(0xe9d486), srgb(0xe8b9a4), srgb(0xd6dba0), srgb(0xe3bf86), srgb(0xa9c7a8),
 ]
 
-// How a polder looks just now. `age` is the seconds since it appeared, and `puddles` and `salt`
-// fall from 1 to 0 after a flood.
-pub data Farmland {
-  survey: Survey,
-  outlet: Vec2,
-  tint: Rgb,
-  age: F32,
-  puddles: F32,
-  salt: F32,
-  years: F32,
-}
+// How a polder looks just now. `age` is the seconds since it appeared.
+pub data Farmland { survey: Survey, outlet: Vec2, tint: Rgb, age: F32, years: F32 }
 
 pub fn Farmland.new(polder: Polder, age: F32, now: Weather) -> Farmland {
-  years = F32(now.tick) / weather.ticks_per_year
-  since_flood = if polder.deed.flooded_in is some(year) {
-    years - F32(year - weather.first_year)
-  } else {
-    99
-  }
-
   Farmland {
     survey: polder.deed.survey,
     outlet: center_of(polder.outlet.cell),
     tint: tints[polder.deed.number % tints.size],
     age,
-    puddles: smoothstep(1.4, 0.8, since_flood),
-    salt: smoothstep(2, 1.7, since_flood),
-    years,
+    years: F32(now.tick) / weather.ticks_per_year,
   }
 }
 
@@ -60,16 +42,20 @@ pub fn sowing_age(outlet: Vec2, place: Vec2) -> F32 {
   1.6 + (place - outlet).length().sqrt() * 0.55
 }
 
-pub fn Farmland.color(self, pen: Pen, place: Vec2, soil: Soil, wild: Rgb) -> Rgb {
+pub fn Farmland.color(self, pen: Pen, place: Vec2, patch: Patch, wild: Rgb) -> Rgb {
   in_plots = @survey.in_plots(place)
   plot = in_plots.map(floor)
   luck = luck_at(plot + @survey.origin.map(floor))
   sown = saturate((@age - sowing_age(@outlet, @survey.place_of(plot + 0.5)) - luck * 0.5) * 2.5)
 
   // Crops are thin where there was no marsh, so old creeks and bare mud show through them.
-  vigor = (0.5 + 0.5 * soil.growth) * sown
-  crust = @salt * (0.75 + 0.25 * noise(place * 0.9))
-  standing = saturate((@puddles - noise(in_plots * vec2(0.9, 1.6)) * 0.9) * 14)
+  vigor = (0.5 + 0.5 * patch.soil.growth) * sown
+
+  // Where the sea has been, the puddles dry up first, and then the salt fades.
+  (since_flood, soaked) = (@years - patch.flood.year, smoothstep(0.45, 0.65, patch.flood.share))
+  puddles = smoothstep(1.4, 0.8, since_flood) * soaked
+  crust = smoothstep(2, 1.7, since_flood) * soaked * (0.75 + 0.25 * noise(place * 0.9))
+  standing = saturate((puddles - noise(in_plots * vec2(0.9, 1.6)) * 0.9) * 14)
   wash = raw_clay
     .mix(@crop(luck).mix(@tint, 0.33), vigor)
     .mix(salt, crust)

@@ -4,6 +4,7 @@ import graphics { Grid }
 import shading { Vec2, abs, floor, vec2 }
 import ../rules/grid { Cell, Layer, cell_count }
 import ../rules/marsh
+import ../rules/weather
 import ../rules/world { World }
 
 // A cell's zone is one of these, or else the position of its polder in the register.
@@ -15,7 +16,11 @@ pub const barrier_zone: i32 = -3
 pub data Soil { bed: F32, sill: F32, growth: F32 }
 pub Soil is vector
 
-pub data Patch { soil: Soil, inland: F32, zone: i32 }
+// The last flood here. `year` counts from the game's first, and `share` is how much of the ground
+// round about went under in it.
+pub data Flood { year: F32 = -99, share: F32 = 0 }
+
+pub data Patch { soil: Soil, flood: Flood, inland: F32, zone: i32 }
 
 pub fn upload(world: World, inland: Layer<F32>) -> Grid<Patch> {
   var patches = List.filled_by(cell_count, cell => Patch {
@@ -24,6 +29,7 @@ pub fn upload(world: World, inland: Layer<F32>) -> Grid<Patch> {
       sill: F32(world.land.sills[cell]),
       growth: F32(world.marsh.growth[cell]) / marsh.full_growth,
     },
+    flood: last_flood(world, cell),
     inland: inland[cell],
     zone: zone_outside_polders(world, cell),
   })
@@ -37,6 +43,11 @@ pub fn upload(world: World, inland: Layer<F32>) -> Grid<Patch> {
   uploaded
 }
 
+fn last_flood(world: World, cell: Cell) -> Flood {
+  year = world.register.history.flood_years[cell] else return Flood {}
+  Flood { year: F32(year - weather.first_year), share: 1 }
+}
+
 fn zone_outside_polders(world: World, cell: Cell) -> i32 {
   if world.land.is_open(cell) { return open_zone }
   if world.land.is_barrier(cell) { barrier_zone } else { pocket_zone }
@@ -47,6 +58,7 @@ fn zone_outside_polders(world: World, cell: Cell) -> i32 {
 pub fn sample(patches: Grid<Patch>, place: Vec2) -> Patch {
   zone = zone_at(patches, place)
   var soil = Soil { bed: 0, sill: 0, growth: 0 }, total: F32 = 0, inland: F32 = 0
+  var flood = Flood {}
   for k in 0..9 {
     center = place.map(floor) + vec2(F32(k % 3), F32(k / 3)) - 0.5
     patch = patch_at(patches, center)
@@ -55,10 +67,13 @@ pub fn sample(patches: Grid<Patch>, place: Vec2) -> Patch {
     if patch.zone == zone {
       soil += patch.soil * weight
       total += weight
+      if patch.flood.year > flood.year { flood = Flood { year: patch.flood.year } }
+      if patch.flood.year == flood.year { flood.share += patch.flood.share * weight }
     }
   }
 
-  Patch { soil: soil / max(total, 0.0001), inland, zone }
+  flood.share /= max(total, 0.0001)
+  Patch { soil: soil / max(total, 0.0001), flood, inland, zone }
 }
 
 // The zone of the nearest of four cells that isn't a barrier. So zones meet underneath the dikes.
