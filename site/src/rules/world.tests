@@ -144,6 +144,20 @@ test "a low dike that's tucked behind the corner of a tall one is no place for a
   expect lets_sea_in(land, exposed, 300) and lets_sea_in(land, tucked, 300) == (grade == :summer)
 }
 
+test "a slanting dike that's two cells thick is topped, but not torn" {
+  var world = before_storm(290)
+  middle = center_of(at(40, 55))
+  corners = [vec2(-1, 0), vec2(0, -1), vec2(1, 0), vec2(0, 1), vec2(-1, 0)]
+  twice_round = [F32(8), 9].flat_map(radius => corners.map(corner => middle + corner * radius))
+  world.put_up(posts_for(world.land, twice_round, :build(:summer)).map(post => post.stake))
+  world.run(1)
+  expect world.take_news() == [
+    :won("St Anna Polder", 113),
+    :storm(290, ["Samphire Polder", "St Anna Polder"]),
+    :lost("Samphire Polder"),
+  ]
+}
+
 // ## Any play at all
 
 fn sides_of(cell: Cell) -> List<Cell> {
