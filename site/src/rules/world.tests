@@ -1,4 +1,4 @@
-import shading { vec2 }
+import shading { direction, vec2 }
 import ./clay
 import ./helpers { at, block, build, flats, ring }
 import ./land { Job }
@@ -156,6 +156,31 @@ test "a slanting dike that's two cells thick is topped, but not torn" {
     :storm(290, ["Samphire Polder", "St Anna Polder"]),
     :lost("Samphire Polder"),
   ]
+}
+
+test "a ring of any shape is torn if it's one cell thick, and loses no clay if it's two" {
+  set_time_limit(4m)
+  var rng = random.new(1), stormy = before_storm(290)
+  while stormy.weather.time_of_year() < weather.high_water_time - 1 { stormy.step() }
+  middle = center_of(at(40, 55))
+  for _ in 0..20 {
+    corners = List.filled_by(7, k => middle + direction(F32(k) * 0.9) * F32(rng.between(6, 14)))
+    inner = posts_for(stormy.land, corners + corners[..1], :build(:summer)).map(post => post.stake)
+    var thin = copy stormy
+    thin.put_up(inner)
+
+    outside = Set.of(inner.flat_map(stake => sides_of(stake.cell))).keys()
+    outer = outside
+      .filter(cell => thin.land.is_open(cell))
+      .map(cell => Stake { cell, job: :build(:summer) })
+    var thick = copy thin
+    thick.put_up(outer)
+
+    thin.step()
+    thick.step()
+    expect thin.land.is_open(at(40, 55))
+    expect (inner + outer).all(stake => thick.land.has_dike(stake.cell))
+  }
 }
 
 // ## Any play at all
