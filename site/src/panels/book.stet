@@ -65,6 +65,7 @@ pub view HelpPage() {
     <p>
       <b>"Storm tides grow higher. "</b>
       "A flood spoils the next harvest, and one that stands 0.7 m over a dike tears a gap in it. "
+      "A dike that's two cells thick is topped, but never torn. "
       "To raise a dike, choose a taller kind and draw along it."
     </p>
     <p>

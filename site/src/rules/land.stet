@@ -111,6 +111,14 @@ pub fn Land.is_sea_dike(self, cell: Cell) -> Bool {
   @has_dike(cell) and grid.around(cell).any(near => @is_open(near))
 }
 
+// Whether the dike here is two cells thick or more, both along its row and along its column.
+pub fn Land.is_thick(self, cell: Cell) -> Bool {
+  [north, west, east, south] = grid.neighbors(cell)
+  @has_dike(cell)
+    and [north, south].any(side => side != cell and @has_dike(side))
+    and [west, east].any(side => side != cell and @has_dike(side))
+}
+
 // What the stake would take from the stock. It's negative if clay would come back.
 pub fn Land.cost(self, stake: Stake) -> Int {
   clay.loads_in(@rise_for(stake)) - clay.loads_in(@works.rises[stake.cell])

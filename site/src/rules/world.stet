@@ -227,14 +227,13 @@ fn World.weather_storm(edit self) {
 }
 
 fn gives_way(land: Land, cell: Cell, tide: Tide) -> Bool {
-  land.has_dike(cell) and land.crest(cell) + breaching_depth <= tide and land.is_flooded(cell, tide)
+  land.has_dike(cell)
+    and not land.is_thick(cell)
+    and land.crest(cell) + breaching_depth <= tide
+    and land.is_flooded(cell, tide)
 }
 
-// Whether a breach here would go right through. A cell that meets the sea only at a corner may have
-// taller dikes on both sides of that corner.
+// Whether a breach here would go right through. It wouldn't where the sea is only at a corner.
 fn lets_sea_in(land: Land, cell: Cell, tide: Tide) -> Bool {
-  gives_way(land, cell, tide) and neighbors(cell).any(side => {
-    land.is_open(side)
-      or gives_way(land, side, tide) and neighbors(side).any(beyond => land.is_open(beyond))
-  })
+  gives_way(land, cell, tide) and neighbors(cell).any(side => land.is_open(side))
 }

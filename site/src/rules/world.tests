@@ -134,21 +134,21 @@ test "a breach in a low dike spares the sea wall that it leans on" {
   expect world.register.polder_at(at(35, 55))?.deed.flooded_in is none
 }
 
-test "a low dike that's tucked behind the corner of a tall one is no place for a breach" {
+test "a low dike that's tucked behind the corner of another is no place for a breach" {
   var land = flats()
   grade = each(Grade.summer, Grade.sea_wall)
   (corner, tucked, exposed) = (at(10, 10), at(11, 11), at(30, 20))
   walls = ring(10, 10, 30, 30, grade: grade)
   build(edit land, walls.filter(stake => stake.cell != corner and stake.cell != exposed))
   build(edit land, [tucked, exposed].map(cell => Stake { cell, job: :build(:summer) }))
-  expect lets_sea_in(land, exposed, 300) and lets_sea_in(land, tucked, 300) == (grade == :summer)
+  expect lets_sea_in(land, exposed, 300) and not lets_sea_in(land, tucked, 300)
 }
 
 test "a slanting dike that's two cells thick is topped, but not torn" {
   var world = before_storm(290)
   middle = center_of(at(40, 55))
   corners = [vec2(-1, 0), vec2(0, -1), vec2(1, 0), vec2(0, 1), vec2(-1, 0)]
-  twice_round = [F32(8), 9].flat_map(radius => corners.map(corner => middle + corner * radius))
+  twice_round = [F32(9), 8].flat_map(radius => corners.map(corner => middle + corner * radius))
   world.put_up(posts_for(world.land, twice_round, :build(:summer)).map(post => post.stake))
   world.run(1)
   expect world.take_news() == [
