@@ -317,6 +317,20 @@ test "names and years are set in the room that the scenery leaves for them" {
   }
 }
 
+test "a name that would have covered a sluice is set beside it" {
+  set_time_limit(4m)
+  across = [vec2(98.5, 76.5), vec2(98.5, 86.5)]
+  (tab, coast) = (open_chart(), coast_after([across]))
+  wait(1s)
+  trace_path(tab, across)
+  tab.pointer_up()
+  wait(1s)
+  name = labels.all(coast.register)[2]
+  middle_line = places_on(tab, "Samphire Polder", [vec2(0, 0.5), vec2(0.5, 0.5), vec2(1, 0.5)])
+  expect middle_line.all(place => name.is_near(place, 0))
+  expect not name.is_near(center_of(coast.register.polders[1].outlet.sluice), 0.95)
+}
+
 test "a dike that's traced with a sea wall is redrawn as one, even after the GPU has been lost" {
   set_time_limit(4m)
   (tab, coast) = (open_chart(), World(1))

@@ -96,7 +96,11 @@ fn is_clear(sign: Sign, lettering: [Label]) -> Bool {
 pub fn in_polder(polder: Polder, lettering: [Label]) -> List<Building> {
   (outlet, sluice) = (center_of(polder.outlet.cell), center_of(polder.outlet.sluice))
   var buildings: List<Building> = [
-    Building { sign: Sign { kind: :sluice, place: sluice, size: 0.95 }, begun: 0, seconds: 0.4 },
+    Building {
+      sign: Sign { kind: :sluice, place: sluice, size: labels.sluice_size },
+      begun: 0,
+      seconds: 0.4,
+    },
   ]
   for field in polder.drains.fields {
     if field.cells.size < 8 or luck(field.cells[0], 0) > 0.2 { continue }

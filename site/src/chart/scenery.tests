@@ -1,24 +1,20 @@
+import ../rules/helpers { at }
 import ../rules/reeve
 import ../rules/stroke { posts_for }
 import ../rules/tracing { across_samphire, coast_after, from_the_sluice, round_both }
 import ../rules/weather
 
-// Places all over a line of lettering, whose baseline is this far below the polder's heart.
-fn inked(polder: Polder, text: Str, baseline: F32, size: F32) -> List<Vec2> {
+// Places all over a line of lettering.
+fn inked(line: Label) -> List<Vec2> {
   var places = List<Vec2>()
-  for k in 0..=text.size {
+  for k in 0..=line.text.size {
     for height in [F32(-0.2), 0.3, 0.75] {
-      offset = vec2((F32(k) - F32(text.size) / 2) * size / 2, baseline - height * size)
-      places.push(polder.heart + offset.rotate(polder.deed.survey.along))
+      offset = vec2((F32(k) - F32(line.text.size) / 2) / 2, -height) * line.size
+      places.push(line.place + offset.rotate(line.along))
     }
   }
 
   places
-}
-
-fn lettering_of(polder: Polder, second_line: Str) -> List<Vec2> {
-  if polder.cells.size < 90 { return [] }
-  inked(polder, polder.deed.name(), -0.9, 1.75) + inked(polder, second_line, 1.9, 1.35)
 }
 
 fn standing(coast: World) -> List<Sign> {
@@ -31,16 +27,13 @@ fn standing(coast: World) -> List<Sign> {
 }
 
 fn lettered_over(coast: World) -> List<signs.Kind> {
-  ink = coast.register.polders.flat_map(polder => lettering_of(polder, "{polder.deed.year}"))
-    + coast.register.drowned.flat_map(polder => lettering_of(polder, "drowned"))
+  ink = labels.all(coast.register).flat_map(line => inked(line))
   standing(coast)
-    .filter(
-      sign => sign.kind != :sluice and ink.any(place => (place - sign.place).length() < sign.size)
-    )
+    .filter(sign => ink.any(place => (place - sign.place).length() < sign.size))
     .map(sign => sign.kind)
 }
 
-test "no mill, farm or tree is lettered over, as the reeve wins polders and the sea drowns them" {
+test "no mill, farm, tree or sluice is lettered over, as the reeve wins polders and the sea drowns them" {
   set_time_limit(4m)
   var coast = World(each(1..=4))
   for _ in 0..15 {
@@ -84,4 +77,24 @@ test "a mill that moves aside doesn't land on a farm" {
   mill =
     buildings.first_where(building => building.sign.kind == :mill) else panic("there's no mill")
   expect buildings.count(building => (building.sign.place - mill.sign.place).length() < 2.5) == 1
+}
+
+test "a name that moves aside for a sluice stays in its polder" {
+  column = each(F32(96.5), 98.5)
+  coast = coast_after([[vec2(column, 76.5), vec2(column, 86.5)]])
+  sluices = labels.sluices_in(coast.register)
+  [moved] = coast.register.polders.filter(
+    polder => labels.of_polder(polder, sluices) != labels.of_polder(polder, [])
+  ) else panic("one name should have moved")
+
+  expect lettered_over(coast) == []
+  expect labels.of_polder(moved, sluices).all(line => moved.cells.has(grid.cell_under(line.place)))
+}
+
+test "a name stays where it is if no sluice is near, or if there's no room elsewhere" {
+  register = copy World(1).register
+  oldland = register.polders[0]
+  sluices = each(labels.sluices_in(register), oldland.cells.map(center_of))
+  expect labels.of_polder(oldland, sluices).map(line => grid.cell_under(line.place))
+    == [at(91, 91), at(91, 94)]
 }

@@ -12,6 +12,7 @@ const island_names: List<Text> = ["Seal Holm", "Middle Eye", "Tern Holm"]
 pub view Lettering() {
   live camera = hand.window.camera()
   live terrain = game.coast.terrain
+  live sluices = labels.sluices_in(game.coast.register)
 
   <svg
     class="lettering"
@@ -27,14 +28,16 @@ pub view Lettering() {
         {island_names[k]}
       </text>
     }
-    <Names polders={game.coast.register.polders}/>
-    <g class="drowned"><Names polders={game.coast.register.drowned} are_drowned={true}/></g>
+    <Names polders={game.coast.register.polders} sluices={@sluices}/>
+    <g class="drowned">
+      <Names polders={game.coast.register.drowned} sluices={@sluices} are_drowned={true}/>
+    </g>
   </svg>
 }
 
-view Names(polders: [Polder], are_drowned: Bool = false) {
+view Names(polders: [Polder], sluices: [Vec2], are_drowned: Bool = false) {
   for polder in polders key polder.deed.number {
-    lines = labels.of_polder(polder, is_drowned: are_drowned)
+    lines = labels.of_polder(polder, sluices, is_drowned: are_drowned)
     if lines.is_empty() { continue }
     <g class="polder">
       for k, line in lines key k {

@@ -15,7 +15,7 @@ import ./survey { Line, Survey }
 pub data Deed { number: Size, year: Int, survey: Survey, flooded_in: Int? = none }
 
 // `inflows` says how many fields drain in from other polders, and at which cells. `rich_cells`
-// has the acres that were ripe marsh, and `heart` is where its name is written.
+// has the acres that were ripe marsh, and `name_places` says where its name could be written.
 pub type Polder {
   pub deed: Deed,
   pub readonly cells: List<Cell>,
@@ -23,7 +23,7 @@ pub type Polder {
   pub readonly drains: Drains,
   pub readonly inflows: Map<Cell, Size>,
   pub readonly rich_cells: List<Cell>,
-  pub readonly heart: Vec2,
+  pub readonly name_places: List<Vec2>,
 }
   claim is_connected(@cells) and @cells.has(@outlet.cell)
   // The fields cover it, and the ditches keep inside it.
@@ -68,7 +68,7 @@ pub fn reclaim(
     drains,
     inflows,
     rich_cells: cells.filter(cell => marsh.is_ripe(cell)),
-    heart: heart_of(cells, deed.survey),
+    name_places: name_places(cells, deed.survey),
   }
 }
 
@@ -138,15 +138,15 @@ fn bank(land: Land, cell: Cell, side: Int) -> Int {
   land.bed[neighbors(neighbors(cell)[side])[side]] - land.bed[cell]
 }
 
-// Where there's most room for a name. A crescent's center may not even be inside it.
-fn heart_of(cells: [Cell], survey: Survey) -> Vec2 {
+// Places for a name, from the roomiest down. A crescent's center may not even be inside it.
+fn name_places(cells: [Cell], survey: Survey) -> List<Vec2> {
   inside = Set.of(cells)
   footprint =
     List.filled_by(21, k => vec2(F32(k % 7 - 3) * 3, F32(k / 7 - 1) * 3).rotate(survey.along))
-  cells.map(grid.center_of).max_by(place => {
+  cells.map(grid.center_of).sorted_by(place => {
     room = footprint.count(offset => inside.has(grid.cell_under(place + offset)))
-    (room, -(place - survey.origin).length())
-  }) else survey.origin
+    (-room, (place - survey.origin).length())
+  })
 }
 
 pub spec fn Polder.is_enclosed(self, land: Land) -> Bool {
