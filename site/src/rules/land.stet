@@ -178,6 +178,12 @@ pub fn Land.carry_out(edit self, stakes: [Stake]) -> Size {
     @works.rises[cell] >= (old @works.rises)[cell] or stakes.has(Stake { cell, job: :remove })
   }
 
+  // It gets higher only where it's built.
+  claim every cell: Cell {
+    @works.rises[cell] <= (old @works.rises)[cell]
+      or any stake in stakes { stake.cell == cell and stake.job != :remove }
+  }
+
   var done: Size = 0
   for stake in stakes {
     invariant @works.dug == old @works.dug and (done > 0 or @works.rises == old @works.rises)
@@ -209,6 +215,18 @@ pub fn Land.silt_up(edit self, bed: Layer<Bed>) {
 
   @bed = List.filled_by(cell_count, cell => if @is_open(cell) { bed[cell] } else { @bed[cell] })
   @sills = reach.sills(heights(@bed, @is_upland, @works.rises))
+}
+
+// Changing what's under a tide anyway doesn't change where that tide goes.
+pub proof fn floods_alike(was: Land, land: Land, tide: Tide) {
+  require land.is_upland == was.is_upland
+  require every cell: Cell { (land.crest(cell) <= tide) == (was.crest(cell) <= tide) }
+  claim every cell: Cell { land.is_flooded(cell, tide) == was.is_flooded(cell, tide) } by {
+    before = heights(was.bed, was.is_upland, was.works.rises)
+    after = heights(land.bed, land.is_upland, land.works.rises)
+    if was.is_flooded(cell, tide) { reach.lower_map_is_reached(before, tide, after, tide, cell) }
+    if land.is_flooded(cell, tide) { reach.lower_map_is_reached(after, tide, before, tide, cell) }
+  }
 }
 
 // ## What follows for enclosed ground

@@ -2,7 +2,7 @@
 import shading { Vec2, vec2 }
 import ./drains { Drains, has_course_at, most_fields, run_through, share_out }
 import ./grid { Cell, cell_count, is_connected, neighbors }
-import ./history { History }
+import ./history { History, State }
 import ./land { Land, Tide, neighbors_flood_together }
 import ./marsh { Marsh }
 import ./names
@@ -35,6 +35,7 @@ pub type Polder {
   // The outlet is dug for all of that water, and for its own fields'.
   claim @drains.flows[0] == @drains.fields.size + @inflows.values().sum()
   claim 0 < @drains.fields.size <= cell_count
+  claim @rich_cells == @cells.filter(cell => @rich_cells.has(cell))
 
 // Water comes in only at these cells, and there's room to count it.
 pub spec fn can_take_in(cells: [Cell], inflows: Map<Cell, Size>) -> Bool {
@@ -189,19 +190,34 @@ proof fn floods_as_one(land: Land, cells: [Cell]) {
 }
 
 pub fn Polder.salted_acres(self, history: History, year: Int) -> Size {
-  @cells.count(cell => history.is_salted(cell, year))
+  @cells.count(cell => history.state(cell, year) == :salted)
 }
 
-// The loads of clay that this year's harvest pays for. Any acre is at its best while it's new.
+// The loads of clay that this year's harvest pays for. Any acre is at its best while it's new, and
+// a salted one counts for nothing.
 pub fn Polder.harvest(self, history: History, year: Int) -> Size {
-  new = @worth(cell => not history.is_salted(cell, year) and history.is_new(cell, year))
-  other = @worth(cell => not history.is_salted(cell, year) and not history.is_new(cell, year))
-  new / 24 + other / 38
+  claim result
+    == @worth_by_acre(history, year, :new) / 24 + @worth_by_acre(history, year, :settled) / 38
+
+  @worth(history, year, :new) / 24 + @worth(history, year, :settled) / 38
 }
 
-// The worth of some of its acres. One that was ripe marsh is worth four times as much as bare mud.
-fn Polder.worth(self, is_counted: fn(Cell) -> Bool) -> Size {
-  @cells.count(is_counted) + 3 * @rich_cells.count(is_counted)
+// The worth of its acres that are in one state. Ripe marsh is worth four times as much as bare mud.
+fn Polder.worth(self, history: History, year: Int, state: State) -> Size {
+  claim result == @worth_by_acre(history, year, state)
+
+  @cells.count(cell => history.state(cell, year) == state)
+    + 3 * @rich_cells.count(cell => history.state(cell, year) == state)
+}
+
+spec fn Polder.worth_by_acre(self, history: History, year: Int, state: State) -> Int {
+  @cells.sum(cell => if history.state(cell, year) != state {
+    0
+  } else if @rich_cells.has(cell) {
+    4
+  } else {
+    1
+  })
 }
 
 // The cells of its dike that have the sea on their other side.

@@ -19,6 +19,10 @@ pub type Register {
   pub readonly history: History = History(),
   deed_count: Size = 0,
 }
+  // Every acre of a polder counts as farmed, so a storm can salt it.
+  claim every polder in @polders {
+    every cell in polder.cells { @history.first_years[cell] is not none }
+  }
 
 // The polders are exactly the enclosures that can be farmed, and ditches and sluices lead from each
 // of them all the way to the open sea.
@@ -85,6 +89,14 @@ pub fn Register.revise(edit self, land: Land, marsh: Marsh, year: Int) -> Map<Si
   // Only enclosed land is ever farmed or counted as won.
   claim every polder in @polders { polder.is_enclosed(land) }
 
+  // An acre is dated when it's first part of a polder, and no revision changes its age or its salt.
+  claim @history.flood_years == old @history.flood_years
+  claim every cell: Cell {
+    was = (old @history).first_years[cell]
+    is_won = was is none and any polder in @polders { polder.cells.has(cell) }
+    @history.first_years[cell] == if is_won { some(year) } else { was }
+  }
+
   standing = @polders.map(polder => Holding { deed: polder.deed, cells: polder.cells })
   var former = replace(edit @polders, []) + replace(edit @drowned, [])
   flooded = former.filter(polder => polder.deed.flooded_in is not none)
@@ -93,7 +105,6 @@ pub fn Register.revise(edit self, land: Land, marsh: Marsh, year: Int) -> Map<Si
   for done, cells in pieces {
     invariant are_polders_of(unchanged, pieces[..done]) and deeds.size == done
 
-    @history.farm(cells, year)
     ancestor = take_ancestor(edit former, standing, cells)
     deeds.push(ancestor?.deed else {
       whole = cut_from(standing, cells)
@@ -115,9 +126,20 @@ pub fn Register.revise(edit self, land: Land, marsh: Marsh, year: Int) -> Map<Si
     water_runs_down(land, upstream_first, @polders, k, @polders.size)
   }
 
+  @history.farm(cells_of(@polders), year)
   former.retain(polder => polder.cells.any(cell => land.is_open(cell)))
   @drowned = former
   divisions
+}
+
+fn cells_of(polders: [Polder]) -> List<Cell> {
+  claim every cell: Cell {
+    result.has(cell) == any polder in polders { polder.cells.has(cell) }
+  }
+
+  var cells = List<Cell>()
+  for polder in polders { cells.extend(polder.cells) }
+  cells
 }
 
 // Makes a polder of each piece. It works downstream, so each knows of all the water it must carry.
@@ -218,6 +240,12 @@ fn add_inflow(edit inflows: List<Map<Cell, Size>>, piece: Size, cell: Cell, fiel
 pub fn Register.salt(edit self, land: Land, tide: Tide, year: Int) -> Bool {
   proved require @matches(land)
   claim @matches(land) and are_laid_out_alike(old @polders, @polders)
+  claim @history.is_salted_from(old @history, land, tide, year)
+  claim result or every cell: Cell {
+    if land.is_enclosed(cell) {
+      @history.flood_years[cell] == (old @history).flood_years[cell]
+    }
+  }
 
   // Whichever of its cells you look at, a polder is marked if that's under water, and otherwise
   // it's left as it was.

@@ -157,7 +157,8 @@ test "whatever dikes are built after a flood, just the ground that went under is
     estate.work(ring(left, top, left + width + 3, top + height + 3, grade: :sea_wall))
     for polder in estate.register.polders {
       expect polder.cells.all(
-        cell => (grid.column_of(cell) < 18) == estate.register.history.is_salted(cell, 1601)
+        cell => (grid.column_of(cell) < 18)
+          == (estate.register.history.state(cell, 1601) == :salted)
       )
     }
   }

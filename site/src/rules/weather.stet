@@ -46,6 +46,9 @@ pub fn Weather.call_storm(edit self) {
 
 // How hard it's blowing, from 0 to 1.
 pub fn Weather.gale(self) -> F32 {
+  // A storm comes after its year's harvest, so the next harvest is the next year's.
+  claim if result > 0 { @time_of_year() > harvest_time }
+
   if @year() != @storm.year { return 0 }
   smoothstep(148, 30, F32((@time_of_year() - high_water_time).abs()))
 }

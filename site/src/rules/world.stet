@@ -152,16 +152,31 @@ pub fn World.step(edit self) {
       or (old @land).crest(cell) + breaching_depth <= @weather.tide()
   }
 
-  // The chart is told of every change to the dikes.
-  claim @land.has_same_barriers(old @land) or @revision > old @revision
+  // Whatever is built, dug or torn, a farmed acre keeps its age. It's salted if a storm covers it,
+  // and otherwise its salt stays as it was.
+  claim if @weather.gale() > 0 {
+    @register.history.is_salted_from(old @register.history, @land, @weather.tide(), @weather.year())
+  } else {
+    @register.history.keeps(old @register.history)
+  }
+
+  // The chart is told of every change to the dikes, and to the salt behind them.
+  claim @revision > old @revision or @looks_like(old self)
 
   @weather.advance()
   time = @weather.time_of_year()
   if time % ticks_per_shift == 0 { @work() }
   if time % ticks_per_season == 1 { @pass_season() }
   if time == weather.harvest_time { @dig(@harvest()) }
-  if @weather.gale() > 0 { @salt() }
-  if time == weather.high_water_time and @weather.gale() > 0 { @weather_storm() }
+  if @weather.gale() > 0 { @blow() }
+}
+
+spec fn World.looks_like(self, before: World) -> Bool {
+  @land.has_same_barriers(before.land) and every cell: Cell {
+    if @land.is_enclosed(cell) {
+      @register.history.flood_years[cell] == before.register.history.flood_years[cell]
+    }
+  }
 }
 
 fn World.pass_season(edit self) {
@@ -175,8 +190,18 @@ fn World.dig(edit self, loads: Size) {
   proof register.still_matches(old @register, old @land, @register, @land)
 }
 
-fn World.salt(edit self) {
+// One tick of a storm.
+fn World.blow(edit self) {
+  claim @register.history.is_salted_from(
+    old @register.history,
+    @land,
+    @weather.tide(),
+    @weather.year(),
+  )
+  claim @revision > old @revision or @revision == old @revision and @looks_like(old self)
+
   if @register.salt(@land, @weather.tide(), @weather.year()) { @revision += 1 }
+  if @weather.time_of_year() == weather.high_water_time { @weather_storm() }
 }
 
 fn World.work(edit self) {
@@ -187,6 +212,10 @@ fn World.work(edit self) {
 
 // Does the stakes until the clay runs out, revises the register, and returns how many were done.
 fn World.carry_out(edit self, stakes: [Stake]) -> Size {
+  // Building or digging never changes the age or the salt of an acre that has been farmed.
+  claim @register.history.keeps(old @register.history)
+  claim @revision > old @revision or @revision == old @revision and @looks_like(old self)
+
   done = @land.carry_out(stakes)
   if done == 0 {
     proof register.still_matches(old @register, old @land, @register, @land)
@@ -213,6 +242,22 @@ fn World.carry_out(edit self, stakes: [Stake]) -> Size {
 
 // A tide that stands far over a sea dike tears a gap in it. The clay is gathered back into stock.
 fn World.weather_storm(edit self) {
+  claim @register.history.keeps(old @register.history)
+  claim @revision > old @revision or @revision == old @revision and @looks_like(old self)
+  claim every cell: Cell {
+    @land.is_flooded(cell, @weather.tide()) == (old @land).is_flooded(cell, @weather.tide())
+  }
+
+  claim every cell: Cell {
+    @land.works.rises[cell] >= (old @land).works.rises[cell]
+      or (old @land).crest(cell) + breaching_depth <= @weather.tide()
+  }
+
+  // A dike that's two cells thick is never torn.
+  claim every cell: Cell {
+    if (old @land).is_thick(cell) { @land.works.rises[cell] >= (old @land).works.rises[cell] }
+  }
+
   tide = @weather.tide()
   @news.push(:storm(tide, @register.flooded_in(@weather.year())))
 
@@ -224,6 +269,7 @@ fn World.weather_storm(edit self) {
 
   torn = gaps.filter(cell => gives_way(@land, cell, tide))
   _ = @carry_out(torn.map(cell => Stake { cell, job: :remove }))
+  proof land.floods_alike(old @land, @land, tide)
 }
 
 fn gives_way(land: Land, cell: Cell, tide: Tide) -> Bool {
