@@ -35,6 +35,7 @@ pub type Polder {
   // The outlet is dug for all of that water, and for its own fields'.
   claim @drains.flows[0] == @drains.fields.size + @inflows.values().sum()
   claim 0 < @drains.fields.size <= cell_count
+  // Its rich acres are some of its own, and none is listed twice.
   claim @rich_cells == @cells.filter(cell => @rich_cells.has(cell))
 
 // Water comes in only at these cells, and there's room to count it.

@@ -215,6 +215,10 @@ fn World.carry_out(edit self, stakes: [Stake]) -> Size {
   // Building or digging never changes the age or the salt of an acre that has been farmed.
   claim @register.history.keeps(old @register.history)
   claim @revision > old @revision or @revision == old @revision and @looks_like(old self)
+  claim every cell: Cell {
+    @land.works.rises[cell] >= (old @land).works.rises[cell]
+      or stakes.has(Stake { cell, job: :remove })
+  }
 
   done = @land.carry_out(stakes)
   if done == 0 {
@@ -268,6 +272,7 @@ fn World.weather_storm(edit self) {
   }
 
   torn = gaps.filter(cell => gives_way(@land, cell, tide))
+  prove every cell in torn { not @land.is_thick(cell) }
   _ = @carry_out(torn.map(cell => Stake { cell, job: :remove }))
   proof land.floods_alike(old @land, @land, tide)
 }
