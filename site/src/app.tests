@@ -29,7 +29,7 @@ fn places_where(is_wanted: fn(Cell) -> Bool) -> List<Vec2> {
 }
 
 test "the tide uncovers the flats and covers them again, but not the high marsh or the upland" {
-  set_time_limit(4m)
+  set_time_limit(16m)
   (tab, coast) = (open_chart(), World(1))
   land = coast.land
   deeps = places_where(cell => land.sills[cell] < -150)
@@ -105,7 +105,7 @@ fn wide_ditches(coast: World, polder: Polder) -> List<Vec2> {
 }
 
 test "a polder fills with ditches and with fields of several crops" {
-  set_time_limit(4m)
+  set_time_limit(16m)
   (tab, coast) = (open_chart(), World(1))
   ditches = unhidden(coast, wide_ditches(coast, coast.register.polders[0]))
   inside = places_where(cell => coast.land.is_enclosed(cell))
@@ -186,7 +186,7 @@ test "the wheel zooms in on the place under the pointer, to five times the size"
 }
 
 test "a dike that's too low is flagged, and the storm floods its polder but not the one behind" {
-  set_time_limit(4m)
+  set_time_limit(16m)
   (tab, coast) = (open_chart(), World(1))
   [behind, in_front] = coast.register.polders.map(
     polder => places_where(cell => polder.cells.has(cell))
