@@ -100,7 +100,7 @@ pub fn enclosures(land: Land) -> List<List<Cell>> {
 }
 
 // Takes out the first cell, and all that are joined to it.
-fn take_piece(edit is_left: Layer<Bool>, first: Cell) -> List<Cell> {
+pub fn take_piece(edit is_left: Layer<Bool>, first: Cell) -> List<Cell> {
   proved require is_left[first]
   claim never panics
   claim terminates

@@ -17,6 +17,15 @@ pub fn History.new() -> History {
   History { first_years: List.filled(cell_count, none), flood_years: List.filled(cell_count, none) }
 }
 
+// It's none if ground that has never been farmed would be salted.
+pub fn History.restored(first_years: Layer<Int?>, flood_years: Layer<Int?>) -> History? {
+  for cell in 0..cell_count {
+    if first_years[cell] is none and flood_years[cell] is not none { return none }
+  }
+
+  History { first_years, flood_years }
+}
+
 // A flood comes in winter, and spoils the next year's harvest.
 pub fn History.state(self, cell: Cell, year: Int) -> State {
   claim (result == :salted) == (@flood_years[cell] is some(flood) and year < flood + 2)

@@ -68,6 +68,18 @@ pub fn Land.new(take bed: Layer<Bed>, take is_upland: Layer<Bool>) -> Land {
   Land { bed, is_upland, works, sills, barrier_sills }
 }
 
+// The same coast with this bed and these dikes. The clay is dug for them, and for the stock.
+pub fn Land.restored(self, bed: Layer<Bed>, dikes: Layer<Grade?>, stock: Size) -> Land {
+  var land = Land(bed, @is_upland), stakes = List<Stake>()
+  for cell in 0..cell_count {
+    if dikes[cell] is some(grade) { stakes.push(Stake { cell, job: :build(grade) }) }
+  }
+
+  land.finish(stakes)
+  land.dig(stock)
+  land
+}
+
 // ## Questions
 
 pub fn Land.has_dike(self, cell: Cell) -> Bool { @works.rises[cell] > 0 }

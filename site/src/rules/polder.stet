@@ -1,18 +1,27 @@
 // A polder is one piece of enclosed land, with its own outlet, ditches and fields.
 import shading { Vec2, vec2 }
 import ./drains { Drains, has_course_at, most_fields, run_through, share_out }
-import ./grid { Cell, cell_count, is_connected, neighbors }
+import ./enclosures { take_piece }
+import ./grid { Cell, Layer, cell_count, is_connected, neighbors }
 import ./history { History, State }
 import ./land { Land, Tide, neighbors_flood_together }
 import ./marsh { Marsh }
 import ./names
 import ./outlet { Outlet }
 import ./reach { Level }
+import ./runs { Area }
 import ./survey { Line, Survey }
 
 // What a polder keeps when its dikes are changed. `flooded_in` is the last year that the sea got
 // in, which is only for a storm's news. Age and salt are each acre's own.
 pub data Deed { number: Size, year: Int, survey: Survey, flooded_in: Int? = none }
+
+// What ditches were laid out from. Silt may hide a creek or make one, long after they're dug.
+pub data Layout { outlet: Cell, creeks: Area }
+
+// What it takes to lay out a polder again, just as it is. The fields follow the first ditches,
+// and `redug` has the present ones if the outlet has moved since.
+pub data Plan { acres: Area, rich_acres: Area, first: Layout, redug: Layout? = none }
 
 // `inflows` says how many fields drain in from other polders, and at which cells. `rich_cells`
 // has the acres that were ripe marsh, and `name_places` says where its name could be written.
@@ -24,6 +33,7 @@ pub type Polder {
   pub readonly inflows: Map<Cell, Size>,
   pub readonly rich_cells: List<Cell>,
   pub readonly name_places: List<Vec2>,
+  pub readonly plan: Plan,
 }
   claim is_connected(@cells) and @cells.has(@outlet.cell)
   // The fields cover it, and the ditches keep inside it.
@@ -60,17 +70,62 @@ pub fn reclaim(
   claim result.cells == cells and result.outlet == outlet and result.inflows == inflows
   claim result.drains.flows[0] <= cell_count + inflows.values().sum()
 
-  var drains = lay_out(land, cells, deed.survey, outlet)
+  plan = Plan {
+    acres: Area(cells),
+    rich_acres: Area(cells.filter(cell => marsh.is_ripe(cell))),
+    first: layout_now(land, cells, outlet),
+  }
+
+  by_plan(plan, cells, deed, outlet, inflows)
+}
+
+// The polder that had this plan, deed, outlet and water. It's none if no polder could have.
+pub fn restored(plan: Plan, deed: Deed, outlet: Outlet, inflows: Map<Cell, Size>) -> Polder? {
+  var is_left: Layer<Bool> = plan.acres.layer()
+  cells = take_piece(edit is_left, try is_left.find(true))
+  is_in_one_piece = not is_left.has(true)
+  has_outlets =
+    cells.has(plan.first.outlet) and cells.has(outlet.cell) and plan.outlet() == outlet.cell
+  has_room = inflows.all((cell, field_count) => 0 < field_count <= cell_count and cells.has(cell))
+    and inflows.values().sum() <= cell_count
+  if not (is_in_one_piece and has_outlets and has_room) { return none }
+  by_plan(plan, cells, deed, outlet, inflows)
+}
+
+fn Plan.outlet(self) -> Cell { @redug?.outlet else @first.outlet }
+
+fn by_plan(
+  plan: Plan,
+  cells: [Cell],
+  deed: Deed,
+  outlet: Outlet,
+  inflows: Map<Cell, Size>,
+) -> Polder {
+  proved require is_connected(cells) and cells.has(outlet.cell) and can_take_in(cells, inflows)
+  proved require cells.has(plan.first.outlet) and plan.outlet() == outlet.cell
+  claim never panics
+  claim terminates
+  claim result.cells == cells and result.outlet == outlet and result.inflows == inflows
+  claim result.drains.flows[0] <= cell_count + inflows.values().sum()
+
+  var drains = lay_out(cells, deed.survey, plan.first)
   drains.divide(cell => deed.survey.plot_of(cell))
+  if plan.redug is some(layout) {
+    first = replace(edit drains, lay_out(cells, deed.survey, layout))
+    drains.serve(first.fields)
+  }
+
   drains.take_in(inflows)
+  is_rich = plan.rich_acres.layer()
   Polder {
     deed,
     cells,
     outlet,
     drains,
     inflows,
-    rich_cells: cells.filter(cell => marsh.is_ripe(cell)),
+    rich_cells: cells.filter(cell => is_rich[cell]),
     name_places: name_places(cells, deed.survey),
+    plan,
   }
 }
 
@@ -92,40 +147,42 @@ pub fn Polder.redrained(take self, land: Land, outlet: Outlet, inflows: Map<Cell
     return self
   }
 
-  var drains = if outlet.cell == @outlet.cell {
-    @drains.undug()
-  } else {
-    lay_out(land, @cells, @deed.survey, outlet)
+  var drains = @drains.undug(), plan = @plan
+  if outlet.cell != @outlet.cell {
+    layout = layout_now(land, @cells, outlet)
+    drains = lay_out(@cells, @deed.survey, layout)
+    plan.redug = layout
   }
 
   drains.serve(@drains.fields)
   drains.take_in(inflows)
-  Polder { ..self, outlet, drains, inflows }
+  Polder { ..self, outlet, drains, inflows, plan }
+}
+
+fn layout_now(land: Land, cells: [Cell], outlet: Outlet) -> Layout {
+  Layout { outlet: outlet.cell, creeks: Area(cells.filter(cell => is_old_creek(land, cell))) }
 }
 
 // The courses that ditches would take, with none dug yet.
-fn lay_out(land: Land, cells: [Cell], survey: Survey, outlet: Outlet) -> Drains {
-  proved require is_connected(cells) and cells.has(outlet.cell)
+fn lay_out(cells: [Cell], survey: Survey, layout: Layout) -> Drains {
+  proved require is_connected(cells) and cells.has(layout.outlet)
   claim never panics
   claim terminates
-  claim result.courses[0].cell == outlet.cell and result.fields.is_empty() and result.flows[0] == 0
+  claim result.courses[0].cell == layout.outlet
+  claim result.fields.is_empty() and result.flows[0] == 0
   claim run_through(result.courses, cells)
 
+  is_creek = layout.creeks.layer()
   efforts = Map.of(cells, cell => {
-    line = if is_old_creek(land, cell) {
-      Line.main_drain
-    } else {
-      survey.line_through(cell, outlet.cell)
-    }
-
+    line = if is_creek[cell] { Line.main_drain } else { survey.line_through(cell, layout.outlet) }
     (cell, line.effort)
   })
 
-  drains = Drains(outlet.cell, efforts)
+  drains = Drains(layout.outlet, efforts)
   spec reached = drains.courses.map(course => course.cell)
   prove every cell: Cell { efforts.has(cell) == cells.has(cell) }
   prove every cell: Cell { reached.has(cell) == has_course_at(drains.courses, cell) }
-  proof grid.spreads_through(cells, reached, outlet.cell)
+  proof grid.spreads_through(cells, reached, layout.outlet)
   drains
 }
 

@@ -10,6 +10,7 @@ import ./marsh { Marsh }
 import ./outlet { Outlet }
 import ./polder { Deed, Polder, reclaim }
 import ./sluices { Exit }
+import ./snapshot { Snapshot }
 import ./survey { Survey }
 
 // `drowned` has the polders that have been opened to the sea, and not yet won back.
@@ -17,7 +18,7 @@ pub type Register {
   pub readonly polders: List<Polder> = [],
   pub readonly drowned: List<Polder> = [],
   pub readonly history: History = History(),
-  deed_count: Size = 0,
+  pub readonly deed_count: Size = 0,
 }
   // Every acre of a polder counts as farmed, so a storm can salt it.
   claim every polder in @polders {
@@ -64,6 +65,26 @@ pub spec fn are_laid_out_alike(a: [Polder], b: [Polder]) -> Bool {
 
 pub fn Register.new() -> Register { Register {} }
 
+// A snapshot's polders aren't taken on trust, but revised against the land. That changes nothing
+// unless the snapshot has been tampered with.
+pub fn Register.restored(snapshot: Snapshot, land: Land, marsh: Marsh) -> Register? {
+  require snapshot.plans.size == snapshot.entries.size
+  claim if result is some(register) { register.matches(land) }
+
+  var history = try History.restored(snapshot.first_years, snapshot.flood_years)
+  var polders = List<Polder>(), drowned = List<Polder>()
+  for k, entry in snapshot.entries {
+    laid_out = try polder.restored(snapshot.plans[k], entry.deed, entry.outlet, entry.inflows)
+    if entry.is_drowned { drowned.push(laid_out) } else { polders.push(laid_out) }
+  }
+
+  year = snapshot.weather.year()
+  history.farm(cells_of(polders), year)
+  var register = Register { polders, drowned, history, deed_count: snapshot.deed_count }
+  _ = register.revise(land, marsh, year)
+  register
+}
+
 pub fn Register.acres(self) -> Int { @polders.sum(polder => polder.cells.size) }
 
 pub fn Register.polder_at(self, cell: Cell) -> read Polder? {
@@ -80,8 +101,7 @@ pub fn Register.flooded_in(self, year: Int) -> List<Text> {
 // over the deed of the polder that it has most in common with. Then sluices move where they must.
 // For each part that's been cut off, by its own deed's number, it returns the deed of the whole.
 pub fn Register.revise(edit self, land: Land, marsh: Marsh, year: Int) -> Map<Size, Deed> {
-  // A game can't be saved, so a revision must never stop it. Only the deeds' numbers could run out,
-  // after 2^56 of them.
+  // A revision must never stop the game. Only the deeds' numbers could run out, after 2^56 of them.
   claim never panics except [Register.new_deed]
   claim terminates
   claim @matches(land)

@@ -1,5 +1,6 @@
 // The calendar and the tides. A year is short here, and has one ebb and one flood. Every few years
 // the flood is a storm tide, and those get higher as time goes on.
+import bytes { Bytes }
 import math { tau }
 import random { Rng }
 import shading { cos, smoothstep }
@@ -21,6 +22,7 @@ pub const worst_storm = 450
 pub data Storm { year: Int, height: Tide }
 
 pub type Weather { pub readonly tick: Size = 0, pub readonly storm: Storm, rng: Rng }
+pub Weather is Bytes
 
 pub fn Weather.new(seed: Int) -> Weather {
   Weather { storm: Storm { year: first_year + 3, height: 180 }, rng: random.stream(seed, 2) }
@@ -29,6 +31,11 @@ pub fn Weather.new(seed: Int) -> Weather {
 pub fn Weather.year(self) -> Int { first_year + @tick / ticks_per_year }
 
 pub fn Weather.time_of_year(self) -> Int { @tick % ticks_per_year }
+
+// Whether the forecast is one that could have been made.
+pub fn Weather.is_plausible(self) -> Bool {
+  @tick <= 1 << 48 and @year() <= @storm.year <= @year() + 4 and 150 <= @storm.height <= worst_storm
+}
 
 pub fn Weather.advance(edit self) {
   @tick += 1

@@ -5,7 +5,9 @@ import ./advance
 import ./grid { Cell, Layer, cell_count, center_of, neighbors }
 import ./land { Grade, Land, Stake, Tide }
 import ./marsh { Marsh }
+import ./polder { Polder }
 import ./register { Register }
+import ./snapshot { Entry, Snapshot }
 import ./stroke { Post, posts_for }
 import ./terrain { Terrain }
 import ./weather { Weather }
@@ -52,8 +54,18 @@ pub type World {
 
 // A coast where two generations have been at work already, so there's an example to follow.
 pub fn World.new(seed: Int) -> World {
+  var world = World.bare(seed)
+  world.inherit_polder(1548, :winter)
+  world.inherit_polder(1591, :summer)
+  for _ in 0..14 { world.pass_season() }
+  world.dig(starting_stock)
+  world
+}
+
+// The coast before there was any marsh, or anybody to dike it.
+pub fn World.bare(seed: Int) -> World {
   terrain = Terrain(seed)
-  var world = World {
+  World {
     land: terrain.land(),
     marsh: Marsh(terrain.silt_ceilings()),
     terrain,
@@ -61,12 +73,6 @@ pub fn World.new(seed: Int) -> World {
     posts: List.filled_by(cell_count, cell => center_of(cell)),
     rng: random.stream(seed, 3),
   }
-
-  world.inherit_polder(1548, :winter)
-  world.inherit_polder(1591, :summer)
-  for _ in 0..14 { world.pass_season() }
-  world.dig(starting_stock)
-  world
 }
 
 fn World.inherit_polder(edit self, year: Int, grade: Grade) {
@@ -75,6 +81,54 @@ fn World.inherit_polder(edit self, year: Int, grade: Grade) {
   @order(posts_for(@land, line, :build(grade)))
   @land.finish(replace(edit @stakes, []))
   _ = @register.revise(@land, @marsh, year)
+}
+
+// ## Snapshots
+
+pub fn World.snapshot(self) -> Snapshot {
+  Register { polders, drowned, history, deed_count } = @register
+  Snapshot {
+    weather: @weather,
+    rng: @rng,
+    stock: @land.works.stock,
+    deed_count,
+    stakes: @stakes,
+    entries: entries_of(polders, is_drowned: false) + entries_of(drowned, is_drowned: true),
+    plans: polders.map(polder => polder.plan) + drowned.map(polder => polder.plan),
+    bed: @land.bed,
+    growth: @marsh.growth,
+    dikes: List.filled_by(cell_count, cell => @land.grade(cell)),
+    posts: @posts,
+    first_years: history.first_years,
+    flood_years: history.flood_years,
+  }
+}
+
+fn entries_of(polders: [Polder], is_drowned: Bool) -> List<Entry> {
+  polders.map(polder => Entry {
+    deed: polder.deed,
+    outlet: polder.outlet,
+    inflows: polder.inflows,
+    is_drowned,
+  })
+}
+
+// This coast as it was in a snapshot. It's none if the snapshot makes no sense.
+pub fn World.restored(self, snapshot: Snapshot) -> World? {
+  if not snapshot.is_plausible() { return none }
+  land = @land.restored(snapshot.bed, snapshot.dikes, snapshot.stock)
+  marsh = @marsh.grown_to(snapshot.growth)
+  register = try Register.restored(snapshot, land, marsh)
+  World {
+    terrain: @terrain,
+    land,
+    marsh,
+    weather: snapshot.weather,
+    register,
+    posts: snapshot.posts,
+    stakes: snapshot.stakes,
+    rng: snapshot.rng,
+  }
 }
 
 // ## What the player does

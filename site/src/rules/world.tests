@@ -1,8 +1,9 @@
+import bytes
 import shading { direction, vec2 }
 import ./clay
 import ./helpers { at, block, build, flats, ring }
 import ./land { Job }
-import ./polder { Polder }
+import ./reeve
 import ./tracing { check_drainage }
 
 fn World.run(edit self, years: Int) {
@@ -390,4 +391,88 @@ test "whatever is built, dug or drowned, each acre yields as its own past says" 
   }
 
   expect diary.soaked.size > 0
+}
+
+// ## Snapshots
+
+// Whether they're the same in every part, leaving aside what the player has yet to be shown.
+pub fn are_just_alike(one: World, other: World) -> Bool {
+  World { terrain, land, marsh, weather: now, register, posts, stakes, rng, revision: _, news: _ } =
+    one
+  (terrain, land, marsh, register) == (other.terrain, other.land, other.marsh, other.register)
+    and (posts, stakes, rng.stand_in()) == (other.posts, other.stakes, other.rng.stand_in())
+    and bytes.encode(now) == bytes.encode(other.weather)
+}
+
+test "whatever is built, dug or drowned, a snapshot gives the very same world again" {
+  set_time_limit(8m)
+  seed = each(1..=3)
+  var rng = random.new(seed), world = World(seed), drowned_count = 0, redug_count = 0
+  bare = World.bare(seed)
+  world.dig(20_000)
+  for _ in 0..16 * weather.ticks_per_year {
+    if rng.chance(0.004) { world.order_anything(edit rng) }
+    if rng.chance(0.001) { world.call_storm() }
+    if rng.chance(0.001) { world.order(reeve.next_work(world)) }
+    world.step()
+    if not rng.chance(0.008) { continue }
+    expect bare.restored(world.snapshot()) is some(again) and are_just_alike(again, world)
+    drowned_count += world.register.drowned.size
+    redug_count += world.register.polders.count(polder => polder.plan.redug is not none)
+  }
+
+  expect drowned_count > 0 and redug_count > 0
+}
+
+// Checks the clay, the floods and the drainage by plain means.
+pub fn check_the_rules(world: World) {
+  (land, works, polders) = (world.land, world.land.works, world.register.polders)
+  expect works.stock >= 0 and works.dug == works.rises.sum(clay.loads_in) + works.stock
+  expect polders.map(polder => polder.cells.sorted()).sorted() == farmable_rooms(land)
+  expect Set.of(polders.map(polder => polder.deed.name())).size == polders.size
+  check_drainage(land, polders)
+
+  tide = world.weather.storm.height
+  var wet = Set<Cell>(), ahead = List.filled_by(cell_count, cell => cell).filter(grid.is_on_edge)
+  while ahead.pop() is some(cell) {
+    if not land.is_upland[cell] and land.crest(cell) <= tide and wet.add(cell) {
+      ahead.extend(sides_of(cell))
+    }
+  }
+
+  for cell in 0..cell_count { expect land.is_flooded(cell, tide) == wet.has(cell) }
+}
+
+test "a snapshot whose dikes, sluices or water have been altered gives a world that keeps the rules" {
+  world = World(1)
+  var forged = world.snapshot()
+  match each(0..6) {
+    0 => forged.dikes[world.register.polders[1].outlet.sluice] = none
+    1 => for stake in ring(30, 50, 40, 60) { forged.dikes[stake.cell] = Grade.summer }
+    2 => forged.entries[1].outlet.sluice = at(5, 5)
+    3 => forged.entries[1].inflows.clear()
+    4 => forged.entries[0].is_drowned = true
+    else => (forged.entries, forged.plans) = ([], [])
+  }
+
+  again = world.restored(forged) else panic("it should have been put right")
+  check_the_rules(again)
+}
+
+test "a snapshot with impossible dates, deeds or places is refused" {
+  world = World(1)
+  var forged = world.snapshot()
+  (farmed, wild) = (at(90, 92), at(5, 5))
+  match each(0..8) {
+    0 => forged.flood_years[wild] = 1599
+    1 => forged.flood_years[farmed] = 1601
+    2 => forged.first_years[farmed] = Int.min_value()
+    3 => forged.entries[1].deed.number = 0
+    4 => forged.deed_count = 1
+    5 => forged.entries[0].deed.survey.along = vec2(0, 0)
+    6 => forged.posts[wild] = vec2(50, 50)
+    else => forged.plans.clear()
+  }
+
+  expect world.restored(forged) is none
 }
