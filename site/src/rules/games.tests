@@ -1,0 +1,50 @@
+// Helpers that play a game without the page.
+import shading { Vec2 }
+import ../words
+import ./atlas { Atlas }
+import ./land { Job }
+import ./reeve
+import ./stroke { posts_for }
+import ./world { World }
+
+pub data Game { coast: World, atlas: Atlas, has_reeve: Bool }
+
+pub fn new_game(seed: Int = 1, has_reeve: Bool = false) -> Game {
+  coast = World(seed)
+  var game = Game { atlas: Atlas(coast), coast, has_reeve }
+  let_reeve_order(edit game)
+  game
+}
+
+fn let_reeve_order(edit game: Game) {
+  if game.has_reeve and game.coast.weather.tick % 200 == 0 {
+    game.coast.order(reeve.next_work(game.coast))
+  }
+}
+
+pub fn step(edit game: Game) {
+  game.coast.step()
+  news = game.coast.take_news().map(words.announcement)
+  game.atlas.follow(game.coast, news)
+  let_reeve_order(edit game)
+}
+
+// Plays on to a year, and to a tick of that year.
+pub fn play_to(edit game: Game, year: Int, time: Int = 0) {
+  while (game.coast.weather.year(), game.coast.weather.time_of_year()) < (year, time) {
+    step(edit game)
+  }
+}
+
+pub fn draw(edit game: Game, path: [Vec2], job: Job) {
+  game.coast.order(posts_for(game.coast.land, path, job))
+}
+
+pub fn leaf(game: Game, year: Int) -> World {
+  game.atlas.coast_in(year, game.coast) else panic("the leaf can't be read")
+}
+
+// Dug, in dikes and in stock.
+pub fn clay_of(coast: World) -> (Int, Int, Int) {
+  (coast.land.works.dug, coast.land.works.in_dikes(), coast.land.works.stock)
+}
