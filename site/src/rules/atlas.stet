@@ -1,12 +1,25 @@
 // The coast at the first moment of each year.
+part writing
+
+import bytes { Bytes }
+import codec
+import crc
 import ./change { Change }
 import ./snapshot { Snapshot }
 import ./world { World }
 
 pub const most_leaves = 250
 
-// How the coast has changed since the leaf before, and what the player was told of it.
-data Leaf { change: Change, news: List<Text> }
+// How the coast has changed since the leaf before, and what the player was told of it. `line` is
+// the same in writing, since to write every leaf out at each order would make play stutter.
+data Leaf { change: Change, news: List<Text>, line: Text = "" }
+Leaf is Bytes { skip line }
+
+fn Leaf.new(before: Snapshot, after: Snapshot, take news: List<Text>) -> Leaf {
+  var leaf = Leaf { change: Change(before, after), news }
+  leaf.line = codec.base64(bytes.encode(leaf))
+  leaf
+}
 
 // `latest` is the last leaf in full, and `news` is what the player has been told since.
 pub type Atlas { leaves: List<Leaf>, latest: Snapshot, news: List<Text> = [] }
@@ -14,7 +27,7 @@ pub type Atlas { leaves: List<Leaf>, latest: Snapshot, news: List<Text> = [] }
 
 pub fn Atlas.new(coast: World) -> Atlas {
   latest = coast.snapshot()
-  Atlas { leaves: [Leaf { change: Change(change.blank(), latest), news: [] }], latest }
+  Atlas { leaves: [Leaf(change.blank(), latest, [])], latest }
 }
 
 pub fn Atlas.first_year(self) -> Int { @last_year() + 1 - @leaves.size }
@@ -27,7 +40,7 @@ pub fn Atlas.follow(edit self, coast: World, news: [Text]) {
   if coast.weather.time_of_year() != 0 { return }
   if @leaves.size == most_leaves { @drop_first_leaf() }
   now = coast.snapshot()
-  @leaves.push(Leaf { change: Change(@latest, now), news: replace(edit @news, []) })
+  @leaves.push(Leaf(@latest, now, replace(edit @news, [])))
   @latest = now
 }
 
@@ -35,8 +48,8 @@ fn Atlas.drop_first_leaf(edit self) {
   require @leaves.size >= 2
 
   second = replayed(@leaves[..2]) else panic("each leaf follows from the one before")
-  _ = @leaves.remove(0)
-  @leaves[0].change = Change(change.blank(), second)
+  news = @leaves.remove(1).news
+  @leaves[0] = Leaf(change.blank(), second, news)
 }
 
 // The coast on a leaf. `coast` is the same one at any time. It's none if the leaf was forged.

@@ -7,14 +7,14 @@ import ./land { Bed, Grade, Stake }
 import ./marsh { Growth }
 import ./polder { Plan }
 import ./runs { Runs }
-import ./snapshot { Count, Entry, Snapshot }
+import ./snapshot { Entry, Snapshot }
 import ./weather { Weather }
 
 pub data Change {
   weather: Weather,
   rng: Rng,
-  stock: Count,
-  deed_count: Count,
+  stock: Size,
+  deed_count: Size,
   stakes: List<Piece<Stake>>,
   entries: List<Piece<Entry>>,
   plans: List<Piece<Plan>>,

@@ -1,17 +1,15 @@
 // Helpers that play a game without the page.
 import shading { Vec2 }
 import ../words
-import ./atlas { Atlas }
+import ./atlas { Atlas, Game }
 import ./land { Job }
 import ./reeve
 import ./stroke { posts_for }
 import ./world { World }
 
-pub data Game { coast: World, atlas: Atlas, has_reeve: Bool }
-
 pub fn new_game(seed: Int = 1, has_reeve: Bool = false) -> Game {
   coast = World(seed)
-  var game = Game { atlas: Atlas(coast), coast, has_reeve }
+  var game = Game { atlas: Atlas(coast), coast, has_reeve, shows_example: false }
   let_reeve_order(edit game)
   game
 }
@@ -42,6 +40,14 @@ pub fn draw(edit game: Game, path: [Vec2], job: Job) {
 
 pub fn leaf(game: Game, year: Int) -> World {
   game.atlas.coast_in(year, game.coast) else panic("the leaf can't be read")
+}
+
+pub fn written(game: Game) -> Text {
+  game.atlas.write(game.coast, game.has_reeve, game.shows_example)
+}
+
+pub fn reloaded(game: Game) -> Game {
+  atlas.read_game(written(game)) else panic("the game can't be read")
 }
 
 // Dug, in dikes and in stock.

@@ -11,7 +11,7 @@ import ./polder { Deed, Plan }
 import ./weather { Weather }
 
 // No game counts this high, and one that starts here has room to go on without overflowing.
-pub type Count = Int where 0 <= it <= 1 << 48
+const highest_count = 1 << 48
 
 // A polder, apart from its plan, which is larger and changes less often.
 pub data Entry { deed: Deed, outlet: Outlet, inflows: Map<Cell, Size>, is_drowned: Bool }
@@ -20,8 +20,8 @@ pub data Entry { deed: Deed, outlet: Outlet, inflows: Map<Cell, Size>, is_drowne
 pub data Snapshot {
   weather: Weather,
   rng: Rng,
-  stock: Count,
-  deed_count: Count,
+  stock: Size,
+  deed_count: Size,
   stakes: List<Stake>,
   entries: List<Entry>,
   plans: List<Plan>,
@@ -36,7 +36,8 @@ pub data Snapshot {
 // Whether its dates, deeds and places are such as a game could have had.
 pub fn Snapshot.is_plausible(self) -> Bool {
   year = @weather.year()
-  @weather.is_plausible()
+  max(@weather.tick, max(@stock, @deed_count)) <= highest_count
+    and @weather.is_plausible()
     and @first_years.all(first => is_past(first, year))
     and @flood_years.all(flood => is_past(flood, year))
     and @entries.size == @plans.size

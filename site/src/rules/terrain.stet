@@ -9,7 +9,7 @@ import ./land { Bed, Land }
 pub data Island { center: Vec2, radii: Vec2, tilt: F32 }
 
 // `shift` picks the part of the endless noise that this coast is cut from.
-pub type Terrain { shift: Vec2, seed: Int, pub readonly islands: List<Island> }
+pub type Terrain { shift: Vec2, pub readonly seed: Int, pub readonly islands: List<Island> }
 
 pub fn Terrain.new(seed: Int) -> Terrain {
   var rng = random.new(seed), islands = List<Island>()

@@ -34,7 +34,7 @@ pub fn Weather.time_of_year(self) -> Int { @tick % ticks_per_year }
 
 // Whether the forecast is one that could have been made.
 pub fn Weather.is_plausible(self) -> Bool {
-  @tick <= 1 << 48 and @year() <= @storm.year <= @year() + 4 and 150 <= @storm.height <= worst_storm
+  @year() <= @storm.year <= @year() + 4 and 150 <= @storm.height <= worst_storm
 }
 
 pub fn Weather.advance(edit self) {

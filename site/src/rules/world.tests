@@ -463,7 +463,7 @@ test "a snapshot with impossible dates, deeds or places is refused" {
   world = World(1)
   var forged = world.snapshot()
   (farmed, wild) = (at(90, 92), at(5, 5))
-  match each(0..8) {
+  match each(0..9) {
     0 => forged.flood_years[wild] = 1599
     1 => forged.flood_years[farmed] = 1601
     2 => forged.first_years[farmed] = Int.min_value()
@@ -471,6 +471,7 @@ test "a snapshot with impossible dates, deeds or places is refused" {
     4 => forged.deed_count = 1
     5 => forged.entries[0].deed.survey.along = vec2(0, 0)
     6 => forged.posts[wild] = vec2(50, 50)
+    7 => forged.stock = 1 << 56
     else => forged.plans.clear()
   }
 

@@ -1,0 +1,135 @@
+import random
+import ./games { clay_of, draw, leaf, new_game, play_to, reloaded, step, written }
+import ./polder { Polder }
+import ./tracing { from_the_sluice, round_both }
+import ./weather
+import ./world { are_just_alike, check_the_rules }
+
+fn names_of(polders: [Polder]) -> List<Text> {
+  polders.map(polder => "{polder.deed.name()} {polder.deed.year}")
+}
+
+test "a new polder comes back with its year and its clay, and drowns when it would have" {
+  var game = new_game()
+  play_to(edit game, 1604)
+  draw(edit game, from_the_sluice, :build(:summer))
+  while not game.coast.stakes.is_empty() { step(edit game) }
+  game = reloaded(game)
+  expect game.coast.register.acres() == 999 and clay_of(game.coast) == (2989, 1453, 1536)
+  expect names_of(game.coast.register.polders).last() == "St Anna Polder 1604"
+
+  play_to(edit game, 1613)
+  expect names_of(game.coast.register.drowned) == ["Samphire Polder 1591", "St Anna Polder 1604"]
+  expect clay_of(game.coast) == (4248, 1398, 2850)
+  expect game.atlas.news_on(1605) == ["St Anna Polder is won from the sea: 302 acres."]
+}
+
+test "stakes that wait for clay come back, but aren't on the leaf of the year they were set" {
+  var game = new_game()
+  draw(edit game, round_both, :build(:sea_wall))
+  play_to(edit game, 1602, time: 30)
+  game = reloaded(game)
+  expect clay_of(game.coast) == (2747, 2729, 18) and game.coast.stakes.size == 37
+  play_to(edit game, 1603)
+  expect clay_of(game.coast) == (2877, 2858, 19) and game.coast.stakes.size == 33
+  expect leaf(game, 1603).stakes.size == 33
+  expect leaf(game, 1600).stakes == [] and clay_of(leaf(game, 1600)) == (2487, 987, 1500)
+}
+
+test "a game that's taken up in a storm has its dike torn in the same cells" {
+  var unbroken = new_game()
+  play_to(edit unbroken, 1612, time: 420)
+  var game = reloaded(unbroken)
+  play_to(edit unbroken, 1613)
+  play_to(edit game, 1613)
+  expect are_just_alike(game.coast, unbroken.coast) and clay_of(game.coast) == (3968, 972, 2996)
+}
+
+test "a storm that has been called still comes" {
+  var game = new_game()
+  game.coast.call_storm()
+  game = reloaded(game)
+  play_to(edit game, 1601)
+  expect game.atlas.news_on(1601) == ["The tide reached 1.8 m, and every polder stayed dry."]
+  expect game.coast.weather.storm == weather.Storm { year: 1604, height: 220 }
+  expect leaf(game, 1600).weather.storm.year == 1603
+}
+
+test "on any coast, the reeve's game goes on from a copy as if it had never been interrupted" {
+  set_time_limit(8m)
+  seed = each(1, 777_777)
+  var unbroken = new_game(seed, has_reeve: true), game = new_game(seed, has_reeve: true)
+  for year in [1607, 1619, 1640] {
+    play_to(edit game, year, time: year % 7 * 83)
+    game = reloaded(game)
+  }
+
+  expect game.has_reeve and game.atlas.leaves.size == 41
+  play_to(edit game, 1650)
+  play_to(edit unbroken, 1650)
+  expect are_just_alike(game.coast, unbroken.coast) and written(game) == written(unbroken)
+}
+
+fn short_game() -> Game {
+  var game = new_game(has_reeve: true)
+  play_to(edit game, 1602, time: 10)
+  game
+}
+
+test "a text that's cut short, damaged or of another kind is refused" {
+  text = written(short_game())
+  lines = text.lines()
+  expect read_game(text) is not none
+  for other in ["", heading, "\n", "é\né", text[..text.size / 2], text[..text.size - 1]] {
+    expect read_game(other) is none
+  }
+
+  for k in 0..lines.size {
+    expect read_game(lines[..k].join("\n")) is none
+    expect read_game((lines[..k] + lines[k + 1..]).join("\n")) is none
+  }
+
+  for at in 0..text.size by 997 {
+    expect read_game("{text[..at]}{if text[at] == 'A' { "B" } else { "A" }}{text[at + 1..]}")
+      is none
+  }
+}
+
+// A text with these lines after its heading, and the right checksum.
+fn forged(lines: [Text]) -> Text {
+  body = "{heading}{lines.join("\n")}\n"
+  body + checksum(body)
+}
+
+test "leaves that are missing or out of order are refused, even with the right checksum" {
+  [_, first, second, third, present, _] =
+    written(short_game()).lines() else panic("no three leaves")
+  expect read_game(forged([first, second, third, present])) is not none
+  expect read_game(forged([])) is none and read_game(forged([present])) is none
+  expect read_game(forged([first, third, present])) is none
+  expect read_game(forged([first, third, second, present])) is none
+  expect read_game(forged([first, second, present])) is none
+}
+
+test "however a file is altered, it's refused, or gives a game and leaves that keep the rules" {
+  set_time_limit(8m)
+  var rng = random.new(each(1..=3)), opened_count = 0
+  lines = written(short_game()).lines()[1..5].map(line => "{line}")
+  for _ in 0..60 {
+    var altered = copy lines
+    k = rng.below(4)
+    var line = codec.from_base64(lines[k]) else panic("it should be base64")
+
+    // Most of a line is the bed and the marsh, which any values would suit.
+    at = if rng.chance(0.5) { rng.below(line.size) } else { rng.below(min(line.size, 600)) }
+    line[at] ^= u8(1) << rng.below(8)
+    altered[k] = codec.base64(line)
+    var game = read_game(forged(altered)) else continue
+    opened_count += 1
+    if game.atlas.coast_in(1601, game.coast) is some(past) { check_the_rules(past) }
+    play_to(edit game, 1602, time: 160)
+    check_the_rules(game.coast)
+  }
+
+  expect opened_count > 0
+}
