@@ -91,6 +91,9 @@ canvas.moving { cursor: grab; }
 .toolbar button[aria-pressed="true"] .swatch { border-color: var(--paper); }
 .toolbar small { color: inherit; font-style: italic; }
 
+.note { top: 34%; left: 50%; translate: -50% -50%; width: max-content; max-width: calc(100vw - 32px); padding: 1rem 1.4rem; text-align: center; }
+.note p { margin-bottom: 0.6rem; font-style: italic; }
+
 .leaf { width: min(50rem, 94vw); max-width: none; border: 4px double var(--ink); }
 .leaf header { display: flex; align-items: center; justify-content: space-between; }
 .leaf h2 { margin: 0; font-size: 1.5rem; font-style: italic; font-weight: 400; }

@@ -38,9 +38,11 @@ task find_gpu {
 
 task play {
   run while @has_gpu == true and @screen is some(canvas)
-  restart on game.seed
+  restart on game.edition
 
-  var drawing = Chart(game.coast), last_frame = await Window.next_frame()
+  var drawing = Chart(game.coast)
+  if game.is_resumed { drawing.finish_fields(game.coast) }
+  var last_frame = await Window.next_frame()
   loop {
     now = await Window.next_frame()
 
@@ -88,6 +90,7 @@ view Page() {
     <Gauge/>
     <Toolbar/>
     <Caption/>
+    if game.has_note { <Note/> }
     <Estimate/>
     if commands.open_page == :register { <book.RegisterPage/> }
     if commands.open_page == :help { <book.HelpPage/> }
@@ -96,6 +99,13 @@ view Page() {
     <tooltips.Tooltips/>
     if @has_gpu == false { <p role="alert" class="slip">"This page needs WebGPU."</p> }
   </main>
+}
+
+view Note() {
+  <div class="panel note" role="status">
+    <p>"Here is your coast as it stood in {game.coast.weather.year()}. The clock is stopped."</p>
+    <button class="primary" on.click={commands.run(:pause)}>"Go on"</button>
+  </div>
 }
 
 // Follows the pointer while a stroke is being drawn.

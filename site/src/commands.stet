@@ -60,7 +60,7 @@ action offer_new_coast() {
 
   if await dialog.confirm(
     "Chart a new coast?",
-    detail: "This one will be lost.",
+    detail: "This one will be lost, and its atlas too.",
     accept: "New coast",
   ) {
     hand.drop_stroke()

@@ -1,10 +1,12 @@
 // The game that's being played, and its clock.
 import widgets/toasts
+import ./keeper
 import ./rules/advance
+import ./rules/atlas { Game }
 import ./rules/draft { Draft }
 import ./rules/reeve
 import ./rules/stroke { Post }
-import ./rules/world { World, ticks_per_second }
+import ./rules/world { ticks_per_second }
 import ./words
 
 const haste = 4.0
@@ -15,25 +17,67 @@ const ticks_per_round = 200
 const idle_ticks = 900
 
 // Everyone begins on the same coast, and later ones are chosen at random.
-pub var seed = 1
-pub var coast = World(@seed)
-pub var is_paused = false
+var first = keeper.kept_game() else Game(1)
+
+pub var coast = @first.coast
+pub var annals = @first.atlas
+pub var has_reeve = @first.has_reeve
+pub var is_paused = @first.is_resumed
 pub var is_hurried = false
-pub var has_reeve = false
+
+// `edition` goes up whenever one game takes another's place. One that has been taken up again
+// waits with a note, until the player goes on.
+pub var edition = 0
+pub var is_resumed = @first.is_resumed
+pub var has_note = @first.is_resumed
 
 // A first dike to copy, which is shown until somebody starts one.
-pub var example: Draft? = suggestion(@coast)
+pub var example: Draft? = suggestion(@first)
 var is_attended = false
 var unspent_ticks = 0.0
 
-fn suggestion(fresh: World) -> Draft? {
-  Draft(fresh, try advance.best_line(fresh.land, fresh.marsh), :build(:summer))
+fn suggestion(game: Game) -> Draft? {
+  if not game.shows_example { return none }
+  Draft(game.coast, try advance.best_line(game.coast.land, game.coast.marsh), :build(:summer))
 }
 
+task report_loss {
+  if not @first.is_resumed and keeper.has_something() {
+    toasts.show(
+      "The game that was kept couldn't be read, so this is the first coast again.",
+      kind: :warning,
+      duration: 0s,
+    )
+  }
+}
+
+// A tab that's closed while it's hidden has nothing new to keep, and another may have played on.
+task keep_on_leaving {
+  loop {
+    was_visible = Window.is_visible()
+    await Window.wait_for(["visibilitychange", "pagehide"])
+    if was_visible { keep() }
+  }
+}
+
+pub fn written() -> Text { @annals.write(@coast, @has_reeve, @example is not none) }
+
+fn keep() { keeper.keep(written()) }
+
 pub fn start_over() {
-  @seed += 1 + Random.below(1_000_000)
-  @coast = World(@seed)
-  (@example, @has_reeve) = (suggestion(@coast), false)
+  take_up(Game(@coast.terrain.seed +% (1 + Random.below(1_000_000))))
+}
+
+pub fn take_up(game: Game) {
+  (@coast, @annals, @has_reeve, @example) =
+    (game.coast, game.atlas, game.has_reeve, suggestion(game))
+
+  // A pause that was only for the note goes with it.
+  @is_paused = game.is_resumed or @is_paused and not @has_note
+  (@is_resumed, @has_note) = (game.is_resumed, game.is_resumed)
+  if game.is_resumed { @is_hurried = false }
+  @edition += 1
+  keep()
 }
 
 pub fn pass_time(seconds: F64) {
@@ -43,20 +87,27 @@ pub fn pass_time(seconds: F64) {
     step()
     @unspent_ticks -= 1.0
   }
-
-  for news in @coast.take_news() { toasts.show(words.announcement(news)) }
 }
 
 fn step() {
   @coast.step()
-  if @coast.weather.tick == idle_ticks and not @is_attended {
+  news = @coast.take_news().map(words.announcement)
+  for text in news { toasts.show(text) }
+  @annals.follow(@coast, news)
+
+  if @coast.weather.tick == idle_ticks and not @is_attended and not @is_resumed {
     toggle_reeve()
     toasts.show("The dike reeve has set to work. Draw a dike to take over.", duration: 10s)
   }
 
+  var is_due = @coast.weather.time_of_year() == 0
   if @has_reeve and @coast.weather.tick % ticks_per_round == 0 {
-    @coast.order(reeve.next_work(@coast))
+    work = reeve.next_work(@coast)
+    @coast.order(work)
+    if not work.is_empty() { is_due = true }
   }
+
+  if is_due { keep() }
 }
 
 pub fn note_attention() { @is_attended = true }
@@ -66,17 +117,28 @@ pub fn order(posts: [Post]) {
   if posts.is_empty() { return }
   (@has_reeve, @example) = (false, none)
   @coast.order(posts)
+  keep()
 }
 
 pub fn toggle_reeve() {
   (@has_reeve, @example) = (not @has_reeve, none)
   if @has_reeve { @coast.order(reeve.next_work(@coast)) }
+  keep()
 }
 
-pub fn pull_up_stakes() { @coast.pull_up_stakes() }
+pub fn pull_up_stakes() {
+  @coast.pull_up_stakes()
+  keep()
+}
 
-pub fn call_storm() { @coast.call_storm() }
+pub fn call_storm() {
+  @coast.call_storm()
+  keep()
+}
 
-pub fn toggle_pause() { @is_paused = not @is_paused }
+pub fn toggle_pause() {
+  (@is_paused, @has_note) = (not @is_paused, false)
+  if @is_paused { keep() }
+}
 
 pub fn toggle_haste() { @is_hurried = not @is_hurried }

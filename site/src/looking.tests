@@ -1,18 +1,20 @@
 // Helpers for tests that look at the page.
 import shading { Vec2, vec2 }
 import test_tabs { BrowserTab, css, open_blank_tab, wait }
+import ./keeper
 
 pub const cell_pixels = 5.0
 pub const frame_time = 200ms
 
 // The GPU is drawn in software, so it only draws when a test asks to look.
-pub fn open_chart(has_touch: Bool = false) -> BrowserTab {
+pub fn open_chart(has_touch: Bool = false, kept: Str? = none) -> BrowserTab {
   tab = open_blank_tab()
   if has_touch { tab.add_touch_screen() }
   tab.add_gpu()
   tab.resize(960, 540)
   tab.set_frame_rate(5)
   tab.set_gpu_drawing(false)
+  if kept is not none { tab.store(:local, keeper.key, kept) }
   tab.visit("/")
   tab
 }
@@ -21,6 +23,17 @@ pub fn look(tab: BrowserTab) {
   tab.set_gpu_drawing(true)
   wait(frame_time)
   tab.set_gpu_drawing(false)
+}
+
+// Dug, in dikes and in stock, as the title panel gives them.
+pub fn clay_account(tab: BrowserTab) -> List<Int> {
+  tab.texts(css(".cartouche dd")).filter_map(figure => figure.replace(",", "").to_int())
+}
+
+pub fn date(tab: BrowserTab) -> Text { tab.texts(css(".date"))[0] }
+
+pub fn is_on(tab: BrowserTab, button: Str) -> Bool {
+  tab.attribute(button, "aria-pressed") == "true"
 }
 
 pub data Tint { r: Int, g: Int, b: Int }

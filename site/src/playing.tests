@@ -1,17 +1,13 @@
 // What the panels say as the game goes on.
 import random
 import shading { vec2 }
-import test_tabs { BrowserTab, becomes_true, css, wait }
-import ./looking { open_chart, point_at, ring_path, trace_path }
+import test_tabs { becomes_true, css, wait }
+import ./looking { clay_account, open_chart, point_at, ring_path, trace_path }
 import ./rules/draft { Draft }
 import ./rules/grid
 import ./rules/world { World }
 
 with test_tabs
-
-fn clay_account(tab: BrowserTab) -> List<Int> {
-  tab.texts(css(".cartouche dd")).filter_map(figure => figure.replace(",", "").to_int())
-}
 
 test "the cartouche shows clay going from stock into a dike, and a harvest bringing more" {
   set_time_limit(4m)

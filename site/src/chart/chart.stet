@@ -21,6 +21,9 @@ import ./signs { Sign }
 import ./sketch
 import ./wash
 
+// By this many seconds, even the largest polder is finished.
+const full_age: F32 = 60
+
 // What's kept from frame to frame. It can all be made again from the world. `first_seen` has
 // the time at which each polder appeared, by the number of its deed.
 pub type Chart {
@@ -66,6 +69,11 @@ pub fn Chart.follow(edit self, world: World, seconds: F32) {
   if @plate.revision != world.revision { @plate = engrave(world, @inland, @upland_signs) }
   @first_seen =
     Map.of(world.register.polders, polder => (polder.deed.number, @seconds - @age_of(polder)))
+}
+
+// Shows the polders that there are now with their ditches dug and their fields sown.
+pub fn Chart.finish_fields(edit self, world: World) {
+  @first_seen = Map.of(world.register.polders, polder => (polder.deed.number, @seconds - full_age))
 }
 
 fn Chart.age_of(self, polder: Polder) -> F32 {

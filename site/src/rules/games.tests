@@ -1,15 +1,14 @@
 // Helpers that play a game without the page.
 import shading { Vec2 }
 import ../words
-import ./atlas { Atlas, Game }
+import ./atlas { Game }
 import ./land { Job }
 import ./reeve
 import ./stroke { posts_for }
 import ./world { World }
 
 pub fn new_game(seed: Int = 1, has_reeve: Bool = false) -> Game {
-  coast = World(seed)
-  var game = Game { atlas: Atlas(coast), coast, has_reeve, shows_example: false }
+  var game = Game { ..Game(seed), has_reeve, shows_example: false }
   let_reeve_order(edit game)
   game
 }

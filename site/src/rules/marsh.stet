@@ -19,7 +19,9 @@ pub fn Marsh.new(take ceilings: Layer<Bed>) -> Marsh {
 }
 
 // The same coast's marsh at another time.
-pub fn Marsh.grown_to(self, growth: Layer<Growth>) -> Marsh { Marsh { growth, ceilings: @ceilings } }
+pub fn Marsh.grown_to(self, growth: Layer<Growth>) -> Marsh {
+  Marsh { growth, ceilings: @ceilings }
+}
 
 // Marsh that's well grown makes rich soil. Behind a dike it stays as it was when the ring closed.
 pub fn Marsh.is_ripe(self, cell: Cell) -> Bool { @growth[cell] >= full_growth / 2 }

@@ -42,7 +42,9 @@ pub fn Snapshot.is_plausible(self) -> Bool {
     and @flood_years.all(flood => is_past(flood, year))
     and @entries.size == @plans.size
     and Set.of(@entries.map(entry => entry.deed.number)).size == @entries.size
-    and @entries.all(entry => entry.deed.number < @deed_count and is_plausible_deed(entry.deed, year))
+    and @entries.all(
+      entry => entry.deed.number < @deed_count and is_plausible_deed(entry.deed, year)
+    )
     and are_in_their_cells(@posts)
 }
 

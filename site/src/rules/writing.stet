@@ -7,7 +7,18 @@ pub const heading = "Land From the Tide, atlas 1\n"
 const checksum_size = 8
 
 // `shows_example` is true until somebody has started a dike.
-pub data Game { coast: World, atlas: Atlas, has_reeve: Bool, shows_example: Bool }
+pub data Game {
+  coast: World,
+  atlas: Atlas,
+  has_reeve: Bool = false,
+  shows_example: Bool = true,
+  is_resumed: Bool = false,
+}
+
+pub fn Game.new(seed: Int) -> Game {
+  coast = World(seed)
+  Game { atlas: Atlas(coast), coast }
+}
 
 // `change` and `news` are since the last leaf.
 data Present { seed: Int, change: Change, news: List<Text>, has_reeve: Bool, shows_example: Bool }
@@ -44,6 +55,7 @@ pub fn read_game(text: Str) -> Game? {
     atlas: Atlas { ..atlas, news: present.news },
     has_reeve: present.has_reeve,
     shows_example: present.shows_example,
+    is_resumed: true,
   }
 }
 

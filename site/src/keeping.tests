@@ -1,0 +1,142 @@
+// The game as the browser keeps it.
+import test_tabs { BrowserTab, becomes_true, css, open_tab, wait }
+import ./keeper
+import ./looking { clay_account, date, is_on, open_chart, trace_path }
+import ./rules/atlas { Game }
+import ./rules/games { new_game, play_to, written }
+import ./rules/tracing { from_the_sluice, round_both }
+
+with test_tabs
+
+fn kept(tab: BrowserTab) -> Game {
+  atlas.read_game(tab.stored(:local, keeper.key) else "") else panic("no game is kept")
+}
+
+fn kept_tick(tab: BrowserTab) -> Int { kept(tab).coast.weather.tick }
+
+fn untouched_until(year: Int, time: Int = 0) -> Text {
+  var game = new_game()
+  play_to(edit game, year, time: time)
+  written(game)
+}
+
+test "a reload brings the game back paused, with a note and a button to go on" {
+  set_time_limit(4m)
+  tab = open_chart(kept: untouched_until(1604))
+  wait(1s)
+  trace_path(tab, from_the_sluice)
+  tab.pointer_up()
+  tab.click("Go on")
+  wait(5s)
+  expect tab.count(css(".note")) == 0 and not is_on(tab, "Pause")
+
+  tab.reload()
+  wait(10s)
+  expect date(tab) == "Anno 1604 · 999 acres won" and clay_account(tab) == [2989, 1453, 1536]
+  expect tab.texts(css(".polder text"))[4..] == ["St Anna Polder", "1604"]
+  expect is_on(tab, "Pause") and tab.has_text(css(".note"), "as it stood in 1604")
+  expect tab.count(css(".toast")) == 0
+  tab.click("Go on")
+  expect becomes_true(6s, () => clay_account(tab)[0] > 2989)
+}
+
+test "the game is kept at each order, on pausing, on hiding, and at the start of each year" {
+  set_time_limit(4m)
+  tab = open_chart()
+  wait(1s)
+  tab.click("Sea wall")
+  trace_path(tab, round_both)
+  tab.pointer_up()
+  expect kept(tab).coast.stakes.size > 100
+  tab.press("escape")
+  expect kept(tab).coast.stakes.is_empty()
+  tab.press("s")
+  expect kept(tab).coast.weather.storm.year == 1600
+
+  for act in 0..2 {
+    before = kept_tick(tab)
+    wait(1s)
+    expect kept_tick(tab) == before
+    if act == 0 { tab.hide() } else { tab.press("p") }
+    expect kept_tick(tab) > before
+    if act == 0 { tab.show() } else { tab.press("p") }
+  }
+
+  tab.press("f")
+  expect becomes_true(6s, () => date(tab).starts_with("Anno 1601"))
+  expect kept_tick(tab) == 600 and kept(tab).atlas.last_year() == 1601
+  tab.press("r")
+  expect kept(tab).has_reeve
+}
+
+test "the reeve's game goes on after a reload just as it would have" {
+  set_time_limit(4m)
+  var unbroken = new_game(has_reeve: true)
+  play_to(edit unbroken, 1600, time: 400)
+  tab = open_chart(kept: written(unbroken))
+  expect is_on(tab, "Let the reeve build")
+  for _ in 0..2 {
+    tab.click("Go on")
+    tab.press("f")
+    wait(3s)
+    tab.reload()
+  }
+
+  game = kept(tab)
+  play_to(edit unbroken, game.coast.weather.year(), time: game.coast.weather.time_of_year())
+  expect game.atlas.last_year() == 1601 and written(game) == written(unbroken)
+}
+
+test "the reeve doesn't start by himself in a game that has come back" {
+  set_time_limit(4m)
+  tab = open_chart(kept: untouched_until(1601, time: 280))
+  tab.click("Go on")
+  wait(3s)
+  expect not is_on(tab, "Let the reeve build")
+}
+
+test "a newcomer who reloads is still shown how to begin, and the storm that they called" {
+  set_time_limit(4m)
+  tab = open_tab("/")
+  tab.click("Call the storm")
+  tab.reload()
+  expect tab.texts(css(".gauge .storm")) == ["Storm tide of 1.8 m in 1600"]
+  expect tab.is_visible("Go on") and tab.has_text(css(".caption"), "Drag to draw a dike")
+}
+
+test "a new coast replaces the kept game and its atlas, but only if the player agrees" {
+  set_time_limit(4m)
+  tab = open_chart(kept: untouched_until(1602))
+  tab.click("Chart a new coast")
+  tab.click("Cancel")
+  expect kept(tab).atlas.last_year() == 1602
+  tab.click("Chart a new coast")
+  tab.click("New coast")
+  expect kept(tab).atlas.last_year() == 1600 and kept(tab).coast.terrain.seed != 1
+  expect tab.count(css(".note")) == 0 and not is_on(tab, "Pause")
+}
+
+test "if what was kept can't be read, the page says so and starts the first coast" {
+  set_time_limit(4m)
+  text = untouched_until(1601)
+  tab = open_chart(kept: each("", text[..text.size / 2]))
+  expect tab.has_text(css(".toast"), "couldn't be read")
+  expect date(tab) == "Anno 1600 · 697 acres won" and not is_on(tab, "Pause")
+}
+
+test "of two tabs, the game that was kept last comes back, whole" {
+  set_time_limit(4m)
+  (one, other) = (open_chart(kept: untouched_until(1601)), open_tab("/"))
+  other.click("Chart a new coast")
+  other.click("New coast")
+  expect kept(one).coast.terrain.seed != 1
+  other.hide()
+  one.click("Call the storm")
+  other.close()
+
+  var game = new_game()
+  play_to(edit game, 1601)
+  game.coast.call_storm()
+  expect one.stored(:local, keeper.key) == written(game)
+  expect date(open_tab("/")) == "Anno 1601 · 697 acres won"
+}
