@@ -94,9 +94,31 @@ canvas.moving { cursor: grab; }
 .note { top: 34%; left: 50%; translate: -50% -50%; width: max-content; max-width: calc(100vw - 32px); padding: 1rem 1.4rem; text-align: center; }
 .note p { margin-bottom: 0.6rem; font-style: italic; }
 
+/* A leaf of the atlas has browned with age, most of all at its edges. */
+.past canvas { filter: sepia(0.4); }
+.past .lettering { box-shadow: inset 0 0 9vmin 1.5vmin #5a381680; }
+.past .lettering .polder { transition: none; }
+.past .panel { background: radial-gradient(#eedcb0 40%, #dfc48c); }
+.past .date { color: var(--red-ink); }
+.past .toast[data-kind="info"] { display: none; }
+
+.leaf-top { position: fixed; top: 26px; left: 50%; translate: -50%; display: flex; flex-direction: column; align-items: center; gap: 6px; width: min(34rem, 100vw - 660px); pointer-events: none; }
+.leaf-top > :is(.panel, .caption) { position: static; translate: none; max-width: 100%; }
+.heading { max-height: 26vh; overflow-y: auto; text-align: center; pointer-events: auto; }
+.heading .folio { font-size: 0.72rem; letter-spacing: 0.14em; text-transform: uppercase; }
+.heading h2 { margin: 0; color: var(--red-ink); font-size: 1.5rem; font-style: italic; font-weight: 400; }
+.heading ol { margin: 0.15rem 0 0; padding: 0.2rem 0 0; border-top: 1px solid var(--ink); font-size: 0.9rem; list-style: none; }
+.heading li { margin: 0; }
+
+.atlas { width: min(68rem, 100vw - 12px); }
+.atlas .turning { flex: 1 1 20rem; align-items: center; }
+.atlas input { flex: 1; min-width: 0; margin: 0 0.5rem; accent-color: var(--red-ink); }
+.atlas button[aria-disabled="true"] { opacity: 0.35; }
+
 .leaf { width: min(50rem, 94vw); max-width: none; border: 4px double var(--ink); }
 .leaf header { display: flex; align-items: center; justify-content: space-between; }
 .leaf h2 { margin: 0; font-size: 1.5rem; font-style: italic; font-weight: 400; }
+.leaf h3 { margin: 0.8rem 0 0.3rem; font-size: 1.1rem; font-style: italic; font-weight: 400; }
 .leaf p { margin: 0.6rem 0; }
 .leaf .shortcuts { display: block; columns: 13rem; column-gap: 2rem; }
 .leaf .shortcuts > * { break-inside: avoid; }
@@ -112,11 +134,16 @@ canvas.moving { cursor: grab; }
   .cartouche h1, .cartouche dd, .gauge .tide { font-size: 0.9rem; }
   .cartouche dt, .outlook { font-size: 0.72rem; }
   .caption { max-width: calc(100vw - 510px); top: 16px; font-size: 0.85rem; }
+  .leaf-top { top: 16px; width: calc(100vw - 510px); }
+  .heading { padding: 0.55rem 0.8rem; }
+  .heading h2 { font-size: 1.1rem; }
+  .heading ol { font-size: 0.8rem; }
   .toasts { --toasts-inset: 180px 16px auto auto; width: 230px; }
 }
 
 @media (max-width: 760px) {
   .caption { top: 142px; max-width: calc(100vw - 32px); }
+  .leaf-top { top: 142px; width: calc(100vw - 32px); }
   .toolbar > div { padding: 0; }
   .toolbar > div + div { border-left: none; }
   .toolbar button { min-height: 38px; font-size: 0.85rem; }

@@ -11,6 +11,8 @@ import ./chart/chart { Chart }
 import ./commands
 import ./game
 import ./hand
+import ./leaves
+import ./panels/atlas
 import ./panels/book
 import ./panels/cartouche { Cartouche }
 import ./panels/gauge { Gauge }
@@ -40,7 +42,7 @@ task play {
   run while @has_gpu == true and @screen is some(canvas)
   restart on game.edition
 
-  var drawing = Chart(game.coast)
+  var drawing = Chart(game.coast), drawn_leaf: Int? = none
   if game.is_resumed { drawing.finish_fields(game.coast) }
   var last_frame = await Window.next_frame()
   loop {
@@ -51,15 +53,20 @@ task play {
     last_frame = now
     hand.fit_window()
     graphics.resize_to_display(canvas)
-    if commands.open_page is none { game.pass_time(seconds) }
-    drawing.follow(game.coast, F32(seconds))
-    drawing.draw(canvas, hand.window.camera(), game.coast, draft_to_show(now))
+    if commands.open_page is none and not leaves.is_open { game.pass_time(seconds) }
+    if drawn_leaf != leaves.open_at?.year {
+      drawn_leaf = leaves.open_at?.year
+      drawing.turn_to(leaves.coast)
+    }
+
+    drawing.follow(leaves.coast, F32(seconds))
+    drawing.draw(canvas, hand.window.camera(), leaves.coast, draft_to_show(now))
   }
 }
 
 // The player's own stroke, or else the example, which draws itself over and over.
 fn draft_to_show(milliseconds: F64) -> Draft {
-  if hand.plan.posts.is_empty() and game.example is some(example) {
+  if hand.plan.posts.is_empty() and not leaves.is_open and game.example is some(example) {
     example.so_far((milliseconds / 35.0).to_int_clamped().floor_mod(example.posts.size + 110))
   } else {
     hand.plan
@@ -69,11 +76,26 @@ fn draft_to_show(milliseconds: F64) -> Draft {
 view Page() {
   var keys = shortcuts.Listener()
 
-  <main on.keydown={if @keys.press(event, commands.all) is some(chosen) { commands.run(chosen) }}>
+  fn press_key(event: KeyEvent) {
+    chosen = @keys.press(event, commands.available) else return
+
+    // A key that has closed the atlas mustn't go on to open it again, or to pull up the stakes.
+    if event.repeat and chosen is :open_atlas | :close_atlas | :pull_up_stakes { return }
+    commands.run(chosen)
+  }
+
+  <main class.past={leaves.is_open} on.keydown={press_key(event)}>
     <canvas
+      id="chart"
       role="img"
-      aria-label="A chart of a tidal coast. Drag across it to draw a dike."
-      class.moving={hand.tool is none}
+      aria-label={
+        if leaves.is_open {
+          "A leaf of the atlas."
+        } else {
+          "A chart of a tidal coast. Drag across it to draw a dike."
+        }
+      }
+      class.moving={not hand.can_draw}
       tabindex="0"
       autofocus
       on.keydown={hand.press_key(event)}
@@ -88,9 +110,17 @@ view Page() {
     if @has_gpu == true { <Lettering/> }
     <Cartouche/>
     <Gauge/>
-    <Toolbar/>
-    <Caption/>
-    if game.has_note { <Note/> }
+    if leaves.open_at is some(leaf) {
+      <atlas.Bar year={leaf.year}/>
+      <div class="leaf-top">
+        <atlas.Heading year={leaf.year} news={leaf.news}/>
+        <Caption/>
+      </div>
+    } else {
+      <Toolbar/>
+      <Caption/>
+      if game.has_note { <Note/> }
+    }
     <Estimate/>
     if commands.open_page == :register { <book.RegisterPage/> }
     if commands.open_page == :help { <book.HelpPage/> }
@@ -120,14 +150,14 @@ view Estimate() {
 
 // Says how to begin, and after that what's under the pointer.
 view Caption() {
-  if game.example is not none {
+  if game.example is not none and not leaves.is_open {
     <p class="slip caption">
       <b>"Drag to draw a dike"</b>
       " round some green marsh, from shore to shore, as the red dots show."
     </p>
   } else if hand.pointer is some((x, y)) {
     <p class="slip caption">
-      {words.describe(game.coast, grid.cell_under(hand.window.place_at(x, y)))}
+      {words.describe(leaves.coast, grid.cell_under(hand.window.place_at(x, y)))}
     </p>
   }
 }

@@ -3,6 +3,7 @@ import widgets/dialog
 import widgets/shortcuts { Command }
 import ./game
 import ./hand
+import ./leaves
 import ./rules/land { Job }
 
 pub type Page = register | help
@@ -16,8 +17,14 @@ pub type Action =
   | pull_up_stakes
   | open(Page)
   | new_coast
+  | open_atlas
+  | close_atlas
+  | turn_by(Int)
+  | first_leaf
+  | last_leaf
+  | play_leaves
 
-pub const all: List<Command<Action>> = [
+pub const in_play: List<Command<Action>> = [
   Command { id: :take_up(Job.build(:summer)), label: "Summer dike", keys: "1" },
   Command { id: :take_up(Job.build(:winter)), label: "Winter dike", keys: "2" },
   Command { id: :take_up(Job.build(:sea_wall)), label: "Sea wall", keys: "3" },
@@ -29,9 +36,28 @@ pub const all: List<Command<Action>> = [
   Command { id: :reeve, label: "Let the reeve build", keys: "r" },
   Command { id: :pull_up_stakes, label: "Pull up the stakes", keys: "escape" },
   Command { id: :open(:register), label: "Register of polders", keys: "l" },
+  Command { id: :open_atlas, label: "Atlas", keys: "a" },
   Command { id: :new_coast, label: "Chart a new coast", keys: "n" },
   Command { id: :open(:help), label: "How to play", keys: "h" },
 ]
+
+// None of these gives an order.
+pub const in_atlas: List<Command<Action>> = [
+  Command { id: :turn_by(-1), label: "Earlier leaf", keys: "left" },
+  Command { id: :turn_by(1), label: "Later leaf", keys: "right" },
+  Command { id: :first_leaf, label: "First leaf", keys: "home" },
+  Command { id: :last_leaf, label: "Last leaf", keys: "end" },
+  Command { id: :play_leaves, label: "Play", keys: "p" },
+  Command { id: :close_atlas, label: "Close the atlas", keys: "escape" },
+]
+
+pub live available = if leaves.is_open {
+  in_atlas
+    + in_play.filter(command => command.id is :open(_))
+    + [Command<Action> { id: :close_atlas, label: "Close the atlas", keys: "a" }]
+} else {
+  in_play
+}
 
 pub var open_page: Page? = none
 
@@ -43,8 +69,17 @@ pub fn run(chosen: Action) {
     :hurry => game.toggle_haste()
     :call_storm => game.call_storm()
     :reeve => game.toggle_reeve()
-    :open(page) => @open_page = page
+    :open(page) => {
+      leaves.stop()
+      @open_page = page
+    }
     :new_coast => offer_new_coast()
+    :open_atlas => open_atlas()
+    :close_atlas => close_atlas()
+    :turn_by(years) => leaves.turn_by(years)
+    :first_leaf => leaves.turn_to(game.annals.first_year())
+    :last_leaf => leaves.turn_to(game.annals.last_year())
+    :play_leaves => leaves.toggle_play()
     :pull_up_stakes => if hand.plan.posts.is_empty() {
       game.pull_up_stakes()
     } else {
@@ -54,6 +89,18 @@ pub fn run(chosen: Action) {
 }
 
 pub fn close_page() { @open_page = none }
+
+// One bar takes the other's place, so the focus goes to the chart, where all the keys work.
+fn open_atlas() {
+  hand.drop_stroke()
+  leaves.open()
+  Window.focus("chart")
+}
+
+fn close_atlas() {
+  leaves.close()
+  Window.focus("chart")
+}
 
 action offer_new_coast() {
   skip if running
@@ -75,6 +122,7 @@ pub fn is_on(chosen: Action) -> Bool? {
     :pause => game.is_paused
     :hurry => game.is_hurried
     :reeve => game.has_reeve
+    :play_leaves => leaves.is_playing
     else => none
   }
 }

@@ -2,6 +2,7 @@
 import shading { Vec2 }
 import extra/gestures { Motion }
 import ./game
+import ./leaves
 import ./rules/draft { Draft }
 import ./rules/land { Job }
 import ./viewport { Viewport }
@@ -9,8 +10,11 @@ import ./viewport { Viewport }
 // A stroke keeps a point for every so many cells, which irons out the shaking of a hand.
 const point_spacing: F32 = 1.5
 
-// With no tool, a drag moves the chart.
 pub var tool: Job? = Job.build(:summer)
+
+// With no tool, or in the atlas, a drag moves the chart.
+pub live can_draw = @tool is not none and not leaves.is_open
+
 pub var window = Viewport(1.0, 1.0)
 pub var plan = Draft {}
 
@@ -30,7 +34,9 @@ pub fn move_chart(motion: Motion) {
   @window.follow(motion)
 }
 
+// In the atlas, left and right turn the leaves, and move the chart only with Shift.
 pub fn press_key(event: KeyEvent) {
+  if leaves.is_open and event.key is "ArrowLeft" | "ArrowRight" and not event.shift { return }
   if gestures.key(event, @window.width, @window.height) is some(motion) { move_chart(motion) }
 }
 
@@ -54,7 +60,7 @@ pub fn press(event: PointerEvent) {
   @pointers.press(event)
   @pointer = (event.x, event.y)
   drop_stroke()
-  if event.button == 0 and @pointers.count() == 1 and @tool is not none {
+  if event.button == 0 and @pointers.count() == 1 and @can_draw {
     @path = [@window.place_at(event.x, event.y)]
   }
 }

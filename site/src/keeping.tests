@@ -3,7 +3,7 @@ import test_tabs { BrowserTab, becomes_true, css, open_tab, wait }
 import ./keeper
 import ./looking { clay_account, date, is_on, open_chart, trace_path }
 import ./rules/atlas { Game }
-import ./rules/games { new_game, play_to, written }
+import ./rules/games { new_game, play_to, untouched_until, written }
 import ./rules/tracing { from_the_sluice, round_both }
 
 with test_tabs
@@ -13,12 +13,6 @@ fn kept(tab: BrowserTab) -> Game {
 }
 
 fn kept_tick(tab: BrowserTab) -> Int { kept(tab).coast.weather.tick }
-
-fn untouched_until(year: Int, time: Int = 0) -> Text {
-  var game = new_game()
-  play_to(edit game, year, time: time)
-  written(game)
-}
 
 test "a reload brings the game back paused, with a note and a button to go on" {
   set_time_limit(4m)

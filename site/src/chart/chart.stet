@@ -76,6 +76,12 @@ pub fn Chart.finish_fields(edit self, world: World) {
   @first_seen = Map.of(world.register.polders, polder => (polder.deed.number, @seconds - full_age))
 }
 
+// Goes over to the same coast in another year.
+pub fn Chart.turn_to(edit self, world: World) {
+  @plate = engrave(world, @inland, @upland_signs)
+  @finish_fields(world)
+}
+
 fn Chart.age_of(self, polder: Polder) -> F32 {
   @seconds - (@first_seen.get(polder.deed.number) else @seconds)
 }

@@ -4,20 +4,20 @@ import extra/data_table
 import widgets/dialog
 import widgets/shortcuts
 import ../commands
-import ../game
+import ../leaves
 import ../words
 
 pub data Entry { name: Text, year: Int, acres: Int, field_count: Int, harvest: Int, sill: Int }
 pub Entry is fields.Fields
 
 pub view RegisterPage() {
-  live entries = game.coast.register.polders.map(polder => Entry {
+  live entries = leaves.coast.register.polders.map(polder => Entry {
     name: polder.deed.name(),
     year: polder.deed.year,
     acres: polder.cells.size,
     field_count: polder.drains.fields.size,
-    harvest: polder.harvest(game.coast.register.history, game.coast.weather.year()),
-    sill: polder.sill(game.coast.land),
+    harvest: polder.harvest(leaves.coast.register.history, leaves.coast.weather.year()),
+    sill: polder.sill(leaves.coast.land),
   })
 
   live columns = [
@@ -41,7 +41,7 @@ pub view RegisterPage() {
       view cell(entry, field) {
         match field {
           "year" => "{entry.year}"
-          "sill" => <span class.alarm={entry.sill <= game.coast.weather.storm.height}>
+          "sill" => <span class.alarm={entry.sill <= leaves.coast.weather.storm.height}>
             {words.meters(entry.sill)}
           </span>
           else => "{@table.cell_text(entry, field)}"
@@ -72,8 +72,15 @@ pub view HelpPage() {
       <b>"Old dikes can be dug away "</b>
       "for their clay, but they're all that stops a flood from running on inland."
     </p>
+    <p>
+      <b>"The atlas has a leaf for each year. "</b>
+      "Open it to see how the coast grew, to go on from an earlier year, or to save a copy and "
+      "carry it away. The browser keeps the game between visits."
+    </p>
     <p>"Scroll or pinch to zoom. Drag with two fingers or the right button to move the chart."</p>
-    <shortcuts.Sheet commands={commands.all}/>
+    <shortcuts.Sheet commands={commands.in_play}/>
+    <h3>"In the atlas"</h3>
+    <shortcuts.Sheet commands={commands.in_atlas}/>
   </Leaf>
 }
 

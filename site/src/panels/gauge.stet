@@ -1,12 +1,12 @@
 // A tide gauge, marked with the three heights of dike, and the forecast of the next storm.
-import ../game
+import ../leaves
 import ../rules/land { Grade }
 import ../words
 
 pub view Gauge() {
-  live tide = game.coast.weather.tide()
-  live storm = game.coast.weather.storm
-  live threatened = game.coast.threatened()
+  live tide = leaves.coast.weather.tide()
+  live storm = leaves.coast.weather.storm
+  live threatened = leaves.coast.threatened()
 
   <aside class="panel gauge" aria-label="The tide">
     <div class="staff" aria-hidden="true">

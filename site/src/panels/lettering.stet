@@ -2,8 +2,8 @@
 import shading { Vec2, vec2 }
 import ../chart/labels
 import ../chart/scenery
-import ../game
 import ../hand
+import ../leaves
 import ../rules/polder { Polder }
 
 const village_names: List<Text> = ["Westerwick", "Aldham", "Saltcote", "Eastry"]
@@ -11,8 +11,8 @@ const island_names: List<Text> = ["Seal Holm", "Middle Eye", "Tern Holm"]
 
 pub view Lettering() {
   live camera = hand.window.camera()
-  live terrain = game.coast.terrain
-  live sluices = labels.sluices_in(game.coast.register)
+  live terrain = leaves.coast.terrain
+  live sluices = labels.sluices_in(leaves.coast.register)
 
   <svg
     class="lettering"
@@ -28,9 +28,9 @@ pub view Lettering() {
         {island_names[k]}
       </text>
     }
-    <Names polders={game.coast.register.polders} sluices={@sluices}/>
+    <Names polders={leaves.coast.register.polders} sluices={@sluices}/>
     <g class="drowned">
-      <Names polders={game.coast.register.drowned} sluices={@sluices} are_drowned={true}/>
+      <Names polders={leaves.coast.register.drowned} sluices={@sluices} are_drowned={true}/>
     </g>
   </svg>
 }

@@ -26,14 +26,17 @@ pub view Toolbar() {
     </div>
     <div role="group" aria-label="The chart">
       <Tool does={:open(:register)}><Icon name={icons.book_open}/></Tool>
+      <Tool does={:open_atlas}>
+        <Icon name={icons.history}/><span class="wide-only">"Atlas"</span>
+      </Tool>
       <Tool does={:new_coast}><Icon name={icons.map}/></Tool>
       <Tool does={:open(:help)}><Icon name={icons.circle_question_mark}/></Tool>
     </div>
   </div>
 }
 
-view Tool(does: Action, children: view()) {
-  command = commands.all.first_where(listed => listed.id == does) else return
+pub view Tool(does: Action, children: view(), ...button) {
+  command = commands.available.first_where(listed => listed.id == does) else return
 
   <button
     class="ghost"
@@ -42,6 +45,7 @@ view Tool(does: Action, children: view()) {
     data-tip={command.label}
     data-tip-keys={command.keys.upper_ascii()}
     on.click={commands.run(does)}
+    ...
   >
     children()
   </button>

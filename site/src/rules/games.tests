@@ -45,6 +45,13 @@ pub fn written(game: Game) -> Text {
   game.atlas.write(game.coast, game.has_reeve, game.shows_example)
 }
 
+// The first coast with nothing built, as the browser would keep it.
+pub fn untouched_until(year: Int, time: Int = 0) -> Text {
+  var game = new_game()
+  play_to(edit game, year, time: time)
+  written(game)
+}
+
 pub fn reloaded(game: Game) -> Game {
   atlas.read_game(written(game)) else panic("the game can't be read")
 }

@@ -1,0 +1,140 @@
+import shading { Vec2, vec2 }
+import test_tabs { BrowserTab, css, wait }
+import ./keeper
+import ./looking {
+  clay_account, date, is_on, look, open_chart, percent, point_at, ring_path, trace_path,
+}
+import ./rules/games { draw, new_game, play_to, untouched_until, written }
+import ./rules/grid { Cell, center_of }
+import ./rules/tracing { round_both }
+
+with test_tabs
+
+fn title(tab: BrowserTab) -> Text { tab.texts(css(".heading h2"))[0] }
+
+fn news(tab: BrowserTab) -> List<Text> { tab.texts(css(".heading li")) }
+
+fn view_box(tab: BrowserTab) -> Text? { tab.attribute(css(".lettering"), "viewBox") }
+
+test "the panels, the register and pointing all tell of the leaf's year" {
+  set_time_limit(8m)
+  tab = open_chart(kept: untouched_until(1614, time: 300))
+  tab.click("Atlas")
+  expect tab.texts(css(".folio")) == ["The atlas · leaf 15 of 15"]
+  expect title(tab) == "The coast as it was in 1614"
+
+  tab.click("Earlier leaf")
+  expect date(tab) == "Anno 1613 · 345 acres won" and clay_account(tab) == [3968, 972, 2996]
+  expect tab.texts(css(".drowned text")) == ["Samphire Polder", "drowned"]
+  expect news(tab) == [
+    "The tide reached 2.9 m, and flooded Samphire Polder.",
+    "Samphire Polder lies open to the sea. Close its dike to win it back.",
+  ]
+
+  tab.press("left")
+  expect date(tab) == "Anno 1612 · 697 acres won" and tab.is_visible("No news from 1611")
+  expect tab.texts(css(".gauge .storm")) == ["Storm tide of 2.9 m in 1612"]
+  expect tab.is_visible("Enough to flood Samphire Polder") and tab.count(css(".drowned text")) == 0
+
+  tab.type("Year", "1608")
+  expect clay_account(tab) == [3437, 987, 2450]
+  expect news(tab) == ["The tide reached 2.3 m, and flooded Samphire Polder."]
+  wait(1s)
+  point_at(tab, vec2(110, 82))
+  expect tab.is_visible("Samphire Polder: 352 acres, salted, floods at 2.2 m")
+  tab.click("Register of polders")
+  expect tab.texts(css("td"))[6..9] == ["Samphire Polder", "1591", "352"]
+  tab.press("escape")
+  expect title(tab) == "The coast as it was in 1608" and tab.count(css(".toast")) == 0
+}
+
+test "nothing can be ordered in the atlas, and closing it gives back the same moment" {
+  set_time_limit(8m)
+  var played = new_game()
+  draw(edit played, round_both, :build(:sea_wall))
+  play_to(edit played, 1602, time: 30)
+  tab = open_chart(kept: written(played))
+  tab.click("Go on")
+  tab.press("a")
+  tab.hide()
+  tab.show()
+  before = tab.stored(:local, keeper.key)
+
+  wait(1s)
+  expect tab.has_text(css(".cartouche"), "loads short") and not tab.is_visible("Pull up the stakes")
+  trace_path(tab, ring_path)
+  expect tab.count(css(".estimate")) == 0
+  tab.pointer_up()
+  for key in ["s", "r", "n", "f", "4", "home"] { tab.press(key) }
+  expect clay_account(tab) == [2487, 987, 1500]
+  wait(2s)
+
+  // Escape pulls up the stakes once the atlas is closed, so holding it mustn't count twice.
+  tab.key_down("escape")
+  tab.key_repeat("escape")
+  tab.key_up("escape")
+  expect clay_account(tab) == [2747, 2729, 18] and tab.is_visible("Pull up the stakes")
+  expect is_on(tab, "Summer dike") and not is_on(tab, "Pause") and not is_on(tab, "Hurry the years")
+  tab.press("p")
+  expect tab.stored(:local, keeper.key) == before
+}
+
+test "Play turns the leaves in order and stops at the last, and the view stays put" {
+  set_time_limit(8m)
+  tab = open_chart(kept: untouched_until(1603))
+  wait(1s)
+  tab.press("a")
+  var views: List<Text?> = [view_box(tab)]
+  for key in ["+", "shift+left"] {
+    tab.press(key)
+    expect not views.has(view_box(tab))
+    views.push(view_box(tab))
+  }
+
+  trace_path(tab, ring_path[..2])
+  tab.pointer_up()
+  moved = view_box(tab)
+  expect not views.has(moved)
+
+  tab.click("Play")
+  wait(300ms)
+  for year in 1600..=1603 {
+    expect title(tab) == "The coast as it was in {year}" and is_on(tab, "Play") == (year < 1603)
+    wait(700ms)
+  }
+
+  tab.press_in(css("canvas"), "right")
+  expect title(tab) == "The coast as it was in 1603"
+  tab.press("home")
+  tab.press_in("Year", "right")
+  expect title(tab) == "The coast as it was in 1601" and view_box(tab) == moved
+}
+
+// A summer dike is as ochre as any crop.
+fn away_from_dikes(cells: [Cell]) -> List<Vec2> {
+  cells.filter(cell => grid.around(cell).all(near => cells.has(near))).map(center_of)
+}
+
+test "a leaf is drawn at once with its fields, salt and dikes, and then the game is again" {
+  set_time_limit(16m)
+  var played = new_game()
+  play_to(edit played, 1613, time: 450)
+  (oldland, samphire) = (played.coast.register.polders[0], played.coast.register.drowned[0])
+  (dry, exposed) = (away_from_dikes(oldland.cells), away_from_dikes(samphire.cells))
+  tab = open_chart(kept: written(played))
+  wait(1s)
+  tab.press("a")
+  tab.type("Year", "1605")
+  look(tab)
+  expect percent(tab, exposed, tint => tint.is_ochre()) >= 10
+  expect percent(tab, exposed, tint => tint.is_pale() or tint.is_water()) <= 20
+
+  tab.type("Year", "1608")
+  look(tab)
+  expect percent(tab, exposed, tint => tint.is_pale() or tint.is_water()) >= 60
+  expect percent(tab, dry, tint => tint.is_pale() or tint.is_water()) <= 20
+
+  tab.press("escape")
+  look(tab)
+  expect percent(tab, exposed, tint => tint.is_ochre() or tint.is_pale()) == 0
+}
