@@ -91,23 +91,24 @@ canvas.moving { cursor: grab; }
 .toolbar button[aria-pressed="true"] .swatch { border-color: var(--paper); }
 .toolbar small { color: inherit; font-style: italic; }
 
-.note { top: 34%; left: 50%; translate: -50% -50%; width: max-content; max-width: calc(100vw - 32px); padding: 1rem 1.4rem; text-align: center; }
+.note { padding: 0.8rem 1.2rem; text-align: center; pointer-events: auto; }
 .note p { margin-bottom: 0.6rem; font-style: italic; }
 
 /* A leaf of the atlas has browned with age, most of all at its edges. */
-.past canvas { filter: sepia(0.4); }
+.past canvas { filter: sepia(0.22) brightness(0.95); }
 .past .lettering { box-shadow: inset 0 0 9vmin 1.5vmin #5a381680; }
 .past .lettering .polder { transition: none; }
 .past .panel { background: radial-gradient(#eedcb0 40%, #dfc48c); }
 .past .date { color: var(--red-ink); }
 .past .toast[data-kind="info"] { display: none; }
 
-.leaf-top { position: fixed; top: 26px; left: 50%; translate: -50%; display: flex; flex-direction: column; align-items: center; gap: 6px; width: min(34rem, 100vw - 660px); pointer-events: none; }
-.leaf-top > :is(.panel, .caption) { position: static; translate: none; max-width: 100%; }
-.heading { max-height: 26vh; overflow-y: auto; text-align: center; pointer-events: auto; }
+/* What lies over the open sea, between the title and the gauge. */
+.masthead { position: fixed; top: 26px; left: 50%; translate: -50%; display: flex; flex-direction: column; align-items: center; gap: 6px; width: min(34rem, 100vw - 660px); pointer-events: none; }
+.masthead > :is(.panel, .caption) { position: static; translate: none; max-width: 100%; }
+.heading { text-align: center; pointer-events: auto; }
 .heading .folio { font-size: 0.72rem; letter-spacing: 0.14em; text-transform: uppercase; }
 .heading h2 { margin: 0; color: var(--red-ink); font-size: 1.5rem; font-style: italic; font-weight: 400; }
-.heading ol { margin: 0.15rem 0 0; padding: 0.2rem 0 0; border-top: 1px solid var(--ink); font-size: 0.9rem; list-style: none; }
+.heading ol { max-height: 17vh; overflow-y: auto; margin: 0.15rem 0 0; padding: 0.2rem 0 0; border-top: 1px solid var(--ink); font-size: 0.9rem; list-style: none; }
 .heading li { margin: 0; }
 
 .atlas { width: min(68rem, 100vw - 12px); }
@@ -127,6 +128,11 @@ canvas.moving { cursor: grab; }
 .toasts { --toasts-inset: 150px 26px auto auto; width: 288px; }
 .toast { border: 1px solid var(--ink); font-size: 0.9rem; font-style: italic; }
 
+@media (max-width: 1040px) {
+  .toolbar .spare { display: none; }
+  .toolbar button { padding: 0 0.45rem; }
+}
+
 @media (max-width: 1000px), (max-height: 560px) {
   .cartouche, .gauge { top: 16px; width: min(230px, 50vw - 19px); padding: 0.55rem 0.7rem; font-size: 0.75rem; }
   .cartouche { left: 16px; }
@@ -134,7 +140,7 @@ canvas.moving { cursor: grab; }
   .cartouche h1, .cartouche dd, .gauge .tide { font-size: 0.9rem; }
   .cartouche dt, .outlook { font-size: 0.72rem; }
   .caption { max-width: calc(100vw - 510px); top: 16px; font-size: 0.85rem; }
-  .leaf-top { top: 16px; width: calc(100vw - 510px); }
+  .masthead { top: 16px; width: calc(100vw - 510px); }
   .heading { padding: 0.55rem 0.8rem; }
   .heading h2 { font-size: 1.1rem; }
   .heading ol { font-size: 0.8rem; }
@@ -143,10 +149,15 @@ canvas.moving { cursor: grab; }
 
 @media (max-width: 760px) {
   .caption { top: 142px; max-width: calc(100vw - 32px); }
-  .leaf-top { top: 142px; width: calc(100vw - 32px); }
   .toolbar > div { padding: 0; }
   .toolbar > div + div { border-left: none; }
   .toolbar button { min-height: 38px; font-size: 0.85rem; }
   .toolbar .swatch { width: 16px; }
-  .toolbar small { display: none; }
+  .toolbar:not(.atlas) small { display: none; }
+  .atlas button { padding: 0 0.3rem; font-size: 0.8rem; }
+  .atlas > div:not(.turning) { flex: auto; justify-content: space-around; }
+}
+
+@media (max-width: 720px) {
+  .masthead { top: 142px; width: calc(100vw - 32px); }
 }

@@ -22,6 +22,9 @@ import ./rules/draft { Draft }
 import ./rules/grid
 import ./words
 
+// One game takes another's place only if the player has agreed.
+claim before game.take_up(_) { dialog.confirm returned true }
+
 var screen: HTMLCanvasElement? = none
 var has_gpu: Bool? = none
 
@@ -112,14 +115,13 @@ view Page() {
     <Gauge/>
     if leaves.open_at is some(leaf) {
       <atlas.Bar year={leaf.year}/>
-      <div class="leaf-top">
+      <div class="masthead">
         <atlas.Heading year={leaf.year} news={leaf.news}/>
         <Caption/>
       </div>
     } else {
       <Toolbar/>
-      <Caption/>
-      if game.has_note { <Note/> }
+      if game.has_note { <div class="masthead"><Note/><Caption/></div> } else { <Caption/> }
     }
     <Estimate/>
     if commands.open_page == :register { <book.RegisterPage/> }

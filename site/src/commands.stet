@@ -1,9 +1,11 @@
 // Everything that a button or a key can do.
 import widgets/dialog
 import widgets/shortcuts { Command }
+import widgets/toasts
 import ./game
 import ./hand
 import ./leaves
+import ./rules/atlas { Game }
 import ./rules/land { Job }
 
 pub type Page = register | help
@@ -113,6 +115,59 @@ action offer_new_coast() {
     hand.drop_stroke()
     game.start_over()
   }
+}
+
+pub action offer_to_go_back() {
+  skip if running
+
+  leaves.stop()
+  year = leaves.open_at?.year else return
+  lost = game.annals.last_year() - year
+  detail: Text = if lost == 0 {
+    "No whole year will be lost, but all that has happened since this one began will be."
+  } else {
+    "{lost.with_noun("year", "years")} will be lost, and the later leaves too."
+  }
+
+  if await dialog.confirm("Go on from {year}?", detail: detail, accept: "Go back to {year}") {
+    game.go_back_to(leaves.open_at?.coast else return)
+    close_atlas()
+  }
+}
+
+pub fn save_copy() {
+  name = "land-from-the-tide-{game.coast.weather.year()}.atlas"
+  Files.download(Files.from_bytes(name, "application/octet-stream", game.written()))
+}
+
+pub action offer_copy(file: File) {
+  queue if running
+
+  leaves.stop()
+  found = await read_copy(file) else return toasts.show(
+    "That file is damaged, or isn't a copy of this game. Nothing has been changed.",
+    kind: :error,
+    duration: 8s,
+  )
+
+  if await dialog.confirm(
+    "Open this copy, of a coast in {found.coast.weather.year()}?",
+    detail: "The present game will be lost, and its atlas too.",
+    accept: "Open the copy",
+  ) {
+    hand.drop_stroke()
+    game.take_up(found)
+    close_atlas()
+  }
+}
+
+// A file of another kind may be huge, so its heading is read first.
+fn read_copy(file: File) -> Game? {
+  if await Files.read_text(Files.slice(file, 0, atlas.heading.size)) != atlas.heading {
+    return none
+  }
+
+  atlas.read_game(try await Files.read_text(file))
 }
 
 // It's none for an action that doesn't stay on.

@@ -6,7 +6,7 @@ import ./rules/atlas { Game }
 import ./rules/draft { Draft }
 import ./rules/reeve
 import ./rules/stroke { Post }
-import ./rules/world { ticks_per_second }
+import ./rules/world { World, ticks_per_second }
 import ./words
 
 const haste = 4.0
@@ -66,6 +66,18 @@ fn keep() { keeper.keep(written()) }
 
 pub fn start_over() {
   take_up(Game(@coast.terrain.seed +% (1 + Random.below(1_000_000))))
+}
+
+// `past` is the coast on one of the atlas's leaves.
+pub fn go_back_to(past: World) {
+  var earlier = @annals
+  earlier.cut_back(past.weather.year())
+  take_up(Game {
+    coast: past,
+    atlas: earlier,
+    shows_example: @example is not none,
+    is_resumed: true,
+  })
 }
 
 pub fn take_up(game: Game) {

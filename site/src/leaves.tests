@@ -4,6 +4,7 @@ import ./keeper
 import ./looking {
   clay_account, date, is_on, look, open_chart, percent, point_at, ring_path, trace_path,
 }
+import ./rules/atlas
 import ./rules/games { draw, new_game, play_to, untouched_until, written }
 import ./rules/grid { Cell, center_of }
 import ./rules/tracing { round_both }
@@ -46,6 +47,116 @@ test "the panels, the register and pointing all tell of the leaf's year" {
   expect tab.texts(css("td"))[6..9] == ["Samphire Polder", "1591", "352"]
   tab.press("escape")
   expect title(tab) == "The coast as it was in 1608" and tab.count(css(".toast")) == 0
+}
+
+test "going on from a leaf asks first, and then that leaf is the game, also after a reload" {
+  set_time_limit(8m)
+  tab = open_chart(kept: untouched_until(1614, time: 30))
+  tab.click("Let the reeve build")
+  before = tab.stored(:local, keeper.key)
+  tab.click("Atlas")
+  tab.type("Year", "1611")
+  tab.click("Go on from here")
+  expect tab.has_text(css("dialog"), "3 years will be lost")
+  tab.click("Cancel")
+  expect tab.stored(:local, keeper.key) == before and title(tab) == "The coast as it was in 1611"
+
+  tab.click("Go on from here")
+  tab.click("Go back to 1611")
+  wait(1s)
+  expect clay_account(tab) == [3744, 987, 2757]
+  expect is_on(tab, "Pause") and not is_on(tab, "Let the reeve build")
+  tab.click("Winter dike")
+  trace_path(tab, round_both)
+  tab.pointer_up()
+  tab.click("Go on")
+  tab.click("Hurry the years")
+  wait(11s)
+  for _ in 0..2 {
+    tab.click("Atlas")
+    expect tab.texts(css(".folio")) == ["The atlas · leaf 14 of 14"]
+    expect date(tab) == "Anno 1613 · 1,437 acres won" and clay_account(tab) == [4168, 2365, 1803]
+    expect news(tab) == ["The tide reached 2.9 m, and every polder stayed dry."]
+    tab.reload()
+  }
+}
+
+fn open_copy(tab: BrowserTab, name: Str, contents: [u8]) {
+  tab.add_file(name, "application/octet-stream", contents)
+  tab.type(css("input[type=file]"), name)
+}
+
+test "a copy carries the game and its atlas over a new coast, and bad files change nothing" {
+  set_time_limit(8m)
+  var played = new_game(has_reeve: true)
+  play_to(edit played, 1640)
+  tab = open_chart(kept: written(played))
+  tab.click("Atlas")
+  tab.press("home")
+  tab.click("Save a copy")
+  [saved] = tab.downloads() else panic("there should be one download")
+  expect saved.name == "land-from-the-tide-1640.atlas" and saved.text() == written(played)
+
+  tab.click("Close the atlas")
+  tab.click("Chart a new coast")
+  tab.click("New coast")
+  tab.click("Atlas")
+  expect tab.texts(css(".folio")) == ["The atlas · leaf 1 of 1"]
+  tab.hide()
+  tab.show()
+  new_coast = tab.stored(:local, keeper.key)
+  picture: List<u8> = [0x89, 'P', 'N', 'G', 13, 10, 26, 10, 0, 0xff]
+  for k, bad in [saved.body[..saved.body.size / 2], [], picture] {
+    open_copy(tab, "bad{k}", bad)
+    expect tab.has_text(css(".toast"), "isn't a copy of this game")
+      and tab.count(css("dialog")) == 0
+    wait(9s)
+    expect tab.count(css(".toast")) == 0
+  }
+
+  open_copy(tab, "good", saved.body)
+  tab.click("Cancel")
+  tab.reload()
+  expect tab.stored(:local, keeper.key) == new_coast
+
+  tab.click("Atlas")
+  open_copy(tab, "again", saved.body)
+  tab.click("Open the copy")
+  wait(1s)
+  expect is_on(tab, "Pause") and is_on(tab, "Let the reeve build") and tab.is_visible("Go on")
+  expect date(tab).starts_with("Anno 1640") and tab.stored(:local, keeper.key) == saved.text()
+  tab.click("Atlas")
+  expect tab.texts(css(".folio")) == ["The atlas · leaf 41 of 41"]
+}
+
+test "with the storage full, the page says so once, and the atlas and copies still work" {
+  set_time_limit(8m)
+  tab = open_chart()
+  tab.set_storage_full(true)
+  tab.click("Hurry the years")
+  wait(11s)
+  expect tab.count(css(".toast"), showing: "The game isn't being kept") == 1
+  tab.click("Dismiss")
+  wait(5s)
+  tab.click("Atlas")
+  expect title(tab) == "The coast as it was in 1603" and tab.count(css(".toast")) == 0
+  tab.click("Save a copy")
+  expect atlas.read_game(tab.downloads()[0].text())?.atlas.last_year() == 1603
+}
+
+test "the atlas fits a phone" {
+  set_time_limit(8m)
+  (width, height) = each((360, 740), (740, 360))
+  tab = open_chart(has_touch: true, kept: untouched_until(1613))
+  tab.resize(width, height)
+  tab.tap("Atlas")
+  panels = tab.bounding_boxes(css(".panel"))
+  for box in panels + tab.bounding_boxes(css(".atlas :is(button, [type=range])")) {
+    expect 0.0 <= box.x and box.x + box.width <= F64(width) and box.y + box.height <= F64(height)
+  }
+
+  expect panels.size == 4 and panels.all(box => panels.count(other => other.overlaps(box)) == 1)
+  expect tab.bounding_box(css(".atlas")).height < 110.0
 }
 
 test "nothing can be ordered in the atlas, and closing it gives back the same moment" {

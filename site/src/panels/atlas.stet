@@ -1,5 +1,6 @@
 // What lies over the chart while the atlas is open.
 import icons { Icon }
+import uploads
 import ../commands
 import ../game
 import ../leaves
@@ -9,7 +10,7 @@ import ./toolbar { Tool }
 pub view Heading(year: Int, news: [Text]) {
   live first = game.annals.first_year()
 
-  <section class="panel heading" aria-label="This leaf" aria-live="polite" tabindex="0">
+  <section class="panel heading" aria-label="This leaf" aria-live="polite">
     <p class="folio">
       "The atlas · leaf {year + 1 - @first} of {game.annals.last_year() + 1 - @first}"
     </p>
@@ -52,9 +53,20 @@ pub view Bar(year: Int) {
         <Icon name={icons.chevron_right}/>
       </Tool>
     </div>
+    <div role="group" aria-label="The game">
+      <button class="ghost" on.click={commands.offer_to_go_back()}>"Go on from here"</button>
+      <button class="ghost" on.click={commands.save_copy()}>"Save a copy"</button>
+      <uploads.FileButton
+        class="ghost"
+        multiple={false}
+        on.files={for file in value { commands.offer_copy(file) }}
+      >
+        "Open a copy"
+      </uploads.FileButton>
+    </div>
     <div role="group" aria-label="The chart">
       <Tool does={:open(:register)}><Icon name={icons.book_open}/></Tool>
-      <Tool does={:close_atlas}><Icon name={icons.x}/><span class="wide-only">"Close"</span></Tool>
+      <Tool does={:close_atlas}><Icon name={icons.x}/><span class="spare">"Close"</span></Tool>
     </div>
   </div>
 }

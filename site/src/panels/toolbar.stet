@@ -27,7 +27,7 @@ pub view Toolbar() {
     <div role="group" aria-label="The chart">
       <Tool does={:open(:register)}><Icon name={icons.book_open}/></Tool>
       <Tool does={:open_atlas}>
-        <Icon name={icons.history}/><span class="wide-only">"Atlas"</span>
+        <Icon name={icons.history}/><span class="spare">"Atlas"</span>
       </Tool>
       <Tool does={:new_coast}><Icon name={icons.map}/></Tool>
       <Tool does={:open(:help)}><Icon name={icons.circle_question_mark}/></Tool>
