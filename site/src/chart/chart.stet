@@ -6,12 +6,13 @@ import shading { Camera2d }
 import ../rules/draft { Draft }
 import ../rules/grid { Layer, cell_count, center_of }
 import ../rules/polder { Polder }
+import ../rules/register { Register }
 import ../rules/world { World }
 import ./dikes
 import ./ditches
 import ./fields { Farmland }
 import ./ground { Patch }
-import ./labels
+import ./labels { Label }
 import ./life
 import ./ornaments
 import ./pen { Pen, on_paper, paper }
@@ -29,6 +30,7 @@ const full_age: F32 = 60
 pub type Chart {
   inland: Layer<F32>,
   upland_signs: List<Sign>,
+  lettering: Lettering,
   plate: Plate,
   first_seen: Map<Size, F32> = Map(),
   seconds: F32 = 0,
@@ -45,14 +47,26 @@ data Plate {
   still_signs: gpu.Buffer<Sign>,
 }
 
+// Finding room for the names takes a while, so it's done again only when these polders change.
+data Lettering { polders: List<Polder>, drowned: List<Polder>, labels: List<Label> }
+
+fn Lettering.new(register: Register) -> Lettering {
+  Lettering { polders: register.polders, drowned: register.drowned, labels: labels.all(register) }
+}
+
 pub fn Chart.new(world: World) -> Chart {
   inland: Layer<F32> = List.filled_by(cell_count, cell => world.terrain.inland(center_of(cell)))
   upland_signs = scenery.on_upland(world.terrain, inland)
-  Chart { plate: engrave(world, inland, upland_signs), upland_signs, inland }
+  lettering = Lettering(world.register)
+  Chart {
+    plate: engrave(world, inland, upland_signs, lettering.labels),
+    lettering,
+    upland_signs,
+    inland,
+  }
 }
 
-fn engrave(world: World, inland: Layer<F32>, upland_signs: [Sign]) -> Plate {
-  lettering = labels.all(world.register)
+fn engrave(world: World, inland: Layer<F32>, upland_signs: [Sign], lettering: [Label]) -> Plate {
   Plate {
     revision: world.revision,
     patches: ground.upload(world, inland),
@@ -63,10 +77,18 @@ fn engrave(world: World, inland: Layer<F32>, upland_signs: [Sign]) -> Plate {
   }
 }
 
+fn Chart.engrave_afresh(edit self, world: World) {
+  if world.register.polders != @lettering.polders or world.register.drowned != @lettering.drowned {
+    @lettering = Lettering(world.register)
+  }
+
+  @plate = engrave(world, @inland, @upland_signs, @lettering.labels)
+}
+
 pub fn Chart.follow(edit self, world: World, seconds: F32) {
   @seconds += seconds
   @sail_angle += seconds * (0.9 + world.weather.gale() * 5)
-  if @plate.revision != world.revision { @plate = engrave(world, @inland, @upland_signs) }
+  if @plate.revision != world.revision { @engrave_afresh(world) }
   @first_seen =
     Map.of(world.register.polders, polder => (polder.deed.number, @seconds - @age_of(polder)))
 }
@@ -78,7 +100,7 @@ pub fn Chart.finish_fields(edit self, world: World) {
 
 // Goes over to the same coast in another year.
 pub fn Chart.turn_to(edit self, world: World) {
-  @plate = engrave(world, @inland, @upland_signs)
+  @engrave_afresh(world)
   @finish_fields(world)
 }
 

@@ -29,7 +29,7 @@ pub fn all(world: World) -> List<Ditch> {
 }
 
 fn in_polder(land: Land, polder: Polder, position: i32, outfalls: Set<Cell>) -> List<Ditch> {
-  places = course_places(land, polder)
+  places = course_places(polder, cell => is_old_creek(land, cell))
   var found = List<Ditch>()
   for k, course in polder.drains.courses {
     flow = polder.drains.flows[k]
@@ -53,12 +53,26 @@ fn in_polder(land: Land, polder: Polder, position: i32, outfalls: Set<Cell>) -> 
   found
 }
 
+// Places all along the ditches that drain at least this many fields.
+pub fn places_along(polder: Polder, least_flow: Size) -> List<Vec2> {
+  is_creek = polder.plan.ditches().creeks.layer()
+  places = course_places(polder, cell => is_creek[cell])
+  var found = List<Vec2>()
+  for k, course in polder.drains.courses {
+    if polder.drains.flows[k] >= least_flow {
+      found.extend([places[k], places[k].mix(places[course.into], 0.5)])
+    }
+  }
+
+  found
+}
+
 // A dug ditch keeps to the surveyor's lines. An old creek winds, and is pulled toward the course
 // below it to round off the grid's corners.
-fn course_places(land: Land, polder: Polder) -> List<Vec2> {
+fn course_places(polder: Polder, is_creek: fn(Cell) -> Bool) -> List<Vec2> {
   var places: List<Vec2> = [center_of(polder.outlet.cell)]
   for course in polder.drains.courses[1..] {
-    place = if is_old_creek(land, course.cell) {
+    place = if is_creek(course.cell) {
       center_of(course.cell).mix(places[course.into], 0.55)
     } else {
       polder.deed.survey.ruled_place(course.cell)

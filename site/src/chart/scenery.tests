@@ -1,8 +1,11 @@
+import ../rules/games { new_game, play_to }
 import ../rules/helpers { at }
 import ../rules/reeve
 import ../rules/stroke { posts_for }
 import ../rules/tracing { across_samphire, coast_after, from_the_sluice, round_both }
 import ../rules/weather
+import ./ditches
+import ./pen
 
 // Places all over a line of lettering.
 fn inked(line: Label) -> List<Vec2> {
@@ -73,7 +76,7 @@ test "farms stay where they are when a sluice moves" {
 
 test "a mill that moves aside doesn't land on a farm" {
   coast = coast_after([from_the_sluice])
-  buildings = in_polder(coast.register.polders[1], labels.all(coast.register))
+  buildings = in_polder(coast.register.polders[1], unmoved(coast))
   mill =
     buildings.first_where(building => building.sign.kind == :mill) else panic("there's no mill")
   expect buildings.count(building => (building.sign.place - mill.sign.place).length() < 2.5) == 1
@@ -97,4 +100,37 @@ test "a name stays where it is if no sluice is near, or if there's no room elsew
   sluices = each(labels.sluices_in(register), oldland.cells.map(center_of))
   expect labels.of_polder(oldland, sluices).map(line => grid.cell_under(line.place))
     == [at(91, 91), at(91, 94)]
+}
+
+// The lettering that lies across a drawn ditch of at least this width.
+fn across_drains(coast: World, lettering: [Label], least_width: F32) -> List<Text> {
+  drains = ditches.all(coast).filter(ditch => ditch.width >= least_width)
+  lettering
+    .filter(line => inked(line).any(place => {
+      drains.any(drain => pen.distance_to_segment(place, drain.from, drain.to) < 0.5)
+    }))
+    .map(line => line.text)
+}
+
+fn unmoved(coast: World) -> List<Label> {
+  sluices = labels.sluices_in(coast.register)
+  coast.register.polders.flat_map(polder => labels.of_polder(polder, sluices))
+}
+
+test "on the opening chart, names and years move off the main drains, and stay in their polders" {
+  coast = World(1)
+  expect across_drains(coast, unmoved(coast), 0.22).has("Oldland Polder")
+  expect across_drains(coast, labels.all(coast.register), 0.22) == []
+  for k, line in labels.all(coast.register) {
+    expect coast.register.polders[k / 2].cells.has(grid.cell_under(line.place))
+  }
+}
+
+test "most of the reeve's lettering that lay across a wide drain moves, and none moves onto one" {
+  set_time_limit(4m)
+  var game = new_game(each(1, 2), has_reeve: true)
+  play_to(edit game, 1620)
+  (coast, usual, lettering) = (game.coast, unmoved(game.coast), labels.all(game.coast.register))
+  expect across_drains(coast, lettering, 0.39).size * 2 < across_drains(coast, usual, 0.39).size
+  expect across_drains(coast, lettering.filter(line => not usual.has(line)), 0.39) == []
 }

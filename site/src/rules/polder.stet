@@ -85,14 +85,14 @@ pub fn restored(plan: Plan, deed: Deed, outlet: Outlet, inflows: Map<Cell, Size>
   cells = take_piece(edit is_left, try is_left.find(true))
   is_in_one_piece = not is_left.has(true)
   has_outlets =
-    cells.has(plan.first.outlet) and cells.has(outlet.cell) and plan.outlet() == outlet.cell
+    cells.has(plan.first.outlet) and cells.has(outlet.cell) and plan.ditches().outlet == outlet.cell
   has_room = inflows.all((cell, field_count) => 0 < field_count <= cell_count and cells.has(cell))
     and inflows.values().sum() <= cell_count
   if not (is_in_one_piece and has_outlets and has_room) { return none }
   by_plan(plan, cells, deed, outlet, inflows)
 }
 
-fn Plan.outlet(self) -> Cell { @redug?.outlet else @first.outlet }
+pub fn Plan.ditches(self) -> Layout { @redug else @first }
 
 fn by_plan(
   plan: Plan,
@@ -102,7 +102,7 @@ fn by_plan(
   inflows: Map<Cell, Size>,
 ) -> Polder {
   proved require is_connected(cells) and cells.has(outlet.cell) and can_take_in(cells, inflows)
-  proved require cells.has(plan.first.outlet) and plan.outlet() == outlet.cell
+  proved require cells.has(plan.first.outlet) and plan.ditches().outlet == outlet.cell
   claim never panics
   claim terminates
   claim result.cells == cells and result.outlet == outlet and result.inflows == inflows
