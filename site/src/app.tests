@@ -6,7 +6,8 @@ import ./chart/ornaments
 import ./chart/scenery
 import ./chart/signs { Kind, Sign }
 import ./looking {
-  brightness, is_hatched, look, open_chart, percent, point_at, ring_path, tint_at, trace_path,
+  brightness, hatching_contrast, is_hatched, look, open_chart, percent, point_at, ring_path,
+  tint_at, trace_path,
 }
 import ./rules/grid { Cell, cell_count, center_of }
 import ./rules/land { Grade }
@@ -207,6 +208,7 @@ test "a dike that's too low is flagged, and the storm floods its polder but not 
   ) >= 60
 
   expect is_hatched(tab, in_front) and not is_hatched(tab, behind)
+  expect hatching_contrast(tab, in_front) > 70
 
   in_fair_weather = brightness(tab, behind)
   peak = tab.texts(css(".storm b"))[0]

@@ -79,11 +79,13 @@ pub fn brightness(tab: BrowserTab, places: [Vec2]) -> Int {
   tints.sum(tint => tint.g) / tints.size
 }
 
-// Whether it's darker on the lines of the red hatching than between them.
-pub fn is_hatched(tab: BrowserTab, places: [Vec2]) -> Bool {
+pub fn is_hatched(tab: BrowserTab, places: [Vec2]) -> Bool { hatching_contrast(tab, places) > 15 }
+
+// How much darker it is on the lines of the red hatching than between them.
+pub fn hatching_contrast(tab: BrowserTab, places: [Vec2]) -> Int {
   across = vec2(0.707, 0.707)
   on_lines = places.map(place => place - across * shading.modulo(place.dot(across), 0.9))
-  brightness(tab, on_lines) + 15 < brightness(tab, on_lines.map(place => place + across * 0.45))
+  brightness(tab, on_lines.map(place => place + across * 0.45)) - brightness(tab, on_lines)
 }
 
 pub fn point_at(tab: BrowserTab, place: Vec2) {

@@ -29,6 +29,7 @@ pub fn draw(edit pass: RenderPass, pen: Pen, world: World, draft: Draft) {
   )
 }
 
+// It's heavier than any line of the fields, so that it stands out from their strips.
 pub fn hatching(pen: Pen, place: Vec2) -> F32 {
-  pen.hatch(place.dot(vec2(0.707, 0.707)), 0.9, 0.14) * 0.8
+  pen.hatch(place.dot(vec2(0.707, 0.707)), 0.9, 0.25)
 }

@@ -34,5 +34,5 @@ fn lowland(pen: Pen, place: Vec2, patch: Patch, farmlands: [Farmland], warning: 
   if patch.zone == ground.open_zone { return wild }
   farmland = farmlands.get(patch.zone) else return fields.pasture
   danger = if patch.soil.sill < warning + 0.5 { sketch.hatching(pen, place) } else { 0 }
-  farmland.color(pen, place, patch, wild).mix(sketch.red_ink, danger * 0.8)
+  farmland.color(pen, place, patch, wild).mix(sketch.red_ink, danger)
 }
