@@ -151,7 +151,7 @@ canvas.moving { cursor: grab; }
   .caption { top: 142px; max-width: calc(100vw - 32px); }
   .toolbar > div { padding: 0; }
   .toolbar > div + div { border-left: none; }
-  .toolbar button { min-height: 38px; font-size: 0.85rem; }
+  .toolbar button { min-height: 38px; padding: 0 0.55rem; font-size: 0.85rem; }
   .toolbar .swatch { width: 16px; }
   .toolbar:not(.atlas) small { display: none; }
   .atlas button { padding: 0 0.3rem; font-size: 0.8rem; }
