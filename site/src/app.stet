@@ -80,7 +80,7 @@ view Page() {
   var keys = shortcuts.Listener()
 
   fn press_key(event: KeyEvent) {
-    chosen = @keys.press(event, commands.available) else return
+    chosen = commands.for_key(edit @keys, event) else return
 
     // A key that has closed the atlas mustn't go on to open it again, or to pull up the stakes.
     if event.repeat and chosen is :open_atlas | :close_atlas | :pull_up_stakes { return }

@@ -53,12 +53,18 @@ pub const in_atlas: List<Command<Action>> = [
   Command { id: :close_atlas, label: "Close the atlas", keys: "escape" },
 ]
 
-pub live available = if leaves.is_open {
-  in_atlas
-    + in_play.filter(command => command.id is :open(_))
-    + [Command<Action> { id: :close_atlas, label: "Close the atlas", keys: "a" }]
-} else {
-  in_play
+// The atlas also hears these, which the list of keys has already.
+const atlas_keys: List<Command<Action>> = in_atlas
+  + in_play.filter(command => command.id is :open(_))
+  + [Command<Action> { id: :close_atlas, label: "Close the atlas", keys: "a" }]
+
+pub fn label_and_keys(chosen: Action) -> (Text, Text)? {
+  command = try (in_play + in_atlas).first_where(listed => listed.id == chosen)
+  (command.label, command.keys)
+}
+
+pub fn for_key(edit keys: shortcuts.Listener, event: KeyEvent) -> Action? {
+  if leaves.is_open { keys.press(event, atlas_keys) } else { keys.press(event, in_play) }
 }
 
 pub var open_page: Page? = none

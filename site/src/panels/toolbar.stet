@@ -36,14 +36,14 @@ pub view Toolbar() {
 }
 
 pub view Tool(does: Action, children: view(), ...button) {
-  command = commands.available.first_where(listed => listed.id == does) else return
+  (label, keys) = commands.label_and_keys(does) else return
 
   <button
     class="ghost"
-    aria-label={command.label}
+    aria-label={label}
     aria-pressed={commands.is_on(does)}
-    data-tip={command.label}
-    data-tip-keys={command.keys.upper_ascii()}
+    data-tip={label}
+    data-tip-keys={keys.upper_ascii()}
     on.click={commands.run(does)}
     ...
   >

@@ -2,7 +2,7 @@
 import bytes { Bytes }
 import random { Rng }
 import shading { Vec2 }
-import ./grid { cell_count, center_of }
+import ./grid { Cell, cell_count, center_of }
 import ./land { Bed, Grade, Stake }
 import ./marsh { Growth }
 import ./polder { Plan }
@@ -60,6 +60,19 @@ pub fn Change.applied_to(self, take snapshot: Snapshot) -> Snapshot? {
   runs.apply(edit snapshot.first_years, @first_years)
   runs.apply(edit snapshot.flood_years, @flood_years)
   snapshot
+}
+
+// A change that's made between two snapshots brings back the later one's map, cell for cell.
+pub proof fn brings_back_the_map(before: Snapshot, after: Snapshot) {
+  claim if Change(before, after).applied_to(before) is some(again) {
+    again.stock == after.stock and every cell: Cell {
+      again.bed[cell] == after.bed[cell]
+        and again.growth[cell] == after.growth[cell]
+        and again.dikes[cell] == after.dikes[cell]
+        and again.first_years[cell] == after.first_years[cell]
+        and again.flood_years[cell] == after.flood_years[cell]
+    }
+  }
 }
 
 // What the first change is made from.

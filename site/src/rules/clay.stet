@@ -30,6 +30,13 @@ pub fn Earthworks.new() -> Earthworks {
   Earthworks { rises: List.filled(cell_count, 0), stock: 0, dug: 0 }
 }
 
+// What has been dug follows from the dikes and the stock, so no file can put the account out.
+pub fn Earthworks.restored(rises: Layer<Rise>, stock: Size) -> Earthworks {
+  claim result.rises == rises and result.stock == stock
+
+  Earthworks { rises, stock, dug: rises.sum(loads_in) + stock }
+}
+
 pub fn Earthworks.in_dikes(self) -> Int {
   claim result == @rises.sum(loads_in)
 

@@ -70,14 +70,29 @@ pub fn Land.new(take bed: Layer<Bed>, take is_upland: Layer<Bool>) -> Land {
 
 // The same coast with this bed and these dikes. The clay is dug for them, and for the stock.
 pub fn Land.restored(self, bed: Layer<Bed>, dikes: Layer<Grade?>, stock: Size) -> Land {
-  var land = Land(bed, @is_upland), stakes = List<Stake>()
-  for cell in 0..cell_count {
-    if dikes[cell] is some(grade) { stakes.push(Stake { cell, job: :build(grade) }) }
+  claim result.bed == bed and result.is_upland == @is_upland and result.works.stock == stock
+  claim every cell: Cell {
+    if dikes[cell] is some(grade) and not @is_upland[cell] {
+      result.has_dike(cell) and result.crest(cell) == grade.crest
+    } else {
+      not result.has_dike(cell)
+    }
   }
 
-  land.finish(stakes)
-  land.dig(stock)
-  land
+  rises: Layer<Rise> = List.filled_by(cell_count, cell => {
+    grade = dikes[cell] else return 0
+    Stake { cell, job: :build(grade) }.rise(bed, @is_upland, 0)
+  })
+
+  sills = reach.sills(heights(bed, @is_upland, rises))
+  barrier_sills = reach.sills(barriers(@is_upland, rises))
+  Land {
+    bed,
+    is_upland: @is_upland,
+    works: Earthworks.restored(rises, stock),
+    sills,
+    barrier_sills,
+  }
 }
 
 // ## Questions

@@ -115,6 +115,16 @@ fn entries_of(polders: [Polder], is_drowned: Bool) -> List<Entry> {
 
 // This coast as it was in a snapshot. It's none if the snapshot makes no sense.
 pub fn World.restored(self, snapshot: Snapshot) -> World? {
+  // Like any world, it keeps the rules of clay, floods and drainage, which are its types' claims.
+  claim if result is some(world) {
+    world.land.works.stock == snapshot.stock
+      and world.land.bed == snapshot.bed
+      and world.marsh.growth == snapshot.growth
+      and world.stakes == snapshot.stakes
+      and identical(world.weather, snapshot.weather)
+      and identical(world.rng, snapshot.rng)
+  }
+
   if not snapshot.is_plausible() { return none }
   land = @land.restored(snapshot.bed, snapshot.dikes, snapshot.stock)
   marsh = @marsh.grown_to(snapshot.growth)
