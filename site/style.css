@@ -27,6 +27,7 @@ canvas.moving { cursor: grab; }
 .lettering .island { letter-spacing: 0.2px; }
 .lettering .drowned text { fill: var(--red-ink); }
 .lettering .polder { transition: opacity 1s 2s; @starting-style { opacity: 0; } }
+.lettering.at-once .polder { transition: none; }
 
 /* A scrap of paper that lies on the chart. */
 .slip {
@@ -97,7 +98,6 @@ canvas.moving { cursor: grab; }
 /* A leaf of the atlas has browned with age, most of all at its edges. */
 .past canvas { filter: sepia(0.22) brightness(0.95); }
 .past .lettering { box-shadow: inset 0 0 9vmin 1.5vmin #5a381680; }
-.past .lettering .polder { transition: none; }
 .past .panel { background: radial-gradient(#eedcb0 40%, #dfc48c); }
 .past .date { color: var(--red-ink); }
 .past .toast[data-kind="info"] { display: none; }

@@ -17,7 +17,16 @@ pub live coast = if @open_at is some(leaf) { leaf.coast } else { game.coast }
 
 pub fn open() { turn_to(game.annals.last_year()) }
 
-pub fn close() { (@open_at, @is_playing) = (none, false) }
+// It runs on a moment, while the game's own names are put back.
+pub action close() {
+  restart if running
+
+  (@open_at, @is_playing) = (none, false)
+  await sleep(500ms)
+}
+
+// A new polder's name waits for its fields. On a leaf, or on coming back to a game, they're sown.
+pub live are_names_at_once = @is_open or close.running or game.has_note
 
 // Turning a leaf by hand stops them from playing.
 pub fn turn_to(year: Int) {

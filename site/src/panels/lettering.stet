@@ -16,6 +16,7 @@ pub view Lettering() {
 
   <svg
     class="lettering"
+    class.at-once={leaves.are_names_at_once}
     aria-hidden="true"
     viewBox="{@camera.top_left.x} {@camera.top_left.y} {@camera.size.x} {@camera.size.y}"
   >
