@@ -8,7 +8,8 @@ import ./change { Change }
 import ./snapshot { Snapshot }
 import ./world { World }
 
-pub const most_leaves = 250
+// Even if all of the map changes every year, this many fit in the 5 MB that a browser allows.
+pub const most_leaves = 220
 
 // How the coast has changed since the leaf before, and what the player was told of it. `line` is
 // the same in writing, since to write every leaf out at each order would make play stutter.

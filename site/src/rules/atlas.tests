@@ -54,10 +54,10 @@ test "a full atlas drops its oldest leaf for each new one" {
   var game = new_game()
   play_to(edit game, 1604)
   (early, news) = (copy game.coast, game.atlas.news_on(1604))
-  play_to(edit game, 1849)
+  play_to(edit game, 1819)
   expect game.atlas.first_year() == 1600
-  play_to(edit game, 1853)
-  expect (game.atlas.first_year(), game.atlas.leaves.size) == (1604, 250)
-  expect are_just_alike(leaf(game, 1604), early) and are_just_alike(leaf(game, 1853), game.coast)
+  play_to(edit game, 1823)
+  expect (game.atlas.first_year(), game.atlas.leaves.size) == (1604, 220)
+  expect are_just_alike(leaf(game, 1604), early) and are_just_alike(leaf(game, 1823), game.coast)
   expect news.size == 1 and game.atlas.news_on(1604) == news
 }
