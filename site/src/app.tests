@@ -1,5 +1,6 @@
 import shading { Vec2, vec2 }
 import test_tabs { BrowserTab, becomes_true, css, open_tab, wait }
+import ./chart/ditches { places_along }
 import ./chart/labels
 import ./chart/life
 import ./chart/ornaments
@@ -134,9 +135,12 @@ test "a polder fills with ditches and with fields of several crops" {
 test "when a sluice is walled up, the main drain is redrawn to the new one" {
   set_time_limit(4m)
   (tab, before, coast) = (open_chart(), World(1), coast_after([from_the_sluice]))
-  old_drain = wide_ditches(before, before.register.polders[1])
-  new_drain = unhidden(coast, wide_ditches(coast, coast.register.polders[1]))
-    .filter(place => not old_drain.has(place))
+  old_drains = places_along(before.register.polders[1], 3)
+  new_drain = unhidden(coast, places_along(coast.register.polders[1], 17)).filter(place => {
+    old_drains.all(other => (other - place).length() > 0.5)
+      and grid.around(grid.cell_under(place)).all(cell => coast.land.is_enclosed(cell))
+  })
+
   wait(5s)
   look(tab)
   expect percent(tab, new_drain, tint => tint.is_water()) <= 50
