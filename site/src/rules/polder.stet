@@ -14,7 +14,14 @@ import ./survey { Line, Survey }
 
 // What a polder keeps when its dikes are changed. `flooded_in` is the last year that the sea got
 // in, which is only for a storm's news. Age and salt are each acre's own.
-pub data Deed { number: Size, year: Int, survey: Survey, flooded_in: Int? = none }
+// `own_name` is the player's.
+pub data Deed {
+  number: Size,
+  year: Int,
+  survey: Survey,
+  flooded_in: Int? = none,
+  own_name: Text? = none,
+}
 
 // What ditches were laid out from. Silt may hide a creek or make one, long after they're dug.
 pub data Layout { outlet: Cell, creeks: Area }
@@ -54,7 +61,9 @@ pub spec fn can_take_in(cells: [Cell], inflows: Map<Cell, Size>) -> Bool {
     and every cell, field_count in inflows { field_count > 0 and cells.has(cell) }
 }
 
-pub fn Deed.name(self) -> Text { names.polder_name(@number) }
+pub fn Deed.name(self) -> Text { @own_name else names.polder_name(@number) }
+
+pub fn Deed.name_key(self) -> Text { names.key(@name()) }
 
 pub fn reclaim(
   land: Land,

@@ -7,6 +7,7 @@ import ./grid { Cell, cell_count }
 import ./history { History }
 import ./land { Land, Tide }
 import ./marsh { Marsh }
+import ./names { Refusal }
 import ./outlet { Outlet }
 import ./polder { Deed, Polder, reclaim }
 import ./sluices { Exit }
@@ -78,12 +79,17 @@ pub fn Register.restored(snapshot: Snapshot, land: Land, marsh: Marsh) -> Regist
     if entry.is_drowned { drowned.push(laid_out) } else { polders.push(laid_out) }
   }
 
+  keys = keys_of(polders) + keys_of(drowned)
+  if Set.of(keys).size != keys.size { return none }
+
   year = snapshot.weather.year()
   history.farm(cells_of(polders), year)
   var register = Register { polders, drowned, history, deed_count: snapshot.deed_count }
   _ = register.revise(land, marsh, year)
   register
 }
+
+fn keys_of(polders: [Polder]) -> List<Text> { polders.map(polder => polder.deed.name_key()) }
 
 pub fn Register.acres(self) -> Int { @polders.sum(polder => polder.cells.size) }
 
@@ -95,6 +101,26 @@ pub fn Register.polder_at(self, cell: Cell) -> read Polder? {
 pub fn Register.flooded_in(self, year: Int) -> List<Text> {
   deeds = @polders.map(polder => polder.deed) + @drowned.map(polder => polder.deed)
   deeds.filter(deed => deed.flooded_in == year).map(deed => deed.name())
+}
+
+// Gives the typed name to the standing polder whose deed has this number.
+pub fn Register.rename(edit self, number: Size, typed: Str) {
+  at = @polders.find_where(polder => polder.deed.number == number) else panic("no such polder")
+  name = names.tidied(typed)
+  if names.fault_in(name) is some(fault) { fail fault }
+
+  key = names.key(name)
+  for k, other in @polders {
+    if k != at and other.deed.name_key() == key {
+      fail Refusal.taken(other.deed.name(), is_drowned: false)
+    }
+  }
+
+  for other in @drowned {
+    if other.deed.name_key() == key { fail Refusal.taken(other.deed.name(), is_drowned: true) }
+  }
+
+  @polders[at].deed.own_name = name
 }
 
 // A piece of land that hasn't changed keeps its polder. Any other is laid out afresh, and takes

@@ -6,6 +6,7 @@ import shading { Vec2 }
 import ./grid { Cell, Layer, cell_count, center_of, map_size }
 import ./land { Bed, Grade, Stake }
 import ./marsh { Growth }
+import ./names
 import ./outlet { Outlet }
 import ./polder { Deed, Plan }
 import ./weather { Weather }
@@ -55,6 +56,12 @@ fn is_plausible_deed(deed: Deed, year: Int) -> Bool {
     and is_past(deed.flooded_in, year)
     and is_on_map(deed.survey.origin)
     and 0.99 < deed.survey.along.length() < 1.01
+    and could_have_been_typed(deed.own_name)
+}
+
+fn could_have_been_typed(own_name: Text?) -> Bool {
+  name = own_name else return true
+  name == names.tidied(name) and names.fault_in(name) is none
 }
 
 fn are_in_their_cells(posts: Layer<Vec2>) -> Bool {

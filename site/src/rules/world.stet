@@ -165,6 +165,12 @@ pub fn World.pull_up_stakes(edit self) { @stakes.clear() }
 
 pub fn World.call_storm(edit self) { @weather.call_storm() }
 
+// The chart is drawn afresh, since mills and farms make way for the lettering.
+pub fn World.rename(edit self, number: Size, typed: Str) {
+  @register.rename(number, typed)
+  @revision += 1
+}
+
 pub fn World.take_news(edit self) -> List<News> { replace(edit @news, []) }
 
 // The clay that the waiting work will take.

@@ -133,3 +133,24 @@ test "however a file is altered, it's refused, or gives a game and leaves that k
 
   expect opened_count > 0
 }
+
+// The first coast's two deeds, as a change that was written before polders could be named.
+const older_change: List<Text> = [
+  "jaINQhYFQZlBeWvTcXOCvo4qkfKTwcUM5avtZB9u+eipEO6Jdh+G+e0KdhRYMB+rAP+sElcYiR+w2AQRibsw2KEClJHF",
+  "teAZAFGhApSRxbXgGQBRGdwFYcI4rwACg6INcRDya2QfqD1+Nd4YF0kflmdhdI5cQ8sfYU9WAXfcdWcf/ovPFE3U/JqC",
+  "/25j4xi0GUMGAGChApSRxbXgGQBRoQKUkcW14BkAUaEClJHFteAZAFECoQKUkcW14BkAUWLBw12EjZL0uJvBGumEwlA8",
+  "eouOafQZ00AZE0DAD44Zk0EAYIR2awV8c6dj4wCCMEMWooKLrfiy4djgtkLhIB+3QoKLrfiy4Zz4fz/h3wx2POAZDAbB",
+  "w12EjZL0uJvBGumEwlA8eouOafQZsDsZ8DrAD44ZcDwAYhkTQBg3hHZrBXxzp2PjAYIwQxaigout+LLh0wXQQuFEJ6dC",
+  "gout+LLhBAl+P+GtP/094Bk3Bg==",
+]
+
+test "deeds that were kept before polders could be named have the names that they had" {
+  coast = World(1)
+  change = bytes.try_decode<Change>(codec.from_base64(older_change.join("")) else [])
+    else panic("it can't be read")
+  snapshot =
+    change.applied_to(Snapshot { ..coast.snapshot(), entries: [] }) else panic("it's unfit")
+  again = coast.restored(snapshot) else panic("it makes no world")
+  expect names_of(again.register.polders) == ["Oldland Polder 1548", "Samphire Polder 1591"]
+  expect are_just_alike(again, coast)
+}

@@ -1,0 +1,104 @@
+// Polders that the player has named, on the first coast.
+import shading { Vec2, vec2 }
+import ../words
+import ./atlas { Game }
+import ./games { clay_of, draw, leaf, new_game, play_to, reloaded, step }
+import ./helpers { at }
+import ./polder { Polder }
+import ./world { World, are_just_alike }
+import ./land
+
+const oldland = 0
+const samphire = 1
+
+fn names_of(polders: [Polder]) -> List<Text> { polders.map(polder => polder.deed.name()) }
+
+fn with_saras_fen() -> Game {
+  var game = new_game()
+  game.coast.rename(samphire, "Sara's Fen")
+  game
+}
+
+// Draws a dike or digs one away, and returns the news of that year.
+fn news_after(edit game: Game, path: [Vec2], job: land.Job = :build(:summer)) -> List<Text> {
+  draw(edit game, path, job)
+  year = game.coast.weather.year() + 1
+  play_to(edit game, year)
+  game.atlas.news_on(year)
+}
+
+test "a name stays with its polder as that's threatened, flooded, drowned and won back" {
+  var game = with_saras_fen()
+  expect words.describe(game.coast, at(110, 82))
+    == "Sara's Fen: 352 acres, 47 loads a year, floods at 2.2 m"
+  expect clay_of(game.coast) == (2487, 987, 1500) and game.coast.weather.storm.year == 1603
+  play_to(edit game, 1606)
+  expect game.atlas.news_on(1601) == [] and game.coast.threatened() == ["Sara's Fen"]
+
+  play_to(edit game, 1613)
+  expect game.atlas.news_on(1613) == [
+    "The tide reached 2.9 m, and flooded Sara's Fen.",
+    "Sara's Fen lies open to the sea. Close its dike to win it back.",
+  ]
+  expect clay_of(game.coast) == (3968, 972, 2996)
+  expect game.coast.rename(oldland, "sara's fen") fails Refusal.taken("Sara's Fen", true)
+  expect news_after(edit game, [vec2(103.5, 76.5), vec2(105.5, 76.5), vec2(107.5, 77.5)])
+    == ["Sara's Fen is won from the sea: 351 acres."]
+}
+
+test "a name that's empty, too long or another polder's is refused, and changes nothing" {
+  var coast = World(1)
+  expect coast.rename(samphire, "") fails Refusal.empty
+  expect coast.rename(samphire, "   ") fails Refusal.empty
+  expect coast.rename(samphire, "OLDLAND  POLDER") fails Refusal.taken("Oldland Polder", false)
+  expect coast.rename(samphire, "Nieuwe Mariënwaard Polder") fails Refusal.too_long(25)
+  expect are_just_alike(coast, World(1))
+}
+
+test "a polder may change its own capitals, and the name that it gives up is free" {
+  var coast = World(1)
+  coast.rename(samphire, "SAMPHIRE POLDER")
+  expect names_of(coast.register.polders) == ["Oldland Polder", "SAMPHIRE POLDER"]
+  coast.rename(samphire, "  Nieuw Mariënwaard Polder  ")
+  expect coast.rename(oldland, "NIEUW MARIE\u{308}NWAARD POLDER") fails Refusal.taken(_, false)
+  coast.rename(oldland, "Samphire Polder")
+  expect names_of(coast.register.polders) == ["Samphire Polder", "Nieuw Mariënwaard Polder"]
+}
+
+test "the larger part of a divided polder keeps its name" {
+  var game = with_saras_fen()
+  expect news_after(edit game, [vec2(95.5, 77.5), vec2(95.5, 87.5)])
+    == ["St Anna Polder is divided from Sara's Fen: 97 acres."]
+  kept = game.coast.register.polders[1]
+  expect (kept.deed.name(), kept.cells.size) == ("Sara's Fen", 246)
+}
+
+test "joined polders keep the larger one's name, and the other is free again" {
+  var game = with_saras_fen()
+  game.coast.rename(oldland, "Home")
+  expect news_after(edit game, [vec2(100.5, 86.5), vec2(102.5, 86.5)], job: :remove) == []
+  expect names_of(game.coast.register.polders) == ["Sara's Fen"]
+  expect game.coast.rename(samphire, "Home") succeeds
+}
+
+test "names are kept with the game, and each leaf has those of its own day" {
+  var game = with_saras_fen()
+  play_to(edit game, 1601)
+  game.coast.rename(oldland, "Mariënwaard")
+  game = reloaded(game)
+  expect names_of(game.coast.register.polders) == ["Mariënwaard", "Sara's Fen"]
+  expect names_of(leaf(game, 1601).register.polders) == ["Oldland Polder", "Sara's Fen"]
+  expect names_of(leaf(game, 1600).register.polders) == ["Oldland Polder", "Samphire Polder"]
+}
+
+test "a snapshot with a name that would have been refused is refused too" {
+  var game = new_game()
+  play_to(edit game, each(1600, 1613))
+  var forged = game.coast.snapshot()
+  forged.entries[0].deed.own_name = "Home"
+  expect game.coast.restored(forged) is not none
+  for name in ["", " Home", "Old\nHome", "Nieuwe Mariënwaard Polder", "samphire polder"] {
+    forged.entries[0].deed.own_name = name
+    expect game.coast.restored(forged) is none
+  }
+}
