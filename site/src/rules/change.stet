@@ -15,6 +15,7 @@ pub data Change {
   rng: Rng,
   stock: Size,
   deed_count: Size,
+  passed_count: Size = 0,
   stakes: List<Piece<Stake>>,
   entries: List<Piece<Entry>>,
   plans: List<Piece<Plan>>,
@@ -34,6 +35,7 @@ pub fn Change.new(before: Snapshot, after: Snapshot) -> Change {
     rng: after.rng,
     stock: after.stock,
     deed_count: after.deed_count,
+    passed_count: after.passed_count,
     stakes: pieces(before.stakes, after.stakes),
     entries: pieces(before.entries, after.entries),
     plans: pieces(before.plans, after.plans),
@@ -49,7 +51,7 @@ pub fn Change.new(before: Snapshot, after: Snapshot) -> Change {
 // It's none if the change can't have been made from this snapshot.
 pub fn Change.applied_to(self, take snapshot: Snapshot) -> Snapshot? {
   (snapshot.weather, snapshot.rng) = (@weather, @rng)
-  (snapshot.stock, snapshot.deed_count) = (@stock, @deed_count)
+  (snapshot.stock, snapshot.deed_count, snapshot.passed_count) = (@stock, @deed_count, @passed_count)
   snapshot.stakes = try joined(snapshot.stakes, @stakes)
   snapshot.entries = try joined(snapshot.entries, @entries)
   snapshot.plans = try joined(snapshot.plans, @plans)
@@ -82,6 +84,7 @@ pub fn blank() -> Snapshot {
     rng: random.new(0),
     stock: 0,
     deed_count: 0,
+    passed_count: 0,
     stakes: [],
     entries: [],
     plans: [],

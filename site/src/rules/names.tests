@@ -5,7 +5,8 @@ import ./atlas { Game }
 import ./games { clay_of, draw, leaf, new_game, play_to, reloaded, step }
 import ./helpers { at }
 import ./polder { Polder }
-import ./world { World, are_just_alike }
+import ./tracing { from_the_sluice }
+import ./world { World, are_alike_but_for_names, are_just_alike }
 import ./land
 
 const oldland = 0
@@ -63,6 +64,48 @@ test "a polder may change its own capitals, and the name that it gives up is fre
   expect coast.rename(oldland, "NIEUW MARIE\u{308}NWAARD POLDER") fails Refusal.taken(_, false)
   coast.rename(oldland, "Samphire Polder")
   expect names_of(coast.register.polders) == ["Samphire Polder", "Nieuw Mariënwaard Polder"]
+}
+
+test "a new polder passes over a name that's in use" {
+  var game = new_game()
+  game.coast.rename(oldland, "St Anna Polder")
+  play_to(edit game, 1604)
+  draw(edit game, from_the_sluice, :build(:summer))
+  while not game.coast.stakes.is_empty() { step(edit game) }
+  expect clay_of(game.coast) == (2989, 1453, 1536)
+
+  game = reloaded(game)
+  play_to(edit game, 1605)
+  expect game.atlas.news_on(1605) == ["Curlew Polder is won from the sea: 302 acres."]
+  expect names_of(game.coast.register.polders)[2] == "Curlew Polder"
+}
+
+test "it passes over a drowned polder's name too" {
+  var game = new_game()
+  game.coast.rename(samphire, "St Anna Polder")
+  play_to(edit game, 1613)
+  ring = [
+    vec2(80.5, 50.5), vec2(100.5, 50.5), vec2(100.5, 62.5), vec2(80.5, 62.5), vec2(80.5, 50.5),
+  ]
+  expect news_after(edit game, ring) == ["Curlew Polder is won from the sea: 209 acres."]
+  expect names_of(game.coast.register.drowned) == ["St Anna Polder"]
+}
+
+test "the reeve's game is the same in all but its names" {
+  set_time_limit(8m)
+  var game = new_game(has_reeve: true), unnamed = new_game(has_reeve: true)
+  game.coast.rename(oldland, "Curlew Polder")
+  game.coast.rename(samphire, "lapwing polder")
+  play_to(edit game, 1640)
+  play_to(edit unnamed, 1640)
+  expect are_alike_but_for_names(game.coast, unnamed.coast)
+
+  all = names_of(game.coast.register.polders + game.coast.register.drowned)
+  expect Set.of(all.map(name => name.lower_ascii())).size == all.size
+  expect all[..6] == [
+    "Curlew Polder", "lapwing polder", "St Anna Polder", "Good Hope Polder", "Widow's Polder",
+    "Patience Polder",
+  ]
 }
 
 test "the larger part of a divided polder keeps its name" {

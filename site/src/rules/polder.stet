@@ -14,13 +14,15 @@ import ./survey { Line, Survey }
 
 // What a polder keeps when its dikes are changed. `flooded_in` is the last year that the sea got
 // in, which is only for a storm's news. Age and salt are each acre's own.
-// `own_name` is the player's.
+// `own_name` is the player's. Otherwise its name is from the usual list, at `place_on_list`, or at
+// its number if it was kept before any name could be passed over.
 pub data Deed {
   number: Size,
   year: Int,
   survey: Survey,
   flooded_in: Int? = none,
   own_name: Text? = none,
+  place_on_list: Size? = none,
 }
 
 // What ditches were laid out from. Silt may hide a creek or make one, long after they're dug.
@@ -61,7 +63,7 @@ pub spec fn can_take_in(cells: [Cell], inflows: Map<Cell, Size>) -> Bool {
     and every cell, field_count in inflows { field_count > 0 and cells.has(cell) }
 }
 
-pub fn Deed.name(self) -> Text { @own_name else names.polder_name(@number) }
+pub fn Deed.name(self) -> Text { @own_name else names.polder_name(@place_on_list else @number) }
 
 pub fn Deed.name_key(self) -> Text { names.key(@name()) }
 

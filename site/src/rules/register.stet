@@ -15,11 +15,13 @@ import ./snapshot { Snapshot }
 import ./survey { Survey }
 
 // `drowned` has the polders that have been opened to the sea, and not yet won back.
+// `passed_count` says how many names on the usual list have been passed over.
 pub type Register {
   pub readonly polders: List<Polder> = [],
   pub readonly drowned: List<Polder> = [],
   pub readonly history: History = History(),
   pub readonly deed_count: Size = 0,
+  pub readonly passed_count: Size = 0,
 }
   // Every acre of a polder counts as farmed, so a storm can salt it.
   claim every polder in @polders {
@@ -84,7 +86,14 @@ pub fn Register.restored(snapshot: Snapshot, land: Land, marsh: Marsh) -> Regist
 
   year = snapshot.weather.year()
   history.farm(cells_of(polders), year)
-  var register = Register { polders, drowned, history, deed_count: snapshot.deed_count }
+  var register = Register {
+    polders,
+    drowned,
+    history,
+    deed_count: snapshot.deed_count,
+    passed_count: snapshot.passed_count,
+  }
+
   _ = register.revise(land, marsh, year)
   register
 }
@@ -127,7 +136,8 @@ pub fn Register.rename(edit self, number: Size, typed: Str) {
 // over the deed of the polder that it has most in common with. Then sluices move where they must.
 // For each part that's been cut off, by its own deed's number, it returns the deed of the whole.
 pub fn Register.revise(edit self, land: Land, marsh: Marsh, year: Int) -> Map<Size, Deed> {
-  // A revision must never stop the game. Only the deeds' numbers could run out, after 2^56 of them.
+  // A revision must never stop the game. Only the deeds' numbers or names could run out, after
+  // 2^56.
   claim never panics except [Register.new_deed]
   claim terminates
   claim @matches(land)
@@ -145,6 +155,7 @@ pub fn Register.revise(edit self, land: Land, marsh: Marsh, year: Int) -> Map<Si
 
   standing = @polders.map(polder => Holding { deed: polder.deed, cells: polder.cells })
   var former = replace(edit @polders, []) + replace(edit @drowned, [])
+  var in_use = keys_of(former)
   flooded = former.filter(polder => polder.deed.flooded_in is not none)
   pieces = enclosures(land).sorted_by(piece => -piece.size)
   var deeds = List<Deed>(), unchanged = List<Polder?>(), divisions = Map<Size, Deed>()
@@ -154,7 +165,8 @@ pub fn Register.revise(edit self, land: Land, marsh: Marsh, year: Int) -> Map<Si
     ancestor = take_ancestor(edit former, standing, cells)
     deeds.push(ancestor?.deed else {
       whole = cut_from(standing, cells)
-      deed = @new_deed(cells, whole?.year else year, last_flood(flooded, cells))
+      deed = @new_deed(cells, whole?.year else year, last_flood(flooded, cells), in_use)
+      in_use.push(deed.name_key())
       if whole is some(parent) { divisions[deed.number] = parent }
       deed
     })
@@ -314,9 +326,19 @@ pub fn Register.salt(edit self, land: Land, tide: Tide, year: Int) -> Bool {
   has_spread
 }
 
-fn Register.new_deed(edit self, cells: [Cell], year: Int, flooded_in: Int?) -> Deed {
-  @deed_count += 1
-  Deed { number: @deed_count - 1, year, survey: Survey(cells), flooded_in }
+// It takes the next name on the usual list whose key isn't in use.
+fn Register.new_deed(
+  edit self,
+  cells: [Cell],
+  year: Int,
+  flooded_in: Int?,
+  in_use: [Text],
+) -> Deed {
+  number = copy @deed_count
+  var place: Size = number + @passed_count
+  while in_use.has(names.key(names.polder_name(place))) { place += 1 }
+  (@deed_count, @passed_count) = (number + 1, place - number)
+  Deed { number, year, survey: Survey(cells), flooded_in, place_on_list: place }
 }
 
 // A new polder has the flood of the one that most of it was cut from, so a storm's news names it.

@@ -175,3 +175,26 @@ test "a part that's cut off doesn't take the name of a drowned polder that once 
   estate.work(block(40, 10, 40, 20))
   expect estate.listing() == ["Oldland Polder 261", "St Anna Polder 81"]
 }
+
+// The register as it would be if nothing had ever been renamed.
+pub fn unnamed(take register: Register) -> Register {
+  for edit polder in register.polders { polder.deed = unnamed_deed(polder.deed) }
+  for edit polder in register.drowned { polder.deed = unnamed_deed(polder.deed) }
+  register.passed_count = 0
+  register
+}
+
+fn unnamed_deed(deed: Deed) -> Deed { Deed { ..deed, own_name: none, place_on_list: none } }
+
+test "polders that are won at once each pass over the names in use, and the list goes on from there" {
+  var estate = Estate {}
+  estate.work(ring(10, 10, 14, 15) + ring(20, 10, 24, 15))
+  estate.register.rename(0, "st anna polder")
+  estate.register.rename(1, "GOOD HOPE POLDER")
+  estate.work(ring(30, 10, 35, 15) + ring(40, 10, 44, 15))
+  expect estate.listing()[2..] == ["Curlew Polder 16", "Widow's Polder 12"]
+
+  for number in 0..4 { estate.register.rename(number, "Number {number}") }
+  estate.work(ring(50, 10, 54, 15))
+  expect estate.listing()[4..] == ["Lapwing Polder 12"]
+}

@@ -23,6 +23,7 @@ pub data Snapshot {
   rng: Rng,
   stock: Size,
   deed_count: Size,
+  passed_count: Size,
   stakes: List<Stake>,
   entries: List<Entry>,
   plans: List<Plan>,
@@ -37,7 +38,7 @@ pub data Snapshot {
 // Whether its dates, deeds and places are such as a game could have had.
 pub fn Snapshot.is_plausible(self) -> Bool {
   year = @weather.year()
-  max(@weather.tick, max(@stock, @deed_count)) <= highest_count
+  max(max(@weather.tick, @stock), max(@deed_count, @passed_count)) <= highest_count
     and @weather.is_plausible()
     and @first_years.all(first => is_past(first, year))
     and @flood_years.all(flood => is_past(flood, year))

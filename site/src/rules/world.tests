@@ -5,6 +5,7 @@ import ./helpers { at, block, build, flats, ring }
 import ./land { Job }
 import ./reeve
 import ./tracing { check_drainage }
+import ./names
 
 fn World.run(edit self, years: Int) {
   for _ in 0..years * weather.ticks_per_year { @step() }
@@ -404,6 +405,54 @@ pub fn are_just_alike(one: World, other: World) -> Bool {
     and bytes.encode(now) == bytes.encode(other.weather)
 }
 
+// The same, leaving aside what the polders are called.
+pub fn are_alike_but_for_names(one: World, other: World) -> Bool {
+  are_just_alike(
+    World { ..one, register: register.unnamed(one.register) },
+    World { ..other, register: register.unnamed(other.register) },
+  )
+}
+
+// Gives some polder a name that another may have, or that's soon to come up on the usual list.
+fn World.rename_anything(edit self, edit rng: Rng) {
+  number = rng.choice(@register.polders.map(polder => polder.deed.number)) else return
+  place = @register.deed_count + @register.passed_count + rng.below(5)
+  name = names.polder_name(max(place - 2, 0))
+  typed = if rng.chance(0.5) { name.upper_ascii() } else { name }
+  is_taken = (@register.polders + @register.drowned).any(
+    other => other.deed.number != number and other.deed.name().equals_no_case_ascii(name)
+  )
+  if is_taken { expect @rename(number, typed) fails _ } else { @rename(number, typed) }
+}
+
+test "whatever is built, dug, drowned or renamed, no name is shared and nothing else changes" {
+  set_time_limit(8m)
+  var rng = random.new(each(1..=3)), world = World(1), drowned_count = 0
+  world.dig(100_000)
+  var twin = copy world
+  for _ in 0..16 * weather.ticks_per_year {
+    if rng.chance(0.004) {
+      var same_luck = copy rng
+      world.order_anything(edit rng)
+      twin.order_anything(edit same_luck)
+    }
+
+    if rng.chance(0.01) { world.rename_anything(edit rng) }
+    world.step()
+    twin.step()
+    expect world.take_news().size == twin.take_news().size
+    polders = world.register.polders + world.register.drowned
+    expect Set.of(polders.map(polder => polder.deed.name().lower_ascii())).size == polders.size
+    if not rng.chance(0.002) { continue }
+    expect are_alike_but_for_names(world, twin)
+    expect twin.restored(world.snapshot()) is some(again) and are_just_alike(again, world)
+    drowned_count += world.register.drowned.size
+  }
+
+  expect are_alike_but_for_names(world, twin)
+  expect world.register.passed_count > 0 and drowned_count > 0
+}
+
 test "whatever is built, dug or drowned, a snapshot gives the very same world again" {
   set_time_limit(8m)
   seed = each(1..=3)
@@ -463,7 +512,7 @@ test "a snapshot with impossible dates, deeds or places is refused" {
   world = World(1)
   var forged = world.snapshot()
   (farmed, wild) = (at(90, 92), at(5, 5))
-  match each(0..9) {
+  match each(0..10) {
     0 => forged.flood_years[wild] = 1599
     1 => forged.flood_years[farmed] = 1601
     2 => forged.first_years[farmed] = Int.min_value()
@@ -472,6 +521,7 @@ test "a snapshot with impossible dates, deeds or places is refused" {
     5 => forged.entries[0].deed.survey.along = vec2(0, 0)
     6 => forged.posts[wild] = vec2(50, 50)
     7 => forged.stock = 1 << 56
+    8 => forged.passed_count = 1 << 56
     else => forged.plans.clear()
   }
 

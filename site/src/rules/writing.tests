@@ -3,7 +3,7 @@ import ./games { clay_of, draw, leaf, new_game, play_to, reloaded, step, written
 import ./polder { Polder }
 import ./tracing { from_the_sluice, round_both }
 import ./weather
-import ./world { are_just_alike, check_the_rules }
+import ./world { are_alike_but_for_names, are_just_alike, check_the_rules }
 
 fn names_of(polders: [Polder]) -> List<Text> {
   polders.map(polder => "{polder.deed.name()} {polder.deed.year}")
@@ -152,5 +152,5 @@ test "deeds that were kept before polders could be named have the names that the
     change.applied_to(Snapshot { ..coast.snapshot(), entries: [] }) else panic("it's unfit")
   again = coast.restored(snapshot) else panic("it makes no world")
   expect names_of(again.register.polders) == ["Oldland Polder 1548", "Samphire Polder 1591"]
-  expect are_just_alike(again, coast)
+  expect are_alike_but_for_names(again, coast) and again.register.passed_count == 0
 }
