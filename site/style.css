@@ -125,6 +125,19 @@ canvas.moving { cursor: grab; }
 .leaf .shortcuts > * { break-inside: avoid; }
 .leaf :is(th, td, tr) { --row-background: var(--paper); background: var(--paper); }
 
+/* A name may be one long word. */
+.gauge .outlook, .caption, .heading li, .toast, .named, .naming { overflow-wrap: anywhere; }
+
+.named { display: flex; align-items: center; gap: 0.25rem; }
+.named span { min-width: 0; white-space: normal; }
+.named button { flex: none; }
+
+/* It's high on the page, so that a phone's keyboard doesn't cover the reason for a refusal. */
+.naming { width: min(24rem, 94vw); margin-top: min(18vh, 9rem); border: 4px double var(--ink); }
+.naming label { font-style: italic; }
+.naming input { background: #fffaeb; user-select: text; }
+.naming p { margin: 0; }
+
 .toasts { --toasts-inset: 150px 26px auto auto; width: 288px; }
 .toast { border: 1px solid var(--ink); font-size: 0.9rem; font-style: italic; }
 

@@ -150,16 +150,18 @@ view Estimate() {
   }
 }
 
-// Says how to begin, and after that what's under the pointer.
+// Says how to begin, and after that what's under the pointer. A polder that the player has named
+// answers even before then.
 view Caption() {
-  if game.example is not none and not leaves.is_open {
+  live cell = hand.pointer.map(((x, y)) => grid.cell_under(hand.window.place_at(x, y)))
+  live is_named = @cell is some(cell) and game.coast.register.polder_at(cell)?.deed.own_name is not none
+
+  if game.example is not none and not leaves.is_open and not @is_named {
     <p class="slip caption">
       <b>"Drag to draw a dike"</b>
       " round some green marsh, from shore to shore, as the red dots show."
     </p>
-  } else if hand.pointer is some((x, y)) {
-    <p class="slip caption">
-      {words.describe(leaves.coast, grid.cell_under(hand.window.place_at(x, y)))}
-    </p>
+  } else if @cell is some(cell) {
+    <p class="slip caption">{words.describe(leaves.coast, cell)}</p>
   }
 }

@@ -132,6 +132,12 @@ pub fn order(posts: [Post]) {
   keep()
 }
 
+// It isn't an order, so the reeve goes on.
+pub fn rename(number: Size, typed: Str) {
+  @coast.rename(number, typed)
+  keep()
+}
+
 pub fn toggle_reeve() {
   (@has_reeve, @example) = (not @has_reeve, none)
   if @has_reeve { @coast.order(reeve.next_work(@coast)) }

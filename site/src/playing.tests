@@ -165,6 +165,7 @@ test "the register lists each polder, and time stands still while it's open" {
   expect tab.is_visible("How to win land")
   expect tab.has_text(css(".leaf"), "two cells thick is topped, but never torn")
   expect tab.has_text(css(".leaf"), "The atlas has a leaf for each year")
+  expect tab.has_text(css(".leaf"), "Name the land that you win")
 }
 
 test "digging through a sea dike is warned of, and drowns the polder until a new coast is charted" {

@@ -1,6 +1,7 @@
 // How the page puts things.
 import ./rules/grid { Cell }
 import ./rules/history { History }
+import ./rules/names { Refusal, most_characters }
 import ./rules/polder { Polder }
 import ./rules/world { News, World }
 
@@ -23,6 +24,15 @@ pub fn announcement(news: News) -> Text {
     :lost(name) => "{name} lies open to the sea. Close its dike to win it back."
     :storm(height, []) => "The tide reached {meters(height)}, and every polder stayed dry."
     :storm(height, flooded) => "The tide reached {meters(height)}, and flooded {polders(flooded)}."
+  }
+}
+
+pub fn reason(refusal: Refusal) -> Text {
+  match refusal {
+    :empty => "A polder needs a name."
+    :too_long(count) => "A name can have up to {most_characters} characters, and this has {count.with_commas()}."
+    :taken(name, false) => "Another polder is called {name}."
+    :taken(name, true) => "A drowned polder is still called {name}."
   }
 }
 

@@ -1,17 +1,22 @@
 // The two pages that open over the chart: the register of polders, and the instructions.
 import fields
+import icons { Icon }
 import extra/data_table
 import widgets/dialog
 import widgets/shortcuts
 import ../commands
 import ../leaves
 import ../words
+import ./naming
 
-pub data Entry { name: Text, year: Int, acres: Int, field_count: Int, harvest: Int, sill: Int }
+pub data Entry { number: Size, name: Text, year: Int, acres: Int, field_count: Int, harvest: Int, sill: Int }
 pub Entry is fields.Fields
 
 pub view RegisterPage() {
+  var being_named: Entry? = none
+
   live entries = leaves.coast.register.polders.map(polder => Entry {
+    number: polder.deed.number,
     name: polder.deed.name(),
     year: polder.deed.year,
     acres: polder.cells.size,
@@ -21,15 +26,15 @@ pub view RegisterPage() {
   })
 
   live columns = [
-    data_table.column("name", "Polder", width: 210),
+    data_table.column("name", "Polder", width: 250),
     data_table.column("year", "Diked", width: 90),
     data_table.column("acres", "Acres", width: 90, numeric: true),
     data_table.column("field_count", "Fields", width: 90, numeric: true),
     data_table.column("harvest", "Loads a year", numeric: true),
-    data_table.column("sill", "Floods at", numeric: true),
+    data_table.column("sill", "Floods at", width: 90, numeric: true),
   ]
 
-  live table = data_table.table(@entries, entry => entry.name, @columns, is_paged: false)
+  live table = data_table.table(@entries, entry => "{entry.number}", @columns, is_paged: false)
 
   <Leaf title="Register of polders">
     <data_table.Table
@@ -40,6 +45,14 @@ pub view RegisterPage() {
     >
       view cell(entry, field) {
         match field {
+          "name" => <span class="named">
+            <span>{entry.name}</span>
+            if not leaves.is_open {
+              <button class="ghost icon" aria-label="Rename {entry.name}" on.click={@being_named = entry}>
+                <Icon name={icons.pen_line}/>
+              </button>
+            }
+          </span>
           "year" => "{entry.year}"
           "sill" => <span class.alarm={entry.sill <= leaves.coast.weather.storm.height}>
             {words.meters(entry.sill)}
@@ -49,6 +62,9 @@ pub view RegisterPage() {
       }
     </data_table.Table>
   </Leaf>
+  if @being_named is some(entry) {
+    <naming.Form number={entry.number} name={entry.name} on.close={@being_named = none}/>
+  }
 }
 
 pub view HelpPage() {
@@ -73,6 +89,10 @@ pub view HelpPage() {
       "for their clay, but they're all that stops a flood from running on inland."
     </p>
     <p>
+      <b>"Name the land that you win. "</b>
+      "Open the register of polders, and press the pen beside a name to put your own on the chart."
+    </p>
+    <p>
       <b>"The atlas has a leaf for each year. "</b>
       "Open it to see how the coast grew, to go on from an earlier year, or to save a copy and "
       "carry it away. The browser keeps the game between visits."
@@ -84,8 +104,9 @@ pub view HelpPage() {
   </Leaf>
 }
 
+// An Escape that's still held from leaving a name mustn't go on to close the register.
 view Leaf(title: Str, children: view()) {
-  <dialog.Dialog class="leaf" aria-label={title} on.close={commands.close_page()}>
+  <dialog.Dialog class="leaf" aria-label={title} on.close={commands.close_page()} on.keydown.escape={if event.repeat { event.prevent_default() }}>
     <header>
       <h2>{title}</h2>
       <button class="ghost" on.click={commands.close_page()}>"Close"</button>
