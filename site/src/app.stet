@@ -154,7 +154,8 @@ view Estimate() {
 // answers even before then.
 view Caption() {
   live cell = hand.pointer.map(((x, y)) => grid.cell_under(hand.window.place_at(x, y)))
-  live is_named = @cell is some(cell) and game.coast.register.polder_at(cell)?.deed.own_name is not none
+  live is_named =
+    @cell is some(cell) and game.coast.register.polder_at(cell)?.deed.own_name is not none
 
   if game.example is not none and not leaves.is_open and not @is_named {
     <p class="slip caption">

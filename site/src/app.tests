@@ -323,6 +323,33 @@ test "names and years are set in the room that the scenery leaves for them" {
   }
 }
 
+test "so is a name of the player's, however wide its letters, and the farms make way while paused" {
+  set_time_limit(4m)
+  tab = open_chart()
+  var coast = World(1)
+  wait(8s)
+  tab.press("p")
+  tab.press("l")
+  for name in [
+    "Nieuw Mariënwaard Polder", "m".repeat(24), "Широкая пойма", "ШИРОКАЯ ПОЙМА", "🐑".repeat(8),
+    "W".repeat(24), "MEADOWS OF WOMBWELL MOOR",
+  ] {
+    tab.click("Rename {coast.register.polders[0].deed.name()}")
+    tab.type(css("#new-name"), name)
+    tab.press("enter")
+    coast.rename(0, name)
+    label = labels.all(coast.register)[0]
+    middle_line = places_on(tab, name, [vec2(0, 0.5), vec2(0.5, 0.5), vec2(1, 0.5)])
+    expect middle_line.all(place => label.is_near(place, 0))
+  }
+
+  tab.press("escape")
+  look(tab)
+  (before, after) = (farm_signs(World(1)), farm_signs(coast))
+  moved = after.filter(sign => not before.has(sign))
+  expect percent(tab, spots_on(moved, :house, vec2(0, -0.18)), tint => tint.is_red()) == 100
+}
+
 test "a name that would have covered a sluice is set beside it" {
   set_time_limit(4m)
   across = [vec2(98.5, 76.5), vec2(98.5, 86.5)]

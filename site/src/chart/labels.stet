@@ -1,6 +1,7 @@
 // Where polders' names and years are written. The lettering is set from this, and the scenery keeps
 // clear of it.
 import shading { Vec2, abs, vec2 }
+import unicode
 import ../rules/grid { cell_under, center_of }
 import ../rules/polder { Deed, Polder }
 import ../rules/register { Register }
@@ -17,8 +18,33 @@ const descent: F32 = 0.25
 // In cells. It covers the pale halo round each letter, and the lean of the italics.
 const margin: F32 = 0.45
 
-// One line of lettering. `place` is the middle of its baseline, and `size` is an em, in cells.
-pub data Label { text: Text, place: Vec2, along: Vec2, size: F32 }
+// One line of lettering. `place` is the middle of its baseline, and `size` is an em. That and
+// `width` are in cells.
+pub data Label { text: Text, place: Vec2, along: Vec2, size: F32, width: F32 }
+
+fn Label.new(take text: Text, place: Vec2, along: Vec2, size: F32) -> Label {
+  width = ems_for(text) * size
+  Label { text, place, along, size, width }
+}
+
+// The average does for a usual name, but one that's typed may be all capitals or wide letters.
+fn ems_for(text: Str) -> F32 {
+  var by_letter: F32 = 0
+  for letter in unicode.graphemes(text) { by_letter += ems_for_letter(letter) }
+  max(F32(unicode.grapheme_count(text)) * letter_width, by_letter)
+}
+
+fn ems_for_letter(letter: Str) -> F32 {
+  if unicode.display_width(letter) > 1 { return 1.4 }
+  match unicode.nfd(letter)[0] {
+    ' ' | '\'' | '.' | ',' | '-' | 'f' | 'i' | 'j' | 'l' | 'r' | 't' => 0.35
+    'm' | 'w' => 0.8
+    'M' | 'W' => 1
+    'a'..='z' | '0'..='9' => letter_width
+    'A'..='Z' => 0.75
+    else => if unicode.upper(letter) == letter { 1.05 } else { 0.8 }
+  }
+}
 
 // Half the width of a sluice's sign, in cells.
 pub const sluice_size: F32 = 0.95
@@ -66,7 +92,7 @@ fn clear_of(drains: [Vec2], polder: Polder, sluices: [Vec2]) -> List<Label>? {
 // the likeliest to stick out.
 fn Label.edge(self) -> List<Vec2> {
   [F32(-0.5), 0.5, 0, -0.25, 0.25].flat_map(share => {
-    [F32(0), -ascent].map(height => vec2(share * @width(), height * @size).rotate(@along))
+    [F32(0), -ascent].map(height => vec2(share * @width, height * @size).rotate(@along))
   })
 }
 
@@ -93,8 +119,8 @@ fn set_round(heart: Vec2, deed: Deed, is_drowned: Bool) -> List<Label> {
   along = deed.survey.along
   year: Text = if is_drowned { "drowned" } else { "{deed.year}" }
   [
-    Label { text: deed.name(), place: heart + vec2(0, -0.9).rotate(along), along, size: 1.75 },
-    Label { text: year, place: heart + vec2(0, year_drops[0]).rotate(along), along, size: 1.35 },
+    Label(deed.name(), heart + vec2(0, -0.9).rotate(along), along, size: 1.75),
+    Label(year, heart + vec2(0, year_drops[0]).rotate(along), along, size: 1.35),
   ]
 }
 
@@ -108,12 +134,10 @@ pub fn all(register: Register) -> List<Label> {
     + register.drowned.flat_map(polder => of_polder(polder, sluices, is_drowned: true))
 }
 
-fn Label.width(self) -> F32 { F32(@text.size) * letter_width * @size }
-
 // Whether the lettering comes within `radius` of a place.
 pub fn Label.is_near(self, place: Vec2, radius: F32) -> Bool {
   offset = (place - @place).rotate(vec2(@along.x, -@along.y))
-  beside = abs(offset.x) - @width() / 2
+  beside = abs(offset.x) - @width / 2
   beyond = max(-offset.y - ascent * @size, offset.y - descent * @size)
   vec2(max(beside, 0), max(beyond, 0)).length() < radius + margin
 }

@@ -60,6 +60,12 @@ test "nor is one when a polder is divided, or its sluice moves" {
   ) == []
 }
 
+test "nor is one under a long name of the player's" {
+  var coast = World(1)
+  coast.rename(each(0, 1), each("Nieuw Mariënwaard Polder", "MEADOWS OF WOMBWELL MOOR"))
+  expect lettered_over(coast) == [] and standing(coast).count(sign => sign.kind == :mill) == 2
+}
+
 test "a mill moves aside for the lettering, and isn't left out" {
   expect standing(World(each(1..=7))).count(sign => sign.kind == :mill) == 2
 }
