@@ -141,6 +141,10 @@ canvas.moving { cursor: grab; }
 .toasts { --toasts-inset: 150px 26px auto auto; width: 288px; }
 .toast { border: 1px solid var(--ink); font-size: 0.9rem; font-style: italic; }
 
+@media (max-width: 1140px) {
+  .toolbar .roomy { display: none; }
+}
+
 @media (max-width: 1040px) {
   .toolbar .spare { display: none; }
   .toolbar button { padding: 0 0.45rem; }

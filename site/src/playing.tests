@@ -187,6 +187,18 @@ test "digging through a sea dike is warned of, and drowns the polder until a new
   expect tab.count(css(".drowned text")) == 0 and clay_account(tab).last() == 1500
 }
 
+test "the button for a new coast stands apart from the atlas, and has its words where they fit" {
+  set_time_limit(4m)
+  tab = open_chart()
+  for (width, rows) in [(1141, 1), (1041, 1), (960, 1), (360, 2)] {
+    tab.resize(width, 740)
+    expect tab.is_visible(css(".toolbar span", text: "New coast")) == (width > 1140)
+    expect tab.bounding_box(css(".toolbar")).height < 20.0 + 40.0 * F64(rows)
+    (atlas, button) = (tab.bounding_box("Atlas"), tab.bounding_box("Chart a new coast"))
+    expect button.y == atlas.y and button.x > atlas.x + atlas.width + 20.0
+  }
+}
+
 test "the keys zoom the chart, and the hand drags it without building" {
   set_time_limit(4m)
   tab = open_chart()

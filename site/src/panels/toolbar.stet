@@ -29,8 +29,12 @@ pub view Toolbar() {
       <Tool does={:open_atlas}>
         <Icon name={icons.history}/><span class="spare">"Atlas"</span>
       </Tool>
-      <Tool does={:new_coast}><Icon name={icons.map}/></Tool>
       <Tool does={:open(:help)}><Icon name={icons.circle_question_mark}/></Tool>
+    </div>
+    <div>
+      <Tool does={:new_coast}>
+        <Icon name={icons.file_plus}/><span class="roomy">"New coast"</span>
+      </Tool>
     </div>
   </div>
 }
