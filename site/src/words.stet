@@ -30,7 +30,8 @@ pub fn announcement(news: News) -> Text {
 pub fn reason(refusal: Refusal) -> Text {
   match refusal {
     :empty => "A polder needs a name."
-    :too_long(count) => "A name can have up to {most_characters} characters, and this has {count.with_commas()}."
+    :too_long(count) =>
+      "A name can have up to {most_characters} characters, and this has {count.with_commas()}."
     :taken(name, false) => "Another polder is called {name}."
     :taken(name, true) => "A drowned polder is still called {name}."
   }

@@ -9,7 +9,16 @@ import ../leaves
 import ../words
 import ./naming
 
-pub data Entry { number: Size, name: Text, year: Int, acres: Int, field_count: Int, harvest: Int, sill: Int }
+pub data Entry {
+  number: Size,
+  name: Text,
+  year: Int,
+  acres: Int,
+  field_count: Int,
+  harvest: Int,
+  sill: Int,
+}
+
 pub Entry is fields.Fields
 
 pub view RegisterPage() {
@@ -48,7 +57,11 @@ pub view RegisterPage() {
           "name" => <span class="named">
             <span>{entry.name}</span>
             if not leaves.is_open {
-              <button class="ghost icon" aria-label="Rename {entry.name}" on.click={@being_named = entry}>
+              <button
+                class="ghost icon"
+                aria-label="Rename {entry.name}"
+                on.click={@being_named = entry}
+              >
                 <Icon name={icons.pen_line}/>
               </button>
             }
@@ -106,7 +119,12 @@ pub view HelpPage() {
 
 // An Escape that's still held from leaving a name mustn't go on to close the register.
 view Leaf(title: Str, children: view()) {
-  <dialog.Dialog class="leaf" aria-label={title} on.close={commands.close_page()} on.keydown.escape={if event.repeat { event.prevent_default() }}>
+  <dialog.Dialog
+    class="leaf"
+    aria-label={title}
+    on.close={commands.close_page()}
+    on.keydown.escape={if event.repeat { event.prevent_default() }}
+  >
     <header>
       <h2>{title}</h2>
       <button class="ghost" on.click={commands.close_page()}>"Close"</button>

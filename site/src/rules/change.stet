@@ -51,7 +51,8 @@ pub fn Change.new(before: Snapshot, after: Snapshot) -> Change {
 // It's none if the change can't have been made from this snapshot.
 pub fn Change.applied_to(self, take snapshot: Snapshot) -> Snapshot? {
   (snapshot.weather, snapshot.rng) = (@weather, @rng)
-  (snapshot.stock, snapshot.deed_count, snapshot.passed_count) = (@stock, @deed_count, @passed_count)
+  (snapshot.stock, snapshot.deed_count, snapshot.passed_count) =
+    (@stock, @deed_count, @passed_count)
   snapshot.stakes = try joined(snapshot.stakes, @stakes)
   snapshot.entries = try joined(snapshot.entries, @entries)
   snapshot.plans = try joined(snapshot.plans, @plans)

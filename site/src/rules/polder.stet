@@ -1,5 +1,6 @@
 // A polder is one piece of enclosed land, with its own outlet, ditches and fields.
 import shading { Vec2, vec2 }
+import unicode
 import ./drains { Drains, has_course_at, most_fields, run_through, share_out }
 import ./enclosures { take_piece }
 import ./grid { Cell, Layer, cell_count, is_connected, neighbors }
@@ -63,9 +64,21 @@ pub spec fn can_take_in(cells: [Cell], inflows: Map<Cell, Size>) -> Bool {
     and every cell, field_count in inflows { field_count > 0 and cells.has(cell) }
 }
 
-pub fn Deed.name(self) -> Text { @own_name else names.polder_name(@place_on_list else @number) }
+pub fn Deed.name(self) -> Text {
+  @own_name else names.polder_name(@place_on_list else @number)
+}
 
-pub fn Deed.name_key(self) -> Text { names.key(@name()) }
+pub fn Deed.name_key(self) -> Text {
+  claim result == unicode.name_key(@name())
+  claim never panics
+  claim terminates
+
+  names.key(@name())
+}
+
+pub spec fn Polder.called(self, name: Text) -> Polder {
+  Polder { ..self, deed: Deed { ..@deed, own_name: name } }
+}
 
 pub fn reclaim(
   land: Land,

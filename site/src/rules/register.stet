@@ -1,6 +1,7 @@
 // The register of polders, which is brought up to date whenever the dikes change.
 part proofs/register
 
+import unicode
 import ./drains { most_fields }
 import ./enclosures { are_enclosures, enclosures, follow_barriers, leave_none_out }
 import ./grid { Cell, cell_count }
@@ -27,6 +28,16 @@ pub type Register {
   claim every polder in @polders {
     every cell in polder.cells { @history.first_years[cell] is not none }
   }
+  // No two polders, standing or drowned, have the same name.
+  claim share_no_name(@polders, @drowned)
+
+spec fn share_no_name(standing: [Polder], drowned: [Polder]) -> Bool {
+  standing.all_distinct(polder => polder.deed.name_key())
+    and drowned.all_distinct(polder => polder.deed.name_key())
+    and every one in standing {
+      every other in drowned { one.deed.name_key() != other.deed.name_key() }
+    }
+}
 
 // The polders are exactly the enclosures that can be farmed, and ditches and sluices lead from each
 // of them all the way to the open sea.
@@ -114,12 +125,29 @@ pub fn Register.flooded_in(self, year: Int) -> List<Text> {
 
 // Gives the typed name to the standing polder whose deed has this number.
 pub fn Register.rename(edit self, number: Size, typed: Str) {
+  claim if fails {
+    identical(self, old self)
+  } else {
+    @is_renamed_from(old self, number, names.tidied(typed))
+  }
+
+  // It's refused just if it's empty, too long, or another polder's.
+  claim if (old @polders).find_where(polder => polder.deed.number == number) is some(own) {
+    succeeds
+      == (1 <= unicode.grapheme_count(names.tidied(typed)) <= 24
+        and every k, other in old @polders + old @drowned {
+          k == own or unicode.name_key(other.deed.name()) != unicode.name_key(names.tidied(typed))
+        })
+  }
+
   at = @polders.find_where(polder => polder.deed.number == number) else panic("no such polder")
   name = names.tidied(typed)
   if names.fault_in(name) is some(fault) { fail fault }
 
   key = names.key(name)
   for k, other in @polders {
+    invariant every j in 0..k { j == at or @polders[j].deed.name_key() != key }
+
     if k != at and other.deed.name_key() == key {
       fail Refusal.taken(other.deed.name(), is_drowned: false)
     }
@@ -129,7 +157,23 @@ pub fn Register.rename(edit self, number: Size, typed: Str) {
     if other.deed.name_key() == key { fail Refusal.taken(other.deed.name(), is_drowned: true) }
   }
 
+  prove every k, other in @polders { k == at or other.deed.name_key() != key }
+  prove every other in @drowned { other.deed.name_key() != key }
   @polders[at].deed.own_name = name
+  prove @polders[at].deed.name_key() == key
+  prove every k, was in old @polders { k == at or identical(@polders[k], was) }
+}
+
+// Whether the polder with this number has this name now, and all else is as it was.
+pub spec fn Register.is_renamed_from(self, before: Register, number: Size, name: Text) -> Bool {
+  at = before.polders.find_where(polder => polder.deed.number == number) else return false
+  @polders.size == before.polders.size
+    and @polders[at].deed.name() == name
+    and identical((@drowned, @history), (before.drowned, before.history))
+    and (@deed_count, @passed_count) == (before.deed_count, before.passed_count)
+    and every k, was in before.polders {
+      identical(@polders[k], if k == at { was.called(name) } else { was })
+    }
 }
 
 // A piece of land that hasn't changed keeps its polder. Any other is laid out afresh, and takes
@@ -161,6 +205,7 @@ pub fn Register.revise(edit self, land: Land, marsh: Marsh, year: Int) -> Map<Si
   var deeds = List<Deed>(), unchanged = List<Polder?>(), divisions = Map<Size, Deed>()
   for done, cells in pieces {
     invariant are_polders_of(unchanged, pieces[..done]) and deeds.size == done
+    invariant have_deeds(unchanged, deeds) and are_named_apart(deeds, former, in_use)
 
     ancestor = take_ancestor(edit former, standing, cells)
     deeds.push(ancestor?.deed else {
@@ -210,10 +255,12 @@ fn drained(
 ) -> List<Polder> {
   proved require are_enclosures(land, pieces) and leave_none_out(land, pieces)
   proved require are_polders_of(unchanged, pieces) and deeds.size == pieces.size
+  proved require have_deeds(unchanged, deeds) and deeds.all_distinct(deed => deed.name_key())
   claim never panics
   claim terminates
   claim are_enclosures(land, pieces_of(result)) and leave_none_out(land, pieces_of(result))
   claim have_true_sluices(land, result) and each_drains_onward(land, result)
+  claim take_their_names_from(result, deeds)
 
   exits = sluices.place(land, pieces, unchanged.map(polder => polder?.outlet))
   proof few_pieces(land, pieces, exits)
@@ -221,7 +268,8 @@ fn drained(
   for done, exit in exits {
     invariant are_polders_of(unchanged, pieces) and are_inflows_of(inflows, pieces)
     invariant fields_in(inflows) <= done * cell_count
-    invariant polders.size == done
+    invariant polders.size == done and have_deeds(unchanged, deeds)
+    invariant every k in 0..done { identical(polders[k].deed, deeds[exits[k].from]) }
     invariant every k in 0..done {
       polders[k].outlet == exits[k].outlet and polders[k].cells == pieces[exits[k].from]
     }
@@ -257,6 +305,7 @@ fn drained(
 
   proof each_piece_is_a_polder(land, pieces, exits, pieces_of(polders))
   proof each_sluice_is_true(land, pieces, exits, polders)
+  proof each_deed_is_used_once(deeds, exits, polders)
   polders
 }
 
@@ -321,6 +370,15 @@ pub fn Register.salt(edit self, land: Land, tide: Tide, year: Int) -> Bool {
     if polder.is_flooded(land, tide) { polder.deed.flooded_in = year }
   }
 
+  prove every k, was in old @polders {
+    identical(
+      @polders[k].deed,
+      if was.is_flooded(land, tide) { Deed { ..was.deed, flooded_in: year } } else { was.deed },
+    )
+  }
+
+  prove every k, was in old @polders { @polders[k].deed.name_key() == was.deed.name_key() }
+
   has_spread = @history.salt(land, tide, year)
   proof still_matches(old self, land, self, land)
   has_spread
@@ -334,9 +392,17 @@ fn Register.new_deed(
   flooded_in: Int?,
   in_use: [Text],
 ) -> Deed {
+  claim not in_use.has(result.name_key())
+  claim identical((@polders, @drowned, @history), old (@polders, @drowned, @history))
+
   number = copy @deed_count
   var place: Size = number + @passed_count
-  while in_use.has(names.key(names.polder_name(place))) { place += 1 }
+  while in_use.has(names.key(names.polder_name(place))) {
+    decreases (1 << 56) - place
+
+    place += 1
+  }
+
   (@deed_count, @passed_count) = (number + 1, place - number)
   Deed { number, year, survey: Survey(cells), flooded_in, place_on_list: place }
 }
@@ -363,6 +429,14 @@ fn cut_from(standing: [Holding], cells: [Cell]) -> Deed? {
 // Takes out the polder that shares the most cells with a piece, if that's over a third of its own.
 // A piece that's cut off from a standing polder doesn't win back a drowned one.
 fn take_ancestor(edit former: List<Polder>, standing: [Holding], cells: [Cell]) -> Polder? {
+  claim if result is some(taken) {
+    any k in 0..(old former).size {
+      identical(taken, (old former)[k]) and identical(former, (old former).without(k))
+    }
+  } else {
+    identical(former, old former)
+  }
+
   inside = Set.of(cells)
   var best: Int? = none, most = 0
   for k, polder in former {

@@ -5,6 +5,7 @@ import ./advance
 import ./grid { Cell, Layer, cell_count, center_of, neighbors }
 import ./land { Grade, Land, Stake, Tide }
 import ./marsh { Marsh }
+import ./names
 import ./polder { Polder }
 import ./register { Register }
 import ./snapshot { Entry, Snapshot }
@@ -168,7 +169,17 @@ pub fn World.call_storm(edit self) { @weather.call_storm() }
 
 // The chart is drawn afresh, since mills and farms make way for the lettering.
 pub fn World.rename(edit self, number: Size, typed: Str) {
+  // Renaming changes nothing but the name, and isn't news.
+  claim identical(self, World { ..old self, register: @register, revision: @revision })
+  claim if fails {
+    identical(self, old self)
+  } else {
+    @register.is_renamed_from(old @register, number, names.tidied(typed))
+      and @revision > old @revision
+  }
+
   @register.rename(number, typed)
+  proof register.still_matches(old @register, @land, @register, @land)
   @revision += 1
 }
 

@@ -22,6 +22,40 @@ spec fn fields_in(inflows: [Map<Cell, Size>]) -> Int {
   inflows.sum(own => own.values().sum())
 }
 
+// ## No name twice
+
+spec fn have_deeds(unchanged: [Polder?], deeds: [Deed]) -> Bool {
+  unchanged.size == deeds.size and every k in 0..deeds.size {
+    if unchanged[k] is some(same) { identical(same.deed, deeds[k]) }
+  }
+}
+
+// The deeds that have been dealt and the polders that are left share no name, and all are in use.
+spec fn are_named_apart(deeds: [Deed], former: [Polder], in_use: [Text]) -> Bool {
+  deeds.all_distinct(deed => deed.name_key())
+    and former.all_distinct(polder => polder.deed.name_key())
+    and (every polder in former { in_use.has(polder.deed.name_key()) })
+    and every deed in deeds {
+      in_use.has(deed.name_key())
+        and every polder in former { polder.deed.name_key() != deed.name_key() }
+    }
+}
+
+spec fn take_their_names_from(polders: [Polder], deeds: [Deed]) -> Bool {
+  polders.all_distinct(polder => polder.deed.name_key()) and every polder in polders {
+    any deed in deeds { deed.name_key() == polder.deed.name_key() }
+  }
+}
+
+proof fn each_deed_is_used_once(deeds: [Deed], exits: [Exit], polders: [Polder]) {
+  require deeds.all_distinct(deed => deed.name_key()) and exits.all_distinct(exit => exit.from)
+  require polders.size == exits.size and every k, exit in exits {
+    exit.from < deeds.size and identical(polders[k].deed, deeds[exit.from])
+  }
+
+  claim take_their_names_from(polders, deeds)
+}
+
 // ## One polder for each enclosure
 
 proof fn each_piece_is_a_polder(
