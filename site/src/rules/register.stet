@@ -157,11 +157,9 @@ pub fn Register.rename(edit self, number: Size, typed: Str) {
     if other.deed.name_key() == key { fail Refusal.taken(other.deed.name(), is_drowned: true) }
   }
 
-  prove every k, other in @polders { k == at or other.deed.name_key() != key }
   prove every other in @drowned { other.deed.name_key() != key }
   @polders[at].deed.own_name = name
   prove @polders[at].deed.name_key() == key
-  prove every k, was in old @polders { k == at or identical(@polders[k], was) }
 }
 
 // Whether the polder with this number has this name now, and all else is as it was.
@@ -228,6 +226,10 @@ pub fn Register.revise(edit self, land: Land, marsh: Marsh, year: Int) -> Map<Si
   } by {
     water_runs_down(land, upstream_first, @polders, k, @polders.size)
   }
+
+  // Sorting keeps the names apart, from each other and from those that may be drowned.
+  proof permutation_distinct(upstream_first, @polders, polder => polder.deed.name_key())
+  prove share_no_name(@polders, former)
 
   @history.farm(cells_of(@polders), year)
   former.retain(polder => polder.cells.any(cell => land.is_open(cell)))
@@ -376,8 +378,6 @@ pub fn Register.salt(edit self, land: Land, tide: Tide, year: Int) -> Bool {
       if was.is_flooded(land, tide) { Deed { ..was.deed, flooded_in: year } } else { was.deed },
     )
   }
-
-  prove every k, was in old @polders { @polders[k].deed.name_key() == was.deed.name_key() }
 
   has_spread = @history.salt(land, tide, year)
   proof still_matches(old self, land, self, land)
