@@ -4,7 +4,7 @@ import test_tabs { BrowserTab, becomes_true, css, wait }
 import ./keeper
 import ./looking { clay_account, is_on, open_chart, point_at }
 import ./rules/atlas
-import ./rules/games { draw, new_game, untouched_until, written }
+import ./rules/games { draw, new_game, play_to, untouched_until, written }
 import ./rules/tracing { round_both }
 
 with test_tabs
@@ -165,4 +165,23 @@ test "on a phone, a polder is renamed by touch, and a refusal can be read in ful
   for part in [".naming", "#refusal", ".leaf", ".gauge"] {
     expect not tab.overflows_horizontally(css(part))
   }
+}
+
+test "in a long register, a polder that a new name sorts out of view doesn't let keys through" {
+  set_time_limit(8m)
+  var game = new_game(has_reeve: true)
+  play_to(edit game, 1660)
+  draw(edit game, round_both, :build(:sea_wall))
+  names = game.coast.register.polders.map(polder => polder.deed.name()).sorted()
+  expect names.size > 25 and not game.coast.stakes.is_empty()
+  tab = open_chart(kept: written(game))
+  tab.click("Register of polders")
+  tab.click(css("th button", text: "Polder"))
+  rename(tab, names[0], "Zuider Polder")
+  wait(1s)
+  kept = tab.stored(:local, keeper.key)
+  press_each(tab, "s")
+  tab.press("escape")
+  expect tab.count(css("dialog")) == 0 and tab.stored(:local, keeper.key) == kept
+  expect tab.texts(css(".polder text")).has("Zuider Polder")
 }
