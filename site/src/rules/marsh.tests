@@ -1,8 +1,9 @@
 import ./helpers { at, build, flats, ring }
+import ./terrain { Terrain }
 
 fn grow(edit land: Land, seasons: Int, ceiling: Bed = 100) -> Marsh {
   var marsh = Marsh(List.filled(cell_count, ceiling)), rng = random.new(1)
-  for _ in 0..seasons { marsh.pass_season(edit land, edit rng) }
+  marsh.pass_seasons(edit land, edit rng, seasons)
   marsh
 }
 
@@ -22,10 +23,23 @@ test "a dike out on the flats gathers marsh, but nothing grows inside its ring" 
   expect marsh.growth[at(50, 59)] == 0
 }
 
+test "seasons that pass all at once leave the same coast as those that pass one by one" {
+  terrain = Terrain(each(1, 2))
+  var land = terrain.land(), marsh = Marsh(terrain.silt_ceilings()), rng = random.new(1)
+  land.dig(10_000)
+  build(edit land, ring(40, 70, 60, 80))
+  var slow_land = copy land, slow_marsh = copy marsh, slow_rng = copy rng
+  marsh.pass_seasons(edit land, edit rng, 12)
+  for _ in 0..12 { slow_marsh.pass_seasons(edit slow_land, edit slow_rng, 1) }
+  expect marsh.growth.sum() > 0 and marsh.growth == slow_marsh.growth
+  expect land.bed == slow_land.bed and land.sills == slow_land.sills
+  expect rng.below(1_000_000) == slow_rng.below(1_000_000)
+}
+
 test "the lee of a dike is calmer than its seaward side" {
   var land = flats()
   build(edit land, ring(40, 10, 60, 11))
-  calm = shelter.shelter(land)
+  calm = Shore(land).shelter(land.bed)
   expect calm[at(50, 14)] > 2 * calm[at(50, 7)]
 }
 

@@ -1,22 +1,28 @@
 // How sheltered the water is. It's calm where the waves have spent themselves and a shore is near.
 import ./grid { Cell, Layer, cell_count, column_of, columns, row_of }
-import ./land { Land }
+import ./land { Bed, Land }
+
+// How far each cell is from the shore, which is 0 unless it lies open to the sea. It changes only
+// when the dikes do.
+pub type Shore { distances: Layer<Int> }
+
+pub fn Shore.new(land: Land) -> Shore { Shore { distances: distances_from_shore(land) } }
 
 // Each cell's shelter, from 0 to 100.
-pub fn shelter(land: Land) -> Layer<Int> {
-  (swell, distances) = (waves(land), distances_from_shore(land))
-  List.filled_by(cell_count, cell => max(250 - distances[cell], 0) * (1000 - swell[cell]) / 2500)
+pub fn Shore.shelter(self, bed: Layer<Bed>) -> Layer<Int> {
+  swell = @waves(bed)
+  List.filled_by(cell_count, cell => max(250 - @distances[cell], 0) * (1000 - swell[cell]) / 2500)
 }
 
 // Waves roll in from the north at a strength of 1000, and spread sideways as they go. A barrier
 // stops them, and then the wind builds them up again as far as the depth allows.
-fn waves(land: Land) -> Layer<Int> {
+fn Shore.waves(self, bed: Layer<Bed>) -> Layer<Int> {
   var swell: Layer<Int> = List.filled(cell_count, 1000)
   for cell in columns..cell_count {
     [_, northwest, northeast, _] = grid.neighbors(cell - columns)
     arriving = (swell[northwest] + swell[cell - columns] + swell[northeast]) / 3
-    most = (200 - land.bed[cell] * 2).clamp(200, 1000)
-    swell[cell] = if land.is_open(cell) { arriving + (most - arriving) / 20 } else { 0 }
+    most = (200 - bed[cell] * 2).clamp(200, 1000)
+    swell[cell] = if @distances[cell] > 0 { arriving + (most - arriving) / 20 } else { 0 }
   }
 
   swell

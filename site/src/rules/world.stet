@@ -58,7 +58,7 @@ pub fn World.new(seed: Int) -> World {
   var world = World.bare(seed)
   world.inherit_polder(1548, :winter)
   world.inherit_polder(1591, :summer)
-  for _ in 0..14 { world.pass_season() }
+  world.pass_seasons(14)
   world.dig(starting_stock)
   world
 }
@@ -77,7 +77,7 @@ pub fn World.bare(seed: Int) -> World {
 }
 
 fn World.inherit_polder(edit self, year: Int, grade: Grade) {
-  for _ in 0..32 { @pass_season() }
+  @pass_seasons(32)
   line = advance.best_line(@land, @marsh, west: 68, east: 124) else return
   @order(posts_for(@land, line, :build(grade)))
   @land.finish(replace(edit @stakes, []))
@@ -248,7 +248,7 @@ pub fn World.step(edit self) {
   @weather.advance()
   time = @weather.time_of_year()
   if time % ticks_per_shift == 0 { @work() }
-  if time % ticks_per_season == 1 { @pass_season() }
+  if time % ticks_per_season == 1 { @pass_seasons(1) }
   if time == weather.harvest_time { @dig(@harvest()) }
   if @weather.gale() > 0 { @blow() }
 }
@@ -261,8 +261,8 @@ spec fn World.looks_like(self, before: World) -> Bool {
   }
 }
 
-fn World.pass_season(edit self) {
-  @marsh.pass_season(edit @land, edit @rng)
+fn World.pass_seasons(edit self, count: Int) {
+  @marsh.pass_seasons(edit @land, edit @rng, count)
   proof register.still_matches(old @register, old @land, @register, @land)
   @revision += 1
 }
