@@ -1,0 +1,86 @@
+// Several tabs, which share one kept game.
+import test_tabs { BrowserTab, becomes_true, css, open_tab, wait }
+import ./keeper
+import ./looking { date, is_on, open_chart }
+import ./rules/games { untouched_until }
+
+with test_tabs
+
+// The buttons of the question, if it's being asked.
+fn choices(tab: BrowserTab) -> List<Text> { tab.texts(css(".rival button")) }
+
+fn stored(tab: BrowserTab) -> Text? { tab.stored(:local, keeper.key) }
+
+fn play_on_to_1606() {
+  tab = open_chart()
+  tab.click("Go on")
+  tab.click("Hurry the years")
+  expect becomes_true(30s, () => date(tab).starts_with("Anno 1606"))
+  tab.close()
+}
+
+// A tab that was left at 1601, and is shown again after another has played on to 1606.
+fn left_behind(is_running: Bool) -> BrowserTab {
+  tab = open_chart(kept: untouched_until(1601))
+  if is_running { tab.click("Go on") }
+  wait(1s)
+  tab.hide()
+  play_on_to_1606()
+  tab.show()
+  expect is_on(tab, "Pause")
+  expect choices(tab) == ["Take up the kept game, in 1606", "Go on with this one, in 1601"]
+  tab
+}
+
+test "an old tab asks, and if it's closed with no answer the newer game comes back whole" {
+  set_time_limit(8m)
+  old_tab = left_behind(is_running: each(false, true))
+  for key in ["escape", "escape", "enter", "p", "s"] { old_tab.press(key) }
+  wait(25s)
+  expect choices(old_tab).size == 2 and date(old_tab).starts_with("Anno 1601")
+  old_tab.hide()
+  old_tab.show()
+  old_tab.close()
+
+  tab = open_tab("/")
+  expect date(tab).starts_with("Anno 1606") and choices(tab) == []
+  tab.click("Atlas")
+  expect tab.texts(css(".folio")) == ["The atlas · leaf 7 of 7"]
+}
+
+test "the game that's chosen is the one that the tab shows, and that a reload brings back" {
+  set_time_limit(8m)
+  (choice, year) =
+    each(("Take up the kept game, in 1606", 1606), ("Go on with this one, in 1601", 1601))
+  tab = left_behind(is_running: true)
+  tab.click(choice)
+  for _ in 0..2 {
+    expect date(tab).starts_with("Anno {year}") and choices(tab) == []
+    expect is_on(tab, "Pause") and tab.has_text(css(".note"), "as it stood in {year}")
+    tab.reload()
+  }
+}
+
+test "a tab that's only looked at makes no other ask, and nor is a lone tab asked" {
+  set_time_limit(8m)
+  (is_new, is_hidden) = (each(false, true), each(false, true))
+  tab = if is_new { open_chart() } else { open_chart(kept: untouched_until(1601)) }
+  if not is_new { tab.click("Go on") }
+  wait(1s)
+  if is_hidden { tab.hide() }
+  other = open_chart()
+  other.click("Atlas")
+  wait(1s)
+  other.close()
+  if is_hidden { tab.show() }
+  expect choices(tab) == [] and not is_on(tab, "Pause")
+
+  before = stored(tab)
+  tab.click("Call the storm")
+  expect stored(tab) != before
+  tab.hide()
+  tab.show()
+  expect choices(tab) == [] and not is_on(tab, "Pause")
+  tab.reload()
+  expect choices(tab) == []
+}
