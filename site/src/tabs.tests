@@ -1,7 +1,9 @@
 // Several tabs, which share one kept game.
+import random
 import test_tabs { BrowserTab, becomes_true, css, open_tab, wait }
 import ./keeper
 import ./looking { date, is_on, open_chart }
+import ./rules/atlas
 import ./rules/games { untouched_until }
 
 with test_tabs
@@ -83,4 +85,67 @@ test "a tab that's only looked at makes no other ask, and nor is a lone tab aske
   expect choices(tab) == [] and not is_on(tab, "Pause")
   tab.reload()
   expect choices(tab) == []
+}
+
+// ## Any use of several tabs
+
+// Games are told apart by what Oldland is called in them.
+data OpenTab { tab: BrowserTab, name: Text, is_hidden: Bool = false }
+
+fn kept_name(tab: BrowserTab) -> Text? {
+  game = try atlas.read_game(try stored(tab))
+  game.coast.register.polders[0].deed.name()
+}
+
+fn OpenTab.rename(edit self, name: Str) {
+  @tab.click("Register of polders")
+  @tab.click("Rename {@name}")
+  @tab.type(css("#new-name"), name)
+  @tab.press("enter")
+  @tab.click("Close")
+  @name = name
+}
+
+test "whatever tabs do, the kept game gives way only to its own sequel, or by the player's choice" {
+  set_time_limit(8m)
+  var rng = random.new(each(1..=2)), kept: Text = "Oldland Polder", answer_count = 0
+  var tabs = List.filled_by(3, _ => OpenTab { tab: open_tab("/"), name: kept })
+  for turn in 0..30 {
+    edit one = tabs[rng.below(3)]
+    match rng.below(8) {
+      0 => {
+        one.tab.close()
+        one = OpenTab { tab: open_tab("/"), name: kept }
+      }
+      _ if one.is_hidden => {
+        one.tab.show()
+        one.is_hidden = false
+      }
+      1 => {
+        one.tab.reload()
+        one.name = kept
+      }
+      2 | 3 => {
+        one.tab.hide()
+        one.is_hidden = true
+      }
+      _ if one.name == kept => {
+        kept = "Turn {turn}"
+        one.rename(kept)
+      }
+      else => {
+        takes_up = rng.chance(0.5)
+        one.tab.click(choices(one.tab)[if takes_up { 0 } else { 1 }])
+        if takes_up { one.name = kept } else { kept = one.name }
+        answer_count += 1
+      }
+    }
+
+    expect (kept_name(one.tab) else "Oldland Polder") == kept
+    for other in tabs.filter(other => not other.is_hidden) {
+      expect choices(other.tab).size == if other.name == kept { 0 } else { 2 }
+    }
+  }
+
+  expect answer_count > 0
 }
