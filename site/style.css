@@ -138,6 +138,11 @@ canvas.moving { cursor: grab; }
 .naming input { background: #fffaeb; user-select: text; }
 .naming p { margin: 0; }
 
+.rival { width: min(24rem, 94vw); border: 4px double var(--ink); }
+.rival h2 { font-size: 1.25rem; outline: none; }
+.rival button { width: 100%; }
+.rival button:not(.primary) { background: none; border: 1px solid var(--ink); }
+
 .toasts { --toasts-inset: 150px 26px auto auto; width: 288px; }
 .toast { border: 1px solid var(--ink); font-size: 0.9rem; font-style: italic; }
 

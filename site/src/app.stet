@@ -11,19 +11,27 @@ import ./chart/chart { Chart }
 import ./commands
 import ./game
 import ./hand
+import ./keeper
 import ./leaves
 import ./panels/atlas
 import ./panels/book
 import ./panels/cartouche { Cartouche }
 import ./panels/gauge { Gauge }
 import ./panels/lettering { Lettering }
+import ./panels/rival
 import ./panels/toolbar { Toolbar }
 import ./rules/draft { Draft }
 import ./rules/grid
 import ./words
 
 // One game takes another's place only if the player has agreed.
-claim before game.take_up(_) { dialog.confirm returned true }
+claim before game.take_up(_) {
+  dialog.confirm returned true or commands.players_choice returned :kept_game
+}
+
+// Only the keeper writes over the kept game, and only the player can have it give up a rival.
+claim never uses Storage.set except [keeper.keep]
+claim before keeper.settle() { commands.players_choice returned _ }
 
 var screen: HTMLCanvasElement? = none
 var has_gpu: Bool? = none
@@ -127,6 +135,7 @@ view Page() {
     if commands.open_page == :register { <book.RegisterPage/> }
     if commands.open_page == :help { <book.HelpPage/> }
     <dialog.ConfirmDialog/>
+    if keeper.rival is some(kept) { <rival.Question kept_year={kept.year}/> }
     <toasts.ToastList/>
     <tooltips.Tooltips/>
     if @has_gpu == false { <p role="alert" class="slip">"This page needs WebGPU."</p> }

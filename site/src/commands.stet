@@ -4,6 +4,7 @@ import widgets/shortcuts { Command }
 import widgets/toasts
 import ./game
 import ./hand
+import ./keeper
 import ./leaves
 import ./rules/atlas { Game }
 import ./rules/land { Job }
@@ -174,6 +175,43 @@ fn read_copy(file: File) -> Game? {
   }
 
   atlas.read_game(try await Files.read_text(file))
+}
+
+pub type Choice = kept_game | own_game
+
+var choice: Choice? = none
+
+pub fn choose(answer: Choice) { @choice = answer }
+
+fn players_choice() -> Choice {
+  @choice = none
+  await until @choice is not none
+  @choice else panic("the player has chosen")
+}
+
+// The question shows for as long as there's a rival.
+task offer_rival {
+  run while keeper.rival is not none
+
+  hand.drop_stroke()
+  game.halt()
+  loop {
+    match await players_choice() {
+      :kept_game => take_up_rival()
+      :own_game => {
+        keeper.settle()
+        game.keep()
+      }
+    }
+  }
+}
+
+fn take_up_rival() {
+  found = keeper.rival_game() else return
+  keeper.settle()
+  game.take_up(found)
+  close_page()
+  close_atlas()
 }
 
 // It's none for an action that doesn't stay on.

@@ -51,18 +51,31 @@ task report_loss {
   }
 }
 
-// A tab that's closed while it's hidden has nothing new to keep, and another may have played on.
+// A tab that's closed while it's hidden has nothing new to keep. A first game is kept as soon as
+// it's shown, or a second window that was only looked at would begin a rival to it.
 task keep_on_leaving {
   loop {
     was_visible = Window.is_visible()
+    if was_visible and not keeper.has_something() { keep() }
     await Window.wait_for(["visibilitychange", "pagehide"])
     if was_visible { keep() }
   }
 }
 
+// A tab that's frozen doesn't hear of what's stored, so it also looks when it's shown again.
+task watch_other_tabs {
+  loop {
+    await Window.wait_for(["storage", "visibilitychange", "pageshow"])
+    keeper.look_for_rival(() => written())
+  }
+}
+
 pub fn written() -> Text { @annals.write(@coast, @has_reeve, @example is not none) }
 
-fn keep() { keeper.keep(written()) }
+pub fn keep() { keeper.keep(written()) }
+
+// Stops the clock, and leaves a note to say so.
+pub fn halt() { (@is_paused, @has_note) = (true, true) }
 
 pub fn start_over() {
   take_up(Game(@coast.terrain.seed +% (1 + Random.below(1_000_000))))

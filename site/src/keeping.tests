@@ -118,13 +118,14 @@ test "if what was kept can't be read, the page says so and starts the first coas
   expect date(tab) == "Anno 1600 · 697 acres won" and not is_on(tab, "Pause")
 }
 
-test "of two tabs, the game that was kept last comes back, whole" {
+test "of two tabs, the game that the player goes on with comes back, whole" {
   set_time_limit(4m)
   (one, other) = (open_chart(kept: untouched_until(1601)), open_tab("/"))
   other.click("Chart a new coast")
   other.click("New coast")
   expect kept(one).coast.terrain.seed != 1
   other.hide()
+  one.click("Go on with this one, in 1601")
   one.click("Call the storm")
   other.close()
 

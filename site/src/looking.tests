@@ -6,14 +6,15 @@ import ./keeper
 pub const cell_pixels = 5.0
 pub const frame_time = 200ms
 
-// The GPU is drawn in software, so it only draws when a test asks to look.
-pub fn open_chart(has_touch: Bool = false, kept: Str? = none) -> BrowserTab {
+// The GPU is drawn in software, so it only draws when a test asks to look. Without one the page
+// opens much sooner, but no time passes in the game.
+pub fn open_chart(has_touch: Bool = false, kept: Str? = none, has_gpu: Bool = true) -> BrowserTab {
   tab = open_blank_tab()
   if has_touch { tab.add_touch_screen() }
-  tab.add_gpu()
+  if has_gpu { tab.add_gpu() }
   tab.resize(960, 540)
   tab.set_frame_rate(5)
-  tab.set_gpu_drawing(false)
+  if has_gpu { tab.set_gpu_drawing(false) }
   if kept is not none { tab.store(:local, keeper.key, kept) }
   tab.visit("/")
   tab

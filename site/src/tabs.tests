@@ -4,7 +4,7 @@ import test_tabs { BrowserTab, becomes_true, css, open_tab, wait }
 import ./keeper
 import ./looking { date, is_on, open_chart }
 import ./rules/atlas
-import ./rules/games { untouched_until }
+import ./rules/games { new_game, untouched_until, written }
 
 with test_tabs
 
@@ -23,7 +23,7 @@ fn play_on_to_1606() {
 
 // A tab that was left at 1601, and is shown again after another has played on to 1606.
 fn left_behind(is_running: Bool) -> BrowserTab {
-  tab = open_chart(kept: untouched_until(1601))
+  tab = open_chart(kept: untouched_until(1601), has_gpu: is_running)
   if is_running { tab.click("Go on") }
   wait(1s)
   tab.hide()
@@ -54,7 +54,7 @@ test "the game that's chosen is the one that the tab shows, and that a reload br
   set_time_limit(8m)
   (choice, year) =
     each(("Take up the kept game, in 1606", 1606), ("Go on with this one, in 1601", 1601))
-  tab = left_behind(is_running: true)
+  tab = left_behind(is_running: false)
   tab.click(choice)
   for _ in 0..2 {
     expect date(tab).starts_with("Anno {year}") and choices(tab) == []
@@ -70,7 +70,7 @@ test "a tab that's only looked at makes no other ask, and nor is a lone tab aske
   if not is_new { tab.click("Go on") }
   wait(1s)
   if is_hidden { tab.hide() }
-  other = open_chart()
+  other = open_chart(has_gpu: false)
   other.click("Atlas")
   wait(1s)
   other.close()
@@ -85,6 +85,75 @@ test "a tab that's only looked at makes no other ask, and nor is a lone tab aske
   expect choices(tab) == [] and not is_on(tab, "Pause")
   tab.reload()
   expect choices(tab) == []
+}
+
+test "a tab that hasn't heard of another's game asks before it would keep its own" {
+  set_time_limit(8m)
+  (newer, newest) = (untouched_until(1603), untouched_until(1604))
+  tab = open_chart(kept: untouched_until(1601, time: 560))
+  tab.click("Go on")
+  tab.store(:local, keeper.key, newer, is_heard: false)
+  match each(0..3) {
+    0 => tab.click("Call the storm")
+    1 => wait(3s)
+    else => {
+      tab.hide()
+      tab.show()
+    }
+  }
+
+  expect is_on(tab, "Pause") and stored(tab) == newer
+  expect choices(tab)[0] == "Take up the kept game, in 1603"
+
+  // The answer is only about the game that the question named.
+  tab.store(:local, keeper.key, newest, is_heard: false)
+  tab.click(choices(tab)[1])
+  expect stored(tab) == newest and choices(tab)[0] == "Take up the kept game, in 1604"
+  tab.click(choices(tab)[0])
+  expect date(tab).starts_with("Anno 1604") and choices(tab) == []
+}
+
+test "a tab isn't asked about the very game that it has, and goes on keeping it" {
+  set_time_limit(8m)
+  var game = new_game()
+  tab = open_chart(kept: written(game), has_gpu: false)
+  tab.set_storage_full(true)
+  tab.click("Call the storm")
+  tab.set_storage_full(false)
+  game.coast.call_storm()
+  tab.store(:local, keeper.key, written(game))
+  tab.click("Let the reeve build")
+  expect choices(tab) == [] and stored(tab) != written(game)
+}
+
+test "taking up the kept game closes whatever was open on the old one" {
+  set_time_limit(8m)
+  tab = open_chart(kept: untouched_until(1601), has_gpu: false)
+  tab.resize(360, 640)
+  if each(false, true) {
+    tab.click("Atlas")
+  } else {
+    tab.click("Register of polders")
+    tab.click("Rename Samphire Polder")
+  }
+
+  tab.store(:local, keeper.key, untouched_until(1613))
+  expect not tab.overflows_horizontally(css(".rival"))
+  tab.click("Take up the kept game, in 1613")
+  expect date(tab) == "Anno 1613 · 345 acres won" and tab.count(css("dialog, .atlas")) == 0
+}
+
+test "another tab's game that can't be read isn't written over without a question either" {
+  set_time_limit(8m)
+  text = untouched_until(1601)
+  tab = open_chart(kept: text, has_gpu: false)
+  has_year = each(false, true)
+  other: Text = if has_year { "{text}0" } else { "Land From the Tide, atlas 2\n" }
+  tab.store(:local, keeper.key, other)
+  if has_year { tab.click("Take up the kept game, in 1601") }
+  expect choices(tab) == ["Go on with this one, in 1601"] and stored(tab) == other
+  tab.click("Go on with this one, in 1601")
+  expect choices(tab) == [] and stored(tab) == text
 }
 
 // ## Any use of several tabs

@@ -48,7 +48,7 @@ pub fn read_game(text: Str) -> Game? {
   lines = (try body.strip_prefix(heading)).lines()
   atlas = try read_leaves(lines[..try Size.of(lines.size - 1)])
 
-  present = try bytes.try_decode<Present>(try codec.from_base64(lines[lines.size - 1]))
+  present = try read_present(lines[lines.size - 1])
   if present.change.weather.year() != atlas.last_year() { return none }
   Game {
     coast: try World.bare(present.seed).restored(try present.change.applied_to(atlas.latest)),
@@ -58,6 +58,15 @@ pub fn read_game(text: Str) -> Game? {
     is_resumed: true,
   }
 }
+
+// The year that a game has got to. It's far quicker than reading the game, and checks much less.
+pub fn year_in(text: Str) -> Int? {
+  (body, _) = (try text.strip_prefix(heading)).cut_last('\n')
+  present = try read_present(try body.cut_last('\n').1)
+  present.change.weather.year()
+}
+
+fn read_present(line: Str) -> Present? { bytes.try_decode<Present>(try codec.from_base64(line)) }
 
 fn read_leaves(lines: [Str]) -> Atlas? {
   if not (1 <= lines.size <= most_leaves) { return none }
