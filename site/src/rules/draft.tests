@@ -1,6 +1,7 @@
 import random
 import shading { vec2 }
 import ./helpers { at }
+import ./world { News }
 
 // A small ring out on the flats of the first coast.
 const ring_path: List<Vec2> = [
@@ -45,4 +46,28 @@ test "however orders pile up, the work that's waiting costs just what was quoted
     expect land.works.in_dikes() - world.land.works.in_dikes() == quoted
     expect world.clay_wanted() == quoted
   }
+}
+
+// Plays on to the start of a year, and returns the news on the way.
+fn news_until(edit world: World, year: Int) -> List<News> {
+  while world.weather.year() < year { world.step() }
+  world.take_news()
+}
+
+test "a sea wall that's traced over a summer dike leaves no low gap where the hand strays" {
+  var world = World(1)
+  rest: List<Vec2> = [vec2(100.5, 50.5), vec2(100.5, 62.5), vec2(80.5, 62.5), vec2(80.5, 50.5)]
+  _ = draw(edit world, [vec2(80.5, 50.5)] + rest, :build(:summer))
+  finish_work(edit world)
+
+  row: F32 = each(48.5, 52.5)
+  astray = [vec2(80.5, 50.5), vec2(86.5, 50.5), vec2(88.5, row), vec2(92.5, row), vec2(94.5, 50.5)]
+  _ = draw(edit world, astray + rest, :build(:sea_wall))
+  finish_work(edit world)
+  st_anna = world.register.polders[2]
+  expect (st_anna.deed.name(), st_anna.sill(world.land)) == ("St Anna Polder", 460)
+
+  _ = news_until(edit world, 1612)
+  expect news_until(edit world, 1613)
+    == [:storm(290, ["Samphire Polder"]), :lost("Samphire Polder")]
 }
