@@ -1,6 +1,8 @@
 import math { tau }
+import random { Rng }
 import shading { direction, vec2 }
 import ./helpers { at, build, flats, ring }
+import ./land { Grade }
 
 fn draw(edit land: Land, path: [Vec2], job: Job = :build(:summer)) {
   build(edit land, posts_for(land, path, job).map(post => post.stake))
@@ -188,4 +190,110 @@ test "a wall that's closed keeps out every lower tide, whatever old polder it cr
 test "a stroke that strays off the map keeps to its edge" {
   posts = posts_for(flats(), [vec2(10, 20), vec2(-40, 30), vec2(10, 40)], :build(:summer))
   expect posts.size > 20 and posts.all(post => post.offset() < 0.71)
+}
+
+// ## Any stroke over any dikes
+
+fn any_grade(edit rng: Rng) -> Grade { Grade.all[rng.below(3)] }
+
+fn any_step(edit rng: Rng, longest: Int) -> Vec2 {
+  direction(F32(rng.below(360)) * tau / 360) * F32(rng.between(0, longest * 10)) / 10
+}
+
+const heart = vec2(60.3, 45.6)
+
+// A ring round the heart, of any grade, that others may cross and that may be breached. It's
+// returned as a hand would trace it, trembling all the way and straying here and there.
+fn trace_old_dikes(edit land: Land, edit rng: Rng) -> List<Vec2> {
+  corners = List.filled_by(7, k => heart + direction(F32(k) * tau / 7) * F32(rng.between(18, 30)))
+  line = corners + corners[..1]
+  draw(edit land, line, job: :build(any_grade(edit rng)))
+  var traced = List<Vec2>()
+  for k in 0..7 {
+    for step in 0..7 { traced.push(line[k].mix(line[k + 1], F32(step) / 7)) }
+  }
+
+  for _ in 0..rng.below(4) {
+    (place, step) = (traced[rng.below(traced.size)], any_step(edit rng, 12))
+    if rng.chance(0.5) {
+      breach(edit land, cell_under(place))
+    } else {
+      draw(edit land, [place - step, place + step], job: :build(any_grade(edit rng)))
+    }
+  }
+
+  for _ in 0..rng.below(4) {
+    (from, stray) = (rng.below(traced.size - 2), any_step(edit rng, 5))
+    for k in from..=from + rng.below(3) { traced[k] += stray }
+  }
+
+  traced.map(place => place + any_step(edit rng, 1) * 0.7)
+}
+
+test "a loop that's drawn over any dikes keeps out every tide below its own height" {
+  set_time_limit(8m)
+  var rng = random.new(each(1..=3))
+  for _ in 0..100 {
+    var land = flats()
+    (traced, grade) = (trace_old_dikes(edit land, edit rng), any_grade(edit rng))
+    draw(edit land, traced + traced[..1], job: :build(grade))
+    expect land.sills[cell_under(heart)] >= grade.crest
+  }
+}
+
+// An end may be carried to a dike that it nearly meets, or be cut back from the fields.
+fn round_end(land: Land, end: Vec2) -> List<Cell> {
+  cells_near(end, if land.is_enclosed(cell_under(end)) { 11 } else { 3.2 })
+}
+
+// Whether cells that are this high lead from one end of a path to the other, close to it all the
+// way.
+fn is_walled_along(before: Land, land: Land, path: [Vec2], crest: Int) -> Bool {
+  (starts, ends) = (round_end(before, path[0]), round_end(before, path[path.size - 1]))
+  near_path = Set.of(path.flat_map(place => cells_near(place, 8)))
+  var reached = Set<Cell>(), ahead = copy starts
+  while ahead.pop() is some(cell) {
+    if near_path.has(cell) and land.crest(cell) >= crest and reached.add(cell) {
+      ahead.extend(grid.around(cell))
+    }
+  }
+
+  ends.any(cell => reached.has(cell))
+}
+
+test "any other stroke over any dikes is as high as its grade from end to end" {
+  set_time_limit(8m)
+  var rng = random.new(each(1..=3))
+  for _ in 0..100 {
+    var land = flats()
+    (traced, grade) = (trace_old_dikes(edit land, edit rng), any_grade(edit rng))
+    part = traced[rng.below(10)..rng.between(15, 40)]
+    path = [part[0] + any_step(edit rng, 8)] + part + [part[part.size - 1] + any_step(edit rng, 8)]
+    before = copy land
+    draw(edit land, path, job: :build(grade))
+    expect is_walled_along(before, land, path, grade.crest)
+  }
+}
+
+test "a sea wall whose ends all but meet the shore isn't cut back to a lower dike on the way" {
+  var land = flats()
+  build(edit land, ring(10, each(82..=86), 60, 95))
+  (west, east) = (each(F32(88.9), 89.5, 90.5), each(F32(88.9), 89.5))
+  draw(
+    edit land,
+    [vec2(20, west), vec2(20, 70), vec2(40, 70), vec2(40, east)],
+    job: :build(:sea_wall),
+  )
+  expect land.sills[at(30, 75)] == 460
+}
+
+test "nor is one whose ends cross each other in the fields" {
+  var land = flats()
+  build(edit land, ring(10, 60, 60, 95))
+  draw(
+    edit land,
+    [vec2(32.5, 66.5), vec2(20.5, 54.5), vec2(30.5, 40.5), vec2(39.5, 54.5), vec2(27.5, 66.5)],
+    job: :build(:sea_wall),
+  )
+  expect land.sills[at(30, 50)] == 460
 }
