@@ -30,9 +30,9 @@ fn along_a_dike(land: Land, path: [Vec2], job: Job) -> List<Post>? {
   bare = places.filter(place => dikes_near(land, place).is_empty())
   if bare.size * 3 > places.size { return none }
 
-  mends = across_gaps(land, path, job)
+  Trace { mends, links } = trace(land, path, job)
   astray = bare.count(place => mends.all(post => (post.place - place).length() > brush_radius))
-  if astray * 10 > places.size { none } else { mends + brushed(land, places, job) }
+  if astray * 10 > places.size { none } else { mends + brushed(land, places, job) + links }
 }
 
 fn new_line(land: Land, path: [Vec2], job: Job) -> List<Post> {
@@ -58,45 +58,81 @@ fn dikes_near(land: Land, place: Vec2) -> List<Cell> {
 }
 
 fn brushed(land: Land, places: [Vec2], job: Job) -> List<Post> {
-  places
-    .flat_map(place => dikes_near(land, place))
-    .map(cell => Post { stake: Stake { cell, job }, place: center_of(cell) })
+  on_cells(places.flat_map(place => dikes_near(land, place)), job)
 }
+
+fn on_cells(cells: [Cell], job: Job) -> List<Post> {
+  cells.map(cell => Post { stake: Stake { cell, job }, place: center_of(cell) })
+}
+
+// One unbroken line from end to end of a path. `mends` cross the gaps in the barrier that it
+// follows, and `links` are the rest, which the brush misses wherever the hand strays.
+data Trace { mends: List<Post> = [], links: List<Post> = [] }
 
 // Feels its way along the barrier that's under a path, holding on to one cell of it at a time, and
 // stakes a straight line wherever it has to jump.
-fn across_gaps(land: Land, path: [Vec2], job: Job) -> List<Post> {
-  var places = fill_in(with_ends_joined(land, path)), posts = List<Post>()
-  holds = places.filter_map(place => nearest(barriers_near(land, place, brush_radius), place))
-  var held = holds.first() else return []
-  if is_loop(path) { places.push(center_of(held)) }
+fn trace(land: Land, path: [Vec2], job: Job) -> Trace {
+  var places = fill_in(with_ends_joined(land, path))
+  holds = places.map(place => nearest(barriers_near(land, place, brush_radius), place))
+  first = holds.find_where(hold => hold is not none) else return Trace {}
+  last = holds.find_last_where(hold => hold is not none) else first
+  start = holds[first] else panic("it was just found")
+  if is_loop(path) { places.push(center_of(start)) }
 
+  var held = start, mends = List<Post>(), links = on_cells([start], job)
   for place in places {
     in_reach = barriers_near(land, place, brush_radius)
     if in_reach.is_empty() or in_reach.has(held) { continue }
-    joined = joined_on_the_way(land, held, place)
-    if nearest(in_reach.filter(cell => joined.has(cell)), place) is some(next) {
+    came_from = joined_on_the_way(land, held, place)
+    if nearest(in_reach.filter(cell => came_from.has(cell)), place) is some(next) {
+      links.extend(on_cells(way_back(came_from, next), job))
       held = next
     } else if nearest(in_reach, center_of(held)) is some(next) {
-      posts.extend(staked_line(fill_in([center_of(held), center_of(next)]), job))
+      mends.extend(staked_line(fill_in([center_of(held), center_of(next)]), job))
       held = next
     }
   }
 
-  posts
-}
-
-// The barrier that's joined to a cell between there and a place. The two sides of a breach don't
-// count as joined, though they may meet the long way round.
-fn joined_on_the_way(land: Land, first: Cell, place: Vec2) -> Set<Cell> {
-  radius = (place - center_of(first)).length() / 2 + snap_radius
-  nearby = Set.of(barriers_near(land, place.mix(center_of(first), 0.5), radius))
-  var joined = Set.of([first]), ahead: List<Cell> = [first]
-  while ahead.pop() is some(cell) {
-    ahead.extend(grid.around(cell).filter(next => nearby.has(next) and joined.add(next)))
+  if not is_loop(path) {
+    links.extend(run_on(land, start, places[..first].reversed(), job))
+    links.extend(run_on(land, held, places[last + 1..], job))
   }
 
-  joined
+  Trace { mends, links }
+}
+
+// The barrier that's joined to a cell between there and a place, with the cell before each on the
+// shortest way to it. The two sides of a breach don't count as joined, though they may meet the
+// long way round.
+fn joined_on_the_way(land: Land, first: Cell, place: Vec2) -> Map<Cell, Cell?> {
+  radius = (place - center_of(first)).length() / 2 + snap_radius
+  nearby = Set.of(barriers_near(land, place.mix(center_of(first), 0.5), radius))
+  var came_from = Map<Cell, Cell?>(), ahead = Deque<Cell>()
+  came_from[first] = none
+  ahead.push_back(first)
+  while ahead.pop_front() is some(cell) {
+    for next in grid.around(cell) {
+      if not nearby.has(next) or came_from.has(next) { continue }
+      came_from[next] = cell
+      ahead.push_back(next)
+    }
+  }
+
+  came_from
+}
+
+fn way_back(came_from: Map<Cell, Cell?>, last: Cell) -> List<Cell> {
+  var way: List<Cell> = [last]
+  while came_from[way[way.size - 1]] is some(before) { way.push(before) }
+  way
+}
+
+// A new dike from a barrier to where the hand ran on, unless that's an overshoot in the fields.
+fn run_on(land: Land, from: Cell, places: [Vec2], job: Job) -> List<Post> {
+  end = places.last() else return []
+  posts = staked_line(fill_in([center_of(from)] + places), job)
+  is_over = posts.size - 1 <= longest_overshoot and land.is_enclosed(cell_under(end))
+  if is_over { [] } else { posts }
 }
 
 // Whether a path has gone round, and come back to about where it began.
@@ -150,9 +186,24 @@ fn without_overshoot(land: Land, path: [Vec2], posts: [Post]) -> List<Post> {
   first = posts.find_where(post => land.is_open(post.stake.cell)) else return posts
   last = posts.find_last_where(post => land.is_open(post.stake.cell)) else return posts
   longest = min(longest_overshoot, last + 1 - first)
-  begins_over = first <= longest and land.is_enclosed(cell_under(start))
-  ends_over = posts.size - 1 - last <= longest and land.is_enclosed(cell_under(end))
+  begins_over = first <= longest
+    and land.is_enclosed(cell_under(start))
+    and not seals(land, posts[..first], posts[first], posts[first + 1..])
+  ends_over = posts.size - 1 - last <= longest
+    and land.is_enclosed(cell_under(end))
+    and not seals(land, posts[last + 1..], posts[last], posts[..last])
   posts[if begins_over { first } else { 0 }..if ends_over { last + 1 } else { posts.size }]
+}
+
+// Whether a stub in the fields carries the line from `cut`, across a lower dike, to something
+// that's as high as itself or to the rest of the line. Without it there would be a low gap.
+fn seals(land: Land, stub: [Post], cut: Post, rest: [Post]) -> Bool {
+  job = cut.stake.job
+  grid.around(cut.stake.cell)
+      .any(cell => land.has_dike(cell) and not land.is_done(Stake { cell, job }))
+    and stub
+      .flat_map(post => grid.around(post.stake.cell))
+      .any(cell => land.is_done(Stake { cell, job }) or rest.any(post => post.stake.cell == cell))
 }
 
 fn Post.offset(self) -> F32 { (@place - center_of(@stake.cell)).length() }
