@@ -1,6 +1,7 @@
 import random
 import shading { vec2 }
 import ./helpers { at }
+import ./tracing { round_both }
 import ./world { News }
 
 // A small ring out on the flats of the first coast.
@@ -70,4 +71,20 @@ test "a sea wall that's traced over a summer dike leaves no low gap where the ha
   _ = news_until(edit world, 1612)
   expect news_until(edit world, 1613)
     == [:storm(290, ["Samphire Polder"]), :lost("Samphire Polder")]
+}
+
+const at_samphires_dike: List<Vec2> = [vec2(100.5, 76.5), vec2(103.5, 76.5)]
+
+test "digging warns of the land that it opens, though a wall is waiting outside it" {
+  var world = World(1)
+  _ = draw(edit world, round_both, :build(:sea_wall))
+  for _ in 0..150 { world.step() }
+  expect Draft(world, at_samphires_dike, :remove).summary()
+    == "Returns 30 loads, and gives 352 acres to the sea"
+
+  _ = news_until(edit world, 1613)
+  acres = world.register.acres()
+  expect Draft(world, at_samphires_dike, :remove).summary() == "Returns 30 loads"
+  _ = draw(edit world, at_samphires_dike, :remove)
+  expect news_until(edit world, 1614) == [] and world.register.acres() >= acres
 }
