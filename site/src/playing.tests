@@ -187,6 +187,20 @@ test "digging through a sea dike is warned of, and drowns the polder until a new
   expect tab.count(css(".drowned text")) == 0 and clay_account(tab).last() == 1500
 }
 
+test "the warning about digging keeps up with the dikes while the stroke is held" {
+  set_time_limit(4m)
+  tab = open_chart()
+  wait(1s)
+  trace_path(tab, ring_path)
+  tab.pointer_up()
+  wait(1s)
+  tab.press("4")
+  trace_path(tab, [vec2(88.5, 50.5), vec2(91.5, 50.5)])
+  expect not tab.has_text(css(".estimate"), "to the sea")
+  wait(4s)
+  expect tab.has_text(css(".estimate"), "gives 209 acres to the sea")
+}
+
 test "the button for a new coast stands apart from the atlas, and has its words where they fit" {
   set_time_limit(4m)
   tab = open_chart()

@@ -1,4 +1,4 @@
-import random
+import random { Rng }
 import shading { vec2 }
 import ./helpers { at }
 import ./tracing { round_both }
@@ -87,4 +87,47 @@ test "digging warns of the land that it opens, though a wall is waiting outside 
   expect Draft(world, at_samphires_dike, :remove).summary() == "Returns 30 loads"
   _ = draw(edit world, at_samphires_dike, :remove)
   expect news_until(edit world, 1614) == [] and world.register.acres() >= acres
+}
+
+// ## Any orders, on top of any others
+
+// A ring, or for digging a part of one, on or near the first two polders. They're set on a coarse
+// grid, so that they often meet.
+fn any_path(edit rng: Rng, job: Job) -> List<Vec2> {
+  corner = vec2(F32(rng.between(21, 28) * 4) + 0.5, F32(rng.between(16, 20) * 4) + 0.5)
+  (across, down) = (vec2(F32(rng.between(2, 5) * 4), 0), vec2(0, F32(rng.between(2, 4) * 4)))
+  ring = [corner, corner + across, corner + across + down, corner + down, corner]
+  if job == :remove { ring[..2] } else { ring[..] }
+}
+
+fn any_dike(edit rng: Rng) -> Job { :build(land.Grade.all[rng.below(3)]) }
+
+// The enclosed cells that come to lie open as the gang goes on, until it has dug all that it's to.
+fn opened_by_the_gang(take world: World) -> Set<Cell> {
+  all: List<Cell> = List.filled_by(cell_count, cell => cell)
+  enclosed = all.filter(cell => world.land.is_enclosed(cell))
+  while world.stakes.any(stake => stake.job == :remove) { world.step() }
+  Set.of(enclosed.filter(cell => world.land.is_open(cell)))
+}
+
+test "whatever stakes are waiting, digging opens just the land that its estimate gave" {
+  set_time_limit(8m)
+  var rng = random.new(each(1..=3)), warning_count = 0
+  first = World(1)
+  for _ in 0..6 {
+    var world = copy first
+    if rng.chance(0.5) { _ = draw(edit world, round_both, any_dike(edit rng)) }
+    for _ in 0..8 {
+      job = if rng.chance(0.5) { Job.remove } else { any_dike(edit rng) }
+      (draft, opened_anyway) =
+        (Draft(world, any_path(edit rng, job), job), opened_by_the_gang(world))
+      world.order(draft.posts)
+      opened = opened_by_the_gang(world).keys().filter(cell => not opened_anyway.has(cell))
+      expect opened == draft.exposed
+      if not opened.is_empty() { warning_count += 1 }
+      for _ in 0..rng.below(2) * rng.below(60) { world.step() }
+    }
+  }
+
+  expect warning_count > 0
 }
