@@ -24,6 +24,13 @@ pub var pointer: (F64, F64)? = none
 var path: List<Vec2> = []
 var pointers = gestures.Pointers.new()
 
+// The dikes may change under a hand that's holding still.
+task follow_the_dikes {
+  restart on game.coast.revision
+
+  if @path.size > 1 { work_out_plan() }
+}
+
 pub fn choose(job: Job?) {
   @tool = job
   if @path.size > 1 { work_out_plan() }

@@ -1,7 +1,7 @@
 // What a stroke would cost and what it would do, worked out before the player lets go.
 import shading { Vec2 }
 import ./grid { Cell, cell_count }
-import ./land { Job }
+import ./land { Job, Land, Stake }
 import ./stroke { Post, posts_for }
 import ./world { World }
 
@@ -14,21 +14,32 @@ pub data Draft {
   exposed: List<Cell> = [],
 }
 
-// Tries the stroke on a copy of the land, after the work that's staked out already.
+// A stroke is fitted to the land, and priced, as that will be after the work that's staked out
+// already. It's tried on the land as the gang will find it, and digging goes ahead of all building.
 pub fn Draft.new(world: World, path: [Vec2], job: Job) -> Draft {
-  var trial = copy world.land
-  trial.finish(world.stakes)
-  before = copy trial
-  posts = posts_for(trial, path, job)
-  trial.finish(posts.map(post => post.stake))
+  planned = finished(world.land, world.stakes)
+  posts = posts_for(planned, path, job)
+  stakes = posts.map(post => post.stake)
+  cost = planned.cost_of_all(stakes)
+  before = if job == :remove {
+    finished(world.land, world.stakes.filter(stake => stake.job == :remove))
+  } else {
+    planned
+  }
 
-  var draft = Draft { posts, cost: trial.works.in_dikes() - before.works.in_dikes() }
+  trial = finished(before, stakes)
+  var draft = Draft { posts, cost }
   for cell in 0..cell_count {
     if before.is_open(cell) and trial.is_enclosed(cell) { draft.gained.push(cell) }
     if before.is_enclosed(cell) and trial.is_open(cell) { draft.exposed.push(cell) }
   }
 
   draft
+}
+
+fn finished(take land: Land, stakes: [Stake]) -> Land {
+  land.finish(stakes)
+  land
 }
 
 pub fn Draft.summary(self) -> Text {

@@ -107,7 +107,10 @@ fn opened_by_the_gang(take world: World) -> Set<Cell> {
   all: List<Cell> = List.filled_by(cell_count, cell => cell)
   enclosed = all.filter(cell => world.land.is_enclosed(cell))
   while world.stakes.any(stake => stake.job == :remove) { world.step() }
-  Set.of(enclosed.filter(cell => world.land.is_open(cell)))
+
+  // The last shift may go on to build on a cell that it has opened, which then has the sea beside
+  // it.
+  Set.of(enclosed.filter(cell => grid.neighbors(cell).any(side => world.land.is_open(side))))
 }
 
 test "whatever stakes are waiting, digging opens just the land that its estimate gave" {
