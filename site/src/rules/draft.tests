@@ -1,7 +1,7 @@
 import random { Rng }
 import shading { vec2 }
 import ./helpers { at }
-import ./tracing { round_both }
+import ./tracing { from_the_sluice, round_both }
 import ./world { News }
 
 // A small ring out on the flats of the first coast.
@@ -87,6 +87,22 @@ test "digging warns of the land that it opens, though a wall is waiting outside 
   expect Draft(world, at_samphires_dike, :remove).summary() == "Returns 30 loads"
   _ = draw(edit world, at_samphires_dike, :remove)
   expect news_until(edit world, 1614) == [] and world.register.acres() >= acres
+}
+
+test "a sea wall that ends on the corner of a waiting dike doesn't hold it up" {
+  var world = World(1)
+  _ = draw(edit world, from_the_sluice, :build(:summer))
+  _ = draw(edit world, [vec2(170.5, 89.5), vec2(165.5, 66.5), vec2(130.5, 68.5)], :build(:sea_wall))
+  for _ in 0..150 { world.step() }
+  expect world.take_news() == [:won("St Anna Polder", 302)]
+
+  if each(false, true) {
+    world.pull_up_stakes()
+    expect news_until(edit world, 1601) == [] and world.register.polders.size == 3
+  } else {
+    expect news_until(edit world, 1606).has(:won("Curlew Polder", 847))
+    expect world.stakes.is_empty() and world.land.grade(at(130, 68)) == :sea_wall
+  }
 }
 
 // ## Any orders, on top of any others
