@@ -1,6 +1,7 @@
 import random { Rng }
 import shading { vec2 }
 import ./helpers { at }
+import ./weather
 import ./tracing { from_the_sluice, round_both }
 import ./world { News }
 
@@ -149,4 +150,37 @@ test "whatever stakes are waiting, digging opens just the land that its estimate
   }
 
   expect warning_count > 0
+}
+
+test "however dikes share cells, none waits for a later one, and each cell ends at the tallest" {
+  set_time_limit(8m)
+  var rng = random.new(each(1..=3)), world = World(1), tallest = Map<Cell, Int>()
+  for _ in 0..8 {
+    // The estimate leaves out cells that will be tall enough anyway, and the reeve's orders don't.
+    grade = land.Grade.all[rng.below(3)]
+    path = any_path(edit rng, :build(grade))
+    posts = if rng.chance(0.5) {
+      Draft(world, path, :build(grade)).posts
+    } else {
+      posts_for(world.land, path, :build(grade))
+    }
+
+    var alone = copy world
+    world.order(posts)
+    for post in posts {
+      tallest[post.stake.cell] = max(tallest.get(post.stake.cell) else 0, grade.crest)
+    }
+
+    // As long as the earlier dikes would have had work waiting, they're built just as fast.
+    var both = copy world
+    for _ in 0..weather.ticks_per_year {
+      if alone.stakes.size < 2 { break }
+      alone.step()
+      both.step()
+      expect both.land.works.rises == alone.land.works.rises
+    }
+  }
+
+  built = finished(world.land, world.stakes)
+  for cell, crest in tallest { expect built.crest(cell) == crest }
 }

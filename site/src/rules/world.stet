@@ -148,6 +148,12 @@ pub fn World.restored(self, snapshot: Snapshot) -> World? {
 // Stakes out some work. A new stake takes the place of any that's waiting in the same cell, except
 // that a dike still has to be dug away before a lower one can stand there.
 pub fn World.order(edit self, posts: [Post]) {
+  // The dikes that were waiting are all still to be built, in the same order, before any new one.
+  claim if posts.all(post => post.stake.job != :remove) {
+    (earlier, now) = (building(old @stakes), building(@stakes))
+    earlier.size <= now.size and now[..earlier.size] == earlier
+  }
+
   jobs = Map.of(posts, post => (post.stake.cell, post.stake.job))
   @stakes.retain(waiting => {
     job = jobs.get(waiting.cell) else return true
@@ -162,6 +168,8 @@ pub fn World.order(edit self, posts: [Post]) {
   // Digging away comes first, since the building may be waiting for that very clay.
   @stakes.sort_by(stake => stake.job != :remove)
 }
+
+spec fn building(stakes: [Stake]) -> [Stake] { stakes.filter(stake => stake.job != :remove) }
 
 pub fn World.pull_up_stakes(edit self) { @stakes.clear() }
 
