@@ -103,9 +103,9 @@ pub fn blank() -> Snapshot {
 // A stretch of the earlier list, or an item that wasn't in it.
 pub type Piece<T> = kept(from: Size, to: Size) | added(T)
 
-// A cell has at most two stakes, and there are far fewer polders. Without a limit, a forged file
-// could double a list at every leaf.
-const longest_list = 2 * cell_count
+// A cell has at most one stake for each of the four jobs, and there are far fewer polders. Without
+// a limit, a forged file could double a list at every leaf.
+const longest_list = 4 * cell_count
 
 fn pieces<T: Equal + Copy + Owned>(before: [T], after: [T]) -> List<Piece<T>> {
   var found = List<Piece<T>>()

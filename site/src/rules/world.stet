@@ -3,7 +3,7 @@ import random { Rng }
 import shading { Vec2 }
 import ./advance
 import ./grid { Cell, Layer, cell_count, center_of, neighbors }
-import ./land { Grade, Land, Stake, Tide }
+import ./land { Grade, Job, Land, Stake, Tide }
 import ./marsh { Marsh }
 import ./names
 import ./polder { Polder }
@@ -145,28 +145,63 @@ pub fn World.restored(self, snapshot: Snapshot) -> World? {
 
 // ## What the player does
 
-// Stakes out some work. A new stake takes the place of any that's waiting in the same cell, except
-// that a dike still has to be dug away before a lower one can stand there.
+// Stakes out some work. Digging takes the place of any stake that's waiting in the same cell.
+// Building calls off the digging there, unless a dike has to go before a lower one can stand. Where
+// a lower dike is waiting, that's built in its turn and raised later.
 pub fn World.order(edit self, posts: [Post]) {
   // The dikes that were waiting are all still to be built, in the same order, before any new one.
   claim if posts.all(post => post.stake.job != :remove) {
-    (earlier, now) = (building(old @stakes), building(@stakes))
-    earlier.size <= now.size and now[..earlier.size] == earlier
+    (was, now) = (building(old @stakes), building(@stakes))
+    was.size <= now.size and now[..was.size] == was
+  }
+
+  // Each cell of a new dike has a stake, for that height or a greater one.
+  claim every post in posts {
+    if post.stake.job is :build(grade) { is_staked(@stakes, post.stake.cell, grade) }
   }
 
   jobs = Map.of(posts, post => (post.stake.cell, post.stake.job))
-  @stakes.retain(waiting => {
+  var digs = @stakes.filter(waiting => {
+    if waiting.job != :remove { return false }
     job = jobs.get(waiting.cell) else return true
-    waiting.job == :remove and job is :build(grade) and grade.crest < @land.crest(waiting.cell)
+    job is :build(grade) and grade.crest < @land.crest(waiting.cell)
   })
 
-  for post in posts {
-    if not @land.has_dike(post.stake.cell) { @posts[post.stake.cell] = post.place }
-    @stakes.push(post.stake)
+  earlier =
+    @stakes.filter(waiting => waiting.job != :remove and jobs.get(waiting.cell) != Job.remove)
+  prove if posts.all(post => post.stake.job != :remove) { earlier == building(@stakes) }
+
+  // A cell's stakes go from lowest to tallest, and the map keeps the last.
+  tallest = Map.of(earlier, waiting => (waiting.cell, waiting.job))
+  var later = List<Stake>()
+  for done, post in posts {
+    invariant every dig in digs { dig.job == :remove }
+    invariant every past in posts[..done] {
+      if past.stake.job is :build(grade) {
+        is_staked(earlier, past.stake.cell, grade) or later.has(past.stake)
+      }
+    }
+
+    Stake { cell, job } = post.stake
+    if not @land.has_dike(cell) and not tallest.has(cell) { @posts[cell] = post.place }
+    match (job, tallest.get(cell)) {
+      (:remove, _) => digs.push(post.stake)
+      (:build(grade), some(:build(waiting))) if grade.crest <= waiting.crest => {}
+      else => later.push(post.stake)
+    }
   }
 
   // Digging away comes first, since the building may be waiting for that very clay.
-  @stakes.sort_by(stake => stake.job != :remove)
+  prove building(digs).is_empty()
+  prove building(earlier) == earlier
+  prove building(digs + earlier + later) == earlier + building(later)
+  @stakes = digs + earlier + later
+}
+
+spec fn is_staked(stakes: [Stake], cell: Cell, grade: Grade) -> Bool {
+  any stake in stakes {
+    stake.cell == cell and stake.job is :build(staked) and staked.crest >= grade.crest
+  }
 }
 
 spec fn building(stakes: [Stake]) -> [Stake] { stakes.filter(stake => stake.job != :remove) }
