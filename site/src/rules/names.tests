@@ -124,6 +124,36 @@ test "joined polders keep the larger one's name, and the other is free again" {
   expect game.coast.rename(samphire, "Home") succeeds
 }
 
+fn finish(edit game: Game, path: [Vec2], job: land.Job = :build(:summer)) -> List<Text> {
+  draw(edit game, path, job)
+  while not game.coast.stakes.is_empty() { game.coast.step() }
+  game.coast.take_news().map(words.announcement)
+}
+
+test "so do polders that are joined inside a drowned one, which stays drowned" {
+  var game = new_game()
+  play_to(edit game, 1613)
+  expect finish(edit game, [vec2(97.5, 87.5), vec2(97.5, 76.5)])
+    == ["St Anna Polder is won from the sea: 115 acres."]
+  game.coast.rename(2, "Sara's Fen")
+  expect finish(edit game, [vec2(104.5, 85.5), vec2(104.5, 77.5), vec2(103.5, 76.5)])
+    == ["Curlew Polder is won from the sea: 52 acres."]
+
+  expect finish(edit game, [vec2(97.5, 81.5), vec2(97.5, 83.5)], job: :remove) == []
+  register = reloaded(game).coast.register
+  expect register.polders.map(polder => (polder.deed.name(), polder.deed.year, polder.cells.size))
+    == [("Oldland Polder", 1548, 345), ("Sara's Fen", 1613, 172)]
+  expect names_of(register.drowned) == ["Samphire Polder"]
+  expect clay_of(game.coast) == (3968, 1063, 2905)
+}
+
+test "a drowned polder whose gap is closed is still won back" {
+  var game = new_game()
+  play_to(edit game, 1613)
+  expect finish(edit game, [vec2(103.5, 76.5), vec2(105.5, 76.5), vec2(107.5, 77.5)])
+    == ["Samphire Polder is won from the sea: 351 acres."]
+}
+
 test "names are kept with the game, and each leaf has those of its own day" {
   var game = with_saras_fen()
   play_to(edit game, 1601)
