@@ -176,6 +176,36 @@ test "a part that's cut off doesn't take the name of a drowned polder that once 
   expect estate.listing() == ["Oldland Polder 261", "St Anna Polder 81"]
 }
 
+fn numbers_of(polders: [Polder]) -> List<Size> { polders.map(polder => polder.deed.number) }
+
+type Strip = Int where 2 <= it <= 14
+
+test "digging that lets in no sea leaves each deed with its land, and wins back no drowned polder" (
+  widths: [Strip; 4],
+  holes: [(Span, Span); 6],
+) {
+  // Strips are won one by one from the west of a drowned polder. The narrowest are rough grass.
+  var estate = Estate {}, walls: List<Int> = [10]
+  estate.work(ring(10, 10, 70, 20))
+  estate.work([Stake { cell: at(70, 15), job: :remove }])
+  for width in widths {
+    column = walls[walls.size - 1] + width
+    estate.work(block(column, 11, column, 19))
+    walls.push(column)
+  }
+
+  for (wall, row) in holes {
+    before = copy estate.register
+    estate.work([Stake { cell: at(walls[1 + wall % 3], 11 + row % 9), job: :remove }])
+    expect numbers_of(estate.register.drowned) == numbers_of(before.drowned)
+    for polder in estate.register.polders {
+      parts = before.polders.filter(part => polder.cells.has(part.cells[0]))
+      largest = parts.max_by(part => part.cells.size) else continue
+      expect parts.any(part => part.cells.size == largest.cells.size and part.deed == polder.deed)
+    }
+  }
+}
+
 // The register as it would be if nothing had ever been renamed.
 pub fn unnamed(take register: Register) -> Register {
   for edit polder in register.polders { polder.deed = unnamed_deed(polder.deed) }
