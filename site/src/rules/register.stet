@@ -427,7 +427,8 @@ fn cut_from(standing: [Holding], cells: [Cell]) -> Deed? {
 }
 
 // Takes out the polder that shares the most cells with a piece, if that's over a third of its own.
-// A piece that's cut off from a standing polder doesn't win back a drowned one.
+// A piece that has any of a standing polder's land wasn't won from the sea, so it doesn't win back
+// a drowned one.
 fn take_ancestor(edit former: List<Polder>, standing: [Holding], cells: [Cell]) -> Polder? {
   claim if result is some(taken) {
     any k in 0..(old former).size {
@@ -443,7 +444,9 @@ fn take_ancestor(edit former: List<Polder>, standing: [Holding], cells: [Cell]) 
     shared = polder.cells.count(cell => inside.has(cell))
     if shared <= most or shared * 3 <= polder.cells.size { continue }
     is_standing = standing.any(holding => holding.deed.number == polder.deed.number)
-    if is_standing or cut_from(standing, cells) is none { (best, most) = (k, shared) }
+    if is_standing or not standing.any(holding => holding.cells.any(cell => inside.has(cell))) {
+      (best, most) = (k, shared)
+    }
   }
 
   former.remove(try best)
