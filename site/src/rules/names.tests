@@ -56,6 +56,28 @@ test "a name that's empty, too long or another polder's is refused, and changes 
   expect are_just_alike(coast, World(1))
 }
 
+const family = "\u{1f468}\u{200d}\u{1f469}\u{200d}\u{1f467}"
+
+test "a name that doesn't show, or that's another's but for what doesn't show, is refused" {
+  var coast = World(1)
+  for blank in ["\u{200b}", "\u{ad}"] { expect coast.rename(samphire, blank) fails Refusal.empty }
+  expect coast.rename(samphire, "Oldland\u{200b} Polder") fails Refusal.taken(
+    "Oldland Polder",
+    false,
+  )
+  coast.rename(samphire, "Sara {family}")
+  expect names_of(coast.register.polders)[samphire] == "Sara {family}"
+}
+
+test "so is one with a control character, a direction override or a heap of accents" {
+  var coast = World(1)
+  for name in ["Sara\u{1}", "\u{202e}Sara", "e{"\u{301}".repeat(300)}"] {
+    expect coast.rename(samphire, name) fails _
+  }
+
+  expect are_just_alike(coast, World(1))
+}
+
 test "a polder may change its own capitals, and the name that it gives up is free" {
   var coast = World(1)
   coast.rename(samphire, "SAMPHIRE POLDER")
