@@ -78,6 +78,55 @@ test "so is one with a control character, a direction override or a heap of acce
   expect are_just_alike(coast, World(1))
 }
 
+// Spaces of no width, joiners, marks, selectors, tags and fillers.
+const unseen: List<Text> = [
+  "\u{ad}", "\u{34f}", "\u{61c}", "\u{115f}", "\u{17b4}", "\u{180e}", "\u{200b}", "\u{200c}",
+  "\u{200d}", "\u{200e}", "\u{200f}", "\u{2060}", "\u{2062}", "\u{2800}", "\u{3164}", "\u{fe0f}",
+  "\u{feff}", "\u{ffa0}", "\u{fff9}", "\u{fffc}", "\u{1d173}", "\u{e0041}", "\u{e0100}",
+]
+
+test "whatever doesn't show, and wherever it's slipped in, an empty or taken name stays refused" {
+  var coast = World(1)
+  coast.rename(oldland, "Één Fen")
+  for (name, refusal) in [
+    ("", Refusal.empty),
+    (" ", :empty),
+    ("E\u{301}én  fen ", :taken("Één Fen", false)),
+  ] {
+    letters = name.chars.list().map(letter => "{letter}")
+    for at in 0..=letters.size {
+      for hidden in unseen + [unseen[..4].join("")] {
+        typed = (letters[..at] + [hidden] + letters[at..]).join("")
+        coast.rename(samphire, typed) catch e {
+          expect e == refusal
+          continue
+        }
+
+        panic("{typed} was accepted")
+      }
+    }
+  }
+}
+
+test "no control character or direction override gets into a name, and nor do 241 code points" {
+  var coast = World(1)
+  for code in 0..0x2100 {
+    letter = Char.of(code) else continue
+    is_control = code < 0x20 or 0x7f <= code < 0xa0
+    is_override = 0x202a <= code <= 0x202e or 0x2066 <= code <= 0x2069
+    if is_override or is_control and not letter.is_space() {
+      expect coast.rename(samphire, "Sa{letter}ra") fails _
+    } else {
+      expect coast.rename(samphire, "Sa{letter}ra") succeeds
+    }
+  }
+
+  for filler in ["\u{301}", "\u{200d}", "\u{e0041}"] {
+    expect coast.rename(samphire, "  e{filler.repeat(239)}  ") succeeds
+    expect coast.rename(samphire, "e{filler.repeat(each(240, 200_000))}") fails _
+  }
+}
+
 test "a polder may change its own capitals, and the name that it gives up is free" {
   var coast = World(1)
   coast.rename(samphire, "SAMPHIRE POLDER")
