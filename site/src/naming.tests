@@ -64,6 +64,14 @@ test "a refusal says why, and leaves the text to be put right" {
     ("   ", "A polder needs a name."),
     ("OLDLAND  POLDER", "Another polder is called Oldland Polder."),
     ("Nieuwe Mariënwaard Polder", "A name can have up to 24 characters, and this has 25."),
+    ("\u{200b}", "A polder needs a name."),
+    ("Oldland\u{200b} Polder", "Another polder is called Oldland Polder."),
+    ("Sara\u{1}", "A name can't have a control character, and this has one."),
+    ("\u{202e}Sara", "A name can't have a direction override, and this has one."),
+    (
+      "e{"\u{301}".repeat(300)}",
+      "A name can have up to 240 code points, counting each accent and hidden mark, and this has 301.",
+    ),
   ] {
     tab.type(css("#new-name"), typed)
     expect tab.count(css("#refusal")) == 0

@@ -1,7 +1,7 @@
 // How the page puts things.
 import ./rules/grid { Cell }
 import ./rules/history { History }
-import ./rules/names { Refusal, most_characters }
+import ./rules/names { Refusal, most_characters, most_code_points }
 import ./rules/polder { Polder }
 import ./rules/world { News, World }
 
@@ -30,6 +30,9 @@ pub fn announcement(news: News) -> Text {
 pub fn reason(refusal: Refusal) -> Text {
   match refusal {
     :empty => "A polder needs a name."
+    :control_character => "A name can't have a control character, and this has one."
+    :direction_override => "A name can't have a direction override, and this has one."
+    :too_many_code_points(count) => "A name can have up to {most_code_points} code points, counting each accent and hidden mark, and this has {count.with_commas()}."
     :too_long(count) =>
       "A name can have up to {most_characters} characters, and this has {count.with_commas()}."
     :taken(name, false) => "Another polder is called {name}."

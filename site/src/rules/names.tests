@@ -71,10 +71,9 @@ test "a name that doesn't show, or that's another's but for what doesn't show, i
 
 test "so is one with a control character, a direction override or a heap of accents" {
   var coast = World(1)
-  for name in ["Sara\u{1}", "\u{202e}Sara", "e{"\u{301}".repeat(300)}"] {
-    expect coast.rename(samphire, name) fails _
-  }
-
+  expect coast.rename(samphire, "Sara\u{1}") fails Refusal.control_character
+  expect coast.rename(samphire, "\u{202e}Sara") fails Refusal.direction_override
+  expect coast.rename(samphire, "e{"\u{301}".repeat(300)}") fails Refusal.too_many_code_points(301)
   expect are_just_alike(coast, World(1))
 }
 
@@ -235,7 +234,7 @@ test "names are kept with the game, and each leaf has those of its own day" {
   expect names_of(leaf(game, 1600).register.polders) == ["Oldland Polder", "Samphire Polder"]
 }
 
-test "a snapshot with a name that would have been refused is refused too" {
+test "a snapshot with a name that would always have been refused is refused too" {
   var game = new_game()
   play_to(edit game, each(1600, 1613))
   var forged = game.coast.snapshot()

@@ -69,7 +69,7 @@ pub fn Deed.name(self) -> Text {
 }
 
 pub fn Deed.name_key(self) -> Text {
-  claim result == unicode.name_key(@name())
+  claim result == unicode.name_key(names.shown(@name()))
   claim never panics
   claim terminates
 

@@ -87,8 +87,9 @@ pub fn Register.restored(snapshot: Snapshot, land: Land, marsh: Marsh) -> Regist
 
   var history = try History.restored(snapshot.first_years, snapshot.flood_years)
   var polders = List<Polder>(), drowned = List<Polder>()
+  deeds = snapshot.deeds()
   for k, entry in snapshot.entries {
-    laid_out = try polder.restored(snapshot.plans[k], entry.deed, entry.outlet, entry.inflows)
+    laid_out = try polder.restored(snapshot.plans[k], deeds[k], entry.outlet, entry.inflows)
     if entry.is_drowned { drowned.push(laid_out) } else { polders.push(laid_out) }
   }
 
@@ -131,13 +132,14 @@ pub fn Register.rename(edit self, number: Size, typed: Str) {
     @is_renamed_from(old self, number, names.tidied(typed))
   }
 
-  // It's refused just if it's empty, too long, or another polder's.
+  // It's refused just if it's unfit, or is another polder's as far as it shows.
   claim if (old @polders).find_where(polder => polder.deed.number == number) is some(own) {
     succeeds
-      == (1 <= unicode.grapheme_count(names.tidied(typed)) <= 24
-        and every k, other in old @polders + old @drowned {
-          k == own or unicode.name_key(other.deed.name()) != unicode.name_key(names.tidied(typed))
-        })
+      == (is_fit(names.tidied(typed)) and every k, other in old @polders + old @drowned {
+        k == own
+          or unicode.name_key(names.shown(other.deed.name()))
+            != unicode.name_key(names.shown(names.tidied(typed)))
+      })
   }
 
   at = @polders.find_where(polder => polder.deed.number == number) else panic("no such polder")
@@ -162,6 +164,17 @@ pub fn Register.rename(edit self, number: Size, typed: Str) {
   prove @polders[at].deed.name_key() == key
 }
 
+// Something shows, it isn't too long, and it has no control character or direction override.
+spec fn is_fit(name: Str) -> Bool {
+  names.shown(name).size > 0
+    and unicode.grapheme_count(name) <= 24
+    and name.char_count() <= 240
+    and every letter in name.chars.list() {
+      unicode.category(letter) != :control
+        and not (0x202a <= Int(letter) <= 0x202e or 0x2066 <= Int(letter) <= 0x2069)
+    }
+}
+
 // Whether the polder with this number has this name now, and all else is as it was.
 pub spec fn Register.is_renamed_from(self, before: Register, number: Size, name: Text) -> Bool {
   at = before.polders.find_where(polder => polder.deed.number == number) else return false
@@ -180,7 +193,7 @@ pub spec fn Register.is_renamed_from(self, before: Register, number: Size, name:
 pub fn Register.revise(edit self, land: Land, marsh: Marsh, year: Int) -> Map<Size, Deed> {
   // A revision must never stop the game. Only the deeds' numbers or names could run out, after
   // 2^56.
-  claim never panics except [Register.new_deed]
+  claim never panics except [Register.new_deed, names.first_free]
   claim terminates
   claim @matches(land)
 
@@ -396,13 +409,7 @@ fn Register.new_deed(
   claim identical((@polders, @drowned, @history), old (@polders, @drowned, @history))
 
   number = copy @deed_count
-  var place: Size = number + @passed_count
-  while in_use.has(names.key(names.polder_name(place))) {
-    decreases (1 << 56) - place
-
-    place += 1
-  }
-
+  place = names.first_free(number + @passed_count, in_use)
   (@deed_count, @passed_count) = (number + 1, place - number)
   Deed { number, year, survey: Survey(cells), flooded_in, place_on_list: place }
 }

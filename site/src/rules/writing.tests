@@ -154,3 +154,56 @@ test "deeds that were kept before polders could be named have the names that the
   expect names_of(again.register.polders) == ["Oldland Polder 1548", "Samphire Polder 1591"]
   expect are_alike_but_for_names(again, coast) and again.register.passed_count == 0
 }
+
+// A game as it would have been written before names were judged by what shows, with the two old
+// polders named like this from the first.
+fn written_with_names(game: Game, typed: [Text]) -> Text {
+  var lines = List<Text>(), before = change.blank()
+  for year in 1600..=game.atlas.last_year() {
+    var snapshot = leaf(game, year).snapshot()
+    for edit entry in snapshot.entries { entry.deed.own_name = typed[entry.deed.number] }
+    lines.push(Leaf(before, snapshot, []).line)
+    before = snapshot
+  }
+
+  present = Present {
+    seed: 1,
+    change: Change(before, before),
+    news: [],
+    has_reeve: false,
+    shows_example: false,
+  }
+
+  forged(lines + [codec.base64(bytes.encode(present))])
+}
+
+fn all_names(coast: World) -> List<Text> {
+  (coast.register.polders + coast.register.drowned).map(polder => polder.deed.name())
+}
+
+test "an earlier copy opens, and only the names that are now refused give way" {
+  set_time_limit(8m)
+  var played = new_game()
+  play_to(edit played, 1613)
+  heap = "e{"\u{301}".repeat(300)}"
+  cases: List<(List<Text>, List<Text>)> = [
+    (["Home", "Ho\u{200b}me"], ["Home", "Samphire Polder"]),
+    (["Ho\u{200b}me", "Home"], ["Oldland Polder", "Home"]),
+    (["Ho\u{200b}me", "Hom\u{ad}e"], ["Ho\u{200b}me", "Samphire Polder"]),
+    (["Sara\u{1}", "\u{202e}Sara"], ["Oldland Polder", "Samphire Polder"]),
+    (["\u{200b}", "Oldland\u{200b} Polder"], ["St Anna Polder", "Oldland\u{200b} Polder"]),
+    (["Samphire Polder", heap], ["Samphire Polder", "St Anna Polder"]),
+  ]
+
+  for k, (typed, now) in cases {
+    var game = read_game(written_with_names(played, typed)) else panic("it should open")
+    expect all_names(game.coast) == now and are_alike_but_for_names(game.coast, played.coast)
+    for year in 1600..=1613 by if k == 0 { 1 } else { 13 } {
+      past = leaf(game, year)
+      expect all_names(past) == now and are_alike_but_for_names(past, leaf(played, year))
+    }
+
+    play_to(edit game, 1614)
+    expect all_names(leaf(reloaded(game), 1614)) == now
+  }
+}
