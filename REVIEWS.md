@@ -1,5 +1,7 @@
 # Reviews
 
+Bugs 1, 2, 6 and 7 have since been mended, and so have the old tab that wiped out a newer game and the names that don't show. Digging at stakes no longer warns of land that it won't open, but still promises their clay. The other points stand.
+
 ## 2027-01-08, at 63d3a8d
 
 I tried these, and found nothing wrong:
