@@ -93,9 +93,13 @@ fn trace(land: Land, path: [Vec2], job: Job) -> Trace {
     }
   }
 
+  // Where the hand ran on past the barrier, the line follows it.
   if not is_loop(path) {
-    links.extend(run_on(land, start, places[..first].reversed(), job))
-    links.extend(run_on(land, held, places[last + 1..], job))
+    head = staked_line(fill_in([center_of(start)] + places[..first].reversed()), job)
+    tail = staked_line(fill_in([center_of(held)] + places[last + 1..]), job)
+    for end in [head, tail] {
+      if meet(head, tail) or not is_overshoot(land, end) { links.extend(end) }
+    }
   }
 
   Trace { mends, links }
@@ -127,12 +131,11 @@ fn way_back(came_from: Map<Cell, Cell?>, last: Cell) -> List<Cell> {
   way
 }
 
-// A new dike from a barrier to where the hand ran on, unless that's an overshoot in the fields.
-fn run_on(land: Land, from: Cell, places: [Vec2], job: Job) -> List<Post> {
-  end = places.last() else return []
-  posts = staked_line(fill_in([center_of(from)] + places), job)
-  is_over = posts.size - 1 <= longest_overshoot and land.is_enclosed(cell_under(end))
-  if is_over { [] } else { posts }
+// Whether a line that begins on a barrier soon stops in the fields.
+fn is_overshoot(land: Land, line: [Post]) -> Bool {
+  line.size - 1 <= longest_overshoot
+    and line.last() is some(end)
+    and land.is_enclosed(end.stake.cell)
 }
 
 // Whether a path has gone round, and come back to about where it began.
@@ -199,14 +202,17 @@ fn without_overshoot(land: Land, path: [Vec2], posts: [Post]) -> List<Post> {
 // that's as high as itself or to the rest of the line. Without it there would be a low gap.
 fn seals(land: Land, stub: [Post], cut: Post, rest: [Post]) -> Bool {
   job = cut.stake.job
-  grid.around(cut.stake.cell)
-      .any(cell => land.has_dike(cell) and not land.is_done(Stake { cell, job }))
-    and stub
-      .flat_map(post => grid.around(post.stake.cell))
-      .any(cell => land.is_done(Stake { cell, job }) or rest.any(post => post.stake.cell == cell))
+  at_cut = grid.around(cut.stake.cell).filter(cell => land.has_dike(cell))
+  if at_cut.all(cell => land.is_done(Stake { cell, job })) { return false }
+  beside = stub.flat_map(post => grid.around(post.stake.cell))
+  beside.any(cell => land.is_done(Stake { cell, job })) or meet(stub, rest)
 }
 
 fn Post.offset(self) -> F32 { (@place - center_of(@stake.cell)).length() }
+
+fn meet(line: [Post], other: [Post]) -> Bool {
+  line.any(post => other.any(near => touch(post.stake.cell, near.stake.cell)))
+}
 
 fn touch(a: Cell, b: Cell) -> Bool {
   (column_of(a) - column_of(b)).abs() <= 1 and (row_of(a) - row_of(b)).abs() <= 1

@@ -297,3 +297,12 @@ test "nor is one whose ends cross each other in the fields" {
   )
   expect land.sills[at(30, 50)] == 460
 }
+
+test "nor is one that traces a ring, and crosses itself in the fields" {
+  var land = flats()
+  build(edit land, ring(10, 10, 70, 60))
+  round: List<Vec2> = [vec2(10.5, 10.5), vec2(10.5, 60.5), vec2(70.5, 60.5), vec2(70.5, 10.5)]
+  path = [vec2(43.5, 16.5), vec2(36.5, 10.5)] + round + [vec2(45.5, 10.5), vec2(38.5, 16.5)]
+  draw(edit land, path, job: :build(:sea_wall))
+  expect land.sills[at(40, 40)] == 460
+}
