@@ -7,13 +7,14 @@ import ./chart/ornaments
 import ./chart/scenery
 import ./chart/signs { Kind, Sign }
 import ./looking {
-  brightness, hatching_contrast, is_hatched, look, open_chart, percent, point_at, ring_path,
-  tint_at, trace_path,
+  brightness, hatching_contrast, is_hatched, look, open_chart, percent, point_at, tint_at,
+  trace_path,
 }
+import ./rules/coasts { coast_after }
 import ./rules/grid { Cell, cell_count, center_of }
 import ./rules/land { Grade }
+import ./rules/paths { from_the_sluice, large_ring }
 import ./rules/polder { Polder, is_old_creek }
-import ./rules/tracing { coast_after, from_the_sluice }
 import ./rules/world { World }
 
 with test_tabs
@@ -158,9 +159,9 @@ test "a ring that's drawn is priced and staked out, and once it's built the tide
   set_time_limit(4m)
   tab = open_chart()
   wait(1s)
-  trace_path(tab, ring_path[..4])
+  trace_path(tab, large_ring[..4])
   expect tab.has_text(css(".estimate"), "encloses nothing new")
-  point_at(tab, ring_path[4])
+  point_at(tab, large_ring[4])
   expect tab.has_text(css(".estimate"), "encloses 209 acres")
   look(tab)
   expect tint_at(tab, vec2(90.5, 50.5)).is_red() and is_hatched(tab, inside_the_ring())

@@ -2,8 +2,8 @@
 import shading { Vec2, vec2 }
 import ./rules/helpers { at }
 import ./rules/land { Job }
+import ./rules/paths { from_the_sluice, round_both }
 import ./rules/stroke { posts_for }
-import ./rules/tracing { from_the_sluice, round_both }
 import ./rules/world { World }
 import ./words { announcement, describe }
 

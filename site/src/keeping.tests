@@ -1,18 +1,12 @@
 // The game as the browser keeps it.
 import test_tabs { BrowserTab, becomes_true, css, open_tab, wait }
-import ./keeper
-import ./looking { clay_account, date, is_on, open_chart, trace_path }
-import ./rules/atlas { Game }
+import ./looking { clay_account, date, is_on, kept_game, open_chart, trace_path }
 import ./rules/games { new_game, play_to, untouched_until, written }
-import ./rules/tracing { from_the_sluice, round_both }
+import ./rules/paths { from_the_sluice, round_both }
 
 with test_tabs
 
-fn kept(tab: BrowserTab) -> Game {
-  atlas.read_game(tab.stored(:local, keeper.key) else "") else panic("no game is kept")
-}
-
-fn kept_tick(tab: BrowserTab) -> Int { kept(tab).coast.weather.tick }
+fn kept_tick(tab: BrowserTab) -> Int { kept_game(tab).coast.weather.tick }
 
 test "a reload brings the game back paused, with a note and a button to go on" {
   set_time_limit(4m)
@@ -41,11 +35,11 @@ test "the game is kept at each order, on pausing, on hiding, and at the start of
   tab.click("Sea wall")
   trace_path(tab, round_both)
   tab.pointer_up()
-  expect kept(tab).coast.stakes.size > 100
+  expect kept_game(tab).coast.stakes.size > 100
   tab.press("escape")
-  expect kept(tab).coast.stakes.is_empty()
+  expect kept_game(tab).coast.stakes.is_empty()
   tab.press("s")
-  expect kept(tab).coast.weather.storm.year == 1600
+  expect kept_game(tab).coast.weather.storm.year == 1600
 
   for act in 0..2 {
     before = kept_tick(tab)
@@ -58,9 +52,9 @@ test "the game is kept at each order, on pausing, on hiding, and at the start of
 
   tab.press("f")
   expect becomes_true(6s, () => date(tab).starts_with("Anno 1601"))
-  expect kept_tick(tab) == 600 and kept(tab).atlas.last_year() == 1601
+  expect kept_tick(tab) == 600 and kept_game(tab).atlas.last_year() == 1601
   tab.press("r")
-  expect kept(tab).has_reeve
+  expect kept_game(tab).has_reeve
 }
 
 test "the reeve's game goes on after a reload just as it would have" {
@@ -76,7 +70,7 @@ test "the reeve's game goes on after a reload just as it would have" {
     tab.reload()
   }
 
-  game = kept(tab)
+  game = kept_game(tab)
   play_to(edit unbroken, game.coast.weather.year(), time: game.coast.weather.time_of_year())
   expect game.atlas.last_year() == 1601 and written(game) == written(unbroken)
 }
@@ -103,10 +97,10 @@ test "a new coast replaces the kept game and its atlas, but only if the player a
   tab = open_chart(kept: untouched_until(1602))
   tab.click("Chart a new coast")
   tab.click("Cancel")
-  expect kept(tab).atlas.last_year() == 1602
+  expect kept_game(tab).atlas.last_year() == 1602
   tab.click("Chart a new coast")
   tab.click("New coast")
-  expect kept(tab).atlas.last_year() == 1600 and kept(tab).coast.terrain.seed != 1
+  expect kept_game(tab).atlas.last_year() == 1600 and kept_game(tab).coast.terrain.seed != 1
   expect tab.count(css(".note")) == 0 and not is_on(tab, "Pause")
 }
 
@@ -116,22 +110,4 @@ test "if what was kept can't be read, the page says so and starts the first coas
   tab = open_chart(kept: each("", text[..text.size / 2]))
   expect tab.has_text(css(".toast"), "couldn't be read")
   expect date(tab) == "Anno 1600 · 697 acres won" and not is_on(tab, "Pause")
-}
-
-test "of two tabs, the game that the player goes on with comes back, whole" {
-  set_time_limit(4m)
-  (one, other) = (open_chart(kept: untouched_until(1601)), open_tab("/"))
-  other.click("Chart a new coast")
-  other.click("New coast")
-  expect kept(one).coast.terrain.seed != 1
-  other.hide()
-  one.click("Go on with this one, in 1601")
-  one.click("Call the storm")
-  other.close()
-
-  var game = new_game()
-  play_to(edit game, 1601)
-  game.coast.call_storm()
-  expect one.stored(:local, keeper.key) == written(game)
-  expect date(open_tab("/")) == "Anno 1601 · 697 acres won"
 }

@@ -1,13 +1,11 @@
 import shading { Vec2, vec2 }
 import test_tabs { BrowserTab, css, wait }
 import ./keeper
-import ./looking {
-  clay_account, date, is_on, look, open_chart, percent, point_at, ring_path, trace_path,
-}
+import ./looking { clay_account, date, is_on, look, open_chart, percent, point_at, trace_path }
 import ./rules/atlas
 import ./rules/games { draw, new_game, play_to, untouched_until, written }
 import ./rules/grid { Cell, center_of }
-import ./rules/tracing { round_both }
+import ./rules/paths { large_ring, round_both }
 
 with test_tabs
 
@@ -173,7 +171,7 @@ test "nothing can be ordered in the atlas, and closing it gives back the same mo
 
   wait(1s)
   expect tab.has_text(css(".cartouche"), "loads short") and not tab.is_visible("Pull up the stakes")
-  trace_path(tab, ring_path)
+  trace_path(tab, large_ring)
   expect tab.count(css(".estimate")) == 0
   tab.pointer_up()
   for key in ["s", "r", "n", "f", "4", "home"] { tab.press(key) }
@@ -202,7 +200,7 @@ test "Play turns the leaves in order and stops at the last, and the view stays p
     views.push(view_box(tab))
   }
 
-  trace_path(tab, ring_path[..2])
+  trace_path(tab, large_ring[..2])
   tab.pointer_up()
   moved = view_box(tab)
   expect not views.has(moved)

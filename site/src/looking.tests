@@ -2,6 +2,7 @@
 import shading { Vec2, vec2 }
 import test_tabs { BrowserTab, css, open_blank_tab, wait }
 import ./keeper
+import ./rules/atlas { Game }
 
 pub const cell_pixels = 5.0
 pub const frame_time = 200ms
@@ -35,6 +36,10 @@ pub fn date(tab: BrowserTab) -> Text { tab.texts(css(".date"))[0] }
 
 pub fn is_on(tab: BrowserTab, button: Str) -> Bool {
   tab.attribute(button, "aria-pressed") == "true"
+}
+
+pub fn kept_game(tab: BrowserTab) -> Game {
+  atlas.read_game(tab.stored(:local, keeper.key) else "") else panic("no game is kept")
 }
 
 pub data Tint { r: Int, g: Int, b: Int }
@@ -100,8 +105,3 @@ pub fn trace_path(tab: BrowserTab, path: [Vec2]) {
     if k == 0 { tab.pointer_down() }
   }
 }
-
-// A ring out on the flats, with 19 by 11 cells inside it.
-pub const ring_path: List<Vec2> = [
-  vec2(80.5, 50.5), vec2(100.5, 50.5), vec2(100.5, 62.5), vec2(80.5, 62.5), vec2(80.5, 52.5),
-]

@@ -5,7 +5,7 @@ import ./keeper
 import ./looking { clay_account, is_on, open_chart, point_at }
 import ./rules/atlas
 import ./rules/games { draw, new_game, play_to, untouched_until, written }
-import ./rules/tracing { round_both }
+import ./rules/paths { round_both }
 
 with test_tabs
 

@@ -2,9 +2,10 @@
 import random
 import shading { vec2 }
 import test_tabs { becomes_true, css, wait }
-import ./looking { clay_account, open_chart, point_at, ring_path, trace_path }
+import ./looking { clay_account, open_chart, point_at, trace_path }
 import ./rules/draft { Draft }
 import ./rules/grid
+import ./rules/paths { large_ring }
 import ./rules/world { World }
 
 with test_tabs
@@ -17,12 +18,12 @@ test "the cartouche shows clay going from stock into a dike, and a harvest bring
   var coast = World(1)
   coast.step()
   (inherited, harvest) = (coast.land.works.in_dikes(), coast.harvest())
-  cost = Draft(coast, ring_path, :build(:summer)).cost
+  cost = Draft(coast, large_ring, :build(:summer)).cost
   wait(1s)
   expect clay_account(tab) == [inherited + 1500, inherited, 1500]
   expect tab.is_visible("A harvest pays for {harvest} loads")
 
-  trace_path(tab, ring_path)
+  trace_path(tab, large_ring)
   tab.pointer_up()
   wait(5s)
   expect tab.is_visible("St Anna Polder is won from the sea: 209 acres.")
@@ -38,7 +39,7 @@ test "a ring that's said to enclose land does so, though the hand drifts as it l
   set_time_limit(4m)
   tab = open_chart()
   wait(1s)
-  trace_path(tab, ring_path[..4] + [vec2(77, 52), vec2(76, 52)])
+  trace_path(tab, large_ring[..4] + [vec2(77, 52), vec2(76, 52)])
   is_promised = not tab.has_text(css(".estimate"), "encloses nothing new")
   tab.pointer_up()
   wait(5s)
@@ -51,10 +52,10 @@ test "a stroke is priced again when another kind of dike is chosen for it" {
   var coast = World(1)
   coast.step()
   wait(1s)
-  trace_path(tab, ring_path)
-  expect tab.is_visible(Draft(coast, ring_path, :build(:summer)).summary())
+  trace_path(tab, large_ring)
+  expect tab.is_visible(Draft(coast, large_ring, :build(:summer)).summary())
   tab.press("3")
-  expect tab.is_visible(Draft(coast, ring_path, :build(:sea_wall)).summary())
+  expect tab.is_visible(Draft(coast, large_ring, :build(:sea_wall)).summary())
 }
 
 fn first_figure(text: Str) -> Int? { text.cut(' ').0.replace(",", "").to_int() }
@@ -91,7 +92,7 @@ test "a sea wall that can't be paid for waits, and its stakes can be pulled up" 
   wait(1s)
   tab.press("3")
   expect tab.attribute("Sea wall", "aria-pressed") == "true"
-  trace_path(tab, ring_path)
+  trace_path(tab, large_ring)
   tab.pointer_up()
   wait(5s)
   expect tab.has_text(css(".cartouche"), "loads short")
@@ -123,7 +124,7 @@ test "the reeve sets to work if nobody else does, and stands down when the playe
     and not tab.has_text(css("main"), "St Anna")
   expect becomes_true(10s, () => tab.has_text(css("main"), "St Anna Polder is won"))
   expect tab.attribute("Let the reeve build", "aria-pressed") == "true"
-  trace_path(tab, ring_path)
+  trace_path(tab, large_ring)
   tab.pointer_up()
   expect tab.attribute("Let the reeve build", "aria-pressed") == "false"
 }
@@ -191,7 +192,7 @@ test "the warning about digging keeps up with the dikes while the stroke is held
   set_time_limit(4m)
   tab = open_chart()
   wait(1s)
-  trace_path(tab, ring_path)
+  trace_path(tab, large_ring)
   tab.pointer_up()
   wait(1s)
   tab.press("4")
@@ -221,7 +222,7 @@ test "the keys zoom the chart, and the hand drags it without building" {
   tab.press("+")
   tab.click("Move the chart")
   zoomed = tab.attribute(css(".lettering"), "viewBox")
-  trace_path(tab, ring_path[..2])
+  trace_path(tab, large_ring[..2])
   tab.pointer_up()
   wait(1s)
   expect whole != zoomed and tab.attribute(css(".lettering"), "viewBox") != zoomed

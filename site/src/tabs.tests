@@ -2,9 +2,9 @@
 import random
 import test_tabs { BrowserTab, becomes_true, css, open_tab, wait }
 import ./keeper
-import ./looking { date, is_on, open_chart }
+import ./looking { date, is_on, kept_game, open_chart }
 import ./rules/atlas
-import ./rules/games { new_game, untouched_until, written }
+import ./rules/games { new_game, play_to, untouched_until, written }
 
 with test_tabs
 
@@ -154,6 +154,24 @@ test "another tab's game that can't be read isn't written over without a questio
   expect choices(tab) == ["Go on with this one, in 1601"] and stored(tab) == other
   tab.click("Go on with this one, in 1601")
   expect choices(tab) == [] and stored(tab) == text
+}
+
+test "of two tabs, the game that the player goes on with comes back, whole" {
+  set_time_limit(4m)
+  (one, other) = (open_chart(kept: untouched_until(1601)), open_tab("/"))
+  other.click("Chart a new coast")
+  other.click("New coast")
+  expect kept_game(one).coast.terrain.seed != 1
+  other.hide()
+  one.click("Go on with this one, in 1601")
+  one.click("Call the storm")
+  other.close()
+
+  var game = new_game()
+  play_to(edit game, 1601)
+  game.coast.call_storm()
+  expect stored(one) == written(game)
+  expect date(open_tab("/")) == "Anno 1601 · 697 acres won"
 }
 
 // ## Any use of several tabs

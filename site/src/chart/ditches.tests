@@ -1,8 +1,9 @@
 import shading { vec2 }
+import ../rules/coasts { coast_after }
+import ../rules/drainage { check_drainage }
 import ../rules/grid { cell_under }
-import ../rules/tracing {
-  across_oldland, across_samphire, check_drainage, coast_after, from_the_sluice, round_both,
-  round_the_sluice,
+import ../rules/paths {
+  across_oldland, across_samphire, from_the_sluice, round_both, round_the_sluice,
 }
 
 // Goes down the lines that are drawn, for as long as one begins where the last ended.

@@ -1,8 +1,9 @@
+import ../rules/coasts { coast_after }
 import ../rules/games { new_game, play_to }
 import ../rules/helpers { at }
+import ../rules/paths { across_samphire, from_the_sluice, round_both }
 import ../rules/reeve
 import ../rules/stroke { posts_for }
-import ../rules/tracing { across_samphire, coast_after, from_the_sluice, round_both }
 import ../rules/weather
 import ./ditches
 import ./pen

@@ -1,6 +1,6 @@
 import ./games { clay_of, draw, leaf, new_game, play_to }
+import ./paths { round_both }
 import ./reeve
-import ./tracing { round_both }
 import ./world { are_just_alike }
 
 test "with nothing built, the leaves tell of the storms that salted Samphire and drowned it" {

@@ -4,10 +4,10 @@ import ../words
 import ./atlas { Game }
 import ./games { clay_of, draw, leaf, new_game, play_to, reloaded, step }
 import ./helpers { at }
-import ./polder { Polder }
-import ./tracing { from_the_sluice }
-import ./world { World, are_alike_but_for_names, are_just_alike }
 import ./land
+import ./paths { from_the_sluice }
+import ./polder { Polder }
+import ./world { World, are_alike_but_for_names, are_just_alike }
 
 const oldland = 0
 const samphire = 1

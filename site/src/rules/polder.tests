@@ -1,5 +1,6 @@
+import ./coasts { coast_after }
 import ./helpers { at }
-import ./tracing { coast_after, from_the_sluice }
+import ./paths { from_the_sluice }
 import ./world { World }
 
 fn Polder.again(self) -> Polder? { restored(@plan, @deed, @outlet, @inflows) }

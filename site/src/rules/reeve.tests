@@ -1,5 +1,5 @@
 import ./clay
-import ./tracing { check_drainage }
+import ./drainage { check_drainage }
 import ./weather
 
 fn govern_a_year(edit world: World) {

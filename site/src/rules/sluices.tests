@@ -1,16 +1,15 @@
 import random { Rng }
+import ./coasts { coast_after }
+import ./drainage { check_drainage, way_to_sea }
 import ./grid { Cell, cell_at, cell_count, center_of, column_of, row_of }
 import ./helpers { at, block, build, ring }
 import ./land { Land, Stake }
 import ./marsh { Marsh }
 import ./outlet { Outlet, Passage }
+import ./paths { across_oldland, across_samphire, from_the_sluice, round_both, round_the_sluice }
 import ./polder { Polder }
 import ./reeve
 import ./register { Register }
-import ./tracing {
-  across_oldland, across_samphire, check_drainage, coast_after, from_the_sluice, round_both,
-  round_the_sluice, way_to_sea,
-}
 import ./world { World }
 
 fn sluices_of(coast: World) -> List<Cell> {

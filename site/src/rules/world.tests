@@ -1,11 +1,11 @@
 import bytes
 import shading { direction, vec2 }
 import ./clay
+import ./drainage { check_drainage }
 import ./helpers { at, block, build, flats, ring }
 import ./land { Job }
-import ./reeve
-import ./tracing { check_drainage }
 import ./names
+import ./reeve
 
 fn World.run(edit self, years: Int) {
   for _ in 0..years * weather.ticks_per_year { @step() }

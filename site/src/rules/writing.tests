@@ -1,7 +1,7 @@
 import random
 import ./games { clay_of, draw, leaf, new_game, play_to, reloaded, step, written }
+import ./paths { from_the_sluice, round_both }
 import ./polder { Polder }
-import ./tracing { from_the_sluice, round_both }
 import ./weather
 import ./world { are_alike_but_for_names, are_just_alike, check_the_rules }
 

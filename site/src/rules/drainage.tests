@@ -1,11 +1,8 @@
-// Helpers that follow the water as a reader of the chart would. They share nothing with the code
-// that places sluices and digs ditches.
-import shading { Vec2, vec2 }
+// A plain model of drainage, which follows the water as a reader of the chart would. It shares
+// nothing with the code that places sluices and digs ditches.
 import ./grid { Cell, is_on_edge }
 import ./land { Land }
 import ./polder { Polder }
-import ./stroke { posts_for }
-import ./world { World }
 
 // The names of the polders that water crosses from an outfall to the sea, or none if it never gets
 // there.
@@ -55,32 +52,4 @@ pub fn check_drainage(land: Land, polders: [Polder]) {
       expect polder.drains.flows[k] == (carried.get(course.cell) else 0)
     }
   }
-}
-
-// ## Strokes on the first coast
-
-pub const from_the_sluice: List<Vec2> = [
-  vec2(112.5, 79.5), vec2(112.5, 68.5), vec2(130.5, 68.5), vec2(134.5, 92.5),
-]
-
-pub const round_both: List<Vec2> = [
-  vec2(62.5, 91.5), vec2(66.5, 70.5), vec2(130.5, 70.5), vec2(134.5, 92.5),
-]
-
-pub const round_the_sluice: List<Vec2> = [
-  vec2(110.5, 79.5), vec2(110.5, 75.5), vec2(114.5, 75.5), vec2(114.5, 79.5),
-]
-
-pub const across_samphire: List<Vec2> = [vec2(104.5, 77.5), vec2(104.5, 86.5)]
-pub const across_oldland: List<Vec2> = [vec2(104.5, 85.5), vec2(104.5, 97)]
-
-// The first coast, once a summer dike has been finished along each stroke in turn.
-pub fn coast_after(strokes: [List<Vec2>]) -> World {
-  var coast = World(1)
-  for path in strokes {
-    coast.order(posts_for(coast.land, path, :build(:summer)))
-    while not coast.stakes.is_empty() { coast.step() }
-  }
-
-  coast
 }
