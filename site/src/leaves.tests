@@ -3,7 +3,8 @@ import test_tabs { BrowserTab, css, wait }
 import ./keeper
 import ./looking { clay_account, date, is_on, look, open_chart, percent, point_at, trace_path }
 import ./rules/atlas
-import ./rules/games { draw, new_game, play_to, untouched_until, written }
+import ./rules/coasts { order_stroke }
+import ./rules/games { new_game, play_to, untouched_until, written }
 import ./rules/grid { Cell, center_of }
 import ./rules/paths { large_ring, round_both }
 
@@ -160,7 +161,7 @@ test "the atlas fits a phone" {
 test "nothing can be ordered in the atlas, and closing it gives back the same moment" {
   set_time_limit(8m)
   var played = new_game()
-  draw(edit played, round_both, :build(:sea_wall))
+  order_stroke(edit played.coast, round_both, job: :build(:sea_wall))
   play_to(edit played, 1602, time: 30)
   tab = open_chart(kept: written(played))
   tab.click("Go on")

@@ -2,9 +2,9 @@
 import shading { vec2 }
 import test_tabs { BrowserTab, becomes_true, css, wait }
 import ./keeper
-import ./looking { clay_account, is_on, open_chart, point_at }
-import ./rules/atlas
-import ./rules/games { draw, new_game, play_to, untouched_until, written }
+import ./looking { clay_account, is_on, kept_game, open_chart, point_at }
+import ./rules/coasts { order_stroke }
+import ./rules/games { new_game, play_to, untouched_until, written }
 import ./rules/paths { round_both }
 
 with test_tabs
@@ -112,7 +112,7 @@ test "the forecast and the news have the new name, which stays taken when its po
 test "Escape leaves the name, the register and the stakes as they were" {
   set_time_limit(4m)
   var game = new_game()
-  draw(edit game, round_both, :build(:sea_wall))
+  order_stroke(edit game.coast, round_both, job: :build(:sea_wall))
   tab = open_chart(kept: written(game))
   tab.click("Register of polders")
   tab.click("Rename Oldland Polder")
@@ -139,7 +139,7 @@ test "renaming leaves the reeve at work and is kept at once, but a leaf can't be
   rename(tab, "Oldland Polder", "Curlew Polder")
   rename(tab, "Samphire Polder", "lapwing polder")
   expect tab.count(css("td button")) == 2
-  kept = atlas.read_game(tab.stored(:local, keeper.key) else "") else panic("no game is kept")
+  kept = kept_game(tab)
   expect kept.has_reeve and kept.coast.register.polders[1].deed.name() == "lapwing polder"
 
   tab.reload()
@@ -179,7 +179,7 @@ test "in a long register, a polder that a new name sorts out of view doesn't let
   set_time_limit(8m)
   var game = new_game(has_reeve: true)
   play_to(edit game, 1660)
-  draw(edit game, round_both, :build(:sea_wall))
+  order_stroke(edit game.coast, round_both, job: :build(:sea_wall))
   names = game.coast.register.polders.map(polder => polder.deed.name()).sorted()
   expect names.size > 25 and not game.coast.stakes.is_empty()
   tab = open_chart(kept: written(game))

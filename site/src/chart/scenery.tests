@@ -1,9 +1,8 @@
-import ../rules/coasts { coast_after }
+import ../rules/coasts { coast_after, finish_work, order_stroke }
 import ../rules/games { new_game, play_to }
 import ../rules/helpers { at }
 import ../rules/paths { across_samphire, from_the_sluice, round_both }
 import ../rules/reeve
-import ../rules/stroke { posts_for }
 import ../rules/weather
 import ./ditches
 import ./pen
@@ -50,8 +49,8 @@ test "no mill, farm, tree or sluice is lettered over, as the reeve wins polders 
   }
 
   sluices = coast.register.polders.map(polder => center_of(polder.outlet.sluice))
-  for sluice in sluices { coast.order(posts_for(coast.land, [sluice], :remove)) }
-  while not coast.stakes.is_empty() { coast.step() }
+  for sluice in sluices { order_stroke(edit coast, [sluice], job: :remove) }
+  finish_work(edit coast)
   expect not coast.register.drowned.is_empty() and lettered_over(coast) == []
 }
 

@@ -1,4 +1,5 @@
-import ./games { clay_of, draw, leaf, new_game, play_to }
+import ./coasts { order_stroke }
+import ./games { clay_of, leaf, new_game, play_to }
 import ./paths { round_both }
 import ./reeve
 import ./world { are_just_alike }
@@ -27,7 +28,7 @@ test "going on from a leaf forgets the later ones, and the same storm meets the 
   game.atlas.cut_back(1611)
   expect clay_of(game.coast) == (3744, 987, 2757) and game.atlas.leaves.size == 12
 
-  draw(edit game, round_both, :build(:winter))
+  order_stroke(edit game.coast, round_both, job: :build(:winter))
   play_to(edit game, 1613)
   expect game.atlas.news_on(1612) is [won] and won.starts_with("St Anna Polder is won")
   expect game.atlas.news_on(1613) == ["The tide reached 2.9 m, and every polder stayed dry."]

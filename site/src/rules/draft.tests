@@ -1,28 +1,25 @@
 import random { Rng }
 import shading { vec2 }
+import ./coasts { finish_work, run_to }
 import ./helpers { at }
 import ./paths { from_the_sluice, round_both, small_ring }
 import ./weather
 import ./world { News }
 
-// Stakes out a stroke, and returns the price that was quoted for it.
-fn draw(edit world: World, path: [Vec2], job: Job) -> Int {
+// Stakes out a stroke as the page does, and returns the price that was quoted for it.
+fn order_draft(edit world: World, path: [Vec2], job: Job) -> Int {
   draft = Draft(world, path, job)
   world.order(draft.posts)
   draft.cost
 }
 
-fn finish_work(edit world: World) {
-  while not world.stakes.is_empty() { world.step() }
-}
-
 test "a wall that's dug away and redrawn lower, all in one pause, is lowered" {
   var world = World(1)
-  _ = draw(edit world, small_ring, :build(:sea_wall))
+  _ = order_draft(edit world, small_ring, :build(:sea_wall))
   finish_work(edit world)
 
-  _ = draw(edit world, small_ring, :remove)
-  _ = draw(edit world, small_ring, :build(:summer))
+  _ = order_draft(edit world, small_ring, :remove)
+  _ = order_draft(edit world, small_ring, :build(:summer))
   finish_work(edit world)
   expect world.land.grade(at(84, 50)) == :summer and world.land.is_enclosed(at(84, 53))
 }
@@ -30,13 +27,17 @@ test "a wall that's dug away and redrawn lower, all in one pause, is lowered" {
 test "however orders pile up, the work that's waiting costs just what was quoted" {
   set_time_limit(4m)
   var rng = random.new(1), world = World(1), quoted = 0
-  _ = draw(edit world, small_ring, :build(:winter))
+  _ = order_draft(edit world, small_ring, :build(:winter))
   finish_work(edit world)
 
   jobs = [Job.remove, :remove, :build(:summer), :build(:winter), :build(:sea_wall)]
   for _ in 0..100 {
     shift = vec2(F32(rng.between(0, 2) * 4), 0)
-    quoted += draw(edit world, small_ring.map(place => place + shift), jobs[rng.below(jobs.size)])
+    quoted += order_draft(
+      edit world,
+      small_ring.map(place => place + shift),
+      jobs[rng.below(jobs.size)],
+    )
 
     var land = copy world.land
     land.finish(world.stakes)
@@ -47,19 +48,19 @@ test "however orders pile up, the work that's waiting costs just what was quoted
 
 // Plays on to the start of a year, and returns the news on the way.
 fn news_until(edit world: World, year: Int) -> List<News> {
-  while world.weather.year() < year { world.step() }
+  run_to(edit world, year)
   world.take_news()
 }
 
 test "a sea wall that's traced over a summer dike leaves no low gap where the hand strays" {
   var world = World(1)
   rest: List<Vec2> = [vec2(100.5, 50.5), vec2(100.5, 62.5), vec2(80.5, 62.5), vec2(80.5, 50.5)]
-  _ = draw(edit world, [vec2(80.5, 50.5)] + rest, :build(:summer))
+  _ = order_draft(edit world, [vec2(80.5, 50.5)] + rest, :build(:summer))
   finish_work(edit world)
 
   row: F32 = each(48.5, 52.5)
   astray = [vec2(80.5, 50.5), vec2(86.5, 50.5), vec2(88.5, row), vec2(92.5, row), vec2(94.5, 50.5)]
-  _ = draw(edit world, astray + rest, :build(:sea_wall))
+  _ = order_draft(edit world, astray + rest, :build(:sea_wall))
   finish_work(edit world)
   st_anna = world.register.polders[2]
   expect (st_anna.deed.name(), st_anna.sill(world.land)) == ("St Anna Polder", 460)
@@ -73,7 +74,7 @@ const at_samphires_dike: List<Vec2> = [vec2(100.5, 76.5), vec2(103.5, 76.5)]
 
 test "digging warns of the land that it opens, though a wall is waiting outside it" {
   var world = World(1)
-  _ = draw(edit world, round_both, :build(:sea_wall))
+  _ = order_draft(edit world, round_both, :build(:sea_wall))
   for _ in 0..150 { world.step() }
   expect Draft(world, at_samphires_dike, :remove).summary()
     == "Returns 30 loads, and gives 352 acres to the sea"
@@ -81,14 +82,18 @@ test "digging warns of the land that it opens, though a wall is waiting outside 
   _ = news_until(edit world, 1613)
   acres = world.register.acres()
   expect Draft(world, at_samphires_dike, :remove).summary() == "Returns 30 loads"
-  _ = draw(edit world, at_samphires_dike, :remove)
+  _ = order_draft(edit world, at_samphires_dike, :remove)
   expect news_until(edit world, 1614) == [] and world.register.acres() >= acres
 }
 
 test "a sea wall that ends on the corner of a waiting dike doesn't hold it up" {
   var world = World(1)
-  _ = draw(edit world, from_the_sluice, :build(:summer))
-  _ = draw(edit world, [vec2(170.5, 89.5), vec2(165.5, 66.5), vec2(130.5, 68.5)], :build(:sea_wall))
+  _ = order_draft(edit world, from_the_sluice, :build(:summer))
+  _ = order_draft(
+    edit world,
+    [vec2(170.5, 89.5), vec2(165.5, 66.5), vec2(130.5, 68.5)],
+    :build(:sea_wall),
+  )
   for _ in 0..150 { world.step() }
   expect world.take_news() == [:won("St Anna Polder", 302)]
 
@@ -131,7 +136,7 @@ test "whatever stakes are waiting, digging opens just the land that its estimate
   first = World(1)
   for _ in 0..6 {
     var world = copy first
-    if rng.chance(0.5) { _ = draw(edit world, round_both, any_dike(edit rng)) }
+    if rng.chance(0.5) { _ = order_draft(edit world, round_both, any_dike(edit rng)) }
     for _ in 0..8 {
       job = if rng.chance(0.5) { Job.remove } else { any_dike(edit rng) }
       (draft, opened_anyway) =

@@ -2,9 +2,9 @@
 import shading { Vec2 }
 import ../words
 import ./atlas { Game }
+import ./coasts { order_stroke }
 import ./land { Job }
 import ./reeve
-import ./stroke { posts_for }
 import ./world { World }
 
 pub fn new_game(seed: Int = 1, has_reeve: Bool = false) -> Game {
@@ -19,22 +19,28 @@ fn let_reeve_order(edit game: Game) {
   }
 }
 
-pub fn step(edit game: Game) {
+// Plays one tick, and returns what the player is told of it.
+fn step(edit game: Game) -> List<Text> {
   game.coast.step()
   news = game.coast.take_news().map(words.announcement)
   game.atlas.follow(game.coast, news)
   let_reeve_order(edit game)
+  news
 }
 
 // Plays on to a year, and to a tick of that year.
 pub fn play_to(edit game: Game, year: Int, time: Int = 0) {
   while (game.coast.weather.year(), game.coast.weather.time_of_year()) < (year, time) {
-    step(edit game)
+    _ = step(edit game)
   }
 }
 
-pub fn draw(edit game: Game, path: [Vec2], job: Job) {
-  game.coast.order(posts_for(game.coast.land, path, job))
+// Orders a stroke and plays on until it's finished. Returns what the player is told meanwhile.
+pub fn play_stroke(edit game: Game, path: [Vec2], job: Job = :build(:summer)) -> List<Text> {
+  order_stroke(edit game.coast, path, job: job)
+  var news = List<Text>()
+  while not game.coast.stakes.is_empty() { news.append(step(edit game)) }
+  news
 }
 
 pub fn leaf(game: Game, year: Int) -> World {

@@ -1,5 +1,7 @@
 import ./grid { Cell, cell_count, columns, row_of }
 import ./land { Grade, Land, Stake }
+import ./polder { Polder }
+import ./world { World }
 
 pub fn at(column: Int, row: Int) -> Cell { row * columns + column }
 
@@ -32,3 +34,13 @@ pub fn block(left: Int, top: Int, right: Int, bottom: Int) -> List<Stake> {
 }
 
 pub fn build(edit ground: Land, stakes: [Stake]) { expect ground.carry_out(stakes) == stakes.size }
+
+pub fn standing_and_drowned(coast: World) -> List<Polder> {
+  coast.register.polders + coast.register.drowned
+}
+
+pub fn names_of(polders: [Polder]) -> List<Text> { polders.map(polder => polder.deed.name()) }
+
+pub fn names_and_years_of(polders: [Polder]) -> List<Text> {
+  polders.map(polder => "{polder.deed.name()} {polder.deed.year}")
+}

@@ -2,17 +2,15 @@
 import shading { Vec2, vec2 }
 import ../words
 import ./atlas { Game }
-import ./games { clay_of, draw, leaf, new_game, play_to, reloaded, step }
-import ./helpers { at }
+import ./coasts { order_stroke }
+import ./games { clay_of, leaf, new_game, play_stroke, play_to, reloaded }
+import ./helpers { at, names_of, standing_and_drowned }
 import ./land
 import ./paths { from_the_sluice }
-import ./polder { Polder }
 import ./world { World, are_alike_but_for_names, are_just_alike }
 
 const oldland = 0
 const samphire = 1
-
-fn names_of(polders: [Polder]) -> List<Text> { polders.map(polder => polder.deed.name()) }
 
 fn with_saras_fen() -> Game {
   var game = new_game()
@@ -22,7 +20,7 @@ fn with_saras_fen() -> Game {
 
 // Draws a dike or digs one away, and returns the news of that year.
 fn news_after(edit game: Game, path: [Vec2], job: land.Job = :build(:summer)) -> List<Text> {
-  draw(edit game, path, job)
+  order_stroke(edit game.coast, path, job: job)
   year = game.coast.weather.year() + 1
   play_to(edit game, year)
   game.atlas.news_on(year)
@@ -140,8 +138,7 @@ test "a new polder passes over a name that's in use" {
   var game = new_game()
   game.coast.rename(oldland, "St Anna Polder")
   play_to(edit game, 1604)
-  draw(edit game, from_the_sluice, :build(:summer))
-  while not game.coast.stakes.is_empty() { step(edit game) }
+  _ = play_stroke(edit game, from_the_sluice)
   expect clay_of(game.coast) == (2989, 1453, 1536)
 
   game = reloaded(game)
@@ -170,7 +167,7 @@ test "the reeve's game is the same in all but its names" {
   play_to(edit unnamed, 1640)
   expect are_alike_but_for_names(game.coast, unnamed.coast)
 
-  all = names_of(game.coast.register.polders + game.coast.register.drowned)
+  all = names_of(standing_and_drowned(game.coast))
   expect Set.of(all.map(name => name.lower_ascii())).size == all.size
   expect all[..6] == [
     "Curlew Polder", "lapwing polder", "St Anna Polder", "Good Hope Polder", "Widow's Polder",
@@ -194,22 +191,16 @@ test "joined polders keep the larger one's name, and the other is free again" {
   expect game.coast.rename(samphire, "Home") succeeds
 }
 
-fn finish(edit game: Game, path: [Vec2], job: land.Job = :build(:summer)) -> List<Text> {
-  draw(edit game, path, job)
-  while not game.coast.stakes.is_empty() { game.coast.step() }
-  game.coast.take_news().map(words.announcement)
-}
-
 test "so do polders that are joined inside a drowned one, which stays drowned" {
   var game = new_game()
   play_to(edit game, 1613)
-  expect finish(edit game, [vec2(97.5, 87.5), vec2(97.5, 76.5)])
+  expect play_stroke(edit game, [vec2(97.5, 87.5), vec2(97.5, 76.5)])
     == ["St Anna Polder is won from the sea: 115 acres."]
   game.coast.rename(2, "Sara's Fen")
-  expect finish(edit game, [vec2(104.5, 85.5), vec2(104.5, 77.5), vec2(103.5, 76.5)])
+  expect play_stroke(edit game, [vec2(104.5, 85.5), vec2(104.5, 77.5), vec2(103.5, 76.5)])
     == ["Curlew Polder is won from the sea: 52 acres."]
 
-  expect finish(edit game, [vec2(97.5, 81.5), vec2(97.5, 83.5)], job: :remove) == []
+  expect play_stroke(edit game, [vec2(97.5, 81.5), vec2(97.5, 83.5)], job: :remove) == []
   register = reloaded(game).coast.register
   expect register.polders.map(polder => (polder.deed.name(), polder.deed.year, polder.cells.size))
     == [("Oldland Polder", 1548, 345), ("Sara's Fen", 1613, 172)]
@@ -220,7 +211,7 @@ test "so do polders that are joined inside a drowned one, which stays drowned" {
 test "a drowned polder whose gap is closed is still won back" {
   var game = new_game()
   play_to(edit game, 1613)
-  expect finish(edit game, [vec2(103.5, 76.5), vec2(105.5, 76.5), vec2(107.5, 77.5)])
+  expect play_stroke(edit game, [vec2(103.5, 76.5), vec2(105.5, 76.5), vec2(107.5, 77.5)])
     == ["Samphire Polder is won from the sea: 351 acres."]
 }
 

@@ -4,7 +4,8 @@ import shading { direction, vec2 }
 import ./helpers { at, build, flats, ring }
 import ./land { Grade }
 
-fn draw(edit land: Land, path: [Vec2], job: Job = :build(:summer)) {
+// Builds or digs at once, with no stakes to wait for.
+fn build_stroke(edit land: Land, path: [Vec2], job: Job = :build(:summer)) {
   build(edit land, posts_for(land, path, job).map(post => post.stake))
 }
 
@@ -12,7 +13,7 @@ type Radius = Int where 6 <= it <= 30
 
 test "a loop of any shape is watertight" (radii: [Radius; 7]) {
   var land = flats()
-  draw(
+  build_stroke(
     edit land,
     List.filled_by(8, k => vec2(50.3, 40.6) + direction(F32(k) * tau / 7) * F32(radii[k % 7])),
   )
@@ -22,14 +23,14 @@ test "a loop of any shape is watertight" (radii: [Radius; 7]) {
 test "ends that stop just short of the shore are carried to it, and others aren't" {
   end: F32 = each(88.0, 85.0)
   var land = flats()
-  draw(edit land, [vec2(20, 88), vec2(30, 70), vec2(40, end)])
+  build_stroke(edit land, [vec2(20, 88), vec2(30, 70), vec2(40, end)])
   expect land.is_enclosed(at(30, 85)) == (end == 88)
 }
 
 test "a shaky stroke along a dike raises it, and builds no second dike beside it" {
   var land = flats()
   build(edit land, ring(10, 10, 40, 30))
-  draw(edit land, [vec2(15, 9.5), vec2(25, 11.6), vec2(35, 9.8)], job: :build(:winter))
+  build_stroke(edit land, [vec2(15, 9.5), vec2(25, 11.6), vec2(35, 9.8)], job: :build(:winter))
   expect land.grade(at(25, 10)) == :winter and land.grade(at(25, 30)) == :summer
   expect land.works.rises.count(rise => rise > 0) == 100
 }
@@ -37,7 +38,7 @@ test "a shaky stroke along a dike raises it, and builds no second dike beside it
 test "a stroke across a narrow gap fills it" {
   var land = flats()
   build(edit land, ring(10, 10, 40, 30) + [Stake { cell: at(25, 10), job: :remove }])
-  draw(edit land, [vec2(23.5, 10.5), vec2(27.5, 10.5)])
+  build_stroke(edit land, [vec2(23.5, 10.5), vec2(27.5, 10.5)])
   expect land.is_enclosed(at(25, 20))
 }
 
@@ -47,7 +48,7 @@ test "a gap of any width is closed by a stroke from side to side, however short"
   gap = List.filled_by(width, k => Stake { cell: at(25 + k, 10), job: :remove })
   build(edit land, ring(10, 10, 50, 30) + gap)
   y: F32 = each(9.3, 10.5, 11.7)
-  draw(edit land, [vec2(24.5 - beyond, y), vec2(25.5 + F32(width) + beyond, y)])
+  build_stroke(edit land, [vec2(24.5 - beyond, y), vec2(25.5 + F32(width) + beyond, y)])
   expect land.is_enclosed(at(25, 20))
 }
 
@@ -58,9 +59,9 @@ fn breach(edit land: Land, cell: Cell) {
 test "a stroke all the way round a breached ring closes it" {
   var land = flats()
   path = [vec2(10.5, 10.5), vec2(40.5, 10.5), vec2(40.5, 30.5), vec2(10.5, 30.5), vec2(10.5, 10.5)]
-  draw(edit land, path)
+  build_stroke(edit land, path)
   breach(edit land, at(25, 10))
-  draw(edit land, path, job: :build(:winter))
+  build_stroke(edit land, path, job: :build(:winter))
   expect land.sills[at(25, 20)] == 330
 }
 
@@ -68,7 +69,7 @@ test "a stroke along a dike and on to the shore closes a gap between them" {
   var land = flats()
   build(edit land, ring(10, 60, 40, 95))
   breach(edit land, at(40, 90))
-  draw(edit land, [vec2(40.5, 70), vec2(40.5, 90.5)])
+  build_stroke(edit land, [vec2(40.5, 70), vec2(40.5, 90.5)])
   expect land.is_enclosed(at(25, 80))
 }
 
@@ -76,7 +77,7 @@ test "a shaky stroke along a breached dike raises and mends it, and builds no se
   var land = flats()
   build(edit land, ring(10, 10, 60, 30))
   breach(edit land, at(25, 10))
-  draw(
+  build_stroke(
     edit land,
     [vec2(12, 9.5), vec2(25, 10.5), vec2(35, 9.6), vec2(58, 9.4)],
     job: :build(:winter),
@@ -101,11 +102,11 @@ test "however a dike is breached, tracing it makes it whole and tall, on its old
 
   var land = flats()
   dike = posts_for(land, line, :build(:summer)).map(post => post.stake.cell)
-  draw(edit land, line)
+  build_stroke(edit land, line)
   gaps = breaches.map(share => dike[Int(share) * (dike.size - 1) / 255])
   for gap in gaps { breach(edit land, gap) }
 
-  draw(edit land, traced, job: :build(:winter))
+  build_stroke(edit land, traced, job: :build(:winter))
   expect land.sills[cell_under(middle - vec2(0, 3))] == 330
   for cell in cells_near(middle, 40).filter(cell => land.has_dike(cell) and not dike.has(cell)) {
     expect gaps.any(gap => (center_of(gap) - center_of(cell)).length() < 5)
@@ -115,7 +116,7 @@ test "however a dike is breached, tracing it makes it whole and tall, on its old
 test "digging away a dike returns its clay" {
   var land = flats(loads: 700)
   build(edit land, ring(10, 10, 40, 30))
-  draw(edit land, [vec2(25.5, 10.5)], job: :remove)
+  build_stroke(edit land, [vec2(25.5, 10.5)], job: :remove)
   expect land.works.stock == 21 and not land.is_enclosed(at(25, 20))
 }
 
@@ -125,9 +126,9 @@ test "a stroke that overshoots an old dike is watertight, and leaves no stub in 
   slant: Slant,
 ) {
   var land = flats()
-  draw(edit land, [vec2(10, 89), vec2(30, 60), vec2(70, 75), vec2(80, 89)])
+  build_stroke(edit land, [vec2(10, 89), vec2(30, 60), vec2(70, 75), vec2(80, 89)])
   fields = cells_near(vec2(45, 75), 40).filter(cell => land.is_enclosed(cell))
-  draw(edit land, [
+  build_stroke(edit land, [
     vec2(35, 65),
     vec2(38 + F32(slant), 45),
     vec2(62, 50),
@@ -139,7 +140,7 @@ test "a stroke that overshoots an old dike is watertight, and leaves no stub in 
 test "a ring of sea wall that's begun in the fields is built all the way round" {
   var land = flats()
   build(edit land, ring(10, 60, 60, 95))
-  draw(
+  build_stroke(
     edit land,
     [
       vec2(30.5, 63.5), vec2(26.5, 63.5), vec2(26.5, 45.5), vec2(34.5, 45.5), vec2(34.5, 63.5),
@@ -153,14 +154,14 @@ test "a ring of sea wall that's begun in the fields is built all the way round" 
 test "a dike across a narrow polder divides it, though the hand runs on into the sea" {
   var land = flats()
   build(edit land, ring(10, 84, 60, 95))
-  draw(edit land, [vec2(30.5, 89.5), vec2(30.5, 82.5)])
+  build_stroke(edit land, [vec2(30.5, 89.5), vec2(30.5, 82.5)])
   expect [85, 87, 89].all(row => land.has_dike(at(30, row)))
 }
 
 test "a sea wall from shore to shore is built across the narrow polder that's in its way" {
   var land = flats()
   build(edit land, ring(10, 84, 60, 95))
-  draw(
+  build_stroke(
     edit land,
     [vec2(20, 90.5), vec2(20, 70), vec2(40, 70), vec2(40, 90.5)],
     job: :build(:sea_wall),
@@ -183,7 +184,7 @@ test "a wall that's closed keeps out every lower tide, whatever old polder it cr
   // The wall begins in the old polder, or on the shore behind it.
   (column, row) = (column_of(cell_under(line[0])), row_of(cell_under(line[0])))
   build(edit land, ring(column - width, row - width, column + width, row + width))
-  draw(edit land, line, job: :build(:sea_wall))
+  build_stroke(edit land, line, job: :build(:sea_wall))
   expect land.sills[cell_under(middle - vec2(0, 3))] == 460
 }
 
@@ -207,7 +208,7 @@ const heart = vec2(60.3, 45.6)
 fn trace_old_dikes(edit land: Land, edit rng: Rng) -> List<Vec2> {
   corners = List.filled_by(7, k => heart + direction(F32(k) * tau / 7) * F32(rng.between(18, 30)))
   line = corners + corners[..1]
-  draw(edit land, line, job: :build(any_grade(edit rng)))
+  build_stroke(edit land, line, job: :build(any_grade(edit rng)))
   var traced = List<Vec2>()
   for k in 0..7 {
     for step in 0..7 { traced.push(line[k].mix(line[k + 1], F32(step) / 7)) }
@@ -218,7 +219,7 @@ fn trace_old_dikes(edit land: Land, edit rng: Rng) -> List<Vec2> {
     if rng.chance(0.5) {
       breach(edit land, cell_under(place))
     } else {
-      draw(edit land, [place - step, place + step], job: :build(any_grade(edit rng)))
+      build_stroke(edit land, [place - step, place + step], job: :build(any_grade(edit rng)))
     }
   }
 
@@ -236,7 +237,7 @@ test "a loop that's drawn over any dikes keeps out every tide below its own heig
   for _ in 0..100 {
     var land = flats()
     (traced, grade) = (trace_old_dikes(edit land, edit rng), any_grade(edit rng))
-    draw(edit land, traced + traced[..1], job: :build(grade))
+    build_stroke(edit land, traced + traced[..1], job: :build(grade))
     expect land.sills[cell_under(heart)] >= grade.crest
   }
 }
@@ -270,7 +271,7 @@ test "any other stroke over any dikes is as high as its grade from end to end" {
     part = traced[rng.below(10)..rng.between(15, 40)]
     path = [part[0] + any_step(edit rng, 8)] + part + [part[part.size - 1] + any_step(edit rng, 8)]
     before = copy land
-    draw(edit land, path, job: :build(grade))
+    build_stroke(edit land, path, job: :build(grade))
     expect is_walled_along(before, land, path, grade.crest)
   }
 }
@@ -279,7 +280,7 @@ test "a sea wall whose ends all but meet the shore isn't cut back to a lower dik
   var land = flats()
   build(edit land, ring(10, each(82..=86), 60, 95))
   (west, east) = (each(F32(88.9), 89.5, 90.5), each(F32(88.9), 89.5))
-  draw(
+  build_stroke(
     edit land,
     [vec2(20, west), vec2(20, 70), vec2(40, 70), vec2(40, east)],
     job: :build(:sea_wall),
@@ -290,7 +291,7 @@ test "a sea wall whose ends all but meet the shore isn't cut back to a lower dik
 test "nor is one whose ends cross each other in the fields" {
   var land = flats()
   build(edit land, ring(10, 60, 60, 95))
-  draw(
+  build_stroke(
     edit land,
     [vec2(32.5, 66.5), vec2(20.5, 54.5), vec2(30.5, 40.5), vec2(39.5, 54.5), vec2(27.5, 66.5)],
     job: :build(:sea_wall),
@@ -303,6 +304,6 @@ test "nor is one that traces a ring, and crosses itself in the fields" {
   build(edit land, ring(10, 10, 70, 60))
   round: List<Vec2> = [vec2(10.5, 10.5), vec2(10.5, 60.5), vec2(70.5, 60.5), vec2(70.5, 10.5)]
   path = [vec2(43.5, 16.5), vec2(36.5, 10.5)] + round + [vec2(45.5, 10.5), vec2(38.5, 16.5)]
-  draw(edit land, path, job: :build(:sea_wall))
+  build_stroke(edit land, path, job: :build(:sea_wall))
   expect land.sills[at(40, 40)] == 460
 }

@@ -1,6 +1,7 @@
 import bytes
 import shading { direction, vec2 }
 import ./clay
+import ./coasts { finish_work }
 import ./drainage { check_drainage }
 import ./helpers { at, block, build, flats, ring }
 import ./land { Job }
@@ -239,7 +240,7 @@ test "the forecast names just the polders that go under, and just those are salt
   while world.weather.storm.height < 220 { world.run(1) }
   for _ in 0..6 { world.order_anything(edit rng) }
   world.dig(10_000)
-  while not world.stakes.is_empty() { world.step() }
+  finish_work(edit world)
 
   (forecast, year) = (world.threatened(), world.weather.storm.year)
   expect 0 < forecast.size < world.register.polders.size

@@ -1,32 +1,29 @@
 import random
-import ./games { clay_of, draw, leaf, new_game, play_to, reloaded, step, written }
+import ./coasts { order_stroke }
+import ./games { clay_of, leaf, new_game, play_stroke, play_to, reloaded, written }
+import ./helpers { names_and_years_of, names_of, standing_and_drowned }
 import ./paths { from_the_sluice, round_both }
-import ./polder { Polder }
 import ./weather
 import ./world { are_alike_but_for_names, are_just_alike, check_the_rules }
-
-fn names_of(polders: [Polder]) -> List<Text> {
-  polders.map(polder => "{polder.deed.name()} {polder.deed.year}")
-}
 
 test "a new polder comes back with its year and its clay, and drowns when it would have" {
   var game = new_game()
   play_to(edit game, 1604)
-  draw(edit game, from_the_sluice, :build(:summer))
-  while not game.coast.stakes.is_empty() { step(edit game) }
+  _ = play_stroke(edit game, from_the_sluice)
   game = reloaded(game)
   expect game.coast.register.acres() == 999 and clay_of(game.coast) == (2989, 1453, 1536)
-  expect names_of(game.coast.register.polders).last() == "St Anna Polder 1604"
+  expect names_and_years_of(game.coast.register.polders).last() == "St Anna Polder 1604"
 
   play_to(edit game, 1613)
-  expect names_of(game.coast.register.drowned) == ["Samphire Polder 1591", "St Anna Polder 1604"]
+  expect names_and_years_of(game.coast.register.drowned)
+    == ["Samphire Polder 1591", "St Anna Polder 1604"]
   expect clay_of(game.coast) == (4248, 1398, 2850)
   expect game.atlas.news_on(1605) == ["St Anna Polder is won from the sea: 302 acres."]
 }
 
 test "stakes that wait for clay come back, but aren't on the leaf of the year they were set" {
   var game = new_game()
-  draw(edit game, round_both, :build(:sea_wall))
+  order_stroke(edit game.coast, round_both, job: :build(:sea_wall))
   play_to(edit game, 1602, time: 30)
   game = reloaded(game)
   expect clay_of(game.coast) == (2747, 2729, 18) and game.coast.stakes.size == 37
@@ -151,7 +148,8 @@ test "deeds that were kept before polders could be named have the names that the
   snapshot =
     change.applied_to(Snapshot { ..coast.snapshot(), entries: [] }) else panic("it's unfit")
   again = coast.restored(snapshot) else panic("it makes no world")
-  expect names_of(again.register.polders) == ["Oldland Polder 1548", "Samphire Polder 1591"]
+  expect names_and_years_of(again.register.polders)
+    == ["Oldland Polder 1548", "Samphire Polder 1591"]
   expect are_alike_but_for_names(again, coast) and again.register.passed_count == 0
 }
 
@@ -177,10 +175,6 @@ fn written_with_names(game: Game, typed: [Text]) -> Text {
   forged(lines + [codec.base64(bytes.encode(present))])
 }
 
-fn all_names(coast: World) -> List<Text> {
-  (coast.register.polders + coast.register.drowned).map(polder => polder.deed.name())
-}
-
 test "an earlier copy opens, and only the names that are now refused give way" {
   set_time_limit(8m)
   var played = new_game()
@@ -197,13 +191,15 @@ test "an earlier copy opens, and only the names that are now refused give way" {
 
   for k, (typed, now) in cases {
     var game = read_game(written_with_names(played, typed)) else panic("it should open")
-    expect all_names(game.coast) == now and are_alike_but_for_names(game.coast, played.coast)
+    expect names_of(standing_and_drowned(game.coast)) == now
+      and are_alike_but_for_names(game.coast, played.coast)
     for year in 1600..=1613 by if k == 0 { 1 } else { 13 } {
       past = leaf(game, year)
-      expect all_names(past) == now and are_alike_but_for_names(past, leaf(played, year))
+      expect names_of(standing_and_drowned(past)) == now
+        and are_alike_but_for_names(past, leaf(played, year))
     }
 
     play_to(edit game, 1614)
-    expect all_names(leaf(reloaded(game), 1614)) == now
+    expect names_of(standing_and_drowned(leaf(reloaded(game), 1614))) == now
   }
 }
