@@ -2,9 +2,10 @@ import random
 import ./coasts { order_stroke }
 import ./games { clay_of, leaf, new_game, play_stroke, play_to, reloaded, written }
 import ./helpers { names_and_years_of, names_of, standing_and_drowned }
+import ./models { check_the_rules }
 import ./paths { from_the_sluice, round_both }
 import ./weather
-import ./world { are_alike_but_for_names, are_just_alike, check_the_rules }
+import ./world { are_alike_but_for_names, are_just_alike }
 
 test "a new polder comes back with its year and its clay, and drowns when it would have" {
   var game = new_game()
