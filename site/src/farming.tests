@@ -3,7 +3,7 @@ import shading { Vec2, vec2 }
 import ./rules/coasts { finish_work, order_stroke, run_to }
 import ./rules/helpers { at, names_and_years_of }
 import ./rules/land { Job }
-import ./rules/paths { from_the_sluice, round_both }
+import ./rules/paths { across_half_of_oldland, from_the_sluice, round_both }
 import ./rules/world { World }
 import ./words { announcement, describe }
 
@@ -55,7 +55,7 @@ test "old land doesn't become new when it's joined to a younger polder" {
 
 test "half of Oldland is divided from it, and is as old as the other half" {
   var coast = World(1)
-  expect build_dike(edit coast, [vec2(91.5, 88.5), vec2(91.5, 98)])
+  expect build_dike(edit coast, across_half_of_oldland)
     == ["St Anna Polder is divided from Oldland Polder: 168 acres."]
   expect names_and_years_of(coast.register.polders)
     == ["Oldland Polder 1548", "Samphire Polder 1591", "St Anna Polder 1548"]

@@ -104,6 +104,22 @@ test "a new coast replaces the kept game and its atlas, but only if the player a
   expect tab.count(css(".note")) == 0 and not is_on(tab, "Pause")
 }
 
+test "a new coast ends a pause that was only for the note, but not the player's own" {
+  set_time_limit(4m)
+  tab = open_chart(kept: untouched_until(1601))
+  expect tab.count(css(".note")) == 1 and is_on(tab, "Pause")
+  tab.click("Chart a new coast")
+  tab.click("New coast")
+  wait(1s)
+  tab.click("Pause")
+  expect tab.count(css(".note")) == 0 and kept_tick(tab) > 0
+
+  tab.click("Hurry the years")
+  tab.click("Chart a new coast")
+  tab.click("New coast")
+  expect tab.count(css(".note")) == 0 and is_on(tab, "Pause") and is_on(tab, "Hurry the years")
+}
+
 test "if what was kept can't be read, the page says so and starts the first coast" {
   set_time_limit(4m)
   text = untouched_until(1601)

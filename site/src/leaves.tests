@@ -220,6 +220,28 @@ test "Play turns the leaves in order and stops at the last, and the view stays p
   expect title(tab) == "The coast as it was in 1601" and view_box(tab) == moved
 }
 
+fn shows_names_at_once(tab: BrowserTab) -> Bool { tab.count(css(".lettering.at-once")) == 1 }
+
+test "names don't wait for their fields under the note, on a leaf, or just after the atlas closes" {
+  set_time_limit(8m)
+  tab = open_chart(kept: untouched_until(1601))
+  wait(1s)
+  expect shows_names_at_once(tab)
+  tab.click("Go on")
+  expect not shows_names_at_once(tab)
+  for _ in 0..2 {
+    tab.press("a")
+    expect shows_names_at_once(tab)
+    tab.press("a")
+    expect shows_names_at_once(tab)
+    wait(400ms)
+    expect shows_names_at_once(tab)
+  }
+
+  wait(200ms)
+  expect not shows_names_at_once(tab)
+}
+
 // A summer dike is as ochre as any crop.
 fn away_from_dikes(cells: [Cell]) -> List<Vec2> {
   cells.filter(cell => grid.around(cell).all(near => cells.has(near))).map(center_of)

@@ -1,6 +1,7 @@
 import random { Rng }
 import shading { vec2 }
 import ./coasts { finish_work, run_to }
+import ./games { clay_of, new_game, play_stroke }
 import ./helpers { at }
 import ./paths { from_the_sluice, round_both, small_ring }
 import ./weather
@@ -70,6 +71,21 @@ test "a sea wall that's traced over a summer dike leaves no low gap where the ha
     == [:storm(290, ["Samphire Polder"]), :lost("Samphire Polder")]
 }
 
+test "a wall that stops in the fields is cut back to a lower dike, unless it's carried on to another" {
+  var short = new_game(), long = new_game()
+  (start, wall) = (vec2(104.5, 62.5), Job.build(:sea_wall))
+  posts = Draft(short.coast, [start, vec2(104.5, 81.5)], wall).posts
+  expect posts.size == 14 and posts.last()?.stake.cell == at(104, 75)
+  expect play_stroke(edit short, [start, vec2(104.5, 81.5)], job: wall) == []
+  expect short.coast.land.grade(at(104, 76)) == :summer
+  expect clay_of(short.coast) == (2487, 1371, 1116)
+
+  expect Draft(long.coast, [start, vec2(104.5, 82.5)], wall).posts.size == 24
+  expect play_stroke(edit long, [start, vec2(104.5, 82.5)], job: wall)
+    == ["St Anna Polder is divided from Samphire Polder: 167 acres."]
+  expect clay_of(long.coast) == (2487, 1609, 878)
+}
+
 const at_samphires_dike: List<Vec2> = [vec2(100.5, 76.5), vec2(103.5, 76.5)]
 
 test "digging warns of the land that it opens, though a wall is waiting outside it" {
@@ -84,6 +100,21 @@ test "digging warns of the land that it opens, though a wall is waiting outside 
   expect Draft(world, at_samphires_dike, :remove).summary() == "Returns 30 loads"
   _ = order_draft(edit world, at_samphires_dike, :remove)
   expect news_until(edit world, 1614) == [] and world.register.acres() >= acres
+}
+
+test "of two waiting cuts in one polder's dike, only the first warns" {
+  var world = World(1)
+  second = [vec2(116.5, 79.5), vec2(118.5, 80.5)]
+  expect Draft(world, second, :remove).summary()
+    == "Returns 46 loads, and gives 352 acres to the sea"
+  expect Draft(world, at_samphires_dike, :remove).summary()
+    == "Returns 30 loads, and gives 352 acres to the sea"
+
+  _ = order_draft(edit world, at_samphires_dike, :remove)
+  expect Draft(world, second, :remove).summary() == "Returns 46 loads"
+  _ = order_draft(edit world, second, :remove)
+  finish_work(edit world)
+  expect world.take_news() == [:lost("Samphire Polder")] and clay_of(world) == (2487, 911, 1576)
 }
 
 test "a sea wall that ends on the corner of a waiting dike doesn't hold it up" {

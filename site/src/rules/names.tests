@@ -4,9 +4,9 @@ import ../words
 import ./atlas { Game }
 import ./coasts { order_stroke }
 import ./games { clay_of, leaf, new_game, play_stroke, play_to, reloaded }
-import ./helpers { at, names_of, standing_and_drowned }
+import ./helpers { at, names_and_years_of, names_of, standing_and_drowned }
 import ./land
-import ./paths { from_the_sluice }
+import ./paths { across_half_of_oldland, from_the_sluice }
 import ./world { World, are_alike_but_for_names, are_just_alike }
 
 const oldland = 0
@@ -73,6 +73,14 @@ test "so is one with a control character, a direction override or a heap of acce
   expect coast.rename(samphire, "\u{202e}Sara") fails Refusal.direction_override
   expect coast.rename(samphire, "e{"\u{301}".repeat(300)}") fails Refusal.too_many_code_points(301)
   expect are_just_alike(coast, World(1))
+}
+
+test "an override by itself is no name, an isolate is refused, and a byte order mark is dropped" {
+  var coast = World(1)
+  for blank in ["\u{2800}", "\u{202e}"] { expect coast.rename(samphire, blank) fails Refusal.empty }
+  expect coast.rename(samphire, "\u{2066}Sara\u{2069}") fails Refusal.direction_override
+  coast.rename(samphire, "Sa\u{feff}ra")
+  expect names_of(coast.register.polders)[samphire] == "Sara"
 }
 
 // Spaces of no width, joiners, marks, selectors, tags and fillers.
@@ -158,6 +166,17 @@ test "it passes over a drowned polder's name too" {
   expect names_of(game.coast.register.drowned) == ["St Anna Polder"]
 }
 
+test "a name that has been passed over isn't offered again, even once it's free" {
+  var game = new_game()
+  game.coast.rename(oldland, "St Anna Polder")
+  expect play_stroke(edit game, from_the_sluice)
+    == ["Curlew Polder is won from the sea: 302 acres."]
+  game.coast.rename(oldland, "Home")
+  game = reloaded(game)
+  expect play_stroke(edit game, across_half_of_oldland)
+    == ["Good Hope Polder is divided from Home: 168 acres."]
+}
+
 test "the reeve's game is the same in all but its names" {
   set_time_limit(8m)
   var game = new_game(has_reeve: true), unnamed = new_game(has_reeve: true)
@@ -191,7 +210,18 @@ test "joined polders keep the larger one's name, and the other is free again" {
   expect game.coast.rename(samphire, "Home") succeeds
 }
 
-test "so do polders that are joined inside a drowned one, which stays drowned" {
+test "of two that are the same size, the one with the earlier deed keeps its name" {
+  var game = new_game()
+  _ = play_stroke(edit game, across_half_of_oldland)
+  expect game.coast.register.polders.map(polder => polder.cells.size) == [168, 352, 168]
+  game.coast.rename(2, "Home")
+  expect play_stroke(edit game, [vec2(91.5, 92.5), vec2(91.5, 93.5)], job: :remove) == []
+  polders = game.coast.register.polders
+  expect names_and_years_of(polders) == ["Oldland Polder 1548", "Samphire Polder 1591"]
+  expect polders[0].cells.size == 340 and clay_of(game.coast) == (2487, 1015, 1472)
+}
+
+test "polders that are joined inside a drowned one keep the larger's name, and it stays drowned" {
   var game = new_game()
   play_to(edit game, 1613)
   expect play_stroke(edit game, [vec2(97.5, 87.5), vec2(97.5, 76.5)])
@@ -213,6 +243,18 @@ test "a drowned polder whose gap is closed is still won back" {
   play_to(edit game, 1613)
   expect play_stroke(edit game, [vec2(103.5, 76.5), vec2(105.5, 76.5), vec2(107.5, 77.5)])
     == ["Samphire Polder is won from the sea: 351 acres."]
+}
+
+test "so is what's left of one, after a part of it has been won by itself" {
+  var game = new_game()
+  play_to(edit game, 1613)
+  expect play_stroke(edit game, [vec2(97.5, 87.5), vec2(97.5, 76.5)])
+    == ["St Anna Polder is won from the sea: 115 acres."]
+  expect play_stroke(edit game, [vec2(103.5, 76.5), vec2(105.5, 76.5), vec2(107.5, 77.5)])
+    == ["Samphire Polder is won from the sea: 226 acres."]
+  expect names_and_years_of(game.coast.register.polders)
+    == ["Oldland Polder 1548", "Samphire Polder 1591", "St Anna Polder 1613"]
+  expect game.coast.register.drowned == [] and clay_of(game.coast) == (3968, 1044, 2924)
 }
 
 test "names are kept with the game, and each leaf has those of its own day" {

@@ -15,6 +15,7 @@ pub const round_the_sluice: List<Vec2> = [
 
 pub const across_samphire: List<Vec2> = [vec2(104.5, 77.5), vec2(104.5, 86.5)]
 pub const across_oldland: List<Vec2> = [vec2(104.5, 85.5), vec2(104.5, 97)]
+pub const across_half_of_oldland: List<Vec2> = [vec2(91.5, 88.5), vec2(91.5, 98)]
 
 // A ring out on the flats, with 7 by 5 cells inside it.
 pub const small_ring: List<Vec2> = [
