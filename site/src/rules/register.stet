@@ -1,17 +1,19 @@
 // The register of polders, which is brought up to date whenever the dikes change.
+part renaming
 part proofs/register
 
 import unicode
-import ./drains { most_fields }
+import ./downstream {
+  are_polders_of, drained, each_drains_onward, have_deeds, have_true_sluices, pieces_of,
+}
 import ./enclosures { are_enclosures, enclosures, follow_barriers, leave_none_out }
-import ./grid { Cell, cell_count }
+import ./grid { Cell }
 import ./history { History }
 import ./land { Land, Tide }
 import ./marsh { Marsh }
 import ./names { Refusal }
 import ./outlet { Outlet }
-import ./polder { Deed, Polder, reclaim }
-import ./sluices { Exit }
+import ./polder { Deed, Polder }
 import ./snapshot { Snapshot }
 import ./survey { Survey }
 
@@ -46,16 +48,6 @@ pub spec fn Register.matches(self, land: Land) -> Bool {
     and leave_none_out(land, pieces_of(@polders))
     and have_true_sluices(land, @polders)
     and every polder in @polders { reaches_sea(land, @polders, polder.outlet, @polders.size) }
-}
-
-spec fn pieces_of(polders: [Polder]) -> [List<Cell>] { polders.map(polder => polder.cells) }
-
-// Each sluice pierces the barrier beside its outlet, and no channel runs across a polder.
-spec fn have_true_sluices(land: Land, polders: [Polder]) -> Bool {
-  every polder in polders {
-    polder.outlet.pierces_barrier(land)
-      and every other in polders { polder.outlet.avoids(other.cells) }
-  }
 }
 
 // Whether an outlet opens onto the sea, or onto a ditch that leads there across at most this many
@@ -122,69 +114,6 @@ pub fn Register.polder_at(self, cell: Cell) -> read Polder? {
 pub fn Register.flooded_in(self, year: Int) -> List<Text> {
   deeds = @polders.map(polder => polder.deed) + @drowned.map(polder => polder.deed)
   deeds.filter(deed => deed.flooded_in == year).map(deed => deed.name())
-}
-
-// Gives the typed name to the standing polder whose deed has this number.
-pub fn Register.rename(edit self, number: Size, typed: Str) {
-  claim if fails {
-    identical(self, old self)
-  } else {
-    @is_renamed_from(old self, number, names.tidied(typed))
-  }
-
-  // It's refused just if it's unfit, or is another polder's as far as it shows.
-  claim if (old @polders).find_where(polder => polder.deed.number == number) is some(own) {
-    succeeds
-      == (is_fit(names.tidied(typed)) and every k, other in old @polders + old @drowned {
-        k == own
-          or unicode.name_key(names.shown(other.deed.name()))
-            != unicode.name_key(names.shown(names.tidied(typed)))
-      })
-  }
-
-  at = @polders.find_where(polder => polder.deed.number == number) else panic("no such polder")
-  name = names.tidied(typed)
-  if names.fault_in(name) is some(fault) { fail fault }
-
-  key = names.key(name)
-  for k, other in @polders {
-    invariant every j in 0..k { j == at or @polders[j].deed.name_key() != key }
-
-    if k != at and other.deed.name_key() == key {
-      fail Refusal.taken(other.deed.name(), is_drowned: false)
-    }
-  }
-
-  for other in @drowned {
-    if other.deed.name_key() == key { fail Refusal.taken(other.deed.name(), is_drowned: true) }
-  }
-
-  prove every other in @drowned { other.deed.name_key() != key }
-  @polders[at].deed.own_name = name
-  prove @polders[at].deed.name_key() == key
-}
-
-// Something shows, it isn't too long, and it has no control character or direction override.
-spec fn is_fit(name: Str) -> Bool {
-  names.shown(name).size > 0
-    and unicode.grapheme_count(name) <= 24
-    and name.char_count() <= 240
-    and every letter in name.chars.list() {
-      unicode.category(letter) != :control
-        and not (0x202a <= Int(letter) <= 0x202e or 0x2066 <= Int(letter) <= 0x2069)
-    }
-}
-
-// Whether the polder with this number has this name now, and all else is as it was.
-pub spec fn Register.is_renamed_from(self, before: Register, number: Size, name: Text) -> Bool {
-  at = before.polders.find_where(polder => polder.deed.number == number) else return false
-  @polders.size == before.polders.size
-    and @polders[at].deed.name() == name
-    and identical((@drowned, @history), (before.drowned, before.history))
-    and (@deed_count, @passed_count) == (before.deed_count, before.passed_count)
-    and every k, was in before.polders {
-      identical(@polders[k], if k == at { was.called(name) } else { was })
-    }
 }
 
 // A piece of land that hasn't changed keeps its polder. Any other is laid out afresh, and takes
@@ -258,103 +187,6 @@ fn cells_of(polders: [Polder]) -> List<Cell> {
   var cells = List<Cell>()
   for polder in polders { cells.extend(polder.cells) }
   cells
-}
-
-// Makes a polder of each piece. It works downstream, so each knows of all the water it must carry.
-fn drained(
-  land: Land,
-  marsh: Marsh,
-  pieces: [List<Cell>],
-  deeds: [Deed],
-  take unchanged: List<Polder?>,
-) -> List<Polder> {
-  proved require are_enclosures(land, pieces) and leave_none_out(land, pieces)
-  proved require are_polders_of(unchanged, pieces) and deeds.size == pieces.size
-  proved require have_deeds(unchanged, deeds) and deeds.all_distinct(deed => deed.name_key())
-  claim never panics
-  claim terminates
-  claim are_enclosures(land, pieces_of(result)) and leave_none_out(land, pieces_of(result))
-  claim have_true_sluices(land, result) and each_drains_onward(land, result)
-  claim take_their_names_from(result, deeds)
-
-  exits = sluices.place(land, pieces, unchanged.map(polder => polder?.outlet))
-  proof few_pieces(land, pieces, exits)
-  var polders = List<Polder>(), inflows = List.filled(pieces.size, Map<Cell, Size>())
-  for done, exit in exits {
-    invariant are_polders_of(unchanged, pieces) and are_inflows_of(inflows, pieces)
-    invariant fields_in(inflows) <= done * cell_count
-    invariant polders.size == done and have_deeds(unchanged, deeds)
-    invariant every k in 0..done { identical(polders[k].deed, deeds[exits[k].from]) }
-    invariant every k in 0..done {
-      polders[k].outlet == exits[k].outlet and polders[k].cells == pieces[exits[k].from]
-    }
-
-    // Each sluice that has been placed is known to the polder below it, or is waiting for that one.
-    invariant every later in 0..exits.size {
-      every k in 0..min(later, done) {
-        if exits[k].into == exits[later].from {
-          if later < done {
-            polders[later].inflows.has(exits[k].outlet.outfall)
-          } else {
-            inflows[exits[later].from].has(exits[k].outlet.outfall)
-          }
-        }
-      }
-    }
-
-    arriving = take_inflows(edit inflows, exit.from)
-    polder = if unchanged[exit.from].take() is some(same) {
-      same.redrained(land, exit.outlet, arriving)
-    } else {
-      reclaim(land, marsh, pieces[exit.from], deeds[exit.from], exit.outlet, arriving)
-    }
-
-    field_count = polder.drains.flows[0]
-    prove 0 < field_count <= cell_count + arriving.values().sum()
-    if exit.into is some(below) {
-      add_inflow(edit inflows, below, exit.outlet.outfall, field_count)
-    }
-
-    polders.push(polder)
-  }
-
-  proof each_piece_is_a_polder(land, pieces, exits, pieces_of(polders))
-  proof each_sluice_is_true(land, pieces, exits, polders)
-  proof each_deed_is_used_once(deeds, exits, polders)
-  polders
-}
-
-// Takes out the water that has been sent to a piece.
-fn take_inflows(edit inflows: List<Map<Cell, Size>>, piece: Size) -> Map<Cell, Size> {
-  proved require piece < inflows.size
-  claim never panics
-  claim identical(result, (old inflows)[piece])
-    and inflows.size == (old inflows).size
-    and inflows[piece].size == 0
-  claim every k in 0..inflows.size { k == piece or identical(inflows[k], (old inflows)[k]) }
-  claim 0 <= fields_in(inflows)
-    and fields_in(inflows) + result.values().sum() == fields_in(old inflows)
-
-  replace(edit inflows[piece], Map())
-}
-
-// Sends this many fields' water into a piece, at one of its cells.
-fn add_inflow(edit inflows: List<Map<Cell, Size>>, piece: Size, cell: Cell, field_count: Size) {
-  proved require piece < inflows.size and fields_in(inflows) + field_count <= most_fields
-  claim never panics
-  claim fields_in(inflows) == fields_in(old inflows) + field_count
-    and inflows.size == (old inflows).size
-  claim every k in 0..inflows.size {
-    every other: Cell {
-      inflows[k].has(other) == ((old inflows)[k].has(other) or k == piece and other == cell)
-    }
-  }
-
-  claim every k in 0..inflows.size {
-    every other, count in inflows[k] { count >= ((old inflows)[k].get(other) else field_count) }
-  }
-
-  inflows[piece].get_or_insert(cell, 0) += field_count
 }
 
 // Salts the farmed ground that this tide covers, and notes which polders it has got into. Returns
