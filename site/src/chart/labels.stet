@@ -2,8 +2,9 @@
 // clear of it.
 import shading { Vec2, abs, vec2 }
 import unicode
+import ../rules/deed { Deed }
 import ../rules/grid { cell_under, center_of }
-import ../rules/polder { Deed, Polder }
+import ../rules/polder { Polder }
 import ../rules/register { Register }
 import ./ditches
 

@@ -62,7 +62,7 @@ test "whatever is built or dug, land that was in a polder already is never won o
 // Gives some polder a name that another may have, or that's soon to come up on the usual list.
 fn rename_anything(edit world: World, edit rng: Rng) {
   number = rng.choice(world.register.polders.map(polder => polder.deed.number)) else return
-  place = world.register.deed_count + world.register.passed_count + rng.below(5)
+  place = world.register.clerk.next_place + rng.below(5)
   name = names.polder_name(max(place - 2, 0))
   typed = if rng.chance(0.5) { name.upper_ascii() } else { name }
   is_taken = (world.register.polders + world.register.drowned).any(
@@ -96,5 +96,5 @@ test "whatever is built, dug, drowned or renamed, no name is shared and nothing 
   }
 
   expect are_alike_but_for_names(world, twin)
-  expect world.register.passed_count > 0 and drowned_count > 0
+  expect world.register.clerk.passed_count() > 0 and drowned_count > 0
 }

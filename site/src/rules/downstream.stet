@@ -2,12 +2,13 @@
 // next.
 part proofs/downstream
 
+import ./deed { Deed }
 import ./drains { most_fields }
 import ./enclosures { are_enclosures, leave_none_out }
 import ./grid { Cell, cell_count }
 import ./land { Land }
 import ./marsh { Marsh }
-import ./polder { Deed, Polder, reclaim }
+import ./polder { Polder, reclaim }
 import ./sluices { Exit }
 
 pub spec fn pieces_of(polders: [Polder]) -> [List<Cell>] { polders.map(polder => polder.cells) }

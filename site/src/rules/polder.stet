@@ -1,30 +1,16 @@
 // A polder is one piece of enclosed land, with its own outlet, ditches and fields.
 import shading { Vec2, vec2 }
-import unicode
+import ./deed { Deed }
 import ./drains { Drains, has_course_at, most_fields, run_through, share_out }
 import ./enclosures { take_piece }
 import ./grid { Cell, Layer, cell_count, is_connected, neighbors }
 import ./history { History, State }
 import ./land { Land, Tide, neighbors_flood_together }
 import ./marsh { Marsh }
-import ./names
 import ./outlet { Outlet }
 import ./reach { Level }
 import ./runs { Area }
 import ./survey { Line, Survey }
-
-// What a polder keeps when its dikes are changed. `flooded_in` is the last year that the sea got
-// in, which is only for a storm's news. Age and salt are each acre's own.
-// `own_name` is the player's. Otherwise its name is from the usual list, at `place_on_list`, or at
-// its number if it was kept before any name could be passed over.
-pub data Deed {
-  number: Size,
-  year: Int,
-  survey: Survey,
-  flooded_in: Int? = none,
-  own_name: Text? = none,
-  place_on_list: Size? = none,
-}
 
 // What ditches were laid out from. Silt may hide a creek or make one, long after they're dug.
 pub data Layout { outlet: Cell, creeks: Area }
@@ -62,18 +48,6 @@ pub type Polder {
 pub spec fn can_take_in(cells: [Cell], inflows: Map<Cell, Size>) -> Bool {
   inflows.values().sum() + cell_count <= most_fields
     and every cell, field_count in inflows { field_count > 0 and cells.has(cell) }
-}
-
-pub fn Deed.name(self) -> Text {
-  @own_name else names.polder_name(@place_on_list else @number)
-}
-
-pub fn Deed.name_key(self) -> Text {
-  claim result == unicode.name_key(names.shown(@name()))
-  claim never panics
-  claim terminates
-
-  names.key(@name())
 }
 
 pub spec fn Polder.called(self, name: Text) -> Polder {

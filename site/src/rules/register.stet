@@ -3,6 +3,7 @@ part renaming
 part proofs/register
 
 import unicode
+import ./deed { Clerk, Deed }
 import ./downstream {
   are_polders_of, drained, each_drains_onward, have_deeds, have_true_sluices, pieces_of,
 }
@@ -12,19 +13,18 @@ import ./history { History }
 import ./land { Land, Tide }
 import ./marsh { Marsh }
 import ./names { Refusal }
+import ./old_names
 import ./outlet { Outlet }
-import ./polder { Deed, Polder }
+import ./polder { Polder }
 import ./snapshot { Snapshot }
 import ./survey { Survey }
 
 // `drowned` has the polders that have been opened to the sea, and not yet won back.
-// `passed_count` says how many names on the usual list have been passed over.
 pub type Register {
   pub readonly polders: List<Polder> = [],
   pub readonly drowned: List<Polder> = [],
   pub readonly history: History = History(),
-  pub readonly deed_count: Size = 0,
-  pub readonly passed_count: Size = 0,
+  pub readonly clerk: Clerk = Clerk(),
 }
   // Every acre of a polder counts as farmed, so a storm can salt it.
   claim every polder in @polders {
@@ -79,7 +79,8 @@ pub fn Register.restored(snapshot: Snapshot, land: Land, marsh: Marsh) -> Regist
 
   var history = try History.restored(snapshot.first_years, snapshot.flood_years)
   var polders = List<Polder>(), drowned = List<Polder>()
-  deeds = snapshot.deeds()
+  clerk = Clerk.restored(snapshot.deed_count, snapshot.passed_count)
+  deeds = old_names.repaired(snapshot.entries.map(entry => entry.deed), clerk.next_place)
   for k, entry in snapshot.entries {
     laid_out = try polder.restored(snapshot.plans[k], deeds[k], entry.outlet, entry.inflows)
     if entry.is_drowned { drowned.push(laid_out) } else { polders.push(laid_out) }
@@ -90,14 +91,7 @@ pub fn Register.restored(snapshot: Snapshot, land: Land, marsh: Marsh) -> Regist
 
   year = snapshot.weather.year()
   history.farm(cells_of(polders), year)
-  var register = Register {
-    polders,
-    drowned,
-    history,
-    deed_count: snapshot.deed_count,
-    passed_count: snapshot.passed_count,
-  }
-
+  var register = Register { polders, drowned, history, clerk }
   _ = register.revise(land, marsh, year)
   register
 }
@@ -122,7 +116,7 @@ pub fn Register.flooded_in(self, year: Int) -> List<Text> {
 pub fn Register.revise(edit self, land: Land, marsh: Marsh, year: Int) -> Map<Size, Deed> {
   // A revision must never stop the game. Only the deeds' numbers or names could run out, after
   // 2^56.
-  claim never panics except [Register.new_deed, names.first_free]
+  claim never panics except [Clerk.new_deed, names.first_free]
   claim terminates
   claim @matches(land)
 
@@ -150,7 +144,7 @@ pub fn Register.revise(edit self, land: Land, marsh: Marsh, year: Int) -> Map<Si
     ancestor = take_ancestor(edit former, standing, cells)
     deeds.push(ancestor?.deed else {
       whole = cut_from(standing, cells)
-      deed = @new_deed(cells, whole?.year else year, last_flood(flooded, cells), in_use)
+      deed = @clerk.new_deed(cells, whole?.year else year, last_flood(flooded, cells), in_use)
       in_use.push(deed.name_key())
       if whole is some(parent) { divisions[deed.number] = parent }
       deed
@@ -227,23 +221,6 @@ pub fn Register.salt(edit self, land: Land, tide: Tide, year: Int) -> Bool {
   has_spread = @history.salt(land, tide, year)
   proof still_matches(old self, land, self, land)
   has_spread
-}
-
-// It takes the next name on the usual list whose key isn't in use.
-fn Register.new_deed(
-  edit self,
-  cells: [Cell],
-  year: Int,
-  flooded_in: Int?,
-  in_use: [Text],
-) -> Deed {
-  claim not in_use.has(result.name_key())
-  claim identical((@polders, @drowned, @history), old (@polders, @drowned, @history))
-
-  number = copy @deed_count
-  place = names.first_free(number + @passed_count, in_use)
-  (@deed_count, @passed_count) = (number + 1, place - number)
-  Deed { number, year, survey: Survey(cells), flooded_in, place_on_list: place }
 }
 
 // A new polder has the flood of the one that most of it was cut from, so a storm's news names it.

@@ -210,7 +210,7 @@ test "digging that lets in no sea leaves each deed with its land, and wins back 
 pub fn unnamed(take register: Register) -> Register {
   for edit polder in register.polders { polder.deed = unnamed_deed(polder.deed) }
   for edit polder in register.drowned { polder.deed = unnamed_deed(polder.deed) }
-  register.passed_count = 0
+  register.clerk = Clerk.restored(register.clerk.deed_count, 0)
   register
 }
 

@@ -58,7 +58,7 @@ pub spec fn Register.is_renamed_from(self, before: Register, number: Size, name:
   @polders.size == before.polders.size
     and @polders[at].deed.name() == name
     and identical((@drowned, @history), (before.drowned, before.history))
-    and (@deed_count, @passed_count) == (before.deed_count, before.passed_count)
+    and @clerk == before.clerk
     and every k, was in before.polders {
       identical(@polders[k], if k == at { was.called(name) } else { was })
     }

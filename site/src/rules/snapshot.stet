@@ -3,13 +3,13 @@
 // can't be wrong about it.
 import random { Rng }
 import shading { Vec2 }
-import unicode
+import ./deed { Deed }
 import ./grid { Cell, Layer, cell_count, center_of, map_size }
 import ./land { Bed, Grade, Stake }
 import ./marsh { Growth }
-import ./names
+import ./old_names
 import ./outlet { Outlet }
-import ./polder { Deed, Plan }
+import ./polder { Plan }
 import ./weather { Weather }
 
 // No game counts this high, and one that starts here has room to go on without overflowing.
@@ -58,48 +58,7 @@ fn is_plausible_deed(deed: Deed, year: Int) -> Bool {
     and is_past(deed.flooded_in, year)
     and is_on_map(deed.survey.origin)
     and 0.99 < deed.survey.along.length() < 1.01
-    and could_have_been_typed(deed.own_name)
-}
-
-// An earlier game asked no more of a name than this.
-fn could_have_been_typed(own_name: Text?) -> Bool {
-  name = own_name else return true
-  name == names.tidied(name) and 1 <= unicode.grapheme_count(name) <= names.most_characters
-}
-
-// The deed of each entry. A name from an earlier game that's refused now gives way to the one that
-// its polder was first given, or if that's in use, to the next that's free.
-pub fn Snapshot.deeds(self) -> List<Deed> {
-  claim result.size == @entries.size
-
-  var deeds = @entries.map(entry => entry.deed), refused = List<Size>()
-  var in_use = deeds.filter(has_plain_name).map(deed => deed.name_key())
-  for k, deed in deeds {
-    if has_plain_name(deed) { continue }
-    if names.fault_in(deed.name()) is none and not in_use.has(deed.name_key()) {
-      in_use.push(deed.name_key())
-    } else {
-      refused.push(k)
-    }
-  }
-
-  for k in refused {
-    edit deed = deeds[k]
-    deed.own_name = none
-    if in_use.has(deed.name_key()) {
-      deed.place_on_list = names.first_free(@deed_count + @passed_count, in_use)
-    }
-
-    in_use.push(deed.name_key())
-  }
-
-  deeds
-}
-
-// Such a name never gives way to one that differs from it only in what doesn't show.
-fn has_plain_name(deed: Deed) -> Bool {
-  name = deed.own_name else return true
-  name == names.shown(name) and names.fault_in(name) is none
+    and old_names.could_have_been_typed(deed.own_name)
 }
 
 fn are_in_their_cells(posts: Layer<Vec2>) -> Bool {

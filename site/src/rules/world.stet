@@ -87,13 +87,13 @@ fn World.inherit_polder(edit self, year: Int, grade: Grade) {
 // ## Snapshots
 
 pub fn World.snapshot(self) -> Snapshot {
-  Register { polders, drowned, history, deed_count, passed_count } = @register
+  Register { polders, drowned, history, clerk } = @register
   Snapshot {
     weather: @weather,
     rng: @rng,
     stock: @land.works.stock,
-    deed_count,
-    passed_count,
+    deed_count: clerk.deed_count,
+    passed_count: clerk.passed_count(),
     stakes: @stakes,
     entries: entries_of(polders, is_drowned: false) + entries_of(drowned, is_drowned: true),
     plans: polders.map(polder => polder.plan) + drowned.map(polder => polder.plan),

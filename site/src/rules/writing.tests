@@ -151,7 +151,7 @@ test "deeds that were kept before polders could be named have the names that the
   again = coast.restored(snapshot) else panic("it makes no world")
   expect names_and_years_of(again.register.polders)
     == ["Oldland Polder 1548", "Samphire Polder 1591"]
-  expect are_alike_but_for_names(again, coast) and again.register.passed_count == 0
+  expect are_alike_but_for_names(again, coast) and again.register.clerk.passed_count() == 0
 }
 
 // A game as it would have been written before names were judged by what shows, with the two old
