@@ -17,7 +17,7 @@ import ./old_names
 import ./outlet { Outlet }
 import ./polder { Polder }
 import ./snapshot { Snapshot }
-import ./survey { Survey }
+import ./succession { Origin, inherit_apart }
 
 // `drowned` has the polders that have been opened to the sea, and not yet won back.
 pub type Register {
@@ -110,10 +110,10 @@ pub fn Register.flooded_in(self, year: Int) -> List<Text> {
   deeds.filter(deed => deed.flooded_in == year).map(deed => deed.name())
 }
 
-// A piece of land that hasn't changed keeps its polder. Any other is laid out afresh, and takes
-// over the deed of the polder that it has most in common with. Then sluices move where they must.
-// For each part that's been cut off, by its own deed's number, it returns the deed of the whole.
-pub fn Register.revise(edit self, land: Land, marsh: Marsh, year: Int) -> Map<Size, Deed> {
+// Makes a polder of each piece of enclosed land, with the deed that its origin calls for. One that
+// hasn't changed keeps its fields, and any other is laid out afresh. Then sluices move where they
+// must. Returns each polder's origin, by the number of its deed.
+pub fn Register.revise(edit self, land: Land, marsh: Marsh, year: Int) -> Map<Size, Origin> {
   // A revision must never stop the game. Only the deeds' numbers or names could run out, after
   // 2^56.
   claim never panics except [Clerk.new_deed, names.first_free]
@@ -131,27 +131,14 @@ pub fn Register.revise(edit self, land: Land, marsh: Marsh, year: Int) -> Map<Si
     @history.first_years[cell] == if is_won { some(year) } else { was }
   }
 
-  standing = @polders.map(polder => Holding { deed: polder.deed, cells: polder.cells })
-  var former = replace(edit @polders, []) + replace(edit @drowned, [])
-  var in_use = keys_of(former)
-  flooded = former.filter(polder => polder.deed.flooded_in is not none)
+  standing_count = copy @polders.size
+  former = replace(edit @polders, []) + replace(edit @drowned, [])
   pieces = enclosures(land).sorted_by(piece => -piece.size)
-  var deeds = List<Deed>(), unchanged = List<Polder?>(), divisions = Map<Size, Deed>()
-  for done, cells in pieces {
-    invariant are_polders_of(unchanged, pieces[..done]) and deeds.size == done
-    invariant have_deeds(unchanged, deeds) and are_named_apart(deeds, former, in_use)
-
-    ancestor = take_ancestor(edit former, standing, cells)
-    deeds.push(ancestor?.deed else {
-      whole = cut_from(standing, cells)
-      deed = @clerk.new_deed(cells, whole?.year else year, last_flood(flooded, cells), in_use)
-      in_use.push(deed.name_key())
-      if whole is some(parent) { divisions[deed.number] = parent }
-      deed
-    })
-
-    unchanged.push(if ancestor?.cells == cells { ancestor } else { none })
-  }
+  origins = succession.origins_of(pieces, former, standing_count)
+  deeds = deeds_for(pieces, origins, former, edit @clerk, year)
+  spec all_former = former
+  Remains { unchanged, drowned } = remains_of(former, pieces, origins, land)
+  proof no_deed_is_a_drowned_ones(drowned, deeds, origins, all_former)
 
   @polders = drained(land, marsh, pieces, deeds, unchanged)
   spec upstream_first = @polders
@@ -163,14 +150,83 @@ pub fn Register.revise(edit self, land: Land, marsh: Marsh, year: Int) -> Map<Si
     water_runs_down(land, upstream_first, @polders, k, @polders.size)
   }
 
-  // Sorting keeps the names apart, from each other and from those that may be drowned.
+  // Sorting keeps the names apart, from each other and from the drowned ones'.
   proof permutation_distinct(upstream_first, @polders, polder => polder.deed.name_key())
-  prove share_no_name(@polders, former)
+  prove share_no_name(@polders, drowned)
 
   @history.farm(cells_of(@polders), year)
-  former.retain(polder => polder.cells.any(cell => land.is_open(cell)))
-  @drowned = former
-  divisions
+  @drowned = drowned
+
+  var by_number = Map<Size, Origin>()
+  for k, deed in deeds { by_number[deed.number] = origins[k] }
+  by_number
+}
+
+// The deed of each piece. No new one has the name of a former polder, even of one that's now gone.
+fn deeds_for(
+  pieces: [List<Cell>],
+  origins: [Origin],
+  former: [Polder],
+  edit clerk: Clerk,
+  year: Int,
+) -> List<Deed> {
+  proved require origins.size == pieces.size and inherit_apart(origins, former.size)
+  proved require are_named_apart(former)
+  claim never panics except [Clerk.new_deed, names.first_free]
+  claim terminates
+  claim result.size == pieces.size and follow_origins(result, origins, former)
+  claim result.all_distinct(deed => deed.name_key())
+
+  var deeds = List<Deed>(), in_use = keys_of(former)
+  for k, origin in origins {
+    invariant deeds.size == k and follow_origins(deeds, origins, former)
+    invariant deeds.all_distinct(deed => deed.name_key())
+    invariant every polder in former { in_use.has(polder.deed.name_key()) }
+    invariant every deed in deeds { in_use.has(deed.name_key()) }
+
+    deed = match origin {
+      :kept(at) | :won_back(at) => former[at].deed
+      :divided(whole, flooded_in) => clerk.new_deed(pieces[k], whole.year, flooded_in, in_use)
+      :won(flooded_in) => clerk.new_deed(pieces[k], year, flooded_in, in_use)
+    }
+
+    if origin.ancestor() is none { in_use.push(deed.name_key()) }
+    deeds.push(deed)
+  }
+
+  deeds
+}
+
+// What's left of the former polders. `unchanged` has, for each piece, the one that had just that
+// land. `drowned` has those whose deeds no piece has taken, if any of their land lies open.
+data Remains { unchanged: List<Polder?>, drowned: List<Polder> }
+
+fn remains_of(
+  take former: List<Polder>,
+  pieces: [List<Cell>],
+  origins: [Origin],
+  land: Land,
+) -> Remains {
+  proved require origins.size == pieces.size and are_named_apart(former)
+  claim never panics
+  claim terminates
+  claim are_polders_of(result.unchanged, pieces)
+    and are_ancestors(result.unchanged, origins, old former)
+  claim are_named_apart(result.drowned) and have_no_heirs(result.drowned, origins, old former)
+
+  spec all = former
+  var unchanged = List<Polder?>.filled(pieces.size, none), drowned = List<Polder>()
+  for at, polder in take former {
+    invariant are_polders_of(unchanged, pieces) and are_ancestors(unchanged, origins, all)
+    invariant are_named_apart(drowned) and have_no_heirs(drowned, origins, all[..at])
+
+    match origins.find_where(origin => origin.ancestor() == at) {
+      some(heir) => if polder.cells == pieces[heir] { unchanged[heir] = polder }
+      none => if polder.cells.any(cell => land.is_open(cell)) { drowned.push(polder) }
+    }
+  }
+
+  Remains { unchanged, drowned }
 }
 
 fn cells_of(polders: [Polder]) -> List<Cell> {
@@ -221,49 +277,4 @@ pub fn Register.salt(edit self, land: Land, tide: Tide, year: Int) -> Bool {
   has_spread = @history.salt(land, tide, year)
   proof still_matches(old self, land, self, land)
   has_spread
-}
-
-// A new polder has the flood of the one that most of it was cut from, so a storm's news names it.
-fn last_flood(polders: [Polder], cells: [Cell]) -> Int? {
-  inside = Set.of(cells)
-  parent =
-    try polders.first_where(polder => polder.cells.count(cell => inside.has(cell)) * 2 > cells.size)
-  parent.deed.flooded_in
-}
-
-// What a polder had before a revision.
-data Holding { deed: Deed, cells: List<Cell> }
-
-// The deed of the larger polder that most of a piece was in, if there's one.
-fn cut_from(standing: [Holding], cells: [Cell]) -> Deed? {
-  inside = Set.of(cells)
-  standing.first_where(whole => {
-    whole.cells.size > cells.size and whole.cells.count(cell => inside.has(cell)) * 2 > cells.size
-  })?.deed
-}
-
-// Takes out the polder that shares the most cells with a piece, if that's over a third of its own.
-// A piece that has any of a standing polder's land wasn't won from the sea, so it doesn't win back
-// a drowned one.
-fn take_ancestor(edit former: List<Polder>, standing: [Holding], cells: [Cell]) -> Polder? {
-  claim if result is some(taken) {
-    any k in 0..(old former).size {
-      identical(taken, (old former)[k]) and identical(former, (old former).without(k))
-    }
-  } else {
-    identical(former, old former)
-  }
-
-  inside = Set.of(cells)
-  var best: Int? = none, most = 0
-  for k, polder in former {
-    shared = polder.cells.count(cell => inside.has(cell))
-    if shared <= most or shared * 3 <= polder.cells.size { continue }
-    is_standing = standing.any(holding => holding.deed.number == polder.deed.number)
-    if is_standing or not standing.any(holding => holding.cells.any(cell => inside.has(cell))) {
-      (best, most) = (k, shared)
-    }
-  }
-
-  former.remove(try best)
 }

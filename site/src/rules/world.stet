@@ -352,12 +352,13 @@ fn World.carry_out(edit self, stakes: [Stake]) -> Size {
   }
 
   before = @register.polders.map(polder => polder.deed.number)
-  divisions = @register.revise(@land, @marsh, @weather.year())
+  origins = @register.revise(@land, @marsh, @weather.year())
   for polder in @register.polders {
-    if divisions.get(polder.deed.number) is some(whole) {
-      @news.push(:divided(polder.deed.name(), whole.name(), polder.cells.size))
-    } else if not before.has(polder.deed.number) {
-      @news.push(:won(polder.deed.name(), polder.cells.size))
+    match origins[polder.deed.number] {
+      :kept(_) => {}
+      :divided(whole, _) =>
+        @news.push(:divided(polder.deed.name(), whole.name(), polder.cells.size))
+      :won(_) | :won_back(_) => @news.push(:won(polder.deed.name(), polder.cells.size))
     }
   }
 

@@ -3,15 +3,57 @@ part of register
 
 // ## No name twice
 
-// The deeds that have been dealt and the polders that are left share no name, and all are in use.
-spec fn are_named_apart(deeds: [Deed], former: [Polder], in_use: [Text]) -> Bool {
-  deeds.all_distinct(deed => deed.name_key())
-    and former.all_distinct(polder => polder.deed.name_key())
-    and (every polder in former { in_use.has(polder.deed.name_key()) })
-    and every deed in deeds {
-      in_use.has(deed.name_key())
-        and every polder in former { polder.deed.name_key() != deed.name_key() }
+// Each deed is its ancestor's, or else has a name that no former polder had.
+spec fn follow_origins(deeds: [Deed], origins: [Origin], former: [Polder]) -> Bool {
+  deeds.size <= origins.size and every k, deed in deeds {
+    if origins[k].ancestor() is some(at) {
+      at < former.size and identical(deed, former[at].deed)
+    } else {
+      every polder in former { polder.deed.name_key() != deed.name_key() }
     }
+  }
+}
+
+spec fn are_named_apart(polders: [Polder]) -> Bool {
+  polders.all_distinct(polder => polder.deed.name_key())
+}
+
+// Each polder that's unchanged is the ancestor of its piece.
+spec fn are_ancestors(unchanged: [Polder?], origins: [Origin], former: [Polder]) -> Bool {
+  unchanged.size == origins.size and every k in 0..origins.size {
+    if unchanged[k] is some(same) {
+      origins[k].ancestor() is some(at)
+        and at < former.size
+        and identical(same.deed, former[at].deed)
+    }
+  }
+}
+
+// Each of these has the name of a former polder that's no piece's ancestor.
+spec fn have_no_heirs(polders: [Polder], origins: [Origin], former: [Polder]) -> Bool {
+  every polder in polders {
+    any at in 0..former.size {
+      polder.deed.name_key() == former[at].deed.name_key()
+        and every origin in origins { origin.ancestor() != at }
+    }
+  }
+}
+
+spec fn have_no_name_of(polders: [Polder], deeds: [Deed]) -> Bool {
+  every polder in polders {
+    every deed in deeds { polder.deed.name_key() != deed.name_key() }
+  }
+}
+
+proof fn no_deed_is_a_drowned_ones(
+  drowned: [Polder],
+  deeds: [Deed],
+  origins: [Origin],
+  former: [Polder],
+) {
+  require are_named_apart(former) and have_no_heirs(drowned, origins, former)
+  require follow_origins(deeds, origins, former)
+  claim have_no_name_of(drowned, deeds)
 }
 
 // ## One polder for each enclosure
