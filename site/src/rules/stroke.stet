@@ -24,6 +24,13 @@ pub fn posts_for(land: Land, drawn: [Vec2], job: Job) -> List<Post> {
   posts.filter(post => not land.is_done(post.stake) and seen.add(post.stake.cell))
 }
 
+fn new_line(land: Land, path: [Vec2], job: Job) -> List<Post> {
+  posts = staked_line(fill_in(with_ends_joined(land, path)), job)
+  if is_loop(path) { posts } else { new_line_to_build(land, path, posts) }
+}
+
+// ## Tracing a dike
+
 // It's none unless two thirds of the path is on a dike, and nine tenths on that or on its gaps.
 fn along_a_dike(land: Land, path: [Vec2], job: Job) -> List<Post>? {
   places = fill_in(path)
@@ -32,25 +39,12 @@ fn along_a_dike(land: Land, path: [Vec2], job: Job) -> List<Post>? {
 
   Trace { mends, links } = trace(land, path, job)
   astray = bare.count(place => mends.all(post => (post.place - place).length() > brush_radius))
-  if astray * 10 > places.size { none } else { mends + brushed(land, places, job) + links }
-}
+  if astray * 10 > places.size { return none }
 
-fn new_line(land: Land, path: [Vec2], job: Job) -> List<Post> {
-  posts = staked_line(fill_in(with_ends_joined(land, path)), job)
-  if is_loop(path) { posts } else { without_overshoot(land, path, posts) }
-}
-
-// Places along the path, so close together that no cell is skipped.
-fn fill_in(path: [Vec2]) -> List<Vec2> {
-  var places: List<Vec2> = [path.first() else return []]
-  for k in 1..path.size {
-    steps = ((path[k] - path[k - 1]).length() * 4).to_int_clamped(0, 10_000) + 1
-    for step in 1..=steps {
-      places.push(path[k - 1].mix(path[k], F32(step) / F32(steps)))
-    }
-  }
-
-  places
+  // The gang works in this order, and a cell that's listed twice keeps its first turn. The gaps
+  // come first, since they let in the sea and the clay may run out. The dike is then raised in the
+  // order that the hand went, and the links add just what the brush missed.
+  mends + brushed(land, places, job) + links
 }
 
 fn dikes_near(land: Land, place: Vec2) -> List<Cell> {
@@ -69,40 +63,45 @@ fn on_cells(cells: [Cell], job: Job) -> List<Post> {
 // follows, and `links` are the rest, which the brush misses wherever the hand strays.
 data Trace { mends: List<Post> = [], links: List<Post> = [] }
 
-// Feels its way along the barrier that's under a path, holding on to one cell of it at a time, and
-// stakes a straight line wherever it has to jump.
 fn trace(land: Land, path: [Vec2], job: Job) -> Trace {
-  var places = fill_in(with_ends_joined(land, path))
+  places = fill_in(with_ends_joined(land, path))
   holds = places.map(place => nearest(barriers_near(land, place, brush_radius), place))
   first = holds.find_where(hold => hold is not none) else return Trace {}
   last = holds.find_last_where(hold => hold is not none) else first
   start = holds[first] else panic("it was just found")
-  if is_loop(path) { places.push(center_of(start)) }
 
-  var held = start, mends = List<Post>(), links = on_cells([start], job)
-  for place in places {
-    in_reach = barriers_near(land, place, brush_radius)
-    if in_reach.is_empty() or in_reach.has(held) { continue }
-    came_from = joined_on_the_way(land, held, place)
-    if nearest(in_reach.filter(cell => came_from.has(cell)), place) is some(next) {
-      links.extend(on_cells(way_back(came_from, next), job))
-      held = next
-    } else if nearest(in_reach, center_of(held)) is some(next) {
-      mends.extend(staked_line(fill_in([center_of(held), center_of(next)]), job))
-      held = next
-    }
-  }
+  way_home: List<Vec2> = if is_loop(path) { [center_of(start)] } else { [] }
+  route = follow_barrier(land, start, places + way_home)
+  mends = route.gaps.flat_map(((from, to)) => line_from(from, [center_of(to)], job))
+  links = on_cells(route.cells, job)
+  if is_loop(path) { return Trace { mends, links } }
 
   // Where the hand ran on past the barrier, the line follows it.
-  if not is_loop(path) {
-    head = staked_line(fill_in([center_of(start)] + places[..first].reversed()), job)
-    tail = staked_line(fill_in([center_of(held)] + places[last + 1..]), job)
-    for end in [head, tail] {
-      if meet(head, tail) or not is_overshoot(land, end) { links.extend(end) }
+  head = line_from(start, places[..first].reversed(), job)
+  tail = line_from(route.end, places[last + 1..], job)
+  Trace { mends, links: links + traced_ends_to_build(land, head, tail) }
+}
+
+// A way along a barrier. `gaps` has the two sides of each place where it had to jump.
+data Route { cells: List<Cell>, gaps: List<(Cell, Cell)> = [], end: Cell }
+
+// Feels its way along the barrier that's under these places, holding on to one cell at a time.
+fn follow_barrier(land: Land, start: Cell, places: [Vec2]) -> Route {
+  var route = Route { cells: [start], end: start }
+  for place in places {
+    in_reach = barriers_near(land, place, brush_radius)
+    if in_reach.is_empty() or in_reach.has(route.end) { continue }
+    came_from = joined_on_the_way(land, route.end, place)
+    if nearest(in_reach.filter(cell => came_from.has(cell)), place) is some(next) {
+      route.cells.extend(way_back(came_from, next))
+      route.end = next
+    } else if nearest(in_reach, center_of(route.end)) is some(next) {
+      route.gaps.push((route.end, next))
+      route.end = next
     }
   }
 
-  Trace { mends, links }
+  route
 }
 
 // The barrier that's joined to a cell between there and a place, with the cell before each on the
@@ -131,11 +130,70 @@ fn way_back(came_from: Map<Cell, Cell?>, last: Cell) -> List<Cell> {
   way
 }
 
-// Whether a line that begins on a barrier soon stops in the fields.
-fn is_overshoot(land: Land, line: [Post]) -> Bool {
-  line.size - 1 <= longest_overshoot
-    and line.last() is some(end)
-    and land.is_enclosed(end.stake.cell)
+// ## Overshoots
+
+// A hand that runs a little way past a dike, and stops in the fields, doesn't mean to build there.
+// `stub` is the part of the line that would be dropped, and `tip` is where it stops.
+//
+// That's the rule for a new dike and a traced one alike. They differ in what the stub is, and in
+// when it's built all the same:
+// - A traced dike's stub is what lies past the last cell that was followed. Both stubs are built if
+//   they meet. One that reaches another barrier needs no exception, since that's followed too.
+// - A new dike's stub is what lies past the open ground, so it takes in the dike that it crosses.
+//   It's built if it seals the line, or if it's longer than the stretch on open ground, as where a
+//   dike is drawn across a narrow polder.
+fn is_overshoot(land: Land, stub: [Post], tip: Cell) -> Bool {
+  stub.size <= longest_overshoot and land.is_enclosed(tip)
+}
+
+// `head` and `tail` each begin on the barrier that was traced.
+fn traced_ends_to_build(land: Land, head: [Post], tail: [Post]) -> List<Post> {
+  var posts = List<Post>()
+  for end in [head, tail] {
+    tip = end[end.size - 1].stake.cell
+    if not is_overshoot(land, end[1..], tip) or meet(head, tail) { posts.extend(end) }
+  }
+
+  posts
+}
+
+fn new_line_to_build(land: Land, path: [Vec2], posts: [Post]) -> List<Post> {
+  [start, .., end] = path else return posts
+  first = posts.find_where(post => land.is_open(post.stake.cell)) else return posts
+  last = posts.find_last_where(post => land.is_open(post.stake.cell)) else return posts
+  (head, middle, tail) = (posts[..first], posts[first..=last], posts[last + 1..])
+  drops_head = is_overshoot(land, head, cell_under(start))
+    and head.size <= middle.size
+    and not seals(land, head, posts[first], posts[first + 1..])
+  drops_tail = is_overshoot(land, tail, cell_under(end))
+    and tail.size <= middle.size
+    and not seals(land, tail, posts[last], posts[..last])
+  posts[if drops_head { first } else { 0 }..if drops_tail { last + 1 } else { posts.size }]
+}
+
+// Whether a stub in the fields carries the line from `cut`, across a lower dike, to something
+// that's as high as itself or to the rest of the line. Without it there would be a low gap.
+fn seals(land: Land, stub: [Post], cut: Post, rest: [Post]) -> Bool {
+  job = cut.stake.job
+  at_cut = grid.around(cut.stake.cell).filter(cell => land.has_dike(cell))
+  if at_cut.all(cell => land.is_done(Stake { cell, job })) { return false }
+  beside = stub.flat_map(post => grid.around(post.stake.cell))
+  beside.any(cell => land.is_done(Stake { cell, job })) or meet(stub, rest)
+}
+
+// ## Paths and lines
+
+// Places along the path, so close together that no cell is skipped.
+fn fill_in(path: [Vec2]) -> List<Vec2> {
+  var places: List<Vec2> = [path.first() else return []]
+  for k in 1..path.size {
+    steps = ((path[k] - path[k - 1]).length() * 4).to_int_clamped(0, 10_000) + 1
+    for step in 1..=steps {
+      places.push(path[k - 1].mix(path[k], F32(step) / F32(steps)))
+    }
+  }
+
+  places
 }
 
 // Whether a path has gone round, and come back to about where it began.
@@ -182,30 +240,8 @@ fn staked_line(places: [Vec2], job: Job) -> List<Post> {
   posts
 }
 
-// A hand that carries a new dike a little way past an old one doesn't mean to build in the fields.
-// An overshoot stops in those fields, and is no longer than the dike that was meant.
-fn without_overshoot(land: Land, path: [Vec2], posts: [Post]) -> List<Post> {
-  [start, .., end] = path else return posts
-  first = posts.find_where(post => land.is_open(post.stake.cell)) else return posts
-  last = posts.find_last_where(post => land.is_open(post.stake.cell)) else return posts
-  longest = min(longest_overshoot, last + 1 - first)
-  begins_over = first <= longest
-    and land.is_enclosed(cell_under(start))
-    and not seals(land, posts[..first], posts[first], posts[first + 1..])
-  ends_over = posts.size - 1 - last <= longest
-    and land.is_enclosed(cell_under(end))
-    and not seals(land, posts[last + 1..], posts[last], posts[..last])
-  posts[if begins_over { first } else { 0 }..if ends_over { last + 1 } else { posts.size }]
-}
-
-// Whether a stub in the fields carries the line from `cut`, across a lower dike, to something
-// that's as high as itself or to the rest of the line. Without it there would be a low gap.
-fn seals(land: Land, stub: [Post], cut: Post, rest: [Post]) -> Bool {
-  job = cut.stake.job
-  at_cut = grid.around(cut.stake.cell).filter(cell => land.has_dike(cell))
-  if at_cut.all(cell => land.is_done(Stake { cell, job })) { return false }
-  beside = stub.flat_map(post => grid.around(post.stake.cell))
-  beside.any(cell => land.is_done(Stake { cell, job })) or meet(stub, rest)
+fn line_from(cell: Cell, places: [Vec2], job: Job) -> List<Post> {
+  staked_line(fill_in([center_of(cell)] + places), job)
 }
 
 fn Post.offset(self) -> F32 { (@place - center_of(@stake.cell)).length() }
