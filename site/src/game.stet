@@ -16,20 +16,25 @@ const haste = 4.0
 const ticks_per_round = 200
 const idle_ticks = 900
 
+// The clock is stopped by the player, or else with a note that says so, as when a game comes back.
+type ClockState = running | paused | paused_with_note
+
 // Everyone begins on the same coast, and later ones are chosen at random.
 var first = keeper.kept_game() else Game(1)
 
 pub var coast = @first.coast
 pub var annals = @first.atlas
 pub var has_reeve = @first.has_reeve
-pub var is_paused = @first.is_resumed
-pub var is_hurried = false
 
-// `edition` goes up whenever one game takes another's place. One that has been taken up again
-// waits with a note, until the player goes on.
+var clock: ClockState = if @first.is_resumed { :paused_with_note } else { :running }
+pub var is_hurried = false
+pub live is_paused = @clock != :running
+pub live has_note = @clock == :paused_with_note
+
+// `edition` goes up whenever one game takes another's place. `is_resumed` says whether this one was
+// taken up again and not newly charted, and stays so whatever the clock does.
 pub var edition = 0
 pub var is_resumed = @first.is_resumed
-pub var has_note = @first.is_resumed
 
 // A first dike to copy, which is shown until somebody starts one.
 pub var example: Draft? = suggestion(@first)
@@ -75,7 +80,7 @@ pub fn written() -> Text { @annals.write(@coast, @has_reeve, @example is not non
 pub fn keep() { keeper.keep(written()) }
 
 // Stops the clock, and leaves a note to say so.
-pub fn halt() { (@is_paused, @has_note) = (true, true) }
+pub fn halt() { @clock = :paused_with_note }
 
 pub fn start_over() {
   take_up(Game(@coast.terrain.seed +% (1 + Random.below(1_000_000))))
@@ -97,10 +102,14 @@ pub fn take_up(game: Game) {
   (@coast, @annals, @has_reeve, @example) =
     (game.coast, game.atlas, game.has_reeve, suggestion(game))
 
-  // A pause that was only for the note goes with it.
-  @is_paused = game.is_resumed or @is_paused and not @has_note
-  (@is_resumed, @has_note) = (game.is_resumed, game.is_resumed)
-  if game.is_resumed { @is_hurried = false }
+  @is_resumed = game.is_resumed
+  if game.is_resumed {
+    (@clock, @is_hurried) = (:paused_with_note, false)
+  } else if @clock == :paused_with_note {
+    // The note was about the old game, and its pause goes with it.
+    @clock = :running
+  }
+
   @edition += 1
   keep()
 }
@@ -168,7 +177,7 @@ pub fn call_storm() {
 }
 
 pub fn toggle_pause() {
-  (@is_paused, @has_note) = (not @is_paused, false)
+  @clock = if @is_paused { :running } else { :paused }
   if @is_paused { keep() }
 }
 

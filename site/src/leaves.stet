@@ -10,6 +10,9 @@ pub data Leaf { year: Int, coast: World, news: List<Text> }
 pub var open_at: Leaf? = none
 pub var is_playing = false
 
+// It goes up whenever the chart is handed back to the game.
+pub var return_count = 0
+
 pub live is_open = @open_at is not none
 
 // What the chart and its panels show.
@@ -17,16 +20,10 @@ pub live coast = if @open_at is some(leaf) { leaf.coast } else { game.coast }
 
 pub fn open() { turn_to(game.annals.last_year()) }
 
-// It runs on a moment, while the game's own names are put back.
-pub action close() {
-  restart if running
-
+pub fn close() {
   (@open_at, @is_playing) = (none, false)
-  await sleep(500ms)
+  @return_count += 1
 }
-
-// A new polder's name waits for its fields. On a leaf, or on coming back to a game, they're sown.
-pub live are_names_at_once = @is_open or close.running or game.has_note
 
 // Turning a leaf by hand stops them from playing.
 pub fn turn_to(year: Int) {

@@ -2,12 +2,31 @@
 import shading { Vec2, vec2 }
 import ../chart/labels
 import ../chart/scenery
+import ../game
 import ../hand
 import ../leaves
 import ../rules/polder { Polder }
 
 const village_names: List<Text> = ["Westerwick", "Aldham", "Saltcote", "Eastry"]
 const island_names: List<Text> = ["Seal Holm", "Middle Eye", "Tern Holm"]
+
+// Closing the atlas puts the game's own names back, and this leaves time for them to be drawn.
+const time_to_put_back = 500ms
+
+// It catches up with `leaves.return_count` once that time has passed.
+var settled_count = 0
+live is_putting_back = @settled_count != leaves.return_count
+
+// A new polder's name waits for its fields. On a leaf, or on coming back to a game, they're sown.
+live are_names_at_once = leaves.is_open or @is_putting_back or game.has_note
+
+task put_names_back {
+  run while @is_putting_back
+  restart on leaves.return_count
+
+  await sleep(time_to_put_back)
+  @settled_count = leaves.return_count
+}
 
 pub view Lettering() {
   live camera = hand.window.camera()
@@ -16,7 +35,7 @@ pub view Lettering() {
 
   <svg
     class="lettering"
-    class.at-once={leaves.are_names_at_once}
+    class.at-once={@are_names_at_once}
     aria-hidden="true"
     viewBox="{@camera.top_left.x} {@camera.top_left.y} {@camera.size.x} {@camera.size.y}"
   >
