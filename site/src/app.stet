@@ -22,16 +22,17 @@ import ./panels/rival
 import ./panels/toolbar { Toolbar }
 import ./rules/draft { Draft }
 import ./rules/grid
+import ./tabs
 import ./words
 
 // One game takes another's place only if the player has agreed.
 claim before game.take_up(_) {
-  dialog.confirm returned true or commands.players_choice returned :kept_game
+  dialog.confirm returned true or tabs.players_choice returned :kept_game
 }
 
 // Only the keeper writes over the kept game, and only the player can have it give up a rival.
 claim never uses Storage.set except [keeper.keep]
-claim before keeper.settle() { commands.players_choice returned _ }
+claim before keeper.settle() { tabs.players_choice returned _ }
 
 var screen: HTMLCanvasElement? = none
 var has_gpu: Bool? = none

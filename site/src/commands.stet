@@ -1,12 +1,9 @@
-// Everything that a button or a key can do.
+// What the toolbars' buttons and the keys can do.
 import widgets/dialog
 import widgets/shortcuts { Command }
-import widgets/toasts
 import ./game
 import ./hand
-import ./keeper
 import ./leaves
-import ./rules/atlas { Game }
 import ./rules/land { Job }
 
 pub type Page = register | help
@@ -106,7 +103,7 @@ fn open_atlas() {
   Window.focus("chart")
 }
 
-fn close_atlas() {
+pub fn close_atlas() {
   leaves.close()
   Window.focus("chart")
 }
@@ -140,78 +137,6 @@ pub action offer_to_go_back() {
     game.go_back_to(leaves.open_at?.coast else return)
     close_atlas()
   }
-}
-
-pub fn save_copy() {
-  name = "land-from-the-tide-{game.coast.weather.year()}.atlas"
-  Files.download(Files.from_bytes(name, "application/octet-stream", game.written()))
-}
-
-pub action offer_copy(file: File) {
-  queue if running
-
-  leaves.stop()
-  found = await read_copy(file) else return toasts.show(
-    "That file is damaged, or isn't a copy of this game. Nothing has been changed.",
-    kind: :error,
-    duration: 8s,
-  )
-
-  if await dialog.confirm(
-    "Open this copy, of a coast in {found.coast.weather.year()}?",
-    detail: "The present game will be lost, and its atlas too.",
-    accept: "Open the copy",
-  ) {
-    hand.drop_stroke()
-    game.take_up(found)
-    close_atlas()
-  }
-}
-
-// A file of another kind may be huge, so its heading is read first.
-fn read_copy(file: File) -> Game? {
-  if await Files.read_text(Files.slice(file, 0, atlas.heading.size)) != atlas.heading {
-    return none
-  }
-
-  atlas.read_game(try await Files.read_text(file))
-}
-
-pub type Choice = kept_game | own_game
-
-var choice: Choice? = none
-
-pub fn choose(answer: Choice) { @choice = answer }
-
-fn players_choice() -> Choice {
-  @choice = none
-  await until @choice is not none
-  @choice else panic("the player has chosen")
-}
-
-// The question shows for as long as there's a rival.
-task offer_rival {
-  run while keeper.rival is not none
-
-  hand.drop_stroke()
-  game.halt()
-  loop {
-    match await players_choice() {
-      :kept_game => take_up_rival()
-      :own_game => {
-        keeper.settle()
-        game.keep()
-      }
-    }
-  }
-}
-
-fn take_up_rival() {
-  found = keeper.rival_game() else return
-  keeper.settle()
-  game.take_up(found)
-  close_page()
-  close_atlas()
 }
 
 // It's none for an action that doesn't stay on.

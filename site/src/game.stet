@@ -67,14 +67,6 @@ task keep_on_leaving {
   }
 }
 
-// A tab that's frozen doesn't hear of what's stored, so it also looks when it's shown again.
-task watch_other_tabs {
-  loop {
-    await Window.wait_for(["storage", "visibilitychange", "pageshow"])
-    keeper.look_for_rival(() => written())
-  }
-}
-
 pub fn written() -> Text { @annals.write(@coast, @has_reeve, @example is not none) }
 
 pub fn keep() { keeper.keep(written()) }

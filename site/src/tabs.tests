@@ -115,15 +115,15 @@ test "a tab that hasn't heard of another's game asks before it would keep its ow
 
 test "a tab isn't asked about the very game that it has, and goes on keeping it" {
   set_time_limit(8m)
-  var game = new_game()
-  tab = open_chart(kept: written(game), has_gpu: false)
+  var played = new_game()
+  tab = open_chart(kept: written(played), has_gpu: false)
   tab.set_storage_full(true)
   tab.click("Call the storm")
   tab.set_storage_full(false)
-  game.coast.call_storm()
-  tab.store(:local, keeper.key, written(game))
+  played.coast.call_storm()
+  tab.store(:local, keeper.key, written(played))
   tab.click("Let the reeve build")
-  expect choices(tab) == [] and stored(tab) != written(game)
+  expect choices(tab) == [] and stored(tab) != written(played)
 }
 
 test "taking up the kept game closes whatever was open on the old one" {
@@ -167,10 +167,10 @@ test "of two tabs, the game that the player goes on with comes back, whole" {
   one.click("Call the storm")
   other.close()
 
-  var game = new_game()
-  play_to(edit game, 1601)
-  game.coast.call_storm()
-  expect stored(one) == written(game)
+  var played = new_game()
+  play_to(edit played, 1601)
+  played.coast.call_storm()
+  expect stored(one) == written(played)
   expect date(open_tab("/")) == "Anno 1601 · 697 acres won"
 }
 
@@ -180,8 +180,8 @@ test "of two tabs, the game that the player goes on with comes back, whole" {
 data OpenTab { tab: BrowserTab, name: Text, is_hidden: Bool = false }
 
 fn kept_name(tab: BrowserTab) -> Text? {
-  game = try atlas.read_game(try stored(tab))
-  game.coast.register.polders[0].deed.name()
+  played = try atlas.read_game(try stored(tab))
+  played.coast.register.polders[0].deed.name()
 }
 
 fn OpenTab.rename(edit self, name: Str) {

@@ -2,6 +2,7 @@
 import icons { Icon }
 import uploads
 import ../commands
+import ../copies
 import ../game
 import ../leaves
 import ./toolbar { Tool }
@@ -55,11 +56,11 @@ pub view Bar(year: Int) {
     </div>
     <div role="group" aria-label="The game">
       <button class="ghost" on.click={commands.offer_to_go_back()}>"Go on from here"</button>
-      <button class="ghost" on.click={commands.save_copy()}>"Save a copy"</button>
+      <button class="ghost" on.click={copies.save()}>"Save a copy"</button>
       <uploads.FileButton
         class="ghost"
         multiple={false}
-        on.files={for file in value { commands.offer_copy(file) }}
+        on.files={for file in value { copies.offer_to_open(file) }}
       >
         "Open a copy"
       </uploads.FileButton>
