@@ -116,14 +116,14 @@ canvas.moving { cursor: grab; }
 .atlas input { flex: 1; min-width: 0; margin: 0 0.5rem; accent-color: var(--red-ink); }
 .atlas button[aria-disabled="true"] { opacity: 0.35; }
 
-.leaf { width: min(50rem, 94vw); max-width: none; border: 4px double var(--ink); }
-.leaf header { display: flex; align-items: center; justify-content: space-between; }
-.leaf h2 { margin: 0; font-size: 1.5rem; font-style: italic; font-weight: 400; }
-.leaf h3 { margin: 0.8rem 0 0.3rem; font-size: 1.1rem; font-style: italic; font-weight: 400; }
-.leaf p { margin: 0.6rem 0; }
-.leaf .shortcuts { display: block; columns: 13rem; column-gap: 2rem; }
-.leaf .shortcuts > * { break-inside: avoid; }
-.leaf :is(th, td, tr) { --row-background: var(--paper); background: var(--paper); }
+.book-page { width: min(50rem, 94vw); max-width: none; border: 4px double var(--ink); }
+.book-page header { display: flex; align-items: center; justify-content: space-between; }
+.book-page h2 { margin: 0; font-size: 1.5rem; font-style: italic; font-weight: 400; }
+.book-page h3 { margin: 0.8rem 0 0.3rem; font-size: 1.1rem; font-style: italic; font-weight: 400; }
+.book-page p { margin: 0.6rem 0; }
+.book-page .shortcuts { display: block; columns: 13rem; column-gap: 2rem; }
+.book-page .shortcuts > * { break-inside: avoid; }
+.book-page :is(th, td, tr) { --row-background: var(--paper); background: var(--paper); }
 
 /* A name may be one long word. */
 .gauge .outlook, .caption, .heading li, .toast, .named, .naming { overflow-wrap: anywhere; }

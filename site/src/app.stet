@@ -155,7 +155,7 @@ view Estimate() {
   if hand.pointer is some((x, y)) and not hand.plan.posts.is_empty() {
     left = max(min(x, hand.window.width - 130.0), 130.0)
     <output class="slip estimate" style.left="{left}px" style.top="{y}px">
-      {hand.plan.summary()}
+      {words.estimate(hand.plan)}
     </output>
   }
 }

@@ -9,7 +9,7 @@ import ./rules/land { Job }
 pub type Page = register | help
 
 pub type Action =
-  | take_up(Job?)
+  | pick_tool(Job?)
   | pause
   | hurry
   | call_storm
@@ -25,11 +25,11 @@ pub type Action =
   | play_leaves
 
 pub const in_play: List<Command<Action>> = [
-  Command { id: :take_up(Job.build(:summer)), label: "Summer dike", keys: "1" },
-  Command { id: :take_up(Job.build(:winter)), label: "Winter dike", keys: "2" },
-  Command { id: :take_up(Job.build(:sea_wall)), label: "Sea wall", keys: "3" },
-  Command { id: :take_up(Job.remove), label: "Dig a dike away", keys: "4" },
-  Command { id: :take_up(none), label: "Move the chart", keys: "5" },
+  Command { id: :pick_tool(Job.build(:summer)), label: "Summer dike", keys: "1" },
+  Command { id: :pick_tool(Job.build(:winter)), label: "Winter dike", keys: "2" },
+  Command { id: :pick_tool(Job.build(:sea_wall)), label: "Sea wall", keys: "3" },
+  Command { id: :pick_tool(Job.remove), label: "Dig a dike away", keys: "4" },
+  Command { id: :pick_tool(none), label: "Move the chart", keys: "5" },
   Command { id: :pause, label: "Pause", keys: "p" },
   Command { id: :hurry, label: "Hurry the years", keys: "f" },
   Command { id: :call_storm, label: "Call the storm", keys: "s" },
@@ -70,7 +70,7 @@ pub var open_page: Page? = none
 pub fn run(chosen: Action) {
   game.note_attention()
   match chosen {
-    :take_up(job) => hand.choose(job)
+    :pick_tool(job) => hand.choose(job)
     :pause => game.toggle_pause()
     :hurry => game.toggle_haste()
     :call_storm => game.call_storm()
@@ -142,7 +142,7 @@ pub action offer_to_go_back() {
 // It's none for an action that doesn't stay on.
 pub fn is_on(chosen: Action) -> Bool? {
   match chosen {
-    :take_up(job) => hand.tool == job
+    :pick_tool(job) => hand.tool == job
     :pause => game.is_paused
     :hurry => game.is_hurried
     :reeve => game.has_reeve

@@ -5,9 +5,9 @@ import ./rules/world { World }
 
 const time_on_each_leaf = 700ms
 
-pub data Leaf { year: Int, coast: World, news: List<Text> }
+pub data OpenLeaf { year: Int, coast: World, news: List<Text> }
 
-pub var open_at: Leaf? = none
+pub var open_at: OpenLeaf? = none
 pub var is_playing = false
 
 // It goes up whenever the chart is handed back to the game.
@@ -45,7 +45,7 @@ fn show(year: Int) {
     return toasts.show("The leaf for {year} can't be read.", kind: :error)
   }
 
-  @open_at = Leaf { year, coast: past, news: game.annals.news_on(year) }
+  @open_at = OpenLeaf { year, coast: past, news: game.annals.news_on(year) }
 }
 
 pub fn stop() { @is_playing = false }

@@ -86,8 +86,8 @@ test "a refusal says why, and leaves the text to be put right" {
   rename(tab, "SAMPHIRE POLDER", "  Nieuw Mariënwaard Polder  ")
   rename(tab, "Oldland Polder", "Samphire Polder")
   expect listed(tab) == ["Samphire Polder", "Nieuw Mariënwaard Polder"]
-  (table, leaf) = (tab.bounding_box(css("table")), tab.bounding_box(css(".leaf header")))
-  expect table.width <= leaf.width
+  (table, page) = (tab.bounding_box(css("table")), tab.bounding_box(css(".book-page header")))
+  expect table.width <= page.width
 }
 
 test "the forecast and the news have the new name, which stays taken when its polder drowns" {
@@ -170,7 +170,7 @@ test "on a phone, a polder is renamed by touch, and a refusal can be read in ful
   tab.tap("Rename")
   reason = tab.bounding_box(css("#refusal"))
   expect 0.0 <= reason.x and reason.x + reason.width <= 360.0 and reason.y + reason.height < 370.0
-  for part in [".naming", "#refusal", ".leaf", ".gauge"] {
+  for part in [".naming", "#refusal", ".book-page", ".gauge"] {
     expect not tab.overflows_horizontally(css(part))
   }
 }

@@ -7,6 +7,7 @@ import ./rules/draft { Draft }
 import ./rules/grid
 import ./rules/paths { large_ring }
 import ./rules/world { World }
+import ./words
 
 with test_tabs
 
@@ -53,9 +54,9 @@ test "a stroke is priced again when another kind of dike is chosen for it" {
   coast.step()
   wait(1s)
   trace_path(tab, large_ring)
-  expect tab.is_visible(Draft(coast, large_ring, :build(:summer)).summary())
+  expect tab.is_visible(words.estimate(Draft(coast, large_ring, :build(:summer))))
   tab.press("3")
-  expect tab.is_visible(Draft(coast, large_ring, :build(:sea_wall)).summary())
+  expect tab.is_visible(words.estimate(Draft(coast, large_ring, :build(:sea_wall))))
 }
 
 fn first_figure(text: Str) -> Int? { text.cut(' ').0.replace(",", "").to_int() }
@@ -164,9 +165,9 @@ test "the register lists each polder, and time stands still while it's open" {
   tab.click("Close")
   tab.click("How to play")
   expect tab.is_visible("How to win land")
-  expect tab.has_text(css(".leaf"), "two cells thick is topped, but never torn")
-  expect tab.has_text(css(".leaf"), "The atlas has a leaf for each year")
-  expect tab.has_text(css(".leaf"), "Name the land that you win")
+  expect tab.has_text(css(".book-page"), "two cells thick is topped, but never torn")
+  expect tab.has_text(css(".book-page"), "The atlas has a leaf for each year")
+  expect tab.has_text(css(".book-page"), "Name the land that you win")
 }
 
 test "digging through a sea dike is warned of, and drowns the polder until a new coast is charted" {

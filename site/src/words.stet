@@ -1,4 +1,5 @@
 // How the page puts things.
+import ./rules/draft { Draft }
 import ./rules/grid { Cell }
 import ./rules/history { History }
 import ./rules/names { Refusal, most_characters, most_code_points }
@@ -26,6 +27,25 @@ pub fn announcement(news: News) -> Text {
     :storm(height, flooded) => "The tide reached {meters(height)}, and flooded {polders(flooded)}."
   }
 }
+
+pub fn estimate(draft: Draft) -> Text {
+  clay = draft.cost.abs().with_noun("load", "loads")
+  if draft.cost < 0 {
+    return if draft.exposed.is_empty() {
+      "Returns {clay}"
+    } else {
+      "Returns {clay}, and gives {acres_in(draft.exposed)} to the sea"
+    }
+  }
+
+  if draft.gained.is_empty() {
+    "{clay}, and encloses nothing new"
+  } else {
+    "{clay}, and encloses {acres_in(draft.gained)}"
+  }
+}
+
+fn acres_in(cells: [Cell]) -> Text { cells.size.with_noun("acre", "acres") }
 
 pub fn reason(refusal: Refusal) -> Text {
   match refusal {

@@ -30,7 +30,7 @@ const full_age: F32 = 60
 pub type Chart {
   inland: Layer<F32>,
   upland_signs: List<Sign>,
-  lettering: Lettering,
+  label_cache: LabelCache,
   plate: Plate,
   first_seen: Map<Size, F32> = Map(),
   seconds: F32 = 0,
@@ -48,19 +48,19 @@ data Plate {
 }
 
 // Finding room for the names takes a while, so it's done again only when these polders change.
-data Lettering { polders: List<Polder>, drowned: List<Polder>, labels: List<Label> }
+data LabelCache { polders: List<Polder>, drowned: List<Polder>, labels: List<Label> }
 
-fn Lettering.new(register: Register) -> Lettering {
-  Lettering { polders: register.polders, drowned: register.drowned, labels: labels.all(register) }
+fn LabelCache.new(register: Register) -> LabelCache {
+  LabelCache { polders: register.polders, drowned: register.drowned, labels: labels.all(register) }
 }
 
 pub fn Chart.new(world: World) -> Chart {
   inland: Layer<F32> = List.filled_by(cell_count, cell => world.terrain.inland(center_of(cell)))
   upland_signs = scenery.on_upland(world.terrain, inland)
-  lettering = Lettering(world.register)
+  label_cache = LabelCache(world.register)
   Chart {
-    plate: engrave(world, inland, upland_signs, lettering.labels),
-    lettering,
+    plate: engrave(world, inland, upland_signs, label_cache.labels),
+    label_cache,
     upland_signs,
     inland,
   }
@@ -78,11 +78,12 @@ fn engrave(world: World, inland: Layer<F32>, upland_signs: [Sign], lettering: [L
 }
 
 fn Chart.engrave_afresh(edit self, world: World) {
-  if world.register.polders != @lettering.polders or world.register.drowned != @lettering.drowned {
-    @lettering = Lettering(world.register)
+  if world.register.polders != @label_cache.polders
+      or world.register.drowned != @label_cache.drowned {
+    @label_cache = LabelCache(world.register)
   }
 
-  @plate = engrave(world, @inland, @upland_signs, @lettering.labels)
+  @plate = engrave(world, @inland, @upland_signs, @label_cache.labels)
 }
 
 pub fn Chart.follow(edit self, world: World, seconds: F32) {

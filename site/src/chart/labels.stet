@@ -58,9 +58,10 @@ const drain_radius: F32 = 0.1
 // How far below its heart a year may be set, in cells: as usual, close up, or across a drain.
 const year_drops: List<F32> = [1.9, 1, 2.7]
 
-// The name and year of a standing polder, which move off its main drains where there's room.
-pub fn of_farmed(polder: Polder, sluices: [Vec2]) -> List<Label> {
-  usual = of_polder(polder, sluices)
+// A polder's name and year. A standing one's move off its main drains where there's room.
+pub fn of_polder(polder: Polder, sluices: [Vec2], is_drowned: Bool) -> List<Label> {
+  usual = usual_setting(polder, sluices, is_drowned: is_drowned)
+  if is_drowned { return usual }
   for flow in main_flows {
     drains = ditches.places_along(polder, flow)
     if usual.all(line => line.avoids(drains, drain_radius)) { break }
@@ -106,7 +107,7 @@ fn Label.avoids(self, places: [Vec2], radius: F32) -> Bool {
 }
 
 // The name and year take the roomiest place that's clear of all the sluices, or else the roomiest.
-pub fn of_polder(polder: Polder, sluices: [Vec2], is_drowned: Bool = false) -> List<Label> {
+pub fn usual_setting(polder: Polder, sluices: [Vec2], is_drowned: Bool = false) -> List<Label> {
   if polder.cells.size < least_lettered_acres { return [] }
   for heart in polder.name_places {
     lines = set_round(heart, polder.deed, is_drowned)
@@ -131,7 +132,7 @@ pub fn sluices_in(register: Register) -> List<Vec2> {
 
 pub fn all(register: Register) -> List<Label> {
   sluices = sluices_in(register)
-  register.polders.flat_map(polder => of_farmed(polder, sluices))
+  register.polders.flat_map(polder => of_polder(polder, sluices, is_drowned: false))
     + register.drowned.flat_map(polder => of_polder(polder, sluices, is_drowned: true))
 }
 

@@ -93,18 +93,19 @@ test "a name that moves aside for a sluice stays in its polder" {
   coast = coast_after([[vec2(column, 76.5), vec2(column, 86.5)]])
   sluices = labels.sluices_in(coast.register)
   [moved] = coast.register.polders.filter(
-    polder => labels.of_polder(polder, sluices) != labels.of_polder(polder, [])
+    polder => labels.usual_setting(polder, sluices) != labels.usual_setting(polder, [])
   ) else panic("one name should have moved")
 
   expect lettered_over(coast) == []
-  expect labels.of_polder(moved, sluices).all(line => moved.cells.has(grid.cell_under(line.place)))
+  expect labels.usual_setting(moved, sluices)
+    .all(line => moved.cells.has(grid.cell_under(line.place)))
 }
 
 test "a name stays where it is if no sluice is near, or if there's no room elsewhere" {
   register = copy World(1).register
   oldland = register.polders[0]
   sluices = each(labels.sluices_in(register), oldland.cells.map(center_of))
-  expect labels.of_polder(oldland, sluices).map(line => grid.cell_under(line.place))
+  expect labels.usual_setting(oldland, sluices).map(line => grid.cell_under(line.place))
     == [at(91, 91), at(91, 94)]
 }
 
@@ -120,7 +121,7 @@ fn across_drains(coast: World, lettering: [Label], least_width: F32) -> List<Tex
 
 fn unmoved(coast: World) -> List<Label> {
   sluices = labels.sluices_in(coast.register)
-  coast.register.polders.flat_map(polder => labels.of_polder(polder, sluices))
+  coast.register.polders.flat_map(polder => labels.usual_setting(polder, sluices))
 }
 
 test "on the opening chart, names and years move off the main drains, and stay in their polders" {

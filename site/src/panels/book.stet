@@ -9,7 +9,7 @@ import ../leaves
 import ../words
 import ./naming
 
-pub data Entry {
+pub data Row {
   number: Size,
   name: Text,
   year: Int,
@@ -19,12 +19,12 @@ pub data Entry {
   sill: Int,
 }
 
-pub Entry is fields.Fields
+pub Row is fields.Fields
 
 pub view RegisterPage() {
-  var being_named: Entry? = none
+  var being_named: Row? = none
 
-  live entries = leaves.coast.register.polders.map(polder => Entry {
+  live rows = leaves.coast.register.polders.map(polder => Row {
     number: polder.deed.number,
     name: polder.deed.name(),
     year: polder.deed.year,
@@ -43,45 +43,45 @@ pub view RegisterPage() {
     data_table.column("sill", "Floods at", width: 90, numeric: true),
   ]
 
-  live table = data_table.table(@entries, entry => "{entry.number}", @columns, is_paged: false)
+  live table = data_table.table(@rows, row => "{row.number}", @columns, is_paged: false)
 
-  <Leaf title="Register of polders">
+  <BookPage title="Register of polders">
     <data_table.Table
       table={@table}
       label="Polders"
       empty="The sea has it all."
       style.max-height="60vh"
     >
-      view cell(entry, field) {
+      view cell(row, field) {
         match field {
           "name" => <span class="named">
-            <span>{entry.name}</span>
+            <span>{row.name}</span>
             if not leaves.is_open {
               <button
                 class="ghost icon"
-                aria-label="Rename {entry.name}"
-                on.click={@being_named = entry}
+                aria-label="Rename {row.name}"
+                on.click={@being_named = row}
               >
                 <Icon name={icons.pen_line}/>
               </button>
             }
           </span>
-          "year" => "{entry.year}"
-          "sill" => <span class.alarm={entry.sill <= leaves.coast.weather.storm.height}>
-            {words.meters(entry.sill)}
+          "year" => "{row.year}"
+          "sill" => <span class.alarm={row.sill <= leaves.coast.weather.storm.height}>
+            {words.meters(row.sill)}
           </span>
-          else => "{@table.cell_text(entry, field)}"
+          else => "{@table.cell_text(row, field)}"
         }
       }
     </data_table.Table>
-  </Leaf>
-  if @being_named is some(entry) {
-    <naming.Form number={entry.number} name={entry.name} on.close={@being_named = none}/>
+  </BookPage>
+  if @being_named is some(row) {
+    <naming.Form number={row.number} name={row.name} on.close={@being_named = none}/>
   }
 }
 
 pub view HelpPage() {
-  <Leaf title="How to win land">
+  <BookPage title="How to win land">
     <p>
       <b>"Drag to draw a dike. "</b>
       "Close a ring, or run it from shore to shore, and the land inside is drained and farmed."
@@ -114,13 +114,13 @@ pub view HelpPage() {
     <shortcuts.Sheet commands={commands.in_play}/>
     <h3>"In the atlas"</h3>
     <shortcuts.Sheet commands={commands.in_atlas}/>
-  </Leaf>
+  </BookPage>
 }
 
 // An Escape that's still held from leaving a name mustn't go on to close the register.
-view Leaf(title: Str, children: view()) {
+view BookPage(title: Str, children: view()) {
   <dialog.Dialog
-    class="leaf"
+    class="book-page"
     aria-label={title}
     on.close={commands.close_page()}
     on.keydown.escape={if event.repeat { event.prevent_default() }}

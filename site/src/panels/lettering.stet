@@ -57,12 +57,7 @@ pub view Lettering() {
 
 view Names(polders: [Polder], sluices: [Vec2], are_drowned: Bool = false) {
   for polder in polders key polder.deed.number {
-    lines = if are_drowned {
-      labels.of_polder(polder, sluices, is_drowned: true)
-    } else {
-      labels.of_farmed(polder, sluices)
-    }
-
+    lines = labels.of_polder(polder, sluices, is_drowned: are_drowned)
     if lines.is_empty() { continue }
     <g class="polder">
       for k, line in lines key k {

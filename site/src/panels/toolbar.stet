@@ -8,15 +8,15 @@ pub view Toolbar() {
   <div class="panel toolbar">
     <div role="group" aria-label="Dikes">
       for grade in Grade.all {
-        <Tool does={:take_up(Job.build(grade))}>
+        <Tool does={:pick_tool(Job.build(grade))}>
           <span class="swatch {grade.name}"></span>
           <span>{grade.label} " " <small>{words.meters(grade.crest)}</small></span>
         </Tool>
       }
     </div>
     <div role="group" aria-label="Other tools">
-      <Tool does={:take_up(Job.remove)}><Icon name={icons.shovel}/></Tool>
-      <Tool does={:take_up(none)}><Icon name={icons.hand}/></Tool>
+      <Tool does={:pick_tool(Job.remove)}><Icon name={icons.shovel}/></Tool>
+      <Tool does={:pick_tool(none)}><Icon name={icons.hand}/></Tool>
       <Tool does={:reeve}><Icon name={icons.feather}/><span class="wide-only">"Reeve"</span></Tool>
     </div>
     <div role="group" aria-label="Time">

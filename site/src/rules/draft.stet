@@ -42,25 +42,6 @@ fn finished(take land: Land, stakes: [Stake]) -> Land {
   land
 }
 
-pub fn Draft.summary(self) -> Text {
-  clay = @cost.abs().with_noun("load", "loads")
-  if @cost < 0 {
-    return if @exposed.is_empty() {
-      "Returns {clay}"
-    } else {
-      "Returns {clay}, and gives {acres(@exposed)} to the sea"
-    }
-  }
-
-  if @gained.is_empty() {
-    "{clay}, and encloses nothing new"
-  } else {
-    "{clay}, and encloses {acres(@gained)}"
-  }
-}
-
-fn acres(cells: [Cell]) -> Text { cells.size.with_noun("acre", "acres") }
-
 // As it would look with only this many of its posts drawn.
 pub fn Draft.so_far(self, post_count: Size) -> Draft {
   if post_count >= @posts.size { self } else { Draft { posts: @posts[..post_count] } }

@@ -1,5 +1,6 @@
 import random { Rng }
 import shading { vec2 }
+import ../words
 import ./coasts { finish_work, run_to }
 import ./games { clay_of, new_game, play_stroke }
 import ./helpers { at }
@@ -92,12 +93,12 @@ test "digging warns of the land that it opens, though a wall is waiting outside 
   var world = World(1)
   _ = order_draft(edit world, round_both, :build(:sea_wall))
   for _ in 0..150 { world.step() }
-  expect Draft(world, at_samphires_dike, :remove).summary()
+  expect words.estimate(Draft(world, at_samphires_dike, :remove))
     == "Returns 30 loads, and gives 352 acres to the sea"
 
   _ = news_until(edit world, 1613)
   acres = world.register.acres()
-  expect Draft(world, at_samphires_dike, :remove).summary() == "Returns 30 loads"
+  expect words.estimate(Draft(world, at_samphires_dike, :remove)) == "Returns 30 loads"
   _ = order_draft(edit world, at_samphires_dike, :remove)
   expect news_until(edit world, 1614) == [] and world.register.acres() >= acres
 }
@@ -105,13 +106,13 @@ test "digging warns of the land that it opens, though a wall is waiting outside 
 test "of two waiting cuts in one polder's dike, only the first warns" {
   var world = World(1)
   second = [vec2(116.5, 79.5), vec2(118.5, 80.5)]
-  expect Draft(world, second, :remove).summary()
+  expect words.estimate(Draft(world, second, :remove))
     == "Returns 46 loads, and gives 352 acres to the sea"
-  expect Draft(world, at_samphires_dike, :remove).summary()
+  expect words.estimate(Draft(world, at_samphires_dike, :remove))
     == "Returns 30 loads, and gives 352 acres to the sea"
 
   _ = order_draft(edit world, at_samphires_dike, :remove)
-  expect Draft(world, second, :remove).summary() == "Returns 46 loads"
+  expect words.estimate(Draft(world, second, :remove)) == "Returns 46 loads"
   _ = order_draft(edit world, second, :remove)
   finish_work(edit world)
   expect world.take_news() == [:lost("Samphire Polder")] and clay_of(world) == (2487, 911, 1576)
