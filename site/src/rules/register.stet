@@ -181,6 +181,8 @@ fn deeds_for(
   for k, origin in origins {
     invariant deeds.size == k and follow_origins(deeds, origins, former)
     invariant deeds.all_distinct(deed => deed.name_key())
+
+    // A new name is clear of these, so it clashes with no deed that's dealt before or after it.
     invariant every polder in former { in_use.has(polder.deed.name_key()) }
     invariant every deed in deeds { in_use.has(deed.name_key()) }
 
